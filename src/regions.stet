@@ -1,0 +1,158 @@
+// The regions of a process's memory, as the lines of /proc/PID/numa_maps describe them.
+//
+// Throughout the program, a list "by node" has one item for each node of the layout, in the
+// layout's order. The kernel's own numbers for nodes may have gaps, so they aren't used as indexes.
+
+// No Linux process can address more than this.
+pub const max_bytes = 1 << 56
+
+pub type ByteCount = Int where 0 <= it <= max_bytes
+pub type PageSize = Int where 1 <= it <= max_bytes
+
+// How the kernel chooses a node for a region's new pages.
+pub type Mode =
+  | first_touch  // the node of whichever thread touches the page first
+  | interleaved  // several nodes in turn, because somebody asked for that
+  | directed     // any other policy that somebody asked for, such as bind or prefer
+
+// `text` is the kernel's wording, such as "bind:0-1".
+pub data Policy { mode: Mode, text: Text }
+
+pub type Backing =
+  | anonymous  // the job's own memory, including the shared memory that it maps
+  | huge_pool  // the job's own memory, from a pool of reserved huge pages
+  // a file's pages, which stay where they were first read, from one launch to the next
+  | file_cache
+
+pub data Region {
+  address: Text,
+  label: Text,
+  policy: Policy,
+  backing: Backing,
+  page_size: PageSize,
+  pages: List<Size>,  // by node
+  is_main_stack: Bool = false,
+}
+
+pub table Problem | message: Str {
+  malformed       | "a line of numa_maps is malformed"
+  no_page_size    | "a region has pages but no page size, which Linux reports from version 4.0"
+  unknown_node    | "a region has pages on a node that isn't in the layout"
+  too_large       | "the regions hold more memory than a process can address"
+}
+
+pub fn Region.bytes_on(self, node: Size) -> Int { @pages[node] * @page_size }
+
+pub fn Region.bytes(self) -> Int {
+  claim result == @pages.sum() * @page_size
+
+  @pages.sum(count => Int(count)) * @page_size
+}
+
+// Adds up the regions' memory on each node.
+pub fn bytes_by_node(regions: [Region], node_count: Size) -> List<Int> {
+  require regions.all(region => region.pages.size == node_count)
+  claim result.size == node_count
+  claim every node in 0..node_count {
+    result[node] == regions.sum(region => (region.pages.get(node) else 0) * region.page_size)
+  }
+
+  List.filled_by(node_count, node => regions.sum(region => region.bytes_on(node)))
+}
+
+// Reads the lines of numa_maps, and leaves out the regions that have no pages in memory.
+// `node_ids` has the kernel's number for each node.
+pub fn parse(lines: [Text], node_ids: [Int]) -> List<Region> {
+  var regions = List<Region>(), total: ByteCount = 0
+  for line in lines {
+    region = parse_line(line, node_ids) else continue
+    for count in region.pages {
+      total = ByteCount.of(i128(count) * region.page_size + total) else fail Problem.too_large
+    }
+
+    regions.push(region)
+  }
+
+  regions
+}
+
+fn parse_line(line: Str, node_ids: [Int]) -> Region? {
+  (address, some(after_address)) = line.cut(' ') else fail Problem.malformed
+  if address.parse_digits(16) is none { fail Problem.malformed }
+  (policy, rest) = cut_policy(after_address)
+
+  var pages = List.filled(node_ids.size, Size(0))
+  for field in rest.words() {
+    (name, some(value)) = field.cut('=') else continue
+    id = name.strip_prefix("N")?.parse_digits(10) else continue
+    node = node_ids.find_where(known => known == id) else fail Problem.unknown_node
+    if pages[node] > 0 { fail Problem.malformed }
+    pages[node] = parse_count(value)
+  }
+
+  if pages.all(count => count == 0) { return none }
+
+  // A guess of 4 kB would be wrong by a factor of 512 for a region of huge pages.
+  kilobytes = parse_count(value_of(rest, "kernelpagesize_kB") else fail Problem.no_page_size)
+  page_size = PageSize.of(i128(kilobytes) * 1024) else fail Problem.malformed
+
+  Region {
+    address,
+    label: label_of(rest),
+    policy,
+    backing: backing_of(rest, pages),
+    page_size,
+    pages,
+    is_main_stack: rest.words().has("stack"),
+  }
+}
+
+// Splits the policy from the fields after it. Two of the kernel's policies have a space in their
+// names: "weighted interleave" and "prefer (many)".
+fn cut_policy(text: Str) -> (Policy, Str) {
+  var end = text.find_or_end(' ')
+  if text.starts_with("weighted ") or text.starts_with("prefer (") {
+    end += 1 + text[end + 1..].find_or_end(' ')
+  }
+
+  wording = text[..end]
+  (Policy { mode: mode_of(wording.cut(':').0.cut('=').0), text: wording }, text[end..])
+}
+
+table mode_of(name: Str) -> Mode {
+  "default" or "local"                  => :first_touch
+  "interleave" or "weighted interleave" => :interleaved
+  else                                  => :directed
+}
+
+fn value_of(fields: Str, name: Str) -> Str? {
+  for field in fields.words() {
+    if field.cut('=') is (key, some(value)) and key == name { return value }
+  }
+
+  none
+}
+
+fn parse_count(digits: Str) -> Size {
+  Size.of(digits.parse_digits(10) else fail Problem.malformed) else fail Problem.too_large
+}
+
+fn label_of(fields: Str) -> Text {
+  // The kernel escapes spaces in a file's name, so that the name can't be taken for other fields.
+  if value_of(fields, "file") is some(path) { return path.replace(`\040`, " ") }
+  ["heap", "stack"].first_where(flag => fields.words().has(flag)) else "anonymous"
+}
+
+// The kernel shows shared memory as files with these names.
+const shared_memory_prefixes: List<Text> = ["/dev/zero", "/dev/shm/", "/SYSV", "/memfd:"]
+
+fn backing_of(fields: Str, pages: [Size]) -> Backing {
+  if fields.words().has("huge") { return :huge_pool }
+  path = value_of(fields, "file") else return :anonymous
+  if shared_memory_prefixes.any(prefix => path.starts_with(prefix)) { return :anonymous }
+
+  // A page of a private mapping becomes the job's own when it's written. The kernel doesn't say
+  // which nodes those pages are on, so the region goes with the majority.
+  written = parse_count(value_of(fields, "anon") else "0")
+  if pages.sum(count => i128(count)) < 2 * written { :anonymous } else { :file_cache }
+}
