@@ -1,0 +1,61 @@
+// Sets of CPU or node numbers, in the kernel's list notation, such as "0-15,32-47".
+
+pub type Id = Int where 0 <= it <= 0x7fff_ffff
+
+pub data Range { first: Id, last: Id } where first <= last
+
+// The ranges aren't expanded, so a damaged list can't use up memory.
+pub data IdSet { ranges: List<Range> }
+
+pub fn IdSet.has(self, id: Int) -> Bool { @ranges.any(range => range.first <= id <= range.last) }
+
+pub fn IdSet.is_empty(self) -> Bool { @ranges.is_empty() }
+
+pub fn IdSet.overlaps(self, other: IdSet) -> Bool {
+  @ranges.any(ours => {
+    other.ranges.any(theirs => ours.first <= theirs.last and theirs.first <= ours.last)
+  })
+}
+
+pub fn of(ids: [Id]) -> IdSet {
+  var ranges = List<Range>()
+  for id in ids.sorted() {
+    if ranges.last() is some(top) and id <= top.last + 1 {
+      ranges[ranges.size - 1] = Range { first: top.first, last: id }
+    } else {
+      ranges.push(Range { first: id, last: id })
+    }
+  }
+
+  IdSet { ranges }
+}
+
+pub fn parse(text: Str) -> IdSet? {
+  var ranges = List<Range>()
+  if text.is_empty() { return IdSet { ranges } }
+
+  for part in text.split(',') {
+    (low, high) = part.cut('-')
+    first = try parse_id(low)
+    last = try parse_id(high else low)
+    if last < first { return none }
+    ranges.push(Range { first, last })
+  }
+
+  IdSet { ranges }
+}
+
+pub fn parse_id(digits: Str) -> Id? { Id.of(try digits.parse_digits(10)) }
+
+fn Range.text(self) -> Text {
+  if @first == @last { "{@first}" } else { "{@first}-{@last}" }
+}
+
+pub IdSet is Shown {
+  fn text(self) -> Text { @ranges.map(range => range.text()).join(",") }
+}
+
+pub IdSet is FromText {
+  misfit = "must be a list such as 0-3,8"
+  fn read(text: Str) -> IdSet? { parse(text) }
+}
