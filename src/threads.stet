@@ -1,0 +1,66 @@
+// What the kernel says about one thread, in its files stat and status.
+import ./ids { Id, IdSet }
+import ./regions { ByteCount }
+
+// CPU time, in the kernel's hundredths of a second.
+pub type Ticks = Size
+
+pub data Thread {
+  id: Id,
+  started: Ticks,  // after boot. It tells a thread from an earlier one with the same id
+  name: Text,
+  is_running: Bool,
+  cpu: Id,       // where it last ran, which may have been long ago
+  ticks: Ticks,  // all the CPU time that it has used
+  allowed_cpus: IdSet,
+}
+
+pub data Malformed {}
+
+// The positions in stat, as proc_pid_stat(5) numbers them.
+const state_field = 3
+const user_time_field = 14
+const system_time_field = 15
+const start_time_field = 22
+const processor_field = 39
+
+// Returns none for a thread that has ended, and is only waiting to be collected.
+pub fn parse(stat: Str, status: Str) -> Thread? {
+  // A thread chooses its own name, which may have spaces and parentheses in it.
+  (id, some(after_id)) = stat.cut_text(" (") else fail Malformed {}
+  (name, some(after_name)) = after_id.cut_last(')') else fail Malformed {}
+  fields = after_name.words().list()
+  state = fields.first() else fail Malformed {}
+  if state is "Z" | "X" { return none }
+
+  ticks = number_at(fields, user_time_field) + number_at(fields, system_time_field)
+  Thread {
+    id: ids.parse_id(id) else fail Malformed {},
+    started: number_at(fields, start_time_field),
+    name,
+    is_running: state == "R",
+    cpu: Id.of(number_at(fields, processor_field)) else fail Malformed {},
+    ticks: Ticks.of(ticks) else fail Malformed {},
+    allowed_cpus: status_ids(status, "Cpus_allowed_list") else fail Malformed {},
+  }
+}
+
+fn number_at(fields: [Str], position: Int) -> Size {
+  digits = fields.get(position - state_field) else fail Malformed {}
+  Size.of(digits.parse_digits(10) else fail Malformed {}) else fail Malformed {}
+}
+
+fn status_value(status: Str, name: Str) -> Str? {
+  for line in status.lines() {
+    if line.cut(':') is (label, some(value)) and label == name { return value.trim() }
+  }
+
+  none
+}
+
+pub fn status_ids(status: Str, name: Str) -> IdSet? { ids.parse(try status_value(status, name)) }
+
+pub fn status_bytes(status: Str, name: Str) -> ByteCount? {
+  kilobytes = try status_value(status, name)?.strip_suffix(" kB")?.parse_digits(10)
+  ByteCount.of(i128(kilobytes) * 1024)
+}
