@@ -1,0 +1,59 @@
+// Made-up machines and jobs, which the other tests share.
+import ./ids { Id, IdSet }
+import ./layout { Distance, Layout, Node, Spare }
+import ./readings { Job, Reading }
+import ./regions { ByteCount }
+import ./threads { Thread, Ticks }
+
+pub const gib = 1 << 30
+pub const cores_per_node = 4
+
+pub fn id_set(text: Str) -> IdSet { ids.parse(text) else panic("it's a list") }
+
+// Returns a machine whose nodes have these sizes in GiB, and four cores each. Two nodes are 20
+// apart.
+pub fn machine(sizes: [Int]) -> Layout {
+  Layout {
+    nodes: List.filled_by(sizes.size, at => Node {
+      id: at,
+      cpus: id_set("{at * cores_per_node}-{(at + 1) * cores_per_node - 1}"),
+      cores: cores_per_node,
+      bytes: sizes[at] * gib,
+      distances: List.filled_by(sizes.size, to => Distance(if to == at { 10 } else { 20 })),
+    }),
+  }
+}
+
+pub fn job(take layout: Layout) -> Job { Job { pid: 100, name: "solver", layout } }
+
+// Returns a line of numa_maps for anonymous memory, with this many GiB on each node.
+pub fn region(sizes: [Int], policy: Str = "default", address: Str = "7f0000000000") -> Text {
+  var line = "{address} {policy} anon={sizes.sum() * gib / 4096}"
+  for node, size in sizes {
+    if size > 0 { line.add(" N{node}={size * gib / 4096}") }
+  }
+
+  line + " kernelpagesize_kB=4"
+}
+
+// Returns a running thread. Unless it's pinned to its CPU, it may run anywhere.
+pub fn thread(id: Id, cpu: Id, ticks: Ticks, is_pinned: Bool = false) -> Thread {
+  allowed_cpus = if is_pinned { ids.of([cpu]) } else { id_set("0-1023") }
+  Thread { id, started: 7, name: "solver", is_running: true, cpu, ticks, allowed_cpus }
+}
+
+// Returns a reading of a job that has the machine to itself.
+pub fn reading(layout: Layout, second: Size, threads: [Thread], numa_maps: [Text]) -> Reading {
+  found = regions.parse(numa_maps, layout.node_ids()) catch e { panic("{e}") }
+  used = regions.bytes_by_node(found, layout.size())
+  Reading {
+    after_ms: second * 1000,
+    spare: layout.all().map(node => {
+      Spare { free: ByteCount(max(layout.nodes[node].bytes - used[node], 0)), file_cache: 0 }
+    }),
+    allowed_nodes: none,
+    high_water: 0,
+    threads,
+    numa_maps,
+  }
+}
