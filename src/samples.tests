@@ -1,4 +1,5 @@
 // Made-up machines and jobs, which the other tests share.
+import ./history { History }
 import ./ids { Id, IdSet }
 import ./layout { Distance, Layout, Node, Spare }
 import ./readings { Job, Reading }
@@ -55,5 +56,32 @@ pub fn reading(layout: Layout, second: Size, threads: [Thread], numa_maps: [Text
     high_water: 0,
     threads,
     numa_maps,
+  }
+}
+
+// Returns the history of a job whose memory stays as it is. Each row of `cpus` is a reading, with
+// the CPU of each thread. Every thread is busy all the time.
+pub fn watch(
+  layout: Layout,
+  numa_maps: [Text],
+  cpus: [List<Id>],
+  are_pinned: Bool = false,
+) -> History {
+  follow(layout, List.filled_by(cpus.size, second => {
+    seen = List.filled_by(cpus[second].size, at => {
+      thread(100 + at, cpus[second][at], second * 100, are_pinned)
+    })
+
+    reading(layout, second, seen, numa_maps)
+  }))
+}
+
+pub fn follow(layout: Layout, taken: [Reading]) -> History {
+  {
+    var history = History(job(layout), taken[0])
+    for next in taken[1..] { history.add(next) }
+    history
+  } catch e {
+    panic("{e}")
   }
 }

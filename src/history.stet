@@ -1,0 +1,169 @@
+// Follows a job from one reading to the next. It keeps the regions of only two readings, so a long
+// watch of a large job doesn't take much memory.
+import ./ids { Id, IdSet }
+import ./layout { Layout, Spare }
+import ./readings { Job, Reading }
+import ./regions { ByteCount, Region }
+import ./threads { Thread, Ticks }
+
+// The job's memory at one reading.
+pub data Snapshot {
+  regions: List<Region>,
+  bytes: List<Int>,    // by node
+  spare: List<Spare>,  // by node
+  allowed_nodes: IdSet?,
+}
+
+// One reading's totals by node. The ticks are those used since the reading before.
+pub data Point { after_ms: Size, bytes: List<Int>, ticks: List<Int> }
+
+// Where one thread used its CPU time. Its home is the node where it was first seen working. If it's
+// later barred from that node, then somebody moved it on purpose, and it starts a new track.
+pub data Track {
+  thread: Id,
+  name: Text,
+  home: Size,
+  ticks: List<Int>,  // by node
+  allowed_cpus: IdSet,
+}
+
+type LastSeen { ticks: Ticks, track: Size? = none }
+
+pub type History {
+  pub readonly job: Job,
+  pub readonly timeline: List<Point> = [],
+  pub readonly tracks: List<Track> = [],
+  // The reading with the most memory, which the next launch needs room for.
+  pub readonly fullest: Frozen<Snapshot>,
+  // The last reading with nearly as much. A job that's ending frees its memory, and what's left
+  // then doesn't show where it was.
+  pub readonly settled: Frozen<Snapshot>,
+  pub readonly high_water: ByteCount = 0,
+  // The most threads that were busy between two readings.
+  pub readonly busy_threads: Size = 0,
+  // By node, the memory that appeared between readings in which just one thread ran.
+  pub readonly solo_growth: List<Int>,
+  last_seen: Map<(Id, Ticks), LastSeen> = Map(),
+  total_ticks: Ticks = 0,
+}
+
+pub table Problem | message: Str {
+  wrong_nodes     | "the reading's nodes aren't the layout's"
+  out_of_order    | "the reading is earlier than the one before it"
+  unknown_cpu     | "a thread ran on a CPU that isn't in the layout"
+  too_many_ticks  | "the threads used an impossible amount of CPU time"
+}
+
+const settled_percent = 90
+
+pub fn History.new(take job: Job, first: Reading) -> History {
+  snapshot = snapshot_of(job.layout, first)
+  solo_growth = List.filled(job.layout.size(), 0)
+  var history = History { job, fullest: snapshot, settled: snapshot, solo_growth }
+  history.record(first, snapshot)
+  history
+}
+
+// After a failure the history may hold part of the reading, so don't go on with it.
+pub fn History.add(edit self, reading: Reading) {
+  if reading.after_ms < @watched_ms() { fail Problem.out_of_order }
+  @record(reading, snapshot_of(@job.layout, reading))
+}
+
+pub fn History.watched_ms(self) -> Size { @timeline[@timeline.size - 1].after_ms }
+
+// Returns the CPU time that was used on each node during the watch.
+pub fn History.ticks(self) -> List<Int> {
+  @job.layout.all().map(node => @timeline.sum(point => point.ticks[node]))
+}
+
+pub fn Track.total(self) -> Int { @ticks.sum() }
+
+pub fn Track.may_run_on(self, layout: Layout, node: Size) -> Bool {
+  @allowed_cpus.overlaps(layout.nodes[node].cpus)
+}
+
+pub fn Snapshot.may_use_memory_of(self, layout: Layout, node: Size) -> Bool {
+  layout.nodes[node].bytes > 0 and (@allowed_nodes?.has(layout.nodes[node].id) else true)
+}
+
+fn snapshot_of(layout: Layout, reading: Reading) -> Frozen<Snapshot> {
+  if reading.spare.size != layout.size() { fail Problem.wrong_nodes }
+  found = regions.parse(reading.numa_maps, layout.node_ids())
+  bytes = regions.bytes_by_node(found, layout.size())
+  Frozen.of(Snapshot {
+    regions: found,
+    bytes,
+    spare: reading.spare,
+    allowed_nodes: reading.allowed_nodes,
+  })
+}
+
+fn History.record(edit self, reading: Reading, snapshot: Frozen<Snapshot>) {
+  var ticks = List.filled(@job.layout.size(), 0), used_by_each = List<Int>()
+  for thread in reading.threads {
+    (node, used) = @follow(thread) else continue
+    @total_ticks = Ticks.of(@total_ticks + used) else fail Problem.too_many_ticks
+    ticks[node] += used
+    if used > 0 { used_by_each.push(used) }
+  }
+
+  @busy_threads = max(@busy_threads, count_busy(used_by_each))
+  if used_by_each.size == 1 and @timeline.last() is some(before) {
+    for node, bytes in snapshot.bytes {
+      @solo_growth[node] = max(@solo_growth[node] + bytes - before.bytes[node], 0)
+    }
+  }
+
+  // Memory that has since been freed or moved no longer counts.
+  for node, bytes in snapshot.bytes { @solo_growth[node] = min(@solo_growth[node], bytes) }
+
+  total = snapshot.bytes.sum()
+  if total >= @fullest.bytes.sum() { @fullest = snapshot }
+  if total * 100 >= @fullest.bytes.sum() * settled_percent { @settled = snapshot }
+  @high_water = max(@high_water, reading.high_water)
+  @timeline.push(Point { after_ms: reading.after_ms, bytes: snapshot.bytes, ticks })
+}
+
+// Adds a sighting to the thread's track, and returns its node and the time that it has used since
+// the last one. Returns none if it's idle, since an idle thread's CPU is only where it once ran.
+fn History.follow(edit self, thread: Thread) -> (Size, Ticks)? {
+  // A thread that was there before the watch began didn't use its time during the watch.
+  before_watch = if @timeline.is_empty() { thread.ticks } else { 0 }
+  edit seen =
+    @last_seen.get_or_insert((thread.id, thread.started), LastSeen { ticks: before_watch })
+
+  // The count can go back when a thread calls exec, and so takes over the main thread's id.
+  used = Ticks.of(thread.ticks - seen.ticks) else 0
+  seen.ticks = thread.ticks
+  if used == 0 and not thread.is_running { return none }
+
+  node = @job.layout.node_of_cpu(thread.cpu) else fail Problem.unknown_cpu
+  at = if seen.track is some(known)
+      and thread.allowed_cpus.overlaps(@job.layout.nodes[@tracks[known].home].cpus) {
+    known
+  } else {
+    @tracks.push(Track {
+      thread: thread.id,
+      name: thread.name,
+      home: node,
+      ticks: List.filled(@job.layout.size(), 0),
+      allowed_cpus: thread.allowed_cpus,
+    })
+
+    @tracks.size - 1
+  }
+
+  seen.track = at
+  edit track = @tracks[at]
+  track.name = thread.name
+  track.allowed_cpus = thread.allowed_cpus
+  track.ticks[node] += used
+  (node, used)
+}
+
+// A helper thread that hardly runs doesn't need a core of its own, but many of them together do.
+fn count_busy(used_by_each: [Int]) -> Size {
+  most = used_by_each.max() else return 0
+  max(used_by_each.count(used => used * 10 >= most), used_by_each.sum() / most)
+}

@@ -1,0 +1,75 @@
+import ./samples { follow, gib, job, machine, reading, region, thread, watch }
+
+const two = machine([16, 16])
+
+// Each item is one reading's threads.
+fn follow_threads(sightings: [List<Thread>]) -> History {
+  follow(two, List.filled_by(sightings.size, at => reading(two, at, sightings[at], [])))
+}
+
+test "CPU time counts on the node where the thread is seen" {
+  history = watch(two, [], [[0, 4], [0, 4], [5, 4], [6, 4]])
+  expect history.ticks() == [100, 500]
+  expect history.tracks.map(track => (track.home, track.ticks)) == [(0, [100, 200]), (1, [0, 300])]
+  expect history.watched_ms() == 3000 and history.busy_threads == 2
+}
+
+test "time from before the watch doesn't count, but all of a new thread's does" {
+  history = follow_threads([[thread(1, 0, 9000)], [thread(1, 0, 9010), thread(2, 4, 30)]])
+  expect history.ticks() == [10, 30]
+}
+
+test "a sleeping thread's last CPU says nothing" {
+  asleep = Thread { ..thread(1, 999, 50), is_running: false }
+  history = follow_threads([[asleep], [asleep], [thread(1, 4, 60)]])
+  expect history.tracks.map(track => (track.home, track.ticks)) == [(1, [0, 10])]
+}
+
+test "a thread that one reading missed isn't counted twice" {
+  expect follow_threads([[thread(1, 0, 500)], [], [thread(1, 0, 520)]]).ticks() == [20, 0]
+}
+
+test "a new thread with an old id has its own track" {
+  history = follow_threads([[thread(1, 0, 500)], [Thread { ..thread(1, 4, 20), started: 8 }]])
+  expect history.tracks.map(track => (track.home, track.ticks)) == [(0, [0, 0]), (1, [0, 20])]
+}
+
+test "a thread that's pinned to another node has a new home" {
+  history = watch(two, [], [[0], [0], [4]], are_pinned: true)
+  expect history.tracks.map(track => (track.home, track.ticks)) == [(0, [100, 0]), (1, [0, 100])]
+}
+
+test "helpers only need cores when they add up" {
+  expect count_busy([]) == 0
+  expect count_busy([100, 98, 50, 1, 2]) == 3
+  expect count_busy([100] + List.filled(60, 5)) == 4
+}
+
+test "the fullest reading is kept, and so is the last one before the job frees its memory" {
+  sizes: List<List<Int>> = [[1, 0], [11, 0], [5, 5], [1, 0]]
+  history = follow(two, List.filled_by(4, at => reading(two, at, [], [region(sizes[at])])))
+  expect history.fullest.bytes == [11 * gib, 0]
+  expect history.settled.bytes == [5 * gib, 5 * gib]
+  expect history.timeline.map(point => point.bytes[0] / gib) == [1, 11, 5, 1]
+}
+
+test "growth is noted while just one thread runs" {
+  history = follow(two, [
+    reading(two, 0, [thread(1, 0, 0)], [region([1, 0])]),
+    reading(two, 1, [thread(1, 0, 100)], [region([7, 0])]),
+    reading(two, 2, [thread(1, 0, 200), thread(2, 4, 100)], [region([8, 1])]),
+  ])
+
+  expect history.solo_growth == [6 * gib, 0]
+}
+
+test "a reading that doesn't fit the job is refused" {
+  start = reading(two, 5, [], [])
+  var history = History(job(two), start)
+  expect history.add(reading(two, 4, [], [])) fails Problem.out_of_order
+  expect history.add(Reading { ..start, spare: [] }) fails Problem.wrong_nodes
+  expect history.add(reading(two, 6, [thread(1, 8, 1)], [])) fails Problem.unknown_cpu
+
+  endless = reading(two, 6, [thread(2, 0, 1 << 56), thread(3, 0, 1)], [])
+  expect history.add(endless) fails Problem.too_many_ticks
+}
