@@ -1,0 +1,49 @@
+// Files of readings.
+import io
+import json
+import ./history { History }
+import ./readings
+import ./regions
+
+pub data Damaged { line_number: Int, reason: Text }
+
+pub data Loaded { history: History, is_cut_short: Bool }
+
+// Reads standard input if there's no file.
+pub fn load(file: Path?) -> Loaded {
+  var input = io.reader_or_stdin(file), line_number = 1
+  {
+    job = readings.parse_job(input.read_line() else fail Ended {})
+    line_number += 1
+    var history = History(job, readings.parse_reading(input.read_line() else fail Ended {}))
+    while input.read_line() is some(line) {
+      line_number += 1
+      reading = readings.parse_reading(line) catch e {
+        // A watch that was killed may have left half a line, and the rest is still worth having.
+        if is_json(line) or input.read_line() is not none { fail e }
+        return Loaded { history, is_cut_short: true }
+      }
+
+      history.add(reading)
+    }
+
+    Loaded { history, is_cut_short: false }
+  } catch e {
+    reason: Text = match e {
+      io.Error(error) => fail error
+      Ended(_) => "the file ends before its first reading"
+      json.Error(error) => "not what `farside watch --save` writes: {error}"
+      history.Problem(problem) => problem.message
+      regions.Problem(problem) => problem.message
+    }
+
+    fail Damaged { line_number, reason }
+  }
+}
+
+data Ended {}
+
+fn is_json(line: [u8]) -> Bool {
+  _ = json.parse(line) catch _ { return false }
+  true
+}
