@@ -26,10 +26,7 @@ const processor_field = 39
 
 // Returns none for a thread that has ended, and is only waiting to be collected.
 pub fn parse(stat: Str, status: Str) -> Thread? {
-  // A thread chooses its own name, which may have spaces and parentheses in it.
-  (id, some(after_id)) = stat.cut_text(" (") else fail Malformed {}
-  (name, some(after_name)) = after_id.cut_last(')') else fail Malformed {}
-  fields = after_name.words().list()
+  (id, name, fields) = split(stat)
   state = fields.first() else fail Malformed {}
   if state is "Z" | "X" { return none }
 
@@ -43,6 +40,20 @@ pub fn parse(stat: Str, status: Str) -> Thread? {
     ticks: Ticks.of(ticks) else fail Malformed {},
     allowed_cpus: status_ids(status, "Cpus_allowed_list") else fail Malformed {},
   }
+}
+
+// Returns the name and the start time, which a zombie has too.
+pub fn identity(stat: Str) -> (Text, Ticks) {
+  (_, name, fields) = split(stat)
+  (copy name, number_at(fields, start_time_field))
+}
+
+// Returns the id, the name and the other fields. A thread chooses its own name, which may have
+// spaces and parentheses in it.
+fn split(stat: Str) -> (Str, Str, List<Str>) {
+  (id, some(after_id)) = stat.cut_text(" (") else fail Malformed {}
+  (name, some(after_name)) = after_id.cut_last(')') else fail Malformed {}
+  (id, name, after_name.words().list())
 }
 
 fn number_at(fields: [Str], position: Int) -> Size {

@@ -1,0 +1,75 @@
+import system { FakeDisk }
+import ./machines { process_files, stat, system_files }
+
+fn disk() -> FakeDisk {
+  var made = FakeDisk.new()
+  for (path, contents) in system_files() + process_files() {
+    made.files[path] = copy contents.bytes
+  }
+
+  made
+}
+
+with Fs, Disk, FileInfo, FileControl = disk()
+
+fn solver() -> Process {
+  find_process(100, read_layout("/sys/devices/system")) else panic("it's running")
+}
+
+fn read_now(process: Process) -> Reading? { process.read("/sys/devices/system", 5) }
+
+fn write(path: Str, contents: Str) { Fs.files[path] = copy contents.bytes }
+
+test "the layout has each node's cores, size and distances" {
+  nodes = read_layout("/sys/devices/system").nodes
+  expect nodes.map(node => (Int(node.id), "{node.cpus}", Int(node.cores), Int(node.bytes)))
+    == [(0, "0-3", 2, 16 << 30), (10, "4-7", 2, 16 << 30)]
+  expect nodes[1].distances == [21, 10]
+}
+
+test "a layout that makes no sense is refused" {
+  write("/sys/devices/system/node/node10/distance", each("10", "near far"))
+  expect read_layout("/sys/devices/system") fails Unexpected { .. }
+}
+
+test "a reading has the threads, the regions and each node's spare memory" {
+  reading = read_now(solver()) else panic("it's running")
+  expect reading.threads.map(thread => (Int(thread.id), Int(thread.cpu))) == [(100, 0), (99, 4)]
+  expect reading.numa_maps == ["7f00 default anon=1048576 N0=1048576 kernelpagesize_kB=4"]
+  expect reading.high_water == 4 << 30 and reading.allowed_nodes == ids.of([0, 10])
+  expect reading.spare[0] == Spare { free: 8 << 30, file_cache: 2 << 20 }
+  expect reading.spare[1].huge_pools
+    == [HugePool { page_size: 2 << 20, bytes: 8 << 20, free: 2 << 20 }]
+}
+
+test "a job is still read after its main thread has ended" {
+  write("/proc/100/stat", stat(100, 0, 0, state: "Z"))
+  write("/proc/100/task/100/stat", stat(100, 0, 0, state: "Z"))
+  write("/proc/100/task/100/numa_maps", "")
+  reading = read_now(solver()) else panic("one thread is running")
+  expect reading.threads.size == 1 and reading.numa_maps.size == 1
+}
+
+test "a thread that ends while it's read is left out" {
+  _ = Fs.files.swap_remove("/proc/100/task/99/status")
+  expect read_now(solver())?.threads.size == 1
+}
+
+test "regions that were read as the job ended aren't used" {
+  for id in [99, 100] {
+    write("/proc/100/task/{id}/status", "Cpus_allowed_list:\t0-7\n")
+  }
+
+  expect read_now(solver()) is none
+}
+
+test "a new process with the same id isn't the job" {
+  process = solver()
+  write("/proc/100/stat", stat(100, 0, 0, started: 8))
+  expect read_now(process) is none
+}
+
+test "being denied isn't taken for the job's end" {
+  Fs.denied = ["/proc/100/task/100/numa_maps"]
+  expect read_now(solver()) fails io.Error { reason: :denied, .. }
+}

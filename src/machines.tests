@@ -1,0 +1,55 @@
+// The files of /sys and /proc for a made-up machine, which the other tests share. It has two nodes
+// of 16 GiB, numbered 0 and 10, with two cores of two CPUs each.
+
+pub const system_folder = "/sys/devices/system"
+
+pub fn system_files() -> List<(Text, Text)> {
+  var files: List<(Text, Text)> = [("{system_folder}/node/online", "0,10\n")]
+  for (id, cpus, distances) in [(0, "0-3", "10 21"), (10, "4-7", "21 10")] {
+    folder = "{system_folder}/node/node{id}"
+    files.push(("{folder}/cpulist", "{cpus}\n"))
+    files.push(("{folder}/distance", "{distances}\n"))
+    files.push(
+      (
+        "{folder}/meminfo",
+        """
+          Node {id} MemTotal:       16777216 kB
+          Node {id} MemFree:         8388608 kB
+          Node {id} Active(file):       1024 kB
+          Node {id} Inactive(file):     1024 kB
+          """,
+      )
+    )
+  }
+
+  files.push(("{system_folder}/node/node10/hugepages/hugepages-2048kB/nr_hugepages", "4\n"))
+  files.push(("{system_folder}/node/node10/hugepages/hugepages-2048kB/free_hugepages", "1\n"))
+  for cpu in 0..8 {
+    siblings = "{cpu / 2 * 2}-{cpu / 2 * 2 + 1}\n"
+    files.push(("{system_folder}/cpu/cpu{cpu}/topology/thread_siblings_list", siblings))
+  }
+
+  files
+}
+
+pub fn stat(id: Int, cpu: Int, ticks: Int, state: Str = "R", started: Int = 7) -> Text {
+  "{id} (solver) {state} {"0 ".repeat(10)}{ticks} {"0 ".repeat(7)}{started} {"0 ".repeat(16)}{cpu} 0\n"
+}
+
+// Process 100 has threads 100 and 99, and 4 GiB on node 0.
+pub fn process_files() -> List<(Text, Text)> {
+  var files: List<(Text, Text)> = [("/proc/100/stat", stat(100, 0, 0))]
+  for (id, cpu) in [(100, 0), (99, 4)] {
+    folder = "/proc/100/task/{id}"
+    files.push(("{folder}/stat", stat(id, cpu, 0)))
+    files.push(
+      (
+        "{folder}/status",
+        "VmHWM:\t 4194304 kB\nCpus_allowed_list:\t0-7\nMems_allowed_list:\t0,10\n",
+      )
+    )
+    files.push(("{folder}/numa_maps", "7f00 default anon=1048576 N0=1048576 kernelpagesize_kB=4\n"))
+  }
+
+  files
+}
