@@ -1,21 +1,62 @@
 import cli
 import io
 import system
+import ./history
+import ./ids { Id }
+import ./kernel
+import ./regions
 import ./report
 import ./saved
+import ./watch
+
+// The only file that's ever written is a new one for the readings.
+claim never uses files except [files.read, io.create_new, io.File.add, io.File.sync, io.sync_parent]
 
 // Compares where a job's threads run with where its memory lives, and recommends a placement for
 // its next launch.
 type Command =
+  | watch(pid: Id, WatchOptions)  // watch a live process, and report on it
   | report(file: cli.FileOrDash)  // report on saved readings
 
+data WatchOptions {
+  duration: Span = 10s,  // how long to watch, unless the process ends or you press Ctrl-C
+  interval: Span = 1s,   // how long to wait between readings
+  save: cli.File?,       // also save the readings in this new file
+  layout: cli.File?,     // read the layout from this copy of /sys/devices/system
+}
+
+type Span = Duration where it > 0s, "must be longer than 0s"
+
 Command is cli.Cli
+
+WatchOptions is cli.Cli {
+  duration as "--for TIME"
+  interval as "--every TIME"
+  layout as "--layout FOLDER"
+}
 
 fn main() -> u8 {
   command = cli.read<Command>("farside") catch e { return cli.report(e) }
   match command {
+    :watch(pid, options) => report_live(pid, options)
     :report(file) => report_saved(file.path())
   }
+}
+
+fn report_live(pid: Id, options: WatchOptions) -> u8 {
+  schedule = watch.Schedule { duration: options.duration, interval: options.interval }
+  system_folder: Path = options.layout?.path() else "/sys/devices/system"
+  watched = watch.run(pid, schedule, system_folder, options.save?.path()) catch e {
+    return match e {
+      watch.NotRunning(_) => complain("no process {pid} is running with memory of its own")
+      kernel.Unexpected(unexpected) => complain("can't make sense of {unexpected.file}")
+      io.Error(error) => complain("{error}")
+      history.Problem(problem) => complain(problem.message)
+      regions.Problem(problem) => complain(problem.message)
+    }
+  }
+
+  print(report.text(watched))
 }
 
 fn report_saved(file: Path?) -> u8 {

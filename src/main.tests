@@ -1,5 +1,10 @@
 // These tests run the real main on a simulated machine.
-import server/scenarios { CommandResult, run_command }
+import sim
+import tasks
+import server/scenarios {
+  CommandResult, read_file, remove_file, run_command, start_command, write_file,
+}
+import ./machines { process_files, stat, system_files }
 import ./samples { follow, job, machine, reading, region, thread }
 
 const two = machine([16, 16])
@@ -61,5 +66,82 @@ test "a missing file, a wrong command and help" with scenarios {
     expect run_command("report x") == refusal(`"x": no such file or folder`)
     expect run_command("guess").exit_code == 2
     expect run_command("--help").stdout.contains("usage")
+  })
+}
+
+fn with_live_job(scene: fn()) {
+  // The reports give the length of the watch, which slow reads would add to.
+  sim.set_max_delay(0ms)
+  scenarios.run(main, autostart: false, () => {
+    for (path, contents) in system_files() + process_files() { write_file(path, contents) }
+    scene()
+  })
+}
+
+test "saved readings give the same report as the watch that saved them" with scenarios {
+  with_live_job(() => {
+    watcher = start_command("watch 100 --for 3s --save out")
+    _ = tasks.sleep(500ms)
+    for second in 1..=3 {
+      write_file("/proc/100/task/100/stat", stat(100, 0, second * 100))
+      write_file("/proc/100/task/99/stat", stat(99, 4, second * 100))
+      _ = tasks.sleep(1s)
+    }
+
+    expect watcher.wait_for_exit(1s) == 0
+    expect watcher.stdout().contains("4 readings over 3.0 s, with up to 2 busy threads")
+    expect run_command("report out") == CommandResult { stdout: watcher.stdout() }
+  })
+}
+
+type Ending = interrupt | terminate | job_ends
+
+test "a watch that ends early reports what it has" with scenarios {
+  with_live_job(() => {
+    watcher = start_command("watch 100 --for 1h --save out")
+    _ = tasks.sleep(2500ms)
+    match each(Ending.all) {
+      :interrupt => watcher.signal(:int)
+      :terminate => watcher.signal(:term)
+      :job_ends => remove_file("/proc/100/stat")
+    }
+
+    expect watcher.wait_for_exit(2s) == 0
+    expect watcher.stdout().contains("3 readings over 2.0 s")
+    expect run_command("report out") == CommandResult { stdout: watcher.stdout() }
+  })
+}
+
+test "a watch that's killed leaves its readings" with scenarios {
+  with_live_job(() => {
+    watcher = start_command("watch 100 --for 1h --save out")
+    _ = tasks.sleep(2500ms)
+    watcher.signal(:kill)
+    expect run_command("report out").stdout.contains("3 readings over 2.0 s")
+  })
+}
+
+test "an existing file isn't overwritten" with scenarios {
+  with_live_job(() => {
+    write_file("out", "yesterday's readings")
+    expect run_command("watch 100 --save out") == refusal(`"out": it already exists`)
+    expect read_file("out") == "yesterday's readings"
+  })
+}
+
+test "of two watches that save to one file, just one does" with scenarios {
+  with_live_job(() => {
+    watchers = [start_command("watch 100 --save out"), start_command("watch 100 --save out")]
+    expect watchers.map(watcher => watcher.wait_for_exit(1m) else -1).sorted() == [0, 1]
+    expect run_command("report out").stdout == watchers[0].stdout() + watchers[1].stdout()
+  })
+}
+
+test "a watch needs a process and a time" with scenarios {
+  with_live_job(() => {
+    expect run_command("watch 5 --save out")
+      == refusal("no process 5 is running with memory of its own")
+    expect read_file("out") is none
+    expect run_command(each("watch", "watch x", "watch 100 --every 0s")).exit_code == 2
   })
 }
