@@ -1,0 +1,85 @@
+import ./ids { Id }
+import ./samples { follow, machine, reading, region, thread, watch }
+import ./threads { Thread }
+
+const two = machine([16, 16])
+
+fn findings(history: History) -> Text { text(history, diagnosis.of(history)) }
+
+// One thread fills node 0, and then works beside another on node 1.
+fn startup(first: Thread, second: Thread) -> History {
+  follow(two, [
+    reading(two, 0, [first], []),
+    reading(two, 1, [Thread { ..first, ticks: 100 }], [region([8, 0])]),
+    reading(
+      two,
+      9,
+      [Thread { ..first, ticks: 900 }, Thread { ..second, ticks: 900 }],
+      [region([8, 0])],
+    ),
+  ])
+}
+
+test "a startup thread is an inference" {
+  expect findings(startup(thread(1, 0, 0), thread(2, 4, 0))) == """
+
+    Findings
+      MISTAKE: memory looks claimed by one startup thread
+        Node 0 has 8.0 GiB, or 100% of the memory that goes wherever it's first touched, and did
+        50% of the work. It gained 8.0 GiB while only one thread was seen running. Largest
+        there: 7f0000000000 (8.0 GiB). That's the pattern when one thread fills the data before
+        the workers start. It's an inference: the kernel doesn't say which thread touched a
+        page.
+
+    """
+}
+
+test "what's said of memory doesn't depend on who the threads are" (id: u16, name: Text) {
+  usual = findings(startup(thread(1, 0, 0), thread(2, 4, 0)))
+  first = Thread { ..thread(Int(id) + 1, 0, 0), name }
+  expect findings(startup(first, Thread { ..thread(id, 4, 0), name })) == usual
+}
+
+test "wanderers are named, and their pages aren't" {
+  expect findings(watch(two, [region([8, 0])], [[0, 1], [0, 1], [0, 5]])) == """
+
+    Findings
+      MISTAKE: 1 thread wandered away
+        25% of the job's work was done by threads that had left the node where they were first
+        seen, while memory stayed there.
+          thread 101 (solver) left node 0, and did 50% of its work on node 1
+
+    """
+}
+
+test "only the first few wanderers are listed" {
+  history = watch(two, [region([8, 0])], [List.filled(7, Id(0)), List.filled(7, Id(4))])
+  expect findings(history).ends_with("100% of its work on node 1\n      and 2 more\n")
+}
+
+test "policies are notes" {
+  numa_maps = [region([4, 4], "interleave:0-1"), region([0, 2], "bind:1")]
+  expect findings(watch(two, numa_maps, [[0], [0]])) == """
+
+    Findings
+      No placement mistake was recognized.
+
+      Note: deliberate interleaving
+        8.0 GiB in 1 region is on nodes 0-1 by request (interleave:0-1), so it isn't counted as
+        a mistake.
+
+      Note: deliberate placement
+        2.0 GiB in 1 region is on node 1 by request (bind:1), so it isn't counted as a mistake.
+        Other nodes did 100% of the work.
+
+    """
+}
+
+test "the other causes, and an idle job" {
+  expect findings(watch(two, [region([8, 0])], [[4], [4]])).contains("MISTAKE: threads seem to")
+  expect findings(watch(two, [region([8, 0])], [[4]])).contains("No thread was seen working")
+
+  overflowed = findings(watch(machine([2, 16]), [region([2, 8])], [[0], [0]]))
+  expect overflowed.contains("Note: memory seems to have had no room")
+  expect not overflowed.contains("MISTAKE")
+}
