@@ -1,0 +1,179 @@
+// What the next launch needs room for, what room there is, and ways to divide the one among the
+// other.
+import ./distance { Memory }
+import ./history { History, Snapshot }
+import ./layout { Layout }
+import ./regions { Policy, Region }
+
+// Pages that compete for the same room: ordinary memory, or huge pages of one size. The amounts are
+// in units, so that a huge page is never split between nodes.
+data Pool {
+  unit: Int,         // in bytes
+  room: List<Int>,   // by node
+  fixed: List<Int>,  // by node, what would be there however the job was launched
+  movable: Size,
+}
+
+pub type Footprint {
+  pub readonly now: Memory,
+  // What numactl, or whatever started the job, gave it as a policy.
+  pub readonly launch_policy: Policy,
+  // How far the kernel's record of the job's peak is above anything that the watch saw.
+  pub readonly unseen_bytes: Size,
+  fixed_mixed: List<Int>,
+  pools: List<Pool>,
+}
+
+// A way to place the memory that can be moved.
+pub type Division =
+  | interleave(List<Size>)  // page by page, over these nodes
+  | blocks(List<Size>)      // an equal block on each of these nodes
+  | fill(List<Size>)        // filling each of these nodes before going on to the next
+
+pub data Divided {
+  memory: Memory,
+  overfull: Size?,  // a node that hasn't the room for its part
+}
+
+// The kernel needs some of each node for itself, and for the job's page tables.
+const reserved_percent = 2
+
+pub fn of(history: History) -> Footprint {
+  layout = history.job.layout
+  snapshot = history.fullest
+
+  // A region without a policy of its own shows the process's, and nobody gives the stack one.
+  launch_policy = snapshot.regions.first_where(region => region.is_main_stack)?.policy
+    else Policy { mode: :first_touch, text: "default" }
+
+  ordinary = snapshot.regions.filter(region => region.backing != :huge_pool)
+  unseen_bytes = Size(max(history.high_water - ordinary.sum(region => region.bytes()), 0))
+  var first = pool_of(layout, ordinary, launch_policy, 1, ordinary_room(layout, snapshot, ordinary))
+  first.movable += unseen_bytes
+
+  var pools: List<Pool> = [first]
+  huge = snapshot.regions.filter(region => region.backing == :huge_pool)
+  for page_size, members in huge.group_by(region => Int(region.page_size)) {
+    room = huge_room(layout, snapshot, members, page_size)
+    pools.push(pool_of(layout, members, launch_policy, page_size, room))
+  }
+
+  mixed = snapshot.regions.filter(region => {
+    region.policy.mode == :interleaved or region.backing == :file_cache
+  })
+
+  Footprint {
+    now: Memory { bytes: snapshot.bytes, mixed: regions.bytes_by_node(mixed, layout.size()) },
+    launch_policy,
+    unseen_bytes,
+    fixed_mixed: regions.bytes_by_node(
+      mixed.filter(region => not is_movable(region, launch_policy)),
+      layout.size(),
+    ),
+    pools,
+  }
+}
+
+// A policy that the program sets for a region wins over the one that it's launched with.
+fn is_movable(region: Region, launch_policy: Policy) -> Bool {
+  region.backing != :file_cache
+    and (region.policy.mode == :first_touch or region.policy == launch_policy)
+}
+
+fn pool_of(
+  layout: Layout,
+  members: [Region],
+  launch_policy: Policy,
+  unit: Int,
+  room: [Int],
+) -> Pool {
+  fixed = members.filter(region => not is_movable(region, launch_policy))
+  movable = members.filter(region => is_movable(region, launch_policy))
+  Pool {
+    unit,
+    room: room.map(bytes => bytes / unit),
+    fixed: regions.bytes_by_node(fixed, layout.size()).map(bytes => bytes / unit),
+    movable: movable.sum(region => region.bytes()) / unit,
+  }
+}
+
+// This run will have ended by the next launch, so what it has now is room too. Its file pages are
+// already in the node's count of cached files.
+fn ordinary_room(layout: Layout, snapshot: Snapshot, ordinary: [Region]) -> List<Int> {
+  held = regions.bytes_by_node(ordinary, layout.size())
+  own = regions.bytes_by_node(
+    ordinary.filter(region => region.backing == :anonymous),
+    layout.size(),
+  )
+  layout.all().map(node => {
+    spare = snapshot.spare[node]
+    reserved = layout.nodes[node].bytes * reserved_percent / 100
+    max(held[node], own[node] + spare.free + spare.file_cache - reserved)
+  })
+}
+
+fn huge_room(layout: Layout, snapshot: Snapshot, members: [Region], page_size: Int) -> List<Int> {
+  held = regions.bytes_by_node(members, layout.size())
+  layout.all().map(node => {
+    pool = snapshot.spare[node].huge_pools.first_where(pool => pool.page_size == page_size)
+    held[node] + (pool?.free else 0)
+  })
+}
+
+pub fn Footprint.divide(self, division: Division) -> Divided {
+  var bytes = List.filled(@now.bytes.size, 0), mixed = @fixed_mixed, overfull: Size? = none
+  for pool in @pools {
+    moved = match division {
+      :interleave(nodes) | :blocks(nodes) => spread(pool.movable, nodes, bytes.size)
+      :fill(nodes) => {
+        fill(pool.movable, nodes, List.filled_by(bytes.size, at => pool.room[at] - pool.fixed[at]))
+      }
+    }
+
+    for node, amount in moved {
+      bytes[node] += (pool.fixed[node] + amount) * pool.unit
+      if division is :interleave(_) { mixed[node] += amount * pool.unit }
+      if pool.fixed[node] + amount > pool.room[node] { overfull = overfull else node }
+    }
+  }
+
+  // A placement mustn't fit by leaving memory out.
+  if bytes.sum() != @now.bytes.sum() + @unseen_bytes { panic("the division lost count of memory") }
+  Divided { memory: Memory { bytes, mixed }, overfull }
+}
+
+// Divides `total` as evenly as it goes among `nodes`, and returns the amounts by node.
+fn spread(total: Size, nodes: [Size], node_count: Size) -> List<Int> {
+  require not nodes.is_empty(), nodes.all(node => node < node_count)
+  claim result.size == node_count and result.sum() == total
+
+  var amounts = List.filled(node_count, 0), left: Int = total
+  for at, node in nodes {
+    invariant amounts.sum() + left == total and (at < nodes.size or left == 0)
+
+    amount = left / (nodes.size - at)
+    amounts[node] += amount
+    left -= amount
+  }
+
+  amounts
+}
+
+// Fills each of `nodes` in turn, and returns the amounts by node. The last takes whatever is left,
+// even if that's more than its room.
+fn fill(total: Size, nodes: [Size], room: [Int]) -> List<Int> {
+  require not nodes.is_empty(), nodes.all(node => node < room.size)
+  claim result.size == room.size and result.sum() == total
+
+  var amounts = List.filled(room.size, 0), left: Int = total
+  for node in nodes[..nodes.size - 1] {
+    invariant amounts.sum() + left == total
+
+    amount = min(left, room[node])
+    amounts[node] += amount
+    left -= amount
+  }
+
+  amounts[nodes[nodes.size - 1]] += left
+  amounts
+}

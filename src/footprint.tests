@@ -1,0 +1,73 @@
+import ./layout { HugePool, Spare }
+import ./readings { Reading }
+import ./samples { follow, gib, machine, reading, region, watch }
+
+const two = machine([16, 16])
+
+fn footprint(numa_maps: [Text]) -> Footprint { of(watch(two, numa_maps, [[]])) }
+
+fn in_gib(divided: Divided) -> (List<Int>, Size?) {
+  (divided.memory.bytes.map(bytes => bytes / gib), divided.overfull)
+}
+
+test "first-touch memory goes where it's told" {
+  job = footprint([region([8, 0])])
+  expect in_gib(job.divide(:fill([1]))) == ([0, 8], none)
+  expect job.divide(:blocks([0, 1])).memory == Memory { bytes: [4 * gib, 4 * gib], mixed: [0, 0] }
+  expect job.divide(:interleave([0, 1])).memory.mixed == [4 * gib, 4 * gib]
+}
+
+test "files, and regions with policies of their own, stay and take up room" {
+  file = "7e00 default file=/mesh N0=262144 kernelpagesize_kB=4"
+  job = footprint([
+    region([8, 0]),
+    region([2, 2], "interleave:0-1"),
+    region([0, 6], "bind:1"),
+    file,
+  ])
+  expect in_gib(job.divide(:fill([0]))) == ([11, 8], none)
+  expect in_gib(job.divide(:fill([1]))) == ([3, 16], 1)
+  expect job.divide(:fill([0])).memory.mixed == [3 * gib, 2 * gib]
+}
+
+test "a policy that came from the launch can be changed by the next" {
+  job = footprint([region([8, 0], "bind:0"), "7ffc bind:0 stack anon=1 N0=1 kernelpagesize_kB=4"])
+  expect job.launch_policy.text == "bind:0"
+  expect job.divide(:fill([1])).memory.bytes == [0, 8 * gib + 4096]
+}
+
+test "a node is filled up to its reserve, and the rest goes on" {
+  divided = footprint([region([10, 10])]).divide(:fill([1, 0]))
+  reserve = 16 * gib / 50
+  expect divided.memory.bytes == [4 * gib + reserve, 16 * gib - reserve]
+  expect divided.overfull is none
+}
+
+test "other programs' memory isn't room, but cached files are" {
+  seen = reading(two, 0, [], [region([8, 0])])
+  for (file_cache, overfull) in [(0, Size.of(1)), (5 * gib, none)] {
+    spare = [seen.spare[0], Spare { free: 4 * gib, file_cache }]
+    expect of(follow(two, [Reading { ..seen, spare }])).divide(:fill([1])).overfull == overfull
+  }
+}
+
+test "room is left for a peak that the watch missed" {
+  seen = Reading { ..reading(two, 0, [], [region([8, 0])]), high_water: 20 * gib }
+  job = of(follow(two, [seen]))
+  expect job.unseen_bytes == 12 * gib
+  expect in_gib(job.divide(:fill([0]))) == ([20, 0], 0)
+}
+
+test "huge pages stay whole, and only fit in a pool of their size" {
+  seen = reading(two, 0, [], ["7f00 default file=/huge/grid huge N0=3 kernelpagesize_kB=1048576"])
+  huge_pools = [
+    HugePool { page_size: 2 << 20, bytes: 4 * gib, free: 4 * gib },
+    HugePool { page_size: gib, bytes: 4 * gib, free: 2 * gib },
+  ]
+
+  spare = [seen.spare[0], Spare { free: 8 * gib, file_cache: 0, huge_pools }]
+  job = of(follow(two, [Reading { ..seen, spare }]))
+  expect job.divide(:interleave([0, 1])).memory.bytes == [gib, 2 * gib]
+  expect job.divide(:interleave([0, 1])).overfull is none
+  expect job.divide(:fill([1])).overfull == 1
+}
