@@ -1,0 +1,170 @@
+// The ways that the next launch could be placed, each with its estimate and anything in its way.
+import ./distance { Estimate, Memory, Team }
+import ./footprint { Division, Footprint }
+import ./history { History }
+import ./layout { Layout }
+
+// Of two that are equally good, the earlier kind is preferred.
+pub type Kind =
+  | as_now
+  | one_node  // threads and memory are bound to one node
+  | pinned  // threads stay on the node where they start, and the memory is as it is now
+  | overflow  // threads are on one node, and the memory that doesn't fit is on the nearest others
+  | interleaved  // threads are on several nodes, and memory is interleaved over them
+  | own_data  // each thread touches its own data first, which takes a change to the program
+
+pub type Obstacle = too_few_cores(Int) | no_room(Size)
+
+pub data Placement {
+  kind: Kind,
+  thread_nodes: List<Size>,
+  memory_nodes: List<Size>,  // those that the movable memory is sent to
+  bytes: List<Int>,          // by node, all of the job's memory
+  estimate: Estimate,
+  obstacle: Obstacle?,
+}
+
+pub type Planner {
+  history: read History,
+  layout: read Layout,
+  footprint: read Footprint,
+  pub readonly needed_cores: Int,
+}
+
+// Returns none if there's nothing to place: no work was seen, or no memory.
+pub fn planner(history: History, footprint: Footprint) -> Planner? {
+  if history.ticks().sum() == 0 or footprint.now.bytes.sum() == 0 { return none }
+
+  // A job that has more threads than the cores it's allowed doesn't need more than it has now.
+  layout = history.job.layout
+  allowed = layout.all().filter(node => {
+    history.tracks.any(track => track.ticks[node] > 0 or track.may_run_on(layout, node))
+  })
+
+  needed_cores = min(history.busy_threads, cores_of(layout, allowed))
+  Planner { history, layout, footprint, needed_cores }
+}
+
+pub fn Planner.as_now(self) -> Placement { @keep_memory(:as_now, @observed_teams()) }
+
+// Every thread does all of its work at home.
+pub fn Planner.pinned(self) -> Placement {
+  teams = @observed_teams().map(team => @team_on(team.home, team.work.sum()))
+  placement = @keep_memory(:pinned, teams)
+  Placement {
+    ..placement,
+    obstacle: @lack_of_cores(placement.thread_nodes) else placement.obstacle,
+  }
+}
+
+// Returns the placements that move memory. There are too many sets of nodes to try them all, so
+// each set is some node and its nearest neighbors.
+pub fn Planner.alternatives(self) -> List<Placement> {
+  ticks = @history.ticks()
+  usable = @layout.all().filter(node => {
+    @layout.nodes[node].cores > 0 and (@has_memory(node) or ticks[node] > 0)
+  })
+
+  var found = List<Placement>(), groups = Set<List<Size>>()
+  for node in usable.filter(node => @has_memory(node)) {
+    alone = @divide(:one_node, [node], :fill([node]))
+    if alone.obstacle is some(:no_room(_)) {
+      order = @nearest_first(node, @layout.all().filter(other => @has_memory(other)))
+      if order.size > 1 { found.push(@divide(:overflow, [node], :fill(order))) }
+    }
+
+    found.push(alone)
+    if @smallest_group(@nearest_first(node, usable)) is some(group) { groups.add(group) }
+  }
+
+  groups.add(usable)
+  for group in groups {
+    holders = group.filter(node => @has_memory(node))
+    if holders.size < 2 { continue }
+    found.push(@divide(:interleaved, group, :interleave(holders)))
+    found.push(@divide(:own_data, group, :blocks(holders)))
+  }
+
+  found
+}
+
+fn Planner.has_memory(self, node: Size) -> Bool {
+  @history.fullest.may_use_memory_of(@layout, node)
+}
+
+fn Planner.nearest_first(self, from: Size, nodes: [Size]) -> List<Size> {
+  nodes.sorted_by(node => (node != from, Int(@layout.distance(from, node))))
+}
+
+// Returns the fewest of these nodes, from the front, that the job can be interleaved over.
+fn Planner.smallest_group(self, nodes: [Size]) -> List<Size>? {
+  for count in 2..=nodes.size {
+    if @lack_of_cores(nodes[..count]) is not none { continue }
+    group = nodes[..count].sorted()
+    holders = group.filter(node => @has_memory(node))
+    if holders.size >= 2 and @footprint.divide(:interleave(holders)).overfull is none {
+      return group
+    }
+  }
+
+  none
+}
+
+fn Planner.divide(self, kind: Kind, thread_nodes: [Size], division: Division) -> Placement {
+  divided = @footprint.divide(division)
+  teams = thread_nodes.map(node => @team_on(node, @layout.nodes[node].cores))
+  memory_nodes = match division {
+    :interleave(nodes) | :blocks(nodes) | :fill(nodes) => nodes
+  }
+
+  Placement {
+    kind,
+    thread_nodes,
+    memory_nodes,
+    bytes: divided.memory.bytes,
+    estimate: distance.estimate(@layout, teams, divided.memory, @needed_cores),
+    obstacle: @lack_of_cores(thread_nodes) else @lack_of_room(divided.memory, divided.overfull),
+  }
+}
+
+fn Planner.keep_memory(self, kind: Kind, teams: [Team]) -> Placement {
+  memory = @footprint.now
+  Placement {
+    kind,
+    thread_nodes: @layout.all().filter(node => teams.any(team => team.work[node] > 0)),
+    memory_nodes: @layout.all().filter(node => memory.bytes[node] > 0),
+    bytes: memory.bytes,
+    estimate: distance.estimate(@layout, teams, memory, @needed_cores),
+    obstacle: @lack_of_room(memory, none),
+  }
+}
+
+fn Planner.observed_teams(self) -> List<Team> {
+  var work = List.filled(@layout.size(), List.filled(@layout.size(), 0))
+  for track in @history.tracks {
+    for node, ticks in track.ticks { work[track.home][node] += ticks }
+  }
+
+  @layout.all().filter(home => work[home].sum() > 0).map(home => Team { home, work: work[home] })
+}
+
+fn Planner.team_on(self, home: Size, amount: Int) -> Team {
+  Team { home, work: @layout.all().map(node => if node == home { amount } else { 0 }) }
+}
+
+fn Planner.lack_of_cores(self, nodes: [Size]) -> Obstacle? {
+  cores = cores_of(@layout, nodes)
+  if cores < @needed_cores { :too_few_cores(cores) } else { none }
+}
+
+// The readings can show more on a node than it holds, as when the same pages are mapped twice.
+fn Planner.lack_of_room(self, memory: Memory, overfull: Size?) -> Obstacle? {
+  :no_room(
+    try (overfull
+      else @layout.all().first_where(node => memory.bytes[node] > @layout.nodes[node].bytes))
+  )
+}
+
+fn cores_of(layout: Layout, nodes: [Size]) -> Int {
+  nodes.sum(node => Int(layout.nodes[node].cores))
+}
