@@ -1,0 +1,98 @@
+// Compares the placements, and picks one for the next launch.
+import ./diagnosis { Diagnosis }
+import ./distance { Estimate }
+import ./footprint { Footprint }
+import ./history { History }
+import ./layout { Layout }
+import ./placements { Kind, Placement }
+
+pub data Comparison {
+  best_of_each_kind: List<Placement>,  // the first is the job as it runs now
+  recommended: Placement?,             // none if nothing fits
+  needed_cores: Int,
+}
+
+// The estimates are rough, so a smaller difference than this isn't worth a change.
+const margin = 0.05
+
+// Returns none if there's nothing to place: no work was seen, or no memory.
+pub fn compare(history: History, needs: Footprint, found: Diagnosis) -> Comparison? {
+  // A recommendation never puts more memory on a node than it holds.
+  claim if result is some(comparison) and comparison.recommended is some(placement) {
+    every at, node in history.job.layout.nodes { placement.bytes[at] <= node.bytes }
+  }
+
+  planner = try placements.planner(history, needs)
+  as_now = planner.as_now()
+  var candidates: List<Placement> = [as_now]
+  if not found.wanderers.is_empty() { candidates.push(planner.pinned()) }
+  candidates.append(planner.alternatives())
+
+  best_of_each_kind = Kind.all.filter_map(kind => {
+    copy candidates
+      .filter(placement => placement.kind == kind)
+      .min_by(placement => rank(placement, as_now))
+  })
+
+  keeps_launch = needs.launch_policy.mode == :interleaved
+  recommended = choose(history.job.layout, as_now, best_of_each_kind, keeps_launch)
+  Comparison { best_of_each_kind, recommended, needed_cores: planner.needed_cores }
+}
+
+fn choose(
+  layout: Layout,
+  as_now: Placement,
+  candidates: [Placement],
+  keeps_launch: Bool,
+) -> Placement? {
+  claim if result is some(placement) { can_launch(layout, placement) }
+  claim if can_launch(layout, as_now) { result is not none }
+
+  launchable = candidates.filter(placement => can_launch(layout, placement))
+  if not can_launch(layout, as_now) {
+    return launchable.min_by(placement => rank(placement, as_now))
+  }
+
+  if keeps_launch { return as_now }
+
+  better = launchable.filter(placement => is_worth_it(placement, as_now))
+  better.min_by(placement => rank(placement, as_now)) else as_now
+}
+
+// This tests the sizes itself, so that the guarantee doesn't depend on how placements are made.
+fn can_launch(layout: Layout, placement: Placement) -> Bool {
+  placement.obstacle is none
+    and placement.kind != :own_data
+    and placement.bytes.size == layout.nodes.size
+    and layout.all().all(node => placement.bytes[node] <= layout.nodes[node].bytes)
+}
+
+// A change mustn't be a bet on which kind of job this is. Pinning is only offered for threads that
+// wandered, and needs no margin, because one slow thread can hold up all the others.
+pub fn is_worth_it(placement: Placement, as_now: Placement) -> Bool {
+  (private, shared) = costs(placement.estimate)
+  (private_now, shared_now) = costs(as_now.estimate)
+  gain_needed = if placement.kind is :pinned { 0.0 } else { margin }
+  private <= private_now * (1.0 + margin)
+    and shared <= shared_now * (1.0 + margin)
+    and private + shared < (private_now + shared_now) * (1.0 - gain_needed)
+}
+
+// A node's memory is taken to keep up with its own cores, and to slow down in proportion after
+// that.
+fn costs(estimate: Estimate) -> (F64, F64) {
+  slowdown = max(estimate.load, 1.0)
+  (estimate.private * slowdown, estimate.shared * slowdown)
+}
+
+// The least is best. Of equals, that's the one with fewer nodes, and then the one where the job's
+// memory already is.
+fn rank(placement: Placement, as_now: Placement) -> (Bool, F64, Int, Int) {
+  (private, shared) = costs(placement.estimate)
+  (
+    placement.obstacle is not none,
+    ((private + shared) * 100.0).round(),
+    placement.thread_nodes.size,
+    -placement.thread_nodes.sum(node => as_now.bytes[node]),
+  )
+}

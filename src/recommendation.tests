@@ -1,0 +1,109 @@
+import ./ids { Id }
+import ./layout { HugePool, Spare }
+import ./readings { Reading }
+import ./samples { follow, gib, machine, reading, region, thread, watch }
+
+const two = machine([16, 16])
+const all_cpus: List<Id> = [0, 1, 2, 3, 4, 5, 6, 7]
+
+fn recommend(history: History) -> Placement? {
+  try compare(history, footprint.of(history), diagnosis.of(history))?.recommended
+}
+
+fn advice(layout: Layout, numa_maps: [Text], before: [Id], after: [Id]) -> Text {
+  chosen = recommend(watch(layout, numa_maps, [copy before, copy after])) else return "nothing"
+  "{chosen.kind} {chosen.thread_nodes}"
+}
+
+test "a wide job that started on one node is interleaved" {
+  expect advice(two, [region([8, 0])], all_cpus, all_cpus) == "interleaved [0, 1]"
+}
+
+test "a job that fits on one node is bound to the one with its memory" {
+  expect advice(two, [region([0, 8])], [0, 4], [0, 4]) == "one_node [1]"
+  expect advice(two, [region([8, 0])], [0, 1], [4, 5]) == "one_node [0]"
+}
+
+test "a job isn't bound to a node that's too small for it" {
+  expect advice(machine([4, 16]), [region([0, 8])], [0], [0]) == "one_node [1]"
+  expect advice(two, [region([4, 15])], [0], [0]) == "overflow [1]"
+}
+
+test "a job takes no more nodes than it needs" {
+  cpus: List<Id> = [0, 1, 4, 5, 8, 9, 12, 13]
+  expect advice(machine([16, 16, 16, 16]), [region([0, 0, 8, 0])], cpus, cpus)
+    == "interleaved [0, 2]"
+}
+
+test "wide jobs are pinned if even two threads swapped nodes" {
+  expect advice(two, [region([4, 4])], all_cpus, [4, 1, 2, 3, 0, 5, 6, 7]) == "pinned [0, 1]"
+}
+
+test "a job that's well placed is left alone" {
+  expect advice(two, [region([4, 4])], all_cpus, all_cpus) == "as_now [0, 1]"
+  expect advice(two, [region([0, 8])], [4, 5], [6, 7]) == "as_now [1]"
+}
+
+test "so is one that was launched interleaved" {
+  stack = "7ffc interleave:0-1 stack anon=2 N0=1 N1=1 kernelpagesize_kB=4"
+  expect advice(two, [region([4, 4], "interleave:0-1"), stack], [0], [0]) == "as_now [0]"
+}
+
+test "readings that overfill a node aren't recommended as they are" {
+  expect advice(two, [region([20, 0])], all_cpus, all_cpus) == "interleaved [0, 1]"
+  expect advice(two, [region([20, 20])], all_cpus, all_cpus) == "nothing"
+  expect advice(two, [region([20, 0], "bind:0"), region([0, 1])], [0], [0]) == "nothing"
+}
+
+type Gib = Int where 0 <= it <= 12
+type Cpu = Int where 0 <= it <= 11
+
+// One node of a generated machine, and what's on it in GiB.
+data Contents { touched: Gib, interleaved: Gib, huge: Gib, others: Gib, free: Gib, free_huge: Gib }
+
+test "a recommendation has all of the job, and fits beside the other programs" (
+  nodes: [Contents; 3],
+  moves: List<(Cpu, Cpu)>,
+) {
+  layout = machine(nodes.map(node => {
+    node.touched + node.interleaved + node.huge + node.others + node.free + node.free_huge
+  }))
+
+  numa_maps: List<Text> = [
+    region(nodes.map(node => Int(node.touched))),
+    region(nodes.map(node => Int(node.interleaved)), "interleave:0-2"),
+    "7e00 default huge N0={nodes[0].huge} N1={nodes[1].huge} N2={nodes[2].huge} "
+      + "kernelpagesize_kB=1048576",
+  ]
+
+  spare = nodes.map(node => Spare {
+    free: node.free * gib,
+    file_cache: 0,
+    huge_pools: [
+      HugePool {
+        page_size: gib,
+        bytes: (node.huge + node.free_huge) * gib,
+        free: node.free_huge * gib,
+      },
+    ],
+  })
+
+  history = follow(layout, List.filled_by(2, second => {
+    seen = List.filled_by(moves.size, at => {
+      thread(at, if second == 0 { moves[at].0 } else { moves[at].1 }, second * 100)
+    })
+
+    Reading { ..reading(layout, second, seen, numa_maps), spare }
+  }))
+
+  total = nodes.sum(node => node.touched + node.interleaved + node.huge) * gib
+  chosen = recommend(history) else {
+    expect total == 0 or moves.is_empty()
+    return
+  }
+
+  expect chosen.bytes.sum() == total
+  for at, node in nodes {
+    expect node.interleaved * gib <= chosen.bytes[at] <= layout.nodes[at].bytes - node.others * gib
+  }
+}
