@@ -1,0 +1,128 @@
+// The part of the report that compares placements, and says how to launch the job next time.
+import ./footprint { Footprint }
+import ./layout { Layout }
+import ./placements { Kind, Placement }
+import ./recommendation { Comparison }
+import ./wording { columns, heading, paragraph, size }
+
+table title(kind: Kind) -> Str {
+  :as_now      => "As it runs now"
+  :one_node    => "Bound to one node"
+  :pinned      => "Threads pinned"
+  :overflow    => "One node, overflowing"
+  :interleaved => "Interleaved"
+  :own_data    => "Threads fill own data"
+}
+
+pub fn text(layout: Layout, needs: Footprint, comparison: Comparison) -> Text {
+  comparison_table(layout, comparison)
+    + heading("Next launch")
+    + next_launch(layout, needs, comparison)
+}
+
+fn comparison_table(layout: Layout, comparison: Comparison) -> Text {
+  var rows: List<List<Text>> = [["", "Threads on", "Memory on", "Private", "Shared", "Load"]]
+  for placement in comparison.best_of_each_kind {
+    rows.push([
+      title(placement.kind),
+      "{layout.ids_of(placement.thread_nodes)}",
+      "{layout.ids_of(main_holders(layout, placement))}",
+      placement.estimate.private.to_fixed(1),
+      placement.estimate.shared.to_fixed(1),
+      placement.estimate.load.to_fixed(2),
+      remark(layout, comparison, placement),
+    ])
+  }
+
+  heading("Placements")
+    + columns(rows, [:left, :left, :left, :right, :right, :right])
+    + "\n"
+    + paragraph(
+      "Private is the mean distance to memory if each thread keeps to its own data, and Shared if "
+        + "all threads use all of it. Local memory is 10. A load above 1 asks more of one node's "
+        + "memory than its own cores could. These are estimates, so time the next run."
+    )
+}
+
+// Leaves out the nodes with under 1% of the memory, such as a few pages of a shared library.
+fn main_holders(layout: Layout, placement: Placement) -> List<Size> {
+  least = min(placement.bytes.sum() / 100, placement.bytes.max() else 0)
+  layout.all().filter(node => placement.bytes[node] >= max(least, 1))
+}
+
+fn remark(layout: Layout, comparison: Comparison, placement: Placement) -> Text {
+  match placement.obstacle {
+    some(:too_few_cores(cores)) => "has {cores} of the {comparison.needed_cores} cores needed"
+    some(:no_room(node)) => "no room on node {layout.nodes[node].id}"
+    none if placement.kind is :own_data => "needs a change to the code"
+    none => if comparison.recommended == placement { "<- recommended" } else { "" }
+  }
+}
+
+fn next_launch(layout: Layout, needs: Footprint, comparison: Comparison) -> Text {
+  chosen = comparison.recommended
+    else return paragraph("None of these placements fits the machine, so none is recommended.")
+
+  var parts: List<Text> = [paragraph(instruction(layout, needs, chosen))]
+  if command(layout, chosen) is some(line) { parts.push("    {line}\n") }
+  if chosen.kind is not :as_now { parts.push(expected_memory(layout, needs, chosen)) }
+
+  own_data = comparison.best_of_each_kind.first_where(placement => placement.kind == :own_data)
+  if own_data is some(ideal)
+      and ideal.obstacle is none
+      and recommendation.is_worth_it(ideal, chosen) {
+    parts.push(
+      paragraph(
+        "If the threads keep to their own data, a change to the code would do better: pin them, and "
+          + "have each one be the first to write its own part."
+      )
+    )
+  }
+
+  parts.join("\n")
+}
+
+fn instruction(layout: Layout, needs: Footprint, chosen: Placement) -> Text {
+  nodes = wording.nodes(layout, chosen.thread_nodes)
+  match chosen.kind {
+    :as_now if needs.launch_policy.mode is :interleaved => {
+      "Launch it as before. It was launched interleaved, which is taken to be deliberate."
+    }
+    :as_now => "Launch it as before. No other way to launch it both fits and is clearly better."
+    :one_node => "Keep the threads and their memory together on {nodes}:"
+    :pinned =>
+      "Pin the threads, so that they stay with their memory. For an OpenMP program, that's:"
+    :overflow => "Keep the threads on {nodes}, with as much of the memory as fits there:"
+    :interleaved => "Interleave the memory over the nodes that run the threads, to share the load:"
+    :own_data => panic("a change to the code is never the recommendation")
+  }
+}
+
+fn command(layout: Layout, chosen: Placement) -> Text? {
+  numactl = "numactl --cpunodebind={layout.ids_of(chosen.thread_nodes)}"
+  memory = layout.ids_of(chosen.memory_nodes)
+  match chosen.kind {
+    :as_now | :own_data => none
+    :one_node => "{numactl} --membind={memory} COMMAND"
+    :pinned => "OMP_PROC_BIND=spread OMP_PLACES=cores {numactl} COMMAND"
+    :overflow => "{numactl} --preferred={layout.ids_of(chosen.thread_nodes)} COMMAND"
+    :interleaved => "{numactl} --interleave={memory} COMMAND"
+  }
+}
+
+fn expected_memory(layout: Layout, needs: Footprint, chosen: Placement) -> Text {
+  var rows = List<List<Text>>()
+  for at, node in layout.nodes {
+    if chosen.bytes[at] > 0 {
+      rows.push(["  node {node.id}", size(chosen.bytes[at]), "of", size(node.bytes)])
+    }
+  }
+
+  introduction = if chosen.kind is not :pinned and needs.unseen_bytes * 100 > chosen.bytes.sum() {
+    "At its peak, which was {size(needs.unseen_bytes)} above anything in the readings, it would use:"
+  } else {
+    "At its fullest, it would use:"
+  }
+
+  paragraph(introduction) + columns(rows, [:left, :right, :left, :right])
+}

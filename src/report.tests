@@ -1,0 +1,107 @@
+import ./ids { Id }
+import ./layout { Layout }
+import ./readings { Reading }
+import ./samples { follow, gib, machine, reading, region, thread, watch }
+
+const two = machine([16, 16])
+const all_cpus: List<Id> = [0, 1, 2, 3, 4, 5, 6, 7]
+
+fn report(layout: Layout, numa_maps: [Text], before: [Id], after: [Id]) -> Text {
+  text(watch(layout, numa_maps, [copy before, copy after]))
+}
+
+test "placements are compared, and one is recommended" {
+  expect report(two, [region([8, 0])], all_cpus, all_cpus).cut_text("\nPlacements\n").1 == """
+                             Threads on  Memory on  Private  Shared  Load
+      As it runs now         0-1         0             15.0    15.0  2.00
+      Bound to one node      0           0             10.0    10.0  2.00  has 4 of the 8 cores needed
+      Interleaved            0-1         0-1           15.0    15.0  1.00  <- recommended
+      Threads fill own data  0-1         0-1           10.0    15.0  1.00  needs a change to the code
+
+      Private is the mean distance to memory if each thread keeps to its own data, and Shared if
+      all threads use all of it. Local memory is 10. A load above 1 asks more of one node's
+      memory than its own cores could. These are estimates, so time the next run.
+
+    Next launch
+      Interleave the memory over the nodes that run the threads, to share the load:
+
+        numactl --cpunodebind=0-1 --interleave=0-1 COMMAND
+
+      At its fullest, it would use:
+        node 0  4.0 GiB  of  16.0 GiB
+        node 1  4.0 GiB  of  16.0 GiB
+
+      If the threads keep to their own data, a change to the code would do better: pin them, and
+      have each one be the first to write its own part.
+
+    """
+}
+
+test "each kind of placement has its command" {
+  expect report(two, [region([0, 8])], [0, 4], [0, 4])
+    .contains("numactl --cpunodebind=1 --membind=1 COMMAND")
+  expect report(two, [region([4, 15])], [0], [0])
+    .contains("numactl --cpunodebind=1 --preferred=1 COMMAND")
+  expect report(two, [region([4, 4])], all_cpus, all_cpus.reversed())
+    .contains("OMP_PROC_BIND=spread OMP_PLACES=cores numactl --cpunodebind=0-1 COMMAND")
+  expect report(two, [region([4, 4])], all_cpus, all_cpus).ends_with("is clearly better.\n")
+}
+
+test "a command has the kernel's numbers for the nodes" {
+  var nodes = two.nodes
+  nodes[1].id = 8
+  expect report(Layout { nodes }, ["7f00 default N8=999999 kernelpagesize_kB=4"], [0, 4], [0, 4])
+    .contains("numactl --cpunodebind=8 --membind=8 COMMAND")
+}
+
+test "a peak that the watch missed is mentioned" {
+  history = follow(two, List.filled_by(2, at => {
+    Reading { ..reading(two, at, [thread(1, 4, at)], [region([8, 0])]), high_water: 10 * gib }
+  }))
+
+  expect text(history).ends_with(
+    "2.0 GiB above anything in the readings, it would use:\n    node 0  10.0 GiB  of  16.0 GiB\n"
+  )
+}
+
+test "sometimes there's nothing to recommend" {
+  expect report(machine([16]), [region([8])], [0], [0]).ends_with("so all memory is local.\n")
+  expect report(two, [region([8, 0])], [], []).ends_with("until the job is seen at work.\n")
+  expect report(two, [region([20, 20])], [0], [0]).ends_with("so none is recommended.\n")
+}
+
+type Gib = Int where 0 <= it <= 9
+type Cpu = Int where 0 <= it <= 11
+
+table Policy | text: Str {
+  none_set   | "default"
+  local      | "local"
+  bound      | "bind:1"
+  striped    | "interleave:0-2"
+}
+
+data Area { policy: Policy, sizes: [Gib; 3], is_stack: Bool }
+
+test "any job gets a report, and a mistake needs memory that was first touched" (
+  sizes: [Gib; 3],
+  steps: List<(List<Area>, List<Cpu>)>,
+  are_pinned: Bool,
+) {
+  layout = machine(sizes.map(size => Int(size) * 4))
+  taken = List.filled_by(steps.size, second => {
+    (areas, cpus) = steps[second]
+    numa_maps = areas.map(area => {
+      region(area.sizes.map(size => Int(size)), area.policy.text)
+        + if area.is_stack { " stack" } else { "" }
+    })
+
+    seen = List.filled_by(cpus.size, at => thread(at, cpus[at], second * 100, are_pinned))
+    reading(layout, second, seen, numa_maps)
+  })
+
+  written = text(follow(layout, [reading(layout, 0, [], [])] + taken))
+  expect not written.contains("NaN")
+  if steps.all(step => step.0.all(area => area.policy is :bound | :striped)) {
+    expect not written.contains("MISTAKE")
+  }
+}
