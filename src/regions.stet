@@ -78,7 +78,10 @@ pub fn parse(lines: [Text], node_ids: [Int]) -> List<Region> {
 
 fn parse_line(line: Str, node_ids: [Int]) -> Region? {
   (address, some(after_address)) = line.cut(' ') else fail Problem.malformed
-  if address.parse_digits(16) is none { fail Problem.malformed }
+  if address.is_empty() or address.bytes.any(digit => digit.to_digit(16) is none) {
+    fail Problem.malformed
+  }
+
   (policy, rest) = cut_policy(after_address)
 
   var pages = List.filled(node_ids.size, Size(0))

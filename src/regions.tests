@@ -43,6 +43,10 @@ test "any counts and page sizes add up" (rows: List<(u16, u16, u16)>) {
   expect bytes_by_node(parse(lines, [0, 8]), 2) == expected
 }
 
+test "an address may be in the top half of the address space" {
+  expect one("fff8000100000000 default N0=4 kernelpagesize_kB=8").bytes() == 32_768
+}
+
 test "a region with no pages is left out" {
   expect parse(["7f00 default", "7f01 interleave:0-1 file=/lib/libm.so"], [0, 1]) == []
 }
