@@ -9,6 +9,10 @@ import ./samples { follow, job, machine, reading, region, thread }
 
 const two = machine([16, 16])
 
+const startup: [u8] = embed "../examples/startup.jsonl"
+const wandered: [u8] = embed "../examples/wandered.jsonl"
+const interleaved: [u8] = embed "../examples/interleaved.jsonl"
+
 fn saved_lines() -> List<Text> {
   [job(two).line()] + List.filled_by(3, second => {
     seen = [thread(100, 0, second * 100), thread(101, 4, second * 100)]
@@ -31,6 +35,26 @@ test "saved readings come from a file or standard input" with scenarios {
     expect result.exit_code == 0 and result.stderr == ""
     expect result.stdout.starts_with("solver (pid 100): 3 readings over 2.0 s")
     expect run_command("report -", input: contents) == result
+  })
+}
+
+fn mistakes_and_commands(readings: [u8]) -> List<Text> {
+  lines = run_command("report -", input: readings).stdout.lines()
+  lines
+    .filter(line => line.contains("MISTAKE") or line.contains("numactl"))
+    .map(line => copy line.trim())
+}
+
+test "each example gets its diagnosis and its recommendation" with scenarios {
+  with_file("", () => {
+    expect mistakes_and_commands(startup) == [
+      "MISTAKE: memory looks claimed by one startup thread",
+      "numactl --cpunodebind=0-1 --interleave=0-1 COMMAND",
+    ]
+    expect mistakes_and_commands(wandered)
+      == ["MISTAKE: 2 threads wandered away", "numactl --cpunodebind=0 --membind=0 COMMAND"]
+    expect mistakes_and_commands(interleaved) == []
+    expect run_command("report -", input: interleaved).stdout.contains("deliberate interleaving")
   })
 }
 
