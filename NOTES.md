@@ -4,9 +4,10 @@
 - SPEC.md doesn't say what "saved readings" look like. Here they're a file that this tool wrote
   while it watched a process. A bare copy of numa_maps isn't enough, since it has no threads.
 - "More memory on a node than it holds" could mean the node's size, or what's left of it. Both are
-  respected: a placement has to fit beside what other programs were using during the watch.
+  respected: a placement has to fit beside what other programs had when the job was fullest.
 - Should a job that was launched interleaved ever be told to stop? Here it isn't. The alternatives
   are still compared, so that its owner can decide.
+- SPEC.md gives no thresholds. Those below are judgment, and haven't been tuned on a real server.
 
 ## Rules that must always hold
 1. Every size that I'm shown counts each region's pages at that region's own page size.
@@ -16,3 +17,38 @@
 5. I'm never told which thread touched a page, because nothing in the readings says so.
 6. Saved readings give the same report as the watch that saved them.
 7. Watching changes nothing: not the job, and not a file that was already there.
+
+## Other rules
+Watching:
+- A job is one process. Each rank of an MPI job is watched, and given advice, by itself.
+- Work is CPU time used during the watch, counted on the node where the thread is next seen.
+- A thread's home is the node where it's first seen working. If its affinity later bars that node,
+  it was moved on purpose, and has a new home.
+- `--save` refuses a file that exists. A last line that was cut short is left out, with a warning,
+  and any other damage is refused.
+- A region with pages but no page size is refused, and never guessed at.
+- A machine with one node, or a job that did no work, gets no diagnosis and no recommendation.
+
+Findings use the last reading that has at least 90% of the most memory seen:
+- Only the job's own memory under the default or local policy is judged, and only if that's at least
+  10% of all it has. Cached files aren't judged. Bound, preferred and interleaved memory get a note.
+- A thread wandered if 20% of its work was away from home while memory stayed there. A thread with
+  under 10% of the busiest one's work doesn't count, nor does a move to a node with more than twice
+  as much of the memory.
+- Memory is piled on a node that has 75% of it, or has the most and is full, if the node's share of
+  the work is 25 points smaller. That's put down to lack of room, and isn't a mistake, if the nodes
+  with the work are full or closed to the job. It's put down to earlier wandering if hardly any work
+  has its home there though every thread may run there, unless it was seen to grow under one thread.
+  Otherwise it's put down to a startup thread.
+
+Placements use the reading with the most memory:
+- Those that move memory also leave room for the kernel's record of the job's peak (VmHWM).
+- A node's room is its free memory, its cached files and this job's memory, less 2% of the node. Huge
+  pages need room in the node's pool of their size. Nodes outside the job's cpuset get no memory.
+- Cached files, and regions that the program itself bound or interleaved, stay where they are.
+- Each busy thread needs a core, up to the cores of the nodes where the job may run now. Hardware
+  threads don't count as cores, and other programs' use of the cores isn't considered.
+- A placement's cost is its distance, times its load if that's above 1. A change is recommended if
+  it's over 5% better on average, and no more than 5% worse for either private or shared data.
+  Pinning threads that wandered only has to be better on average.
+- A placement that needs a change to the code is compared, but is never the recommendation.
