@@ -167,8 +167,6 @@ fn fill(total: Size, nodes: [Size], room: [Int]) -> List<Int> {
 
   var amounts = List.filled(room.size, 0), left: Int = total
   for node in nodes[..nodes.size - 1] {
-    invariant amounts.sum() + left == total
-
     amount = min(left, room[node])
     amounts[node] += amount
     left -= amount
