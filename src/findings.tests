@@ -40,6 +40,19 @@ test "what's said of memory doesn't depend on who the threads are" (id: u16, nam
   expect findings(startup(first, Thread { ..thread(id, 4, 0), name })) == usual
 }
 
+test "a pile's largest regions are ranked and shown at their own page sizes" {
+  numa_maps: List<Text> = [
+    "7a00 default anon=262144 N0=262144 kernelpagesize_kB=4",
+    "7b00 default anon=32768 N0=32768 kernelpagesize_kB=64",
+    "7c00 default file=/huge/mesh huge N0=1536 kernelpagesize_kB=2048",
+    "7d00 default file=/huge/grid huge N0=4 N1=1 kernelpagesize_kB=1048576",
+  ]
+
+  written = findings(watch(two, numa_maps, [[0, 4], [0, 4]])).words().list().join(" ")
+  expect written.contains("Node 0 has 10.0 GiB, or 91% of the memory")
+  expect written.contains("Largest there: 7d00 (4.0 GiB), 7c00 (3.0 GiB), 7b00 (2.0 GiB).")
+}
+
 test "wanderers are named, and their pages aren't" {
   expect findings(watch(two, [region([8, 0])], [[0, 1], [0, 1], [0, 5]])) == """
 

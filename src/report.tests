@@ -1,7 +1,7 @@
 import ./ids { Id }
 import ./layout { Layout }
 import ./readings { Reading }
-import ./samples { follow, gib, machine, reading, region, thread, watch }
+import ./samples { follow, gib, id_set, machine, reading, region, thread, watch }
 
 const two = machine([16, 16])
 const all_cpus: List<Id> = [0, 1, 2, 3, 4, 5, 6, 7]
@@ -52,6 +52,40 @@ test "a command has the kernel's numbers for the nodes" {
   nodes[1].id = 8
   expect report(Layout { nodes }, ["7f00 default N8=999999 kernelpagesize_kB=4"], [0, 4], [0, 4])
     .contains("numactl --cpunodebind=8 --membind=8 COMMAND")
+}
+
+test "memory isn't interleaved over a node that has none, or that's closed to the job" {
+  (middle_size, allowed) = each((0, "0-2"), (16, "0,2"))
+  layout = machine([16, middle_size, 32])
+  history = follow(layout, List.filled_by(2, second => {
+    seen = List.filled_by(12, cpu => thread(cpu, cpu, second * 100))
+    Reading { ..reading(layout, second, seen, [region([8, 0, 0])]), allowed_nodes: id_set(allowed) }
+  }))
+
+  expect text(history).contains("""
+        numactl --cpunodebind=0-2 --interleave=0,2 COMMAND
+
+      At its fullest, it would use:
+        node 0  4.0 GiB  of  16.0 GiB
+        node 2  4.0 GiB  of  32.0 GiB
+
+    """)
+}
+
+test "the next launch has room for the fullest reading, though the job then shrank a little" {
+  sizes: List<List<Int>> = [[8, 8], [8, 7]]
+  history = follow(two, List.filled_by(2, at => {
+    reading(two, at, [thread(1, 0, at * 100)], [region(sizes[at])])
+  }))
+
+  expect text(history).ends_with("""
+        numactl --cpunodebind=0 --preferred=0 COMMAND
+
+      At its fullest, it would use:
+        node 0   15.7 GiB  of  16.0 GiB
+        node 1  327.7 MiB  of  16.0 GiB
+
+    """)
 }
 
 test "a peak that the watch missed is mentioned" {
