@@ -32,6 +32,7 @@ Watching:
 Findings use the last reading that has at least 90% of the most memory seen:
 - Only the job's own memory under the default or local policy is judged, and only if that's at least
   10% of all it has. Cached files aren't judged. Bound, preferred and interleaved memory get a note.
+  Only the growth of the judged memory counts as evidence of a startup thread.
 - A thread wandered if 20% of its work was away from home while memory stayed there. A thread with
   under 10% of the busiest one's work doesn't count, nor does a move to a node with more than twice
   as much of the memory.

@@ -54,7 +54,7 @@ pub fn find(history: History, touched: [Region], wanderers: [Wanderer]) -> Conce
 
   cause: Cause = if had_no_room(history, node, work, largest) {
     :no_room
-  } else if was_left_behind(history, node) {
+  } else if was_left_behind(history, node, bytes[node]) {
     :left_behind
   } else {
     :startup_thread
@@ -98,10 +98,9 @@ fn had_no_room(history: History, node: Size, work: [Int], region: Region) -> Boo
 
 // After a startup thread, a fair share of the workers would still be at home on its node. If hardly
 // any are, though all of them may run there, then the scheduler has probably moved them.
-fn was_left_behind(history: History, node: Size) -> Bool {
+fn was_left_behind(history: History, node: Size, piled_bytes: Int) -> Bool {
   work = wandering.work_by_home(history)
-  saw_startup =
-    history.solo_growth[node] * 2 >= history.settled.bytes[node] and history.busy_threads > 1
+  saw_startup = history.solo_growth[node] * 2 >= piled_bytes and history.busy_threads > 1
 
   not saw_startup
     and percent(work[node], work.sum()) < negligible_percent

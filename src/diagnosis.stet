@@ -1,7 +1,7 @@
 // Decides which of a job's memory can be a mistake at all, and what's wrong with it.
 import ./concentration { Concentration }
 import ./history { History }
-import ./regions { Region }
+import ./regions
 import ./wandering { Wanderer }
 
 pub data Diagnosis {
@@ -40,7 +40,7 @@ pub fn of(history: History) -> Diagnosis {
     not result.has_mistake()
   }
 
-  judged = history.settled.regions.filter(region => is_placed_by_first_touch(region))
+  judged = history.settled.regions.filter(region => region.is_placed_by_first_touch())
   touched = regions.bytes_by_node(judged, history.job.layout.size())
   if judged.is_empty() or touched.sum() * 100 < history.settled.bytes.sum() * judged_percent {
     return Diagnosis { touched, concentration: none, wanderers: [] }
@@ -48,8 +48,4 @@ pub fn of(history: History) -> Diagnosis {
 
   wanderers = wandering.find(history, touched)
   Diagnosis { touched, concentration: concentration.find(history, judged, wanderers), wanderers }
-}
-
-fn is_placed_by_first_touch(region: Region) -> Bool {
-  region.policy.mode == :first_touch and region.backing != :file_cache
 }

@@ -53,6 +53,32 @@ test "a pile's largest regions are ranked and shown at their own page sizes" {
   expect written.contains("Largest there: 7d00 (4.0 GiB), 7c00 (3.0 GiB), 7b00 (2.0 GiB).")
 }
 
+test "interleaved memory that grew under one thread is no evidence of a mistake" {
+  small = region([2, 0])
+  grown = [small, region([6, 6], "interleave:0-1", "7a00")]
+  history = follow(two, [
+    reading(two, 0, [thread(1, 4, 0)], [small]),
+    reading(two, 1, [thread(1, 4, 100)], grown),
+    reading(two, 2, [thread(1, 4, 200), thread(2, 5, 100)], grown),
+  ])
+
+  expect not findings(history).contains("It gained")
+  expect findings(history).contains("MISTAKE: threads seem to have wandered away before")
+}
+
+test "nor does interleaved memory hide the growth that is evidence" {
+  striped = region([6, 6], "interleave:0-1", "7a00")
+  grown = [region([2, 0]), striped]
+  history = follow(two, [
+    reading(two, 0, [thread(1, 4, 0)], [striped]),
+    reading(two, 1, [thread(1, 4, 100)], grown),
+    reading(two, 2, [thread(1, 4, 200), thread(2, 5, 100)], grown),
+  ])
+
+  expect findings(history).contains("It gained 2.0 GiB")
+  expect findings(history).contains("MISTAKE: memory looks claimed by one startup thread")
+}
+
 test "wanderers are named, and their pages aren't" {
   expect findings(watch(two, [region([8, 0])], [[0, 1], [0, 1], [0, 5]])) == """
 

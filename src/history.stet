@@ -41,8 +41,9 @@ pub type History {
   pub readonly high_water: ByteCount = 0,
   // The most threads that were busy between two readings.
   pub readonly busy_threads: Size = 0,
-  // By node, the memory that appeared between readings in which just one thread ran.
+  // By node, the first-touch memory that appeared between readings in which just one thread ran.
   pub readonly solo_growth: List<Int>,
+  last_touched: List<Int>,  // by node, the first-touch memory at the last reading
   last_seen: Map<(Id, Ticks), LastSeen> = Map(),
   total_ticks: Ticks = 0,
 }
@@ -58,8 +59,15 @@ const settled_percent = 90
 
 pub fn History.new(take job: Job, first: Reading) -> History {
   snapshot = snapshot_of(job.layout, first)
-  solo_growth = List.filled(job.layout.size(), 0)
-  var history = History { job, fullest: snapshot, settled: snapshot, solo_growth }
+  zeros = List.filled(job.layout.size(), 0)
+  var history = History {
+    job,
+    fullest: snapshot,
+    settled: snapshot,
+    solo_growth: zeros,
+    last_touched: zeros,
+  }
+
   history.record(first, snapshot)
   history
 }
@@ -109,20 +117,30 @@ fn History.record(edit self, reading: Reading, snapshot: Frozen<Snapshot>) {
   }
 
   @busy_threads = max(@busy_threads, count_busy(used_by_each))
-  if used_by_each.size == 1 and @timeline.last() is some(before) {
-    for node, bytes in snapshot.bytes {
-      @solo_growth[node] = max(@solo_growth[node] + bytes - before.bytes[node], 0)
-    }
-  }
-
-  // Memory that has since been freed or moved no longer counts.
-  for node, bytes in snapshot.bytes { @solo_growth[node] = min(@solo_growth[node], bytes) }
+  @follow_growth(snapshot, is_solo: used_by_each.size == 1 and not @timeline.is_empty())
 
   total = snapshot.bytes.sum()
   if total >= @fullest.bytes.sum() { @fullest = snapshot }
   if total * 100 >= @fullest.bytes.sum() * settled_percent { @settled = snapshot }
   @high_water = max(@high_water, reading.high_water)
   @timeline.push(Point { after_ms: reading.after_ms, bytes: snapshot.bytes, ticks })
+}
+
+fn History.follow_growth(edit self, snapshot: Snapshot, is_solo: Bool) {
+  var touched = List.filled(@job.layout.size(), 0)
+  for region in snapshot.regions {
+    if not region.is_placed_by_first_touch() { continue }
+    for node in 0..touched.size { touched[node] += region.bytes_on(node) }
+  }
+
+  for node, bytes in touched {
+    gained = if is_solo { bytes - @last_touched[node] } else { 0 }
+
+    // Memory that has since been freed or moved no longer counts.
+    @solo_growth[node] = (@solo_growth[node] + gained).clamp(0, bytes)
+  }
+
+  @last_touched = touched
 }
 
 // Adds a sighting to the thread's track, and returns its node and the time that it has used since

@@ -63,6 +63,16 @@ test "growth is noted while just one thread runs" {
   expect history.solo_growth == [6 * gib, 0]
 }
 
+test "growth that was later freed no longer counts" {
+  history = follow(two, [
+    reading(two, 0, [thread(1, 0, 0)], []),
+    reading(two, 1, [thread(1, 0, 100)], [region([7, 0])]),
+    reading(two, 2, [thread(1, 0, 200), thread(2, 4, 100)], [region([2, 0])]),
+  ])
+
+  expect history.solo_growth == [2 * gib, 0]
+}
+
 test "a reading that doesn't fit the job is refused" {
   start = reading(two, 5, [], [])
   var history = History(job(two), start)

@@ -49,6 +49,11 @@ pub fn Region.bytes(self) -> Int {
   @pages.sum(count => Int(count)) * @page_size
 }
 
+// Only this memory can be a mistake, or evidence of one.
+pub fn Region.is_placed_by_first_touch(self) -> Bool {
+  @policy.mode == :first_touch and @backing != :file_cache
+}
+
 // Adds up the regions' memory on each node.
 pub fn bytes_by_node(regions: [Region], node_count: Size) -> List<Int> {
   require regions.all(region => region.pages.size == node_count)
