@@ -43,7 +43,8 @@ Findings use the last reading that has at least 90% of the most memory seen:
   Otherwise it's put down to a startup thread.
 
 Placements use the reading with the most memory:
-- Those that move memory also leave room for the kernel's record of the job's peak (VmHWM).
+- Those that move memory also leave room for the kernel's record of the job's peak (VmHWM), and
+  for the most huge pages of each size in any reading.
 - A node's room is its free memory, its cached files and this job's memory, less 2% of the node. Huge
   pages need room in the node's pool of their size. Nodes outside the job's cpuset get no memory.
 - Cached files, and regions that the program itself bound or interleaved, stay where they are.

@@ -124,5 +124,9 @@ fn expected_memory(layout: Layout, needs: Footprint, chosen: Placement) -> Text 
     "At its fullest, it would use:"
   }
 
-  paragraph(introduction) + columns(rows, [:left, :right, :left, :right])
+  expected = paragraph(introduction) + columns(rows, [:left, :right, :left, :right])
+  if chosen.kind is :pinned or needs.allowance <= chosen.bytes.sum() / 100 { return expected }
+
+  expected
+    + paragraph("That allows {size(needs.allowance)} for huge pages that it had at other times.")
 }

@@ -20,6 +20,8 @@ pub type Footprint {
   pub readonly launch_policy: Policy,
   // How far the kernel's record of the job's peak is above anything that the watch saw.
   pub readonly unseen_bytes: Size,
+  // Room beyond the fullest reading, for the huge pages that the job had at other times.
+  pub readonly allowance: Int,
   fixed_mixed: List<Int>,
   pools: List<Pool>,
 }
@@ -51,11 +53,16 @@ pub fn of(history: History) -> Footprint {
   var first = pool_of(layout, ordinary, launch_policy, 1, ordinary_room(layout, snapshot, ordinary))
   first.movable += unseen_bytes
 
-  var pools: List<Pool> = [first]
+  var pools: List<Pool> = [first], allowance = 0
   huge = snapshot.regions.filter(region => region.backing == :huge_pool)
-  for page_size, members in huge.group_by(region => Int(region.page_size)) {
+  for page_size, peak in history.huge_peaks {
+    members = huge.filter(region => region.page_size == page_size)
     room = huge_room(layout, snapshot, members, page_size)
-    pools.push(pool_of(layout, members, launch_policy, page_size, room))
+    var pool = pool_of(layout, members, launch_policy, page_size, room)
+    missing_pages = (peak - members.sum(region => region.bytes())) / page_size
+    pool.movable += missing_pages
+    allowance += missing_pages * page_size
+    pools.push(pool)
   }
 
   mixed = snapshot.regions.filter(region => {
@@ -66,6 +73,7 @@ pub fn of(history: History) -> Footprint {
     now: Memory { bytes: snapshot.bytes, mixed: regions.bytes_by_node(mixed, layout.size()) },
     launch_policy,
     unseen_bytes,
+    allowance,
     fixed_mixed: regions.bytes_by_node(
       mixed.filter(region => not is_movable(region, launch_policy)),
       layout.size(),
@@ -138,7 +146,10 @@ pub fn Footprint.divide(self, division: Division) -> Divided {
   }
 
   // A placement mustn't fit by leaving memory out.
-  if bytes.sum() != @now.bytes.sum() + @unseen_bytes { panic("the division lost count of memory") }
+  if bytes.sum() != @now.bytes.sum() + @unseen_bytes + @allowance {
+    panic("the division lost count of memory")
+  }
+
   Divided { memory: Memory { bytes, mixed }, overfull }
 }
 

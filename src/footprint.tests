@@ -71,3 +71,16 @@ test "huge pages stay whole, and only fit in a pool of their size" {
   expect job.divide(:interleave([0, 1])).overfull is none
   expect job.divide(:fill([1])).overfull == 1
 }
+
+test "room is left for the most huge pages of each size, whenever the job had them" {
+  large = "7d00 default huge N0=3 kernelpagesize_kB=1048576"
+  small = "7e00 default huge N0=512 kernelpagesize_kB=2048"
+  job = of(follow(two, [
+    reading(two, 0, [], [large]),
+    reading(two, 1, [], [small, small]),
+    reading(two, 2, [], [small, region([8, 0])]),
+  ]))
+
+  expect job.allowance == 4 * gib
+  expect in_gib(job.divide(:fill([0]))) == ([13, 0], 0)
+}

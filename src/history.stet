@@ -3,7 +3,7 @@
 import ./ids { Id, IdSet }
 import ./layout { Layout, Spare }
 import ./readings { Job, Reading }
-import ./regions { ByteCount, Region }
+import ./regions { ByteCount, PageSize, Region }
 import ./threads { Thread, Ticks }
 
 // The job's memory at one reading.
@@ -39,6 +39,8 @@ pub type History {
   // then doesn't show where it was.
   pub readonly settled: Frozen<Snapshot>,
   pub readonly high_water: ByteCount = 0,
+  // By page size, the most bytes of huge pages in any reading. The kernel's record leaves them out.
+  pub readonly huge_peaks: Map<PageSize, Int> = Map(),
   // The most threads that were busy between two readings.
   pub readonly busy_threads: Size = 0,
   // By node, the first-touch memory that appeared between readings in which just one thread ran.
@@ -118,6 +120,7 @@ fn History.record(edit self, reading: Reading, snapshot: Frozen<Snapshot>) {
 
   @busy_threads = max(@busy_threads, count_busy(used_by_each))
   @follow_growth(snapshot, is_solo: used_by_each.size == 1 and not @timeline.is_empty())
+  @follow_huge_pages(snapshot)
 
   total = snapshot.bytes.sum()
   if total >= @fullest.bytes.sum() { @fullest = snapshot }
@@ -141,6 +144,16 @@ fn History.follow_growth(edit self, snapshot: Snapshot, is_solo: Bool) {
   }
 
   @last_touched = touched
+}
+
+fn History.follow_huge_pages(edit self, snapshot: Snapshot) {
+  huge = snapshot.regions.filter(region => region.backing == :huge_pool)
+  for page_size, members in huge.group_by(region => region.page_size) {
+    edit peak = @huge_peaks.get_or_insert(page_size, 0)
+    peak = max(peak, members.sum(region => region.bytes()))
+  }
+
+  if @huge_peaks.values().sum() > regions.max_bytes { fail regions.Problem.too_large }
 }
 
 // Adds a sighting to the thread's track, and returns its node and the time that it has used since

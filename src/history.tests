@@ -83,3 +83,11 @@ test "a reading that doesn't fit the job is refused" {
   endless = reading(two, 6, [thread(2, 0, 1 << 56), thread(3, 0, 1)], [])
   expect history.add(endless) fails Problem.too_many_ticks
 }
+
+test "huge pages that no machine could have reserved are refused" {
+  var history = History(job(two), reading(two, 0, [], []))
+  history.add(reading(two, 1, [], ["7f00 default huge N0={1 << 26} kernelpagesize_kB=1048576"]))
+  expect history.add(
+    reading(two, 2, [], ["7f00 default huge N0=1 kernelpagesize_kB=2048"])
+  ) fails regions.Problem.too_large
+}

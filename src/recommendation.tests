@@ -55,6 +55,24 @@ test "readings that overfill a node aren't recommended as they are" {
   expect advice(two, [region([20, 0], "bind:0"), region([0, 1])], [0], [0]) == "nothing"
 }
 
+// Returns a reading in which two threads work on node 1.
+fn on_node_1(layout: Layout, second: Size, numa_maps: [Text]) -> Reading {
+  reading(layout, second, [thread(1, 4, second * 100), thread(2, 5, second * 100)], numa_maps)
+}
+
+test "a job isn't bound to a node that lacks the huge pages that it used earlier" {
+  huge = "7e00 default file=/huge/grid huge N0=2 kernelpagesize_kB=1048576"
+  pool = HugePool { page_size: gib, bytes: 2 * gib, free: 2 * gib }
+  roomy = Spare { free: 8 * gib, file_cache: 0 }
+  spare = [Spare { ..roomy, huge_pools: [pool] }, roomy]
+  history = follow(two, [
+    on_node_1(two, 0, [huge]),
+    Reading { ..on_node_1(two, 1, [region([2, 4])]), spare },
+  ])
+
+  expect recommend(history).map(chosen => (chosen.kind, chosen.bytes)) == (:one_node, [8 * gib, 0])
+}
+
 type Gib = Int where 0 <= it <= 12
 type Cpu = Int where 0 <= it <= 11
 

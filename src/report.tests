@@ -1,5 +1,5 @@
 import ./ids { Id }
-import ./layout { Layout }
+import ./layout { HugePool, Layout, Spare }
 import ./readings { Reading }
 import ./samples { follow, gib, id_set, machine, reading, region, thread, watch }
 
@@ -95,6 +95,19 @@ test "a peak that the watch missed is mentioned" {
 
   expect text(history).ends_with(
     "2.0 GiB above anything in the readings, it would use:\n    node 0  10.0 GiB  of  16.0 GiB\n"
+  )
+}
+
+test "so is room for huge pages that the fullest reading lacks" {
+  pool = HugePool { page_size: gib, bytes: 2 * gib, free: 2 * gib }
+  spare = List.filled(2, Spare { free: 6 * gib, file_cache: 0, huge_pools: [pool] })
+  history = follow(two, [
+    reading(two, 0, [thread(1, 4, 0)], ["7e00 default huge N0=2 kernelpagesize_kB=1048576"]),
+    Reading { ..reading(two, 1, [thread(1, 4, 100)], [region([8, 0])]), spare },
+  ])
+
+  expect text(history).ends_with(
+    "10.0 GiB  of  16.0 GiB\n  That allows 2.0 GiB for huge pages that it had at other times.\n"
   )
 }
 
