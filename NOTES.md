@@ -48,6 +48,7 @@ Placements use the reading with the most memory:
 - A node's room is its free memory, its cached files and this job's memory, less 2% of the node. Huge
   pages need room in the node's pool of their size. Nodes outside the job's cpuset get no memory.
 - Cached files, and regions that the program itself bound or interleaved, stay where they are.
+  Pages that it wrote in its private mapping of such a file also need room where it's sent.
 - Each busy thread needs a core, up to the cores of the nodes where the job may run now. Hardware
   threads don't count as cores, and other programs' use of the cores isn't considered.
 - A placement's cost is its distance, times its load if that's above 1. A change is recommended if

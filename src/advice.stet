@@ -127,6 +127,7 @@ fn expected_memory(layout: Layout, needs: Footprint, chosen: Placement) -> Text 
   expected = paragraph(introduction) + columns(rows, [:left, :right, :left, :right])
   if chosen.kind is :pinned or needs.allowance <= chosen.bytes.sum() / 100 { return expected }
 
-  expected
-    + paragraph("That allows {size(needs.allowance)} for huge pages that it had at other times.")
+  expected + paragraph(
+    "That allows {size(needs.allowance)} for copies of files' pages, or huge pages from other times."
+  )
 }

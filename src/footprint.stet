@@ -20,7 +20,8 @@ pub type Footprint {
   pub readonly launch_policy: Policy,
   // How far the kernel's record of the job's peak is above anything that the watch saw.
   pub readonly unseen_bytes: Size,
-  // Room beyond the fullest reading, for the huge pages that the job had at other times.
+  // Room beyond the fullest reading, for the job's copies of files' pages, and for the huge pages
+  // that it had at other times.
   pub readonly allowance: Int,
   fixed_mixed: List<Int>,
   pools: List<Pool>,
@@ -51,9 +52,13 @@ pub fn of(history: History) -> Footprint {
   ordinary = snapshot.regions.filter(region => region.backing != :huge_pool)
   unseen_bytes = Size(max(history.high_water - ordinary.sum(region => region.bytes()), 0))
   var first = pool_of(layout, ordinary, launch_policy, 1, ordinary_room(layout, snapshot, ordinary))
-  first.movable += unseen_bytes
 
-  var pools: List<Pool> = [first], allowance = 0
+  // A cached file stays where it is, but the job's copies of its pages go where the job is sent.
+  // Nothing says which nodes they're on now, so they're counted in both places.
+  var allowance = ordinary.sum(region => region.copied_pages * region.page_size)
+  first.movable += unseen_bytes + allowance
+
+  var pools: List<Pool> = [first]
   huge = snapshot.regions.filter(region => region.backing == :huge_pool)
   for page_size, peak in history.huge_peaks {
     members = huge.filter(region => region.page_size == page_size)

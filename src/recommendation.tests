@@ -73,6 +73,16 @@ test "a job isn't bound to a node that lacks the huge pages that it used earlier
   expect recommend(history).map(chosen => (chosen.kind, chosen.bytes)) == (:one_node, [8 * gib, 0])
 }
 
+test "a job isn't bound to a node with no room for its copies of a file's pages" {
+  layout = machine([10, 16])
+  for (copied, kind) in [(0, Kind.one_node), (2 * gib, Kind.overflow)] {
+    mesh = "7e00 default file=/mesh anon={copied / 4096} N0={4 * gib / 4096} kernelpagesize_kB=4"
+    history =
+      follow(layout, List.filled_by(2, at => on_node_1(layout, at, [mesh, region([5, 10])])))
+    expect recommend(history).map(chosen => (chosen.kind, chosen.thread_nodes)) == (kind, [1])
+  }
+}
+
 type Gib = Int where 0 <= it <= 12
 type Cpu = Int where 0 <= it <= 11
 

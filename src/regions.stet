@@ -32,6 +32,7 @@ pub data Region {
   page_size: PageSize,
   pages: List<Size>,  // by node
   is_main_stack: Bool = false,
+  copied_pages: Size = 0,  // of a cached file's pages, those that the job has written privately
 }
 
 pub table Problem | message: Str {
@@ -104,14 +105,17 @@ fn parse_line(line: Str, node_ids: [Int]) -> Region? {
   kilobytes = parse_count(value_of(rest, "kernelpagesize_kB") else fail Problem.no_page_size)
   page_size = PageSize.of(i128(kilobytes) * 1024) else fail Problem.malformed
 
+  own_pages = parse_count(value_of(rest, "anon") else "0")
+  backing = backing_of(rest, pages, own_pages)
   Region {
     address,
     label: label_of(rest),
     policy,
-    backing: backing_of(rest, pages),
+    backing,
     page_size,
     pages,
     is_main_stack: rest.words().has("stack"),
+    copied_pages: if backing is :file_cache { own_pages } else { 0 },
   }
 }
 
@@ -154,13 +158,12 @@ fn label_of(fields: Str) -> Text {
 // The kernel shows shared memory as files with these names.
 const shared_memory_prefixes: List<Text> = ["/dev/zero", "/dev/shm/", "/SYSV", "/memfd:"]
 
-fn backing_of(fields: Str, pages: [Size]) -> Backing {
+fn backing_of(fields: Str, pages: [Size], own_pages: Size) -> Backing {
   if fields.words().has("huge") { return :huge_pool }
   path = value_of(fields, "file") else return :anonymous
   if shared_memory_prefixes.any(prefix => path.starts_with(prefix)) { return :anonymous }
 
   // A page of a private mapping becomes the job's own when it's written. The kernel doesn't say
   // which nodes those pages are on, so the region goes with the majority.
-  written = parse_count(value_of(fields, "anon") else "0")
-  if pages.sum(count => i128(count)) < 2 * written { :anonymous } else { :file_cache }
+  if pages.sum(count => i128(count)) < 2 * own_pages { :anonymous } else { :file_cache }
 }

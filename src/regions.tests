@@ -78,6 +78,12 @@ test "the job's own memory is told from the file cache" {
   expect with_fields("default file=/mnt/huge/grid huge dirty=4").backing == :huge_pool
 }
 
+test "a cached file's written pages are counted apart" {
+  expect with_fields("default file=/bin/solver anon=2 mapped=4").copied_pages == 2
+  expect with_fields("default file=/bin/solver anon=3 mapped=4").copied_pages == 0
+  expect with_fields("default file=/data/mesh mapped=4").copied_pages == 0
+}
+
 test "a file's name isn't taken for fields" {
   region = with_fields(`default file=/tmp/a\040huge\040stack\040N1\0759`)
   expect region.label == `/tmp/a huge stack N1\0759`

@@ -107,7 +107,7 @@ test "so is room for huge pages that the fullest reading lacks" {
   ])
 
   expect text(history).ends_with(
-    "10.0 GiB  of  16.0 GiB\n  That allows 2.0 GiB for huge pages that it had at other times.\n"
+    "10.0 GiB  of  16.0 GiB\n  That allows 2.0 GiB for copies of files' pages, or huge pages from other times.\n"
   )
 }
 
