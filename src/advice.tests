@@ -1,0 +1,131 @@
+// These tests read the command out of the report, and carry it out on a plain model of numactl and
+// the kernel. The model has none of the program's own sums.
+import ./jobs { Area, MadeUp, huge_sizes, make_up, on_node }
+import ./report
+import ./ids
+
+// One kind of page, ordinary or huge, in bytes.
+data Demand { page_size: Int, staying: List<Int>, moving: Int, room: List<Int> }
+
+fn total(areas: [Area], is_counted: fn(Area) -> Bool) -> Int {
+  areas.sum(area => if is_counted(area) { area.bytes.sum() } else { 0 })
+}
+
+fn stays(area: Area) -> Bool { area.is_file or not area.policy.is_empty() }
+
+// Of equals, this is the latest.
+fn fullest(job: MadeUp) -> List<Area> {
+  copy job.areas.reversed().max_by(areas => total(areas, _ => true)) else panic("there's a reading")
+}
+
+fn demands(job: MadeUp) -> List<Demand> {
+  nodes = job.layout.all()
+  ordinary = fullest(job).filter(area => not area.is_huge())
+  peak = max(job.high_water, total(ordinary, _ => true))
+  var found: List<Demand> = [
+    Demand {
+      page_size: 1,
+      staying: nodes.map(node => on_node(ordinary, node, stays)),
+      moving: peak - total(ordinary, stays) + ordinary.sum(area => area.copied_bytes),
+      room: nodes.map(node => {
+        holds = job.layout.nodes[node].bytes
+        usable = holds - holds / 50 - job.others[node] - job.pools[node].sum()
+        max(usable, on_node(ordinary, node, _ => true))
+      }),
+    },
+  ]
+
+  for at, page_size in huge_sizes {
+    huge = job.areas.map(areas => areas.filter(area => area.page_size == page_size))
+    found.push(Demand {
+      page_size,
+      staying: nodes.map(node => on_node(huge[0], node, stays)),
+      moving: huge.map(areas => total(areas, area => not stays(area))).max() else 0,
+      room: nodes.map(node => job.pools[node][at]),
+    })
+  }
+
+  found
+}
+
+// Returns the bytes on each node after a launch with this option of numactl and these nodes.
+fn carry_out(job: MadeUp, option: Str, named: [Size], demand: Demand) -> List<Int> {
+  var bytes = demand.staying, left = demand.moving
+  match option {
+    "--membind" => bytes[named[0]] += left
+    "--interleave" => {
+      // The kernel may give the odd pages to any of the nodes, and the report shows them on the
+      // last.
+      pages = left / demand.page_size
+      for at, node in named.reversed() {
+        bytes[node] += (pages / named.size + if at < pages % named.size { 1 } else { 0 })
+          * demand.page_size
+      }
+    }
+    else => {
+      open = job.layout.all().filter(node => job.allowed.has(job.layout.nodes[node].id))
+      for node in open.sorted_by(node => Int(job.layout.distance(named[0], node))) {
+        taken = min(left, demand.room[node] - bytes[node])
+        bytes[node] += taken
+        left -= taken
+      }
+
+      expect left == 0
+    }
+  }
+
+  bytes
+}
+
+// Checks the job's advice, and returns the option that it gives numactl for memory, if any.
+fn check_advice(job: MadeUp) -> Text? {
+  lines = try report.text(job.history()).cut_text("\nNext launch\n").1?.lines()
+  command = try lines.first_where(line => line.ends_with(" COMMAND"))
+  rows =
+    lines.filter(line => line.starts_with("    node ")).map(line => line.words().list().join(" "))
+
+  ["numactl", _, setting, "COMMAND"] = command.words().list() else {
+    expect rows
+      == rows_for(job, job.layout.all().map(node => on_node(fullest(job), node, _ => true)))
+    return "pinned"
+  }
+
+  (option, some(list)) = setting.cut('=') else panic("the option has nodes")
+  named_ids = ids.parse(list) else panic("they're a list")
+  for id in 0..10 { expect job.allowed.has(id) or not named_ids.has(id) }
+  named = job.layout.all().filter(node => named_ids.has(job.layout.nodes[node].id))
+  expect (named.size > 1) == (option == "--interleave")
+
+  var used = List.filled(job.layout.size(), 0)
+  for demand in demands(job) {
+    for node, bytes in carry_out(job, option, named, demand) {
+      expect bytes <= demand.room[node]
+      used[node] += bytes
+    }
+  }
+
+  expect rows == rows_for(job, used)
+  for areas in job.areas { expect total(areas, _ => true) <= used.sum() }
+  copy option
+}
+
+fn rows_for(job: MadeUp, used: [Int]) -> List<Text> {
+  job.layout.all().filter(node => used[node] > 0).map(at => {
+    node = job.layout.nodes[at]
+    "node {node.id} {size(used[at])} of {size(node.bytes)}"
+  })
+}
+
+test "the printed command fits, and puts on each node what the report says" (seed: u64) {
+  _ = check_advice(make_up(seed))
+}
+
+test "so does each kind of command, many times over" {
+  var counts = Map<Text, Int>()
+  for seed in 0..500 {
+    counts.increment(check_advice(make_up(u64(seed))) else continue)
+  }
+
+  expect counts.keys().sorted() == ["--interleave", "--membind", "--preferred", "pinned"]
+  expect counts.all((_, count) => count >= 10)
+}
