@@ -1,7 +1,9 @@
 import ./ids { Id }
+import ./jobs { MadeUp, make_up }
 import ./layout { HugePool, Layout, Spare }
 import ./readings { Reading }
 import ./samples { follow, gib, id_set, machine, reading, region, thread, watch }
+import ./threads { Thread }
 
 const two = machine([16, 16])
 const all_cpus: List<Id> = [0, 1, 2, 3, 4, 5, 6, 7]
@@ -151,4 +153,72 @@ test "any job gets a report, and a mistake needs memory that was first touched" 
   if steps.all(step => step.0.all(area => area.policy is :bound | :striped)) {
     expect not written.contains("MISTAKE")
   }
+}
+
+const job_count = 300
+
+fn made_up_jobs() -> List<MadeUp> { List.filled_by(job_count, seed => make_up(u64(seed))) }
+
+fn with_page_size(job: MadeUp, ordinary_size: Int) -> MadeUp {
+  areas = job.areas.map(seen => seen.map(area => {
+    jobs.Area { ..area, page_size: if area.is_huge() { area.page_size } else { ordinary_size } }
+  }))
+
+  MadeUp { ..job, areas }
+}
+
+test "the same bytes in pages of another size change nothing but the column of page sizes" {
+  for job in made_up_jobs() {
+    usual = text(with_page_size(job, 4096).history())
+    expect text(job.history()).replace(" 8 KiB ", " 4 KiB ") == usual
+    expect text(with_page_size(job, 8192).history()).replace(" 8 KiB ", " 4 KiB ") == usual
+  }
+}
+
+test "no finding lists an interleaved region, or counts it in a pile" {
+  var piles = 0
+  for job in made_up_jobs() {
+    history = job.history()
+    written = findings.text(history, diagnosis.of(history)).words().list().join(" ")
+    for area in job.areas[0] {
+      if area.policy.starts_with("interleave") { expect not written.contains(area.address) }
+    }
+
+    pile = written.cut_text(" of the memory that goes wherever")
+    if pile.1 is none { continue }
+    piles += 1
+    expect job.areas.any(seen => job.layout.all().any(node => {
+      touched = jobs.on_node(seen, node, area => area.policy.is_empty() and not area.is_file)
+      pile.0.contains("Node {job.layout.nodes[node].id} has {wording.size(touched)},")
+    }))
+  }
+
+  expect piles >= 10
+}
+
+// Returns true if the line says where this thread ran, and nothing more.
+fn is_a_move(line: Str, name: Str) -> Bool {
+  line.words()
+      .list()
+      .map(word => if word[0].is_digit() { "N" } else { word })
+      .join(" ")
+      .replace("nodes", "node")
+    == "thread N ({name}) left node N and did N of its work on node N"
+}
+
+test "all that's ever said of a particular thread is where it ran" {
+  var moves = 0
+  for job in made_up_jobs() {
+    renamed = job.threads.map(seen => {
+      seen.map(each_thread => Thread { ..each_thread, id: 9999 - each_thread.id, name: "worker" })
+    })
+
+    usual = text(job.history()).lines()
+    other = text(MadeUp { ..job, threads: renamed }.history()).lines()
+    expect usual.filter(line => not is_a_move(line, "solver"))
+      == other.filter(line => not is_a_move(line, "worker"))
+    moves += usual.count(line => is_a_move(line, "solver"))
+  }
+
+  expect moves >= 10
 }
