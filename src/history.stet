@@ -60,6 +60,8 @@ pub table Problem | message: Str {
 const settled_percent = 90
 
 pub fn History.new(take job: Job, first: Reading) -> History {
+  claim if succeeds { result.timeline.size == 1 }
+
   snapshot = snapshot_of(job.layout, first)
   zeros = List.filled(job.layout.size(), 0)
   var history = History {
@@ -76,6 +78,8 @@ pub fn History.new(take job: Job, first: Reading) -> History {
 
 // After a failure the history may hold part of the reading, so don't go on with it.
 pub fn History.add(edit self, reading: Reading) {
+  claim if succeeds { @timeline.size == (old @timeline).size + 1 }
+
   if reading.after_ms < @watched_ms() { fail Problem.out_of_order }
   @record(reading, snapshot_of(@job.layout, reading))
 }

@@ -9,17 +9,7 @@ pub fn system_files() -> List<(Text, Text)> {
     folder = "{system_folder}/node/node{id}"
     files.push(("{folder}/cpulist", "{cpus}\n"))
     files.push(("{folder}/distance", "{distances}\n"))
-    files.push(
-      (
-        "{folder}/meminfo",
-        """
-          Node {id} MemTotal:       16777216 kB
-          Node {id} MemFree:         8388608 kB
-          Node {id} Active(file):       1024 kB
-          Node {id} Inactive(file):     1024 kB
-          """,
-      )
-    )
+    files.push(("{folder}/meminfo", meminfo(id, free_gib: 8)))
   }
 
   files.push(("{system_folder}/node/node10/hugepages/hugepages-2048kB/nr_hugepages", "4\n"))
@@ -30,6 +20,15 @@ pub fn system_files() -> List<(Text, Text)> {
   }
 
   files
+}
+
+pub fn meminfo(id: Int, free_gib: Int) -> Text {
+  """
+    Node {id} MemTotal:       16777216 kB
+    Node {id} MemFree:         {free_gib << 20} kB
+    Node {id} Active(file):       1024 kB
+    Node {id} Inactive(file):     1024 kB
+    """
 }
 
 pub fn stat(id: Int, cpu: Int, ticks: Int, state: Str = "R", started: Int = 7) -> Text {

@@ -11,6 +11,8 @@ import ./watch
 
 // The only file that's ever written is a new one for the readings.
 claim never uses files except [files.read, io.create_new, io.File.add, io.File.sync, io.sync_parent]
+claim never uses network
+claim never uses programs
 
 // Compares where a job's threads run with where its memory lives, and recommends a placement for
 // its next launch.
@@ -60,6 +62,8 @@ fn report_live(pid: Id, options: WatchOptions) -> u8 {
 }
 
 fn report_saved(file: Path?) -> u8 {
+  claim never uses files except [files.read]
+
   loaded = saved.load(file) catch e {
     return match e {
       io.Error(error) => complain("{error}")

@@ -2,9 +2,10 @@
 import sim
 import tasks
 import server/scenarios {
-  CommandResult, read_file, remove_file, run_command, start_command, write_file,
+  CommandResult, main_host, read_file, remove_file, run_command, start_command, write_file,
 }
-import ./machines { process_files, stat, system_files }
+import ./jobs { make_up }
+import ./machines { meminfo, process_files, stat, system_files, system_folder }
 import ./samples { follow, job, machine, reading, region, thread }
 
 const two = machine([16, 16])
@@ -35,6 +36,14 @@ test "saved readings come from a file or standard input" with scenarios {
     expect result.exit_code == 0 and result.stderr == ""
     expect result.stdout.starts_with("solver (pid 100): 3 readings over 2.0 s")
     expect run_command("report -", input: contents) == result
+  })
+}
+
+test "a job that's saved gets the report that it had before" (seed: u64) with scenarios {
+  made = make_up(seed)
+  lines = [job(made.layout).line()] + made.readings().map(taken => taken.line())
+  with_file(lines.join(""), () => {
+    expect run_command("report in") == CommandResult { stdout: report.text(made.history()) }
   })
 }
 
@@ -115,6 +124,50 @@ test "saved readings give the same report as the watch that saved them" with sce
     expect watcher.wait_for_exit(1s) == 0
     expect watcher.stdout().contains("4 readings over 3.0 s, with up to 2 busy threads")
     expect run_command("report out") == CommandResult { stdout: watcher.stdout() }
+  })
+}
+
+test "so they do when memory, its peak and the room for it change during the watch" with scenarios {
+  with_live_job(() => {
+    watcher = start_command("watch 100 --for 3s --save out")
+    _ = tasks.sleep(500ms)
+    for second, size in [6, 9, 2] {
+      huge = "7e00 default huge N10={size / 3} kernelpagesize_kB=2048"
+      write_file("/proc/100/task/100/numa_maps", "{region([size])}\n{huge}\n")
+      write_file(
+        "/proc/100/task/100/status",
+        "VmHWM:\t{(9 + second) << 20} kB\nCpus_allowed_list:\t0-7\n",
+      )
+      write_file("/proc/100/task/100/stat", stat(100, 4, (second + 1) * 100))
+      write_file(
+        "{system_folder}/node/node10/hugepages/hugepages-2048kB/free_hugepages",
+        "{4 - size / 3}",
+      )
+      write_file("{system_folder}/node/node10/meminfo", meminfo(10, free_gib: size + 5))
+      _ = tasks.sleep(1s)
+    }
+
+    expect watcher.wait_for_exit(1s) == 0
+    expect watcher.stdout().contains("--cpunodebind=10 --membind=10 COMMAND")
+    expect watcher.stdout().ends_with("node 10  11.0 GiB  of  16.0 GiB\n")
+    expect run_command("report out") == CommandResult { stdout: watcher.stdout() }
+  })
+}
+
+fn all_files() -> Map<Text, List<u8>> { main_host().edit_disk(disk => copy disk.files) }
+
+test "the only change to any file is the new one that --save names" with scenarios {
+  with_live_job(() => {
+    before = all_files()
+    expect run_command("watch 100 --for 2s").exit_code == 0
+    expect all_files() == before
+
+    expect run_command("watch 100 --for 2s --save out").exit_code == 0
+    var after = all_files()
+    expect run_command("report out").exit_code == 0
+    expect all_files() == after
+    expect after.swap_remove("out") is not none
+    expect after == before
   })
 }
 

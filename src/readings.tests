@@ -10,6 +10,17 @@ test "a job and a reading read back from their lines" (name: Text) {
   expect parse_reading(taken.line()) == taken
 }
 
+test "any reading reads back from its line" (taken: Reading) {
+  expect taken.line().lines().size == 1
+  expect parse_reading(taken.line()) == taken
+}
+
+test "so do the largest numbers" {
+  most = regions.max_bytes - 1
+  taken = Reading { ..reading(machine([8]), 3, [thread(100, 0, most)], []), high_water: most }
+  expect parse_reading(taken.line()) == taken
+}
+
 test "a saved layout is checked as it's read" {
   line = job(machine([8, 8])).line()
   expect parse_job(line.replace("[10,20]", "[10]")) fails json.Error { .. }

@@ -13,6 +13,10 @@ pub data NotRunning {}
 // so a watch that's killed still leaves something to report on.
 pub fn run(pid: Id, schedule: Schedule, system: Path, save_to: Path?) -> History {
   claim if save_to is none { io.create_new never called }
+  claim io.create_new.calls.size <= 1
+
+  // The file gets as many readings as the report does.
+  claim if succeeds and save_to is not none { io.File.add.calls.size == result.timeline.size }
 
   process = kernel.find_process(pid, kernel.read_layout(system)) else fail NotRunning {}
   began = Clock.monotonic()
