@@ -158,13 +158,31 @@ pub fn Footprint.divide(self, division: Division) -> Divided {
   Divided { memory: Memory { bytes, mixed }, overfull }
 }
 
+pub spec fn has_no_repeats(nodes: [Size]) -> Bool { nodes.all_distinct(node => node) }
+
 // Divides `total` as evenly as it goes among `nodes`, and returns the amounts by node.
 fn spread(total: Size, nodes: [Size], node_count: Size) -> List<Int> {
   require not nodes.is_empty(), nodes.all(node => node < node_count)
   claim result.size == node_count and result.sum() == total
+  claim every node, amount in result { amount >= 0 and (nodes.has(node) or amount == 0) }
 
+  // No node gets more than one unit above another.
+  claim if has_no_repeats(nodes) {
+    every node in nodes { total / nodes.size <= result[node] <= total / nodes.size + 1 }
+  }
+
+  spec share = total / nodes.size
   var amounts = List.filled(node_count, 0), left: Int = total
   for at, node in nodes {
+    invariant share * (nodes.size - at) <= left <= (share + 1) * (nodes.size - at)
+    invariant every other, given in amounts {
+      given >= 0 and (nodes[..at].has(other) or given == 0)
+    }
+
+    invariant if has_no_repeats(nodes) {
+      every other in nodes[..at] { share <= amounts[other] <= share + 1 }
+    }
+
     invariant amounts.sum() + left == total and (at < nodes.size or left == 0)
 
     amount = left / (nodes.size - at)
@@ -178,11 +196,35 @@ fn spread(total: Size, nodes: [Size], node_count: Size) -> List<Int> {
 // Fills each of `nodes` in turn, and returns the amounts by node. The last takes whatever is left,
 // even if that's more than its room.
 fn fill(total: Size, nodes: [Size], room: [Int]) -> List<Int> {
-  require not nodes.is_empty(), nodes.all(node => node < room.size)
+  require not nodes.is_empty(), nodes.all(node => node < room.size), room.all(amount => amount >= 0)
   claim result.size == room.size and result.sum() == total
+  claim every node, amount in result { amount >= 0 and (nodes.has(node) or amount == 0) }
+
+  // Only the last node can get more than its room, and none gets any until those before are full.
+  claim if has_no_repeats(nodes) {
+    every at in 0..nodes.size - 1 {
+      result[nodes[at]] == room[nodes[at]]
+        or (result[nodes[at]] < room[nodes[at]]
+          and every later in at + 1..nodes.size { result[nodes[later]] == 0 })
+    }
+  }
 
   var amounts = List.filled(room.size, 0), left: Int = total
-  for node in nodes[..nodes.size - 1] {
+  for at, node in nodes[..nodes.size - 1] {
+    invariant left >= 0
+    invariant every other, given in amounts {
+      given >= 0 and (nodes[..at].has(other) or given == 0)
+    }
+
+    invariant if has_no_repeats(nodes) {
+      every done in 0..at {
+        amounts[nodes[done]] == room[nodes[done]]
+          or (amounts[nodes[done]] < room[nodes[done]]
+            and left == 0
+            and every later in done + 1..nodes.size { amounts[nodes[later]] == 0 })
+      }
+    }
+
     amount = min(left, room[node])
     amounts[node] += amount
     left -= amount

@@ -84,3 +84,13 @@ test "room is left for the most huge pages of each size, whenever the job had th
   expect job.allowance == 4 * gib
   expect in_gib(job.divide(:fill([0]))) == ([13, 0], 0)
 }
+
+test "odd units go to the last nodes, and a node that isn't named gets none" {
+  expect spread(11, [0, 1, 3], 4) == [3, 4, 0, 4]
+  expect spread(1, [2, 0], 3) == [1, 0, 0]
+}
+
+test "nodes are filled in the order given" {
+  expect fill(6, [2, 0, 3], [4, 9, 3, 1]) == [3, 0, 3, 0]
+  expect fill(10, [2, 0, 3], [4, 9, 3, 1]) == [4, 0, 3, 3]
+}
