@@ -7,12 +7,14 @@ import ./regions { ByteCount, PageSize, Region }
 import ./threads { Thread, Ticks }
 
 // The job's memory at one reading.
-pub data Snapshot {
-  regions: List<Region>,
-  bytes: List<Int>,    // by node
-  spare: List<Spare>,  // by node
+pub type Snapshot {
+  pub readonly regions: List<Region>,
+  pub readonly bytes: List<Int>,    // by node
+  pub readonly spare: List<Spare>,  // by node
   allowed_nodes: IdSet?,
 }
+  claim every node, amount in @bytes { amount == regions.total_on(@regions, node) }
+  claim @bytes.sum() == regions.total_bytes(@regions)
 
 // One reading's totals by node. The ticks are those used since the reading before.
 pub data Point { after_ms: Size, bytes: List<Int>, ticks: List<Int> }
@@ -49,6 +51,15 @@ pub type History {
   last_seen: Map<(Id, Ticks), LastSeen> = Map(),
   total_ticks: Ticks = 0,
 }
+  claim @fullest.bytes.size == @job.layout.nodes.size
+  // No reading had more memory than the one that the next launch is sized for.
+  claim every point in @timeline { point.bytes.sum() <= @fullest.bytes.sum() }
+
+// True if the point has the sizes of this reading's regions, each at its own page size.
+pub spec fn Point.counts(self, found: [Region]) -> Bool {
+  @bytes.sum() == regions.total_bytes(found)
+    and every node, amount in @bytes { amount == regions.total_on(found, node) }
+}
 
 pub table Problem | message: Str {
   wrong_nodes     | "the reading's nodes aren't the layout's"
@@ -60,7 +71,13 @@ pub table Problem | message: Str {
 const settled_percent = 90
 
 pub fn History.new(take job: Job, first: Reading) -> History {
-  claim if succeeds { result.timeline.size == 1 }
+  claim if succeeds {
+    result.timeline.size == 1 and result.high_water == first.high_water
+  }
+
+  claim if succeeds and regions.parse(first.numa_maps, result.job.layout.node_ids()) returns found {
+    result.timeline[0].counts(found)
+  }
 
   snapshot = snapshot_of(job.layout, first)
   zeros = List.filled(job.layout.size(), 0)
@@ -78,7 +95,15 @@ pub fn History.new(take job: Job, first: Reading) -> History {
 
 // After a failure the history may hold part of the reading, so don't go on with it.
 pub fn History.add(edit self, reading: Reading) {
-  claim if succeeds { @timeline.size == (old @timeline).size + 1 }
+  claim if succeeds {
+    @timeline.size == (old @timeline).size + 1
+      and (old @timeline).is_prefix_of(@timeline)
+      and @high_water == max(old @high_water, reading.high_water)
+  }
+
+  claim if succeeds and regions.parse(reading.numa_maps, @job.layout.node_ids()) returns found {
+    @timeline[@timeline.size - 1].counts(found)
+  }
 
   if reading.after_ms < @watched_ms() { fail Problem.out_of_order }
   @record(reading, snapshot_of(@job.layout, reading))
@@ -114,6 +139,8 @@ fn snapshot_of(layout: Layout, reading: Reading) -> Frozen<Snapshot> {
 }
 
 fn History.record(edit self, reading: Reading, snapshot: Frozen<Snapshot>) {
+  proved require snapshot.bytes.size == @job.layout.nodes.size
+
   var ticks = List.filled(@job.layout.size(), 0), used_by_each = List<Int>()
   for thread in reading.threads {
     (node, used) = @follow(thread) else continue

@@ -63,7 +63,48 @@ pub fn bytes_by_node(regions: [Region], node_count: Size) -> List<Int> {
     result[node] == regions.sum(region => (region.pages.get(node) else 0) * region.page_size)
   }
 
+  claim result.sum() == total_bytes(regions)
+
+  proof nodes_add_up(regions, node_count)
   List.filled_by(node_count, node => regions.sum(region => region.bytes_on(node)))
+}
+
+pub spec fn total_bytes(regions: [Region]) -> Int {
+  claim result >= 0
+
+  regions.sum(region => region.pages.sum() * region.page_size)
+}
+
+pub spec fn total_on(regions: [Region], node: Int) -> Int {
+  claim result >= 0
+
+  regions.sum(region => (region.pages.get(node) else 0) * region.page_size)
+}
+
+proof fn nodes_add_up(regions: [Region], node_count: Size) {
+  require every region in regions { region.pages.size == node_count }
+  claim range_list(0, node_count).sum(node => total_on(regions, node)) == total_bytes(regions)
+
+  spec nodes = range_list(0, node_count)
+  prove every region in regions {
+    region.pages.sum() * region.page_size
+      == nodes.sum(node => (region.pages.get(node) else 0) * region.page_size)
+  } by {
+    sum_scaled(
+      nodes,
+      region.page_size,
+      node => region.pages.get(node) else 0,
+      node => (region.pages.get(node) else 0) * region.page_size,
+    )
+  }
+
+  sum_by_rows_or_columns(
+    regions,
+    nodes,
+    (region, node) => (region.pages.get(node) else 0) * region.page_size,
+    region => region.pages.sum() * region.page_size,
+    node => total_on(regions, node),
+  )
 }
 
 // Reads the lines of numa_maps, and leaves out the regions that have no pages in memory.
