@@ -26,6 +26,9 @@ pub type Footprint {
   fixed_mixed: List<Int>,
   pools: List<Pool>,
 }
+  claim every pool in @pools { pool.unit >= 1 and pool.fixed.size == @now.bytes.size }
+  claim @allowance >= 0
+  claim @pools.sum(pool => pool.total()) == @now.bytes.sum() + @unseen_bytes + @allowance
 
 // A way to place the memory that can be moved.
 pub type Division =
@@ -41,7 +44,39 @@ pub data Divided {
 // The kernel needs some of each node for itself, and for the job's page tables.
 const reserved_percent = 2
 
+spec fn Pool.total(self) -> Int { (@fixed.sum() + @movable) * @unit }
+
+spec fn Pool.staying(self, node: Int) -> Int { (@fixed.get(node) else 0) * @unit }
+
+// The bytes that would be on this node however the job was launched.
+pub spec fn Footprint.staying(self, node: Int) -> Int { @pools.sum(pool => pool.staying(node)) }
+
+// No option of numactl moves a cached file, or a region with a policy that the program gave it.
+spec fn staying_on(found: [Region], launch_policy: Policy, node: Int) -> Int {
+  found.sum(region => {
+    has_own_policy = region.policy.mode != :first_touch and region.policy != launch_policy
+    if region.backing == :file_cache or has_own_policy {
+      (region.pages.get(node) else 0) * region.page_size
+    } else {
+      0
+    }
+  })
+}
+
+// True if this is the footprint of the job's fullest reading, and of the peak that the kernel saw.
+pub spec fn Footprint.is_of(self, history: History) -> Bool {
+  found = history.fullest.regions
+  @now.bytes == history.fullest.bytes
+    and regions.total_bytes(found.filter(region => region.backing != :huge_pool)) + @unseen_bytes
+      >= history.high_water
+    and every node in 0..@now.bytes.size {
+      @staying(node) == staying_on(found, @launch_policy, node)
+    }
+}
+
 pub fn of(history: History) -> Footprint {
+  claim result.is_of(history)
+
   layout = history.job.layout
   snapshot = history.fullest
 
@@ -55,20 +90,11 @@ pub fn of(history: History) -> Footprint {
 
   // A cached file stays where it is, but the job's copies of its pages go where the job is sent.
   // Nothing says which nodes they're on now, so they're counted in both places.
-  var allowance = ordinary.sum(region => region.copied_pages * region.page_size)
-  first.movable += unseen_bytes + allowance
+  copied_bytes = ordinary.sum(region => region.copied_pages * region.page_size)
+  first.movable += unseen_bytes + copied_bytes
 
-  var pools: List<Pool> = [first]
-  huge = snapshot.regions.filter(region => region.backing == :huge_pool)
-  for page_size, peak in history.huge_peaks {
-    members = huge.filter(region => region.page_size == page_size)
-    room = huge_room(layout, snapshot, members, page_size)
-    var pool = pool_of(layout, members, launch_policy, page_size, room)
-    missing_pages = (peak - members.sum(region => region.bytes())) / page_size
-    pool.movable += missing_pages
-    allowance += missing_pages * page_size
-    pools.push(pool)
-  }
+  proof splits(snapshot.regions, region => region.backing == :huge_pool, launch_policy)
+  (huge, missing_bytes) = huge_pools(history, launch_policy)
 
   mixed = snapshot.regions.filter(region => {
     region.policy.mode == :interleaved or region.backing == :file_cache
@@ -78,13 +104,55 @@ pub fn of(history: History) -> Footprint {
     now: Memory { bytes: snapshot.bytes, mixed: regions.bytes_by_node(mixed, layout.size()) },
     launch_policy,
     unseen_bytes,
-    allowance,
+    allowance: copied_bytes + missing_bytes,
     fixed_mixed: regions.bytes_by_node(
       mixed.filter(region => not is_movable(region, launch_policy)),
       layout.size(),
     ),
-    pools,
+    pools: [first] + huge,
   }
+}
+
+// Returns a pool for each size of huge page, with room for the most that the job ever had. Also
+// returns how many bytes that adds to the fullest reading.
+fn huge_pools(history: History, launch_policy: Policy) -> (List<Pool>, Int) {
+  spec huge = history.fullest.regions.filter(region => region.backing == :huge_pool)
+  claim result.1 >= 0
+  claim result.0.sum(pool => pool.total()) == regions.total_bytes(huge) + result.1
+  claim every pool in result.0 {
+    pool.unit >= 1 and pool.fixed.size == history.job.layout.nodes.size
+  }
+
+  claim every node in 0..history.job.layout.nodes.size {
+    result.0.sum(pool => pool.staying(node)) == staying_on(huge, launch_policy, node)
+  }
+
+  layout = history.job.layout
+  var left = history.fullest.regions.filter(region => region.backing == :huge_pool)
+  var pools = List<Pool>(), missing_bytes = 0
+  for page_size, peak in history.huge_peaks {
+    invariant missing_bytes >= 0
+    invariant every region in left { _rest.has(region.page_size) }
+    invariant every pool in pools { pool.unit >= 1 and pool.fixed.size == layout.nodes.size }
+    invariant pools.sum(pool => pool.total()) + regions.total_bytes(left)
+      == regions.total_bytes(huge) + missing_bytes
+    invariant every node in 0..layout.nodes.size {
+      pools.sum(pool => pool.staying(node)) + staying_on(left, launch_policy, node)
+        == staying_on(huge, launch_policy, node)
+    }
+
+    proof splits(left, region => region.page_size == page_size, launch_policy)
+    members = left.filter(region => region.page_size == page_size)
+    left = left.filter(region => region.page_size != page_size)
+    room = huge_room(layout, history.fullest, members, page_size)
+    var pool = pool_of(layout, members, launch_policy, page_size, room)
+    missing_pages = Size((peak - members.sum(region => region.bytes())) / page_size)
+    pool.movable += missing_pages
+    missing_bytes += missing_pages * page_size
+    pools.push(pool)
+  }
+
+  (pools, missing_bytes)
 }
 
 // A policy that the program sets for a region wins over the one that it's launched with.
@@ -100,12 +168,28 @@ fn pool_of(
   unit: Int,
   room: [Int],
 ) -> Pool {
+  proved require unit == 1 or (unit > 1 and every region in members { region.page_size == unit })
+  claim result.unit == unit and result.fixed.size == layout.nodes.size
+  claim result.total() == regions.total_bytes(members)
+  claim every node in 0..layout.nodes.size {
+    result.staying(node) == staying_on(members, launch_policy, node)
+  }
+
   fixed = members.filter(region => not is_movable(region, launch_policy))
   movable = members.filter(region => is_movable(region, launch_policy))
+  proof whole_units(fixed, unit)
+  proof whole_units(movable, unit)
+  proof splits(members, region => is_movable(region, launch_policy), launch_policy)
+  prove every node in 0..layout.nodes.size {
+    regions.total_on(fixed, node) == staying_on(members, launch_policy, node)
+  }
+
+  fixed_bytes = regions.bytes_by_node(fixed, layout.size())
+  proof sum_scaled(fixed_bytes, unit, amount => amount / unit, amount => amount)
   Pool {
     unit,
     room: room.map(bytes => bytes / unit),
-    fixed: regions.bytes_by_node(fixed, layout.size()).map(bytes => bytes / unit),
+    fixed: fixed_bytes.map(bytes => bytes / unit),
     movable: movable.sum(region => region.bytes()) / unit,
   }
 }
@@ -232,4 +316,41 @@ fn fill(total: Size, nodes: [Size], room: [Int]) -> List<Int> {
 
   amounts[nodes[nodes.size - 1]] += left
   amounts
+}
+
+proof fn whole_units(found: [Region], unit: Int) {
+  require unit == 1 or (unit > 1 and every region in found { region.page_size == unit })
+  claim regions.total_bytes(found) / unit * unit == regions.total_bytes(found)
+  claim every node: Size {
+    regions.total_on(found, node) / unit * unit == regions.total_on(found, node)
+  }
+
+  if unit > 1 {
+    sum_scaled(
+      found,
+      unit,
+      region => region.pages.sum(),
+      region => region.pages.sum() * region.page_size,
+    )
+    prove every node: Size {
+      regions.total_on(found, node) == unit * found.sum(region => region.pages.get(node) else 0)
+    } by {
+      sum_scaled(
+        found,
+        unit,
+        region => region.pages.get(node) else 0,
+        region => (region.pages.get(node) else 0) * region.page_size,
+      )
+    }
+  }
+}
+
+proof fn splits(found: [Region], is_in: fn(Region) -> Bool, launch_policy: Policy) {
+  spec inside = found.filter(is_in)
+  spec outside = found.filter(region => not is_in(region))
+  claim regions.total_bytes(found) == regions.total_bytes(inside) + regions.total_bytes(outside)
+  claim every node: Size {
+    staying_on(found, launch_policy, node)
+      == staying_on(inside, launch_policy, node) + staying_on(outside, launch_policy, node)
+  }
 }

@@ -42,7 +42,7 @@ pub type History {
   pub readonly settled: Frozen<Snapshot>,
   pub readonly high_water: ByteCount = 0,
   // By page size, the most bytes of huge pages in any reading. The kernel's record leaves them out.
-  pub readonly huge_peaks: Map<PageSize, Int> = Map(),
+  pub readonly huge_peaks: Map<PageSize, Int>,
   // The most threads that were busy between two readings.
   pub readonly busy_threads: Size = 0,
   // By node, the first-touch memory that appeared between readings in which just one thread ran.
@@ -52,6 +52,9 @@ pub type History {
   total_ticks: Ticks = 0,
 }
   claim @fullest.bytes.size == @job.layout.nodes.size
+  claim every region in @fullest.regions {
+    region.backing != :huge_pool or @huge_peaks.has(region.page_size)
+  }
   // No reading had more memory than the one that the next launch is sized for.
   claim every point in @timeline { point.bytes.sum() <= @fullest.bytes.sum() }
 
@@ -80,11 +83,14 @@ pub fn History.new(take job: Job, first: Reading) -> History {
   }
 
   snapshot = snapshot_of(job.layout, first)
+  var huge_peaks = Map<PageSize, Int>()
+  raise_peaks(edit huge_peaks, snapshot)
   zeros = List.filled(job.layout.size(), 0)
   var history = History {
     job,
     fullest: snapshot,
     settled: snapshot,
+    huge_peaks,
     solo_growth: zeros,
     last_touched: zeros,
   }
@@ -151,7 +157,8 @@ fn History.record(edit self, reading: Reading, snapshot: Frozen<Snapshot>) {
 
   @busy_threads = max(@busy_threads, count_busy(used_by_each))
   @follow_growth(snapshot, is_solo: used_by_each.size == 1 and not @timeline.is_empty())
-  @follow_huge_pages(snapshot)
+  raise_peaks(edit @huge_peaks, snapshot)
+  if @huge_peaks.values().sum() > regions.max_bytes { fail regions.Problem.too_large }
 
   total = snapshot.bytes.sum()
   if total >= @fullest.bytes.sum() { @fullest = snapshot }
@@ -177,14 +184,17 @@ fn History.follow_growth(edit self, snapshot: Snapshot, is_solo: Bool) {
   @last_touched = touched
 }
 
-fn History.follow_huge_pages(edit self, snapshot: Snapshot) {
-  huge = snapshot.regions.filter(region => region.backing == :huge_pool)
-  for page_size, members in huge.group_by(region => region.page_size) {
-    edit peak = @huge_peaks.get_or_insert(page_size, 0)
-    peak = max(peak, members.sum(region => region.bytes()))
+fn raise_peaks(edit peaks: Map<PageSize, Int>, snapshot: Snapshot) {
+  claim every page_size, _ in old peaks { peaks.has(page_size) }
+  claim every region in snapshot.regions {
+    region.backing != :huge_pool or peaks.has(region.page_size)
   }
 
-  if @huge_peaks.values().sum() > regions.max_bytes { fail regions.Problem.too_large }
+  huge = snapshot.regions.filter(region => region.backing == :huge_pool)
+  for page_size, members in huge.group_by(region => region.page_size) {
+    edit peak = peaks.get_or_insert(page_size, 0)
+    peak = max(peak, members.sum(region => region.bytes()))
+  }
 }
 
 // Adds a sighting to the thread's track, and returns its node and the time that it has used since
