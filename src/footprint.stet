@@ -36,6 +36,12 @@ pub type Division =
   | blocks(List<Size>)      // an equal block on each of these nodes
   | fill(List<Size>)        // filling each of these nodes before going on to the next
 
+pub fn Division.nodes(self) -> [Size] {
+  match self {
+    :interleave(nodes) | :blocks(nodes) | :fill(nodes) => nodes
+  }
+}
+
 pub data Divided {
   memory: Memory,
   overfull: Size?,  // a node that hasn't the room for its part
@@ -217,9 +223,48 @@ fn huge_room(layout: Layout, snapshot: Snapshot, members: [Region], page_size: I
   })
 }
 
+// True if `bytes` has all of the job, and is what each node would have after this division.
+pub spec fn Footprint.is_divided(self, division: Division, bytes: [Int]) -> Bool {
+  bytes.size == @now.bytes.size
+    and bytes.sum() == @now.bytes.sum() + @unseen_bytes + @allowance
+    and only_moves_to(division.nodes(), @pools, bytes)
+    and (division is :fill(_) or is_even_over(division.nodes(), @pools, bytes))
+}
+
+// What a node has beyond the memory that stays on it.
+spec fn moved_to(node: Int, pools: [Pool], bytes: [Int]) -> Int {
+  (bytes.get(node) else 0) - pools.sum(pool => pool.staying(node))
+}
+
+spec fn only_moves_to(nodes: [Size], pools: [Pool], bytes: [Int]) -> Bool {
+  every node in 0..bytes.size {
+    moved_to(node, pools, bytes) == 0 or (moved_to(node, pools, bytes) > 0 and nodes.has(node))
+  }
+}
+
+// No share is above another by more than a byte, and one huge page of each size.
+spec fn is_even_over(nodes: [Size], pools: [Pool], bytes: [Int]) -> Bool {
+  every one in nodes {
+    every other in nodes {
+      moved_to(one, pools, bytes) <= moved_to(other, pools, bytes) + pools.sum(pool => pool.unit)
+    }
+  }
+}
+
 pub fn Footprint.divide(self, division: Division) -> Divided {
+  claim result.memory.bytes.sum() == @now.bytes.sum() + @unseen_bytes + @allowance
+  claim if has_no_repeats(division.nodes()) { @is_divided(division, result.memory.bytes) }
+
   var bytes = List.filled(@now.bytes.size, 0), mixed = @fixed_mixed, overfull: Size? = none
-  for pool in @pools {
+  for index, pool in @pools {
+    invariant bytes.size == @now.bytes.size
+    invariant bytes.sum() == @pools[..index].sum(done => done.total())
+    invariant only_moves_to(division.nodes(), @pools[..index], bytes)
+    invariant if has_no_repeats(division.nodes()) and division is not :fill(_) {
+      is_even_over(division.nodes(), @pools[..index], bytes)
+    }
+
+    spec before = bytes
     moved = match division {
       :interleave(nodes) | :blocks(nodes) => spread(pool.movable, nodes, bytes.size)
       :fill(nodes) => {
@@ -227,19 +272,28 @@ pub fn Footprint.divide(self, division: Division) -> Divided {
       }
     }
 
+    add_units(edit bytes, pool.fixed, pool.unit)
+    add_units(edit bytes, moved, pool.unit)
+    prove every node in 0..bytes.size {
+      moved_to(node, @pools[..index + 1], bytes)
+        == moved_to(node, @pools[..index], before) + moved[node] * pool.unit
+    }
+
+    if division is :interleave(_) { add_units(edit mixed, moved, pool.unit) }
     for node, amount in moved {
-      bytes[node] += (pool.fixed[node] + amount) * pool.unit
-      if division is :interleave(_) { mixed[node] += amount * pool.unit }
       if pool.fixed[node] + amount > pool.room[node] { overfull = overfull else node }
     }
   }
 
-  // A placement mustn't fit by leaving memory out.
-  if bytes.sum() != @now.bytes.sum() + @unseen_bytes + @allowance {
-    panic("the division lost count of memory")
-  }
-
   Divided { memory: Memory { bytes, mixed }, overfull }
+}
+
+fn add_units(edit bytes: [Int], amounts: [Int], unit: Int) {
+  require amounts.size == bytes.size
+  claim every node, amount in amounts { bytes[node] == (old bytes)[node] + amount * unit }
+  claim bytes.sum() == (old bytes).sum() + amounts.sum() * unit
+
+  for node, amount in amounts { bytes[node] += amount * unit }
 }
 
 pub spec fn has_no_repeats(nodes: [Size]) -> Bool { nodes.all_distinct(node => node) }

@@ -113,14 +113,10 @@ fn Planner.smallest_group(self, nodes: [Size]) -> List<Size>? {
 fn Planner.divide(self, kind: Kind, thread_nodes: [Size], division: Division) -> Placement {
   divided = @footprint.divide(division)
   teams = thread_nodes.map(node => @team_on(node, @layout.nodes[node].cores))
-  memory_nodes = match division {
-    :interleave(nodes) | :blocks(nodes) | :fill(nodes) => nodes
-  }
-
   Placement {
     kind,
     thread_nodes,
-    memory_nodes,
+    memory_nodes: division.nodes(),
     bytes: divided.memory.bytes,
     estimate: distance.estimate(@layout, teams, divided.memory, @needed_cores),
     obstacle: @lack_of_cores(thread_nodes) else @lack_of_room(divided.memory, divided.overfull),
