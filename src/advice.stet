@@ -1,5 +1,5 @@
 // The part of the report that compares placements, and says how to launch the job next time.
-import ./footprint { Footprint }
+import ./footprint { Division, Footprint }
 import ./layout { Layout }
 import ./placements { Kind, Placement }
 import ./recommendation { Comparison }
@@ -99,14 +99,31 @@ fn instruction(layout: Layout, needs: Footprint, chosen: Placement) -> Text {
 }
 
 fn command(layout: Layout, chosen: Placement) -> Text? {
+  // A placement that moves memory is launched with the option that brings about its division.
+  claim if chosen.division is some(:interleave(nodes)) {
+    result is some(line) and line.ends_with(" --interleave={layout.ids_of(nodes)} COMMAND")
+  }
+
+  claim if chosen.division is some(:fill(nodes)) {
+    option = if nodes.size == 1 { "membind" } else { "preferred" }
+    result is some(line) and line.ends_with(" --{option}={layout.nodes[nodes[0]].id} COMMAND")
+  }
+
   numactl = "numactl --cpunodebind={layout.ids_of(chosen.thread_nodes)}"
-  memory = layout.ids_of(chosen.memory_nodes)
-  match chosen.kind {
-    :as_now | :own_data => none
-    :one_node => "{numactl} --membind={memory} COMMAND"
-    :pinned => "OMP_PROC_BIND=spread OMP_PLACES=cores {numactl} COMMAND"
-    :overflow => "{numactl} --preferred={layout.ids_of(chosen.thread_nodes)} COMMAND"
-    :interleaved => "{numactl} --interleave={memory} COMMAND"
+  match chosen.division {
+    some(division) => "{numactl} {try memory_option(layout, division)} COMMAND"
+    none if chosen.kind is :pinned => "OMP_PROC_BIND=spread OMP_PLACES=cores {numactl} COMMAND"
+    none => none
+  }
+}
+
+// When the preferred node is full, the kernel goes on to the nearest others by itself.
+fn memory_option(layout: Layout, division: Division) -> Text? {
+  match division {
+    :interleave(nodes) => "--interleave={layout.ids_of(nodes)}"
+    :fill([node]) => "--membind={layout.nodes[node].id}"
+    :fill(nodes) => "--preferred={layout.nodes[nodes[0]].id}"
+    :blocks(_) => none
   }
 }
 

@@ -72,9 +72,9 @@ spec fn staying_on(found: [Region], launch_policy: Policy, node: Int) -> Int {
 // True if this is the footprint of the job's fullest reading, and of the peak that the kernel saw.
 pub spec fn Footprint.is_of(self, history: History) -> Bool {
   found = history.fullest.regions
+  huge_bytes = regions.total_bytes(found.filter(region => region.backing == :huge_pool))
   @now.bytes == history.fullest.bytes
-    and regions.total_bytes(found.filter(region => region.backing != :huge_pool)) + @unseen_bytes
-      >= history.high_water
+    and @now.bytes.sum() - huge_bytes + @unseen_bytes >= history.high_water
     and every node in 0..@now.bytes.size {
       @staying(node) == staying_on(found, @launch_policy, node)
     }
@@ -252,17 +252,15 @@ spec fn is_even_over(nodes: [Size], pools: [Pool], bytes: [Int]) -> Bool {
 }
 
 pub fn Footprint.divide(self, division: Division) -> Divided {
-  claim result.memory.bytes.sum() == @now.bytes.sum() + @unseen_bytes + @allowance
-  claim if has_no_repeats(division.nodes()) { @is_divided(division, result.memory.bytes) }
+  proved require has_no_repeats(division.nodes())
+  claim @is_divided(division, result.memory.bytes)
 
   var bytes = List.filled(@now.bytes.size, 0), mixed = @fixed_mixed, overfull: Size? = none
   for index, pool in @pools {
     invariant bytes.size == @now.bytes.size
     invariant bytes.sum() == @pools[..index].sum(done => done.total())
     invariant only_moves_to(division.nodes(), @pools[..index], bytes)
-    invariant if has_no_repeats(division.nodes()) and division is not :fill(_) {
-      is_even_over(division.nodes(), @pools[..index], bytes)
-    }
+    invariant division is :fill(_) or is_even_over(division.nodes(), @pools[..index], bytes)
 
     spec before = bytes
     moved = match division {

@@ -11,7 +11,7 @@ pub type Snapshot {
   pub readonly regions: List<Region>,
   pub readonly bytes: List<Int>,    // by node
   pub readonly spare: List<Spare>,  // by node
-  allowed_nodes: IdSet?,
+  pub readonly allowed_nodes: IdSet?,
 }
   claim every node, amount in @bytes { amount == regions.total_on(@regions, node) }
   claim @bytes.sum() == regions.total_bytes(@regions)

@@ -18,8 +18,21 @@ pub fn IdSet.overlaps(self, other: IdSet) -> Bool {
 }
 
 pub fn of(ids: [Id]) -> IdSet {
+  claim every id: Id { result.has(id) == ids.has(id) }
+
   var ranges = List<Range>()
-  for id in ids.sorted() {
+  sorted = ids.sorted()
+  for at, id in sorted {
+    invariant ranges.is_empty() == (at == 0)
+    invariant at == 0 or ranges[ranges.size - 1].last == sorted[at - 1]
+    invariant every range in ranges {
+      every other in range.first..=range.last { sorted[..at].has(other) }
+    }
+
+    invariant every other in sorted[..at] {
+      any range in ranges { range.first <= other <= range.last }
+    }
+
     if ranges.last() is some(top) and id <= top.last + 1 {
       ranges[ranges.size - 1] = Range { first: top.first, last: id }
     } else {

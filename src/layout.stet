@@ -43,7 +43,13 @@ pub fn Layout.node_of_cpu(self, cpu: Int) -> Size? { @nodes.find_where(node => n
 pub fn Layout.distance(self, from: Size, to: Size) -> Distance { @nodes[from].distances[to] }
 
 // Returns the kernel's numbers for these nodes, as numactl takes them.
-pub fn Layout.ids_of(self, nodes: [Size]) -> IdSet { ids.of(nodes.map(node => @nodes[node].id)) }
+pub fn Layout.ids_of(self, nodes: [Size]) -> IdSet {
+  claim every id: Id {
+    result.has(id) == any node in nodes { @nodes[node].id == id }
+  }
+
+  ids.of(nodes.map(node => @nodes[node].id))
+}
 
 // Huge pages that were reserved on a node. Only regions of that page size can use them.
 pub data HugePool { page_size: PageSize, bytes: ByteCount, free: ByteCount }

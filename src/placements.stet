@@ -1,6 +1,6 @@
 // The ways that the next launch could be placed, each with its estimate and anything in its way.
 import ./distance { Estimate, Memory, Team }
-import ./footprint { Division, Footprint }
+import ./footprint { Division, Footprint, has_no_repeats }
 import ./history { History }
 import ./layout { Layout }
 
@@ -18,18 +18,34 @@ pub type Obstacle = too_few_cores(Int) | no_room(Size)
 pub data Placement {
   kind: Kind,
   thread_nodes: List<Size>,
-  memory_nodes: List<Size>,  // those that the movable memory is sent to
-  bytes: List<Int>,          // by node, all of the job's memory
+  division: Division?,  // none if the memory is as it is now
+  bytes: List<Int>,     // by node, all of the job's memory
   estimate: Estimate,
   obstacle: Obstacle?,
 }
 
+// True if the placement's bytes are what its division would make of the job, and that only sends
+// memory to nodes where the job may have it.
+pub spec fn Placement.is_true_to(self, history: History, needs: Footprint) -> Bool {
+  division = @division else return @bytes == needs.now.bytes
+  needs.is_divided(division, @bytes) and are_open(history, division.nodes())
+}
+
+spec fn are_open(history: History, nodes: [Size]) -> Bool {
+  every node in nodes {
+    node < history.job.layout.nodes.size
+      and history.job.layout.nodes[node].bytes > 0
+      and (history.fullest.allowed_nodes?.has(history.job.layout.nodes[node].id) else true)
+  }
+}
+
 pub type Planner {
-  history: read History,
+  pub readonly history: read History,
   layout: read Layout,
-  footprint: read Footprint,
+  pub readonly footprint: read Footprint,
   pub readonly needed_cores: Int,
 }
+  claim identical(@layout, @history.job.layout)
 
 // Returns none if there's nothing to place: no work was seen, or no memory.
 pub fn planner(history: History, footprint: Footprint) -> Planner? {
@@ -60,6 +76,8 @@ pub fn Planner.pinned(self) -> Placement {
 // Returns the placements that move memory. There are too many sets of nodes to try them all, so
 // each set is some node and its nearest neighbors.
 pub fn Planner.alternatives(self) -> List<Placement> {
+  claim every placement in result { placement.is_true_to(@history, @footprint) }
+
   ticks = @history.ticks()
   usable = @layout.all().filter(node => {
     @layout.nodes[node].cores > 0 and (@has_memory(node) or ticks[node] > 0)
@@ -67,6 +85,9 @@ pub fn Planner.alternatives(self) -> List<Placement> {
 
   var found = List<Placement>(), groups = Set<List<Size>>()
   for node in usable.filter(node => @has_memory(node)) {
+    invariant every placement in found { placement.is_true_to(@history, @footprint) }
+    invariant every group in groups { has_no_repeats(group) }
+
     alone = @divide(:one_node, [node], :fill([node]))
     if alone.obstacle is some(:no_room(_)) {
       order = @nearest_first(node, @layout.all().filter(other => @has_memory(other)))
@@ -77,9 +98,15 @@ pub fn Planner.alternatives(self) -> List<Placement> {
     if @smallest_group(@nearest_first(node, usable)) is some(group) { groups.add(group) }
   }
 
+  prove has_no_repeats(usable)
   groups.add(usable)
+  prove every group in groups { has_no_repeats(group) }
   for group in groups {
+    invariant every placement in found { placement.is_true_to(@history, @footprint) }
+
+    prove has_no_repeats(group)
     holders = group.filter(node => @has_memory(node))
+    prove has_no_repeats(holders)
     if holders.size < 2 { continue }
     found.push(@divide(:interleaved, group, :interleave(holders)))
     found.push(@divide(:own_data, group, :blocks(holders)))
@@ -93,11 +120,16 @@ fn Planner.has_memory(self, node: Size) -> Bool {
 }
 
 fn Planner.nearest_first(self, from: Size, nodes: [Size]) -> List<Size> {
+  claim is_permutation(result, nodes)
+
   nodes.sorted_by(node => (node != from, Int(@layout.distance(from, node))))
 }
 
 // Returns the fewest of these nodes, from the front, that the job can be interleaved over.
 fn Planner.smallest_group(self, nodes: [Size]) -> List<Size>? {
+  proved require has_no_repeats(nodes)
+  claim if result is some(group) { has_no_repeats(group) }
+
   for count in 2..=nodes.size {
     if @lack_of_cores(nodes[..count]) is not none { continue }
     group = nodes[..count].sorted()
@@ -111,12 +143,15 @@ fn Planner.smallest_group(self, nodes: [Size]) -> List<Size>? {
 }
 
 fn Planner.divide(self, kind: Kind, thread_nodes: [Size], division: Division) -> Placement {
+  proved require has_no_repeats(division.nodes()), are_open(@history, division.nodes())
+  claim result.is_true_to(@history, @footprint)
+
   divided = @footprint.divide(division)
   teams = thread_nodes.map(node => @team_on(node, @layout.nodes[node].cores))
   Placement {
     kind,
     thread_nodes,
-    memory_nodes: division.nodes(),
+    division,
     bytes: divided.memory.bytes,
     estimate: distance.estimate(@layout, teams, divided.memory, @needed_cores),
     obstacle: @lack_of_cores(thread_nodes) else @lack_of_room(divided.memory, divided.overfull),
@@ -128,7 +163,7 @@ fn Planner.keep_memory(self, kind: Kind, teams: [Team]) -> Placement {
   Placement {
     kind,
     thread_nodes: @layout.all().filter(node => teams.any(team => team.work[node] > 0)),
-    memory_nodes: @layout.all().filter(node => memory.bytes[node] > 0),
+    division: none,
     bytes: memory.bytes,
     estimate: distance.estimate(@layout, teams, memory, @needed_cores),
     obstacle: @lack_of_room(memory, none),

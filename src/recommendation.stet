@@ -15,24 +15,53 @@ pub data Comparison {
 // The estimates are rough, so a smaller difference than this isn't worth a change.
 const margin = 0.05
 
+spec fn has_all_of(history: History, placement: Placement) -> Bool {
+  every point in history.timeline { point.bytes.sum() <= placement.bytes.sum() }
+    and (placement.division is none or history.high_water <= placement.bytes.sum())
+}
+
 // Returns none if there's nothing to place: no work was seen, or no memory.
 pub fn compare(history: History, needs: Footprint, found: Diagnosis) -> Comparison? {
+  proved require needs.is_of(history)
+
   // A recommendation never puts more memory on a node than it holds.
   claim if result is some(comparison) and comparison.recommended is some(placement) {
     every at, node in history.job.layout.nodes { placement.bytes[at] <= node.bytes }
   }
 
+  // Those bytes are what its division does to the job, and it has at least the most that was seen.
+  claim if result is some(comparison) {
+    every placement in comparison.best_of_each_kind {
+      placement.is_true_to(history, needs) and has_all_of(history, placement)
+    }
+  }
+
+  claim if result is some(comparison) and comparison.recommended is some(placement) {
+    placement.is_true_to(history, needs) and has_all_of(history, placement)
+  }
+
+  // A job that's working, and fits the machine as it is, is never left without a recommendation.
+  claim (result is none) == (history.ticks().sum() == 0 or history.fullest.bytes.sum() == 0)
+  claim if result is some(comparison)
+      and every at, node in history.job.layout.nodes { history.fullest.bytes[at] <= node.bytes } {
+    comparison.recommended is not none
+  }
+
+  prove history.high_water <= needs.now.bytes.sum() + needs.unseen_bytes
   planner = try placements.planner(history, needs)
   as_now = planner.as_now()
   var candidates: List<Placement> = [as_now]
   if not found.wanderers.is_empty() { candidates.push(planner.pinned()) }
   candidates.append(planner.alternatives())
 
-  best_of_each_kind = Kind.all.filter_map(kind => {
-    copy candidates
-      .filter(placement => placement.kind == kind)
-      .min_by(placement => rank(placement, as_now))
-  })
+  prove every placement in candidates { placement.is_true_to(history, needs) }
+  var best_of_each_kind = List<Placement>()
+  for kind in Kind.all {
+    invariant every placement in best_of_each_kind { placement.is_true_to(history, needs) }
+
+    of_kind = candidates.filter(placement => placement.kind == kind)
+    best_of_each_kind.push(of_kind.min_by(placement => rank(placement, as_now)) else continue)
+  }
 
   keeps_launch = needs.launch_policy.mode == :interleaved
   recommended = choose(history.job.layout, as_now, best_of_each_kind, keeps_launch)
@@ -46,6 +75,10 @@ fn choose(
   keeps_launch: Bool,
 ) -> Placement? {
   claim if result is some(placement) { can_launch(layout, placement) }
+  claim if result is some(placement) {
+    identical(placement, as_now) or any candidate in candidates { identical(placement, candidate) }
+  }
+
   claim if can_launch(layout, as_now) { result is not none }
 
   launchable = candidates.filter(placement => can_launch(layout, placement))
