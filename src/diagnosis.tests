@@ -29,3 +29,10 @@ test "bound memory and cached files aren't judged" {
   line = each(region([8, 0], "bind:0"), "7f00 default file=/mesh N0=999999 kernelpagesize_kB=4")
   expect not of(watch(two, [line], [[0, 4], [4, 4]])).has_mistake()
 }
+
+test "first-touch memory is judged once it's a tenth of the job" {
+  for (interleaved, is_judged) in [([4, 5], true), ([5, 5], false)] {
+    numa_maps = [region(interleaved, "interleave:0-1"), region([1, 0])]
+    expect of(watch(two, numa_maps, [[0, 4], [0, 4]])).has_mistake() == is_judged
+  }
+}

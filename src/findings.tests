@@ -1,5 +1,5 @@
 import ./ids { Id }
-import ./samples { follow, machine, reading, region, thread, watch }
+import ./samples { follow, machine, nodes_3_and_8, reading, region, thread, watch }
 import ./threads { Thread }
 
 const two = machine([16, 16])
@@ -53,6 +53,16 @@ test "a pile's largest regions are ranked and shown at their own page sizes" {
   expect written.contains("Largest there: 7d00 (4.0 GiB), 7c00 (3.0 GiB), 7b00 (2.0 GiB).")
 }
 
+test "a region is too small to list by its bytes, and not by its pages" {
+  numa_maps: List<Text> = [
+    "7a00 default anon=100 N0=100 kernelpagesize_kB=4",
+    "7d00 default file=/huge/grid huge N0=4 kernelpagesize_kB=1048576",
+  ]
+
+  written = findings(watch(two, numa_maps, [[0, 4], [0, 4]])).words().list().join(" ")
+  expect written.contains("Largest there: 7d00 (4.0 GiB).")
+}
+
 test "interleaved memory that grew under one thread is no evidence of a mistake" {
   small = region([2, 0])
   grown = [small, region([6, 6], "interleave:0-1", "7a00")]
@@ -91,6 +101,11 @@ test "wanderers are named, and their pages aren't" {
     """
 }
 
+test "a wanderer's nodes have the kernel's numbers" {
+  history = watch(nodes_3_and_8(), ["7f00 default N3=9999 kernelpagesize_kB=4"], [[0], [0], [4]])
+  expect findings(history).contains("left node 3, and did 50% of its work on node 8")
+}
+
 test "only the first few wanderers are listed" {
   history = watch(two, [region([8, 0])], [List.filled(7, Id(0)), List.filled(7, Id(4))])
   expect findings(history).ends_with("100% of its work on node 1\n      and 2 more\n")
@@ -112,6 +127,16 @@ test "policies are notes" {
         Other nodes did 100% of the work.
 
     """
+}
+
+test "memory that was interleaved after the fullest reading gets its note, and no blame" {
+  history = follow(two, List.filled_by(2, at => {
+    line = if at == 0 { region([11, 0]) } else { region([5, 5], "interleave:0-1") }
+    reading(two, at, [thread(1, 0, at * 100), thread(2, 4, at * 100)], [line])
+  }))
+
+  expect findings(history).contains("10.0 GiB in 1 region is on nodes 0-1 by request")
+  expect not findings(history).contains("MISTAKE")
 }
 
 test "the other causes, and an idle job" {

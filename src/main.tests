@@ -127,7 +127,8 @@ test "saved readings give the same report as the watch that saved them" with sce
   })
 }
 
-test "so they do when memory, its peak and the room for it change during the watch" with scenarios {
+test "so they do when memory, its peak, its cpuset and the room for it change during the watch"
+    with scenarios {
   with_live_job(() => {
     watcher = start_command("watch 100 --for 3s --save out")
     _ = tasks.sleep(500ms)
@@ -136,7 +137,7 @@ test "so they do when memory, its peak and the room for it change during the wat
       write_file("/proc/100/task/100/numa_maps", "{region([size])}\n{huge}\n")
       write_file(
         "/proc/100/task/100/status",
-        "VmHWM:\t{(9 + second) << 20} kB\nCpus_allowed_list:\t0-7\n",
+        "VmHWM:\t{(9 + second) << 20} kB\nCpus_allowed_list:\t0-7\nMems_allowed_list:\t10\n",
       )
       write_file("/proc/100/task/100/stat", stat(100, 4, (second + 1) * 100))
       write_file(

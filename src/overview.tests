@@ -1,5 +1,5 @@
 import ./ids { Id }
-import ./samples { follow, machine, reading, region, thread, watch }
+import ./samples { follow, machine, nodes_3_and_8, reading, region, thread, watch }
 
 const two = machine([16, 16])
 
@@ -23,6 +23,25 @@ test "the overview follows each node's memory and work" {
       Address          Size   Page  Policy   Where               What
       7f0000000000  9.0 GiB  4 KiB  default  89% on 0, 11% on 1  anonymous
       7e0000000000  1.0 GiB  2 MiB  bind:1   100% on 1           /huge/grid
+
+    """
+}
+
+test "each node has its own number and size, and the memory is shown as it settled" {
+  layout = nodes_3_and_8()
+  history = follow(layout, [
+    reading(layout, 0, [], ["7e00 default huge N3=7 N8=4 kernelpagesize_kB=1048576"]),
+    reading(layout, 1, [], ["7f00 default huge N3=1 N8=9 kernelpagesize_kB=1048576"]),
+  ])
+
+  expect text(history).cut_text("\nNodes\n").1 == """
+      Node  CPUs     Holds  Job's memory       Over time  Job's work  Over time
+      3     0-3    8.0 GiB       1.0 GiB  10%  ▁                  0%  ·
+      8     4-7   16.0 GiB       9.0 GiB  90%  █                  0%  ·
+
+    Largest regions
+      Address      Size   Page  Policy   Where               What
+      7f00     10.0 GiB  1 GiB  default  10% on 3, 90% on 8  anonymous
 
     """
 }

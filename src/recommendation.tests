@@ -49,6 +49,34 @@ test "so is one that was launched interleaved" {
   expect advice(two, [region([4, 4], "interleave:0-1"), stack], [0], [0]) == "as_now [0]"
 }
 
+test "but one that was launched bound to the wrong node isn't" {
+  stack = "7ffc bind:0 stack anon=1 N0=1 kernelpagesize_kB=4"
+  expect advice(two, [region([8, 0], "bind:0"), stack], [4], [4]) == "one_node [0]"
+}
+
+// Returns true if a change to these distances is worth it, from 20 for both kinds of job.
+fn is_gain(kind: Kind, private: F64, shared: F64, load: F64 = 1.0) -> Bool {
+  estimate = Estimate { private: 20.0, shared: 20.0, load: 0.5 }
+  as_now = Placement {
+    kind: :as_now,
+    thread_nodes: [],
+    division: none,
+    bytes: [],
+    estimate,
+    obstacle: none,
+  }
+
+  is_worth_it(Placement { ..as_now, kind, estimate: Estimate { private, shared, load } }, as_now)
+}
+
+test "a change has to be over 5% better on average, and no more than 5% worse for either kind" {
+  expect is_gain(:one_node, 18.9, 18.9) and not is_gain(:one_node, 19.1, 19.1)
+  expect is_gain(:one_node, 10.0, 20.9) and not is_gain(:one_node, 10.0, 21.1)
+  expect is_gain(:one_node, 20.9, 10.0) and not is_gain(:one_node, 21.1, 10.0)
+  expect not is_gain(:one_node, 10.0, 10.0, load: 2.0)
+  expect is_gain(:pinned, 19.9, 20.0) and not is_gain(:pinned, 20.0, 20.0)
+}
+
 test "readings that overfill a node aren't recommended as they are" {
   expect advice(two, [region([20, 0])], all_cpus, all_cpus) == "interleaved [0, 1]"
   expect advice(two, [region([20, 20])], all_cpus, all_cpus) == "nothing"

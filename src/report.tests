@@ -2,7 +2,7 @@ import ./ids { Id }
 import ./jobs { MadeUp, make_up }
 import ./layout { HugePool, Layout, Spare }
 import ./readings { Reading }
-import ./samples { follow, gib, id_set, machine, reading, region, thread, watch }
+import ./samples { follow, gib, id_set, machine, nodes_3_and_8, reading, region, thread, watch }
 import ./threads { Thread }
 
 const two = machine([16, 16])
@@ -54,6 +54,12 @@ test "a command has the kernel's numbers for the nodes" {
   nodes[1].id = 8
   expect report(Layout { nodes }, ["7f00 default N8=999999 kernelpagesize_kB=4"], [0, 4], [0, 4])
     .contains("numactl --cpunodebind=8 --membind=8 COMMAND")
+}
+
+test "so does the remark that a node has no room" {
+  numa_maps: List<Text> = ["7f00 default huge N3=9 kernelpagesize_kB=1048576"]
+  lines = report(nodes_3_and_8(), numa_maps, [0], [0]).lines()
+  expect lines.any(line => line.contains("As it runs now") and line.ends_with("no room on node 3"))
 }
 
 test "memory isn't interleaved over a node that has none, or that's closed to the job" {

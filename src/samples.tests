@@ -25,6 +25,14 @@ pub fn machine(sizes: [Int]) -> Layout {
   }
 }
 
+// Returns a machine whose nodes have 8 and 16 GiB, and whose numbers aren't their positions.
+pub fn nodes_3_and_8() -> Layout {
+  var nodes = machine([8, 16]).nodes
+  nodes[0].id = 3
+  nodes[1].id = 8
+  Layout { nodes }
+}
+
 pub fn job(take layout: Layout) -> Job { Job { pid: 100, name: "solver", layout } }
 
 // Returns a line of numa_maps for anonymous memory, with this many GiB on each node.
