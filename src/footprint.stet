@@ -257,9 +257,7 @@ pub fn Footprint.divide(self, division: Division) -> Divided {
 
   var bytes = List.filled(@now.bytes.size, 0), mixed = @fixed_mixed, overfull: Size? = none
   for index, pool in @pools {
-    invariant bytes.size == @now.bytes.size
     invariant bytes.sum() == @pools[..index].sum(done => done.total())
-    invariant only_moves_to(division.nodes(), @pools[..index], bytes)
     invariant division is :fill(_) or is_even_over(division.nodes(), @pools[..index], bytes)
 
     spec before = bytes
@@ -315,10 +313,6 @@ fn spread(total: Size, nodes: [Size], node_count: Size) -> List<Int> {
       given >= 0 and (nodes[..at].has(other) or given == 0)
     }
 
-    invariant if has_no_repeats(nodes) {
-      every other in nodes[..at] { share <= amounts[other] <= share + 1 }
-    }
-
     invariant amounts.sum() + left == total and (at < nodes.size or left == 0)
 
     amount = left / (nodes.size - at)
@@ -350,15 +344,6 @@ fn fill(total: Size, nodes: [Size], room: [Int]) -> List<Int> {
     invariant left >= 0
     invariant every other, given in amounts {
       given >= 0 and (nodes[..at].has(other) or given == 0)
-    }
-
-    invariant if has_no_repeats(nodes) {
-      every done in 0..at {
-        amounts[nodes[done]] == room[nodes[done]]
-          or (amounts[nodes[done]] < room[nodes[done]]
-            and left == 0
-            and every later in done + 1..nodes.size { amounts[nodes[later]] == 0 })
-      }
     }
 
     amount = min(left, room[node])

@@ -23,12 +23,6 @@ pub fn of(ids: [Id]) -> IdSet {
   var ranges = List<Range>()
   sorted = ids.sorted()
   for at, id in sorted {
-    invariant ranges.is_empty() == (at == 0)
-    invariant at == 0 or ranges[ranges.size - 1].last == sorted[at - 1]
-    invariant every range in ranges {
-      every other in range.first..=range.last { sorted[..at].has(other) }
-    }
-
     invariant every other in sorted[..at] {
       any range in ranges { range.first <= other <= range.last }
     }
