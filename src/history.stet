@@ -168,10 +168,12 @@ fn History.record(edit self, reading: Reading, snapshot: Frozen<Snapshot>) {
 }
 
 fn History.follow_growth(edit self, snapshot: Snapshot, is_solo: Bool) {
-  var touched = List.filled(@job.layout.size(), 0)
+  // Most of a large job's regions are placed by first touch, so it's quicker to take off the
+  // others.
+  var touched = copy snapshot.bytes
   for region in snapshot.regions {
-    if not region.is_placed_by_first_touch() { continue }
-    for node in 0..touched.size { touched[node] += region.bytes_on(node) }
+    if region.is_placed_by_first_touch() { continue }
+    for node in 0..touched.size { touched[node] -= region.bytes_on(node) }
   }
 
   for node, bytes in touched {
