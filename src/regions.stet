@@ -2,6 +2,7 @@
 //
 // Throughout the program, a list "by node" has one item for each node of the layout, in the
 // layout's order. The kernel's own numbers for nodes may have gaps, so they aren't used as indexes.
+part proofs/regions
 
 // No Linux process can address more than this.
 pub const max_bytes = 1 << 56
@@ -79,32 +80,6 @@ pub spec fn total_on(regions: [Region], node: Int) -> Int {
   claim result >= 0
 
   regions.sum(region => (region.pages.get(node) else 0) * region.page_size)
-}
-
-proof fn nodes_add_up(regions: [Region], node_count: Size) {
-  require every region in regions { region.pages.size == node_count }
-  claim range_list(0, node_count).sum(node => total_on(regions, node)) == total_bytes(regions)
-
-  spec nodes = range_list(0, node_count)
-  prove every region in regions {
-    region.pages.sum() * region.page_size
-      == nodes.sum(node => (region.pages.get(node) else 0) * region.page_size)
-  } by {
-    sum_scaled(
-      nodes,
-      region.page_size,
-      node => region.pages.get(node) else 0,
-      node => (region.pages.get(node) else 0) * region.page_size,
-    )
-  }
-
-  sum_by_rows_or_columns(
-    regions,
-    nodes,
-    (region, node) => (region.pages.get(node) else 0) * region.page_size,
-    region => region.pages.sum() * region.page_size,
-    node => total_on(regions, node),
-  )
 }
 
 // Reads the lines of numa_maps, and leaves out the regions that have no pages in memory.
