@@ -77,6 +77,7 @@ pub spec fn Footprint.is_of(self, history: History) -> Bool {
   huge_bytes = regions.total_bytes(found.filter(region => region.backing == :huge_pool))
   @now.bytes == history.fullest.bytes
     and @now.bytes.sum() - huge_bytes + @unseen_bytes >= history.high_water
+    and @pools.sum(pool => pool.unit) == 1 + history.huge_peaks.keys().sum()
     and every node in 0..@now.bytes.size {
       @staying(node) == staying_on(found, @launch_policy, node)
     }
@@ -126,6 +127,7 @@ pub fn of(history: History) -> Footprint {
 fn huge_pools(history: History, launch_policy: Policy) -> (List<Pool>, Int) {
   spec huge = history.fullest.regions.filter(region => region.backing == :huge_pool)
   claim result.1 >= 0
+  claim result.0.sum(pool => pool.unit) == history.huge_peaks.keys().sum()
   claim result.0.sum(pool => pool.total()) == regions.total_bytes(huge) + result.1
   claim every pool in result.0 {
     pool.unit >= 1 and pool.fixed.size == history.job.layout.nodes.size
