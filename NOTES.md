@@ -7,6 +7,11 @@
   respected: a placement has to fit beside what other programs had when the job was fullest.
 - Should a job that was launched interleaved ever be told to stop? Here it isn't. The alternatives
   are still compared, so that its owner can decide.
+- Does rule 2 cover every phase of a job that binds memory itself? Here, regions with policies of
+  their own are counted where the fullest reading had them. If a job binds a lot to one node, frees
+  it, and later grows larger elsewhere, the earlier phase only counts toward the total.
+- A region that the program itself made "local" is taken to follow the launch, though numactl
+  wouldn't move it. The readings don't say which thread's node it would go to instead.
 - SPEC.md gives no thresholds. Those below are judgment, and haven't been tuned on a real server.
 
 ## Rules that must always hold

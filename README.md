@@ -49,27 +49,47 @@ command line.
 ## What's proved, and what isn't
 
 Proved:
-- The bytes on each node are the sum of each region's pages there times that region's own page
-  size. Reading those numbers from the kernel's text is only tested.
+- In every reading, the bytes on each node are the sum of each region's pages there times that
+  region's own page size. Reading those numbers from the kernel's text is only tested, and so are
+  the sizes as they're printed.
+- Every placement counts at least as much memory as any one reading had. One that moves memory also
+  counts at least the kernel's record of the job's peak.
+- A placement that moves memory leaves cached files, and regions with policies of their own, where
+  the fullest reading had them. All the rest goes to the nodes that it names, which have memory and
+  are in that reading's cpuset. Interleaved shares are equal, to within a byte and one huge page of
+  each size. Telling the launch's policy from a region's own is only tested.
+- Its command ends with the option for those nodes: `--interleave` with all of them, `--membind` if
+  it fills just one, or `--preferred` with the first of several. Writing a set of nodes as "0-2,5",
+  and putting the command and the table of sizes in the report, are only tested.
+- Filling nodes in turn gives none any memory until those before it are full, and only the last can
+  get more than its room. Working out the room and the order is only tested.
+- A job that's seen working, on a machine whose nodes hold its fullest reading, gets a
+  recommendation, if only to launch it as before. A machine with one node gets none.
 - No interleaved region is among those blamed for a mistake, and a job whose own memory is all
   interleaved is never found to have made one. Recognizing a policy by its name is only tested.
-- Spreading memory over nodes, or filling them in turn, hands out exactly the amount it was given.
+- A watch creates at most one file, and none without `--save`. If it succeeds, it has added to that
+  file once for each reading that it reports on. What it wrote there is only tested.
 
 Checked by the compiler: the program uses no network, runs nothing, and can write only the new file
-that `--save` names.
+that `--save` names. `report` writes no file.
 
 Checked on every run:
 - A recommendation never puts more memory on a node than it holds. It's proved that nothing is
-  recommended without passing this check.
-- A placement that moves memory accounts for every byte of the job.
+  recommended without passing this check, and that the sizes it checks are those described above.
 
 Only tested:
-- That a recommendation also fits beside other programs and in the pools of huge pages, that it's
-  the best of those compared, and that its command says the same thing.
+- That a recommendation also fits beside other programs and in the pools of huge pages, with room
+  for the huge pages that the job had at other times and for its copies of files' pages. The tests
+  carry out the printed command on a model of numactl, for hundreds of made-up jobs.
+- That it's the best of those compared, and which nodes it gives the threads.
 - Which mistake is recognized, the estimates, and the wording of the report.
 - That no thread is named as having touched a page. A finding holds either regions or threads, and
-  never both.
+  never both, and renaming the threads changes only the lines that say where they ran.
 - That saved readings give the same report as the watch.
+
+Neither proved nor tested: that the kernel does what the model does. It may put an odd huge page on
+another node than the report shows. Pinning threads sets no policy for memory, so its sizes are
+those that were seen, and the next run's may differ.
 
 The tests read real processes on a one-node machine, with a made-up second node. Memory on several
 nodes has only been tried with made-up readings, and the numactl commands haven't been run. Ten
