@@ -58,9 +58,9 @@ Proved:
   the fullest reading had them. All the rest goes to the nodes that it names, which have memory and
   are in that reading's cpuset. Interleaved shares are equal, to within a byte and one huge page of
   each size. Telling the launch's policy from a region's own is only tested.
-- Its command ends with the option for those nodes: `--interleave` with all of them, `--membind` if
-  it fills just one, or `--preferred` with the first of several. Writing a set of nodes as "0-2,5",
-  and putting the command and the table of sizes in the report, are only tested.
+- A recommended command ends with the option for those nodes: `--interleave` with all of them,
+  `--membind` if it fills just one, or `--preferred` with the first of several. Writing a set of
+  nodes as "0-2,5", and putting the command and the table of sizes in the report, are only tested.
 - Filling nodes in turn gives none any memory until those before it are full, and only the last can
   get more than its room. Working out the room and the order is only tested.
 - A job that's seen working, on a machine whose nodes hold its fullest reading, gets a
