@@ -111,6 +111,30 @@ test "a job isn't bound to a node with no room for its copies of a file's pages"
   }
 }
 
+test "a job isn't bound to a node that only has room for it while its memory is mostly a file" {
+  mesh = "7e00 default file=/mesh N0={6 * gib / 4096} N1={14 * gib / 4096} kernelpagesize_kB=4"
+  spare = [
+    Spare { free: 9 * gib, file_cache: 6 * gib },
+    Spare { free: 2 * gib, file_cache: 14 * gib },
+  ]
+  history = follow(two, [
+    Reading { ..reading(two, 0, [thread(1, 0, 0)], [mesh, region([1, 0])]), spare },
+    reading(two, 1, [thread(1, 0, 100)], [region([6, 13])]),
+  ])
+
+  expect recommend(history).map(chosen => chosen.kind) == :overflow
+}
+
+test "a job isn't interleaved over a node that it nearly filled by itself in an earlier phase" {
+  layout = machine([16, 24])
+  phases: List<List<Text>> = [[region([14, 0], "bind:0"), region([0, 6])], [region([0, 21])]]
+  history = follow(layout, List.filled_by(2, at => {
+    reading(layout, at, all_cpus.map(cpu => thread(cpu, cpu, at * 100)), phases[at])
+  }))
+
+  expect recommend(history).map(chosen => chosen.kind) == :as_now
+}
+
 type Gib = Int where 0 <= it <= 12
 type Cpu = Int where 0 <= it <= 11
 
