@@ -18,34 +18,51 @@ fn fullest(job: MadeUp) -> List<Area> {
   copy job.areas.reversed().max_by(areas => total(areas, _ => true)) else panic("there's a reading")
 }
 
-fn demands(job: MadeUp) -> List<Demand> {
+// Returns what one reading asks for, in ordinary pages and then in each size of huge page.
+fn demands_at(job: MadeUp, areas: [Area]) -> List<Demand> {
   nodes = job.layout.all()
-  ordinary = fullest(job).filter(area => not area.is_huge())
-  peak = max(job.high_water, total(ordinary, _ => true))
+  ordinary = areas.filter(area => not area.is_huge())
   var found: List<Demand> = [
     Demand {
       page_size: 1,
       staying: nodes.map(node => on_node(ordinary, node, stays)),
-      moving: peak - total(ordinary, stays) + ordinary.sum(area => area.copied_bytes),
+      moving: total(ordinary, area => not stays(area)) + ordinary.sum(area => area.copied_bytes),
       room: nodes.map(node => {
         holds = job.layout.nodes[node].bytes
         usable = holds - holds / 50 - job.others[node] - job.pools[node].sum()
-        max(usable, on_node(ordinary, node, _ => true))
+        max(usable, on_node(fullest(job), node, area => not area.is_huge()))
       }),
     },
   ]
 
   for at, page_size in huge_sizes {
-    huge = job.areas.map(areas => areas.filter(area => area.page_size == page_size))
+    huge = areas.filter(area => area.page_size == page_size)
     found.push(Demand {
       page_size,
-      staying: nodes.map(node => on_node(huge[0], node, stays)),
-      moving: huge.map(areas => total(areas, area => not stays(area))).max() else 0,
+      staying: nodes.map(node => on_node(huge, node, stays)),
+      moving: total(huge, area => not stays(area)),
       room: nodes.map(node => job.pools[node][at]),
     })
   }
 
   found
+}
+
+// Returns what the report's sizes are to allow for: the most of everything, and the unseen peak.
+fn demands(job: MadeUp) -> List<Demand> {
+  var most = demands_at(job, fullest(job))
+  for areas in job.areas {
+    for at, demand in demands_at(job, areas) {
+      most[at].moving = max(most[at].moving, demand.moving)
+      for node, bytes in demand.staying {
+        most[at].staying[node] = max(most[at].staying[node], bytes)
+      }
+    }
+  }
+
+  seen = job.areas.map(areas => total(areas, area => not area.is_huge())).max() else 0
+  most[0].moving += max(job.high_water - seen, 0)
+  most
 }
 
 // Returns the bytes on each node after a launch with this option of numactl and these nodes.
@@ -95,6 +112,13 @@ fn check_advice(job: MadeUp) -> Text? {
   for id in 0..10 { expect job.allowed.has(id) or not named_ids.has(id) }
   named = job.layout.all().filter(node => named_ids.has(job.layout.nodes[node].id))
   expect (named.size > 1) == (option == "--interleave")
+
+  // At no time does the job need more of a node than there's room for.
+  for areas in job.areas {
+    for demand in demands_at(job, areas) {
+      for node, bytes in carry_out(job, option, named, demand) { expect bytes <= demand.room[node] }
+    }
+  }
 
   var used = List.filled(job.layout.size(), 0)
   for demand in demands(job) {

@@ -84,27 +84,31 @@ fn most_on(areas: [List<Area>], node: Size, is_counted: fn(Area) -> Bool) -> Int
   areas.map(seen => on_node(seen, node, is_counted)).max() else 0
 }
 
-// The areas that follow the launch change from one reading to the next, and the others don't.
+// Any area may come, go or change from one reading to the next.
 fn draw_areas(edit rng: random.Rng, is_open: [Bool]) -> List<List<Area>> {
+  var staying = draw_staying(edit rng, is_open)
+  List.filled_by(rng.between(2, 4), _ => {
+    if rng.chance(0.3) { staying = draw_staying(edit rng, is_open) }
+    staying + [
+      draw_area(edit rng, "7d00", is_open, 0.7),
+      draw_area(edit rng, "7d80", is_open, 0.4),
+      Area { ..draw_area(edit rng, "7e00", is_open, 0.1), page_size: huge_sizes[0] },
+      Area { ..draw_area(edit rng, "7e80", is_open, 0.1), page_size: huge_sizes[1] },
+    ]
+  })
+}
+
+// Returns the stack, and the areas that don't simply follow the launch.
+fn draw_staying(edit rng: random.Rng, is_open: [Bool]) -> List<Area> {
   file = draw_area(edit rng, "7a00", is_open, 0.2)
   stack_bytes = List.filled_by(is_open.size, node => if node == 0 { 8192 } else { 0 })
-  lasting: List<Area> = [
+  [
     Area { address: "7ffc", bytes: stack_bytes, page_size: 4096, is_stack: true },
     Area { ..file, is_file: true, copied_bytes: file.bytes.sum() / 4 * rng.below(3) },
     Area { ..draw_area(edit rng, "7b00", is_open, 0.15), policy: "bind:0-7" },
     Area { ..draw_area(edit rng, "7c00", is_open, 0.2), policy: "interleave:0-7" },
     Area { ..draw_area(edit rng, "7c80", is_open, 0.1), policy: "interleave:0-7", page_size: gib },
   ]
-
-  List.filled_by(
-    rng.between(2, 4),
-    _ => lasting + [
-      draw_area(edit rng, "7d00", is_open, 0.7),
-      draw_area(edit rng, "7d80", is_open, 0.4),
-      Area { ..draw_area(edit rng, "7e00", is_open, 0.1), page_size: huge_sizes[0] },
-      Area { ..draw_area(edit rng, "7e80", is_open, 0.1), page_size: huge_sizes[1] },
-    ],
-  )
 }
 
 fn draw_area(edit rng: random.Rng, address: Str, is_open: [Bool], chance: F64) -> Area {
