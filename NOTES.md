@@ -7,9 +7,6 @@
   respected: a placement has to fit beside what other programs had when the job was fullest.
 - Should a job that was launched interleaved ever be told to stop? Here it isn't. The alternatives
   are still compared, so that its owner can decide.
-- Does rule 2 cover every phase of a job that binds memory itself? Here, regions with policies of
-  their own are counted where the fullest reading had them. If a job binds a lot to one node, frees
-  it, and later grows larger elsewhere, the earlier phase only counts toward the total.
 - A region that the program itself made "local" is taken to follow the launch, though numactl
   wouldn't move it. The readings don't say which thread's node it would go to instead.
 - SPEC.md gives no thresholds. Those below are judgment, and haven't been tuned on a real server.
@@ -48,8 +45,10 @@ Findings use the last reading that has at least 90% of the most memory seen:
   Otherwise it's put down to a startup thread.
 
 Placements use the reading with the most memory:
-- Those that move memory also leave room for the kernel's record of the job's peak (VmHWM), and
-  for the most huge pages of each size in any reading.
+- Those that move memory leave room for every reading at once: the most that stayed on each node,
+  plus the most that could move, for ordinary pages and for each size of huge page. They add however
+  far the kernel's record of the job's peak (VmHWM) is above the readings. None of that caution
+  counts in the estimates.
 - A node's room is its free memory, its cached files and this job's memory, less 2% of the node. Huge
   pages need room in the node's pool of their size. Nodes outside the job's cpuset get no memory.
 - Cached files, and regions that the program itself bound or interleaved, stay where they are.

@@ -145,6 +145,6 @@ fn expected_memory(layout: Layout, needs: Footprint, chosen: Placement) -> Text 
   if chosen.kind is :pinned or needs.allowance <= chosen.bytes.sum() / 100 { return expected }
 
   expected + paragraph(
-    "That allows {size(needs.allowance)} for copies of files' pages, or huge pages from other times."
+    "That allows {size(needs.allowance)} for memory from other times, or that could be in two places."
   )
 }

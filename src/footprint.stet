@@ -1,36 +1,31 @@
 // What the next launch needs room for, what room there is, and ways to divide the one among the
 // other.
-part proofs/footprint
-
+import ./demand { Demand, Pool }
 import ./distance { Memory }
 import ./history { History, Snapshot }
 import ./layout { Layout }
-import ./regions { Policy, Region }
+import ./regions { Policy }
 
-// Pages that compete for the same room: ordinary memory, or huge pages of one size. The amounts are
-// in units, so that a huge page is never split between nodes.
-data Pool {
-  unit: Int,         // in bytes
-  room: List<Int>,   // by node
-  fixed: List<Int>,  // by node, what would be there however the job was launched
-  movable: Size,
+// A pool, and the room for it. Counting in units keeps a huge page from being split between nodes.
+data Lot {
+  unit: Int,           // in bytes
+  staying: List<Int>,  // by node, in bytes
+  movable: Size,       // in units
+  room: List<Int>,     // by node, in units, beside what's staying
 }
 
 pub type Footprint {
   pub readonly now: Memory,
-  // What numactl, or whatever started the job, gave it as a policy.
   pub readonly launch_policy: Policy,
   // How far the kernel's record of the job's peak is above anything that the watch saw.
   pub readonly unseen_bytes: Size,
-  // Room beyond the fullest reading, for the job's copies of files' pages, and for the huge pages
-  // that it had at other times.
+  // The rest of the room beyond the fullest reading, for what's counted in two places, and for what
+  // the job had at other times.
   pub readonly allowance: Int,
+  lots: List<Lot>,      // all that needs room
+  lots_now: List<Lot>,  // just what's in `now`, with nothing counted twice
   fixed_mixed: List<Int>,
-  pools: List<Pool>,
 }
-  claim every pool in @pools { pool.unit >= 1 and pool.fixed.size == @now.bytes.size }
-  claim @allowance >= 0
-  claim @pools.sum(pool => pool.total()) == @now.bytes.sum() + @unseen_bytes + @allowance
 
 // A way to place the memory that can be moved.
 pub type Division =
@@ -45,65 +40,27 @@ pub fn Division.nodes(self) -> [Size] {
 }
 
 pub data Divided {
-  memory: Memory,
-  overfull: Size?,  // a node that hasn't the room for its part
+  bytes: List<Int>,  // by node
+  overfull: Size?,   // a node that hasn't the room for its part
 }
 
 // The kernel needs some of each node for itself, and for the job's page tables.
 const reserved_percent = 2
 
-spec fn Pool.total(self) -> Int { (@fixed.sum() + @movable) * @unit }
+spec fn Lot.total(self) -> Int { @staying.sum() + @movable * @unit }
 
-spec fn Pool.staying(self, node: Int) -> Int { (@fixed.get(node) else 0) * @unit }
-
-// The bytes that would be on this node however the job was launched.
-pub spec fn Footprint.staying(self, node: Int) -> Int { @pools.sum(pool => pool.staying(node)) }
-
-// No option of numactl moves a cached file, or a region with a policy that the program gave it.
-spec fn staying_on(found: [Region], launch_policy: Policy, node: Int) -> Int {
-  found.sum(region => {
-    has_own_policy = region.policy.mode != :first_touch and region.policy != launch_policy
-    if region.backing == :file_cache or has_own_policy {
-      (region.pages.get(node) else 0) * region.page_size
-    } else {
-      0
-    }
-  })
-}
-
-// True if this is the footprint of the job's fullest reading, and of the peak that the kernel saw.
-pub spec fn Footprint.is_of(self, history: History) -> Bool {
-  found = history.fullest.regions
-  huge_bytes = regions.total_bytes(found.filter(region => region.backing == :huge_pool))
-  @now.bytes == history.fullest.bytes
-    and @now.bytes.sum() - huge_bytes + @unseen_bytes >= history.high_water
-    and @pools.sum(pool => pool.unit) == 1 + history.huge_peaks.keys().sum()
-    and every node in 0..@now.bytes.size {
-      @staying(node) == staying_on(found, @launch_policy, node)
-    }
-}
+pub spec fn Footprint.is_of(self, history: History) -> Bool { @now.bytes == history.fullest.bytes }
 
 pub fn of(history: History) -> Footprint {
   claim result.is_of(history)
 
   layout = history.job.layout
   snapshot = history.fullest
+  peak = history.peak
 
-  // A region without a policy of its own shows the process's, and nobody gives the stack one.
-  launch_policy = snapshot.regions.first_where(region => region.is_main_stack)?.policy
-    else Policy { mode: :first_touch, text: "default" }
-
-  ordinary = snapshot.regions.filter(region => region.backing != :huge_pool)
-  unseen_bytes = Size(max(history.high_water - ordinary.sum(region => region.bytes()), 0))
-  var first = pool_of(layout, ordinary, launch_policy, 1, ordinary_room(layout, snapshot, ordinary))
-
-  // A cached file stays where it is, but the job's copies of its pages go where the job is sent.
-  // Nothing says which nodes they're on now, so they're counted in both places.
-  copied_bytes = ordinary.sum(region => region.copied_pages * region.page_size)
-  first.movable += unseen_bytes + copied_bytes
-
-  proof splits(snapshot.regions, region => region.backing == :huge_pool, launch_policy)
-  (huge, missing_bytes) = huge_pools(history, launch_policy)
+  unseen_bytes = Size(max(history.high_water - peak.ordinary.bytes, 0))
+  lots = [lot_of(history, peak.ordinary, peak.ordinary.moving + unseen_bytes)]
+    + peak.huge.map(pool => lot_of(history, pool, pool.moving))
 
   mixed = snapshot.regions.filter(region => {
     region.policy.mode == :interleaved or region.backing == :file_cache
@@ -111,115 +68,53 @@ pub fn of(history: History) -> Footprint {
 
   Footprint {
     now: Memory { bytes: snapshot.bytes, mixed: regions.bytes_by_node(mixed, layout.size()) },
-    launch_policy,
+    launch_policy: snapshot.launch_policy,
     unseen_bytes,
-    allowance: copied_bytes + missing_bytes,
+    allowance: peak.pools().sum(pool => pool.total()) - history.fullest.bytes.sum(),
+    lots,
+    lots_now: snapshot.demand.pools()
+      .map(pool => { lot_of(history, pool, pool.bytes - pool.staying.sum()) }),
     fixed_mixed: regions.bytes_by_node(
-      mixed.filter(region => not is_movable(region, launch_policy)),
+      mixed.filter(region => not demand.is_movable(region, snapshot.launch_policy)),
       layout.size(),
     ),
-    pools: [first] + huge,
   }
 }
 
-// Returns a pool for each size of huge page, with room for the most that the job ever had. Also
-// returns how many bytes that adds to the fullest reading.
-fn huge_pools(history: History, launch_policy: Policy) -> (List<Pool>, Int) {
-  spec huge = history.fullest.regions.filter(region => region.backing == :huge_pool)
-  claim result.1 >= 0
-  claim result.0.sum(pool => pool.unit) == history.huge_peaks.keys().sum()
-  claim result.0.sum(pool => pool.total()) == regions.total_bytes(huge) + result.1
-  claim every pool in result.0 {
-    pool.unit >= 1 and pool.fixed.size == history.job.layout.nodes.size
-  }
-
-  claim every node in 0..history.job.layout.nodes.size {
-    result.0.sum(pool => pool.staying(node)) == staying_on(huge, launch_policy, node)
-  }
-
+fn lot_of(history: History, pool: Pool, moving: Int) -> Lot {
   layout = history.job.layout
-  var left = history.fullest.regions.filter(region => region.backing == :huge_pool)
-  var pools = List<Pool>(), missing_bytes = 0
-  for page_size, peak in history.huge_peaks {
-    invariant missing_bytes >= 0
-    invariant every region in left { _rest.has(region.page_size) }
-    invariant every pool in pools { pool.unit >= 1 and pool.fixed.size == layout.nodes.size }
-    invariant pools.sum(pool => pool.total()) + regions.total_bytes(left)
-      == regions.total_bytes(huge) + missing_bytes
-    invariant every node in 0..layout.nodes.size {
-      pools.sum(pool => pool.staying(node)) + staying_on(left, launch_policy, node)
-        == staying_on(huge, launch_policy, node)
-    }
-
-    proof splits(left, region => region.page_size == page_size, launch_policy)
-    members = left.filter(region => region.page_size == page_size)
-    left = left.filter(region => region.page_size != page_size)
-    room = huge_room(layout, history.fullest, members, page_size)
-    var pool = pool_of(layout, members, launch_policy, page_size, room)
-    missing_pages = Size((peak - members.sum(region => region.bytes())) / page_size)
-    pool.movable += missing_pages
-    missing_bytes += missing_pages * page_size
-    pools.push(pool)
+  room = if pool.unit == 1 {
+    ordinary_room(layout, history.fullest)
+  } else {
+    huge_room(layout, history.fullest, pool.unit)
   }
 
-  (pools, missing_bytes)
-}
-
-// A policy that the program sets for a region wins over the one that it's launched with.
-fn is_movable(region: Region, launch_policy: Policy) -> Bool {
-  region.backing != :file_cache
-    and (region.policy.mode == :first_touch or region.policy == launch_policy)
-}
-
-fn pool_of(
-  layout: Layout,
-  members: [Region],
-  launch_policy: Policy,
-  unit: Int,
-  room: [Int],
-) -> Pool {
-  proved require unit == 1 or (unit > 1 and every region in members { region.page_size == unit })
-  claim result.unit == unit and result.fixed.size == layout.nodes.size
-  claim result.total() == regions.total_bytes(members)
-  claim every node in 0..layout.nodes.size {
-    result.staying(node) == staying_on(members, launch_policy, node)
-  }
-
-  fixed = members.filter(region => not is_movable(region, launch_policy))
-  movable = members.filter(region => is_movable(region, launch_policy))
-  proof whole_units(fixed, unit)
-  proof whole_units(movable, unit)
-  proof splits(members, region => is_movable(region, launch_policy), launch_policy)
-  prove every node in 0..layout.nodes.size {
-    regions.total_on(fixed, node) == staying_on(members, launch_policy, node)
-  }
-
-  fixed_bytes = regions.bytes_by_node(fixed, layout.size())
-  proof sum_scaled(fixed_bytes, unit, amount => amount / unit, amount => amount)
-  Pool {
-    unit,
-    room: room.map(bytes => bytes / unit),
-    fixed: fixed_bytes.map(bytes => bytes / unit),
-    movable: movable.sum(region => region.bytes()) / unit,
+  Lot {
+    unit: pool.unit,
+    staying: pool.staying,
+    movable: moving.ceil_div(pool.unit),
+    room: layout.all().map(node => max(room[node] - pool.staying[node], 0) / pool.unit),
   }
 }
 
 // This run will have ended by the next launch, so what it has now is room too. Its file pages are
 // already in the node's count of cached files.
-fn ordinary_room(layout: Layout, snapshot: Snapshot, ordinary: [Region]) -> List<Int> {
-  held = regions.bytes_by_node(ordinary, layout.size())
-  own = regions.bytes_by_node(
-    ordinary.filter(region => region.backing == :anonymous),
-    layout.size(),
-  )
+fn ordinary_room(layout: Layout, snapshot: Snapshot) -> List<Int> {
   layout.all().map(node => {
+    var held = 0, own = 0
+    for region in snapshot.regions {
+      if region.backing != :huge_pool { held += region.bytes_on(node) }
+      if region.backing == :anonymous { own += region.bytes_on(node) }
+    }
+
     spare = snapshot.spare[node]
     reserved = layout.nodes[node].bytes * reserved_percent / 100
-    max(held[node], own[node] + spare.free + spare.file_cache - reserved)
+    max(held, own + spare.free + spare.file_cache - reserved)
   })
 }
 
-fn huge_room(layout: Layout, snapshot: Snapshot, members: [Region], page_size: Int) -> List<Int> {
+fn huge_room(layout: Layout, snapshot: Snapshot, page_size: Int) -> List<Int> {
+  members = snapshot.regions.filter(region => demand.unit_of(region) == page_size)
   held = regions.bytes_by_node(members, layout.size())
   layout.all().map(node => {
     pool = snapshot.spare[node].huge_pools.first_where(pool => pool.page_size == page_size)
@@ -230,62 +125,77 @@ fn huge_room(layout: Layout, snapshot: Snapshot, members: [Region], page_size: I
 // True if `bytes` has all of the job, and is what each node would have after this division.
 pub spec fn Footprint.is_divided(self, division: Division, bytes: [Int]) -> Bool {
   bytes.size == @now.bytes.size
-    and bytes.sum() == @now.bytes.sum() + @unseen_bytes + @allowance
-    and only_moves_to(division.nodes(), @pools, bytes)
-    and (division is :fill(_) or is_even_over(division.nodes(), @pools, bytes))
+    and bytes.sum() == @lots.sum(lot => lot.total())
+    and only_moves_to(division.nodes(), @lots, bytes)
+    and (division is :fill(_) or is_even_over(division.nodes(), @lots, bytes))
 }
 
 // What a node has beyond the memory that stays on it.
-spec fn moved_to(node: Int, pools: [Pool], bytes: [Int]) -> Int {
-  (bytes.get(node) else 0) - pools.sum(pool => pool.staying(node))
+spec fn moved_to(node: Int, lots: [Lot], bytes: [Int]) -> Int {
+  (bytes.get(node) else 0) - lots.sum(lot => lot.staying.get(node) else 0)
 }
 
-spec fn only_moves_to(nodes: [Size], pools: [Pool], bytes: [Int]) -> Bool {
+spec fn only_moves_to(nodes: [Size], lots: [Lot], bytes: [Int]) -> Bool {
   every node in 0..bytes.size {
-    moved_to(node, pools, bytes) == 0 or (moved_to(node, pools, bytes) > 0 and nodes.has(node))
+    moved_to(node, lots, bytes) == 0 or (moved_to(node, lots, bytes) > 0 and nodes.has(node))
   }
 }
 
 // No share is above another by more than a byte, and one huge page of each size.
-spec fn is_even_over(nodes: [Size], pools: [Pool], bytes: [Int]) -> Bool {
+spec fn is_even_over(nodes: [Size], lots: [Lot], bytes: [Int]) -> Bool {
   every one in nodes {
     every other in nodes {
-      moved_to(one, pools, bytes) <= moved_to(other, pools, bytes) + pools.sum(pool => pool.unit)
+      moved_to(one, lots, bytes) <= moved_to(other, lots, bytes) + lots.sum(lot => lot.unit)
     }
   }
 }
 
+// Returns the most that each node would need to have.
 pub fn Footprint.divide(self, division: Division) -> Divided {
   proved require has_no_repeats(division.nodes())
-  claim @is_divided(division, result.memory.bytes)
+  claim @is_divided(division, result.bytes)
 
-  var bytes = List.filled(@now.bytes.size, 0), mixed = @fixed_mixed, overfull: Size? = none
-  for index, pool in @pools {
-    invariant bytes.sum() == @pools[..index].sum(done => done.total())
-    invariant division is :fill(_) or is_even_over(division.nodes(), @pools[..index], bytes)
+  var bytes = List.filled(@now.bytes.size, 0), overfull: Size? = none
+  for index, lot in @lots {
+    invariant bytes.sum() == @lots[..index].sum(done => done.total())
+    invariant division is :fill(_) or is_even_over(division.nodes(), @lots[..index], bytes)
 
     spec before = bytes
-    moved = match division {
-      :interleave(nodes) | :blocks(nodes) => spread(pool.movable, nodes, bytes.size)
-      :fill(nodes) => {
-        fill(pool.movable, nodes, List.filled_by(bytes.size, at => pool.room[at] - pool.fixed[at]))
-      }
-    }
-
-    add_units(edit bytes, pool.fixed, pool.unit)
-    add_units(edit bytes, moved, pool.unit)
+    moved = lot.moved(division)
+    add_units(edit bytes, lot.staying, 1)
+    add_units(edit bytes, moved, lot.unit)
     prove every node in 0..bytes.size {
-      moved_to(node, @pools[..index + 1], bytes)
-        == moved_to(node, @pools[..index], before) + moved[node] * pool.unit
+      moved_to(node, @lots[..index + 1], bytes)
+        == moved_to(node, @lots[..index], before) + moved[node] * lot.unit
     }
 
-    if division is :interleave(_) { add_units(edit mixed, moved, pool.unit) }
     for node, amount in moved {
-      if pool.fixed[node] + amount > pool.room[node] { overfull = overfull else node }
+      if amount > lot.room[node] { overfull = overfull else node }
     }
   }
 
-  Divided { memory: Memory { bytes, mixed }, overfull }
+  Divided { bytes, overfull }
+}
+
+// Returns where the memory in `now` would be, to compare with where it is.
+pub fn Footprint.rearranged(self, division: Division) -> Memory {
+  var bytes = List.filled(@now.bytes.size, 0), mixed = @fixed_mixed
+  for lot in @lots_now {
+    moved = lot.moved(division)
+    add_units(edit bytes, lot.staying, 1)
+    add_units(edit bytes, moved, lot.unit)
+    if division is :interleave(_) { add_units(edit mixed, moved, lot.unit) }
+  }
+
+  Memory { bytes, mixed }
+}
+
+// Returns the units that go to each node.
+fn Lot.moved(self, division: Division) -> List<Int> {
+  match division {
+    :interleave(nodes) | :blocks(nodes) => spread(@movable, nodes, @room.size)
+    :fill(nodes) => fill(@movable, nodes, @room)
+  }
 }
 
 fn add_units(edit bytes: [Int], amounts: [Int], unit: Int) {

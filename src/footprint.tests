@@ -7,14 +7,14 @@ const two = machine([16, 16])
 fn footprint(numa_maps: [Text]) -> Footprint { of(watch(two, numa_maps, [[]])) }
 
 fn in_gib(divided: Divided) -> (List<Int>, Size?) {
-  (divided.memory.bytes.map(bytes => bytes / gib), divided.overfull)
+  (divided.bytes.map(bytes => bytes / gib), divided.overfull)
 }
 
 test "first-touch memory goes where it's told" {
   job = footprint([region([8, 0])])
   expect in_gib(job.divide(:fill([1]))) == ([0, 8], none)
-  expect job.divide(:blocks([0, 1])).memory == Memory { bytes: [4 * gib, 4 * gib], mixed: [0, 0] }
-  expect job.divide(:interleave([0, 1])).memory.mixed == [4 * gib, 4 * gib]
+  expect job.rearranged(:blocks([0, 1])) == Memory { bytes: [4 * gib, 4 * gib], mixed: [0, 0] }
+  expect job.rearranged(:interleave([0, 1])).mixed == [4 * gib, 4 * gib]
 }
 
 test "files, and regions with policies of their own, stay and take up room" {
@@ -27,19 +27,19 @@ test "files, and regions with policies of their own, stay and take up room" {
   ])
   expect in_gib(job.divide(:fill([0]))) == ([11, 8], none)
   expect in_gib(job.divide(:fill([1]))) == ([3, 16], 1)
-  expect job.divide(:fill([0])).memory.mixed == [3 * gib, 2 * gib]
+  expect job.rearranged(:fill([0])).mixed == [3 * gib, 2 * gib]
 }
 
 test "a policy that came from the launch can be changed by the next" {
   job = footprint([region([8, 0], "bind:0"), "7ffc bind:0 stack anon=1 N0=1 kernelpagesize_kB=4"])
   expect job.launch_policy.text == "bind:0"
-  expect job.divide(:fill([1])).memory.bytes == [0, 8 * gib + 4096]
+  expect job.divide(:fill([1])).bytes == [0, 8 * gib + 4096]
 }
 
 test "a node is filled up to its reserve, and the rest goes on" {
   divided = footprint([region([10, 10])]).divide(:fill([1, 0]))
   reserve = 16 * gib / 50
-  expect divided.memory.bytes == [4 * gib + reserve, 16 * gib - reserve]
+  expect divided.bytes == [4 * gib + reserve, 16 * gib - reserve]
   expect divided.overfull is none
 }
 
@@ -67,7 +67,7 @@ test "huge pages stay whole, and only fit in a pool of their size" {
 
   spare = [seen.spare[0], Spare { free: 8 * gib, file_cache: 0, huge_pools }]
   job = of(follow(two, [Reading { ..seen, spare }]))
-  expect job.divide(:interleave([0, 1])).memory.bytes == [gib, 2 * gib]
+  expect job.divide(:interleave([0, 1])).bytes == [gib, 2 * gib]
   expect job.divide(:interleave([0, 1])).overfull is none
   expect job.divide(:fill([1])).overfull == 1
 }
@@ -83,6 +83,21 @@ test "room is left for the most huge pages of each size, whenever the job had th
 
   expect job.allowance == 4 * gib
   expect in_gib(job.divide(:fill([0]))) == ([13, 0], 0)
+}
+
+test "and for the most that stayed on each node, and the most that could move" {
+  job = of(follow(two, [
+    reading(two, 0, [], [region([9, 0], "bind:0"), region([0, 1])]),
+    reading(two, 1, [], [region([0, 2], "bind:1"), region([4, 5])]),
+    reading(two, 2, [], [region([10, 0])]),
+  ]))
+
+  expect job.allowance == 10 * gib
+  expect in_gib(job.divide(:interleave([0, 1]))) == ([14, 7], none)
+  expect in_gib(job.divide(:fill([0]))) == ([19, 2], 0)
+
+  // That caution doesn't count in the estimates.
+  expect job.rearranged(:fill([0])).bytes == [9 * gib, 2 * gib]
 }
 
 test "odd units go to the last nodes, and a node that isn't named gets none" {

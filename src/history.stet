@@ -1,9 +1,10 @@
 // Follows a job from one reading to the next. It keeps the regions of only two readings, so a long
 // watch of a large job doesn't take much memory.
+import ./demand { Demand }
 import ./ids { Id, IdSet }
 import ./layout { Layout, Spare }
 import ./readings { Job, Reading }
-import ./regions { ByteCount, PageSize, Region }
+import ./regions { ByteCount, Policy, Region }
 import ./threads { Thread, Ticks }
 
 // The job's memory at one reading.
@@ -12,6 +13,9 @@ pub type Snapshot {
   pub readonly bytes: List<Int>,    // by node
   pub readonly spare: List<Spare>,  // by node
   pub readonly allowed_nodes: IdSet?,
+  // What numactl, or whatever started the job, gave it as a policy.
+  pub readonly launch_policy: Policy,
+  pub readonly demand: Demand,
 }
   claim every node, amount in @bytes { amount == regions.total_on(@regions, node) }
   claim @bytes.sum() == regions.total_bytes(@regions)
@@ -35,14 +39,14 @@ pub type History {
   pub readonly job: Job,
   pub readonly timeline: List<Point> = [],
   pub readonly tracks: List<Track> = [],
-  // The reading with the most memory, which the next launch needs room for.
+  // The reading with the most memory.
   pub readonly fullest: Frozen<Snapshot>,
   // The last reading with nearly as much. A job that's ending frees its memory, and what's left
   // then doesn't show where it was.
   pub readonly settled: Frozen<Snapshot>,
   pub readonly high_water: ByteCount = 0,
-  // By page size, the most bytes of huge pages in any reading. The kernel's record leaves them out.
-  pub readonly huge_peaks: Map<PageSize, Int>,
+  // The most of everything that any reading asked for, which the next launch needs room for.
+  pub readonly peak: Demand,
   // The most threads that were busy between two readings.
   pub readonly busy_threads: Size = 0,
   // By node, the first-touch memory that appeared between readings in which just one thread ran.
@@ -52,9 +56,6 @@ pub type History {
   total_ticks: Ticks = 0,
 }
   claim @fullest.bytes.size == @job.layout.nodes.size
-  claim every region in @fullest.regions {
-    region.backing != :huge_pool or @huge_peaks.has(region.page_size)
-  }
   // No reading had more memory than the one that the next launch is sized for.
   claim every point in @timeline { point.bytes.sum() <= @fullest.bytes.sum() }
 
@@ -83,14 +84,12 @@ pub fn History.new(take job: Job, first: Reading) -> History {
   }
 
   snapshot = snapshot_of(job.layout, first)
-  var huge_peaks = Map<PageSize, Int>()
-  raise_peaks(edit huge_peaks, snapshot)
   zeros = List.filled(job.layout.size(), 0)
   var history = History {
     job,
     fullest: snapshot,
     settled: snapshot,
-    huge_peaks,
+    peak: snapshot.demand,
     solo_growth: zeros,
     last_touched: zeros,
   }
@@ -136,7 +135,14 @@ fn snapshot_of(layout: Layout, reading: Reading) -> Frozen<Snapshot> {
   if reading.spare.size != layout.size() { fail Problem.wrong_nodes }
   found = regions.parse(reading.numa_maps, layout.node_ids())
   bytes = regions.bytes_by_node(found, layout.size())
+
+  // A region without a policy of its own shows the process's, and nobody gives the stack one.
+  launch_policy = found.first_where(region => region.is_main_stack)?.policy
+    else Policy { mode: :first_touch, text: "default" }
+
   Frozen.of(Snapshot {
+    launch_policy,
+    demand: demand.of(found, launch_policy, layout.size()),
     regions: found,
     bytes,
     spare: reading.spare,
@@ -157,8 +163,8 @@ fn History.record(edit self, reading: Reading, snapshot: Frozen<Snapshot>) {
 
   @busy_threads = max(@busy_threads, count_busy(used_by_each))
   @follow_growth(snapshot, is_solo: used_by_each.size == 1 and not @timeline.is_empty())
-  raise_peaks(edit @huge_peaks, snapshot)
-  if @huge_peaks.values().sum() > regions.max_bytes { fail regions.Problem.too_large }
+  @peak = @peak.raised_to(snapshot.demand)
+  if @peak.pools().sum(pool => pool.total()) > regions.max_bytes { fail regions.Problem.too_large }
 
   total = snapshot.bytes.sum()
   if total >= @fullest.bytes.sum() { @fullest = snapshot }
@@ -184,19 +190,6 @@ fn History.follow_growth(edit self, snapshot: Snapshot, is_solo: Bool) {
   }
 
   @last_touched = touched
-}
-
-fn raise_peaks(edit peaks: Map<PageSize, Int>, snapshot: Snapshot) {
-  claim every page_size, _ in old peaks { peaks.has(page_size) }
-  claim every region in snapshot.regions {
-    region.backing != :huge_pool or peaks.has(region.page_size)
-  }
-
-  huge = snapshot.regions.filter(region => region.backing == :huge_pool)
-  for page_size, members in huge.group_by(region => region.page_size) {
-    edit peak = peaks.get_or_insert(page_size, 0)
-    peak = max(peak, members.sum(region => region.bytes()))
-  }
 }
 
 // Adds a sighting to the thread's track, and returns its node and the time that it has used since

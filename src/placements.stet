@@ -1,5 +1,5 @@
 // The ways that the next launch could be placed, each with its estimate and anything in its way.
-import ./distance { Estimate, Memory, Team }
+import ./distance { Estimate, Team }
 import ./footprint { Division, Footprint, has_no_repeats }
 import ./history { History }
 import ./layout { Layout }
@@ -152,9 +152,9 @@ fn Planner.divide(self, kind: Kind, thread_nodes: [Size], division: Division) ->
     kind,
     thread_nodes,
     division,
-    bytes: divided.memory.bytes,
-    estimate: distance.estimate(@layout, teams, divided.memory, @needed_cores),
-    obstacle: @lack_of_cores(thread_nodes) else @lack_of_room(divided.memory, divided.overfull),
+    bytes: divided.bytes,
+    estimate: distance.estimate(@layout, teams, @footprint.rearranged(division), @needed_cores),
+    obstacle: @lack_of_cores(thread_nodes) else @lack_of_room(divided.bytes, divided.overfull),
   }
 }
 
@@ -166,7 +166,7 @@ fn Planner.keep_memory(self, kind: Kind, teams: [Team]) -> Placement {
     division: none,
     bytes: memory.bytes,
     estimate: distance.estimate(@layout, teams, memory, @needed_cores),
-    obstacle: @lack_of_room(memory, none),
+    obstacle: @lack_of_room(memory.bytes, none),
   }
 }
 
@@ -189,10 +189,9 @@ fn Planner.lack_of_cores(self, nodes: [Size]) -> Obstacle? {
 }
 
 // The readings can show more on a node than it holds, as when the same pages are mapped twice.
-fn Planner.lack_of_room(self, memory: Memory, overfull: Size?) -> Obstacle? {
+fn Planner.lack_of_room(self, bytes: [Int], overfull: Size?) -> Obstacle? {
   :no_room(
-    try (overfull
-      else @layout.all().first_where(node => memory.bytes[node] > @layout.nodes[node].bytes))
+    try (overfull else @layout.all().first_where(node => bytes[node] > @layout.nodes[node].bytes))
   )
 }
 

@@ -118,14 +118,15 @@ fn costs(estimate: Estimate) -> (F64, F64) {
   (estimate.private * slowdown, estimate.shared * slowdown)
 }
 
-// The least is best. Of equals, that's the one with fewer nodes, and then the one where the job's
-// memory already is.
-fn rank(placement: Placement, as_now: Placement) -> (Bool, F64, Int, Int) {
+// The least is best. Of equals, that's the one with fewer nodes, then one that never overflows, and
+// then the one where the job's memory already is.
+fn rank(placement: Placement, as_now: Placement) -> (Bool, F64, Int, Bool, Int) {
   (private, shared) = costs(placement.estimate)
   (
     placement.obstacle is not none,
     ((private + shared) * 100.0).round(),
     placement.thread_nodes.size,
+    placement.kind is :overflow,
     -placement.thread_nodes.sum(node => as_now.bytes[node]),
   )
 }

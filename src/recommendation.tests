@@ -122,7 +122,7 @@ test "a job isn't bound to a node that only has room for it while its memory is 
     reading(two, 1, [thread(1, 0, 100)], [region([6, 13])]),
   ])
 
-  expect recommend(history).map(chosen => chosen.kind) == :overflow
+  expect recommend(history).map(chosen => chosen.kind) == :as_now
 }
 
 test "a job isn't interleaved over a node that it nearly filled by itself in an earlier phase" {

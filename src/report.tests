@@ -115,7 +115,7 @@ test "so is room for huge pages that the fullest reading lacks" {
   ])
 
   expect text(history).ends_with(
-    "10.0 GiB  of  16.0 GiB\n  That allows 2.0 GiB for copies of files' pages, or huge pages from other times.\n"
+    "10.0 GiB  of  16.0 GiB\n  That allows 2.0 GiB for memory from other times, or that could be in two places.\n"
   )
 }
 

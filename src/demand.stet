@@ -1,0 +1,74 @@
+// What a job asks of the nodes, sorted by what numactl could do about it.
+import ./regions { PageSize, Policy, Region }
+
+// Pages that compete for the same room: ordinary memory, or huge pages of one size. The amounts are
+// in bytes. What could be either staying or moving is counted as both.
+pub type Pool {
+  pub readonly unit: PageSize,      // what can't be split between nodes: a byte, or a huge page
+  pub readonly bytes: Int,          // all of it
+  pub readonly staying: List<Int>,  // by node, what would be there however the job was launched
+  pub readonly moving: Int,         // what goes where the launch sends it
+}
+  claim @bytes <= @staying.sum() + @moving
+
+pub data Demand { ordinary: Pool, huge: List<Pool> }
+
+pub fn Demand.pools(self) -> List<Pool> { [@ordinary] + @huge }
+
+pub fn Pool.total(self) -> Int { @staying.sum() + @moving }
+
+pub fn of(found: [Region], launch_policy: Policy, node_count: Size) -> Demand {
+  var huge = List<Pool>()
+  for region in found {
+    unit = unit_of(region)
+    if unit > 1 and not huge.any(pool => pool.unit == unit) {
+      huge.push(pool_of(found, launch_policy, node_count, unit))
+    }
+  }
+
+  Demand { ordinary: pool_of(found, launch_policy, node_count, 1), huge }
+}
+
+pub fn unit_of(region: Region) -> PageSize {
+  if region.backing == :huge_pool { region.page_size } else { 1 }
+}
+
+// A policy that the program sets for a region wins over the one that it's launched with.
+pub fn is_movable(region: Region, launch_policy: Policy) -> Bool {
+  region.backing != :file_cache
+    and (region.policy.mode == :first_touch or region.policy == launch_policy)
+}
+
+fn pool_of(found: [Region], launch_policy: Policy, node_count: Size, unit: PageSize) -> Pool {
+  bytes = found.sum(region => if unit_of(region) == unit { region.bytes() } else { 0 })
+  fixed = found.filter(region => unit_of(region) == unit and not is_movable(region, launch_policy))
+  staying = regions.bytes_by_node(fixed, node_count)
+
+  // A cached file stays where it is, but the job's copies of its pages go where the job is sent.
+  // Nothing says which nodes they're on now, so they're counted in both places.
+  copied = fixed.sum(region => region.copied_pages * region.page_size)
+  Pool { unit, bytes, staying, moving: bytes - staying.sum() + copied }
+}
+
+// Returns a demand with the most of everything in these two, which has room for either.
+pub fn Demand.raised_to(self, other: Demand) -> Demand {
+  var huge = List<Pool>(), left = other.huge
+  for pool in @huge {
+    if left.find_where(theirs => theirs.unit == pool.unit) is some(at) {
+      huge.push(pool.raised_to(left.remove(at)))
+    } else {
+      huge.push(pool)
+    }
+  }
+
+  Demand { ordinary: @ordinary.raised_to(other.ordinary), huge: huge + left }
+}
+
+fn Pool.raised_to(self, other: Pool) -> Pool {
+  Pool {
+    unit: @unit,
+    bytes: max(@bytes, other.bytes),
+    staying: List.filled_by(@staying.size, node => max(@staying[node], other.staying[node])),
+    moving: max(@moving, other.moving),
+  }
+}
