@@ -135,6 +135,16 @@ test "a job isn't interleaved over a node that it nearly filled by itself in an 
   expect recommend(history).map(chosen => chosen.kind) == :as_now
 }
 
+test "a job isn't bound to a node that its own binding to several nodes would then overfill" {
+  numa_maps = [region([0, 6], "bind:0-1"), region([12, 0])]
+  expect advice(machine([16, 8]), numa_maps, [4, 5], [4, 5]) == "as_now [1]"
+}
+
+test "interleaving isn't recommended for memory that the program keeps local" {
+  stack = "7ffc default stack anon=1 N0=1 kernelpagesize_kB=4"
+  expect advice(two, [region([8, 0], "local"), stack], all_cpus, all_cpus) == "as_now [0, 1]"
+}
+
 type Gib = Int where 0 <= it <= 12
 type Cpu = Int where 0 <= it <= 11
 
