@@ -1,6 +1,6 @@
 // These tests read the command out of the report, and carry it out on a plain model of numactl and
 // the kernel. The model has none of the program's own sums.
-import ./jobs { Area, MadeUp, huge_sizes, make_up, on_node }
+import ./jobs { Area, MadeUp, huge_sizes, make_up, near_policies, on_node }
 import ./report
 import ./ids
 
@@ -26,7 +26,8 @@ fn demands_at(job: MadeUp, areas: [Area]) -> List<Demand> {
     Demand {
       page_size: 1,
       staying: nodes.map(node => on_node(ordinary, node, stays)),
-      moving: total(ordinary, area => not stays(area)) + ordinary.sum(area => area.copied_bytes),
+      moving: total(ordinary, area => not stays(area) or near_policies.has(area.policy))
+        + ordinary.sum(area => area.copied_bytes),
       room: nodes.map(node => {
         holds = job.layout.nodes[node].bytes
         usable = holds - holds / 50 - job.others[node] - job.pools[node].sum()
@@ -94,6 +95,14 @@ fn carry_out(job: MadeUp, option: Str, named: [Size], demand: Demand) -> List<In
   bytes
 }
 
+// Returns the area as it would be once the threads are on these nodes. If it stays near them, what
+// it had on other nodes comes along.
+fn relaunched(area: Area, named: [Size]) -> Area {
+  if not near_policies.has(area.policy) { return area }
+  kept = List.filled_by(area.bytes.size, node => if named.has(node) { area.bytes[node] } else { 0 })
+  Area { ..area, bytes: kept, copied_bytes: area.bytes.sum() - kept.sum(), policy: "bind:0" }
+}
+
 // Checks the job's advice, and returns the option that it gives numactl for memory, if any.
 fn check_advice(job: MadeUp) -> Text? {
   lines = try report.text(job.history()).cut_text("\nNext launch\n").1?.lines()
@@ -115,7 +124,7 @@ fn check_advice(job: MadeUp) -> Text? {
 
   // At no time does the job need more of a node than there's room for.
   for areas in job.areas {
-    for demand in demands_at(job, areas) {
+    for demand in demands_at(job, areas.map(area => relaunched(area, named))) {
       for node, bytes in carry_out(job, option, named, demand) { expect bytes <= demand.room[node] }
     }
   }

@@ -11,6 +11,9 @@ import ./threads { Thread }
 
 pub const huge_sizes: List<Int> = [2 << 20, gib]
 
+// Under these, a page goes to the node of the thread that touches it, whatever numactl was told.
+pub const near_policies: List<Text> = ["local", "bind:0-7", "prefer (many):0-7"]
+
 // A region. One with an empty policy has whichever the job was launched with.
 pub data Area {
   address: Text,
@@ -105,7 +108,8 @@ fn draw_staying(edit rng: random.Rng, is_open: [Bool]) -> List<Area> {
   [
     Area { address: "7ffc", bytes: stack_bytes, page_size: 4096, is_stack: true },
     Area { ..file, is_file: true, copied_bytes: file.bytes.sum() / 4 * rng.below(3) },
-    Area { ..draw_area(edit rng, "7b00", is_open, 0.15), policy: "bind:0-7" },
+    Area { ..draw_area(edit rng, "7b00", is_open, 0.15), policy: "bind:0" },
+    Area { ..draw_area(edit rng, "7b80", is_open, 0.1), policy: near_policies[rng.below(3)] },
     Area { ..draw_area(edit rng, "7c00", is_open, 0.2), policy: "interleave:0-7" },
     Area { ..draw_area(edit rng, "7c80", is_open, 0.1), policy: "interleave:0-7", page_size: gib },
   ]
@@ -139,8 +143,12 @@ pub fn MadeUp.readings(self) -> List<Reading> {
 
 pub fn MadeUp.history(self) -> History { follow(@layout, @readings()) }
 
+pub fn MadeUp.policy_of(self, area: Area) -> Text {
+  if area.policy.is_empty() { @launch_policy } else { area.policy }
+}
+
 fn MadeUp.line(self, area: Area) -> Text {
-  var line = "{area.address} {if area.policy.is_empty() { @launch_policy } else { area.policy }}"
+  var line = "{area.address} {@policy_of(area)}"
   if area.is_huge() { line.add(" huge") }
   if area.is_stack { line.add(" stack") }
   if area.is_file {

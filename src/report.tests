@@ -194,7 +194,10 @@ test "no finding lists an interleaved region, or counts it in a pile" {
     if pile.1 is none { continue }
     piles += 1
     expect job.areas.any(seen => job.layout.all().any(node => {
-      touched = jobs.on_node(seen, node, area => area.policy.is_empty() and not area.is_file)
+      touched = jobs.on_node(seen, node, area => {
+        job.policy_of(area) is "default" | "local" and not area.is_file
+      })
+
       pile.0.contains("Node {job.layout.nodes[node].id} has {wording.size(touched)},")
     }))
   }
