@@ -7,8 +7,6 @@
   respected: a placement has to fit beside what other programs had when the job was fullest.
 - Should a job that was launched interleaved ever be told to stop? Here it isn't. The alternatives
   are still compared, so that its owner can decide.
-- A region that the program itself made "local" is taken to follow the launch, though numactl
-  wouldn't move it. The readings don't say which thread's node it would go to instead.
 - SPEC.md gives no thresholds. Those below are judgment, and haven't been tuned on a real server.
 
 ## Rules that must always hold
@@ -51,8 +49,9 @@ Placements use the reading with the most memory:
   counts in the estimates.
 - A node's room is its free memory, its cached files and this job's memory, less 2% of the node. Huge
   pages need room in the node's pool of their size. Nodes outside the job's cpuset get no memory.
-- Cached files, and regions that the program itself bound or interleaved, stay where they are.
-  Pages that it wrote in its private mapping of such a file also need room where it's sent.
+- Cached files, and regions that the program gave a policy of their own, stay where they are. Some
+  also need room where the job is sent: pages that it wrote in its private mapping of a file, and
+  regions that follow their threads, because they're local, or bound to or prefer several nodes.
 - Each busy thread needs a core, up to the cores of the nodes where the job may run now. Hardware
   threads don't count as cores, and other programs' use of the cores isn't considered.
 - A placement's cost is its distance, times its load if that's above 1. A change is recommended if

@@ -19,6 +19,12 @@ pub type Mode =
 // `text` is the kernel's wording, such as "bind:0-1".
 pub data Policy { mode: Mode, text: Text }
 
+// Returns true if the node that a page gets depends on where the thread that touches it is. Of
+// several nodes to bind to or prefer, the kernel takes the nearest.
+pub fn Policy.follows_threads(self) -> Bool {
+  @mode == :first_touch or (@mode == :directed and (@text.has('-') or @text.has(',')))
+}
+
 pub type Backing =
   | anonymous  // the job's own memory, including the shared memory that it maps
   | huge_pool  // the job's own memory, from a pool of reserved huge pages

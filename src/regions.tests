@@ -69,6 +69,16 @@ test "every policy that the kernel prints" {
   for (text, mode) in cases { expect with_fields(text).policy == Policy { mode, text } }
 }
 
+test "a policy follows the threads if it leaves the kernel a choice of nodes" {
+  for text in ["local", "bind:0-1", "bind=static:0,2", "prefer (many):0-1"] {
+    expect with_fields(copy text).policy.follows_threads()
+  }
+
+  for text in ["bind:1", "bind=static|balancing:10", "prefer:1", "interleave:0-1"] {
+    expect not with_fields(copy text).policy.follows_threads()
+  }
+}
+
 test "the job's own memory is told from the file cache" {
   expect with_fields("default file=/data/mesh mapped=4").backing == :file_cache
   expect with_fields("default file=/bin/solver anon=2 mapped=4").backing == :file_cache
