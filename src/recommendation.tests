@@ -145,6 +145,11 @@ test "interleaving isn't recommended for memory that the program keeps local" {
   expect advice(two, [region([8, 0], "local"), stack], all_cpus, all_cpus) == "as_now [0, 1]"
 }
 
+test "the launch's policy is known even if the main thread's stack has been swapped out" {
+  numa_maps: List<Text> = [region([4, 13], "prefer:1"), "7ffc prefer:1 stack"]
+  expect advice(two, numa_maps, [0, 1], [0, 1]) == "overflow [1]"
+}
+
 type Gib = Int where 0 <= it <= 12
 type Cpu = Int where 0 <= it <= 11
 
