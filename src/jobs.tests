@@ -104,7 +104,8 @@ fn draw_areas(edit rng: random.Rng, is_open: [Bool]) -> List<List<Area>> {
 // Returns the stack, and the areas that don't simply follow the launch.
 fn draw_staying(edit rng: random.Rng, is_open: [Bool]) -> List<Area> {
   file = draw_area(edit rng, "7a00", is_open, 0.2)
-  stack_bytes = List.filled_by(is_open.size, node => if node == 0 { 8192 } else { 0 })
+  in_memory = if rng.chance(0.7) { 8192 } else { 0 }
+  stack_bytes = List.filled_by(is_open.size, node => if node == 0 { in_memory } else { 0 })
   [
     Area { address: "7ffc", bytes: stack_bytes, page_size: 4096, is_stack: true },
     Area { ..file, is_file: true, copied_bytes: file.bytes.sum() / 4 * rng.below(3) },
@@ -161,6 +162,7 @@ fn MadeUp.line(self, area: Area) -> Text {
     }
   }
 
+  if area.bytes.sum() == 0 { return line }
   line + " kernelpagesize_kB={area.page_size / 1024}"
 }
 
