@@ -13,7 +13,6 @@ pub type Snapshot {
   pub readonly bytes: List<Int>,    // by node
   pub readonly spare: List<Spare>,  // by node
   pub readonly allowed_nodes: IdSet?,
-  // What numactl, or whatever started the job, gave it as a policy.
   pub readonly launch_policy: Policy,
   pub readonly demand: Demand,
 }
@@ -135,11 +134,7 @@ fn snapshot_of(layout: Layout, reading: Reading) -> Frozen<Snapshot> {
   if reading.spare.size != layout.size() { fail Problem.wrong_nodes }
   found = regions.parse(reading.numa_maps, layout.node_ids())
   bytes = regions.bytes_by_node(found, layout.size())
-
-  // A region without a policy of its own shows the process's, and nobody gives the stack one.
-  launch_policy = found.first_where(region => region.is_main_stack)?.policy
-    else Policy { mode: :first_touch, text: "default" }
-
+  launch_policy = regions.launch_policy(reading.numa_maps)
   Frozen.of(Snapshot {
     launch_policy,
     demand: demand.of(found, launch_policy, layout.size()),

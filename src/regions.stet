@@ -37,8 +37,7 @@ pub data Region {
   policy: Policy,
   backing: Backing,
   page_size: PageSize,
-  pages: List<Size>,  // by node
-  is_main_stack: Bool = false,
+  pages: List<Size>,       // by node
   copied_pages: Size = 0,  // of a cached file's pages, those that the job has written privately
 }
 
@@ -104,6 +103,14 @@ pub fn parse(lines: [Text], node_ids: [Int]) -> List<Region> {
   regions
 }
 
+// Returns what numactl, or whatever started the job, gave it as a policy. A region without one of
+// its own shows the process's, and nobody gives the stack one. Its line is there even without
+// pages.
+pub fn launch_policy(lines: [Text]) -> Policy {
+  stack = lines.last_where(line => line.words().has("stack"))
+  cut_policy(stack?.cut(' ').1 else "default").0
+}
+
 fn parse_line(line: Str, node_ids: [Int]) -> Region? {
   (address, some(after_address)) = line.cut(' ') else fail Problem.malformed
   if address.is_empty() or address.bytes.any(digit => digit.to_digit(16) is none) {
@@ -136,7 +143,6 @@ fn parse_line(line: Str, node_ids: [Int]) -> Region? {
     backing,
     page_size,
     pages,
-    is_main_stack: rest.words().has("stack"),
     copied_pages: if backing is :file_cache { own_pages } else { 0 },
   }
 }

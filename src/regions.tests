@@ -97,8 +97,13 @@ test "a cached file's written pages are counted apart" {
 test "a file's name isn't taken for fields" {
   region = with_fields(`default file=/tmp/a\040huge\040stack\040N1\0759`)
   expect region.label == `/tmp/a huge stack N1\0759`
-  expect region.pages == [4, 0] and region.backing == :file_cache and not region.is_main_stack
-  expect with_fields("default stack anon=4").is_main_stack
+  expect region.pages == [4, 0] and region.backing == :file_cache
+  expect launch_policy([`7f00 bind:1 file=/tmp/a\040stack`]).text == "default"
+}
+
+test "the launch's policy is the stack's, whether or not that has pages" {
+  stack = "7ffc prefer (many):0-1 stack" + each("", " anon=4 N0=4 kernelpagesize_kB=4")
+  expect launch_policy(["7f00 bind:1", stack, "7fff default"]).text == "prefer (many):0-1"
 }
 
 test "a line that can't be trusted is refused" {
