@@ -150,6 +150,18 @@ test "the launch's policy is known even if the main thread's stack has been swap
   expect advice(two, numa_maps, [0, 1], [0, 1]) == "overflow [1]"
 }
 
+test "the unwritten pages of a mostly written file aren't counted as room twice" {
+  // Other programs have 6 GiB of node 0 and 8 GiB of node 1, so the job's 13 GiB fit on neither.
+  mesh = "7e00 default file=/mesh anon={5 * gib / 4096} N0={9 * gib / 4096} kernelpagesize_kB=4"
+  spare = [Spare { free: gib, file_cache: 4 * gib }, Spare { free: 4 * gib, file_cache: 0 }]
+  history = follow(two, List.filled_by(2, at => {
+    Reading { ..on_node_1(two, at, [mesh, region([0, 4])]), spare }
+  }))
+
+  chosen = recommend(history) else panic("it fits as it is")
+  expect chosen.bytes[0] <= 10 * gib and chosen.bytes[1] <= 8 * gib
+}
+
 type Gib = Int where 0 <= it <= 12
 type Cpu = Int where 0 <= it <= 11
 
