@@ -1,6 +1,6 @@
 // These tests read the command out of the report, and carry it out on a plain model of numactl and
 // the kernel. The model has none of the program's own sums.
-import ./jobs { Area, MadeUp, huge_sizes, make_up, near_policies, on_node }
+import ./jobs { Area, MadeUp, cached_on, huge_sizes, make_up, near_policies, on_node }
 import ./report
 import ./ids
 
@@ -25,7 +25,9 @@ fn demands_at(job: MadeUp, areas: [Area]) -> List<Demand> {
   var found: List<Demand> = [
     Demand {
       page_size: 1,
-      staying: nodes.map(node => on_node(ordinary, node, stays)),
+      staying: nodes.map(node => {
+        on_node(ordinary, node, area => not area.policy.is_empty()) + cached_on(ordinary, node)
+      }),
       moving: total(ordinary, area => not stays(area) or near_policies.has(area.policy))
         + ordinary.sum(area => area.copied_bytes),
       room: nodes.map(node => {

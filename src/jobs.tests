@@ -38,6 +38,13 @@ pub data MadeUp {
 
 pub fn Area.is_huge(self) -> Bool { huge_sizes.has(@page_size) }
 
+// Nothing says which of a file's nodes have its unwritten pages, so each has as many as it could.
+pub fn cached_on(areas: [Area], node: Size) -> Int {
+  areas.sum(area => {
+    if area.is_file { min(area.bytes.sum() - area.copied_bytes, area.bytes[node]) } else { 0 }
+  })
+}
+
 pub fn on_node(areas: [Area], node: Size, is_counted: fn(Area) -> Bool) -> Int {
   areas.sum(area => if is_counted(area) { area.bytes[node] } else { 0 })
 }
@@ -108,7 +115,7 @@ fn draw_staying(edit rng: random.Rng, is_open: [Bool]) -> List<Area> {
   stack_bytes = List.filled_by(is_open.size, node => if node == 0 { in_memory } else { 0 })
   [
     Area { address: "7ffc", bytes: stack_bytes, page_size: 4096, is_stack: true },
-    Area { ..file, is_file: true, copied_bytes: file.bytes.sum() / 4 * rng.below(3) },
+    Area { ..file, is_file: true, copied_bytes: file.bytes.sum() / 4 * rng.below(5) },
     Area { ..draw_area(edit rng, "7b00", is_open, 0.15), policy: "bind:0" },
     Area { ..draw_area(edit rng, "7b80", is_open, 0.1), policy: near_policies[rng.below(3)] },
     Area { ..draw_area(edit rng, "7c00", is_open, 0.2), policy: "interleave:0-7" },
@@ -170,7 +177,7 @@ fn MadeUp.spare(self, areas: [Area], node: Size) -> Spare {
   used = on_node(areas, node, area => not area.is_huge()) + @others[node] + @pools[node].sum()
   Spare {
     free: ByteCount(@layout.nodes[node].bytes - used),
-    file_cache: on_node(areas, node, area => area.is_file),
+    file_cache: cached_on(areas, node),
     huge_pools: List.filled_by(huge_sizes.size, at => HugePool {
       page_size: huge_sizes[at],
       bytes: @pools[node][at],

@@ -195,7 +195,8 @@ test "no finding lists an interleaved region, or counts it in a pile" {
     piles += 1
     expect job.areas.any(seen => job.layout.all().any(node => {
       touched = jobs.on_node(seen, node, area => {
-        job.policy_of(area) is "default" | "local" and not area.is_file
+        is_own = not area.is_file or area.copied_bytes * 2 > area.bytes.sum()
+        is_own and job.policy_of(area) is "default" | "local"
       })
 
       pile.0.contains("Node {job.layout.nodes[node].id} has {wording.size(touched)},")
