@@ -49,9 +49,11 @@ Placements use the reading with the most memory:
   counts in the estimates.
 - A node's room is its free memory, its cached files and this job's memory, less 2% of the node. Huge
   pages need room in the node's pool of their size. Nodes outside the job's cpuset get no memory.
-- Cached files, and regions that the program gave a policy of their own, stay where they are. Some
-  also need room where the job is sent: pages that it wrote in its private mapping of a file, and
-  regions that follow their threads, because they're local, or bound to or prefer several nodes.
+- Cached files, and regions that the program gave a policy of their own, stay where they are. One
+  that follows its threads, because it's local, or is bound to or prefers several nodes, also needs
+  room where the job is sent.
+- Pages that the job wrote in its private mapping of a file move with it. Each of the mapping's nodes
+  is taken to keep as many of the other pages as it could have.
 - Each busy thread needs a core, up to the cores of the nodes where the job may run now. Hardware
   threads don't count as cores, and other programs' use of the cores isn't considered.
 - A placement's cost is its distance, times its load if that's above 1. A change is recommended if

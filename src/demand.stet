@@ -34,28 +34,28 @@ pub fn unit_of(region: Region) -> PageSize {
 }
 
 // A policy that the program sets for a region wins over the one that it's launched with.
-pub fn is_movable(region: Region, launch_policy: Policy) -> Bool {
-  region.backing != :file_cache and not has_own_policy(region, launch_policy)
-}
-
-fn has_own_policy(region: Region, launch_policy: Policy) -> Bool {
+pub fn has_own_policy(region: Region, launch_policy: Policy) -> Bool {
   region.policy.text != "default" and region.policy != launch_policy
 }
 
-// Returns the pages of a region that numactl can't move which may still end up where it sends the
-// job: those that stay near the threads, and the job's copies of a file's pages. The readings don't
-// say just what would become of them, so they're counted in both places.
-fn pages_in_doubt(region: Region) -> Int {
-  if region.backing == :file_cache { return region.copied_pages }
-  if region.policy.follows_threads() { region.pages.sum(count => Int(count)) } else { 0 }
-}
-
 fn pool_of(found: [Region], launch_policy: Policy, node_count: Size, unit: PageSize) -> Pool {
-  bytes = found.sum(region => if unit_of(region) == unit { region.bytes() } else { 0 })
-  fixed = found.filter(region => unit_of(region) == unit and not is_movable(region, launch_policy))
-  staying = regions.bytes_by_node(fixed, node_count)
-  in_doubt = fixed.sum(region => pages_in_doubt(region) * region.page_size)
-  Pool { unit, bytes, staying, moving: bytes - staying.sum() + in_doubt }
+  var bytes = 0, staying = List.filled(node_count, 0), moving = 0
+  for region in found {
+    if unit_of(region) != unit { continue }
+    bytes += region.bytes()
+
+    // What stays near its threads may end up where they're sent, so it's counted in both places.
+    is_set = has_own_policy(region, launch_policy)
+    if not is_set or region.policy.follows_threads() {
+      moving += region.bytes() - region.cached_pages * region.page_size
+    }
+
+    for node in 0..node_count {
+      staying[node] += if is_set { region.bytes_on(node) } else { region.cached_on(node) }
+    }
+  }
+
+  Pool { unit, bytes, staying, moving }
 }
 
 // Returns a demand with the most of everything in these two, which has room for either.

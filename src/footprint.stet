@@ -4,7 +4,7 @@ import ./demand { Demand, Pool }
 import ./distance { Memory }
 import ./history { History, Snapshot }
 import ./layout { Layout }
-import ./regions { Policy }
+import ./regions { Policy, Region }
 
 // A pool, and the room for it. Counting in units keeps a huge page from being split between nodes.
 data Lot {
@@ -62,23 +62,31 @@ pub fn of(history: History) -> Footprint {
   lots = [lot_of(history, peak.ordinary, peak.ordinary.moving + unseen_bytes)]
     + peak.huge.map(pool => lot_of(history, pool, pool.moving))
 
-  mixed = snapshot.regions.filter(region => {
-    region.policy.mode == :interleaved or region.backing == :file_cache
-  })
-
   Footprint {
-    now: Memory { bytes: snapshot.bytes, mixed: regions.bytes_by_node(mixed, layout.size()) },
+    now: Memory { bytes: snapshot.bytes, mixed: mixed_bytes(layout, snapshot, _ => true) },
     launch_policy: snapshot.launch_policy,
     unseen_bytes,
     allowance: peak.pools().sum(pool => pool.total()) - history.fullest.bytes.sum(),
     lots,
     lots_now: snapshot.demand.pools()
       .map(pool => { lot_of(history, pool, pool.bytes - pool.staying.sum()) }),
-    fixed_mixed: regions.bytes_by_node(
-      mixed.filter(region => not demand.is_movable(region, snapshot.launch_policy)),
-      layout.size(),
-    ),
+    fixed_mixed: mixed_bytes(layout, snapshot, region => {
+      demand.has_own_policy(region, snapshot.launch_policy)
+    }),
   }
+}
+
+// Returns the cached files on each node, and the interleaved regions that count.
+fn mixed_bytes(layout: Layout, snapshot: Snapshot, counts: fn(Region) -> Bool) -> List<Int> {
+  var bytes = List.filled(layout.size(), 0)
+  for region in snapshot.regions {
+    is_whole = region.policy.mode == :interleaved and counts(region)
+    for node in 0..bytes.size {
+      bytes[node] += if is_whole { region.bytes_on(node) } else { region.cached_on(node) }
+    }
+  }
+
+  bytes
 }
 
 fn lot_of(history: History, pool: Pool, moving: Int) -> Lot {
@@ -100,16 +108,19 @@ fn lot_of(history: History, pool: Pool, moving: Int) -> Lot {
 // This run will have ended by the next launch, so what it has now is room too. Its file pages are
 // already in the node's count of cached files.
 fn ordinary_room(layout: Layout, snapshot: Snapshot) -> List<Int> {
-  layout.all().map(node => {
-    var held = 0, own = 0
-    for region in snapshot.regions {
-      if region.backing != :huge_pool { held += region.bytes_on(node) }
-      if region.backing == :anonymous { own += region.bytes_on(node) }
+  var held = List.filled(layout.size(), 0), cached = List.filled(layout.size(), 0)
+  for region in snapshot.regions {
+    if region.backing == :huge_pool { continue }
+    for node in 0..layout.size() {
+      held[node] += region.bytes_on(node)
+      cached[node] += region.cached_on(node)
     }
+  }
 
+  layout.all().map(node => {
     spare = snapshot.spare[node]
     reserved = layout.nodes[node].bytes * reserved_percent / 100
-    max(held, own + spare.free + spare.file_cache - reserved)
+    max(held[node], held[node] - cached[node] + spare.free + spare.file_cache - reserved)
   })
 }
 

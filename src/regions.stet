@@ -38,7 +38,7 @@ pub data Region {
   backing: Backing,
   page_size: PageSize,
   pages: List<Size>,       // by node
-  copied_pages: Size = 0,  // of a cached file's pages, those that the job has written privately
+  cached_pages: Size = 0,  // those that are a file's, and not the job's own copies of them
 }
 
 pub table Problem | message: Str {
@@ -49,6 +49,10 @@ pub table Problem | message: Str {
 }
 
 pub fn Region.bytes_on(self, node: Size) -> Int { @pages[node] * @page_size }
+
+// The kernel doesn't say which of a region's nodes have its cached pages, so this is the most that
+// could be there.
+pub fn Region.cached_on(self, node: Size) -> Int { min(@cached_pages, @pages[node]) * @page_size }
 
 pub fn Region.bytes(self) -> Int {
   claim result == @pages.sum() * @page_size
@@ -134,17 +138,8 @@ fn parse_line(line: Str, node_ids: [Int]) -> Region? {
   kilobytes = parse_count(value_of(rest, "kernelpagesize_kB") else fail Problem.no_page_size)
   page_size = PageSize.of(i128(kilobytes) * 1024) else fail Problem.malformed
 
-  own_pages = parse_count(value_of(rest, "anon") else "0")
-  backing = backing_of(rest, pages, own_pages)
-  Region {
-    address,
-    label: label_of(rest),
-    policy,
-    backing,
-    page_size,
-    pages,
-    copied_pages: if backing is :file_cache { own_pages } else { 0 },
-  }
+  (backing, cached_pages) = backing_of(rest, pages)
+  Region { address, label: label_of(rest), policy, backing, page_size, pages, cached_pages }
 }
 
 // Splits the policy from the fields after it. Two of the kernel's policies have a space in their
@@ -186,12 +181,16 @@ fn label_of(fields: Str) -> Text {
 // The kernel shows shared memory as files with these names.
 const shared_memory_prefixes: List<Text> = ["/dev/zero", "/dev/shm/", "/SYSV", "/memfd:"]
 
-fn backing_of(fields: Str, pages: [Size], own_pages: Size) -> Backing {
-  if fields.words().has("huge") { return :huge_pool }
-  path = value_of(fields, "file") else return :anonymous
-  if shared_memory_prefixes.any(prefix => path.starts_with(prefix)) { return :anonymous }
+// Also returns how many of the pages are a cached file's.
+fn backing_of(fields: Str, pages: [Size]) -> (Backing, Size) {
+  own_pages = parse_count(value_of(fields, "anon") else "0")
+  if fields.words().has("huge") { return (:huge_pool, 0) }
+  path = value_of(fields, "file") else return (:anonymous, 0)
+  if shared_memory_prefixes.any(prefix => path.starts_with(prefix)) { return (:anonymous, 0) }
 
   // A page of a private mapping becomes the job's own when it's written. The kernel doesn't say
   // which nodes those pages are on, so the region goes with the majority.
-  if pages.sum(count => i128(count)) < 2 * own_pages { :anonymous } else { :file_cache }
+  all_pages = Size.of(pages.sum(count => i128(count))) else fail Problem.too_large
+  cached_pages = Size(max(all_pages - own_pages, 0))
+  (if cached_pages < own_pages { :anonymous } else { :file_cache }, cached_pages)
 }

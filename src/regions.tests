@@ -88,10 +88,13 @@ test "the job's own memory is told from the file cache" {
   expect with_fields("default file=/mnt/huge/grid huge dirty=4").backing == :huge_pool
 }
 
-test "a cached file's written pages are counted apart" {
-  expect with_fields("default file=/bin/solver anon=2 mapped=4").copied_pages == 2
-  expect with_fields("default file=/bin/solver anon=3 mapped=4").copied_pages == 0
-  expect with_fields("default file=/data/mesh mapped=4").copied_pages == 0
+test "a file's written pages aren't among its cached ones" {
+  for written in 0..=4 {
+    expect with_fields("default file=/bin/solver anon={written}").cached_pages == 4 - written
+  }
+
+  expect with_fields("default file=/data/mesh mapped=4").cached_pages == 4
+  expect with_fields("default file=/dev/shm/grid dirty=4").cached_pages == 0
 }
 
 test "a file's name isn't taken for fields" {
