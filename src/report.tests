@@ -119,6 +119,40 @@ test "so is room for huge pages that the fullest reading lacks" {
   )
 }
 
+// Each phase has the job's regions, how many of its threads work, and for how many readings. The
+// threads are pinned to the nodes in turn.
+fn in_phases(phases: [(List<Text>, Size, Size)]) -> Text {
+  layout = machine([1024, 1024])
+  var taken = List<Reading>()
+  var threads = all_cpus.map(at => {
+    Thread { ..thread(at, at % 2 * 4 + at / 2, 0, is_pinned: true), is_running: false }
+  })
+
+  for (numa_maps, working, count) in phases {
+    for _ in 0..count {
+      for at in 0..working { threads[at].ticks += 100 }
+      taken.push(reading(layout, taken.size, threads, numa_maps))
+    }
+  }
+
+  text(follow(layout, taken))
+}
+
+test "a buffer that was freed before the workers started isn't blamed, or remedied" {
+  written = in_phases([([region([20, 0])], 1, 3), ([region([8, 8])], 8, 60)])
+  expect not written.contains("MISTAKE") and written.contains("Launch it as before")
+}
+
+test "nor is one that the results are gathered in" {
+  written = in_phases([([region([4, 4])], 8, 60), ([region([20, 4])], 1, 3)])
+  expect not written.contains("MISTAKE") and written.contains("Launch it as before")
+}
+
+test "nor does a brief peak hide a mistake" {
+  written = in_phases([([region([10, 10])], 1, 3), ([region([16, 0])], 8, 60)])
+  expect written.contains("MISTAKE: memory looks claimed") and written.contains("--interleave=0-1")
+}
+
 test "sometimes there's nothing to recommend" {
   expect report(machine([16]), [region([8])], [0], [0]).ends_with("so all memory is local.\n")
   expect report(two, [region([8, 0])], [], []).ends_with("until the job is seen at work.\n")
