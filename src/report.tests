@@ -153,6 +153,31 @@ test "nor does a brief peak hide a mistake" {
   expect written.contains("MISTAKE: memory looks claimed") and written.contains("--interleave=0-1")
 }
 
+type Share = Int where 1 <= it <= 8
+type Workers = Int where 2 <= it <= 8
+
+test "a brief peak under one thread changes nothing from the regions to the command" (
+  sizes: [Share; 2],
+  times_as_large: [Share; 2],
+  workers: Workers,
+) {
+  (is_before, is_after) = each((true, false), (false, true), (true, true))
+  usual = region([sizes[0] * 4, sizes[1]], each("default", "interleave:0-1", "bind:1"))
+  buffer = region(times_as_large.map(times => times * (sizes[0] + 2)), "default", "7a00")
+  reports = [false, true].map(has_peak => {
+    written = in_phases([
+      (if has_peak and is_before { [usual, buffer] } else { [usual] }, 1, 3),
+      ([usual], workers, 60),
+      (if has_peak and is_after { [usual, buffer] } else { [usual] }, 1, 3),
+    ])
+
+    judged = written.cut_text("Largest regions").1 else panic("there are regions")
+    copy judged.cut_text("At its fullest").0
+  })
+
+  expect reports[1] == reports[0]
+}
+
 test "sometimes there's nothing to recommend" {
   expect report(machine([16]), [region([8])], [0], [0]).ends_with("so all memory is local.\n")
   expect report(two, [region([8, 0])], [], []).ends_with("until the job is seen at work.\n")
