@@ -29,7 +29,12 @@ Watching:
 - A region with pages but no page size is refused, and never guessed at.
 - A machine with one node, or a job that did no work, gets no diagnosis and no recommendation.
 
-Findings use the last reading that has at least 90% of the most memory seen:
+The report's memory, findings and estimates are those of one reading, which shows the job at work:
+- The watch is cut into stretches, each of which ends when the memory has changed by over 10%. Each
+  reading weighs its memory times its work times its busy threads. The last reading of the weightiest
+  stretch is used, so a buffer that one thread has briefly at the start or the end isn't judged.
+
+Findings:
 - Only the job's own memory under the default or local policy is judged, and only if that's at least
   10% of all it has. Cached files aren't judged. Bound, preferred and interleaved memory get a note.
   Only the growth of the judged memory counts as evidence of a startup thread.
@@ -42,7 +47,7 @@ Findings use the last reading that has at least 90% of the most memory seen:
   has its home there though every thread may run there, unless it was seen to grow under one thread.
   Otherwise it's put down to a startup thread.
 
-Placements use the reading with the most memory:
+Placements:
 - Those that move memory leave room for every reading at once: the most that stayed on each node,
   plus the most that could move, for ordinary pages and for each size of huge page. They add however
   far the kernel's record of the job's peak (VmHWM) is above the readings. None of that caution

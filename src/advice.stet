@@ -46,8 +46,8 @@ fn comparison_table(layout: Layout, comparison: Comparison) -> Text {
 
 // Leaves out the nodes with under 1% of the memory, such as a few pages of a shared library.
 fn main_holders(layout: Layout, placement: Placement) -> List<Size> {
-  least = min(placement.bytes.sum() / 100, placement.bytes.max() else 0)
-  layout.all().filter(node => placement.bytes[node] >= max(least, 1))
+  least = min(placement.at_work.sum() / 100, placement.at_work.max() else 0)
+  layout.all().filter(node => placement.at_work[node] >= max(least, 1))
 }
 
 fn remark(layout: Layout, comparison: Comparison, placement: Placement) -> Text {

@@ -15,7 +15,7 @@ data Lot {
 }
 
 pub type Footprint {
-  pub readonly now: Memory,
+  pub readonly now: Memory,  // while the job is at work
   pub readonly launch_policy: Policy,
   // How far the kernel's record of the job's peak is above anything that the watch saw.
   pub readonly unseen_bytes: Size,
@@ -49,13 +49,13 @@ const reserved_percent = 2
 
 spec fn Lot.total(self) -> Int { @staying.sum() + @movable * @unit }
 
-pub spec fn Footprint.is_of(self, history: History) -> Bool { @now.bytes == history.fullest.bytes }
+pub spec fn Footprint.is_of(self, history: History) -> Bool { @now.bytes == history.settled.bytes }
 
 pub fn of(history: History) -> Footprint {
   claim result.is_of(history)
 
   layout = history.job.layout
-  snapshot = history.fullest
+  snapshot = history.settled
   peak = history.peak
 
   unseen_bytes = Size(max(history.high_water - peak.ordinary.bytes, 0))

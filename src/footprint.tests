@@ -97,7 +97,7 @@ test "and for the most that stayed on each node, and the most that could move" {
   expect in_gib(job.divide(:fill([0]))) == ([19, 2], 0)
 
   // That caution doesn't count in the estimates.
-  expect job.rearranged(:fill([0])).bytes == [9 * gib, 2 * gib]
+  expect job.rearranged(:fill([0])).bytes == [10 * gib, 0]
 }
 
 test "odd units go to the last nodes, and a node that isn't named gets none" {

@@ -34,25 +34,31 @@ pub data Track {
 
 type LastSeen { ticks: Ticks, track: Size? = none }
 
+// A run of readings that have about as much memory as its first.
+type Stretch { first_bytes: Int, weight: F64 = 0.0 }
+
 pub type History {
   pub readonly job: Job,
   pub readonly timeline: List<Point> = [],
   pub readonly tracks: List<Track> = [],
   // The reading with the most memory.
   pub readonly fullest: Frozen<Snapshot>,
-  // The last reading with nearly as much. A job that's ending frees its memory, and what's left
-  // then doesn't show where it was.
+  // The reading that shows the job at work, which is the last of its weightiest stretch. A job may
+  // have far more memory as it starts or ends, or far less, and in other places.
   pub readonly settled: Frozen<Snapshot>,
   pub readonly high_water: ByteCount = 0,
   // The most of everything that any reading asked for, which the next launch needs room for.
   pub readonly peak: Demand,
   // The most threads that were busy between two readings.
   pub readonly busy_threads: Size = 0,
-  // By node, the first-touch memory that appeared between readings in which just one thread ran.
+  // By node, the first-touch memory of the settled reading that appeared while just one thread ran.
   pub readonly solo_growth: List<Int>,
+  last_growth: List<Int>,   // the same, at the last reading
   last_touched: List<Int>,  // by node, the first-touch memory at the last reading
   last_seen: Map<(Id, Ticks), LastSeen> = Map(),
   total_ticks: Ticks = 0,
+  stretch: Stretch = Stretch { first_bytes: 0 },  // the one that the last reading is in
+  settled_weight: F64 = 0.0,
 }
   claim @fullest.bytes.size == @job.layout.nodes.size
   // No reading had more memory than the one that the next launch is sized for.
@@ -71,7 +77,8 @@ pub table Problem | message: Str {
   too_many_ticks  | "the threads used an impossible amount of CPU time"
 }
 
-const settled_percent = 90
+// A stretch ends when the memory has grown or shrunk by more than this.
+const stretch_percent = 10
 
 pub fn History.new(take job: Job, first: Reading) -> History {
   claim if succeeds {
@@ -90,6 +97,7 @@ pub fn History.new(take job: Job, first: Reading) -> History {
     settled: snapshot,
     peak: snapshot.demand,
     solo_growth: zeros,
+    last_growth: zeros,
     last_touched: zeros,
   }
 
@@ -156,16 +164,32 @@ fn History.record(edit self, reading: Reading, snapshot: Frozen<Snapshot>) {
     if used > 0 { used_by_each.push(used) }
   }
 
-  @busy_threads = max(@busy_threads, count_busy(used_by_each))
+  busy = count_busy(used_by_each)
+  @busy_threads = max(@busy_threads, busy)
   @follow_growth(snapshot, is_solo: used_by_each.size == 1 and not @timeline.is_empty())
   @peak = @peak.raised_to(snapshot.demand)
   if @peak.pools().sum(pool => pool.total()) > regions.max_bytes { fail regions.Problem.too_large }
 
-  total = snapshot.bytes.sum()
-  if total >= @fullest.bytes.sum() { @fullest = snapshot }
-  if total * 100 >= @fullest.bytes.sum() * settled_percent { @settled = snapshot }
+  @settle(snapshot, ticks.sum(), busy)
+  if snapshot.bytes.sum() >= @fullest.bytes.sum() { @fullest = snapshot }
   @high_water = max(@high_water, reading.high_water)
   @timeline.push(Point { after_ms: reading.after_ms, bytes: snapshot.bytes, ticks })
+}
+
+// Placement matters most when much work is done on much memory, by many threads at once. If there's
+// no work, the memory alone decides.
+fn History.settle(edit self, snapshot: Frozen<Snapshot>, ticks: Int, busy: Size) {
+  bytes = snapshot.bytes.sum()
+  if (bytes - @stretch.first_bytes).abs() * 100 > @stretch.first_bytes * stretch_percent {
+    @stretch = Stretch { first_bytes: bytes }
+  }
+
+  @stretch.weight += F64(bytes) * (1.0 + F64(ticks) * F64(busy))
+  if @stretch.weight >= @settled_weight {
+    @settled = snapshot
+    @settled_weight = @stretch.weight
+    @solo_growth = @last_growth
+  }
 }
 
 fn History.follow_growth(edit self, snapshot: Snapshot, is_solo: Bool) {
@@ -181,7 +205,7 @@ fn History.follow_growth(edit self, snapshot: Snapshot, is_solo: Bool) {
     gained = if is_solo { bytes - @last_touched[node] } else { 0 }
 
     // Memory that has since been freed or moved no longer counts.
-    @solo_growth[node] = (@solo_growth[node] + gained).clamp(0, bytes)
+    @last_growth[node] = (@last_growth[node] + gained).clamp(0, bytes)
   }
 
   @last_touched = touched

@@ -53,6 +53,17 @@ test "the fullest reading is kept, and so is the last one before the job frees i
   expect history.timeline.map(point => point.bytes[0] / gib) == [1, 11, 5, 1]
 }
 
+test "the job has settled where most work was done on most memory, by most threads" {
+  // Each phase lasts for a reading, and has its GiB and the ticks that each thread has by then.
+  phases: List<(Int, List<Ticks>)> = [(1, [0, 0]), (12, [300, 0]), (6, [500, 200]), (9, [700, 200])]
+  history = follow(two, List.filled_by(4, at => {
+    (size, ticks) = phases[at]
+    reading(two, at, [thread(1, 0, ticks[0]), thread(2, 4, ticks[1])], [region([size, 0])])
+  }))
+
+  expect history.settled.bytes == [6 * gib, 0]
+}
+
 test "growth is noted while just one thread runs" {
   history = follow(two, [
     reading(two, 0, [thread(1, 0, 0)], [region([1, 0])]),

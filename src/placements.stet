@@ -19,7 +19,8 @@ pub data Placement {
   kind: Kind,
   thread_nodes: List<Size>,
   division: Division?,  // none if the memory is as it is now
-  bytes: List<Int>,     // by node, all of the job's memory
+  bytes: List<Int>,     // by node, all of the job's memory at its fullest
+  at_work: List<Int>,   // by node, the memory that the estimate is for
   estimate: Estimate,
   obstacle: Obstacle?,
 }
@@ -27,7 +28,7 @@ pub data Placement {
 // True if the placement's bytes are what its division would make of the job, and that only sends
 // memory to nodes where the job may have it.
 pub spec fn Placement.is_true_to(self, history: History, needs: Footprint) -> Bool {
-  division = @division else return @bytes == needs.now.bytes
+  division = @division else return @bytes == history.fullest.bytes
   needs.is_divided(division, @bytes) and are_open(history, division.nodes())
 }
 
@@ -49,7 +50,7 @@ pub type Planner {
 
 // Returns none if there's nothing to place: no work was seen, or no memory.
 pub fn planner(history: History, footprint: Footprint) -> Planner? {
-  if history.ticks().sum() == 0 or footprint.now.bytes.sum() == 0 { return none }
+  if history.ticks().sum() == 0 or history.fullest.bytes.sum() == 0 { return none }
 
   // A job that has more threads than the cores it's allowed doesn't need more than it has now.
   layout = history.job.layout
@@ -147,13 +148,15 @@ fn Planner.divide(self, kind: Kind, thread_nodes: [Size], division: Division) ->
   claim result.is_true_to(@history, @footprint)
 
   divided = @footprint.divide(division)
+  memory = @footprint.rearranged(division)
   teams = thread_nodes.map(node => @team_on(node, @layout.nodes[node].cores))
   Placement {
     kind,
     thread_nodes,
     division,
     bytes: divided.bytes,
-    estimate: distance.estimate(@layout, teams, @footprint.rearranged(division), @needed_cores),
+    at_work: memory.bytes,
+    estimate: distance.estimate(@layout, teams, memory, @needed_cores),
     obstacle: @lack_of_cores(thread_nodes) else @lack_of_room(divided.bytes, divided.overfull),
   }
 }
@@ -164,9 +167,10 @@ fn Planner.keep_memory(self, kind: Kind, teams: [Team]) -> Placement {
     kind,
     thread_nodes: @layout.all().filter(node => teams.any(team => team.work[node] > 0)),
     division: none,
-    bytes: memory.bytes,
+    bytes: @history.fullest.bytes,
+    at_work: memory.bytes,
     estimate: distance.estimate(@layout, teams, memory, @needed_cores),
-    obstacle: @lack_of_room(memory.bytes, none),
+    obstacle: @lack_of_room(@history.fullest.bytes, none),
   }
 }
 

@@ -127,6 +127,6 @@ fn rank(placement: Placement, as_now: Placement) -> (Bool, F64, Int, Bool, Int) 
     ((private + shared) * 100.0).round(),
     placement.thread_nodes.size,
     placement.kind is :overflow,
-    -placement.thread_nodes.sum(node => as_now.bytes[node]),
+    -placement.thread_nodes.sum(node => as_now.at_work[node]),
   )
 }

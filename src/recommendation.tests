@@ -62,6 +62,7 @@ fn is_gain(kind: Kind, private: F64, shared: F64, load: F64 = 1.0) -> Bool {
     thread_nodes: [],
     division: none,
     bytes: [],
+    at_work: [],
     estimate,
     obstacle: none,
   }
