@@ -155,6 +155,38 @@ test "so they do when memory, its peak, its cpuset and the room for it change du
   })
 }
 
+// Watches a job that starts a thread on each of these CPUs for every step, a few hundredths of a
+// second long. Each reading catches the first few of them, just after they've started.
+fn watch_steps(cpus: [Int], caught: Size, main_ticks: Int) -> Text {
+  watcher = start_command("watch 100 --for 3s --save out")
+  _ = tasks.sleep(500ms)
+  for second in 1..=3 {
+    write_file("/proc/100/stat", stat(100, 0, second * (main_ticks + cpus.size * 100)))
+    write_file("/proc/100/task/100/stat", stat(100, 0, second * main_ticks, state: "S"))
+    write_file("/proc/100/task/99/stat", stat(99, 4, 0, state: "S"))
+    for at, cpu in cpus[..caught] {
+      write_file("/proc/100/task/{200 + at}/stat", stat(200 + at, cpu, 0, started: second * 100))
+      write_file("/proc/100/task/{200 + at}/status", "Cpus_allowed_list:\t0-7\n")
+    }
+
+    _ = tasks.sleep(1s)
+  }
+
+  expect watcher.wait_for_exit(1s) == 0
+  expect run_command("report out") == CommandResult { stdout: watcher.stdout() }
+  watcher.stdout()
+}
+
+test "a job that starts its threads afresh for each step isn't squeezed onto one node"
+    with scenarios {
+  with_live_job(() => {
+    written = watch_steps([0, 2, 4, 6], caught: 4, main_ticks: 5)
+    expect written.contains("with up to 4 busy threads")
+    expect written.contains("MISTAKE: memory looks claimed by one startup thread")
+    expect written.contains("numactl --cpunodebind=0,10 --interleave=0,10 COMMAND")
+  })
+}
+
 fn all_files() -> Map<Text, List<u8>> { main_host().edit_disk(disk => copy disk.files) }
 
 test "the only change to any file is the new one that --save names" with scenarios {
