@@ -187,6 +187,22 @@ test "a job that starts its threads afresh for each step isn't squeezed onto one
   })
 }
 
+type Count = Int where 0 <= it <= 4
+type MainTicks = Int where 0 <= it <= 100
+
+test "however few of its threads are caught, a job is never given fewer cores than it kept busy" (
+  workers: Count,
+  caught: Count,
+  main_ticks: MainTicks,
+) with scenarios {
+  with_live_job(() => {
+    written = watch_steps([0, 2, 4, 6][..workers], min(caught, workers), main_ticks)
+    busy = written.cut_text("with up to ").1?.words().first()?.to_int() else panic("it's there")
+    expect busy >= workers
+    if workers > 2 { expect not written.contains("--membind") }
+  })
+}
+
 fn all_files() -> Map<Text, List<u8>> { main_host().edit_disk(disk => copy disk.files) }
 
 test "the only change to any file is the new one that --save names" with scenarios {
