@@ -21,7 +21,9 @@
 ## Other rules
 Watching:
 - A job is one process. Each rank of an MPI job is watched, and given advice, by itself.
-- Work is CPU time used during the watch, counted on the node where the thread is next seen.
+- Work is CPU time used during the watch, counted on the node where the thread is next seen. The time
+  of threads that came and went unseen is shared among the next new threads that are seen.
+- A job has at least as many busy threads as its CPU time between two readings would take.
 - A thread's home is the node where it's first seen working. If its affinity later bars that node,
   it was moved on purpose, and has a new home.
 - `--save` refuses a file that exists. A last line that was cut short is left out, with a warning,

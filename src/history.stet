@@ -32,6 +32,9 @@ pub data Track {
   allowed_cpus: IdSet,
 }
 
+// A thread that's running, or has used CPU time since it was last seen.
+type Sighting { track: Size, node: Size, used: Ticks, is_new: Bool }
+
 type LastSeen { ticks: Ticks, track: Size? = none }
 
 // A run of readings that have about as much memory as its first.
@@ -56,7 +59,10 @@ pub type History {
   last_growth: List<Int>,   // the same, at the last reading
   last_touched: List<Int>,  // by node, the first-touch memory at the last reading
   last_seen: Map<(Id, Ticks), LastSeen> = Map(),
-  total_ticks: Ticks = 0,
+  total_ticks: Ticks = 0,  // all that's in the tracks
+  // The kernel's count for the whole job at the last reading, and how far that has gone up.
+  last_job_ticks: Ticks? = none,
+  job_ticks: Ticks = 0,
   stretch: Stretch = Stretch { first_bytes: 0 },  // the one that the last reading is in
   settled_weight: F64 = 0.0,
 }
@@ -79,6 +85,11 @@ pub table Problem | message: Str {
 
 // A stretch ends when the memory has grown or shrunk by more than this.
 const stretch_percent = 10
+
+const ms_per_tick = 10
+
+// The kernel rounds down the time in the program and the time in itself, each to a tick.
+const rounding_ticks = 2
 
 pub fn History.new(take job: Job, first: Reading) -> History {
   claim if succeeds {
@@ -156,17 +167,23 @@ fn snapshot_of(layout: Layout, reading: Reading) -> Frozen<Snapshot> {
 fn History.record(edit self, reading: Reading, snapshot: Frozen<Snapshot>) {
   proved require snapshot.bytes.size == @job.layout.nodes.size
 
-  var ticks = List.filled(@job.layout.size(), 0), used_by_each = List<Int>()
-  for thread in reading.threads {
-    (node, used) = @follow(thread) else continue
-    @total_ticks = Ticks.of(@total_ticks + used) else fail Problem.too_many_ticks
-    ticks[node] += used
-    if used > 0 { used_by_each.push(used) }
+  var seen = List<Sighting>()
+  for thread in reading.threads { seen.push(@follow(thread) else continue) }
+
+  job_used = @follow_job(reading)
+  is_solo = is_alone(seen, job_used)
+  @share_unseen(edit seen)
+
+  var ticks = List.filled(@job.layout.size(), 0)
+  for sighting in seen {
+    @tracks[sighting.track].ticks[sighting.node] += sighting.used
+    ticks[sighting.node] += sighting.used
   }
 
-  busy = count_busy(used_by_each)
+  elapsed_ms = reading.after_ms - (@timeline.last()?.after_ms else 0)
+  busy = max(count_busy(seen.map(sighting => Int(sighting.used))), cores_for(job_used, elapsed_ms))
   @busy_threads = max(@busy_threads, busy)
-  @follow_growth(snapshot, is_solo: used_by_each.size == 1 and not @timeline.is_empty())
+  @follow_growth(snapshot, is_solo)
   @peak = @peak.raised_to(snapshot.demand)
   if @peak.pools().sum(pool => pool.total()) > regions.max_bytes { fail regions.Problem.too_large }
 
@@ -211,9 +228,45 @@ fn History.follow_growth(edit self, snapshot: Snapshot, is_solo: Bool) {
   @last_touched = touched
 }
 
-// Adds a sighting to the thread's track, and returns its node and the time that it has used since
-// the last one. Returns none if it's idle, since an idle thread's CPU is only where it once ran.
-fn History.follow(edit self, thread: Thread) -> (Size, Ticks)? {
+// Returns the CPU time that the whole job has used since the last reading, or 0 if it doesn't say.
+fn History.follow_job(edit self, reading: Reading) -> Ticks {
+  now = reading.ticks else return 0
+  used = Ticks.of(now - (@last_job_ticks else now)) else 0
+  @last_job_ticks = now
+  @job_ticks = Ticks.of(@job_ticks + used) else fail Problem.too_many_ticks
+  used
+}
+
+// Threads that start and end between two readings are never seen. The new threads that a reading
+// does catch are a sample of them, so they share the time that no thread has been seen to use.
+fn History.share_unseen(edit self, edit seen: [Sighting]) {
+  new_count = seen.count(sighting => sighting.is_new)
+  if new_count == 0 or @job_ticks <= @total_ticks { return }
+
+  share = (@job_ticks - @total_ticks) / new_count
+  for edit sighting in seen {
+    if sighting.is_new { sighting.used += share }
+  }
+
+  @total_ticks += share * new_count
+}
+
+// Returns true if just one thread ran, which used nearly all of the job's time.
+fn is_alone(seen: [Sighting], job_used: Ticks) -> Bool {
+  seen is [only] and only.used > 0 and job_used <= only.used + only.used / 10 + rounding_ticks
+}
+
+// Returns how many cores it takes to use this much CPU time so soon.
+fn cores_for(used: Ticks, elapsed_ms: Int) -> Size {
+  most_ms = elapsed_ms + rounding_ticks * ms_per_tick
+  (used * ms_per_tick + most_ms / 2) / most_ms
+}
+
+// Finds the thread's track, and the time that it has used since it was last seen. Returns none if
+// it's idle, since an idle thread's CPU is only where it once ran.
+fn History.follow(edit self, thread: Thread) -> Sighting? {
+  is_new = not @timeline.is_empty() and not @last_seen.has((thread.id, thread.started))
+
   // A thread that was there before the watch began didn't use its time during the watch.
   before_watch = if @timeline.is_empty() { thread.ticks } else { 0 }
   edit seen =
@@ -244,12 +297,13 @@ fn History.follow(edit self, thread: Thread) -> (Size, Ticks)? {
   edit track = @tracks[at]
   track.name = thread.name
   track.allowed_cpus = thread.allowed_cpus
-  track.ticks[node] += used
-  (node, used)
+  @total_ticks = Ticks.of(@total_ticks + used) else fail Problem.too_many_ticks
+  Sighting { track: at, node, used, is_new }
 }
 
 // A helper thread that hardly runs doesn't need a core of its own, but many of them together do.
 fn count_busy(used_by_each: [Int]) -> Size {
-  most = used_by_each.max() else return 0
+  most = used_by_each.max() else 0
+  if most == 0 { return 0 }
   max(used_by_each.count(used => used * 10 >= most), used_by_each.sum() / most)
 }

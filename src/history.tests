@@ -39,6 +39,38 @@ test "a thread that's pinned to another node has a new home" {
   expect history.tracks.map(track => (track.home, track.ticks)) == [(0, [100, 0]), (1, [0, 100])]
 }
 
+// Each item has the whole job's CPU time at a reading, its threads, and its GiB on node 0.
+fn follow_whole(steps: [(Ticks, List<Thread>, Int)]) -> History {
+  follow(two, List.filled_by(steps.size, at => {
+    (ticks, seen, size) = steps[at]
+    Reading { ..reading(two, at, seen, [region([size, 0])]), ticks }
+  }))
+}
+
+test "new threads share the time of those that came and went, even at earlier readings" {
+  history = follow_whole([
+    (9000, [thread(1, 0, 50)], 1),
+    (9210, [thread(1, 0, 60)], 1),
+    (9420, [thread(1, 0, 70), thread(2, 1, 2), thread(3, 4, 0)], 1),
+  ])
+
+  expect history.tracks.map(track => track.ticks) == [[20, 0], [201, 0], [0, 199]]
+  expect history.ticks() == [221, 199] and history.busy_threads == 2
+}
+
+test "a thread isn't alone if others ran, seen or not" {
+  for (ticks, others, growth) in [(100, 0, 6), (300, 0, 0), (100, 1, 0)] {
+    seen = [thread(1, 0, 100)] + List.filled(others, thread(2, 4, 0))
+    history = follow_whole([(0, [thread(1, 0, 0)], 1), (ticks, seen, 7)])
+    expect history.solo_growth == [growth * gib, 0]
+  }
+}
+
+test "rounding doesn't make a job seem to need more cores" {
+  expect [(404, 1000), (440, 1000), (460, 1000), (2, 1)].map(((used, ms)) => cores_for(used, ms))
+    == [4, 4, 5, 1]
+}
+
 test "helpers only need cores when they add up" {
   expect count_busy([]) == 0
   expect count_busy([100, 98, 50, 1, 2]) == 3

@@ -4,7 +4,7 @@ import ./ids { Id, IdSet }
 import ./layout { HugePool, Layout, Node, Spare }
 import ./readings { Job, Reading }
 import ./regions { ByteCount }
-import ./threads { Thread, Ticks }
+import ./threads { Summary, Thread, Ticks }
 
 // A file that doesn't say what the kernel documents.
 pub data Unexpected { file: Text }
@@ -66,25 +66,26 @@ pub type Process { pub readonly job: Job, started: Ticks }
 
 // Returns none if there's no such process.
 pub fn find_process(pid: Id, take machine: Layout) -> Process? {
-  (name, started) = try read_identity(pid)
-  Process { job: Job { pid, name, layout: machine }, started }
+  summary = try read_summary(pid)
+  Process { job: Job { pid, name: summary.name, layout: machine }, started: summary.started }
 }
 
 // Returns none if the process has ended, or is a part of the kernel with no memory of its own.
 pub fn Process.read(self, system: Path, after_ms: Size) -> Reading? {
   pid = @job.pid
+  ticks = (try read_summary(pid)).ticks
   found = try read_threads(pid)
   (numa_maps, high_water, allowed_nodes) = try read_memory(pid, found)
 
   // Another process may have been given the same id.
-  if read_identity(pid)?.1 != @started { return none }
+  if read_summary(pid)?.started != @started { return none }
 
   spare = @job.layout.nodes.map(node => read_spare(system, node.id))
-  Reading { after_ms, spare, allowed_nodes, high_water, threads: found, numa_maps }
+  Reading { after_ms, spare, allowed_nodes, high_water, ticks, threads: found, numa_maps }
 }
 
-fn read_identity(pid: Id) -> (Text, Ticks)? {
-  threads.identity(try read_if_alive("/proc/{pid}", "stat")) catch _ {
+fn read_summary(pid: Id) -> Summary? {
+  threads.summary(try read_if_alive("/proc/{pid}", "stat")) catch _ {
     fail Unexpected { file: "/proc/{pid}/stat" }
   }
 }

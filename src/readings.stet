@@ -4,7 +4,7 @@ import json { Json }
 import ./ids { Id, IdSet }
 import ./layout { Layout, Spare }
 import ./regions { ByteCount }
-import ./threads { Thread }
+import ./threads { Thread, Ticks }
 
 pub data Job { pid: Id, name: Text, layout: Layout }
 
@@ -15,6 +15,7 @@ pub data Reading {
   spare: List<Spare>,     // by node
   allowed_nodes: IdSet?,  // where its cpuset lets the job have memory, if the kernel has cpusets
   high_water: ByteCount,  // the most that it has had in memory since launch, apart from huge pools
+  ticks: Ticks? = none,   // all the CPU time that it has used, even in threads that have ended
   threads: List<Thread>,
   numa_maps: List<Text>,  // the kernel's own lines
 }

@@ -30,22 +30,28 @@ pub fn parse(stat: Str, status: Str) -> Thread? {
   state = fields.first() else fail Malformed {}
   if state is "Z" | "X" { return none }
 
-  ticks = number_at(fields, user_time_field) + number_at(fields, system_time_field)
   Thread {
     id: ids.parse_id(id) else fail Malformed {},
     started: number_at(fields, start_time_field),
     name,
     is_running: state == "R",
     cpu: Id.of(number_at(fields, processor_field)) else fail Malformed {},
-    ticks: Ticks.of(ticks) else fail Malformed {},
+    ticks: ticks_in(fields),
     allowed_cpus: status_ids(status, "Cpus_allowed_list") else fail Malformed {},
   }
 }
 
-// Returns the name and the start time, which a zombie has too.
-pub fn identity(stat: Str) -> (Text, Ticks) {
+// What a process's own stat says, which a zombie has too.
+pub data Summary { name: Text, started: Ticks, ticks: Ticks }
+
+pub fn summary(stat: Str) -> Summary {
   (_, name, fields) = split(stat)
-  (copy name, number_at(fields, start_time_field))
+  Summary { name, started: number_at(fields, start_time_field), ticks: ticks_in(fields) }
+}
+
+fn ticks_in(fields: [Str]) -> Ticks {
+  Ticks.of(number_at(fields, user_time_field) + number_at(fields, system_time_field))
+    else fail Malformed {}
 }
 
 // Returns the id, the name and the other fields. A thread chooses its own name, which may have

@@ -5,6 +5,7 @@ Few test machines have two nodes, so the layout is made up: node 0 is the real o
 its CPUs, and node 1 has the others. A job's pages then really are all on node 0.
 """
 import contextlib
+import json
 import os
 import platform
 import re
@@ -41,6 +42,18 @@ def interleave():
 def churn():
     while time.monotonic() < deadline:
         threading.Thread(target=time.sleep, args=[0.001]).start()
+
+def in_steps():
+    while time.monotonic() < deadline:
+        threads = [threading.Thread(target=step, args=[cpu]) for cpu in {CPUS[:2]}]
+        for thread in threads:
+            thread.start()
+        for thread in threads:
+            thread.join()
+
+def step(cpu):
+    os.sched_setaffinity(0, [cpu])
+    hashlib.sha256(memoryview(data)[:1 << 23])
 
 def ready():
     print(flush=True)
@@ -133,6 +146,14 @@ def test_threads_that_come_and_go():
         expect(watch(process, "--every", "1ms"), r"256\.\d MiB")
 
 
+def test_work_of_threads_that_have_ended():
+    with job("ready(); in_steps()") as process:
+        watch(process, "--save", "steps")
+    first, *_, last = map(json.loads, Path("steps").read_text().splitlines()[1:])
+    in_threads = sum(thread["ticks"] for thread in last["threads"])
+    assert last["ticks"] > max(first["ticks"], in_threads), (first["ticks"], last["ticks"], in_threads)
+
+
 def test_main_thread_ends_first():
     with job("start_workers(); ready(); libc.pthread_exit(None)") as process:
         time.sleep(0.2)
@@ -165,5 +186,6 @@ test_real_layout()
 test_startup_thread()
 test_interleaving()
 test_threads_that_come_and_go()
+test_work_of_threads_that_have_ended()
 test_main_thread_ends_first()
 test_ending_early()
