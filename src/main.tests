@@ -76,6 +76,14 @@ test "half a line at the end is left out, with a warning" with scenarios {
   })
 }
 
+test "a whole last line that's damaged isn't passed off as one that was cut short" with scenarios {
+  lines = saved_lines()
+  with_file(lines[..3].join("") + lines[3].replace("threads\"", "threads"), () => {
+    result = run_command("report in")
+    expect result.exit_code == 1 and result.stderr.starts_with("farside: line 4: not what")
+  })
+}
+
 test "other damage is refused, with its line" with scenarios {
   lines = saved_lines()
   start = lines[0] + lines[1]
