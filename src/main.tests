@@ -84,6 +84,18 @@ test "a whole last line that's damaged isn't passed off as one that was cut shor
   })
 }
 
+test "a last line is left out if it was cut anywhere, and refused if it then ends" (at: u16)
+    with scenarios {
+  lines = saved_lines()
+  start = lines[..3].join("")
+  part = lines[3][..1 + Int(at) % (lines[3].size - 2)]
+  with_file("", () => {
+    cut = run_command("report -", input: start + part)
+    expect cut.exit_code == 0 and cut.stdout == run_command("report -", input: start).stdout
+    expect run_command("report -", input: start + part + each("\n", "\r\n")).exit_code == 1
+  })
+}
+
 test "other damage is refused, with its line" with scenarios {
   lines = saved_lines()
   start = lines[0] + lines[1]
