@@ -16,11 +16,14 @@ pub fn load(file: Path?) -> Loaded {
     job = readings.parse_job(input.read_line() else fail Ended {})
     line_number += 1
     var history = History(job, readings.parse_reading(input.read_line() else fail Ended {}))
-    while input.read_line() is some(line) {
+    loop {
+      began = input.position()
+      line = input.read_until('\n') else break
       line_number += 1
       reading = readings.parse_reading(line) catch e {
         // A watch that was killed may have left half a line, and the rest is still worth having.
-        if is_json(line) or input.read_line() is not none { fail e }
+        is_ended = input.position() > began + line.size
+        if is_ended or is_json(line) { fail e }
         return Loaded { history, is_cut_short: true }
       }
 
