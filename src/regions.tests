@@ -104,6 +104,17 @@ test "a file's name isn't taken for fields" {
   expect launch_policy([`7f00 bind:1 file=/tmp/a\040stack`]).text == "default"
 }
 
+test "nor is what follows a space that the kernel doesn't escape" {
+  name = "/runs/a{each("\r", "\u{b}", "\u{c}")}{each("huge", "stack")}"
+  region = with_fields("bind:1 file={name}")
+  expect region.label == name and region.backing == :file_cache
+  expect launch_policy(["7f00 bind:1 file={name}"]).text == "default"
+}
+
+test "a file's name is shown with its equals signs" {
+  expect with_fields(`default file=/runs/Re\075100/mesh`).label == "/runs/Re=100/mesh"
+}
+
 test "the launch's policy is the stack's, whether or not that has pages" {
   stack = "7ffc prefer (many):0-1 stack" + each("", " anon=4 N0=4 kernelpagesize_kB=4")
   expect launch_policy(["7f00 bind:1", stack, "7fff default"]).text == "prefer (many):0-1"
