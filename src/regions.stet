@@ -111,7 +111,7 @@ pub fn parse(lines: [Text], node_ids: [Int]) -> List<Region> {
 // its own shows the process's, and nobody gives the stack one. Its line is there even without
 // pages.
 pub fn launch_policy(lines: [Text]) -> Policy {
-  stack = lines.last_where(line => line.words().has("stack"))
+  stack = lines.last_where(line => line.split(' ').has("stack"))
   cut_policy(stack?.cut(' ').1 else "default").0
 }
 
@@ -124,7 +124,7 @@ fn parse_line(line: Str, node_ids: [Int]) -> Region? {
   (policy, rest) = cut_policy(after_address)
 
   var pages = List.filled(node_ids.size, Size(0))
-  for field in rest.words() {
+  for field in rest.split(' ') {
     (name, some(value)) = field.cut('=') else continue
     id = name.strip_prefix("N")?.parse_digits(10) else continue
     node = node_ids.find_where(known => known == id) else fail Problem.unknown_node
@@ -161,7 +161,7 @@ table mode_of(name: Str) -> Mode {
 }
 
 fn value_of(fields: Str, name: Str) -> Str? {
-  for field in fields.words() {
+  for field in fields.split(' ') {
     if field.cut('=') is (key, some(value)) and key == name { return value }
   }
 
@@ -173,9 +173,13 @@ fn parse_count(digits: Str) -> Size {
 }
 
 fn label_of(fields: Str) -> Text {
-  // The kernel escapes spaces in a file's name, so that the name can't be taken for other fields.
-  if value_of(fields, "file") is some(path) { return path.replace(`\040`, " ") }
-  ["heap", "stack"].first_where(flag => fields.words().has(flag)) else "anonymous"
+  // The kernel escapes these in a file's name, so that the name can't be taken for other fields. It
+  // leaves a carriage return as it is, so only a space ends a field.
+  if value_of(fields, "file") is some(path) {
+    return path.replace(`\040`, " ").replace(`\075`, "=")
+  }
+
+  ["heap", "stack"].first_where(flag => fields.split(' ').has(flag)) else "anonymous"
 }
 
 // The kernel shows shared memory as files with these names.
@@ -184,7 +188,7 @@ const shared_memory_prefixes: List<Text> = ["/dev/zero", "/dev/shm/", "/SYSV", "
 // Also returns how many of the pages are a cached file's.
 fn backing_of(fields: Str, pages: [Size]) -> (Backing, Size) {
   own_pages = parse_count(value_of(fields, "anon") else "0")
-  if fields.words().has("huge") { return (:huge_pool, 0) }
+  if fields.split(' ').has("huge") { return (:huge_pool, 0) }
   path = value_of(fields, "file") else return (:anonymous, 0)
   if shared_memory_prefixes.any(prefix => path.starts_with(prefix)) { return (:anonymous, 0) }
 

@@ -99,7 +99,7 @@ test "a file's written pages aren't among its cached ones" {
 
 test "a file's name isn't taken for fields" {
   region = with_fields(`default file=/tmp/a\040huge\040stack\040N1\0759`)
-  expect region.label == `/tmp/a huge stack N1\0759`
+  expect region.label == "/tmp/a huge stack N1=9"
   expect region.pages == [4, 0] and region.backing == :file_cache
   expect launch_policy([`7f00 bind:1 file=/tmp/a\040stack`]).text == "default"
 }
