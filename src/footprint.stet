@@ -1,14 +1,14 @@
 // What the next launch needs room for, what room there is, and ways to divide the one among the
 // other.
-import ./demand { Demand, Pool }
+import ./demand { Pool }
 import ./distance { Memory }
 import ./history { History, Snapshot }
 import ./layout { Layout }
-import ./regions { Policy, Region }
+import ./regions { PageSize, Policy, Region }
 
 // A pool, and the room for it. Counting in units keeps a huge page from being split between nodes.
 data Lot {
-  unit: Int,           // in bytes
+  unit: PageSize,      // in bytes
   staying: List<Int>,  // by node, in bytes
   movable: Size,       // in units
   room: List<Int>,     // by node, in units, beside what's staying
@@ -26,6 +26,9 @@ pub type Footprint {
   lots_now: List<Lot>,  // just what's in `now`, with nothing counted twice
   fixed_mixed: List<Int>,
 }
+  claim every lot in @lots {
+    lot.staying.size == @now.bytes.size and lot.room.size == @now.bytes.size
+  }
 
 // A way to place the memory that can be moved.
 pub type Division =
@@ -49,7 +52,19 @@ const reserved_percent = 2
 
 spec fn Lot.total(self) -> Int { @staying.sum() + @movable * @unit }
 
-pub spec fn Footprint.is_of(self, history: History) -> Bool { @now.bytes == history.settled.bytes }
+// True if this has room for all that the job was seen to ask for, and for the peak that the kernel
+// saw.
+pub spec fn Footprint.is_of(self, history: History) -> Bool {
+  peak = history.peak
+  @now.bytes == history.settled.bytes
+    and peak.ordinary.bytes + @unseen_bytes >= history.high_water
+    and @lots.sum(lot => lot.movable * lot.unit) >= peak.moving() + @unseen_bytes
+    and @lots.sum(lot => lot.total()) >= peak.total() + @unseen_bytes
+    and @lots.sum(lot => lot.unit) == 1 + peak.huge.sum(pool => pool.unit)
+    and every node in 0..@now.bytes.size {
+      @lots.sum(lot => lot.staying.get(node) else 0) == peak.staying(node)
+    }
+}
 
 pub fn of(history: History) -> Footprint {
   claim result.is_of(history)
@@ -69,7 +84,7 @@ pub fn of(history: History) -> Footprint {
     allowance: peak.pools().sum(pool => pool.total()) - history.fullest.bytes.sum(),
     lots,
     lots_now: snapshot.demand.pools()
-      .map(pool => { lot_of(history, pool, pool.bytes - pool.staying.sum()) }),
+      .map(pool => lot_of(history, pool, pool.bytes - pool.staying.sum())),
     fixed_mixed: mixed_bytes(layout, snapshot, region => {
       demand.has_own_policy(region, snapshot.launch_policy)
     }),
@@ -90,6 +105,9 @@ fn mixed_bytes(layout: Layout, snapshot: Snapshot, counts: fn(Region) -> Bool) -
 }
 
 fn lot_of(history: History, pool: Pool, moving: Int) -> Lot {
+  claim result.unit == pool.unit and result.staying == pool.staying
+  claim result.movable * result.unit >= moving and result.room.size == history.job.layout.nodes.size
+
   layout = history.job.layout
   room = if pool.unit == 1 {
     ordinary_room(layout, history.fullest)

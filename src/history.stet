@@ -18,6 +18,7 @@ pub type Snapshot {
 }
   claim every node, amount in @bytes { amount == regions.total_on(@regions, node) }
   claim @bytes.sum() == regions.total_bytes(@regions)
+  claim @demand.has_nodes(@bytes.size) and @demand.is_of(@regions, @launch_policy)
 
 // One reading's totals by node. The ticks are those used since the reading before.
 pub data Point { after_ms: Size, bytes: List<Int>, ticks: List<Int> }
@@ -66,8 +67,9 @@ pub type History {
   stretch: Stretch = Stretch { first_bytes: 0 },  // the one that the last reading is in
   settled_weight: F64 = 0.0,
 }
-  claim @fullest.bytes.size == @job.layout.nodes.size
-  // No reading had more memory than the one that the next launch is sized for.
+  claim @fullest.bytes.size == @job.layout.nodes.size and @settled.bytes.size == @fullest.bytes.size
+  claim @peak.has_nodes(@job.layout.nodes.size) and @peak.total() >= @fullest.bytes.sum()
+  // No reading had more memory than the fullest.
   claim every point in @timeline { point.bytes.sum() <= @fullest.bytes.sum() }
 
 // True if the point has the sizes of this reading's regions, each at its own page size.
@@ -98,6 +100,7 @@ pub fn History.new(take job: Job, first: Reading) -> History {
 
   claim if succeeds and regions.parse(first.numa_maps, result.job.layout.node_ids()) returns found {
     result.timeline[0].counts(found)
+      and result.peak.has_room_for(found, regions.launch_policy(first.numa_maps))
   }
 
   snapshot = snapshot_of(job.layout, first)
@@ -126,7 +129,11 @@ pub fn History.add(edit self, reading: Reading) {
 
   claim if succeeds and regions.parse(reading.numa_maps, @job.layout.node_ids()) returns found {
     @timeline[@timeline.size - 1].counts(found)
+      and @peak.has_room_for(found, regions.launch_policy(reading.numa_maps))
   }
+
+  // So the next launch has room for this reading, and still has for all those before it.
+  claim if succeeds { @peak.covers(old @peak) }
 
   if reading.after_ms < @watched_ms() { fail Problem.out_of_order }
   @record(reading, snapshot_of(@job.layout, reading))
@@ -196,6 +203,8 @@ fn History.record(edit self, reading: Reading, snapshot: Frozen<Snapshot>) {
 // Placement matters most when much work is done on much memory, by many threads at once. If there's
 // no work, the memory alone decides.
 fn History.settle(edit self, snapshot: Frozen<Snapshot>, ticks: Int, busy: Size) {
+  proved require snapshot.bytes.size == @job.layout.nodes.size
+
   bytes = snapshot.bytes.sum()
   if (bytes - @stretch.first_bytes).abs() * 100 > @stretch.first_bytes * stretch_percent {
     @stretch = Stretch { first_bytes: bytes }

@@ -47,7 +47,7 @@ pub fn compare(history: History, needs: Footprint, found: Diagnosis) -> Comparis
     comparison.recommended is not none
   }
 
-  prove history.high_water <= needs.now.bytes.sum() + needs.unseen_bytes
+  prove history.high_water <= history.peak.total() + needs.unseen_bytes
   planner = try placements.planner(history, needs)
   as_now = planner.as_now()
   var candidates: List<Placement> = [as_now]

@@ -39,7 +39,7 @@ pub data Region {
   page_size: PageSize,
   pages: List<Size>,       // by node
   cached_pages: Size = 0,  // those that are a file's, and not the job's own copies of them
-}
+} where cached_pages <= pages.sum(count => i128(count))
 
 pub table Problem | message: Str {
   malformed       | "a line of numa_maps is malformed"
