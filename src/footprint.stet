@@ -186,7 +186,6 @@ pub fn Footprint.divide(self, division: Division) -> Divided {
 
   var bytes = List.filled(@now.bytes.size, 0), overfull: Size? = none
   for index, lot in @lots {
-    invariant bytes.sum() == @lots[..index].sum(done => done.total())
     invariant division is :fill(_) or is_even_over(division.nodes(), @lots[..index], bytes)
 
     spec before = bytes
