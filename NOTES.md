@@ -7,6 +7,18 @@
   respected: a placement has to fit beside what other programs had when the job was fullest.
 - Should a job that was launched interleaved ever be told to stop? Here it isn't. The alternatives
   are still compared, so that its owner can decide.
+- What was in a peak that the watch missed? Here it had the same files and bound regions as the
+  readings, and only the excess moves. If it was all the job's own memory, `--membind` could overfill
+  a node. Assuming that would be safe, but would rule out binding most jobs that map large files.
+- Is the job held to its CPUs by a cpuset, as under Slurm, or only by taskset or its own pinning? The
+  readings don't say, and here the next launch may use any core. So a job that's held to two cores on
+  each of two nodes may be told to use one node, where it would have just two.
+- Does shared memory end with the job? Here it does: it's room for the next launch, and moves with
+  it. A file in /dev/shm that outlives the job, or that other processes hold, would stay put instead.
+- A policy that the program sets for a whole thread can't be told from numactl's, though it would
+  win over the recommended command. If the program interleaves that way and then goes back to the
+  default, the memory is judged as first-touch, so its threads can be said to have wandered. Should a
+  region that was ever seen interleaved be let off? That could hide one that was filled before.
 - SPEC.md gives no thresholds. Those below are judgment, and haven't been tuned on a real server.
 
 ## Rules that must always hold

@@ -54,17 +54,18 @@ Proved:
   the sizes as they're printed.
 - Every placement counts at least as much memory as any one reading had. One that moves memory also
   counts at least the kernel's record of the job's peak.
-- A placement that moves memory leaves cached files, and regions with policies of their own, where
-  the fullest reading had them. All the rest goes to the nodes that it names, which have memory and
-  are in that reading's cpuset. Interleaved shares are equal, to within a byte and one huge page of
-  each size. Telling the launch's policy from a region's own is only tested.
+- A placement that moves memory allows for every reading. On each node it counts at least what any
+  reading had there in cached files, and in regions with policies of their own. At least as much as
+  any reading could move goes to the nodes that it names, which have memory and are in the fullest
+  reading's cpuset. Interleaved shares are equal, to within a byte and one huge page of each size.
+  Telling the launch's policy from a region's own, and which policies follow threads, is only tested.
 - A recommended command ends with the option for those nodes: `--interleave` with all of them,
   `--membind` if it fills just one, or `--preferred` with the first of several. Writing a set of
   nodes as "0-2,5", and putting the command and the table of sizes in the report, are only tested.
 - Filling nodes in turn gives none any memory until those before it are full, and only the last can
   get more than its room. Working out the room and the order is only tested.
-- A job that's seen working, on a machine whose nodes hold its fullest reading, gets a
-  recommendation, if only to launch it as before. A machine with one node gets none.
+- A job that's seen working, on a machine with several nodes, gets a recommendation if they hold its
+  fullest reading, if only to launch it as before.
 - No interleaved region is among those blamed for a mistake, and a job whose own memory is all
   interleaved is never found to have made one. Recognizing a policy by its name is only tested.
 - A watch creates at most one file, and none without `--save`. If it succeeds, it has added to that
@@ -78,19 +79,21 @@ Checked on every run:
   recommended without passing this check, and that the sizes it checks are those described above.
 
 Only tested:
-- That a recommendation also fits beside other programs and in the pools of huge pages, with room
-  for the huge pages that the job had at other times and for its copies of files' pages. The tests
-  carry out the printed command on a model of numactl, for hundreds of made-up jobs.
+- That a recommendation also fits beside other programs and in the pools of huge pages, and that its
+  sizes are no larger than NOTES.md says. The tests carry out the printed command on a model of
+  numactl, for each reading of hundreds of made-up jobs.
 - That it's the best of those compared, and which nodes it gives the threads.
-- Which mistake is recognized, the estimates, and the wording of the report.
+- Which reading shows the job at work, how many threads are busy, which mistake is recognized, the
+  estimates, and the wording of the report.
 - That no thread is named as having touched a page. A finding holds either regions or threads, and
   never both, and renaming the threads changes only the lines that say where they ran.
 - That saved readings give the same report as the watch.
 
 Neither proved nor tested: that the kernel does what the model does. It may put an odd huge page on
-another node than the report shows. Pinning threads sets no policy for memory, so its sizes are
-those that were seen, and the next run's may differ.
+another node than the report shows, or overflow to another node that's as near. Pinning threads sets
+no policy for memory, so its sizes are those that were seen, and the next run's may differ. NOTES.md
+starts with the cases where the readings don't say enough.
 
 The tests read real processes on a one-node machine, with a made-up second node. Memory on several
 nodes has only been tried with made-up readings, and the numactl commands haven't been run. Ten
-readings of 64 nodes, 4,096 threads and 65,530 regions take about 2 s and 200 MB to report on.
+readings of 64 nodes, 4,096 threads and 65,530 regions take about 1 s and 150 MB to report on.
