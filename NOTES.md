@@ -1,25 +1,16 @@
 # Notes
 
 ## Open questions
-- SPEC.md doesn't say what "saved readings" look like. Here they're a file that this tool wrote
-  while it watched a process. A bare copy of numa_maps isn't enough, since it has no threads.
-- "More memory on a node than it holds" could mean the node's size, or what's left of it. Both are
-  respected: a placement has to fit beside what other programs had when the job was fullest.
-- Should a job that was launched interleaved ever be told to stop? Here it isn't. The alternatives
-  are still compared, so that its owner can decide.
 - What was in a peak that the watch missed? Here it had the same files and bound regions as the
   readings, and only the excess moves. If it was all the job's own memory, `--membind` could overfill
   a node. Assuming that would be safe, but would rule out binding most jobs that map large files.
 - Is the job held to its CPUs by a cpuset, as under Slurm, or only by taskset or its own pinning? The
   readings don't say, and here the next launch may use any core. So a job that's held to two cores on
   each of two nodes may be told to use one node, where it would have just two.
-- Does shared memory end with the job? Here it does: it's room for the next launch, and moves with
-  it. A file in /dev/shm that outlives the job, or that other processes hold, would stay put instead.
 - A policy that the program sets for a whole thread can't be told from numactl's, though it would
   win over the recommended command. If the program interleaves that way and then goes back to the
   default, the memory is judged as first-touch, so its threads can be said to have wandered. Should a
   region that was ever seen interleaved be let off? That could hide one that was filled before.
-- SPEC.md gives no thresholds. Those below are judgment, and haven't been tuned on a real server.
 
 ## Rules that must always hold
 1. Every size that I'm shown counts each region's pages at that region's own page size.
@@ -38,6 +29,7 @@ Watching:
 - A job has at least as many busy threads as its CPU time between two readings would take.
 - A thread's home is the node where it's first seen working. If its affinity later bars that node,
   it was moved on purpose, and has a new home.
+- Saved readings are a file that this tool wrote while it watched a process.
 - `--save` refuses a file that exists. A last line that was cut short is left out, with a warning,
   and any other damage is refused.
 - A region with pages but no page size is refused, and never guessed at.
@@ -66,8 +58,11 @@ Placements:
   plus the most that could move, for ordinary pages and for each size of huge page. They add however
   far the kernel's record of the job's peak (VmHWM) is above the readings. None of that caution
   counts in the estimates.
+- One that moves memory has to fit both the node's size and its room, which is what other programs
+  left when the job was fullest.
 - A node's room is its free memory, its cached files and this job's memory, less 2% of the node. Huge
   pages need room in the node's pool of their size. Nodes outside the job's cpuset get no memory.
+- Shared memory is taken to end with the job: it's room for the next launch, and moves with it.
 - Cached files, and regions that the program gave a policy of their own, stay where they are. One
   that follows its threads, because it's local, or is bound to or prefers several nodes, also needs
   room where the job is sent.
@@ -78,4 +73,6 @@ Placements:
 - A placement's cost is its distance, times its load if that's above 1. A change is recommended if
   it's over 5% better on average, and no more than 5% worse for either private or shared data.
   Pinning threads that wandered only has to be better on average.
+- A job that was launched interleaved isn't told to stop, so long as it fits as it is. The
+  alternatives are still compared, so that its owner can decide.
 - A placement that needs a change to the code is compared, but is never the recommendation.

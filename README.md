@@ -46,6 +46,17 @@ These are estimates from a simple model, and not timings. NOTES.md has the thres
 The exit code is 0 for any report, 1 if something couldn't be read or saved, and 2 for a wrong
 command line.
 
+## Limits
+
+- `report` needs a file that `watch --save` wrote. A bare copy of numa_maps has no threads.
+- Room for the next launch is what other programs left when the job was fullest. They may have more
+  by then.
+- Shared memory is taken to end with the job. A file in /dev/shm that outlives it, or that other
+  processes hold, would stay put instead.
+- A policy that the program sets for a whole thread can't be told from numactl's, though it would win
+  over the recommended command. Either way, a job that's launched interleaved is taken to mean it.
+- The thresholds in NOTES.md are judgment, and haven't been tuned on a real server.
+
 ## What's proved, and what isn't
 
 Proved:
@@ -91,8 +102,7 @@ Only tested:
 
 Neither proved nor tested: that the kernel does what the model does. It may put an odd huge page on
 another node than the report shows, or overflow to another node that's as near. Pinning threads sets
-no policy for memory, so its sizes are those that were seen, and the next run's may differ. NOTES.md
-starts with the cases where the readings don't say enough.
+no policy for memory, so its sizes are those that were seen, and the next run's may differ.
 
 The tests read real processes on a one-node machine, with a made-up second node. Memory on several
 nodes has only been tried with made-up readings, and the numactl commands haven't been run. Ten
