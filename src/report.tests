@@ -291,3 +291,66 @@ test "all that's ever said of a particular thread is where it ran" {
 
   expect moves >= 10
 }
+
+// Returns the history of a job on two nodes of 16 GiB that are 21 apart. Each step is a reading,
+// with its regions and the CPU of each thread. `adjust` has the last word on each reading.
+fn on_server(
+  steps: [(List<Text>, List<Id>)],
+  adjust: fn(Reading) -> Reading,
+  layout: Layout = two,
+) -> History {
+  var nodes = layout.nodes
+  nodes[0].distances[1] = 21
+  nodes[1].distances[0] = 21
+  follow(Layout { nodes }, List.filled_by(steps.size, second => {
+    (numa_maps, cpus) = steps[second]
+    seen = List.filled_by(cpus.size, at => thread(100 + at, cpus[at], second * 100))
+    adjust(reading(layout, second, seen, numa_maps))
+  }))
+}
+
+const stack = "7ffd00000000 default stack anon=9 N0=9 kernelpagesize_kB=4"
+
+// The job has 6 GiB of its own, and a file of 6 GiB.
+fn after_peak(high_water: Int) -> Text {
+  mesh = "7f1000000000 default file=/data/mesh N0=786432 N1=786432 kernelpagesize_kB=4"
+  spare = [
+    Spare { free: 7 * gib - 9 * 4096, file_cache: 3 * gib },
+    Spare { free: 13 * gib, file_cache: 3 * gib },
+  ]
+
+  step: (List<Text>, List<Id>) = ([region([6, 0]), mesh, stack], [0, 1, 4, 5])
+  text(on_server([step, step], seen => Reading { ..seen, spare, high_water }))
+}
+
+test "a job isn't bound to a node that's smaller than its peak, though it now maps a large file" {
+  written = after_peak(18 * gib)
+  expect written.contains("""
+      As it runs now         0-1         0-1           15.5    15.5  0.75
+      Bound to one node      0           0-1           12.7    12.7  0.75  no room on node 0
+      One node, overflowing  0           0-1           12.7    12.7  0.75  <- recommended
+      Interleaved            0-1         0-1           15.5    15.5  0.50
+
+    """)
+  expect written.ends_with("""
+        numactl --cpunodebind=0 --preferred=0 COMMAND
+
+      At its peak, which was 6.0 GiB above anything in the readings, it would use:
+        node 0  15.0 GiB  of  16.0 GiB
+        node 1   3.0 GiB  of  16.0 GiB
+
+    """)
+}
+
+test "it is if its peak fits there" {
+  written = after_peak(15 * gib)
+  expect not written.contains("overflowing")
+  expect written.ends_with("""
+        numactl --cpunodebind=0 --membind=0 COMMAND
+
+      At its peak, which was 3.0 GiB above anything in the readings, it would use:
+        node 0  12.0 GiB  of  16.0 GiB
+        node 1   3.0 GiB  of  16.0 GiB
+
+    """)
+}
