@@ -124,6 +124,11 @@ fn check_advice(job: MadeUp) -> Text? {
   named = job.layout.all().filter(node => named_ids.has(job.layout.nodes[node].id))
   expect (named.size > 1) == (option == "--interleave")
 
+  // The peak may have been all the job's own memory, and a binding leaves it nowhere else to go.
+  if option == "--membind" and job.allowed.size > 1 {
+    expect job.high_water <= demands(job)[0].room[named[0]]
+  }
+
   // At no time does the job need more of a node than there's room for.
   for areas in job.areas {
     for demand in demands_at(job, areas.map(area => relaunched(area, named))) {
@@ -163,4 +168,11 @@ test "so does each kind of command, many times over" {
 
   expect counts.keys().sorted() == ["--interleave", "--membind", "--preferred", "pinned"]
   expect counts.all((_, count) => count >= 10)
+}
+
+test "and so it does when the job's peak is just too much for one of the nodes" {
+  for seed in 0..200 {
+    job = make_up(u64(seed))
+    for room in demands(job)[0].room { _ = check_advice(MadeUp { ..job, high_water: room + 1 }) }
+  }
 }
