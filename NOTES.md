@@ -1,9 +1,6 @@
 # Notes
 
 ## Open questions
-- What was in a peak that the watch missed? Here it had the same files and bound regions as the
-  readings, and only the excess moves. If it was all the job's own memory, `--membind` could overfill
-  a node. Assuming that would be safe, but would rule out binding most jobs that map large files.
 - Is the job held to its CPUs by a cpuset, as under Slurm, or only by taskset or its own pinning? The
   readings don't say, and here the next launch may use any core. So a job that's held to two cores on
   each of two nodes may be told to use one node, where it would have just two.
@@ -20,6 +17,8 @@
 5. I'm never told which thread touched a page, because nothing in the readings says so.
 6. Saved readings give the same report as the watch that saved them.
 7. Watching changes nothing: not the job, and not a file that was already there.
+8. I'm never told to bind to one node a job whose recorded peak wouldn't fit there, if it may use
+   another.
 
 ## Other rules
 Watching:
@@ -60,6 +59,9 @@ Placements:
   counts in the estimates.
 - One that moves memory has to fit both the node's size and its room, which is what other programs
   left when the job was fullest.
+- A node has no room for "Bound to one node" if that record is more than its whole room for ordinary
+  pages, or than its size, unless the job may have memory on no other node. "One node, overflowing"
+  is compared whenever a node has no room. If it has too few cores as well, only that is said.
 - A node's room is its free memory, its cached files and this job's memory, less 2% of the node. Huge
   pages need room in the node's pool of their size. Nodes outside the job's cpuset get no memory.
 - Shared memory is taken to end with the job: it's room for the next launch, and moves with it.

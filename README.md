@@ -51,6 +51,8 @@ command line.
 - `report` needs a file that `watch --save` wrote. A bare copy of numa_maps has no threads.
 - Room for the next launch is what other programs left when the job was fullest. They may have more
   by then.
+- The readings can't say what was in a peak that the watch missed. A binding to one node needs room
+  for all of it, but the sizes that are shown take it to have had the same files as the readings.
 - Shared memory is taken to end with the job. A file in /dev/shm that outlives it, or that other
   processes hold, would stay put instead.
 - A policy that the program sets for a whole thread can't be told from numactl's, though it would win
@@ -73,6 +75,9 @@ Proved:
 - A recommended command ends with the option for those nodes: `--interleave` with all of them,
   `--membind` if it fills just one, or `--preferred` with the first of several. Writing a set of
   nodes as "0-2,5", and putting the command and the table of sizes in the report, are only tested.
+- No command binds a job to one node that's smaller than the kernel's record of its peak, if the
+  fullest reading's cpuset has another node with memory. That the peak also fits beside other
+  programs is only tested.
 - Filling nodes in turn gives none any memory until those before it are full, and only the last can
   get more than its room. Working out the room and the order is only tested.
 - A job that's seen working, on a machine with several nodes, gets a recommendation if they hold its

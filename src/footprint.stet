@@ -22,6 +22,8 @@ pub type Footprint {
   // The rest of the room beyond the fullest reading, for what's counted in two places, and for what
   // the job had at other times.
   pub readonly allowance: Int,
+  // By node, all the room for ordinary pages, including what's taken by those that stay.
+  pub readonly whole_room: List<Int>,
   lots: List<Lot>,      // all that needs room
   lots_now: List<Lot>,  // just what's in `now`, with nothing counted twice
   fixed_mixed: List<Int>,
@@ -82,6 +84,7 @@ pub fn of(history: History) -> Footprint {
     launch_policy: snapshot.launch_policy,
     unseen_bytes,
     allowance: peak.pools().sum(pool => pool.total()) - history.fullest.bytes.sum(),
+    whole_room: ordinary_room(layout, history.fullest),
     lots,
     lots_now: snapshot.demand.pools()
       .map(pool => lot_of(history, pool, pool.bytes - pool.staying.sum())),

@@ -25,11 +25,27 @@ pub data Placement {
   obstacle: Obstacle?,
 }
 
-// True if the placement's bytes are what its division would make of the job, and that only sends
-// memory to nodes where the job may have it.
+// True if the placement's bytes are what its division would make of the job, that only sends memory
+// to nodes where the job may have it, and a binding that the peak rules out has an obstacle.
 pub spec fn Placement.is_true_to(self, history: History, needs: Footprint) -> Bool {
   division = @division else return @bytes == history.fullest.bytes
-  needs.is_divided(division, @bytes) and are_open(history, division.nodes())
+  needs.is_divided(division, @bytes)
+    and are_open(history, division.nodes())
+    and (@obstacle is not none or allows_peak(history, division))
+}
+
+// True unless this binds the job to a node that's smaller than its peak, when it may use another.
+pub spec fn allows_peak(history: History, division: Division) -> Bool {
+  :fill([bound]) = division else return true
+  every at, node in history.job.layout.nodes {
+    at != bound or history.high_water <= node.bytes or is_only_choice(history, bound)
+  }
+}
+
+spec fn is_only_choice(history: History, node: Int) -> Bool {
+  every at, other in history.job.layout.nodes {
+    at == node or other.bytes == 0 or history.fullest.allowed_nodes?.has(other.id) == false
+  }
 }
 
 spec fn are_open(history: History, nodes: [Size]) -> Bool {
@@ -157,7 +173,9 @@ fn Planner.divide(self, kind: Kind, thread_nodes: [Size], division: Division) ->
     bytes: divided.bytes,
     at_work: memory.bytes,
     estimate: distance.estimate(@layout, teams, memory, @needed_cores),
-    obstacle: @lack_of_cores(thread_nodes) else @lack_of_room(divided.bytes, divided.overfull),
+    obstacle: @lack_of_cores(thread_nodes)
+      else @lack_of_room_for_peak(division)
+      else @lack_of_room(divided.bytes, divided.overfull),
   }
 }
 
@@ -190,6 +208,15 @@ fn Planner.team_on(self, home: Size, amount: Int) -> Team {
 fn Planner.lack_of_cores(self, nodes: [Size]) -> Obstacle? {
   cores = cores_of(@layout, nodes)
   if cores < @needed_cores { :too_few_cores(cores) } else { none }
+}
+
+// The peak may have been all the job's own memory, and a job that outgrows its binding is killed.
+// Readings that don't agree with each other can show more room on a node than it holds.
+fn Planner.lack_of_room_for_peak(self, division: Division) -> Obstacle? {
+  :fill([node]) = division else return none
+  room = min(@footprint.whole_room[node], @layout.nodes[node].bytes)
+  has_choice = @layout.all().any(other => other != node and @has_memory(other))
+  if has_choice and @history.high_water > room { :no_room(node) } else { none }
 }
 
 // The readings can show more on a node than it holds, as when the same pages are mapped twice.

@@ -1,4 +1,5 @@
 import ./ids { Id }
+import ./layout { Spare }
 import ./readings { Reading }
 import ./samples { follow, gib, id_set, machine, reading, region, thread, watch }
 
@@ -76,4 +77,42 @@ test "threads aren't pinned to fewer cores than they need" {
   with_planner(watch(two, [region([8, 0])], [[0, 0, 1, 2, 3], [4, 0, 1, 2, 3]]), plan => {
     expect summary(plan.pinned()) == "pinned [0] [8, 0] too_few_cores(4)"
   })
+}
+
+// The job has 2 GiB of its own on node 0, and a file of 6 GiB on node 1. Node 0 has `free` bytes.
+fn after_peak(high_water: Int, free: Int, allowed: Str = "0-1", threads: Size = 1) -> List<Text> {
+  mesh = "7e00 default file=/mesh N1={6 * gib / 4096} kernelpagesize_kB=4"
+  spare = [Spare { free, file_cache: 0 }, Spare { free: 10 * gib, file_cache: 6 * gib }]
+  alternatives(follow(two, List.filled_by(2, at => {
+    seen = List.filled_by(threads, cpu => thread(cpu, cpu, at * 100))
+    Reading {
+      ..reading(two, at, seen, [region([2, 0]), mesh]),
+      spare,
+      high_water,
+      allowed_nodes: id_set(allowed),
+    }
+  })))
+}
+
+test "a binding needs room for the whole peak, to the byte, whatever stays on the node" {
+  (room_0, room_1) = (10 * gib - 16 * gib / 50, 16 * gib - 16 * gib / 50)
+  expect after_peak(room_0, 8 * gib)[..2] == ["one_node [0] [3, 6]", "one_node [1] [0, 9]"]
+  expect after_peak(room_0 + 1, 8 * gib)[..3]
+    == ["overflow [0] [3, 6]", "one_node [0] [3, 6] no_room(0)", "one_node [1] [0, 9]"]
+
+  // The file is on node 1 now, but it may be part of the peak, so it isn't counted again.
+  expect after_peak(room_1, 8 * gib).has("one_node [1] [0, 15]")
+}
+
+test "a node never has room for a peak that's above its size, whatever it says is free" {
+  expect after_peak(16 * gib, 20 * gib).has("one_node [0] [10, 6]")
+  expect after_peak(16 * gib + 1, 20 * gib).has("one_node [0] [10, 6] no_room(0)")
+}
+
+test "the peak doesn't rule out the only node that the job may use" {
+  expect after_peak(12 * gib, 8 * gib, allowed: "0") == ["one_node [0] [6, 6]"]
+}
+
+test "too few cores are named before too little room, for a peak as for any memory" {
+  expect after_peak(12 * gib, 8 * gib, threads: 5)[0] == "one_node [0] [6, 6] too_few_cores(4)"
 }

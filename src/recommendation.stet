@@ -20,12 +20,6 @@ spec fn has_all_of(history: History, placement: Placement) -> Bool {
     and (placement.division is none or history.high_water <= placement.bytes.sum())
 }
 
-spec fn is_only_choice(history: History, node: Int) -> Bool {
-  every at, other in history.job.layout.nodes {
-    at == node or other.bytes == 0 or history.fullest.allowed_nodes?.has(other.id) == false
-  }
-}
-
 // Returns none if there's nothing to place: no work was seen, or no memory.
 pub fn compare(history: History, needs: Footprint, found: Diagnosis) -> Comparison? {
   proved require needs.is_of(history)
@@ -38,8 +32,8 @@ pub fn compare(history: History, needs: Footprint, found: Diagnosis) -> Comparis
   // A job is never bound to a node that's smaller than its peak, unless it may use no other.
   claim if result is some(comparison)
       and comparison.recommended is some(placement)
-      and placement.division is some(:fill([node])) {
-    history.high_water <= history.job.layout.nodes[node].bytes or is_only_choice(history, node)
+      and placement.division is some(division) {
+    placements.allows_peak(history, division)
   }
 
   // Those bytes are what its division does to the job, and it has at least the most that was seen.
