@@ -354,3 +354,43 @@ test "it is if its peak fits there" {
 
     """)
 }
+
+// One thread interleaves while it fills 8 GiB, and then stops. Eight work on it, and end on `cpus`.
+fn after_interleaving(sizes: [Int], cpus: [Id]) -> Text {
+  filling = [region(sizes, "interleave:0-1"), stack.replace("default", "interleave:0-1")]
+  filled: List<Text> = [region(sizes), stack]
+  steps: List<(List<Text>, List<Id>)> = [(filling, [0]), (filled, all_cpus), (filled, copy cpus)]
+  text(on_server(steps, seen => Reading { ..seen, high_water: 8 * gib + 9 * 4096 }))
+}
+
+test "an array that was interleaved while it was filled isn't judged afterward" {
+  written = after_interleaving([4, 4], [4, 5, 6, 7, 0, 1, 2, 3])
+  expect written.contains("""
+      7f0000000000   8.0 GiB  4 KiB  interleave:0-1  50% on 0, 50% on 1  anonymous
+      7ffd00000000  36.0 KiB  4 KiB  default         100% on 0           stack
+
+    Findings
+      No placement mistake was recognized.
+
+      Note: deliberate interleaving
+        8.0 GiB in 1 region is on nodes 0-1 by request (interleave:0-1), so it isn't counted as
+        a mistake.
+
+    Placements
+                             Threads on  Memory on  Private  Shared  Load
+      As it runs now         0-1         0-1           15.5    15.5  1.00  <- recommended
+      Bound to one node      0           0-1           15.5    15.5  1.00  has 4 of the 8 cores needed
+      Interleaved            0-1         0-1           15.5    15.5  1.00
+      Threads fill own data  0-1         0-1           15.5    15.5  1.00  needs a change to the code
+
+    """)
+  expect written.ends_with("No other way to launch it both fits and is clearly better.\n")
+}
+
+test "it's judged if it's all on one node, since it must have been filled before" {
+  written = after_interleaving([8, 0], all_cpus)
+  expect written.contains("7f0000000000   8.0 GiB  4 KiB  default  100% on 0  anonymous")
+  expect written.contains("MISTAKE: memory looks claimed by one startup thread")
+  expect written.contains("numactl --cpunodebind=0-1 --interleave=0-1 COMMAND")
+  expect not written.contains("deliberate")
+}
