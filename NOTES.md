@@ -4,16 +4,13 @@
 - Is the job held to its CPUs by a cpuset, as under Slurm, or only by taskset or its own pinning? The
   readings don't say, and here the next launch may use any core. So a job that's held to two cores on
   each of two nodes may be told to use one node, where it would have just two.
-- A policy that the program sets for a whole thread can't be told from numactl's, though it would
-  win over the recommended command. If the program interleaves that way and then goes back to the
-  default, the memory is judged as first-touch, so its threads can be said to have wandered. Should a
-  region that was ever seen interleaved be let off? That could hide one that was filled before.
 
 ## Rules that must always hold
 1. Every size that I'm shown counts each region's pages at that region's own page size.
 2. I'm never told to put more memory on a node than it holds.
 3. A placement never fits by leaving some of my job's memory out.
-4. Memory that I interleaved on purpose is never called a mistake.
+4. Memory that I interleaved on purpose is never called a mistake. Nor is memory that the watch saw
+   interleaved, and that's still evenly spread.
 5. I'm never told which thread touched a page, because nothing in the readings says so.
 6. Saved readings give the same report as the watch that saved them.
 7. Watching changes nothing: not the job, and not a file that was already there.
@@ -31,6 +28,9 @@ Watching:
 - Saved readings are a file that this tool wrote while it watched a process.
 - `--save` refuses a file that exists. A last line that was cut short is left out, with a warning,
   and any other damage is refused.
+- A default or local region may be at an address where an earlier reading had an interleaved one, with
+  or without pages. If each node of the latest such policy has at least 90% of an equal share of its
+  pages, it counts in every way as a region that the program gave that policy. Weights are ignored.
 - A region with pages but no page size is refused, and never guessed at.
 - A machine with one node, or a job that did no work, gets no diagnosis and no recommendation.
 

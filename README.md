@@ -57,6 +57,9 @@ command line.
   processes hold, would stay put instead.
 - A policy that the program sets for a whole thread can't be told from numactl's, though it would win
   over the recommended command. Either way, a job that's launched interleaved is taken to mean it.
+- Interleaving that the program has since turned off is recognized only if the watch saw the policy,
+  on a region that still starts at the same address. So watch from launch. Other memory that's later
+  spread evenly at that address is taken for it.
 - The thresholds in NOTES.md are judgment, and haven't been tuned on a real server.
 
 ## What's proved, and what isn't
@@ -84,6 +87,8 @@ Proved:
   fullest reading, if only to launch it as before.
 - No interleaved region is among those blamed for a mistake, and a job whose own memory is all
   interleaved is never found to have made one. Recognizing a policy by its name is only tested.
+- Remembering that a region was interleaved changes nothing but its policy, from default or local to
+  an interleaved one. Which regions that happens to is only tested, against a plain model.
 - A watch creates at most one file, and none without `--save`. If it succeeds, it has added to that
   file once for each reading that it reports on. What it wrote there is only tested.
 

@@ -1,7 +1,9 @@
-// Follows a job from one reading to the next. It keeps the regions of only two readings, so a long
-// watch of a large job doesn't take much memory.
+// Follows a job from one reading to the next. It keeps the regions of only two readings, and the
+// addresses of those that were interleaved, so a long watch of a large job doesn't take much
+// memory.
 import ./demand { Demand }
 import ./ids { Id, IdSet }
+import ./interleaving { Interleavings }
 import ./layout { Layout, Spare }
 import ./readings { Job, Reading }
 import ./regions { ByteCount, Policy, Region }
@@ -59,6 +61,7 @@ pub type History {
   pub readonly solo_growth: List<Int>,
   last_growth: List<Int>,   // the same, at the last reading
   last_touched: List<Int>,  // by node, the first-touch memory at the last reading
+  interleavings: Interleavings = Interleavings(),
   last_seen: Map<(Id, Ticks), LastSeen> = Map(),
   total_ticks: Ticks = 0,  // all that's in the tracks
   // The kernel's count for the whole job at the last reading, and how far that has gone up.
@@ -103,7 +106,7 @@ pub fn History.new(take job: Job, first: Reading) -> History {
       and result.peak.has_room_for(found, regions.launch_policy(first.numa_maps))
   }
 
-  snapshot = snapshot_of(job.layout, first)
+  snapshot = snapshot_of(job.layout, first, Interleavings())
   zeros = List.filled(job.layout.size(), 0)
   var history = History {
     job,
@@ -129,14 +132,19 @@ pub fn History.add(edit self, reading: Reading) {
 
   claim if succeeds and regions.parse(reading.numa_maps, @job.layout.node_ids()) returns found {
     @timeline[@timeline.size - 1].counts(found)
-      and @peak.has_room_for(found, regions.launch_policy(reading.numa_maps))
+  }
+
+  claim if succeeds
+      and regions.parse(reading.numa_maps, @job.layout.node_ids()) returns found
+      and (old @interleavings).restored(found, @job.layout.node_ids()) returns restored {
+    @peak.has_room_for(restored, regions.launch_policy(reading.numa_maps))
   }
 
   // So the next launch has room for this reading, and still has for all those before it.
   claim if succeeds { @peak.covers(old @peak) }
 
   if reading.after_ms < @watched_ms() { fail Problem.out_of_order }
-  @record(reading, snapshot_of(@job.layout, reading))
+  @record(reading, snapshot_of(@job.layout, reading, @interleavings))
 }
 
 pub fn History.watched_ms(self) -> Size { @timeline[@timeline.size - 1].after_ms }
@@ -156,9 +164,10 @@ pub fn Snapshot.may_use_memory_of(self, layout: Layout, node: Size) -> Bool {
   layout.nodes[node].bytes > 0 and (@allowed_nodes?.has(layout.nodes[node].id) else true)
 }
 
-fn snapshot_of(layout: Layout, reading: Reading) -> Frozen<Snapshot> {
+fn snapshot_of(layout: Layout, reading: Reading, earlier: Interleavings) -> Frozen<Snapshot> {
   if reading.spare.size != layout.size() { fail Problem.wrong_nodes }
-  found = regions.parse(reading.numa_maps, layout.node_ids())
+  node_ids = layout.node_ids()
+  found = earlier.restored(regions.parse(reading.numa_maps, node_ids), node_ids)
   bytes = regions.bytes_by_node(found, layout.size())
   launch_policy = regions.launch_policy(reading.numa_maps)
   Frozen.of(Snapshot {
@@ -191,6 +200,7 @@ fn History.record(edit self, reading: Reading, snapshot: Frozen<Snapshot>) {
   busy = max(count_busy(seen.map(sighting => Int(sighting.used))), cores_for(job_used, elapsed_ms))
   @busy_threads = max(@busy_threads, busy)
   @follow_growth(snapshot, is_solo)
+  @interleavings.note(reading.numa_maps)
   @peak = @peak.raised_to(snapshot.demand)
   if @peak.pools().sum(pool => pool.total()) > regions.max_bytes { fail regions.Problem.too_large }
 

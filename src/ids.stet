@@ -11,6 +11,8 @@ pub fn IdSet.has(self, id: Int) -> Bool { @ranges.any(range => range.first <= id
 
 pub fn IdSet.is_empty(self) -> Bool { @ranges.is_empty() }
 
+pub fn IdSet.size(self) -> Int { merged(@ranges).sum(range => range.last - range.first + 1) }
+
 pub fn IdSet.overlaps(self, other: IdSet) -> Bool {
   @ranges.any(ours => {
     other.ranges.any(theirs => ours.first <= theirs.last and theirs.first <= ours.last)
@@ -35,6 +37,20 @@ pub fn of(ids: [Id]) -> IdSet {
   }
 
   IdSet { ranges }
+}
+
+// Returns the same numbers in order, in as few ranges as can hold them.
+fn merged(ranges: [Range]) -> List<Range> {
+  var joined = List<Range>()
+  for range in ranges.sorted_by(range => range.first) {
+    if joined.last() is some(top) and range.first <= top.last + 1 {
+      joined[joined.size - 1] = Range { first: top.first, last: max(top.last, range.last) }
+    } else {
+      joined.push(range)
+    }
+  }
+
+  joined
 }
 
 pub fn parse(text: Str) -> IdSet? {

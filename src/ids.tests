@@ -10,6 +10,11 @@ test "other text is refused" {
 
 test "neighbors are written as a range" { expect "{of([5, 0, 2, 1, 2, 7, 8])}" == "0-2,5,7-8" }
 
+test "a number that's listed twice counts once" {
+  expect ["", "3", "4-9,0-5,6", "0-2147483647"].map(text => parse(text)?.size())
+    == [0, 1, 10, 1 << 31]
+}
+
 type SmallId = Int where 0 <= it <= 12
 
 test "sets agree with plain lists, and read back" (first: List<SmallId>, second: List<SmallId>) {

@@ -179,7 +179,7 @@ test "a recommendation has all of the job, and fits beside the other programs" (
 
   numa_maps: List<Text> = [
     region(nodes.map(node => Int(node.touched))),
-    region(nodes.map(node => Int(node.interleaved)), "interleave:0-2"),
+    region(nodes.map(node => Int(node.interleaved)), "interleave:0-2", "7a00"),
     "7e00 default huge N0={nodes[0].huge} N1={nodes[1].huge} N2={nodes[2].huge} "
       + "kernelpagesize_kB=1048576",
   ]

@@ -4,6 +4,8 @@
 // layout's order. The kernel's own numbers for nodes may have gaps, so they aren't used as indexes.
 part proofs/regions
 
+import ./ids { IdSet }
+
 // No Linux process can address more than this.
 pub const max_bytes = 1 << 56
 
@@ -24,6 +26,9 @@ pub data Policy { mode: Mode, text: Text }
 pub fn Policy.follows_threads(self) -> Bool {
   @mode == :first_touch or (@mode == :directed and (@text.has('-') or @text.has(',')))
 }
+
+// Returns the kernel's numbers for the nodes that the policy names, if it has a list of them.
+pub fn Policy.nodes(self) -> IdSet? { ids.parse(try @text.cut(':').1) }
 
 pub type Backing =
   | anonymous  // the job's own memory, including the shared memory that it maps
@@ -111,9 +116,10 @@ pub fn parse(lines: [Text], node_ids: [Int]) -> List<Region> {
 // its own shows the process's, and nobody gives the stack one. Its line is there even without
 // pages.
 pub fn launch_policy(lines: [Text]) -> Policy {
-  stack = lines.last_where(line => line.split(' ').has("stack"))
-  cut_policy(stack?.cut(' ').1 else "default").0
+  policy_of(lines.last_where(line => line.split(' ').has("stack")) else "")
 }
+
+pub fn policy_of(line: Str) -> Policy { cut_policy(line.cut(' ').1 else "default").0 }
 
 fn parse_line(line: Str, node_ids: [Int]) -> Region? {
   (address, some(after_address)) = line.cut(' ') else fail Problem.malformed
