@@ -394,3 +394,46 @@ test "it's judged if it's all on one node, since it must have been filled before
   expect written.contains("numactl --cpunodebind=0-1 --interleave=0-1 COMMAND")
   expect not written.contains("deliberate")
 }
+
+// The job has 4 GiB on each node, and threads on `cpus`, which are all held to the same ones.
+fn held_to(allowed: Str, cpus: [Id], layout: Layout = two) -> Text {
+  step: (List<Text>, List<Id>) = ([region([4, 4]), stack], copy cpus)
+  history = on_server([step, step], seen => {
+    threads = seen.threads.map(one => Thread { ..one, allowed_cpus: id_set(allowed) })
+    Reading { ..seen, threads }
+  }, layout)
+
+  text(history)
+}
+
+test "a command that needs more cores than the job may use there comes with a warning" {
+  expect held_to("0-1,4-5", [0, 1, 4, 5]).ends_with("""
+        numactl --cpunodebind=0 --membind=0 COMMAND
+
+      At its fullest, it would use:
+        node 0  8.0 GiB  of  16.0 GiB
+
+      This needs 4 cores on node 0, where the job's threads may now use CPUs 0-1. If a scheduler
+      or a container sets that limit, ask it for the cores first.
+
+    """)
+}
+
+test "hardware threads don't make up for those cores" {
+  var nodes = two.nodes
+  nodes[0].cpus = id_set("0-3,8-11")
+  nodes[1].cpus = id_set("4-7,12-15")
+  expect held_to("0-1,4-5,8-9,12-13", [0, 1, 4, 5], Layout { nodes }).ends_with("""
+        node 0  8.0 GiB  of  16.0 GiB
+
+      This needs 4 cores on node 0, where the job's threads may now use CPUs 0-1,8-9. If a
+      scheduler or a container sets that limit, ask it for the cores first.
+
+    """)
+}
+
+test "there's no warning if the job may use as many cores there as it needs" {
+  expect held_to("0-1,4-5", [0, 4]).ends_with(
+    "--membind=0 COMMAND\n\n  At its fullest, it would use:\n    node 0  8.0 GiB  of  16.0 GiB\n"
+  )
+}
