@@ -1,8 +1,14 @@
 // These tests read the command out of the report, and carry it out on a plain model of numactl and
 // the kernel. The model has none of the program's own sums.
+import random
 import ./jobs { Area, MadeUp, cached_on, huge_sizes, make_up, near_policies, on_node }
 import ./report
-import ./ids
+import ./ids { Id }
+import ./diagnosis
+import ./footprint
+import ./recommendation
+import ./samples { cores_per_node }
+import ./threads { Thread }
 
 // One kind of page, ordinary or huge, in bytes.
 data Demand { page_size: Int, staying: List<Int>, moving: Int, room: List<Int> }
@@ -174,5 +180,83 @@ test "and so it does when the job's peak is just too much for one of the nodes" 
   for seed in 0..200 {
     job = make_up(u64(seed))
     for room in demands(job)[0].room { _ = check_advice(MadeUp { ..job, high_water: room + 1 }) }
+  }
+}
+
+// Returns the job on nodes whose CPUs may share cores, with threads that may rest, and that may be
+// held to other CPUs at each reading.
+fn with_limits(job: MadeUp, seed: u64) -> MadeUp {
+  var rng = random.new(seed), nodes = job.layout.nodes, ticks = List.filled(job.threads[0].size, 0)
+  for edit node in nodes { node.cores = u16(rng.between(2, cores_per_node)) }
+  cpus = List.filled_by(nodes.size * cores_per_node, cpu => Id(cpu))
+  threads = job.threads.map(seen => List.filled_by(seen.size, at => {
+    if rng.chance(0.7) { ticks[at] += 100 }
+    allowed_cpus = ids.of(cpus.filter(cpu => cpu == seen[at].cpu or rng.chance(0.1)))
+    Thread { ..seen[at], ticks: ticks[at], is_running: rng.chance(0.5), allowed_cpus }
+  }))
+
+  MadeUp { ..job, layout: Layout { nodes }, threads }
+}
+
+// True if a thread that did work was allowed this CPU when it was last seen at work.
+fn may_use(job: MadeUp, cpu: Int) -> Bool {
+  job.threads[0].any(first => {
+    seen = job.threads.flat_map(all => all.filter(one => one.id == first.id))
+    var last = first
+    for at in 1..seen.size {
+      if seen[at].is_running or seen[at].ticks > seen[at - 1].ticks { last = seen[at] }
+    }
+
+    last.ticks > first.ticks and last.allowed_cpus.has(cpu)
+  })
+}
+
+// Returns the warning that the command calls for, if any.
+fn warning_for(job: MadeUp, command: Str) -> Text? {
+  list = try command.cut_text("--cpunodebind=").1?.cut(' ').0
+  named = job.layout.all().filter(node => ids.parse(list)?.has(job.layout.nodes[node].id) == true)
+  var cpus = List<Id>(), cores = 0
+  for node in named {
+    there = List
+      .filled_by(cores_per_node, at => Id(node * cores_per_node + at))
+      .filter(cpu => may_use(job, cpu))
+    cores += there.size * job.layout.nodes[node].cores / cores_per_node
+    cpus.extend(there)
+  }
+
+  history = job.history()
+  needed =
+    try recommendation.compare(history, footprint.of(history), diagnosis.of(history))?.needed_cores
+  if cores >= needed { return none }
+
+  usable = match cpus {
+    [] => "no CPU"
+    [cpu] => "CPU {cpu}"
+    else => "CPUs {ids.of(cpus)}"
+  }
+
+  "This needs {needed} core{if needed == 1 { "" } else { "s" }} on "
+    + "node{if named.size == 1 { "" } else { "s" }} {list}, where the job's threads may now use "
+    + "{usable}. If a scheduler or a container sets that limit, ask it for the cores first."
+}
+
+test "the report ends with a warning just when its command would leave the job short of cores" {
+  var warned = List<Text>(), commands = 0
+  for seed in 0..1500 {
+    job = with_limits(make_up(u64(seed)), u64(seed))
+    written = report.text(job.history()).words().list().join(" ")
+    if written.contains(" COMMAND") { commands += 1 }
+    warning = warning_for(job, written) else {
+      expect not written.contains("This needs")
+      continue
+    }
+
+    expect written.ends_with(warning)
+    warned.push(written)
+  }
+
+  expect commands >= warned.size + 100
+  for words in ["1 core on", "cores on nodes", "use no CPU", "use CPU ", "use CPUs", "OMP_PLACES"] {
+    expect warned.any(written => written.contains(words))
   }
 }
