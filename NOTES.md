@@ -1,9 +1,7 @@
 # Notes
 
 ## Open questions
-- Is the job held to its CPUs by a cpuset, as under Slurm, or only by taskset or its own pinning? The
-  readings don't say, and here the next launch may use any core. So a job that's held to two cores on
-  each of two nodes may be told to use one node, where it would have just two.
+None.
 
 ## Rules that must always hold
 1. Every size that I'm shown counts each region's pages at that region's own page size.
@@ -72,6 +70,11 @@ Placements:
   is taken to keep as many of the other pages as it could have.
 - Each busy thread needs a core, up to the cores of the nodes where the job may run now. Hardware
   threads don't count as cores, and other programs' use of the cores isn't considered.
+- A narrower limit on the job's CPUs doesn't change the recommendation, but may add a warning. Take the
+  CPUs that any thread that did work was allowed when it was last seen at work, which is running or
+  having used CPU time. On each node that the command gives the threads, they count as (those CPUs
+  there × its cores ÷ all its CPUs) cores, rounded down. If the total is less than the cores needed,
+  the report ends by saying so. A report without a command never does.
 - A placement's cost is its distance, times its load if that's above 1. A change is recommended if
   it's over 5% better on average, and no more than 5% worse for either private or shared data.
   Pinning threads that wandered only has to be better on average.

@@ -60,6 +60,9 @@ command line.
 - Interleaving that the program has since turned off is recognized only if the watch saw the policy,
   on a region that still starts at the same address. So watch from launch. Other memory that's later
   spread evenly at that address is taken for it.
+- The readings can't say who limited the job's CPUs. If the command needs more cores on its nodes than
+  the threads may use there now, the report ends with a warning. That matters under a scheduler or in
+  a container, but not if the limit is your own taskset or pinning.
 - The thresholds in NOTES.md are judgment, and haven't been tuned on a real server.
 
 ## What's proved, and what isn't
@@ -103,7 +106,8 @@ Only tested:
 - That a recommendation also fits beside other programs and in the pools of huge pages, and that its
   sizes are no larger than NOTES.md says. The tests carry out the printed command on a model of
   numactl, for each reading of hundreds of made-up jobs.
-- That it's the best of those compared, and which nodes it gives the threads.
+- That it's the best of those compared, which nodes it gives the threads, and when it comes with a
+  warning about cores.
 - Which reading shows the job at work, how many threads are busy, which mistake is recognized, the
   estimates, and the wording of the report.
 - That no thread is named as having touched a page. A finding holds either regions or threads, and

@@ -1,5 +1,6 @@
 // The part of the report that compares placements, and says how to launch the job next time.
 import ./footprint { Division, Footprint }
+import ./ids { IdSet }
 import ./layout { Layout }
 import ./placements { Kind, Placement }
 import ./recommendation { Comparison }
@@ -14,10 +15,11 @@ table title(kind: Kind) -> Str {
   :own_data    => "Threads fill own data"
 }
 
-pub fn text(layout: Layout, needs: Footprint, comparison: Comparison) -> Text {
+// `allowed` is the CPUs that the job's threads may use now.
+pub fn text(layout: Layout, needs: Footprint, comparison: Comparison, allowed: IdSet) -> Text {
   comparison_table(layout, comparison)
     + heading("Next launch")
-    + next_launch(layout, needs, comparison)
+    + next_launch(layout, needs, comparison, allowed)
 }
 
 fn comparison_table(layout: Layout, comparison: Comparison) -> Text {
@@ -59,12 +61,13 @@ fn remark(layout: Layout, comparison: Comparison, placement: Placement) -> Text 
   }
 }
 
-fn next_launch(layout: Layout, needs: Footprint, comparison: Comparison) -> Text {
+fn next_launch(layout: Layout, needs: Footprint, comparison: Comparison, allowed: IdSet) -> Text {
   chosen = comparison.recommended
     else return paragraph("None of these placements fits the machine, so none is recommended.")
 
   var parts: List<Text> = [paragraph(instruction(layout, needs, chosen))]
-  if command(layout, chosen) is some(line) { parts.push("    {line}\n") }
+  launch = command(layout, chosen)
+  if launch is some(line) { parts.push("    {line}\n") }
   if chosen.kind is not :as_now { parts.push(expected_memory(layout, needs, chosen)) }
 
   own_data = comparison.best_of_each_kind.first_where(placement => placement.kind == :own_data)
@@ -79,7 +82,23 @@ fn next_launch(layout: Layout, needs: Footprint, comparison: Comparison) -> Text
     )
   }
 
+  if launch is not none
+      and core_warning(layout, chosen.thread_nodes, comparison.needed_cores, allowed)
+        is some(warning) {
+    parts.push(paragraph(warning))
+  }
+
   parts.join("\n")
+}
+
+// The readings don't say whether the next launch will be held to the same CPUs.
+fn core_warning(layout: Layout, nodes: [Size], needed_cores: Int, allowed: IdSet) -> Text? {
+  if nodes.sum(node => layout.nodes[node].cores_among(allowed)) >= needed_cores { return none }
+
+  there = ids.union(nodes.map(node => layout.nodes[node].cpus)).intersection(allowed)
+  "This needs {needed_cores.with_noun("core", "cores")} on {wording.nodes(layout, nodes)}, where the "
+    + "job's threads may now use {wording.cpus(there)}. If a scheduler or a container sets that "
+    + "limit, ask it for the cores first."
 }
 
 fn instruction(layout: Layout, needs: Footprint, chosen: Placement) -> Text {

@@ -29,6 +29,7 @@ pub data Point { after_ms: Size, bytes: List<Int>, ticks: List<Int> }
 // later barred from that node, then somebody moved it on purpose, and it starts a new track.
 pub data Track {
   thread: Id,
+  started: Ticks,
   name: Text,
   home: Size,
   ticks: List<Int>,  // by node
@@ -152,6 +153,17 @@ pub fn History.watched_ms(self) -> Size { @timeline[@timeline.size - 1].after_ms
 // Returns the CPU time that was used on each node during the watch.
 pub fn History.ticks(self) -> List<Int> {
   @job.layout.all().map(node => @timeline.sum(point => point.ticks[node]))
+}
+
+// Returns the CPUs that any thread that did work was allowed when it was last seen at work.
+pub fn History.allowed_cpus(self) -> IdSet {
+  var latest = Map<(Id, Ticks), IdSet>()
+  for track in @tracks {
+    thread = (track.thread, track.started)
+    if track.total() > 0 or latest.has(thread) { latest[thread] = track.allowed_cpus }
+  }
+
+  ids.union(latest.values())
 }
 
 pub fn Track.total(self) -> Int { @ticks.sum() }
@@ -303,6 +315,7 @@ fn History.follow(edit self, thread: Thread) -> Sighting? {
   } else {
     @tracks.push(Track {
       thread: thread.id,
+      started: thread.started,
       name: thread.name,
       home: node,
       ticks: List.filled(@job.layout.size(), 0),

@@ -39,6 +39,16 @@ test "a thread that's pinned to another node has a new home" {
   expect history.tracks.map(track => (track.home, track.ticks)) == [(0, [100, 0]), (1, [0, 100])]
 }
 
+test "a thread that has ended still counts toward the job's CPUs, even if its id is used again" {
+  history = follow_threads([
+    [thread(1, 0, 0, is_pinned: true)],
+    [thread(1, 0, 50, is_pinned: true)],
+    [Thread { ..thread(1, 4, 20, is_pinned: true), started: 8 }],
+  ])
+
+  expect "{history.allowed_cpus()}" == "0,4"
+}
+
 // Each item has the whole job's CPU time at a reading, its threads, and its GiB on node 0.
 fn follow_whole(steps: [(Ticks, List<Thread>, Int)]) -> History {
   follow(two, List.filled_by(steps.size, at => {

@@ -19,6 +19,17 @@ pub fn IdSet.overlaps(self, other: IdSet) -> Bool {
   })
 }
 
+pub fn IdSet.intersection(self, other: IdSet) -> IdSet {
+  common = @ranges.flat_map(ours => other.ranges.filter_map(theirs => {
+    (first, last) = (max(ours.first, theirs.first), min(ours.last, theirs.last))
+    if first <= last { Range { first, last } } else { none }
+  }))
+
+  IdSet { ranges: merged(common) }
+}
+
+pub fn union(sets: [IdSet]) -> IdSet { IdSet { ranges: merged(sets.flat_map(set => set.ranges)) } }
+
 pub fn of(ids: [Id]) -> IdSet {
   claim every id: Id { result.has(id) == ids.has(id) }
 

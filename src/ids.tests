@@ -24,4 +24,10 @@ test "sets agree with plain lists, and read back" (first: List<SmallId>, second:
   expect set.overlaps(of(second.map(id => Id(id)))) == first.any(id => second.has(id))
 }
 
+test "so do their unions and intersections" (first: List<SmallId>, second: List<SmallId>) {
+  (ours, theirs) = (first.map(id => Id(id)), second.map(id => Id(id)))
+  expect union([of(ours), of(theirs)]) == of(ours + theirs)
+  expect of(ours).intersection(of(theirs)) == of(ours.filter(id => theirs.has(id)))
+}
+
 fn range_of(count: Size) -> List<Int> { List.filled_by(count, id => id) }

@@ -13,6 +13,12 @@ pub data Node {
   distances: List<Distance>,  // by node
 } where cpus.is_empty() == (cores == 0), "a node has cores only if it has CPUs"
 
+// Returns how many of the node's cores these CPUs amount to, since nothing says which share one.
+pub fn Node.cores_among(self, cpus: IdSet) -> Int {
+  if @cpus.is_empty() { return 0 }
+  @cpus.intersection(cpus).size() * @cores / @cpus.size()
+}
+
 pub data Layout { nodes: List<Node> }
   where is_consistent(nodes), "needs distinct nodes and CPUs, and a distance between each pair"
 

@@ -20,7 +20,7 @@ pub fn text(history: History) -> Text {
   found = diagnosis.of(history)
   needs = footprint.of(history)
   next_launch = if recommendation.compare(history, needs, found) is some(comparison) {
-    advice.text(layout, needs, comparison)
+    advice.text(layout, needs, comparison, history.allowed_cpus())
   } else {
     heading("Next launch") + paragraph("There's no recommendation until the job is seen at work.")
   }

@@ -2,6 +2,7 @@
 import printf
 import unicode
 import unicode/wrapping
+import ./ids { IdSet }
 import ./layout { Layout }
 
 const line_width = 92.0
@@ -22,6 +23,14 @@ pub fn percent(part: Int, whole: Int) -> Text {
 
 pub fn nodes(layout: Layout, chosen: [Size]) -> Text {
   "{if chosen.size == 1 { "node" } else { "nodes" }} {layout.ids_of(chosen)}"
+}
+
+pub fn cpus(chosen: IdSet) -> Text {
+  match chosen.size() {
+    0 => "no CPU"
+    1 => "CPU {chosen}"
+    else => "CPUs {chosen}"
+  }
 }
 
 // Draws each value as a bar, whose full height is `top`. Only 0 is drawn as a dot.
