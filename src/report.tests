@@ -437,3 +437,37 @@ test "there's no warning if the job may use as many cores there as it needs" {
     "--membind=0 COMMAND\n\n  At its fullest, it would use:\n    node 0  8.0 GiB  of  16.0 GiB\n"
   )
 }
+
+test "huge pages that were bound to each node in turn are allowed for, and the report says so" {
+  steps = [0, 1].map(node => {
+    huge = "7f1000000000 bind:{node} huge anon=1024 N{node}=1024 kernelpagesize_kB=2048"
+    step: (List<Text>, List<Id>) = ([region([6, 0]), huge, stack], all_cpus)
+    step
+  })
+
+  history = on_server(steps, seen => {
+    spare = [0, 1].map(node => Spare {
+      free: [8 * gib - 9 * 4096, 14 * gib][node],
+      file_cache: 0,
+      huge_pools: [
+        HugePool {
+          page_size: 2 << 20,
+          bytes: 2 * gib,
+          free: if node == seen.after_ms / 1000 { 0 } else { 2 * gib },
+        },
+      ],
+    })
+
+    Reading { ..seen, spare, high_water: 6 * gib + 9 * 4096 }
+  })
+
+  expect text(history).contains("""
+        numactl --cpunodebind=0-1 --interleave=0-1 COMMAND
+
+      At its fullest, it would use:
+        node 0  5.0 GiB  of  16.0 GiB
+        node 1  5.0 GiB  of  16.0 GiB
+      That allows 2.0 GiB for memory from other times, or that could be in two places.
+
+    """)
+}
