@@ -54,7 +54,8 @@ Placements:
 - Those that move memory leave room for every reading at once: the most that stayed on each node,
   plus the most that could move, for ordinary pages and for each size of huge page. They add however
   far the kernel's record of the job's peak (VmHWM) is above the readings. None of that caution
-  counts in the estimates.
+  counts in the estimates. The total is exactly the fullest reading, plus that missed peak, plus the
+  figure in "That allows…", which is shown if it's over 1% of the total.
 - One that moves memory has to fit both the node's size and its room, which is what other programs
   left when the job was fullest.
 - A node has no room for "Bound to one node" if that record is more than its whole room for ordinary

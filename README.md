@@ -72,7 +72,8 @@ Proved:
   region's own page size. Reading those numbers from the kernel's text is only tested, and so are
   the sizes as they're printed.
 - Every placement counts at least as much memory as any one reading had. One that moves memory also
-  counts at least the kernel's record of the job's peak.
+  counts at least the kernel's record of the job's peak, and its total is exactly the fullest reading,
+  plus the missed peak, plus the figure in "That allows…". Printing those figures is only tested.
 - A placement that moves memory allows for every reading. On each node it counts at least what any
   reading had there in cached files, and in regions with policies of their own. At least as much as
   any reading could move goes to the nodes that it names, which have memory and are in the fullest

@@ -69,9 +69,13 @@ fn demands(job: MadeUp) -> List<Demand> {
     }
   }
 
-  seen = job.areas.map(areas => total(areas, area => not area.is_huge())).max() else 0
-  most[0].moving += max(job.high_water - seen, 0)
+  most[0].moving += missed_peak(job)
   most
+}
+
+fn missed_peak(job: MadeUp) -> Int {
+  seen = job.areas.map(areas => total(areas, area => not area.is_huge())).max() else 0
+  max(job.high_water - seen, 0)
 }
 
 // Returns the bytes on each node after a launch with this option of numactl and these nodes.
@@ -152,6 +156,10 @@ fn check_advice(job: MadeUp) -> Text? {
 
   expect rows == rows_for(job, used)
   for areas in job.areas { expect total(areas, _ => true) <= used.sum() }
+
+  allowance = used.sum() - total(fullest(job), _ => true) - missed_peak(job)
+  expect lines.any(line => line.starts_with("  That allows {size(allowance)} "))
+    == (allowance * 100 > used.sum())
   copy option
 }
 

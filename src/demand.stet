@@ -11,12 +11,19 @@ pub type Pool {
 }
   claim @bytes <= @staying.sum() + @moving
   claim @moving >= 0 and every amount in @staying { amount >= 0 }
+  claim @moving % @unit == 0
 
 pub data Demand { ordinary: Pool, huge: List<Pool> } where ordinary.unit == 1
 
 pub fn Demand.pools(self) -> List<Pool> { [@ordinary] + @huge }
 
 pub fn Pool.total(self) -> Int { @staying.sum() + @moving }
+
+pub fn Demand.bytes_needed(self) -> Int {
+  claim result == @total()
+
+  @ordinary.total() + @huge.sum(pool => pool.total())
+}
 
 pub spec fn Demand.staying(self, node: Int) -> Int {
   (@ordinary.staying.get(node) else 0) + @huge.sum(pool => pool.staying.get(node) else 0)
@@ -136,6 +143,7 @@ fn pool_of(found: [Region], launch_policy: Policy, node_count: Size, unit: PageS
   var bytes = 0, staying = List.filled(node_count, 0), moving = 0
   for region in found {
     invariant bytes <= staying.sum() + moving
+    invariant moving % unit == 0
 
     if unit_of(region) != unit { continue }
     pages = region.pages.sum(count => Int(count))
@@ -202,7 +210,7 @@ spec fn are_above(ours: [Pool], theirs: [Pool], node_count: Size) -> Bool {
 }
 
 fn Pool.raised_to(self, other: Pool) -> Pool {
-  proved require @staying.size == other.staying.size
+  proved require @unit == other.unit, @staying.size == other.staying.size
   claim result.staying.sum() >= max(@staying.sum(), other.staying.sum())
 
   Pool {

@@ -55,13 +55,14 @@ const reserved_percent = 2
 spec fn Lot.total(self) -> Int { @staying.sum() + @movable * @unit }
 
 // True if this has room for all that the job was seen to ask for, and for the peak that the kernel
-// saw.
+// saw, and says just how far that is above the fullest reading.
 pub spec fn Footprint.is_of(self, history: History) -> Bool {
   peak = history.peak
   @now.bytes == history.settled.bytes
-    and peak.ordinary.bytes + @unseen_bytes >= history.high_water
+    and @unseen_bytes == max(history.high_water - peak.ordinary.bytes, 0)
     and @lots.sum(lot => lot.movable * lot.unit) >= peak.moving() + @unseen_bytes
-    and @lots.sum(lot => lot.total()) >= peak.total() + @unseen_bytes
+    and @lots.sum(lot => lot.total()) == peak.total() + @unseen_bytes
+    and history.fullest.bytes.sum() + @allowance == peak.total()
     and @lots.sum(lot => lot.unit) == 1 + peak.huge.sum(pool => pool.unit)
     and every node in 0..@now.bytes.size {
       @lots.sum(lot => lot.staying.get(node) else 0) == peak.staying(node)
@@ -79,11 +80,13 @@ pub fn of(history: History) -> Footprint {
   lots = [lot_of(history, peak.ordinary, peak.ordinary.moving + unseen_bytes)]
     + peak.huge.map(pool => lot_of(history, pool, pool.moving))
 
+  prove lots.sum(lot => lot.movable * lot.unit) == peak.moving() + unseen_bytes
+  prove lots.sum(lot => lot.total()) == peak.total() + unseen_bytes
   Footprint {
     now: Memory { bytes: snapshot.bytes, mixed: mixed_bytes(layout, snapshot, _ => true) },
     launch_policy: snapshot.launch_policy,
     unseen_bytes,
-    allowance: peak.pools().sum(pool => pool.total()) - history.fullest.bytes.sum(),
+    allowance: peak.bytes_needed() - history.fullest.bytes.sum(),
     whole_room: ordinary_room(layout, history.fullest),
     lots,
     lots_now: snapshot.demand.pools()
@@ -109,6 +112,7 @@ fn mixed_bytes(layout: Layout, snapshot: Snapshot, counts: fn(Region) -> Bool) -
 
 fn lot_of(history: History, pool: Pool, moving: Int) -> Lot {
   claim result.unit == pool.unit and result.staying == pool.staying
+  claim if moving % pool.unit == 0 { result.movable * result.unit == moving }
   claim result.movable * result.unit >= moving and result.room.size == history.job.layout.nodes.size
 
   layout = history.job.layout

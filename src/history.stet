@@ -214,7 +214,7 @@ fn History.record(edit self, reading: Reading, snapshot: Frozen<Snapshot>) {
   @follow_growth(snapshot, is_solo)
   @interleavings.note(reading.numa_maps)
   @peak = @peak.raised_to(snapshot.demand)
-  if @peak.pools().sum(pool => pool.total()) > regions.max_bytes { fail regions.Problem.too_large }
+  if @peak.bytes_needed() > regions.max_bytes { fail regions.Problem.too_large }
 
   @settle(snapshot, ticks.sum(), busy)
   if snapshot.bytes.sum() >= @fullest.bytes.sum() { @fullest = snapshot }

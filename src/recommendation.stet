@@ -15,9 +15,13 @@ pub data Comparison {
 // The estimates are rough, so a smaller difference than this isn't worth a change.
 const margin = 0.05
 
-spec fn has_all_of(history: History, placement: Placement) -> Bool {
+// One that moves memory has exactly the fullest reading, the missed peak and the allowance.
+spec fn has_all_of(history: History, needs: Footprint, placement: Placement) -> Bool {
   every point in history.timeline { point.bytes.sum() <= placement.bytes.sum() }
     and (placement.division is none or history.high_water <= placement.bytes.sum())
+    and (placement.division is none
+      or placement.bytes.sum()
+        == history.fullest.bytes.sum() + needs.unseen_bytes + needs.allowance)
 }
 
 // Returns none if there's nothing to place: no work was seen, or no memory.
@@ -39,12 +43,12 @@ pub fn compare(history: History, needs: Footprint, found: Diagnosis) -> Comparis
   // Those bytes are what its division does to the job, and it has at least the most that was seen.
   claim if result is some(comparison) {
     every placement in comparison.best_of_each_kind {
-      placement.is_true_to(history, needs) and has_all_of(history, placement)
+      placement.is_true_to(history, needs) and has_all_of(history, needs, placement)
     }
   }
 
   claim if result is some(comparison) and comparison.recommended is some(placement) {
-    placement.is_true_to(history, needs) and has_all_of(history, placement)
+    placement.is_true_to(history, needs) and has_all_of(history, needs, placement)
   }
 
   // A job that's working, and fits the machine as it is, is never left without a recommendation.
