@@ -1,7 +1,9 @@
 # Notes
 
 ## Open questions
-None.
+- Does rule 8 cover "Launch it as before", for a job that's already launched with `--membind`? Here it
+  doesn't: the job got through its peak under that binding, and only "Bound to one node" is checked.
+  If other programs have since taken the room, that row says so, but "as before" may still be chosen.
 
 ## Rules that must always hold
 1. Every size that I'm shown counts each region's pages at that region's own page size.
@@ -58,9 +60,9 @@ Placements:
   figure in "That allows…", which is shown if it's over 1% of the total.
 - One that moves memory has to fit both the node's size and its room, which is what other programs
   left when the job was fullest.
-- A node has no room for "Bound to one node" if that record is more than its whole room for ordinary
-  pages, or than its size, unless the job may have memory on no other node. "One node, overflowing"
-  is compared whenever a node has no room. If it has too few cores as well, only that is said.
+- A node has no room for "Bound to one node" if the recorded peak is more than its whole room for
+  ordinary pages, or than its size, unless the job may have memory on no other node. "One node,
+  overflowing" is then compared. But if the node has too few cores as well, only that is said.
 - A node's room is its free memory, its cached files and this job's memory, less 2% of the node. Huge
   pages need room in the node's pool of their size. Nodes outside the job's cpuset get no memory.
 - Shared memory is taken to end with the job: it's room for the next launch, and moves with it.

@@ -53,6 +53,7 @@ command line.
   by then.
 - The readings can't say what was in a peak that the watch missed. A binding to one node needs room
   for all of it, but the sizes that are shown take it to have had the same files as the readings.
+  "Launch it as before" isn't checked against the peak, even if the job was launched bound.
 - Shared memory is taken to end with the job. A file in /dev/shm that outlives it, or that other
   processes hold, would stay put instead.
 - A policy that the program sets for a whole thread can't be told from numactl's, though it would win
