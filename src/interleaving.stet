@@ -24,7 +24,9 @@ pub fn Interleavings.restored(self, take found: List<Region>, node_ids: [Int]) -
   claim every at, region in old found { is_restored(result[at], region) }
   claim if @latest.is_empty() { result == old found }
   claim regions.total_bytes(result) == regions.total_bytes(old found)
-  claim every node: Int { regions.total_on(result, node) == regions.total_on(old found, node) }
+  claim every node: Int {
+    regions.total_on(result, node) == regions.total_on(old found, node)
+  }
 
   for edit region in found {
     if region.policy.mode != :first_touch { continue }
