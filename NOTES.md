@@ -1,9 +1,12 @@
 # Notes
 
 ## Open questions
-- Does rule 8 cover "Launch it as before", for a job that's already launched with `--membind`? Here it
-  doesn't: the job got through its peak under that binding, and only "Bound to one node" is checked.
-  If other programs have since taken the room, that row says so, but "as before" may still be chosen.
+- May a plan bind a worker that has more busy threads than the cores of the nodes where it may run
+  now? Its own "Bound to one node" needs only those cores, but rule 9 counts threads. Here rule 9
+  wins, so a rank that keeps 32 hardware threads busy on its 16-core node gets no plan.
+- How do the recorded peaks of workers on one node add up? Adding them all would count a shared file
+  once for each. Here only those that the watch missed are added (see "Plans"). So an earlier peak
+  that had no files in it, and was no larger than the readings, is only checked by itself.
 
 ## Rules that must always hold
 1. Every size that I'm shown counts each region's pages at that region's own page size.
@@ -16,16 +19,25 @@
 7. Watching changes nothing: not the job, and not a file that was already there.
 8. I'm never told to bind to one node a job whose recorded peak wouldn't fit there, if it may use
    another.
+9. If I follow all of a plan's commands, no node gets more busy threads than it has cores, or more
+   memory than it has room for.
+10. Nothing from a process's environment is ever saved or shown, except its rank.
 
 ## Other rules
 Watching:
-- A job is one process. Each rank of an MPI job is watched, and given advice, by itself.
+- A job is one process, or with `--tree` that and all its descendants, but never farside itself. One
+  that's been seen is followed even if its parent ends, and the watch goes on while any can be read.
+- A process that may not be read is left out, with one warning, and its descendants are still
+  watched. Only PID itself has to be readable, when the watch begins.
+- A process is known by its pid and start time, and has the name and rank of its latest reading. Its
+  rank is the first whole number below 2^31 among OMPI_COMM_WORLD_RANK, PMI_RANK and SLURM_PROCID.
+  If just its environment may not be read, it has none.
 - Work is CPU time used during the watch, counted on the node where the thread is next seen. The time
   of threads that came and went unseen is shared among the next new threads that are seen.
 - A job has at least as many busy threads as its CPU time between two readings would take.
 - A thread's home is the node where it's first seen working. If its affinity later bars that node,
   it was moved on purpose, and has a new home.
-- Saved readings are a file that this tool wrote while it watched a process.
+- Saved readings are a file that this tool wrote while it watched a job.
 - `--save` refuses a file that exists. A last line that was cut short is left out, with a warning,
   and any other damage is refused.
 - A default or local region may be at an address where an earlier reading had an interleaved one, with
@@ -63,6 +75,8 @@ Placements:
 - A node has no room for "Bound to one node" if the recorded peak is more than its whole room for
   ordinary pages, or than its size, unless the job may have memory on no other node. "One node,
   overflowing" is then compared. But if the node has too few cores as well, only that is said.
+- "Launch it as before" isn't a binding under rule 8, even for a job that's launched with `--membind`.
+  The job got through its peak that way, so it may be chosen when "Bound to one node" has no room.
 - A node's room is its free memory, its cached files and this job's memory, less 2% of the node. Huge
   pages need room in the node's pool of their size. Nodes outside the job's cpuset get no memory.
 - Shared memory is taken to end with the job: it's room for the next launch, and moves with it.
@@ -84,3 +98,34 @@ Placements:
 - A job that was launched interleaved isn't told to stop, so long as it fits as it is. The
   alternatives are still compared, so that its owner can decide.
 - A placement that needs a change to the code is compared, but is never the recommendation.
+
+A job of many processes:
+- A process's own report is that of a watch of it alone, which began at its first reading. So its time
+  and its work count from there. `--process PID` prints it as far as its Findings, for the latest
+  process with that pid, and exits 1 if there's none. It also takes a file of one process.
+- A worker did work, at least 10% of the busiest process's. The rest are helpers. With one worker the
+  job's report is that worker's own, and with none it's PID's.
+- Otherwise each worker has a row, in order of pid, with the memory, cores needed, work and mistakes of
+  its own report. "Wandered" is before or during the watch. A machine with one node gets no plan.
+
+Plans:
+- If any worker was launched interleaved, the advice is to launch as before.
+- Workers are taken by most cores needed, then most memory needed, then lowest pid. Each is bound to a
+  node where it fits: the one where it did 75% of its work, or else the one with most cores left in the
+  tightest of its readings, then the lowest number. The first that fits nowhere is named, with no plan.
+- It fits if, in every reading that has it, every node has the cores and the room for it, the helpers
+  and the workers already placed. Nor is there a plan if helpers overfill a node in any other reading.
+- In each of its readings, a worker needs all that its own "Bound to one node" would, and a core for
+  each busy thread. A helper needs no cores, and has just what that reading shows, where it is.
+- If a worker may have memory on another node, its recorded peak has to fit its node's whole room. If
+  the watch missed over 1% of that peak, all of it has to fit beside the other processes' own memory
+  and missed peaks. Their cached files don't count against it.
+- A cached file is known by its path, and counts once on each node, at the most that any one process
+  has there. For a worker that's its most in any reading, but the total is never more than it would be
+  with nothing shared. Each process needs all its other memory in full.
+- Room is taken from the last reading in which the whole job, counted that way, was fullest. All its
+  processes' memory is given back, but only an Nth of a region with `mapmax=N`.
+- Commands are listed by node, for ranks if every worker has a different one, and otherwise for pids.
+  The sizes are each node's most in any reading.
+- The warning about cores is given for each node that's short in any reading, from all the workers'
+  CPUs together.
