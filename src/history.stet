@@ -87,6 +87,8 @@ pub table Problem | message: Str {
   out_of_order    | "the reading is earlier than the one before it"
   unknown_cpu     | "a thread ran on a CPU that isn't in the layout"
   too_many_ticks  | "the threads used an impossible amount of CPU time"
+  no_process      | "the reading has no process"
+  repeated_pid    | "the reading has two processes with one pid"
 }
 
 // A stretch ends when the memory has grown or shrunk by more than this.
@@ -147,6 +149,9 @@ pub fn History.add(edit self, reading: Reading) {
   if reading.after_ms < @watched_ms() { fail Problem.out_of_order }
   @record(reading, snapshot_of(@job.layout, reading, @interleavings))
 }
+
+// A process changes its name when it runs another program.
+pub fn History.rename(edit self, name: Str) { @job.name = name }
 
 pub fn History.watched_ms(self) -> Size { @timeline[@timeline.size - 1].after_ms }
 

@@ -1,12 +1,18 @@
 // What a watch observes, and how that's saved: a line of JSON for the Job, and then one for each
-// Reading. Nothing here is interpreted, so a later release can draw more from the same file.
+// Reading, or for each TreeReading. Nothing here is interpreted, so a later release can draw more
+// from the same file.
 import json { Json }
 import ./ids { Id, IdSet }
 import ./layout { Layout, Spare }
 import ./regions { ByteCount }
 import ./threads { Thread, Ticks }
 
-pub data Job { pid: Id, name: Text, layout: Layout }
+pub data Job {
+  pid: Id,
+  name: Text,
+  layout: Layout,
+  tree: Bool? = none,  // true if its descendants were watched too. Otherwise it isn't written
+}
 
 pub Job is Json { is_saved = true }
 
@@ -22,10 +28,37 @@ pub data Reading {
 
 pub Reading is Json { is_saved = true }
 
+// One process's part of a TreeReading. The fields after its rank are as in a Reading.
+pub data ProcessReading {
+  pid: Id,
+  started: Ticks,  // after boot. It tells a process from an earlier one with the same pid
+  name: Text,
+  rank: Id?,
+  allowed_nodes: IdSet?,
+  high_water: ByteCount,
+  ticks: Ticks? = none,
+  threads: List<Thread>,
+  numa_maps: List<Text>,
+}
+
+pub data TreeReading { after_ms: Size, spare: List<Spare>, processes: List<ProcessReading> }
+
+pub TreeReading is Json { is_saved = true }
+
+// Returns what a watch of just this process would have read.
+pub fn ProcessReading.alone(take self, after_ms: Size, take spare: List<Spare>) -> Reading {
+  ProcessReading { allowed_nodes, high_water, ticks, threads, numa_maps, .. } = take self
+  Reading { after_ms, spare, allowed_nodes, high_water, ticks, threads, numa_maps }
+}
+
 pub fn Job.line(self) -> Text { json.encode(self) + "\n" }
 
 pub fn Reading.line(self) -> Text { json.encode(self) + "\n" }
 
+pub fn TreeReading.line(self) -> Text { json.encode(self) + "\n" }
+
 pub fn parse_job(line: [u8]) -> Job { json.decode<Job>(line) }
 
 pub fn parse_reading(line: [u8]) -> Reading { json.decode<Reading>(line) }
+
+pub fn parse_tree_reading(line: [u8]) -> TreeReading { json.decode<TreeReading>(line) }

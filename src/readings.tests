@@ -1,4 +1,4 @@
-import ./samples { job, machine, reading, region, thread }
+import ./samples { job, machine, reading, region, thread, tree_job }
 
 test "a job and a reading read back from their lines" (name: Text) {
   watched = Job { ..job(machine([8, 8])), name }
@@ -26,4 +26,14 @@ test "a saved layout is checked as it's read" {
   expect parse_job(line.replace("[10,20]", "[10]")) fails json.Error { .. }
   expect parse_job(line.replace("4-7", "3-7")) fails json.Error { .. }
   expect parse_job(line.replace("4-7", "7-4")) fails json.Error { .. }
+}
+
+test "any reading of a tree reads back from its line" (taken: TreeReading) {
+  expect taken.line().lines().size == 1
+  expect parse_tree_reading(taken.line()) == taken
+}
+
+test "only a tree's first line says that it's one" {
+  expect tree_job(machine([8])).line().ends_with(`]},"tree":true}` + "\n")
+  expect not job(machine([8])).line().contains("tree")
 }

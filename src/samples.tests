@@ -1,8 +1,9 @@
 // Made-up machines and jobs, which the other tests share.
+import ./family { Family }
 import ./history { History }
 import ./ids { Id, IdSet }
 import ./layout { Distance, Layout, Node, Spare }
-import ./readings { Job, Reading }
+import ./readings { Job, ProcessReading, Reading, TreeReading }
 import ./regions { ByteCount }
 import ./threads { Thread, Ticks }
 
@@ -89,6 +90,53 @@ pub fn follow(layout: Layout, taken: [Reading]) -> History {
     var history = History(job(layout), taken[0])
     for next in taken[1..] { history.add(next) }
     history
+  } catch e {
+    panic("{e}")
+  }
+}
+
+pub fn tree_job(take layout: Layout) -> Job { Job { pid: 100, name: "mpirun", layout, tree: true } }
+
+// Returns a process with a thread on each of these CPUs, each of which has used `ticks`.
+pub fn process(
+  pid: Id,
+  cpus: [Id],
+  ticks: Ticks,
+  numa_maps: [Text],
+  rank: Id? = none,
+) -> ProcessReading {
+  ProcessReading {
+    pid,
+    started: 7,
+    name: if pid == 100 { "mpirun" } else { "solver" },
+    rank,
+    allowed_nodes: none,
+    high_water: 0,
+    threads: List.filled_by(cpus.size, at => thread(pid + 1000 * at, cpus[at], ticks)),
+    numa_maps,
+  }
+}
+
+// Returns a reading of processes that have the machine to themselves, and share no memory.
+pub fn tree_reading(layout: Layout, second: Size, processes: [ProcessReading]) -> TreeReading {
+  whole = reading(layout, second, [], processes.flat_map(one => one.numa_maps))
+  TreeReading { after_ms: whole.after_ms, spare: whole.spare, processes }
+}
+
+// Returns the family whose processes are these, at each second.
+pub fn watch_tree(
+  layout: Layout,
+  seconds: Size,
+  processes_at: fn(Size) -> List<ProcessReading>,
+) -> Family {
+  follow_tree(layout, List.filled_by(seconds, at => tree_reading(layout, at, processes_at(at))))
+}
+
+pub fn follow_tree(layout: Layout, taken: [TreeReading]) -> Family {
+  {
+    var family = Family(tree_job(layout), taken[0])
+    for next in taken[1..] { family.add(next) }
+    family
   } catch e {
     panic("{e}")
   }

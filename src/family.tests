@@ -1,0 +1,65 @@
+import ./samples { gib, machine, process, region, tree_job, tree_reading, watch_tree }
+
+const two = machine([16, 16])
+
+fn Family.worker_pids(self) -> List<Int> { @workers().map(at => Int(@members[at].history.job.pid)) }
+
+test "each process has a history of its own, which begins when it's first seen" {
+  family = watch_tree(two, 4, second => {
+    early = process(100, [0], second * 100, [region([1, 0])])
+    late = process(101, [4, 5], second * 50, [region([0, 2])])
+    if second < 2 { [early] } else { [early, late] }
+  })
+
+  expect family.watched_ms == 3000
+  expect family.timeline.map(present => present.size) == [1, 1, 2, 2]
+  expect family.members.map(member => {
+    (Int(member.history.watched_ms()), member.history.ticks(), member.history.settled.bytes)
+  }) == [(3000, [300, 0], [gib, 0]), (1000, [0, 100], [0, 2 * gib])]
+}
+
+test "a process has its latest name and rank" {
+  (earlier, later) = each<(Id?, Id?)>((none, 3), (3, 4), (3, none))
+  family = watch_tree(two, 2, second => {
+    (name, rank) = if second == 0 { ("sh", earlier) } else { ("solver", later) }
+    [ProcessReading { ..process(101, [0], 0, [], rank), name }]
+  })
+
+  expect family.members.size == 1
+  expect family.members[0].history.job.name == "solver" and family.members[0].rank == later
+}
+
+test "a pid that's used again is another process, and the first is the root" {
+  family = watch_tree(two, 2, second => {
+    again = ProcessReading { ..process(100, [0], 0, []), started: second, name: "run {second}" }
+    [process(99, [0], 0, []), again]
+  })
+
+  expect family.members.size == 3
+  expect family.root().history.job.name == "run 0"
+  expect family.latest_with(100)?.history.job.name == "run 1"
+  expect family.latest_with(101) is none
+}
+
+test "a worker did a tenth of the busiest one's work, and workers come in order of pid" {
+  used: List<(Id, Ticks)> = [(100, 0), (104, 1000), (103, 99), (102, 100)]
+  family = watch_tree(two, 2, second => used.map(((pid, ticks)) => {
+    process(pid, [0], 5000 + second * ticks, [])
+  }))
+
+  expect family.worker_pids() == [102, 104]
+}
+
+test "an idle job has no workers" {
+  expect watch_tree(two, 2, _ => [process(100, [0], 5, [])]).worker_pids() == []
+}
+
+test "a reading that doesn't fit the job is refused" {
+  one = process(100, [0], 0, [])
+  start = tree_reading(two, 5, [one])
+  var family = Family(tree_job(two), start)
+  expect family.add(tree_reading(two, 4, [process(101, [0], 0, [])])) fails Problem.out_of_order
+  expect family.add(tree_reading(two, 6, [])) fails Problem.no_process
+  expect family.add(tree_reading(two, 6, [one, one])) fails Problem.repeated_pid
+  expect family.add(TreeReading { ..start, spare: [] }) fails Problem.wrong_nodes
+}
