@@ -17,14 +17,18 @@ claim never uses programs
 // Compares where a job's threads run with where its memory lives, and recommends a placement for
 // its next launch.
 type Command =
-  | watch(pid: Id, WatchOptions)  // watch a live process, and report on it
-  | report(file: cli.FileOrDash)  // report on saved readings
+  | watch(pid: Id, WatchOptions)                 // watch a live process, and report on it
+  | report(file: cli.FileOrDash, ReportOptions)  // report on saved readings
 
 data WatchOptions {
   duration: Span = 10s,  // how long to watch, unless the process ends or you press Ctrl-C
   interval: Span = 1s,   // how long to wait between readings
   save: cli.File?,       // also save the readings in this new file
   layout: cli.File?,     // read the layout from this copy of /sys/devices/system
+}
+
+data ReportOptions {
+  process: Id?,  // report on just this process, as far as its findings
 }
 
 type Span = Duration where it > 0s, "must be longer than 0s"
@@ -37,11 +41,13 @@ WatchOptions is cli.Cli {
   layout as "--layout FOLDER"
 }
 
+ReportOptions is cli.Cli { process as "--process PID" }
+
 fn main() -> u8 {
   command = cli.read<Command>("farside") catch e { return cli.report(e) }
   match command {
     :watch(pid, options) => report_live(pid, options)
-    :report(file) => report_saved(file.path())
+    :report(file, options) => report_saved(file.path(), options.process)
   }
 }
 
@@ -61,7 +67,7 @@ fn report_live(pid: Id, options: WatchOptions) -> u8 {
   print(report.text(watched))
 }
 
-fn report_saved(file: Path?) -> u8 {
+fn report_saved(file: Path?, process: Id?) -> u8 {
   claim never uses files except [files.read]
 
   loaded = saved.load(file) catch e {
@@ -75,7 +81,9 @@ fn report_saved(file: Path?) -> u8 {
     Log.line("farside: the last reading is incomplete, and was left out")
   }
 
-  print(report.text(loaded.history))
+  pid = process else return print(report.of(loaded.watched))
+  alone = loaded.watched.history_of(pid) else return complain("the readings have no process {pid}")
+  print(report.as_far_as_findings(alone))
 }
 
 fn print(text: Str) -> u8 {

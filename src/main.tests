@@ -13,6 +13,7 @@ const two = machine([16, 16])
 const startup: [u8] = embed "../examples/startup.jsonl"
 const wandered: [u8] = embed "../examples/wandered.jsonl"
 const interleaved: [u8] = embed "../examples/interleaved.jsonl"
+const ranks: [u8] = embed "../examples/ranks.jsonl"
 
 fn saved_lines() -> List<Text> {
   [job(two).line()] + List.filled_by(3, second => {
@@ -119,6 +120,58 @@ test "a missing file, a wrong command and help" with scenarios {
     expect run_command("report x") == refusal(`"x": no such file or folder`)
     expect run_command("guess").exit_code == 2
     expect run_command("--help").stdout.contains("usage")
+  })
+}
+
+test "one process of a tree gets its own report, as far as its findings" with scenarios {
+  with_file("", () => {
+    expect run_command("report - --process 103", input: ranks) == CommandResult {
+      stdout: """
+        solver (pid 103): 2 readings over 1.0 s, with up to 2 busy threads
+
+        Nodes
+          Node  CPUs     Holds  Job's memory        Over time  Job's work  Over time
+          0     0-3   16.0 GiB       3.0 GiB  100%  █                  0%  ·
+          1     4-7   16.0 GiB           0 B    0%  ·                100%  █
+
+        Largest regions
+          Address           Size   Page  Policy   Where      What
+          7f0000000000   3.0 GiB  4 KiB  default  100% on 0  anonymous
+          7ffd00000000  36.0 KiB  4 KiB  default  100% on 0  stack
+
+        Findings
+          MISTAKE: memory looks claimed by one startup thread
+            Node 0 has 3.0 GiB, or 100% of the memory that goes wherever it's first touched, and did
+            0% of the work. Largest there: 7f0000000000 (3.0 GiB). That's the pattern when one
+            thread fills the data before the workers start. It's an inference: the kernel doesn't
+            say which thread touched a page.
+
+        """,
+    }
+
+    expect run_command("report - --process 105", input: ranks)
+      == refusal("the readings have no process 105")
+  })
+}
+
+test "so does the process in a file that has just one" with scenarios {
+  with_file(saved_lines().join(""), () => {
+    expect run_command("report in --process 100").stdout
+      == run_command("report in").stdout.cut_text("\nPlacements\n").0
+    expect run_command("report in --process 101") == refusal("the readings have no process 101")
+  })
+}
+
+test "a tree's file may be cut short, but not damaged" with scenarios {
+  whole = ranks.utf8_lossy()
+  with_file("", () => {
+    cut = run_command("report -", input: whole[..whole.size - 40])
+    expect cut.exit_code == 0 and cut.stdout.starts_with("mpirun (pid 100): 1 reading over 0.0 s")
+    expect cut.stderr == "farside: the last reading is incomplete, and was left out\n"
+    expect run_command("report -", input: whole.replace(`"pid":102`, `"pid":101`))
+      == refusal("line 2: the reading has two processes with one pid")
+    expect run_command("report -", input: whole + saved_lines()[3]).stderr
+      .starts_with("farside: line 4: not what `farside watch --save` writes")
   })
 }
 

@@ -1,19 +1,14 @@
 // The part of the report that says what was seen, before any conclusion is drawn.
 import ./history { History, Point }
-import ./layout { Layout }
-import ./regions { Region }
 import ./wording { columns, heading, paragraph, percent, size }
 
 const max_bars = 16
 const listed_regions = 5
-const listed_nodes = 4
 
 pub fn text(history: History) -> Text {
-  readings = history.timeline.size.with_noun("reading", "readings")
-  seconds = (F64(history.watched_ms()) / 1000.0).to_fixed(1)
+  span = wording.span(history.timeline.size, history.watched_ms())
   busy = history.busy_threads.with_noun("busy thread", "busy threads")
-  title =
-    "{history.job.name} (pid {history.job.pid}): {readings} over {seconds} s, with up to {busy}"
+  title = "{history.job.name} (pid {history.job.pid}): {span}, with up to {busy}"
   paragraph(title, indent: "") + node_table(history) + region_table(history)
 }
 
@@ -73,21 +68,10 @@ fn region_table(history: History) -> Text {
       size(region.bytes()),
       wording.page_size(region.page_size),
       region.policy.text,
-      whereabouts(history.job.layout, region),
+      wording.shares(history.job.layout, region.pages.map(count => Int(count))),
       region.label,
     ])
   }
 
   heading("Largest regions") + columns(rows, [:left, :right, :right])
-}
-
-fn whereabouts(layout: Layout, region: Region) -> Text {
-  used = layout.all().filter(node => region.pages[node] > 0)
-  if used.size > listed_nodes { return wording.nodes(layout, used) }
-
-  shares = used.map(node => {
-    "{percent(region.bytes_on(node), region.bytes())} on {layout.nodes[node].id}"
-  })
-
-  shares.join(", ")
 }

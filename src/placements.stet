@@ -67,15 +67,17 @@ pub type Planner {
 // Returns none if there's nothing to place: no work was seen, or no memory.
 pub fn planner(history: History, footprint: Footprint) -> Planner? {
   if history.ticks().sum() == 0 or history.fullest.bytes.sum() == 0 { return none }
+  Planner { history, layout: history.job.layout, footprint, needed_cores: needed_cores(history) }
+}
 
-  // A job that has more threads than the cores it's allowed doesn't need more than it has now.
+// A job that has more threads than the cores it's allowed doesn't need more than it has now.
+pub fn needed_cores(history: History) -> Int {
   layout = history.job.layout
   allowed = layout.all().filter(node => {
     history.tracks.any(track => track.ticks[node] > 0 or track.may_run_on(layout, node))
   })
 
-  needed_cores = min(history.busy_threads, cores_of(layout, allowed))
-  Planner { history, layout, footprint, needed_cores }
+  min(history.busy_threads, cores_of(layout, allowed))
 }
 
 pub fn Planner.as_now(self) -> Placement { @keep_memory(:as_now, @observed_teams()) }

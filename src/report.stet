@@ -1,21 +1,26 @@
 // The whole report.
 import ./advice
 import ./diagnosis
+import ./family { Family }
 import ./findings
 import ./footprint
 import ./history { History }
 import ./overview
 import ./recommendation
+import ./watched { Watched }
 import ./wording { heading, paragraph }
+import ./workers
+
+pub fn of(watched: Watched) -> Text {
+  match watched {
+    :process(history) => text(history)
+    :tree(family) => of_family(family)
+  }
+}
 
 pub fn text(history: History) -> Text {
   layout = history.job.layout
-  seen = overview.text(history)
-  if layout.size() == 1 {
-    return seen
-      + heading("Findings")
-      + paragraph("This machine has one node, so all memory is local.")
-  }
+  if layout.size() == 1 { return as_far_as_findings(history) }
 
   found = diagnosis.of(history)
   needs = footprint.of(history)
@@ -25,5 +30,24 @@ pub fn text(history: History) -> Text {
     heading("Next launch") + paragraph("There's no recommendation until the job is seen at work.")
   }
 
-  seen + findings.text(history, found) + next_launch
+  overview.text(history) + findings.text(history, found) + next_launch
+}
+
+pub fn as_far_as_findings(history: History) -> Text {
+  if history.job.layout.size() == 1 { return overview.text(history) + one_node_findings() }
+  overview.text(history) + findings.text(history, diagnosis.of(history))
+}
+
+pub fn of_family(family: Family) -> Text {
+  busy = family.workers()
+  if busy.is_empty() { return text(family.root().history) }
+  if busy is [only] { return text(family.members[only].history) }
+
+  seen = workers.text(family, busy)
+  if family.job.layout.size() == 1 { return seen + one_node_findings() }
+  seen
+}
+
+fn one_node_findings() -> Text {
+  heading("Findings") + paragraph("This machine has one node, so all memory is local.")
 }

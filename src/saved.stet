@@ -1,13 +1,14 @@
 // Files of readings.
 import io
 import json
-import ./history { History }
+import ./history
 import ./readings
 import ./regions
+import ./watched { Watched }
 
 pub data Damaged { line_number: Int, reason: Text }
 
-pub data Loaded { history: History, is_cut_short: Bool }
+pub data Loaded { watched: Watched, is_cut_short: Bool }
 
 // Reads standard input if there's no file.
 pub fn load(file: Path?) -> Loaded {
@@ -15,22 +16,20 @@ pub fn load(file: Path?) -> Loaded {
   {
     job = readings.parse_job(input.read_line() else fail Ended {})
     line_number += 1
-    var history = History(job, readings.parse_reading(input.read_line() else fail Ended {}))
+    var seen = watched.from_line(job, input.read_line() else fail Ended {})
     loop {
       began = input.position()
       line = input.read_until('\n') else break
       line_number += 1
-      reading = readings.parse_reading(line) catch e {
+      seen.add_line(line) catch json.Error(e) {
         // A watch that was killed may have left half a line, and the rest is still worth having.
         is_ended = input.position() > began + line.size
         if is_ended or is_json(line) { fail e }
-        return Loaded { history, is_cut_short: true }
+        return Loaded { watched: seen, is_cut_short: true }
       }
-
-      history.add(reading)
     }
 
-    Loaded { history, is_cut_short: false }
+    Loaded { watched: seen, is_cut_short: false }
   } catch e {
     reason: Text = match e {
       io.Error(error) => fail error

@@ -6,6 +6,7 @@ import ./ids { IdSet }
 import ./layout { Layout }
 
 const line_width = 92.0
+const listed_nodes = 4
 
 pub fn size(bytes: Int) -> Text { printf.format_size(bytes, :binary) }
 
@@ -23,6 +24,17 @@ pub fn percent(part: Int, whole: Int) -> Text {
 
 pub fn nodes(layout: Layout, chosen: [Size]) -> Text {
   "{if chosen.size == 1 { "node" } else { "nodes" }} {layout.ids_of(chosen)}"
+}
+
+// Says how these amounts are divided among the nodes.
+pub fn shares(layout: Layout, amounts: [Int]) -> Text {
+  used = layout.all().filter(node => amounts[node] > 0)
+  if used.size > listed_nodes { return nodes(layout, used) }
+  used.map(node => "{percent(amounts[node], amounts.sum())} on {layout.nodes[node].id}").join(", ")
+}
+
+pub fn span(readings: Int, ms: Size) -> Text {
+  "{readings.with_noun("reading", "readings")} over {(F64(ms) / 1000.0).to_fixed(1)} s"
 }
 
 pub fn cpus(chosen: IdSet) -> Text {

@@ -1,0 +1,79 @@
+import ./ids { Id }
+import ./readings { ProcessReading }
+import ./report
+import ./samples { machine, process, region, watch_tree }
+import ./threads { Thread }
+
+const two = machine([16, 16])
+
+fn pinned(take one: ProcessReading) -> ProcessReading {
+  threads = one.threads.map(thread => Thread { ..thread, allowed_cpus: ids.of([thread.cpu]) })
+  ProcessReading { ..one, threads }
+}
+
+test "each worker has a row, with the figures and mistakes of its own report" {
+  family = watch_tree(two, 2, second => {
+    ticks = second * 100
+    moved: Id = if second == 0 { 1 } else { 7 }
+    [
+      process(100, [0], 0, [region([1, 0])]),
+      process(99, [0, 4], ticks, [region([1, 1])], rank: 12),
+      pinned(process(101, [4, 5, 6, 7, 7, 7], ticks, [region([2, 0])])),
+      process(102, [4], ticks, [region([3, 0])]),
+      process(103, [moved], ticks, [region([3, 0])]),
+      process(104, [moved, 4, 5], ticks, [region([4, 0])]),
+      ProcessReading { ..process(105, [0], ticks, []), name: "a\nb" },
+    ]
+  })
+
+  expect text(family, family.workers()) == """
+    mpirun (pid 100): 2 readings over 1.0 s, with 6 workers and 1 helper
+
+    Workers
+      Pid  Rank  Name     Memory  Where               Cores  Work                Mistakes
+       99    12  solver  2.0 GiB  50% on 0, 50% on 1      2  50% on 0, 50% on 1  none
+      101     -  solver  2.0 GiB  100% on 0               4  100% on 1           startup thread
+      102     -  solver  3.0 GiB  100% on 0               1  100% on 1           wandered
+      103     -  solver  3.0 GiB  100% on 0               1  100% on 1           wandered
+      104     -  solver  4.0 GiB  100% on 0               3  100% on 1           startup thread, wandered
+      105     -  a\u{fffd}b         0 B                          1  100% on 0           none
+
+    """
+}
+
+test "with one worker, the report is that worker's own" {
+  family = watch_tree(two, 2, second => {
+    [
+      process(100, [0], second, [region([1, 0])]),
+      process(101, [0, 4], second * 100, [region([8, 0])]),
+    ]
+  })
+
+  written = report.of_family(family)
+  expect written == report.text(family.members[1].history)
+  expect written.starts_with("solver (pid 101)") and written.contains("--membind=0 COMMAND")
+}
+
+test "with none, it's that of the process that was watched" {
+  family = watch_tree(two, 2, _ => [process(99, [0], 0, []), process(100, [0], 0, [])])
+  expect report.of_family(family).starts_with("mpirun (pid 100): 2 readings over 1.0 s, with up to")
+}
+
+test "a machine with one node gets the rows, and no plan" {
+  family = watch_tree(machine([16]), 2, second => {
+    [100, 101].map(pid => process(pid, [0], second * 100, [region([1])]))
+  })
+
+  expect report.of_family(family) == """
+    mpirun (pid 100): 2 readings over 1.0 s, with 2 workers and 0 helpers
+
+    Workers
+      Pid  Rank  Name     Memory  Where      Cores  Work       Mistakes
+      100     -  mpirun  1.0 GiB  100% on 0      1  100% on 0  none
+      101     -  solver  1.0 GiB  100% on 0      1  100% on 0  none
+
+    Findings
+      This machine has one node, so all memory is local.
+
+    """
+}
