@@ -1,24 +1,33 @@
 // Follows a job of many processes from one reading to the next, with a history for each.
-import ./history { History, Problem }
+import ./history { History, Problem, Snapshot }
+import ./holding { Holding }
 import ./ids { Id }
 import ./layout { Spare }
 import ./readings { Job, ProcessReading, TreeReading }
+import ./room { Room }
+import ./tally
 import ./threads { Ticks }
 
 pub type Member {
   pub readonly history: History,  // as if a watch of it alone had begun at its first reading
   pub readonly rank: Id?,
+  // The most of each part that any reading had, and that no launch would move.
+  pub readonly staying: Holding = Holding {},
+  last_holding: Holding = Holding {},
   first_ms: Size,
 }
 
-// A process's part in one reading.
-pub data Presence { member: Size }
+// A process's part in one reading. It may map hundreds of files, so a long watch keeps only how its
+// holding differs from the last.
+pub data Presence { member: Size, changes: Holding }
 
 pub type Family {
   pub readonly job: Job,
   pub readonly members: List<Member> = [],           // in the order that they were first seen
   pub readonly timeline: List<List<Presence>> = [],  // by reading
   pub readonly watched_ms: Size = 0,
+  pub readonly room: List<Room> = [],  // by node, when the whole job was fullest
+  fullest_bytes: i128 = 0,
   positions: Map<(Id, Ticks), Size> = Map(),  // in `members`, by pid and start time
 }
 
@@ -41,28 +50,52 @@ pub fn Family.add(edit self, take reading: TreeReading) {
   }
 
   @watched_ms = after_ms
-  var present = List<Presence>()
-  for process in take processes { present.push(Presence { member: @follow(process, spare) }) }
+  var present = List<Presence>(), snapshots = List<Frozen<Snapshot>>()
+  var tallies = tally.by_node(@job.layout.size())
+  for process in take processes {
+    (at, snapshot) = @follow(process, spare)
+    edit member = @members[at]
+    now = holding.of(snapshot)
+    tally.add(edit tallies, now)
+    present.push(Presence { member: at, changes: member.last_holding.changes_to(now) })
+    member.last_holding = now
+    member.staying.raise_to(holding.staying(snapshot))
+    snapshots.push(snapshot)
+  }
+
   @timeline.push(present)
+  total = tallies.sum(on_node => on_node.total())
+  if total >= @fullest_bytes {
+    @fullest_bytes = total
+    @room = room.of(@job.layout, spare, snapshots, tallies)
+  }
 }
 
-// Returns the process's position in `members`.
-fn Family.follow(edit self, take process: ProcessReading, spare: [Spare]) -> Size {
+// Adds to the process's history, and returns its position in `members` and its memory.
+fn Family.follow(
+  edit self,
+  take process: ProcessReading,
+  spare: [Spare],
+) -> (Size, Frozen<Snapshot>) {
   key = (process.pid, process.started)
   rank = process.rank
   if @positions.get(key) is some(at) {
     edit member = @members[at]
     member.rank = rank
     member.history.rename(process.name)
-    member.history.add(process.alone(@watched_ms - member.first_ms, spare))
-    return at
+    return (at, member.history.add(process.alone(@watched_ms - member.first_ms, spare)))
   }
 
   job = Job { ..@job, pid: process.pid, name: process.name, tree: none }
-  history = History(job, process.alone(0, spare))
-  @positions[key] = @members.size
-  @members.push(Member { history, rank, first_ms: @watched_ms })
-  @members.size - 1
+  at = @members.size
+  @members.push(Member {
+    history: History(job, process.alone(0, spare)),
+    rank,
+    first_ms: @watched_ms,
+  })
+
+  @positions[key] = at
+  (at, @members[at].history.fullest)
 }
 
 // Returns the workers' positions in `members`, in order of pid.

@@ -49,9 +49,6 @@ pub data Divided {
   overfull: Size?,   // a node that hasn't the room for its part
 }
 
-// The kernel needs some of each node for itself, and for the job's page tables.
-const reserved_percent = 2
-
 spec fn Lot.total(self) -> Int { @staying.sum() + @movable * @unit }
 
 // True if this has room for all that the job was seen to ask for, and for the peak that the kernel
@@ -130,8 +127,6 @@ fn lot_of(history: History, pool: Pool, moving: Int) -> Lot {
   }
 }
 
-// This run will have ended by the next launch, so what it has now is room too. Its file pages are
-// already in the node's count of cached files.
 fn ordinary_room(layout: Layout, snapshot: Snapshot) -> List<Int> {
   var held = List.filled(layout.size(), 0), cached = List.filled(layout.size(), 0)
   for region in snapshot.regions {
@@ -143,9 +138,7 @@ fn ordinary_room(layout: Layout, snapshot: Snapshot) -> List<Int> {
   }
 
   layout.all().map(node => {
-    spare = snapshot.spare[node]
-    reserved = layout.nodes[node].bytes * reserved_percent / 100
-    max(held[node], held[node] - cached[node] + spare.free + spare.file_cache - reserved)
+    Int(layout.nodes[node].room_for(held[node] - cached[node], cached[node], snapshot.spare[node]))
   })
 }
 

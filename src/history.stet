@@ -125,8 +125,9 @@ pub fn History.new(take job: Job, first: Reading) -> History {
   history
 }
 
-// After a failure the history may hold part of the reading, so don't go on with it.
-pub fn History.add(edit self, reading: Reading) {
+// Returns the reading's memory. After a failure the history may hold part of the reading, so don't
+// go on with it.
+pub fn History.add(edit self, reading: Reading) -> ignorable Frozen<Snapshot> {
   claim if succeeds {
     @timeline.size == (old @timeline).size + 1
       and (old @timeline).is_prefix_of(@timeline)
@@ -147,7 +148,9 @@ pub fn History.add(edit self, reading: Reading) {
   claim if succeeds { @peak.covers(old @peak) }
 
   if reading.after_ms < @watched_ms() { fail Problem.out_of_order }
-  @record(reading, snapshot_of(@job.layout, reading, @interleavings))
+  snapshot = snapshot_of(@job.layout, reading, @interleavings)
+  @record(reading, snapshot)
+  snapshot
 }
 
 // A process changes its name when it runs another program.

@@ -67,6 +67,15 @@ pub data Spare {
   huge_pools: List<HugePool> = [],
 }
 
+// The kernel needs some of each node for itself, and for the job's page tables.
+const reserved_percent = 2
+
+// Returns the node's room for the ordinary pages of a job that has this much there now. This run
+// will have ended by the next launch, so that's room too. Its cached files are already in `spare`.
+pub fn Node.room_for(self, own: i128, cached: i128, spare: Spare) -> i128 {
+  own + max(cached, spare.free + spare.file_cache - @bytes * reserved_percent / 100)
+}
+
 pub fn parse_distances(text: Str) -> List<Distance>? {
   var distances = List<Distance>()
   for word in text.words() { distances.push(try Distance.of(try word.parse_digits(10))) }

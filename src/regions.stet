@@ -11,6 +11,7 @@ pub const max_bytes = 1 << 56
 
 pub type ByteCount = Int where 0 <= it <= max_bytes
 pub type PageSize = Int where 1 <= it <= max_bytes
+type Sharers = Int where it >= 1
 
 // How the kernel chooses a node for a region's new pages.
 pub type Mode =
@@ -44,6 +45,7 @@ pub data Region {
   page_size: PageSize,
   pages: List<Size>,       // by node
   cached_pages: Size = 0,  // those that are a file's, and not the job's own copies of them
+  sharers: Sharers = 1,    // the most processes that map any one of the pages
 } where cached_pages <= pages.sum(count => i128(count))
 
 pub table Problem | message: Str {
@@ -129,9 +131,10 @@ fn parse_line(line: Str, node_ids: [Int]) -> Region? {
 
   (policy, rest) = cut_policy(after_address)
 
-  var pages = List.filled(node_ids.size, Size(0))
+  var pages = List.filled(node_ids.size, Size(0)), sharers: Sharers = 1
   for field in rest.split(' ') {
     (name, some(value)) = field.cut('=') else continue
+    if name == "mapmax" and value.parse_digits(10) is some(count) and count > 1 { sharers = count }
     id = name.strip_prefix("N")?.parse_digits(10) else continue
     node = node_ids.find_where(known => known == id) else fail Problem.unknown_node
     if pages[node] > 0 { fail Problem.malformed }
@@ -145,7 +148,16 @@ fn parse_line(line: Str, node_ids: [Int]) -> Region? {
   page_size = PageSize.of(i128(kilobytes) * 1024) else fail Problem.malformed
 
   (backing, cached_pages) = backing_of(rest, pages)
-  Region { address, label: label_of(rest), policy, backing, page_size, pages, cached_pages }
+  Region {
+    address,
+    label: label_of(rest),
+    policy,
+    backing,
+    page_size,
+    pages,
+    cached_pages,
+    sharers,
+  }
 }
 
 // Splits the policy from the fields after it. Two of the kernel's policies have a space in their

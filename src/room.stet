@@ -1,0 +1,37 @@
+// The room that a job of many processes would have on a node at its next launch.
+import ./history { Snapshot }
+import ./layout { Layout, Spare }
+import ./regions { PageSize }
+import ./tally { Tally }
+
+pub data Room { ordinary: i128, huge: Map<PageSize, i128> }
+
+pub fn Room.for_huge(self, page_size: PageSize) -> i128 { @huge.get(page_size) else 0 }
+
+// Returns the room by node, given one reading's processes and what they add up to.
+pub fn of(
+  layout: Layout,
+  spare: [Spare],
+  processes: [Frozen<Snapshot>],
+  tallies: [Tally],
+) -> List<Room> {
+  layout.all().map(node => {
+    var own: i128 = 0, huge = Map<PageSize, i128>()
+    for pool in spare[node].huge_pools { _ = huge.get_or_insert(pool.page_size, pool.free) }
+    for snapshot in processes {
+      for region in snapshot.regions {
+        // Pages that several processes map are only freed once. A file's are in the node's cache.
+        freed = (region.bytes_on(node) - region.cached_on(node)) / region.sharers
+        if region.backing == :huge_pool {
+          huge.get_or_insert(region.page_size, 0) += freed
+        } else {
+          own += freed
+        }
+      }
+    }
+
+    // Readings that don't agree with each other can show more room on a node than it holds.
+    ordinary = layout.nodes[node].room_for(own, tallies[node].cached, spare[node])
+    Room { ordinary: min(ordinary, layout.nodes[node].bytes), huge }
+  })
+}
