@@ -1,0 +1,70 @@
+// What workers bring to the node that they're bound to, and whether the node can take it.
+import ./family { Member }
+import ./footprint
+import ./layout { Node }
+import ./regions { PageSize }
+import ./room { Room }
+import ./tally { Tally }
+
+pub data Load {
+  threads: Int = 0,  // the busy ones
+  ordinary: i128 = 0,
+  huge: Map<PageSize, i128> = Map(),
+  // How much more of their own ordinary memory would be there, if that's all that was in the peaks
+  // that the watch missed.
+  missed: i128 = 0,
+}
+
+// The kernel's record of a peak is nearly always a little above the readings.
+const missed_percent = 1
+
+// Returns what the worker would bring to each node, or none where it may not be bound.
+pub fn by_node(worker: Member, room: [Room]) -> List<Load?> {
+  history = worker.history
+  layout = history.job.layout
+  unseen = footprint.of(history).unseen_bytes
+  brought = Load {
+    threads: history.busy_threads,
+    ordinary: history.peak.ordinary.moving + unseen,
+    huge: Map.of(history.peak.huge, pool => (pool.unit, i128(pool.moving))),
+  }
+
+  open = layout.all().filter(node => history.fullest.may_use_memory_of(layout, node))
+  layout.all().map(node => {
+    if not open.has(node) { return none }
+    if open.size == 1 { return brought }
+
+    // The peak may have been all its own memory, and a worker that outgrows its binding is killed.
+    if history.high_water > room[node].ordinary { return none }
+    if unseen * 100 <= history.high_water * missed_percent { return brought }
+    own = brought.ordinary + (worker.staying.bytes.get((node, :own)) else 0)
+    Load { ..brought, missed: max(history.high_water - own, 0) }
+  })
+}
+
+pub fn Load.plus(self, other: Load) -> Load {
+  var huge = @huge
+  for page_size, bytes in other.huge { huge.get_or_insert(page_size, 0) += bytes }
+  Load {
+    threads: @threads + other.threads,
+    ordinary: @ordinary + other.ordinary,
+    huge,
+    missed: @missed + other.missed,
+  }
+}
+
+// `staying` is what the node has wherever the workers are bound.
+pub fn Load.bytes_with(self, staying: Tally) -> i128 {
+  @ordinary + @huge.values().sum() + staying.total()
+}
+
+pub fn Load.fits(self, staying: Tally, node: Node, room: Room) -> Bool {
+  @threads <= node.cores
+    and @bytes_with(staying) <= node.bytes
+    and @ordinary + staying.ordinary() <= room.ordinary
+    and (@missed == 0 or @ordinary + @missed + staying.own <= room.ordinary)
+    and (@huge.keys() + staying.huge.keys()).all(page_size => {
+      (@huge.get(page_size) else 0) + (staying.huge.get(page_size) else 0)
+        <= room.for_huge(page_size)
+    })
+}
