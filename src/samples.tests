@@ -120,7 +120,12 @@ pub fn process(
 // Returns a reading of processes that have the machine to themselves, and share no memory.
 pub fn tree_reading(layout: Layout, second: Size, processes: [ProcessReading]) -> TreeReading {
   whole = reading(layout, second, [], processes.flat_map(one => one.numa_maps))
-  TreeReading { after_ms: whole.after_ms, spare: whole.spare, processes }
+  found = regions.parse(whole.numa_maps, layout.node_ids()) catch e { panic("{e}") }
+  spare = layout.all().map(node => {
+    Spare { ..whole.spare[node], file_cache: found.sum(region => region.cached_on(node)) }
+  })
+
+  TreeReading { after_ms: whole.after_ms, spare, processes }
 }
 
 // Returns the family whose processes are these, at each second.

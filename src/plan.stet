@@ -1,0 +1,124 @@
+// Binds each of a job's workers to one node, so that they all fit together.
+import ./family { Family, Member }
+import ./footprint
+import ./holding { Holding }
+import ./load { Load }
+import ./placements
+import ./tally { Tally }
+
+pub data Binding { member: Size, node: Size }
+
+pub data Plan {
+  bindings: List<Binding>,
+  threads: List<Int>,  // by node, the most busy threads in any reading
+  bytes: List<Int>,    // by node, the most memory in any reading
+}
+
+pub type Outcome =
+  | bind(Plan)
+  | as_before          // a worker was launched interleaved
+  | no_node_for(Size)  // this member of the family fits nowhere
+  | overfull(Size)     // the helpers alone are too much for this node
+
+// A run of readings that have the same workers, and in which the helpers have the same memory.
+data Stage {
+  workers: List<Size>,
+  staying: List<Tally>,  // by node, the helpers, and what the placed workers leave where it is
+  loads: List<Load>,     // by node
+}
+
+// A worker goes back to a node where it did this much of its work.
+const home_percent = 75
+
+// `workers` is their positions in the family, in order of pid.
+pub fn of(family: Family, workers: [Size]) -> Outcome {
+  if workers.any(at => family.members[at].history.settled.launch_policy.mode == :interleaved) {
+    return :as_before
+  }
+
+  var stages = stages_of(family, workers), bindings = List<Binding>()
+  for member in workers.sorted_by(at => priority(family.members[at])) {
+    node = place(family, member, edit stages) else return :no_node_for(member)
+    bindings.push(Binding { member, node })
+  }
+
+  // No worker has tried the stages that have only helpers.
+  nodes = family.job.layout.all()
+  for node in nodes {
+    if not stages.all(stage => stage.takes(family, node, Load {})) { return :overfull(node) }
+  }
+
+  :bind(Plan {
+    bindings,
+    threads: nodes.map(node => stages.map(stage => stage.loads[node].threads).max() else 0),
+    bytes: nodes.map(node => stages.map(stage => Int(stage.bytes_on(node))).max() else 0),
+  })
+}
+
+// The least goes first.
+fn priority(worker: Member) -> (Int, Int) {
+  history = worker.history
+  bytes = history.peak.bytes_needed() + footprint.of(history).unseen_bytes
+  (-placements.needed_cores(history), -bytes)
+}
+
+// Returns the stages before any worker is placed.
+fn stages_of(family: Family, workers: [Size]) -> List<Stage> {
+  node_count = family.job.layout.size()
+  all_workers = Set.of(workers)
+  var stages = List<Stage>(), holdings = List.filled(family.members.size, Holding {})
+  for present in family.timeline {
+    var staying = tally.by_node(node_count)
+    for process in present {
+      if all_workers.has(process.member) { continue }
+      holdings[process.member].apply(process.changes)
+      tally.add(edit staying, holdings[process.member])
+    }
+
+    stage = Stage {
+      workers: present.map(process => process.member).filter(at => all_workers.has(at)),
+      staying,
+      loads: List.filled(node_count, Load {}),
+    }
+
+    if stages.last() != stage { stages.push(stage) }
+  }
+
+  stages
+}
+
+// Adds the worker to its stages, and returns its node. If it fits nowhere, don't go on with them.
+fn place(family: Family, member: Size, edit stages: [Stage]) -> Size? {
+  worker = family.members[member]
+  nodes = family.job.layout.all()
+  own_stages = List.filled_by(stages.size, at => at).filter(at => stages[at].workers.has(member))
+  for at in own_stages {
+    tally.add(edit stages[at].staying, worker.staying)
+    if not nodes.all(node => stages[at].takes(family, node, Load {})) { return none }
+  }
+
+  loads = load.by_node(worker, family.room)
+  fitting = nodes.filter(node => {
+    loads[node] is some(brought) and own_stages.all(at => stages[at].takes(family, node, brought))
+  })
+
+  work = worker.history.ticks()
+  chosen = try fitting.min_by(node => {
+    is_home = work[node] * 100 >= work.sum() * home_percent
+    taken = own_stages.map(at => stages[at].loads[node].threads).max() else 0
+    (not is_home, taken - family.job.layout.nodes[node].cores, family.job.layout.nodes[node].id)
+  })
+
+  brought = loads[chosen] else panic("it fits there")
+  for at in own_stages {
+    stages[at].loads[chosen] = stages[at].loads[chosen].plus(brought)
+  }
+
+  chosen
+}
+
+fn Stage.takes(self, family: Family, node: Size, more: Load) -> Bool {
+  @loads[node].plus(more).fits(@staying[node], family.job.layout.nodes[node], family.room[node])
+}
+
+fn Stage.bytes_on(self, node: Size) -> i128 { @loads[node].bytes_with(@staying[node]) }
