@@ -6,6 +6,11 @@ import ./placements { Kind, Placement }
 import ./recommendation { Comparison }
 import ./wording { columns, heading, paragraph, size }
 
+pub const as_interleaved =
+  "Launch it as before. It was launched interleaved, which is taken to be deliberate."
+
+pub const at_its_fullest = "At its fullest, it would use:"
+
 table title(kind: Kind) -> Str {
   :as_now      => "As it runs now"
   :one_node    => "Bound to one node"
@@ -92,7 +97,7 @@ fn next_launch(layout: Layout, needs: Footprint, comparison: Comparison, allowed
 }
 
 // The readings don't say whether the next launch will be held to the same CPUs.
-fn core_warning(layout: Layout, nodes: [Size], needed_cores: Int, allowed: IdSet) -> Text? {
+pub fn core_warning(layout: Layout, nodes: [Size], needed_cores: Int, allowed: IdSet) -> Text? {
   if nodes.sum(node => layout.nodes[node].cores_among(allowed)) >= needed_cores { return none }
 
   there = ids.union(nodes.map(node => layout.nodes[node].cpus)).intersection(allowed)
@@ -104,9 +109,7 @@ fn core_warning(layout: Layout, nodes: [Size], needed_cores: Int, allowed: IdSet
 fn instruction(layout: Layout, needs: Footprint, chosen: Placement) -> Text {
   nodes = wording.nodes(layout, chosen.thread_nodes)
   match chosen.kind {
-    :as_now if needs.launch_policy.mode is :interleaved => {
-      "Launch it as before. It was launched interleaved, which is taken to be deliberate."
-    }
+    :as_now if needs.launch_policy.mode is :interleaved => as_interleaved
     :as_now => "Launch it as before. No other way to launch it both fits and is clearly better."
     :one_node => "Keep the threads and their memory together on {nodes}:"
     :pinned =>
@@ -147,23 +150,28 @@ fn memory_option(layout: Layout, division: Division) -> Text? {
 }
 
 fn expected_memory(layout: Layout, needs: Footprint, chosen: Placement) -> Text {
-  var rows = List<List<Text>>()
-  for at, node in layout.nodes {
-    if chosen.bytes[at] > 0 {
-      rows.push(["  node {node.id}", size(chosen.bytes[at]), "of", size(node.bytes)])
-    }
-  }
-
   introduction = if chosen.kind is not :pinned and needs.unseen_bytes * 100 > chosen.bytes.sum() {
     "At its peak, which was {size(needs.unseen_bytes)} above anything in the readings, it would use:"
   } else {
-    "At its fullest, it would use:"
+    at_its_fullest
   }
 
-  expected = paragraph(introduction) + columns(rows, [:left, :right, :left, :right])
+  expected = paragraph(introduction) + sizes(layout, chosen.bytes)
   if chosen.kind is :pinned or needs.allowance <= chosen.bytes.sum() / 100 { return expected }
 
   expected + paragraph(
     "That allows {size(needs.allowance)} for memory from other times, or that could be in two places."
   )
+}
+
+// `bytes` is by node.
+pub fn sizes(layout: Layout, bytes: [Int]) -> Text {
+  var rows = List<List<Text>>()
+  for at, node in layout.nodes {
+    if bytes[at] > 0 {
+      rows.push(["  node {node.id}", size(bytes[at]), "of", size(node.bytes)])
+    }
+  }
+
+  columns(rows, [:left, :right, :left, :right])
 }

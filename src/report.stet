@@ -6,6 +6,8 @@ import ./findings
 import ./footprint
 import ./history { History }
 import ./overview
+import ./plan
+import ./plan_advice
 import ./recommendation
 import ./watched { Watched }
 import ./wording { heading, paragraph }
@@ -45,7 +47,7 @@ pub fn of_family(family: Family) -> Text {
 
   seen = workers.text(family, busy)
   if family.job.layout.size() == 1 { return seen + one_node_findings() }
-  seen
+  seen + plan_advice.text(family, plan.of(family, busy))
 }
 
 fn one_node_findings() -> Text {

@@ -1,0 +1,67 @@
+// The part of the report that says how to launch a job of many workers next time.
+import ./advice
+import ./family { Family }
+import ./ids { Id }
+import ./plan { Outcome, Plan }
+import ./wording { columns, heading, paragraph }
+
+pub fn text(family: Family, outcome: Outcome) -> Text {
+  heading("Next launch") + match outcome {
+    :bind(found) => instructions(family, found)
+    :as_before => paragraph(advice.as_interleaved)
+    :no_node_for(member) => {
+      job = family.members[member].history.job
+      paragraph(
+        "No node has both the cores and the room for {job.name} (pid {job.pid}), so there's no plan."
+      )
+    }
+    :overfull(node) => {
+      id = family.job.layout.nodes[node].id
+      paragraph("Node {id} has no room for all of the helpers' memory, so there's no plan.")
+    }
+  }
+}
+
+fn instructions(family: Family, found: Plan) -> Text {
+  layout = family.job.layout
+  used = layout.all()
+    .filter(node => found.bindings.any(binding => binding.node == node))
+    .sorted_by(node => layout.nodes[node].id)
+
+  (noun, numbers) = names(family, found)
+  commands: List<List<Text>> = used.map(node => {
+    bound = ids.of(found.bindings.filter_map(binding => {
+      if binding.node == node { numbers[binding.member] } else { none }
+    }))
+
+    id = layout.nodes[node].id
+    [
+      "  {noun}{if bound.size() == 1 { "" } else { "s" }} {bound}",
+      "numactl --cpunodebind={id} --membind={id} COMMAND",
+    ]
+  })
+
+  var parts: List<Text> = [
+    paragraph("Bind each worker to one node:"),
+    columns(commands, []),
+    paragraph(advice.at_its_fullest) + advice.sizes(layout, found.bytes),
+  ]
+
+  allowed =
+    ids.union(found.bindings.map(binding => family.members[binding.member].history.allowed_cpus()))
+  for node in used {
+    parts.push(
+      paragraph(advice.core_warning(layout, [node], found.threads[node], allowed) else continue)
+    )
+  }
+
+  parts.join("\n")
+}
+
+// Returns what the commands call the workers, and each one's number by its position in the family.
+fn names(family: Family, found: Plan) -> (Text, Map<Size, Id>) {
+  workers = found.bindings.map(binding => binding.member)
+  ranks = Map.of_pairs(workers.filter_map(at => (at, try family.members[at].rank)))
+  if Set.of(ranks.values()).size == workers.size { return ("rank", ranks) }
+  ("pid", Map.of(workers, at => (at, family.members[at].history.job.pid)))
+}

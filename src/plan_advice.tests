@@ -1,0 +1,277 @@
+// Whole reports on jobs of many processes. The first six are cases from the owner.
+import ./layout { HugePool, Layout, Spare }
+import ./readings { ProcessReading, TreeReading }
+import ./report
+import ./samples { follow_tree, gib, id_set, machine, process, watch_tree }
+import ./threads { Thread }
+import ./regions
+
+const two = Layout {
+  nodes: machine([16, 16]).nodes
+    .map(node => layout.Node { ..node, distances: if node.id == 0 { [10, 21] } else { [21, 10] } }),
+}
+
+const half_gib = 131_072  // in pages
+
+// Returns a process with a stack, and these other regions. Its recorded peak is all that it has.
+fn running(
+  pid: Id,
+  rank: Id?,
+  cpus: [Id],
+  numa_maps: [Text],
+  stack: Str = "default stack N0=9",
+) -> ProcessReading {
+  lines = numa_maps + [ordinary("7ffd00000000 {stack}")]
+  found = regions.parse(lines, [0, 1]) catch e { panic("{e}") }
+  high_water = found.sum(region => if region.backing == :huge_pool { 0 } else { region.bytes() })
+  ProcessReading { ..process(pid, cpus, 0, lines, rank), high_water }
+}
+
+fn ordinary(line: Str) -> Text { "{line} kernelpagesize_kB=4" }
+
+fn own(halves: [Int], policy: Str = "default") -> Text {
+  ordinary("7f0000000000 {policy} N0={halves[0] * half_gib} N1={halves[1] * half_gib}")
+}
+
+fn launcher(name: Str) -> ProcessReading {
+  ProcessReading { ..running(100, none, [], [own([1, 0])]), name }
+}
+
+fn held_to(cpus: Str, take one: ProcessReading) -> ProcessReading {
+  threads = one.threads.map(thread => Thread { ..thread, allowed_cpus: id_set(cpus) })
+  ProcessReading { ..one, threads }
+}
+
+fn free(bytes: [Int], file_cache: Int = 0) -> List<Spare> {
+  bytes.map(amount => Spare { free: amount, file_cache })
+}
+
+// Each stage lasts for two readings, in which every thread is busy.
+fn report_on(stages: [(List<Spare>, List<ProcessReading>)]) -> Text {
+  report.of_family(follow_tree(two, List.filled_by(stages.size * 2, second => {
+    (spare, processes) = stages[second / 2]
+    busy = processes.map(one => ProcessReading {
+      ..one,
+      threads: one.threads.map(thread => Thread { ..thread, ticks: second % 2 * 100 }),
+    })
+
+    TreeReading { after_ms: second * 1000, spare, processes: busy }
+  })))
+}
+
+test "a script's one worker gets all of its own report" {
+  solver = running(101, none, [0, 1, 2, 3, 4, 5, 6, 7], [own([20, 0])])
+  expect report_on([(free([5_905_506_304, 16 * gib]), [launcher("run.sh"), solver])]) == """
+    solver (pid 101): 2 readings over 1.0 s, with up to 8 busy threads
+
+    Nodes
+      Node  CPUs     Holds  Job's memory        Over time  Job's work  Over time
+      0     0-3   16.0 GiB      10.0 GiB  100%  █                 50%  █
+      1     4-7   16.0 GiB           0 B    0%  ·                 50%  █
+
+    Largest regions
+      Address           Size   Page  Policy   Where      What
+      7f0000000000  10.0 GiB  4 KiB  default  100% on 0  anonymous
+      7ffd00000000  36.0 KiB  4 KiB  default  100% on 0  stack
+
+    Findings
+      MISTAKE: memory looks claimed by one startup thread
+        Node 0 has 10.0 GiB, or 100% of the memory that goes wherever it's first touched, and
+        did 50% of the work. Largest there: 7f0000000000 (10.0 GiB). That's the pattern when one
+        thread fills the data before the workers start. It's an inference: the kernel doesn't
+        say which thread touched a page.
+
+    Placements
+                             Threads on  Memory on  Private  Shared  Load
+      As it runs now         0-1         0             15.5    15.5  2.00
+      Bound to one node      0           0             10.0    10.0  2.00  has 4 of the 8 cores needed
+      Interleaved            0-1         0-1           15.5    15.5  1.00  <- recommended
+      Threads fill own data  0-1         0-1           10.0    15.5  1.00  needs a change to the code
+
+      Private is the mean distance to memory if each thread keeps to its own data, and Shared if
+      all threads use all of it. Local memory is 10. A load above 1 asks more of one node's
+      memory than its own cores could. These are estimates, so time the next run.
+
+    Next launch
+      Interleave the memory over the nodes that run the threads, to share the load:
+
+        numactl --cpunodebind=0-1 --interleave=0-1 COMMAND
+
+      At its fullest, it would use:
+        node 0  5.0 GiB  of  16.0 GiB
+        node 1  5.0 GiB  of  16.0 GiB
+
+      If the threads keep to their own data, a change to the code would do better: pin them, and
+      have each one be the first to write its own part.
+
+    """
+}
+
+test "a file that two workers map counts once on each node" {
+  mesh = ordinary("7f1000000000 default file=/data/mesh mapmax=2 N0=1048576 N1=1048576")
+  processes = [
+    launcher("run.sh"),
+    running(101, none, [0, 4], [own([3, 3]), mesh]),
+    running(102, none, [1, 5], [own([5, 5]), mesh]),
+  ]
+
+  expect report_on([(free([8_052_953_088, 8 * gib], file_cache: 4 * gib), processes)]) == """
+    run.sh (pid 100): 2 readings over 1.0 s, with 2 workers and 1 helper
+
+    Workers
+      Pid  Rank  Name      Memory  Where               Cores  Work                Mistakes
+      101     -  solver  11.0 GiB  50% on 0, 50% on 1      2  50% on 0, 50% on 1  none
+      102     -  solver  13.0 GiB  50% on 0, 50% on 1      2  50% on 0, 50% on 1  none
+
+    Next launch
+      Bind each worker to one node:
+
+        pid 102  numactl --cpunodebind=0 --membind=0 COMMAND
+        pid 101  numactl --cpunodebind=1 --membind=1 COMMAND
+
+      At its fullest, it would use:
+        node 0  9.5 GiB  of  16.0 GiB
+        node 1  7.0 GiB  of  16.0 GiB
+
+    """
+}
+
+test "stages that never overlap share a node" {
+  mesher = ProcessReading { ..running(101, none, [0, 1, 2, 3], [own([24, 0])]), name: "mesher" }
+  solvers = [
+    running(102, 0, [0, 1, 2, 3], [own([20, 0])]),
+    running(103, 1, [4, 5, 6, 7], [own([0, 20])], stack: "default stack N1=9"),
+  ]
+
+  expect report_on([
+    (free([3_758_022_656, 16 * gib]), [launcher("run.sh"), mesher]),
+    (free([5_905_506_304, 6_442_414_080]), [launcher("run.sh")] + solvers),
+  ]) == """
+    run.sh (pid 100): 4 readings over 3.0 s, with 3 workers and 1 helper
+
+    Workers
+      Pid  Rank  Name      Memory  Where      Cores  Work       Mistakes
+      101     -  mesher  12.0 GiB  100% on 0      4  100% on 0  none
+      102     0  solver  10.0 GiB  100% on 0      4  100% on 0  none
+      103     1  solver  10.0 GiB  100% on 1      4  100% on 1  none
+
+    Next launch
+      Bind each worker to one node:
+
+        pids 101-102  numactl --cpunodebind=0 --membind=0 COMMAND
+        pid 103       numactl --cpunodebind=1 --membind=1 COMMAND
+
+      At its fullest, it would use:
+        node 0  12.5 GiB  of  16.0 GiB
+        node 1  10.0 GiB  of  16.0 GiB
+
+    """
+}
+
+test "shared memory is needed by each worker, and given back once" {
+  halo = ordinary("7f1000000000 default file=/dev/shm/halo mapmax=2 N0=1835008")
+  processes = [
+    launcher("mpirun"),
+    running(101, 0, [4], [own([1, 0]), halo]),
+    running(102, 1, [5], [own([1, 0]), halo]),
+    running(103, 2, [0], [own([0, 24])], stack: "default stack N1=9"),
+  ]
+
+  expect report_on([(free([1_610_502_144, 4_294_930_432]), processes)]) == """
+    mpirun (pid 100): 2 readings over 1.0 s, with 3 workers and 1 helper
+
+    Workers
+      Pid  Rank  Name      Memory  Where      Cores  Work       Mistakes
+      101     0  solver   7.5 GiB  100% on 0      1  100% on 1  wandered
+      102     1  solver   7.5 GiB  100% on 0      1  100% on 1  wandered
+      103     2  solver  12.0 GiB  100% on 1      1  100% on 0  wandered
+
+    Next launch
+      No node has both the cores and the room for solver (pid 102), so there's no plan.
+
+    """
+}
+
+test "a job that was launched interleaved is launched as before" {
+  (numa_maps, stack) = ([own([6, 6], "interleave:0-1")], "interleave:0-1 stack N0=9")
+  processes = [
+    running(100, none, [], [own([1, 0], "interleave:0-1")], stack),
+    running(101, 0, [0, 1, 2, 3], numa_maps, stack),
+    running(102, 1, [4, 5, 6, 7], numa_maps, stack),
+  ]
+
+  expect report_on([(free([10_200_436_736, 10 * gib]), processes)]) == """
+    mpirun (pid 100): 2 readings over 1.0 s, with 2 workers and 1 helper
+
+    Workers
+      Pid  Rank  Name     Memory  Where               Cores  Work       Mistakes
+      101     0  solver  6.0 GiB  50% on 0, 50% on 1      4  100% on 0  none
+      102     1  solver  6.0 GiB  50% on 0, 50% on 1      4  100% on 1  none
+
+    Next launch
+      Launch it as before. It was launched interleaved, which is taken to be deliberate.
+
+    """
+}
+
+test "huge pages draw a worker to their pool, where the job is short of cores" {
+  huge = `7f1000000000 default file=/anon_hugepage\040(deleted) huge N1=1024 kernelpagesize_kB=2048`
+  processes = [
+    launcher("mpirun"),
+    held_to("0-1,4-5", running(101, 0, [0, 1, 4], [own([4, 0]), huge])),
+    held_to("0-1,4-5", running(102, 1, [5], [own([0, 6])], stack: "default stack N1=9")),
+  ]
+
+  var spare = free([14_495_440_896, 9_663_639_552])
+  spare[1].huge_pools = [HugePool { page_size: 2 << 20, bytes: 4 * gib, free: 2 * gib }]
+  expect report_on([(spare, processes)]) == """
+    mpirun (pid 100): 2 readings over 1.0 s, with 2 workers and 1 helper
+
+    Workers
+      Pid  Rank  Name     Memory  Where               Cores  Work                Mistakes
+      101     0  solver  4.0 GiB  50% on 0, 50% on 1      3  67% on 0, 33% on 1  none
+      102     1  solver  3.0 GiB  100% on 1               1  100% on 1           none
+
+    Next launch
+      Bind each worker to one node:
+
+        ranks 0-1  numactl --cpunodebind=1 --membind=1 COMMAND
+
+      At its fullest, it would use:
+        node 0  512.0 MiB  of  16.0 GiB
+        node 1    7.0 GiB  of  16.0 GiB
+
+      This needs 4 cores on node 1, where the job's threads may now use CPUs 4-5. If a scheduler
+      or a container sets that limit, ask it for the cores first.
+
+    """
+}
+
+fn next_launch(processes: [ProcessReading]) -> Text {
+  written = report_on([(free([8 * gib, 8 * gib]), copy processes)])
+  written.cut_text("Next launch").1?.words().list().join(" ") else panic("it's there")
+}
+
+test "commands are for pids unless every worker has a rank of its own" {
+  written = next_launch([running(101, 0, [0], []), running(102, each<Id?>(0, none), [4], [])])
+  expect written.contains("pid 101 numactl --cpunodebind=0 --membind=0 COMMAND pid 102 numactl")
+}
+
+test "each node that's short of cores is warned of, counting any worker's CPUs" {
+  crowded = [held_to("0", running(101, 0, [0, 0], [])), held_to("4", running(102, 1, [4, 4], []))]
+  written = next_launch(crowded + [held_to("0-7", launcher("mpirun"))])
+  expect written.contains(
+    "This needs 2 cores on node 0, where the job's threads may now use CPU 0."
+  )
+  expect written.contains(
+    "This needs 2 cores on node 1, where the job's threads may now use CPU 4."
+  )
+  expect not next_launch([crowded[0], held_to("0-7", crowded[1])]).contains("This needs")
+}
+
+test "helpers that overfill a node by themselves get no plan" {
+  helpers = [100, 101].map(pid => running(pid, none, [], [own([0, 18])]))
+  workers = [102, 103].map(pid => running(pid, none, [0], []))
+  expect report_on([(free([gib, gib]), helpers), (free([gib, gib]), workers)])
+    .ends_with("Node 1 has no room for all of the helpers' memory, so there's no plan.\n")
+}
