@@ -19,6 +19,7 @@ pub data Malformed {}
 
 // The positions in stat, as proc_pid_stat(5) numbers them.
 const state_field = 3
+const parent_field = 4
 const user_time_field = 14
 const system_time_field = 15
 const start_time_field = 22
@@ -42,11 +43,17 @@ pub fn parse(stat: Str, status: Str) -> Thread? {
 }
 
 // What a process's own stat says, which a zombie has too.
-pub data Summary { name: Text, started: Ticks, ticks: Ticks }
+pub data Summary { pid: Id, parent: Size, name: Text, started: Ticks, ticks: Ticks }
 
 pub fn summary(stat: Str) -> Summary {
-  (_, name, fields) = split(stat)
-  Summary { name, started: number_at(fields, start_time_field), ticks: ticks_in(fields) }
+  (id, name, fields) = split(stat)
+  Summary {
+    pid: ids.parse_id(id) else fail Malformed {},
+    parent: number_at(fields, parent_field),
+    name,
+    started: number_at(fields, start_time_field),
+    ticks: ticks_in(fields),
+  }
 }
 
 fn ticks_in(fields: [Str]) -> Ticks {

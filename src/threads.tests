@@ -33,3 +33,8 @@ test "a size in status is in kilobytes" {
   expect status_bytes(status, "VmHWM") == 1_794_048
   expect status_bytes(status, "VmSwap") is none
 }
+
+test "a process's summary has its parent" {
+  expect summary(stat(") S 1 (", "Z"))
+    == Summary { pid: 2046, parent: 2036, name: ") S 1 (", started: 8138, ticks: 742 }
+}
