@@ -1,8 +1,9 @@
-// Reads the machine's layout from /sys, and a live process from /proc.
+// Reads the machine's layout from /sys, and live processes from /proc.
 import io
+import ./environment
 import ./ids { Id, IdSet }
 import ./layout { HugePool, Layout, Node, Spare }
-import ./readings { Job, Reading }
+import ./readings { Job, ProcessReading, Reading, TreeReading }
 import ./regions { ByteCount }
 import ./threads { Summary, Thread, Ticks }
 
@@ -72,16 +73,153 @@ pub fn find_process(pid: Id, take machine: Layout) -> Process? {
 
 // Returns none if the process has ended, or is a part of the kernel with no memory of its own.
 pub fn Process.read(self, system: Path, after_ms: Size) -> Reading? {
-  pid = @job.pid
-  ticks = (try read_summary(pid)).ticks
-  found = try read_threads(pid)
-  (numa_maps, high_water, allowed_nodes) = try read_memory(pid, found)
+  summary = Summary { ..try read_summary(@job.pid), started: @started }
+  found = try read_process(summary, try read_threads(@job.pid), rank: none)
+  found.alone(after_ms, @job.layout.nodes.map(node => read_spare(system, node.id)))
+}
+
+// A process and its descendants.
+pub type Tree {
+  pub readonly job: Job,
+  own_pid: Id?,
+  followed: Map<Id, Ticks>,          // each one's start time, by its pid
+  warned: Set<(Id, Ticks)> = Set(),  // those that may not be read
+  has_begun: Bool = false,
+}
+
+// Returns none if there's no such process.
+pub fn find_tree(pid: Id, take machine: Layout) -> Tree? {
+  summary = try read_summary(pid)
+  own_pid = if read_if_alive("/proc/self", "stat") is some(stat) {
+    ids.parse_id(stat.cut(' ').0) else fail Unexpected { file: "/proc/self/stat" }
+  } else {
+    none  // This /proc belongs to a namespace that farside isn't in.
+  }
+
+  Tree {
+    job: Job { pid, name: summary.name, layout: machine, tree: true },
+    own_pid,
+    followed: Map.of_pairs([(pid, summary.started)]),
+  }
+}
+
+// Returns none if there's no process left to read.
+pub fn Tree.read(edit self, system: Path, after_ms: Size) -> TreeReading? {
+  // Counting pages is slow. If that came between one process's CPU time and the next's, a process
+  // could seem to have used more cores than it did.
+  var timed = List<(Summary, List<Thread>)>()
+  for summary in @find_members() {
+    found = read_threads(summary.pid) catch io.Error(error) {
+      @leave_out(summary.pid, summary.started, error)
+      none
+    }
+
+    timed.push((summary, found else continue))
+  }
+
+  var processes = List<ProcessReading>()
+  for (summary, found) in timed {
+    process = read_process(summary, found, read_rank(summary.pid, found)) catch io.Error(error) {
+      @leave_out(summary.pid, summary.started, error)
+      none
+    }
+
+    processes.push(process else continue)
+  }
+
+  @has_begun = true
+  if processes.is_empty() { return none }
+  TreeReading {
+    after_ms,
+    spare: @job.layout.nodes.map(node => read_spare(system, node.id)),
+    processes,
+  }
+}
+
+// Returns those that were already followed and their descendants, in order of pid.
+fn Tree.find_members(edit self) -> List<Summary> {
+  var members = List<Summary>(), children = Map<Size, List<Summary>>()
+  for pid in Set.of(
+    io.list_names("/proc").filter_map(name => ids.parse_id(name)) + @followed.keys()
+  ) {
+    summary = @look_up(pid) else continue
+    if @followed.get(pid) == summary.started {
+      members.push(summary)
+    } else {
+      children.get_or_insert(summary.parent, []).push(summary)
+    }
+  }
+
+  var at = 0
+  while at < members.size {
+    members.append(children.swap_remove(members[at].pid) else [])
+    at += 1
+  }
+
+  @followed = Map.of(members, member => (member.pid, member.started))
+  members.filter(member => member.pid != @own_pid).sorted_by(member => member.pid)
+}
+
+// A server may hide other users' processes, and then nothing says whose children they are.
+fn Tree.look_up(edit self, pid: Id) -> Summary? {
+  stat = read_if_alive("/proc/{pid}", "stat") catch e {
+    if e.reason is not :denied { fail e }
+    if @followed.get(pid) is some(started) { @leave_out(pid, started, e) }
+    return none
+  }
+
+  threads.summary(try stat) catch _ { fail Unexpected { file: "/proc/{pid}/stat" } }
+}
+
+// Warns once of a process that may not be read. Any other error ends the watch, and so does being
+// denied the very process that was asked for, at the start.
+fn Tree.leave_out(edit self, pid: Id, started: Ticks, take error: io.Error) {
+  if error.reason is not :denied or (pid == @job.pid and not @has_begun) { fail error }
+  if @warned.has((pid, started)) { return }
+  @warned.add((pid, started))
+  Log.line("farside: process {pid} may not be read, and was left out")
+}
+
+// Returns none if the process has ended, or is a part of the kernel with no memory of its own.
+fn read_process(summary: Summary, take alive: List<Thread>, rank: Id?) -> ProcessReading? {
+  Summary { pid, started, name, ticks, .. } = summary
+  (numa_maps, high_water, allowed_nodes) = try read_memory(pid, alive)
 
   // Another process may have been given the same id.
-  if read_summary(pid)?.started != @started { return none }
+  if read_summary(pid)?.started != started { return none }
 
-  spare = @job.layout.nodes.map(node => read_spare(system, node.id))
-  Reading { after_ms, spare, allowed_nodes, high_water, ticks, threads: found, numa_maps }
+  ProcessReading {
+    pid,
+    started,
+    name,
+    rank,
+    allowed_nodes,
+    high_water,
+    ticks,
+    threads: alive,
+    numa_maps,
+  }
+}
+
+// As with its memory, only a thread that's alive shows the process's environment. If they've all
+// ended, there's no rank, but then there's no memory to read after this either.
+fn read_rank(pid: Id, alive: [Thread]) -> Id? {
+  for thread in alive {
+    folder: Path = "/proc/{pid}/task/{thread.id}"
+    rank = environment.rank_in(io.read("{folder}/environ")) catch e {
+      if e.reason is not :denied | :missing and has_memory(folder) { fail e }
+      none
+    }
+
+    if has_memory(folder) { return rank }
+  }
+
+  none
+}
+
+fn has_memory(thread_folder: Path) -> Bool {
+  status = read_if_alive(thread_folder, "status") else return false
+  threads.status_bytes(status, "VmHWM") is not none
 }
 
 fn read_summary(pid: Id) -> Summary? {

@@ -1,5 +1,5 @@
 import system { FakeDisk }
-import ./machines { process_files, stat, system_files }
+import ./machines { child_files, process_files, stat, system_files }
 
 fn disk() -> FakeDisk {
   var made = FakeDisk.new()
@@ -72,4 +72,89 @@ test "a new process with the same id isn't the job" {
 test "being denied isn't taken for the job's end" {
   Fs.denied = ["/proc/100/task/100/numa_maps"]
   expect read_now(solver()) fails io.Error { reason: :denied, .. }
+}
+
+fn start(pid: Int, parent: Int, started: Int = 7, environ: [Text] = []) {
+  for (path, contents) in child_files(pid, parent, 0, started, environ) { write(path, contents) }
+}
+
+fn end(pid: Int) {
+  Fs.files.retain((path, _) => not path.starts_with("/proc/{pid}/"))
+}
+
+fn tree() -> Tree {
+  find_tree(100, read_layout("/sys/devices/system")) else panic("it's running")
+}
+
+fn processes(edit watched: Tree) -> List<ProcessReading> {
+  watched.read("/sys/devices/system", 5)?.processes else []
+}
+
+fn pids(edit watched: Tree) -> List<Int> { processes(edit watched).map(one => Int(one.pid)) }
+
+test "a tree has every descendant, even a later one, but no other process and not farside" {
+  for (pid, parent) in [(1, 0), (50, 200), (200, 100), (201, 1), (202, 100)] { start(pid, parent) }
+  write("/proc/self/stat", stat(202, 0, 0, parent: 100))
+  var watched = tree()
+  expect pids(edit watched) == [50, 100, 200]
+
+  start(51, 50)
+  expect pids(edit watched) == [50, 51, 100, 200]
+}
+
+test "a process is followed after its parent ends, until none is left" {
+  start(101, 100)
+  var watched = tree()
+  expect pids(edit watched) == [100, 101]
+
+  end(100)
+  start(101, 1)
+  start(102, 101)
+  expect pids(edit watched) == [101, 102]
+
+  for pid in [101, 102] { end(pid) }
+  expect watched.read("/sys/devices/system", 5) is none
+}
+
+test "a stranger that's given a member's pid isn't followed, and nor are its children" {
+  start(101, 100)
+  var watched = tree()
+  expect pids(edit watched) == [100, 101]
+
+  start(101, 1, started: 8)
+  start(102, 101, started: 8)
+  expect pids(edit watched) == [100]
+}
+
+test "a descendant that may not be read is left out, but its children aren't" {
+  start(101, 100)
+  start(102, 101)
+  Fs.denied = [each("/proc/101/task", "/proc/101/task/101/numa_maps")]
+  var watched = tree()
+  expect pids(edit watched) == [100, 102]
+}
+
+test "a stranger that may not be read changes nothing, but the root has to be readable" {
+  start(201, 1)
+  Fs.denied = ["/proc/201/stat"]
+  var watched = tree(), refused = tree()
+  expect pids(edit watched) == [100]
+
+  Fs.denied = ["/proc/100/task/100/numa_maps"]
+  expect pids(edit refused) fails io.Error { reason: :denied, .. }
+}
+
+test "a process has the rank in its environment, if that may be read" {
+  for pid in [101, 102] { start(pid, 100, environ: ["HOME=/", "PMI_RANK=3"]) }
+  Fs.denied = ["/proc/102/task/102/environ"]
+  var watched = tree()
+  expect processes(edit watched).map(one => one.rank) == [none, 3, none]
+}
+
+test "a thread that has lost its memory doesn't hide the rank" {
+  write("/proc/100/task/100/status", "Cpus_allowed_list:\t0-7\n")
+  write("/proc/100/task/100/environ", "")
+  write("/proc/100/task/99/environ", "PMI_RANK=3")
+  var watched = tree()
+  expect processes(edit watched).map(one => one.rank) == [3]
 }

@@ -31,8 +31,16 @@ pub fn meminfo(id: Int, free_gib: Int) -> Text {
     """
 }
 
-pub fn stat(id: Int, cpu: Int, ticks: Int, state: Str = "R", started: Int = 7) -> Text {
-  "{id} (solver) {state} {"0 ".repeat(10)}{ticks} {"0 ".repeat(7)}{started} {"0 ".repeat(16)}{cpu} 0\n"
+pub fn stat(
+  id: Int,
+  cpu: Int,
+  ticks: Int,
+  state: Str = "R",
+  started: Int = 7,
+  parent: Int = 1,
+) -> Text {
+  "{id} (solver) {state} {parent} {"0 ".repeat(9)}{ticks} {"0 ".repeat(7)}{started} "
+    + "{"0 ".repeat(16)}{cpu} 0\n"
 }
 
 // Process 100 has threads 100 and 99, and 4 GiB on node 0.
@@ -51,4 +59,23 @@ pub fn process_files() -> List<(Text, Text)> {
   }
 
   files
+}
+
+// Returns the files of a process with one thread on CPU 0, and 1 GiB on node 0.
+pub fn child_files(
+  pid: Int,
+  parent: Int,
+  ticks: Int = 0,
+  started: Int = 7,
+  environ: [Text] = [],
+) -> List<(Text, Text)> {
+  folder = "/proc/{pid}/task/{pid}"
+  line = stat(pid, 0, ticks, started: started, parent: parent)
+  [
+    ("/proc/{pid}/stat", line),
+    ("{folder}/stat", line),
+    ("{folder}/status", "VmHWM:\t 1048576 kB\nCpus_allowed_list:\t0-7\n"),
+    ("{folder}/numa_maps", "7f00 default anon=262144 N0=262144 kernelpagesize_kB=4\n"),
+    ("{folder}/environ", environ.map(variable => "{variable}\u{0}").join("")),
+  ]
 }
