@@ -8,6 +8,7 @@ import ./regions
 import ./report
 import ./saved
 import ./watch
+import ./watched { Watched }
 
 // The only file that's ever written is a new one for the readings.
 claim never uses files except [files.read, io.create_new, io.File.add, io.File.sync, io.sync_parent]
@@ -21,6 +22,7 @@ type Command =
   | report(file: cli.FileOrDash, ReportOptions)  // report on saved readings
 
 data WatchOptions {
+  tree: Bool,            // also watch all its descendants, and place them together
   duration: Span = 10s,  // how long to watch, unless the process ends or you press Ctrl-C
   interval: Span = 1s,   // how long to wait between readings
   save: cli.File?,       // also save the readings in this new file
@@ -54,7 +56,12 @@ fn main() -> u8 {
 fn report_live(pid: Id, options: WatchOptions) -> u8 {
   schedule = watch.Schedule { duration: options.duration, interval: options.interval }
   system_folder: Path = options.layout?.path() else "/sys/devices/system"
-  watched = watch.run(pid, schedule, system_folder, options.save?.path()) catch e {
+  save_to = options.save?.path()
+  watched = (if options.tree {
+    Watched.tree(watch.run_tree(pid, schedule, system_folder, save_to))
+  } else {
+    Watched.process(watch.run(pid, schedule, system_folder, save_to))
+  }) catch e {
     return match e {
       watch.NotRunning(_) => complain("no process {pid} is running with memory of its own")
       kernel.Unexpected(unexpected) => complain("can't make sense of {unexpected.file}")
@@ -64,7 +71,7 @@ fn report_live(pid: Id, options: WatchOptions) -> u8 {
     }
   }
 
-  print(report.text(watched))
+  print(report.of(watched))
 }
 
 fn report_saved(file: Path?, process: Id?) -> u8 {

@@ -5,7 +5,7 @@ import server/scenarios {
   CommandResult, main_host, read_file, remove_file, run_command, start_command, write_file,
 }
 import ./jobs { make_up }
-import ./machines { meminfo, process_files, stat, system_files, system_folder }
+import ./machines { child_files, meminfo, process_files, stat, system_files, system_folder }
 import ./samples { follow, job, machine, reading, region, thread }
 
 const two = machine([16, 16])
@@ -370,5 +370,95 @@ test "a watch needs a process and a time" with scenarios {
       == refusal("no process 5 is running with memory of its own")
     expect read_file("out") is none
     expect run_command(each("watch", "watch x", "watch 100 --every 0s")).exit_code == 2
+  })
+}
+
+const secret = "hunter2"
+
+// Writes the files of two ranks under process 100, which have each used this much CPU time.
+fn run_ranks(ticks: Int) {
+  for rank in 0..2 {
+    environ: List<Text> = ["TOKEN={secret}", "OMPI_COMM_WORLD_RANK={secret}", "PMI_RANK={rank}"]
+    for (path, contents) in child_files(101 + rank, 100, ticks, environ: environ) {
+      write_file(path, contents)
+    }
+  }
+}
+
+test "a tree's ranks are placed together, and nothing else of their environments is kept"
+    with scenarios {
+  with_live_job(() => {
+    watcher = start_command("watch 100 --tree --for 3s --save out")
+    _ = tasks.sleep(500ms)
+    for second in 1..=3 {
+      run_ranks(second * 100)
+      _ = tasks.sleep(1s)
+    }
+
+    expect watcher.wait_for_exit(1s) == 0 and watcher.stderr() == ""
+    written = watcher.stdout()
+    expect written.starts_with(
+      "solver (pid 100): 4 readings over 3.0 s, with 2 workers and 1 helper"
+    )
+    expect written.contains("ranks 0-1  numactl --cpunodebind=0 --membind=0 COMMAND")
+    expect run_command("report out") == CommandResult { stdout: written }
+
+    saved = read_file("out") else panic("it was saved")
+    expect saved.contains(`{"pid":102,"started":7,"name":"solver","rank":1,"high_water":`)
+    for word in [secret, "TOKEN", "RANK"] { expect not (saved + written).contains(word) }
+  })
+}
+
+test "without --tree, children and ranks aren't looked at" with scenarios {
+  with_live_job(() => {
+    run_ranks(0)
+    expect run_command("watch 101 --for 1s --save out").exit_code == 0
+    expect read_file("out")?.contains("rank") == false
+    expect run_command("watch 100 --for 1s --save all").exit_code == 0
+    expect run_command("report all --process 101").exit_code == 1
+  })
+}
+
+test "a tree is watched while any process is left, unless it's stopped" with scenarios {
+  with_live_job(() => {
+    run_ranks(0)
+    watcher = start_command("watch 100 --tree --for 1h --save out")
+    _ = tasks.sleep(500ms)
+    for pid in [100, 101] { remove_file("/proc/{pid}/stat") }
+    _ = tasks.sleep(2s)
+    match each(Ending.all) {
+      :interrupt => watcher.signal(:int)
+      :terminate => watcher.signal(:term)
+      :job_ends => remove_file("/proc/102/stat")
+    }
+
+    expect watcher.wait_for_exit(2s) == 0
+    expect run_command("report out") == CommandResult { stdout: watcher.stdout() }
+    expect run_command("report out --process 102").stdout.contains("3 readings over 2.0 s")
+  })
+}
+
+test "a descendant that may not be read gets one warning" with scenarios {
+  with_live_job(() => {
+    run_ranks(0)
+    main_host().edit_disk(disk => disk.denied = ["/proc/101/task/101/numa_maps"])
+    result = run_command("watch 100 --tree --for 3s --save out")
+    expect result.exit_code == 0
+    expect result.stderr == "farside: process 101 may not be read, and was left out\n"
+    expect ["101", "102"].map(pid => run_command("report out --process {pid}").exit_code) == [1, 0]
+    expect run_command("watch 101 --tree").exit_code == 1
+  })
+}
+
+test "a watch of a tree needs a process, and changes no file but a new one" with scenarios {
+  with_live_job(() => {
+    run_ranks(0)
+    write_file("out", "yesterday's readings")
+    before = all_files()
+    expect run_command("watch 5 --tree --save new")
+      == refusal("no process 5 is running with memory of its own")
+    expect run_command("watch 100 --tree --save out") == refusal(`"out": it already exists`)
+    expect run_command("watch 100 --tree --for 2s").exit_code == 0
+    expect all_files() == before
   })
 }

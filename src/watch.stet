@@ -1,6 +1,7 @@
-// Takes readings of a live process until the time is up, the process ends or the user interrupts.
+// Takes readings of a live job until the time is up, the job ends or the user interrupts.
 import io
 import sockets
+import ./family { Family }
 import ./history { History }
 import ./ids { Id }
 import ./kernel
@@ -23,10 +24,50 @@ pub fn run(pid: Id, schedule: Schedule, system: Path, save_to: Path?) -> History
   first = process.read(system, 0) else fail NotRunning {}
   var history = History(process.job, first)
 
-  // An existing file is refused, since readings of a job that has ended can't be taken again.
-  file: io.File? = if save_to is some(path) { io.create_new(path, replacing: none) } else { none }
+  file = create(save_to)
   if file is some(saved) { saved.add(process.job.line() + first.line()) }
 
+  repeat(schedule, began, after_ms => {
+    reading = process.read(system, after_ms) else return false
+    history.add(reading)
+    if file is some(saved) { saved.add(reading.line()) }
+    true
+  })
+
+  finish(file, save_to)
+  history
+}
+
+// Does the same for a process and all its descendants, until none is left.
+pub fn run_tree(pid: Id, schedule: Schedule, system: Path, save_to: Path?) -> Family {
+  claim if save_to is none { io.create_new never called }
+  claim io.create_new.calls.size <= 1
+  claim if succeeds and save_to is not none { io.File.add.calls.size == result.timeline.size }
+
+  var tree = kernel.find_tree(pid, kernel.read_layout(system)) else fail NotRunning {}
+  began = Clock.monotonic()
+  first = tree.read(system, 0) else fail NotRunning {}
+  var family = Family(tree.job, first)
+
+  file = create(save_to)
+  if file is some(saved) { saved.add(tree.job.line() + first.line()) }
+
+  repeat(schedule, began, after_ms => {
+    reading = tree.read(system, after_ms) else return false
+    family.add(reading)
+    if file is some(saved) { saved.add(reading.line()) }
+    true
+  })
+
+  finish(file, save_to)
+  family
+}
+
+// An existing file is refused, since readings of a job that has ended can't be taken again.
+fn create(save_to: Path?) -> io.File? { io.create_new(try save_to, replacing: none) }
+
+// `take_reading` is given the milliseconds since the watch began, and says whether to go on.
+fn repeat<E>(schedule: Schedule, began: MonotonicTime, take_reading: fn(Size) -> Bool fails E) {
   sockets.receive_signals(
     [:int, :term],
     signals => loop {
@@ -34,14 +75,12 @@ pub fn run(pid: Id, schedule: Schedule, system: Path, save_to: Path?) -> History
       // whole interval to itself however long a reading took.
       left = schedule.duration - (Clock.monotonic() - began)
       if left <= 0s or signals.next(wait: min(schedule.interval, left)) is not none { break }
-
-      reading = process.read(system, (Clock.monotonic() - began).ms()) else break
-      history.add(reading)
-      if file is some(saved) { saved.add(reading.line()) }
+      if not take_reading((Clock.monotonic() - began).ms()) { break }
     },
   )
+}
 
+fn finish(file: io.File?, save_to: Path?) {
   if file is some(saved) { saved.sync() }
   if save_to is some(path) { io.sync_parent(path) }
-  history
 }
