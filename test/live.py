@@ -108,12 +108,15 @@ def expect(report, pattern):
     assert re.search(pattern, report), f"expected {pattern} in:\n{report}"
 
 
-def wait_for_readings(name):
-    for _ in range(300):
-        if Path(name).exists() and Path(name).read_text().count("\n") >= 3:
-            return
+def wait_until(is_done):
+    deadline = time.monotonic() + 30
+    while not is_done():
+        assert time.monotonic() < deadline, "waited too long"
         time.sleep(0.1)
-    sys.exit(f"{name} has no readings")
+
+
+def wait_for_readings(name, lines=3):
+    wait_until(lambda: Path(name).exists() and Path(name).read_text().count("\n") >= lines)
 
 
 def test_real_layout():
@@ -177,6 +180,74 @@ def test_ending_early():
             outlasting.kill()
 
 
+@contextlib.contextmanager
+def script(text):
+    """Runs a shell script in a group of its own, which is killed afterward."""
+    settings = {"PYTHON": sys.executable, "JOB": JOB, "TOKEN": "hunter2"}
+    process = subprocess.Popen(
+        ["sh", "-c", text],
+        env={**os.environ, **settings},
+        stdin=subprocess.PIPE,
+        stdout=subprocess.PIPE,
+        start_new_session=True,
+    )
+    try:
+        yield process
+    finally:
+        with contextlib.suppress(ProcessLookupError):
+            os.killpg(process.pid, signal.SIGKILL)
+        process.wait()
+
+
+def rank(number, code):
+    return f'OMPI_COMM_WORLD_RANK={number} "$PYTHON" -c "${{JOB}}{code}"'
+
+
+def test_ranks():
+    # The second rank's main thread ends, and takes the process's own view of its environment along.
+    lives_on = f"threading.Thread(target=work, args=[{CPUS[1]}]).start(); ready(); libc.pthread_exit(None)"
+    with script(f"{rank(0, f'ready(); work({CPUS[0]})')} & {rank(1, lives_on)} & wait") as process:
+        assert process.stdout.readline() == process.stdout.readline() == b"\n"
+        report = watch(process, "--tree", "--layout", "layout", "--save", "ranks")
+    assert finish(start("report", "ranks")) == report
+    expect(report, "with 2 workers and 1 helper")
+
+    saved = Path("ranks").read_text()
+    assert "hunter2" not in saved + report
+    Path("allowed").write_text(saved.replace('"allowed_nodes":"0"', '"allowed_nodes":"0-1"'))
+    report = finish(start("report", "allowed"))
+    expect(report, "rank 0  numactl --cpunodebind=0 --membind=0 COMMAND")
+    expect(report, "rank 1  numactl --cpunodebind=1 --membind=1 COMMAND")
+
+
+def test_later_child_outlives_its_parent():
+    with script(f"read line; {rank(7, f'ready(); work({CPUS[0]})')} & read line") as process:
+        watcher = start("watch", process.pid, "--tree", "--for", "1h", "--every", "50ms", "--save", "orphan")
+        try:
+            wait_for_readings("orphan")
+            os.write(process.stdin.fileno(), b"\n")
+            wait_until(lambda: '"rank":7' in Path("orphan").read_text())
+            process.stdin.close()
+            process.wait()
+            count = Path("orphan").read_text().count("\n")
+            wait_for_readings("orphan", count + 10)
+            os.killpg(process.pid, signal.SIGKILL)
+            expect(finish(watcher), r"^python.* \(pid")
+        finally:
+            watcher.kill()
+
+
+def test_processes_that_come_and_go():
+    churn = "for i in $(seq 20000); do env true; done"
+    command = '"$PROGRAM" watch $$ --tree --for 2s --every 1ms --save churn > /dev/null; echo $?'
+    with script(f"{churn} & {churn} & {command}") as process:
+        assert process.stdout.readline() == b"0\n"
+    readings = map(json.loads, Path("churn").read_text().splitlines()[1:])
+    seen = [one for reading in readings for one in reading["processes"]]
+    assert len({one["pid"] for one in seen}) > 3
+    assert not any(one["name"] == Path(PROGRAM).name[:15] for one in seen), "it watched itself"
+
+
 if len(CPUS) < 2 or not SET_MEMPOLICY or not ONLINE.exists() or ONLINE.read_text() != "0\n":
     Path(os.environ["SKIP_FILE"]).write_text("needs two CPUs, and a NUMA kernel with just one node")
     sys.exit()
@@ -189,3 +260,6 @@ test_threads_that_come_and_go()
 test_work_of_threads_that_have_ended()
 test_main_thread_ends_first()
 test_ending_early()
+test_ranks()
+test_later_child_outlives_its_parent()
+test_processes_that_come_and_go()

@@ -1,0 +1,66 @@
+#!/usr/bin/env python3
+"""Reports on very large trees: one with a rank on each of 4,096 cores, and one watched for an hour."""
+import json
+import os
+import subprocess
+
+CORES, GIB = 64, 1 << 30
+LIBRARIES = [
+    f"{0x7E0000000000 + (at << 24):x} default file=/lib/{at}.so mapmax=9 N0=64 N1=64 kernelpagesize_kB=4"
+    for at in range(30)
+]
+
+
+def process(pid, cpu, ticks, pages, **fields):
+    thread = {
+        "id": pid,
+        "started": 7,
+        "name": "solver",
+        "is_running": ticks > 0,
+        "cpu": cpu,
+        "ticks": ticks,
+        "allowed_cpus": "0-4095",
+    }
+    own = f"7f0000000000 default anon={pages} N{cpu // CORES}={pages} kernelpagesize_kB=4"
+    return {
+        "pid": pid,
+        "started": 7,
+        "name": "solver",
+        "high_water": 0,
+        "threads": [thread],
+        "numa_maps": LIBRARIES + [own],
+        **fields,
+    }
+
+
+def report(node_count, ranks, readings):
+    nodes = [
+        {
+            "id": node,
+            "cpus": f"{node * CORES}-{(node + 1) * CORES - 1}",
+            "cores": CORES,
+            "bytes": 1024 * GIB,
+            "distances": [10 if node == other else 32 for other in range(node_count)],
+        }
+        for node in range(node_count)
+    ]
+    with open("readings", "w") as file:
+        job = {"pid": 100, "name": "mpirun", "layout": {"nodes": nodes}, "tree": True}
+        print(json.dumps(job), file=file)
+        for second in range(readings):
+            # The launcher's memory keeps changing, so no two readings are alike.
+            processes = [process(100, 0, 0, 1000 + second)] + [
+                process(1000 + rank, rank, second * 100, GIB // 4096, rank=rank) for rank in range(ranks)
+            ]
+            spare = [{"free": 400 * GIB, "file_cache": GIB}] * node_count
+            print(json.dumps({"after_ms": second * 1000, "spare": spare, "processes": processes}), file=file)
+
+    return subprocess.check_output([os.environ["PROGRAM"], "report", "readings"], text=True, timeout=60)
+
+
+wide = report(node_count=64, ranks=4096, readings=10)
+assert "with 4,096 workers and 1 helper" in wide, wide
+assert "ranks 4032-4095  numactl --cpunodebind=63 --membind=63 COMMAND" in wide, wide
+
+long = report(node_count=4, ranks=8, readings=3600)
+assert "ranks 0-7  numactl --cpunodebind=0 --membind=0 COMMAND" in long, long
