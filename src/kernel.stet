@@ -278,7 +278,9 @@ fn read_if_alive(folder: Path, name: Str) -> Text? {
   contents.utf8_lossy()
 }
 
-// A thread that ends between an open and a read gives ESRCH, which has no reason of its own.
+// A thread that ends between an open and a read gives ESRCH, which has no reason of its own. So
+// does a process that ends while its folder is being looked for, and after that it's missing.
 fn has_ended(folder: Path, error: io.Error) -> Bool {
-  error.reason is :missing or not io.exists(folder)
+  error.reason is :missing
+    or not (io.exists(folder) catch io.Error { reason: :other, .. } { io.exists(folder) })
 }

@@ -158,3 +158,9 @@ test "a thread that has lost its memory doesn't hide the rank" {
   var watched = tree()
   expect processes(edit watched).map(one => one.rank) == [3]
 }
+
+test "a process that's collected just as its folder is looked for has ended" {
+  folder: Path = "/proc/101/task/102"
+  Fs.stat_path.answer_next(:failed(:other))
+  expect has_ended(folder, io.error(folder, :other))
+}
