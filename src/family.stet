@@ -30,6 +30,8 @@ pub type Family {
   fullest_bytes: i128 = 0,
   positions: Map<(Id, Ticks), Size> = Map(),  // in `members`, by pid and start time
 }
+  claim @room.size <= @job.layout.nodes.size
+  claim every node, room in @room { room.ordinary <= @job.layout.nodes[node].bytes }
 
 // A worker did at least this much of the busiest process's work.
 const worker_percent = 10

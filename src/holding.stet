@@ -1,7 +1,7 @@
 // What one process has on the nodes, in the parts that add up differently for several processes.
 import ./demand
 import ./history { Snapshot }
-import ./regions { PageSize, Region }
+import ./regions { ByteCount, PageSize, Region }
 
 // `own` and `file` overlap where the kernel doesn't say which of a mapping's nodes have the pages
 // that the process wrote. Each has the most that it could.
@@ -11,7 +11,7 @@ pub type Part =
   | file(Text)  // those that are this file's
   | huge(PageSize)
 
-pub data Holding { bytes: Map<(Size, Part), Int> = Map() }  // by node and part
+pub data Holding { bytes: Map<(Size, Part), ByteCount> = Map() }  // by node and part
 
 pub fn of(snapshot: Snapshot) -> Holding { count(snapshot, _ => true) }
 

@@ -10,7 +10,7 @@ test "a file's mappings are added up, and written pages may be on any of their n
     "3000 default file=/dev/shm/halo mapmax=2 N1=10 kernelpagesize_kB=4",
     "4000 default file=/huge/grid huge N1=1 kernelpagesize_kB=2048",
   ]).bytes
-    == Map.of_pairs<(Size, Part), Int>([
+    == Map.of_pairs<(Size, Part), ByteCount>([
       ((0, :ordinary), 3 * 4096),
       ((0, :file("/mesh")), 3 * 4096),
       ((0, :own), 4096),

@@ -1,7 +1,9 @@
 // What workers bring to the node that they're bound to, and whether the node can take it.
 import ./family { Member }
 import ./footprint
+import ./history { History }
 import ./layout { Node }
+import ./placements
 import ./regions { PageSize }
 import ./room { Room }
 import ./tally { Tally }
@@ -18,8 +20,31 @@ pub data Load {
 // The kernel's record of a peak is nearly always a little above the readings.
 const missed_percent = 1
 
+// The most ordinary memory that any reading could move, and what the watch missed of the peak.
+pub spec fn moving_in(history: History) -> Int {
+  history.peak.ordinary.moving + max(history.high_water - history.peak.ordinary.bytes, 0)
+}
+
+// True if the process may have memory on the node, which has room for its peak unless it may use no
+// other.
+pub spec fn may_bind(history: History, node: Size, room: [Room]) -> Bool {
+  placements.are_open(history, [node])
+    and (placements.is_only_choice(history, node)
+      or (room.get(node) is some(there) and history.high_water <= there.ordinary))
+}
+
+pub spec fn Load.is_of(self, history: History, node: Size, room: [Room]) -> Bool {
+  @threads == history.busy_threads
+    and @ordinary == moving_in(history)
+    and may_bind(history, node, room)
+}
+
 // Returns what the worker would bring to each node, or none where it may not be bound.
 pub fn by_node(worker: Member, room: [Room]) -> List<Load?> {
+  claim every node, found in result {
+    if found is some(brought) { brought.is_of(worker.history, node, room) }
+  }
+
   history = worker.history
   layout = history.job.layout
   unseen = footprint.of(history).unseen_bytes

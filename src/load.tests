@@ -1,5 +1,6 @@
 import ./holding { Holding, Part }
 import ./readings { ProcessReading }
+import ./regions { ByteCount }
 import ./samples { gib, id_set, machine, process, region, watch_tree }
 
 // Each node has room for 98 GiB.
@@ -31,7 +32,7 @@ test "a node has to have room for the whole peak, unless there's no other" {
   expect solver(99, allowed: "0")[0] == Load { threads: 2, ordinary: 59 * gib }
 }
 
-fn staying(parts: [(Part, Int)]) -> Tally {
+fn staying(parts: [(Part, ByteCount)]) -> Tally {
   var tallies = tally.by_node(1)
   tally.add(edit tallies, Holding {
     bytes: Map.of(parts, ((part, bytes)) => ((Size(0), part), bytes)),

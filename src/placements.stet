@@ -42,13 +42,13 @@ pub spec fn allows_peak(history: History, division: Division) -> Bool {
   }
 }
 
-spec fn is_only_choice(history: History, node: Int) -> Bool {
+pub spec fn is_only_choice(history: History, node: Int) -> Bool {
   every at, other in history.job.layout.nodes {
     at == node or other.bytes == 0 or history.fullest.allowed_nodes?.has(other.id) == false
   }
 }
 
-spec fn are_open(history: History, nodes: [Size]) -> Bool {
+pub spec fn are_open(history: History, nodes: [Size]) -> Bool {
   every node in nodes {
     node < history.job.layout.nodes.size
       and history.job.layout.nodes[node].bytes > 0

@@ -1,5 +1,7 @@
 // Binds each of a job's workers to one node, so that they all fit together.
-import ./family { Family, Member }
+part proofs/plan
+
+import ./family { Family, Member, Presence }
 import ./footprint
 import ./holding { Holding }
 import ./load { Load }
@@ -32,14 +34,52 @@ const home_percent = 75
 
 // `workers` is their positions in the family, in order of pid.
 pub fn of(family: Family, workers: [Size]) -> Outcome {
+  // Each worker is bound once, to a node that it may be bound to.
+  claim if result is :bind(plan) {
+    is_permutation(plan.bindings.map(binding => binding.member), workers)
+      and every binding in plan.bindings {
+        load.may_bind(family.members[binding.member].history, binding.node, family.room)
+      }
+  }
+
+  // No reading's workers bring a node more busy threads than it has cores, or more ordinary memory
+  // than it has room for.
+  claim if result is :bind(plan) {
+    every present in family.timeline {
+      every at, node in family.job.layout.nodes {
+        threads_on(at, family, plan.bindings, workers_in(present, workers)) <= node.cores
+          and moved_to(at, family, plan.bindings, workers_in(present, workers))
+            <= family.room[at].ordinary
+      }
+    }
+  }
+
+  claim if result is :bind(plan) {
+    every at, node in family.job.layout.nodes { plan.bytes[at] <= node.bytes }
+  }
+
   if workers.any(at => family.members[at].history.settled.launch_policy.mode == :interleaved) {
     return :as_before
   }
 
   var stages = stages_of(family, workers), bindings = List<Binding>()
-  for member in workers.sorted_by(at => priority(family.members[at])) {
-    node = place(family, member, edit stages) else return :no_node_for(member)
-    bindings.push(Binding { member, node })
+  in_order = workers.sorted_by(at => priority(family.members[at]))
+  for done, member in in_order {
+    invariant bindings.map(binding => binding.member) == in_order[..done]
+    invariant every stage in stages { stage.carries(family, bindings) }
+    invariant has_every_reading(stages, family.timeline, workers)
+
+    (node, brought) = find_node(family, member, edit stages) else return :no_node_for(member)
+    binding = Binding { member, node }
+    spec before = stages
+    for at, edit stage in stages {
+      invariant every other in stages[..at] { other.carries(family, bindings + [binding]) }
+
+      stage.bind(binding, brought)
+      proof carries_one_more(before[at], stage, family, bindings, binding, brought)
+    }
+
+    bindings.push(binding)
   }
 
   // No worker has tried the stages that have only helpers.
@@ -64,10 +104,15 @@ fn priority(worker: Member) -> (Int, Int) {
 
 // Returns the stages before any worker is placed.
 fn stages_of(family: Family, workers: [Size]) -> List<Stage> {
+  claim has_every_reading(result, family.timeline, workers)
+  claim every stage in result { stage.carries(family, []) }
+
   node_count = family.job.layout.size()
   all_workers = Set.of(workers)
   var stages = List<Stage>(), holdings = List.filled(family.members.size, Holding {})
-  for present in family.timeline {
+  for reading, present in family.timeline {
+    invariant has_every_reading(stages, family.timeline[..reading], workers)
+
     var staying = tally.by_node(node_count)
     for process in present {
       if all_workers.has(process.member) { continue }
@@ -87,8 +132,17 @@ fn stages_of(family: Family, workers: [Size]) -> List<Stage> {
   stages
 }
 
-// Adds the worker to its stages, and returns its node. If it fits nowhere, don't go on with them.
-fn place(family: Family, member: Size, edit stages: [Stage]) -> Size? {
+// Adds what the worker leaves where it is to its stages, and returns its node and what it brings
+// there. If it fits nowhere, don't go on with the stages.
+fn find_node(family: Family, member: Size, edit stages: [Stage]) -> (Size, Load)? {
+  claim every at, stage in stages {
+    stage.workers == (old stages)[at].workers and identical(stage.loads, (old stages)[at].loads)
+  }
+
+  claim if result is some((node, brought)) {
+    brought.is_of(family.members[member].history, node, family.room)
+  }
+
   worker = family.members[member]
   nodes = family.job.layout.all()
   own_stages = List.filled_by(stages.size, at => at).filter(at => stages[at].workers.has(member))
@@ -109,12 +163,13 @@ fn place(family: Family, member: Size, edit stages: [Stage]) -> Size? {
     (not is_home, taken - family.job.layout.nodes[node].cores, family.job.layout.nodes[node].id)
   })
 
-  brought = loads[chosen] else panic("it fits there")
-  for at in own_stages {
-    stages[at].loads[chosen] = stages[at].loads[chosen].plus(brought)
-  }
+  (chosen, loads[chosen] else panic("it fits there"))
+}
 
-  chosen
+fn Stage.bind(edit self, binding: Binding, brought: Load) {
+  claim @follows(old self, binding, brought)
+
+  if @workers.has(binding.member) { @loads[binding.node] = @loads[binding.node].plus(brought) }
 }
 
 fn Stage.takes(self, family: Family, node: Size, more: Load) -> Bool {

@@ -15,6 +15,9 @@ pub fn of(
   processes: [Frozen<Snapshot>],
   tallies: [Tally],
 ) -> List<Room> {
+  claim result.size == layout.nodes.size
+  claim every at, node in layout.nodes { result[at].ordinary <= node.bytes }
+
   layout.all().map(node => {
     var own: i128 = 0, huge = Map<PageSize, i128>()
     for pool in spare[node].huge_pools { _ = huge.get_or_insert(pool.page_size, pool.free) }

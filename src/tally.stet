@@ -1,7 +1,7 @@
 // What several processes have on one node. The readings can't say which pages they share, so only
 // a cached file is taken to be shared. There may be any number of them, so the sums are wide.
 import ./holding { Holding, Part }
-import ./regions { PageSize }
+import ./regions { ByteCount, PageSize }
 
 pub type Tally {
   pub readonly own: i128 = 0,
@@ -10,6 +10,7 @@ pub type Tally {
   files: Map<Text, Int> = Map(),  // the most that any one process has
   unshared: i128 = 0,             // the ordinary memory, if no file were shared
 }
+  claim @own >= 0 and @cached >= 0 and @unshared >= 0
 
 pub fn by_node(node_count: Size) -> List<Tally> { List.filled(node_count, Tally {}) }
 
@@ -18,7 +19,7 @@ pub fn add(edit tallies: [Tally], holding: Holding) {
   for (node, part), bytes in holding.bytes { tallies[node].add(part, bytes) }
 }
 
-fn Tally.add(edit self, part: Part, bytes: Int) {
+fn Tally.add(edit self, part: Part, bytes: ByteCount) {
   match part {
     :ordinary => @unshared += bytes
     :own => @own += bytes
