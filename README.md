@@ -10,8 +10,10 @@ Build it with `stet build`, which writes tmp/main, and install that as `farside`
 
     farside watch PID                                     # watch for 10 s, then report
     farside watch PID --for 5m --every 5s --save run.jsonl
+    farside watch PID --tree                              # a script or mpirun, and all it starts
     farside report run.jsonl                              # the same report, on any machine
-    farside report examples/startup.jsonl                 # made-up readings; there are two more
+    farside report run.jsonl --process PID                # one process, as far as its findings
+    farside report examples/startup.jsonl                 # made-up readings; there are three more
 
 A watch also ends, with its report, when the job ends or you press Ctrl-C. Watching from launch
 gives the best evidence. You need to own the process or be root, on Linux 4.0 or later with NUMA
@@ -43,8 +45,28 @@ The kernel doesn't say which thread uses which page, so each placement has two m
 **Load** is the demand on the busiest node's memory, where 1 is what a node's own cores can make.
 These are estimates from a simple model, and not timings. NOTES.md has the thresholds.
 
-The exit code is 0 for any report, 1 if something couldn't be read or saved, and 2 for a wrong
-command line.
+With `--tree`, the processes that did real work are the job's workers, and the rest are helpers. If
+there are several workers, each gets a row, and a plan binds each to one node so that they all fit
+together. For examples/ranks.jsonl, that's:
+
+    Workers
+      Pid  Rank  Name     Memory  Where      Cores  Work       Mistakes
+      101     0  solver  3.0 GiB  100% on 0      2  100% on 0  none
+      102     1  solver  3.0 GiB  100% on 0      2  100% on 0  none
+      103     2  solver  3.0 GiB  100% on 0      2  100% on 1  startup thread
+      104     3  solver  3.0 GiB  100% on 0      2  100% on 1  wandered
+
+    Next launch
+      Bind each worker to one node:
+
+        ranks 0-1  numactl --cpunodebind=0 --membind=0 COMMAND
+        ranks 2-3  numactl --cpunodebind=1 --membind=1 COMMAND
+
+A rank comes from OMPI_COMM_WORLD_RANK, PMI_RANK or SLURM_PROCID. Nothing else in a process's
+environment is saved or shown.
+
+The exit code is 0 for any report, 1 if something couldn't be read or saved or `--process` names a
+process that isn't in the readings, and 2 for a wrong command line.
 
 ## Limits
 
@@ -65,6 +87,21 @@ command line.
   the threads may use there now, the report ends with a warning. That matters under a scheduler or in
   a container, but not if the limit is your own taskset or pinning.
 - The thresholds in NOTES.md are judgment, and haven't been tuned on a real server.
+
+With `--tree`:
+- The readings can't say which pages are shared. A cached file is known by its path, and counts once
+  on each node, at the most that any one process has there. That's too little if the processes map
+  different parts of it. Each process needs all its other memory in full, but a region with `mapmax=N`
+  gives back only an Nth as room. So a job with much shared memory may get no plan though it would fit.
+- A process is missed if it comes and goes between two readings, or if its parent ends before it's
+  first seen. Its work counts from its first reading, so one that's seen just once is a helper.
+- A descendant that may not be read is left out with a warning, and counts as another program. If
+  /proc hides other users' processes, it's left out without one, and so are its descendants.
+- A plan takes the stages of a job to overlap only as they did in the readings. Helpers get no cores.
+- Workers are placed in turn and never moved, so there may be no plan where another order would find one.
+- A plan needs a core for every busy thread. So a worker that fills both hardware threads of its node's
+  cores gets none, though its row shows just the cores that it has now.
+- Workers' recorded peaks are added up only if the watch missed them. NOTES.md has the rule.
 
 ## What's proved, and what isn't
 
@@ -94,6 +131,9 @@ Proved:
   interleaved is never found to have made one. Recognizing a policy by its name is only tested.
 - Remembering that a region was interleaved changes nothing but its policy, from default or local to
   an interleaved one. Which regions that happens to is only tested, against a plain model.
+- A plan binds every worker once, to a node that has memory and is in its cpuset. That node has room
+  for its recorded peak, and is no smaller, unless it may use no other. Printing the commands, and
+  telling workers from helpers, are only tested.
 - A watch creates at most one file, and none without `--save`. If it succeeds, it has added to that
   file once for each reading that it reports on. What it wrote there is only tested.
 
@@ -103,6 +143,9 @@ that `--save` names. `report` writes no file.
 Checked on every run:
 - A recommendation never puts more memory on a node than it holds. It's proved that nothing is
   recommended without passing this check, and that the sizes it checks are those described above.
+- In any one reading, the workers that a plan binds to a node have no more busy threads than it has
+  cores. The ordinary memory that they could bring, with their missed peaks, is within its room, and
+  no size in the plan is more than its node holds. It's proved that every plan has passed this check.
 
 Only tested:
 - That a recommendation also fits beside other programs and in the pools of huge pages, and that its
@@ -115,6 +158,12 @@ Only tested:
 - That no thread is named as having touched a page. A finding holds either regions or threads, and
   never both, and renaming the threads changes only the lines that say where they ran.
 - That saved readings give the same report as the watch.
+- How much room a whole job has, and that a plan also leaves enough for helpers, cached files, regions
+  with their own policies and huge pages. So is which node each worker gets, and that there's a plan
+  whenever the rules give one. The tests compare hundreds of made-up jobs with a plain model, and carry
+  out the printed commands on each reading.
+- Which processes are in a tree, and that only a rank is kept from an environment. Its bytes go to one
+  function, which returns a number. Being denied a process has only been tried on a simulated disk.
 
 Neither proved nor tested: that the kernel does what the model does. It may put an odd huge page on
 another node than the report shows, or overflow to another node that's as near. Pinning threads sets
@@ -123,3 +172,4 @@ no policy for memory, so its sizes are those that were seen, and the next run's 
 The tests read real processes on a one-node machine, with a made-up second node. Memory on several
 nodes has only been tried with made-up readings, and the numactl commands haven't been run. Ten
 readings of 64 nodes, 4,096 threads and 65,530 regions take about 1 s and 150 MB to report on.
+Ten of 4,096 ranks take about 5 s and 430 MB, and an hour of 8 ranks about 1 s and 30 MB.
