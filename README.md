@@ -98,9 +98,9 @@ With `--tree`:
 - A descendant that may not be read is left out with a warning, and counts as another program. If
   /proc hides other users' processes, it's left out without one, and so are its descendants.
 - A plan takes the stages of a job to overlap only as they did in the readings. Helpers get no cores.
-- Workers are placed in turn and never moved, so there may be no plan where another order would find one.
-- A plan needs a core for every busy thread. So a worker that fills both hardware threads of its node's
-  cores gets none, though its row shows just the cores that it has now.
+- Workers are placed in turn and never moved, so there may be no plan where another order has one.
+- A plan needs a core for every busy thread. So there may be none if a worker keeps both hardware
+  threads of each of its node's cores busy, though its row shows just the cores that it has now.
 - Workers' recorded peaks are added up only if the watch missed them. NOTES.md has the rule.
 
 ## What's proved, and what isn't
