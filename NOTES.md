@@ -1,12 +1,12 @@
 # Notes
 
 ## Open questions
-- May a plan bind a worker that has more busy threads than the cores of the nodes where it may run
-  now? Its own "Bound to one node" needs only those cores, but rule 9 counts threads. Here rule 9
-  wins, so a rank that keeps 32 hardware threads busy on its 16-core node gets no plan.
-- How do the recorded peaks of workers on one node add up? Adding them all would count a shared file
-  once for each. Here only those that the watch missed are added (see "Plans"). So an earlier peak
-  that had no files in it, and was no larger than the readings, is only checked by itself.
+- With `--from`, should the next launch still have room for the memory before TIME? The ticket doesn't
+  say. Here it does, by rules 3 and 9, since that launch goes through its startup too. So a mesher
+  with no row or command can still show in a plan's sizes, or leave no plan.
+- With `--from`, does rule 9 cover threads that were only busy before TIME? Rule 11 forbids counting
+  them, and the ticket counts busy threads from TIME. Here rule 11 wins, so a node may have more busy
+  threads than cores during the startup.
 
 ## Rules that must always hold
 1. Every size that I'm shown counts each region's pages at that region's own page size.
@@ -22,6 +22,8 @@
 9. If I follow all of a plan's commands, no node gets more busy threads than it has cores, or more
    memory than it has room for.
 10. Nothing from a process's environment is ever saved or shown, except its rank.
+11. Work that was done before the TIME of `--from` never counts in what I'm shown.
+12. `--from 0s` only adds the line that begins "From".
 
 ## Other rules
 Watching:
@@ -117,9 +119,12 @@ Plans:
   and the workers already placed. Nor is there a plan if helpers overfill a node in any other reading.
 - In each of its readings, a worker needs all that its own "Bound to one node" would, and a core for
   each busy thread. A helper needs no cores, and has just what that reading shows, where it is.
+- That's so even if it has more busy threads than the cores of the nodes where it may run now. A rank
+  that keeps 32 hardware threads busy on its 16-core node gets no plan.
 - If a worker may have memory on another node, its recorded peak has to fit its node's whole room. If
   the watch missed over 1% of that peak, all of it has to fit beside the other processes' own memory
-  and missed peaks. Their cached files don't count against it.
+  and missed peaks. Their cached files don't count against it. Any other peak is only checked by
+  itself, since adding them all would count a shared file once for each worker.
 - A cached file is known by its path, and counts once on each node, at the most that any one process
   has there. For a worker that's its most in any reading, but the total is never more than it would be
   with nothing shared. Each process needs all its other memory in full.
@@ -129,3 +134,18 @@ Plans:
   The sizes are each node's most in any reading.
 - The warning about cores is given for each node that's short in any reading, from all the workers'
   CPUs together.
+
+With `report --from TIME`:
+- The report is on the readings at or after TIME, which is measured from the beginning of the watch,
+  even with `--process`. Its first line gives the time of the first of them, even for a process that
+  appears later. If there's none, it exits 1. Damage in the earlier readings is still refused.
+- Work, busy threads, homes and the growth under one thread count from the first of them. The tables
+  of nodes, regions and workers, the findings and the estimates use no earlier reading.
+- If an earlier reading had a thread and the first of them missed it, its work counts from when it's
+  next seen. The same goes for a process.
+- The memory that the next launch needs, the room for it, and which regions were seen interleaved
+  still come from the whole watch. There's no recommendation if none of those readings has memory.
+- A process that's in none of them has no row or command, isn't counted as a worker or a helper, and
+  is unknown to `--process`. A plan leaves room for its memory as for a helper's.
+- The title of the workers' table still names PID. If there's no worker and PID is in none of those
+  readings, the report is that of the lowest pid that's in any of them.
