@@ -1,6 +1,9 @@
 // Follows a job from one reading to the next. It keeps the regions of only two readings, and the
 // addresses of those that were interleaved, so a long watch of a large job doesn't take much
 // memory.
+//
+// Only the readings in its window say what the job does. The earlier ones still say what memory the
+// next launch needs, and what was interleaved.
 import ./demand { Demand }
 import ./ids { Id, IdSet }
 import ./interleaving { Interleavings }
@@ -8,6 +11,7 @@ import ./layout { Layout, Spare }
 import ./readings { Job, Reading }
 import ./regions { ByteCount, Policy, Region }
 import ./threads { Thread, Ticks }
+import ./window { Window }
 
 // The job's memory at one reading.
 pub type Snapshot {
@@ -22,7 +26,7 @@ pub type Snapshot {
   claim @bytes.sum() == regions.total_bytes(@regions)
   claim @demand.has_nodes(@bytes.size) and @demand.is_of(@regions, @launch_policy)
 
-// One reading's totals by node. The ticks are those used since the reading before.
+// One reading's totals by node. The ticks are those used in the window since the reading before.
 pub data Point { after_ms: Size, bytes: List<Int>, ticks: List<Int> }
 
 // Where one thread used its CPU time. Its home is the node where it was first seen working. If it's
@@ -39,19 +43,23 @@ pub data Track {
 // A thread that's running, or has used CPU time since it was last seen.
 type Sighting { track: Size, node: Size, used: Ticks, is_new: Bool }
 
-type LastSeen { ticks: Ticks, track: Size? = none }
+// One of the kernel's counts of CPU time, at the last reading that had it.
+type Counter { ticks: Ticks, is_in_window: Bool }
+
+type LastSeen { counter: Counter, track: Size? = none }
 
 // A run of readings that have about as much memory as its first.
 type Stretch { first_bytes: Int, weight: F64 = 0.0 }
 
 pub type History {
   pub readonly job: Job,
-  pub readonly timeline: List<Point> = [],
+  pub readonly window: Window,
+  pub readonly timeline: List<Point> = [],  // of the whole watch
   pub readonly tracks: List<Track> = [],
   // The reading with the most memory.
   pub readonly fullest: Frozen<Snapshot>,
-  // The reading that shows the job at work, which is the last of its weightiest stretch. A job may
-  // have far more memory as it starts or ends, or far less, and in other places.
+  // The reading that shows the job at work, which is the last of the window's weightiest stretch. A
+  // job may have far more memory as it starts or ends, or far less, and in other places.
   pub readonly settled: Frozen<Snapshot>,
   pub readonly high_water: ByteCount = 0,
   // The most of everything that any reading asked for, which the next launch needs room for.
@@ -64,10 +72,11 @@ pub type History {
   last_touched: List<Int>,  // by node, the first-touch memory at the last reading
   interleavings: Interleavings = Interleavings(),
   last_seen: Map<(Id, Ticks), LastSeen> = Map(),
-  total_ticks: Ticks = 0,  // all that's in the tracks
-  // The kernel's count for the whole job at the last reading, and how far that has gone up.
-  last_job_ticks: Ticks? = none,
+  total_ticks: Ticks = 0,  // all that's in the tracks, or that threads used before the window
+  // The kernel's count for the whole job, and how far that has gone up.
+  job_counter: Counter? = none,
   job_ticks: Ticks = 0,
+  unseen_ticks: Int = 0,  // how far that's ahead of the tracks, within the window
   stretch: Stretch = Stretch { first_bytes: 0 },  // the one that the last reading is in
   settled_weight: F64 = 0.0,
 }
@@ -99,7 +108,7 @@ const ms_per_tick = 10
 // The kernel rounds down the time in the program and the time in itself, each to a tick.
 const rounding_ticks = 2
 
-pub fn History.new(take job: Job, first: Reading) -> History {
+pub fn History.new(take job: Job, first: Reading, from_ms: Size = 0) -> History {
   claim if succeeds {
     result.timeline.size == 1 and result.high_water == first.high_water
   }
@@ -113,6 +122,7 @@ pub fn History.new(take job: Job, first: Reading) -> History {
   zeros = List.filled(job.layout.size(), 0)
   var history = History {
     job,
+    window: Window(from_ms),
     fullest: snapshot,
     settled: snapshot,
     peak: snapshot.demand,
@@ -158,7 +168,10 @@ pub fn History.rename(edit self, name: Str) { @job.name = name }
 
 pub fn History.watched_ms(self) -> Size { @timeline[@timeline.size - 1].after_ms }
 
-// Returns the CPU time that was used on each node during the watch.
+// Returns the part of the timeline that's in the window.
+pub fn History.shown(self) -> [Point] { @timeline.last_items(@window.readings) }
+
+// Returns the CPU time that was used on each node during the window.
 pub fn History.ticks(self) -> List<Int> {
   @job.layout.all().map(node => @timeline.sum(point => point.ticks[node]))
 }
@@ -203,10 +216,11 @@ fn snapshot_of(layout: Layout, reading: Reading, earlier: Interleavings) -> Froz
 fn History.record(edit self, reading: Reading, snapshot: Frozen<Snapshot>) {
   proved require snapshot.bytes.size == @job.layout.nodes.size
 
+  is_in_window = @window.has(reading.after_ms)
   var seen = List<Sighting>()
-  for thread in reading.threads { seen.push(@follow(thread) else continue) }
+  for thread in reading.threads { seen.push(@follow(thread, is_in_window) else continue) }
 
-  job_used = @follow_job(reading)
+  job_used = @follow_job(reading, is_in_window)
   is_solo = is_alone(seen, job_used)
   @share_unseen(edit seen)
 
@@ -224,10 +238,11 @@ fn History.record(edit self, reading: Reading, snapshot: Frozen<Snapshot>) {
   @peak = @peak.raised_to(snapshot.demand)
   if @peak.bytes_needed() > regions.max_bytes { fail regions.Problem.too_large }
 
-  @settle(snapshot, ticks.sum(), busy)
+  if is_in_window { @settle(snapshot, ticks.sum(), busy) }
   if snapshot.bytes.sum() >= @fullest.bytes.sum() { @fullest = snapshot }
   @high_water = max(@high_water, reading.high_water)
   @timeline.push(Point { after_ms: reading.after_ms, bytes: snapshot.bytes, ticks })
+  @window.note(reading.after_ms)
 }
 
 // Placement matters most when much work is done on much memory, by many threads at once. If there's
@@ -267,12 +282,21 @@ fn History.follow_growth(edit self, snapshot: Snapshot, is_solo: Bool) {
   @last_touched = touched
 }
 
-// Returns the CPU time that the whole job has used since the last reading, or 0 if it doesn't say.
-fn History.follow_job(edit self, reading: Reading) -> Ticks {
-  now = reading.ticks else return 0
-  used = Ticks.of(now - (@last_job_ticks else now)) else 0
-  @last_job_ticks = now
-  @job_ticks = Ticks.of(@job_ticks + used) else fail Problem.too_many_ticks
+// Returns how far the count has gone up since, and how much of that was surely in the window.
+fn Counter.used_by(self, now: Counter) -> (Ticks, Ticks) {
+  // The count can go back when a thread calls exec, and so takes over the main thread's id.
+  used = Ticks.of(now.ticks - @ticks) else 0
+  (used, if @is_in_window { used } else { 0 })
+}
+
+// Returns the CPU time that the whole job has used in the window since the last reading, or 0 if it
+// doesn't say.
+fn History.follow_job(edit self, reading: Reading, is_in_window: Bool) -> Ticks {
+  now = Counter { ticks: reading.ticks else return 0, is_in_window }
+  (all_used, used) = (@job_counter else now).used_by(now)
+  @job_counter = now
+  @job_ticks = Ticks.of(@job_ticks + all_used) else fail Problem.too_many_ticks
+  @unseen_ticks += used
   used
 }
 
@@ -280,14 +304,14 @@ fn History.follow_job(edit self, reading: Reading) -> Ticks {
 // does catch are a sample of them, so they share the time that no thread has been seen to use.
 fn History.share_unseen(edit self, edit seen: [Sighting]) {
   new_count = seen.count(sighting => sighting.is_new)
-  if new_count == 0 or @job_ticks <= @total_ticks { return }
+  if new_count == 0 or @unseen_ticks <= 0 { return }
 
-  share = (@job_ticks - @total_ticks) / new_count
+  share = @unseen_ticks / new_count
+  @total_ticks = Ticks.of(@total_ticks + share * new_count) else fail Problem.too_many_ticks
+  @unseen_ticks -= share * new_count
   for edit sighting in seen {
     if sighting.is_new { sighting.used += share }
   }
-
-  @total_ticks += share * new_count
 }
 
 // Returns true if just one thread ran, which used nearly all of the job's time.
@@ -301,22 +325,27 @@ fn cores_for(used: Ticks, elapsed_ms: Int) -> Size {
   (used * ms_per_tick + most_ms / 2) / most_ms
 }
 
-// Finds the thread's track, and the time that it has used since it was last seen. Returns none if
-// it's idle, since an idle thread's CPU is only where it once ran.
-fn History.follow(edit self, thread: Thread) -> Sighting? {
-  is_new = not @timeline.is_empty() and not @last_seen.has((thread.id, thread.started))
+// Finds the thread's track, and the time that it has used in the window since it was last seen.
+// Returns none before the window, or if it's idle, since an idle thread's CPU is only where it once
+// ran.
+fn History.follow(edit self, thread: Thread, is_in_window: Bool) -> Sighting? {
+  is_new = not @window.is_empty() and not @last_seen.has((thread.id, thread.started))
 
   // A thread that was there before the watch began didn't use its time during the watch.
   before_watch = if @timeline.is_empty() { thread.ticks } else { 0 }
-  edit seen =
-    @last_seen.get_or_insert((thread.id, thread.started), LastSeen { ticks: before_watch })
+  start = Counter { ticks: before_watch, is_in_window: is_new }
+  edit seen = @last_seen.get_or_insert((thread.id, thread.started), LastSeen { counter: start })
 
-  // The count can go back when a thread calls exec, and so takes over the main thread's id.
-  used = Ticks.of(thread.ticks - seen.ticks) else 0
-  seen.ticks = thread.ticks
-  if used == 0 and not thread.is_running { return none }
+  now = Counter { ticks: thread.ticks, is_in_window }
+  (all_used, used) = seen.counter.used_by(now)
+  seen.counter = now
+  if all_used == 0 and not thread.is_running { return none }
 
+  // Damage is refused even in work that doesn't count.
   node = @job.layout.node_of_cpu(thread.cpu) else fail Problem.unknown_cpu
+  @total_ticks = Ticks.of(@total_ticks + all_used) else fail Problem.too_many_ticks
+  if not is_in_window or (used == 0 and not thread.is_running) { return none }
+
   at = if seen.track is some(known)
       and thread.allowed_cpus.overlaps(@job.layout.nodes[@tracks[known].home].cpus) {
     known
@@ -337,7 +366,7 @@ fn History.follow(edit self, thread: Thread) -> Sighting? {
   edit track = @tracks[at]
   track.name = thread.name
   track.allowed_cpus = thread.allowed_cpus
-  @total_ticks = Ticks.of(@total_ticks + used) else fail Problem.too_many_ticks
+  @unseen_ticks -= used
   Sighting { track: at, node, used, is_new }
 }
 

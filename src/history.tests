@@ -3,8 +3,8 @@ import ./samples { follow, gib, job, machine, reading, region, thread, watch }
 const two = machine([16, 16])
 
 // Each item is one reading's threads.
-fn follow_threads(sightings: [List<Thread>]) -> History {
-  follow(two, List.filled_by(sightings.size, at => reading(two, at, sightings[at], [])))
+fn follow_threads(sightings: [List<Thread>], from_ms: Size = 0) -> History {
+  follow(two, List.filled_by(sightings.size, at => reading(two, at, sightings[at], [])), from_ms)
 }
 
 test "CPU time counts on the node where the thread is seen" {
@@ -50,11 +50,13 @@ test "a thread that has ended still counts toward the job's CPUs, even if its id
 }
 
 // Each item has the whole job's CPU time at a reading, its threads, and its GiB on node 0.
-fn follow_whole(steps: [(Ticks, List<Thread>, Int)]) -> History {
-  follow(two, List.filled_by(steps.size, at => {
+fn follow_whole(steps: [(Ticks?, List<Thread>, Int)], from_ms: Size = 0) -> History {
+  taken = List.filled_by(steps.size, at => {
     (ticks, seen, size) = steps[at]
     Reading { ..reading(two, at, seen, [region([size, 0])]), ticks }
-  }))
+  })
+
+  follow(two, taken, from_ms)
 }
 
 test "new threads share the time of those that came and went, even at earlier readings" {
@@ -143,4 +145,65 @@ test "huge pages that no machine could have reserved are refused" {
   expect history.add(
     reading(two, 2, [], ["7f00 default huge N0=1 kernelpagesize_kB=2048"])
   ) fails regions.Problem.too_large
+}
+
+test "work, busy threads and homes count from the window's first reading" {
+  sightings: List<List<Thread>> = [
+    [thread(1, 0, 0), thread(2, 1, 0), thread(3, 2, 0)],
+    [thread(1, 0, 100), thread(2, 1, 100), thread(3, 2, 100)],
+    [thread(1, 4, 200), thread(4, 5, 90)],
+    [thread(1, 4, 210), thread(4, 5, 110)],
+  ]
+
+  history = follow_threads(sightings, from_ms: each(1001, 2000))
+  expect history.tracks.map(track => (track.home, track.ticks)) == [(1, [0, 10]), (1, [0, 20])]
+  expect history.shown().map(point => point.ticks) == [[0, 0], [0, 30]]
+  expect history.ticks() == [0, 30] and history.busy_threads == 2
+}
+
+test "a thread that the window's first reading missed brings no earlier work into it" {
+  sightings: List<List<Thread>> = [
+    [thread(1, 0, 500)],
+    [],
+    [thread(1, 0, 700), thread(2, 4, 30)],
+    [thread(1, 0, 720)],
+  ]
+
+  expect follow_threads(sightings, from_ms: 1000).ticks() == [20, 30]
+}
+
+test "nor do threads that came and went unseen, even if that reading lacks the job's count" {
+  (at_first, shared, busy) = each<(Ticks?, Int, Int)>((900, 190, 1), (none, 90, 2))
+  steps: List<(Ticks?, List<Thread>, Int)> = [
+    (0, [thread(1, 0, 0)], 1),
+    (800, [thread(1, 0, 10)], 1),
+    (at_first, [thread(1, 0, 20)], 1),
+    (1000, [thread(1, 0, 20)], 1),
+    (1100, [thread(1, 0, 30), thread(2, 4, 0)], 1),
+  ]
+
+  history = follow_whole(steps, from_ms: 2000)
+  expect history.ticks() == [10, shared] and history.busy_threads == busy
+}
+
+test "growth and the settled reading are the window's, but the fullest is the whole watch's" {
+  sizes = [1, 12, 5, 7]
+  history = follow_whole(
+    List.filled_by(4, at => (some(Ticks(at * 100)), [thread(1, 0, at * 100)], sizes[at])),
+    from_ms: 2000,
+  )
+
+  expect history.solo_growth == [2 * gib, 0] and history.settled.bytes == [7 * gib, 0]
+  expect history.fullest.bytes == [12 * gib, 0] and history.peak.bytes_needed() == 12 * gib
+}
+
+test "a reading that doesn't fit the job is refused wherever the window begins" {
+  from_ms = each<Size>(1000, 2000, 3000)
+  var history = History(job(two), reading(two, 0, [], []), from_ms)
+  history.add(reading(two, 1, [thread(1, 0, 1 << 56)], []))
+
+  asleep = Thread { ..thread(2, 8, 1), is_running: false }
+  expect history.add(reading(two, 0, [], [])) fails Problem.out_of_order
+  expect history.add(reading(two, 2, [asleep], [])) fails Problem.unknown_cpu
+  expect history.add(reading(two, 2, [thread(3, 0, 1)], [])) fails Problem.too_many_ticks
 }

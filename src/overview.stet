@@ -6,7 +6,7 @@ const max_bars = 16
 const listed_regions = 5
 
 pub fn text(history: History) -> Text {
-  span = wording.span(history.timeline.size, history.watched_ms())
+  span = wording.span(history.window.readings, history.window.span_ms())
   busy = history.busy_threads.with_noun("busy thread", "busy threads")
   title = "{history.job.name} (pid {history.job.pid}): {span}, with up to {busy}"
   paragraph(title, indent: "") + node_table(history) + region_table(history)
@@ -18,7 +18,8 @@ fn node_table(history: History) -> Text {
   ticks = history.ticks()
 
   // The first reading has no CPU time of its own, so it's only drawn if it's the only one.
-  points = condense(history.timeline[min(1, history.timeline.size - 1)..])
+  shown = history.shown()
+  points = condense(shown[min(1, shown.size - 1)..])
   most_bytes = points.flat_map(point => point.bytes).max() else 0
   most_ticks = points.flat_map(point => point.ticks).max() else 0
 

@@ -64,9 +64,10 @@ pub type Planner {
 }
   claim identical(@layout, @history.job.layout)
 
-// Returns none if there's nothing to place: no work was seen, or no memory.
+// Returns none if there's nothing to place: the window has no work, or no memory.
 pub fn planner(history: History, footprint: Footprint) -> Planner? {
-  if history.ticks().sum() == 0 or history.fullest.bytes.sum() == 0 { return none }
+  has_memory = history.shown().any(point => point.bytes.sum() > 0)
+  if history.ticks().sum() == 0 or not has_memory { return none }
   Planner { history, layout: history.job.layout, footprint, needed_cores: needed_cores(history) }
 }
 

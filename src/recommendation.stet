@@ -24,7 +24,7 @@ spec fn has_all_of(history: History, needs: Footprint, placement: Placement) -> 
         == history.fullest.bytes.sum() + needs.unseen_bytes + needs.allowance)
 }
 
-// Returns none if there's nothing to place: no work was seen, or no memory.
+// Returns none if there's nothing to place: the window has no work, or no memory.
 pub fn compare(history: History, needs: Footprint, found: Diagnosis) -> Comparison? {
   proved require needs.is_of(history)
 
@@ -52,7 +52,8 @@ pub fn compare(history: History, needs: Footprint, found: Diagnosis) -> Comparis
   }
 
   // A job that's working, and fits the machine as it is, is never left without a recommendation.
-  claim (result is none) == (history.ticks().sum() == 0 or history.fullest.bytes.sum() == 0)
+  claim (result is none)
+    == (history.ticks().sum() == 0 or history.shown().all(point => point.bytes.sum() <= 0))
   claim if result is some(comparison)
       and every at, node in history.job.layout.nodes { history.fullest.bytes[at] <= node.bytes } {
     comparison.recommended is not none

@@ -471,3 +471,29 @@ test "huge pages that were bound to each node in turn are allowed for, and the r
 
     """)
 }
+
+// One thread works on node 0 throughout, and the report begins at the second reading.
+fn report_after_startup(at_startup: [Text], later: [Text]) -> Text {
+  taken = List.filled_by(3, at => {
+    reading(two, at, [thread(1, 0, at * 100)], if at == 0 { at_startup } else { later })
+  })
+
+  text(follow(two, taken, from_ms: 1000))
+}
+
+test "memory from before the window isn't shown, but the next launch has room for it" {
+  written = report_after_startup([region([10, 10], address: "7e0000000000")], [region([0, 4])])
+  expect written.starts_with("solver (pid 100): 2 readings over 1.0 s, with up to 1 busy thread\n")
+  expect written.contains("4.0 GiB  4 KiB  default  100% on 1") and not written.contains("7e00")
+  expect written.contains("no room on node") and not written.contains("--membind")
+}
+
+test "interleaving that was only seen before the window isn't called a mistake" {
+  written = report_after_startup([region([0, 8], "interleave:1")], [region([0, 8])])
+  expect written.contains("Note: deliberate interleaving") and not written.contains("MISTAKE")
+  expect report_after_startup([region([0, 8])], [region([0, 8])]).contains("MISTAKE")
+}
+
+test "a job that has no memory left in the window gets no recommendation" {
+  expect report_after_startup([region([8, 0])], []).contains("There's no recommendation")
+}

@@ -85,9 +85,9 @@ pub fn watch(
   }))
 }
 
-pub fn follow(layout: Layout, taken: [Reading]) -> History {
+pub fn follow(layout: Layout, taken: [Reading], from_ms: Size = 0) -> History {
   {
-    var history = History(job(layout), taken[0])
+    var history = History(job(layout), taken[0], from_ms)
     for next in taken[1..] { history.add(next) }
     history
   } catch e {
