@@ -7,6 +7,7 @@ import ./readings { Job, ProcessReading, TreeReading }
 import ./room { Room }
 import ./tally
 import ./threads { Ticks }
+import ./window { Window }
 
 pub type Member {
   pub readonly history: History,  // as if a watch of it alone had begun at its first reading
@@ -17,12 +18,17 @@ pub type Member {
   first_ms: Size,
 }
 
+// True if the process is in any of the window's readings.
+pub fn Member.is_shown(self) -> Bool { not @history.window.is_empty() }
+
 // A process's part in one reading. It may map hundreds of files, so a long watch keeps only how its
 // holding differs from the last.
 pub data Presence { member: Size, changes: Holding }
 
+// The members, the timeline and the room are those of the whole watch, wherever the window begins.
 pub type Family {
   pub readonly job: Job,
+  pub readonly window: Window,
   pub readonly members: List<Member> = [],           // in the order that they were first seen
   pub readonly timeline: List<List<Presence>> = [],  // by reading
   pub readonly watched_ms: Size = 0,
@@ -36,8 +42,8 @@ pub type Family {
 // A worker did at least this much of the busiest process's work.
 const worker_percent = 10
 
-pub fn Family.new(take job: Job, take first: TreeReading) -> Family {
-  var family = Family { job }
+pub fn Family.new(take job: Job, take first: TreeReading, from_ms: Size = 0) -> Family {
+  var family = Family { job, window: Window(from_ms) }
   family.add(first)
   family
 }
@@ -52,6 +58,7 @@ pub fn Family.add(edit self, take reading: TreeReading) {
   }
 
   @watched_ms = after_ms
+  @window.note(after_ms)
   var present = List<Presence>(), snapshots = List<Frozen<Snapshot>>()
   var tallies = tally.by_node(@job.layout.size())
   for process in take processes {
@@ -91,7 +98,7 @@ fn Family.follow(
   job = Job { ..@job, pid: process.pid, name: process.name, tree: none }
   at = @members.size
   @members.push(Member {
-    history: History(job, process.alone(0, spare)),
+    history: History(job, process.alone(0, spare), max(@window.from_ms - @watched_ms, 0)),
     rank,
     first_ms: @watched_ms,
   })
@@ -115,6 +122,15 @@ pub fn Family.root(self) -> read Member {
   @members[@members.find_where(member => member.history.job.pid == @job.pid) else 0]
 }
 
+// Returns the root, or the process with the lowest pid if the root has ended before the window.
+pub fn Family.root_or_survivor(self) -> read Member {
+  require not @window.is_empty()
+
+  if @root().is_shown() { return @root() }
+  @members.min_by(member => (not member.is_shown(), member.history.job.pid))
+    else panic("a reading has a process")
+}
+
 pub fn Family.latest_with(self, pid: Id) -> read Member? {
-  @members.last_where(member => member.history.job.pid == pid)
+  @members.last_where(member => member.history.job.pid == pid and member.is_shown())
 }

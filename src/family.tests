@@ -63,3 +63,29 @@ test "a reading that doesn't fit the job is refused" {
   expect family.add(tree_reading(two, 6, [one, one])) fails Problem.repeated_pid
   expect family.add(TreeReading { ..start, spare: [] }) fails Problem.wrong_nodes
 }
+
+test "each process counts from its first reading in the window, which is on the watch's clock" {
+  // The seconds at which each process is seen. The last is missed as the window begins.
+  seen: List<(Id, List<Size>)> = [
+    (100, [0, 1]),
+    (101, [1, 2, 3, 4]),
+    (102, [3, 4]),
+    (103, [0, 1, 3, 4]),
+  ]
+
+  family = watch_tree(
+    two,
+    5,
+    second => seen.filter_map(((pid, seconds)) => {
+      if seconds.has(second) { process(pid, [0], second * 100, []) } else { none }
+    }),
+    from_ms: 2000,
+  )
+
+  expect family.window.readings == 3 and family.worker_pids() == [101, 102, 103]
+  expect family.latest_with(100) is none
+  expect [101, 102, 103].map(pid => {
+    history = family.latest_with(pid)?.history else panic("it's in the window")
+    (Int(history.window.span_ms()), history.ticks().sum())
+  }) == [(2000, 200), (1000, 100), (1000, 100)]
+}

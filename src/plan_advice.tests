@@ -275,3 +275,26 @@ test "helpers that overfill a node by themselves get no plan" {
   expect report_on([(free([gib, gib]), helpers), (free([gib, gib]), workers)])
     .ends_with("Node 1 has no room for all of the helpers' memory, so there's no plan.\n")
 }
+
+// Each rank has 4 GiB and four busy threads on its own node, and the window begins at second 2.
+fn plan_after_startup(mesher_halves: Int, is_beside_ranks: Bool) -> Text {
+  family = watch_tree(two, 4, second => {
+    mesher = process(101, [0], second * 100, [own([mesher_halves, 0])])
+    ranks = [
+      process(102, [0, 1, 2, 3], second * 100, [own([if second < 2 { 1 } else { 8 }, 0])], 0),
+      process(103, [4, 5, 6, 7], second * 100, [own([0, 8])], 1),
+    ]
+
+    if second >= 2 { ranks } else if is_beside_ranks { [mesher] + ranks } else { [mesher] }
+  }, from_ms: 2000)
+
+  report.of_family(family).words().list().join(" ")
+}
+
+test "a process that ended before the window has no command, but its memory still needs room" {
+  written = plan_after_startup(26, is_beside_ranks: false)
+  expect written.contains("rank 0 numactl --cpunodebind=0") and not written.contains("101")
+  expect written.ends_with("node 0 13.0 GiB of 16.0 GiB node 1 4.0 GiB of 16.0 GiB")
+  expect plan_after_startup(20, is_beside_ranks: true).contains("node 0 14.0 GiB of 16.0 GiB")
+  expect plan_after_startup(26, is_beside_ranks: true).ends_with("so there's no plan.")
+}

@@ -42,7 +42,7 @@ pub fn as_far_as_findings(history: History) -> Text {
 
 pub fn of_family(family: Family) -> Text {
   busy = family.workers()
-  if busy.is_empty() { return text(family.root().history) }
+  if busy.is_empty() { return text(family.root_or_survivor().history) }
   if busy is [only] { return text(family.members[only].history) }
 
   seen = workers.text(family, busy)

@@ -133,13 +133,15 @@ pub fn watch_tree(
   layout: Layout,
   seconds: Size,
   processes_at: fn(Size) -> List<ProcessReading>,
+  from_ms: Size = 0,
 ) -> Family {
-  follow_tree(layout, List.filled_by(seconds, at => tree_reading(layout, at, processes_at(at))))
+  taken = List.filled_by(seconds, at => tree_reading(layout, at, processes_at(at)))
+  follow_tree(layout, taken, from_ms)
 }
 
-pub fn follow_tree(layout: Layout, taken: [TreeReading]) -> Family {
+pub fn follow_tree(layout: Layout, taken: [TreeReading], from_ms: Size = 0) -> Family {
   {
-    var family = Family(tree_job(layout), taken[0])
+    var family = Family(tree_job(layout), taken[0], from_ms)
     for next in taken[1..] { family.add(next) }
     family
   } catch e {

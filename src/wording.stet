@@ -4,6 +4,7 @@ import unicode
 import unicode/wrapping
 import ./ids { IdSet }
 import ./layout { Layout }
+import ./window { Window }
 
 const line_width = 92.0
 const listed_nodes = 4
@@ -33,8 +34,10 @@ pub fn shares(layout: Layout, amounts: [Int]) -> Text {
   used.map(node => "{percent(amounts[node], amounts.sum())} on {layout.nodes[node].id}").join(", ")
 }
 
-pub fn span(readings: Int, ms: Size) -> Text {
-  "{readings.with_noun("reading", "readings")} over {(F64(ms) / 1000.0).to_fixed(1)} s"
+pub fn seconds(ms: Size) -> Text { "{(F64(ms) / 1000.0).to_fixed(1)} s" }
+
+pub fn span(window: Window) -> Text {
+  "{window.readings.with_noun("reading", "readings")} over {seconds(window.span_ms())}"
 }
 
 pub fn cpus(chosen: IdSet) -> Text {

@@ -6,8 +6,9 @@ import ./wording { columns, heading, paragraph, shares, size }
 
 // `workers` is their positions in the family.
 pub fn text(family: Family, workers: [Size]) -> Text {
-  span = wording.span(family.timeline.size, family.watched_ms)
-  helpers = (family.members.size - workers.size).with_noun("helper", "helpers")
+  span = wording.span(family.window)
+  shown = family.members.count(member => member.is_shown())
+  helpers = (shown - workers.size).with_noun("helper", "helpers")
   title = "{family.root().history.job.name} (pid {family.job.pid}): {span}, with "
     + "{workers.size.with_noun("worker", "workers")} and {helpers}"
 

@@ -77,3 +77,22 @@ test "a machine with one node gets the rows, and no plan" {
 
     """
 }
+
+test "a process that ended before the window isn't counted, though the title names it" {
+  family = watch_tree(two, 4, second => {
+    resting = process(101, [0], min(second, 2) * 9000, [])
+    if second < 2 { return [process(100, [0], second * 9000, []), resting] }
+    [resting] + [102, 103].map(pid => process(pid, [0], second * 100, []))
+  }, from_ms: 2000)
+
+  written = report.of_family(family)
+  expect written.starts_with("mpirun (pid 100): 2 readings over 1.0 s, with 2 workers and 1 helper")
+  expect written.contains("pids 102-103  numactl") and not written.contains("101")
+}
+
+test "with no worker, the report is the lowest pid's only if the root ended before the window" {
+  (from_ms, title) = each<(Size, Str)>((1000, "mpirun (pid 100): 1"), (1001, "solver (pid 99): 1"))
+  pids: List<List<Id>> = [[98, 100], [100, 102], [102], [99, 102]]
+  family = watch_tree(two, 4, second => pids[second].map(pid => process(pid, [0], 0, [])), from_ms)
+  expect report.of_family(family).starts_with(title)
+}
