@@ -30,10 +30,12 @@ data WatchOptions {
 }
 
 data ReportOptions {
-  process: Id?,  // report on just this process, as far as its findings
+  process: Id?,   // report on just this process, as far as its findings
+  from: Offset?,  // report on the readings from this far into the watch
 }
 
 type Span = Duration where it > 0s, "must be longer than 0s"
+type Offset = Duration where it >= 0s, "can't be less than 0s"
 
 Command is cli.Cli
 
@@ -43,13 +45,13 @@ WatchOptions is cli.Cli {
   layout as "--layout FOLDER"
 }
 
-ReportOptions is cli.Cli { process as "--process PID" }
+ReportOptions is cli.Cli { process as "--process PID", from as "--from TIME" }
 
 fn main() -> u8 {
   command = cli.read<Command>("farside") catch e { return cli.report(e) }
   match command {
     :watch(pid, options) => report_live(pid, options)
-    :report(file, options) => report_saved(file.path(), options.process)
+    :report(file, options) => report_saved(file.path(), options)
   }
 }
 
@@ -74,10 +76,11 @@ fn report_live(pid: Id, options: WatchOptions) -> u8 {
   print(report.of(watched))
 }
 
-fn report_saved(file: Path?, process: Id?) -> u8 {
+fn report_saved(file: Path?, options: ReportOptions) -> u8 {
   claim never uses files except [files.read]
 
-  loaded = saved.load(file) catch e {
+  from_ms = (options.from?.micros() else 0).ceil_div(1000)
+  loaded = saved.load(file, from_ms) catch e {
     return match e {
       io.Error(error) => complain("{error}")
       saved.Damaged(damage) => complain("line {damage.line_number}: {damage.reason}")
@@ -88,9 +91,15 @@ fn report_saved(file: Path?, process: Id?) -> u8 {
     Log.line("farside: the last reading is incomplete, and was left out")
   }
 
-  pid = process else return print(report.of(loaded.watched))
+  window = loaded.watched.window()
+  if window.is_empty() {
+    return complain("there's no reading that far into the watch")
+  }
+
+  beginning = if options.from is none { "" } else { report.beginning(window) }
+  pid = options.process else return print(beginning + report.of(loaded.watched))
   alone = loaded.watched.history_of(pid) else return complain("the readings have no process {pid}")
-  print(report.as_far_as_findings(alone))
+  print(beginning + report.as_far_as_findings(alone))
 }
 
 fn print(text: Str) -> u8 {

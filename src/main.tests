@@ -7,6 +7,7 @@ import server/scenarios {
 import ./jobs { make_up }
 import ./machines { child_files, meminfo, process_files, stat, system_files, system_folder }
 import ./samples { follow, job, machine, reading, region, thread }
+import ./startups { filling, meshing, settling }
 
 const two = machine([16, 16])
 
@@ -200,6 +201,255 @@ test "a tree's file may be cut short, but not damaged" with scenarios {
       == refusal("line 2: the reading has two processes with one pid")
     expect run_command("report -", input: whole + saved_lines()[3]).stderr
       .starts_with("farside: line 4: not what `farside watch --save` writes")
+  })
+}
+
+// `rest` begins with the time.
+fn report_from(contents: Str, rest: Str) -> Text {
+  result = run_command("report - --from {rest}", input: contents)
+  expect result.exit_code == 0 and result.stderr == ""
+  result.stdout
+}
+
+test "threads that settled before --from haven't wandered" with scenarios {
+  with_file("", () => {
+    expect report_from(settling(), "3s") == """
+      From 3.0 s into the watch
+      sim (pid 100): 3 readings over 2.0 s, with up to 8 busy threads
+
+      Nodes
+        Node  CPUs     Holds  Job's memory       Over time  Job's work  Over time
+        0     0-3   16.0 GiB       5.0 GiB  50%  ██                50%  ██
+        1     4-7   16.0 GiB       5.0 GiB  50%  ██                50%  ██
+
+      Largest regions
+        Address           Size   Page  Policy   Where               What
+        7f0000000000  10.0 GiB  4 KiB  default  50% on 0, 50% on 1  anonymous
+        7ffd00000000  36.0 KiB  4 KiB  default  100% on 0           stack
+
+      Findings
+        No placement mistake was recognized.
+
+      Placements
+                               Threads on  Memory on  Private  Shared  Load
+        As it runs now         0-1         0-1           10.0    15.5  1.00  <- recommended
+        Bound to one node      0           0             10.0    10.0  2.00  has 4 of the 8 cores needed
+        Interleaved            0-1         0-1           15.5    15.5  1.00
+        Threads fill own data  0-1         0-1           10.0    15.5  1.00  needs a change to the code
+
+        Private is the mean distance to memory if each thread keeps to its own data, and Shared if
+        all threads use all of it. Local memory is 10. A load above 1 asks more of one node's
+        memory than its own cores could. These are estimates, so time the next run.
+
+      Next launch
+        Launch it as before. No other way to launch it both fits and is clearly better.
+
+      """
+
+    expect report_from(settling(), "0s") == """
+      From 0.0 s into the watch
+      sim (pid 100): 6 readings over 5.0 s, with up to 8 busy threads
+
+      Nodes
+        Node  CPUs     Holds  Job's memory       Over time  Job's work  Over time
+        0     0-3   16.0 GiB       5.0 GiB  50%  █████             70%  ██▄▄▄
+        1     4-7   16.0 GiB       5.0 GiB  50%  █████             30%  ··▄▄▄
+
+      Largest regions
+        Address           Size   Page  Policy   Where               What
+        7f0000000000  10.0 GiB  4 KiB  default  50% on 0, 50% on 1  anonymous
+        7ffd00000000  36.0 KiB  4 KiB  default  100% on 0           stack
+
+      Findings
+        MISTAKE: 4 threads wandered away
+          30% of the job's work was done by threads that had left the node where they were first
+          seen, while memory stayed there.
+            thread 104 (sim) left node 0, and did 60% of its work on node 1
+            thread 105 (sim) left node 0, and did 60% of its work on node 1
+            thread 106 (sim) left node 0, and did 60% of its work on node 1
+            thread 107 (sim) left node 0, and did 60% of its work on node 1
+
+      Placements
+                               Threads on  Memory on  Private  Shared  Load
+        As it runs now         0-1         0-1           15.5    15.5  1.00  <- recommended
+        Bound to one node      0           0             10.0    10.0  2.00  has 4 of the 8 cores needed
+        Threads pinned         0           0-1           15.5    15.5  1.00  has 4 of the 8 cores needed
+        Interleaved            0-1         0-1           15.5    15.5  1.00
+        Threads fill own data  0-1         0-1           10.0    15.5  1.00  needs a change to the code
+
+        Private is the mean distance to memory if each thread keeps to its own data, and Shared if
+        all threads use all of it. Local memory is 10. A load above 1 asks more of one node's
+        memory than its own cores could. These are estimates, so time the next run.
+
+      Next launch
+        Launch it as before. No other way to launch it both fits and is clearly better.
+
+        If the threads keep to their own data, a change to the code would do better: pin them, and
+        have each one be the first to write its own part.
+
+      """
+  })
+}
+
+test "growth before --from isn't evidence" with scenarios {
+  with_file("", () => {
+    expect report_from(filling(), "1500ms") == """
+      From 2.0 s into the watch
+      sim (pid 100): 3 readings over 2.0 s, with up to 8 busy threads
+
+      Nodes
+        Node  CPUs     Holds  Job's memory        Over time  Job's work  Over time
+        0     0-3   16.0 GiB      10.0 GiB  100%  ██                50%  ██
+        1     4-7   16.0 GiB           0 B    0%  ··                50%  ██
+
+      Largest regions
+        Address           Size   Page  Policy   Where      What
+        7f0000000000  10.0 GiB  4 KiB  default  100% on 0  anonymous
+        7ffd00000000  36.0 KiB  4 KiB  default  100% on 0  stack
+
+      Findings
+        MISTAKE: memory looks claimed by one startup thread
+          Node 0 has 10.0 GiB, or 100% of the memory that goes wherever it's first touched, and
+          did 50% of the work. Largest there: 7f0000000000 (10.0 GiB). That's the pattern when one
+          thread fills the data before the workers start. It's an inference: the kernel doesn't
+          say which thread touched a page.
+
+      Placements
+                               Threads on  Memory on  Private  Shared  Load
+        As it runs now         0-1         0             15.5    15.5  2.00
+        Bound to one node      0           0             10.0    10.0  2.00  has 4 of the 8 cores needed
+        Interleaved            0-1         0-1           15.5    15.5  1.00  <- recommended
+        Threads fill own data  0-1         0-1           10.0    15.5  1.00  needs a change to the code
+
+        Private is the mean distance to memory if each thread keeps to its own data, and Shared if
+        all threads use all of it. Local memory is 10. A load above 1 asks more of one node's
+        memory than its own cores could. These are estimates, so time the next run.
+
+      Next launch
+        Interleave the memory over the nodes that run the threads, to share the load:
+
+          numactl --cpunodebind=0-1 --interleave=0-1 COMMAND
+
+        At its fullest, it would use:
+          node 0  5.0 GiB  of  16.0 GiB
+          node 1  5.0 GiB  of  16.0 GiB
+
+        If the threads keep to their own data, a change to the code would do better: pin them, and
+        have each one be the first to write its own part.
+
+      """
+  })
+}
+
+test "the last reading alone shows no work" with scenarios {
+  with_file("", () => {
+    expect report_from(settling(), "5s") == """
+      From 5.0 s into the watch
+      sim (pid 100): 1 reading over 0.0 s, with up to 0 busy threads
+
+      Nodes
+        Node  CPUs     Holds  Job's memory       Over time  Job's work  Over time
+        0     0-3   16.0 GiB       5.0 GiB  50%  █                  0%  ·
+        1     4-7   16.0 GiB       5.0 GiB  50%  █                  0%  ·
+
+      Largest regions
+        Address           Size   Page  Policy   Where               What
+        7f0000000000  10.0 GiB  4 KiB  default  50% on 0, 50% on 1  anonymous
+        7ffd00000000  36.0 KiB  4 KiB  default  100% on 0           stack
+
+      Findings
+        No thread was seen working, so there's nothing to compare the memory with.
+
+      Next launch
+        There's no recommendation until the job is seen at work.
+
+      """
+  })
+}
+
+test "a mesher that ended before --from leaves a plan for ranks" with scenarios {
+  with_file("", () => {
+    expect report_from(meshing(), "2s") == """
+      From 2.0 s into the watch
+      run.sh (pid 100): 4 readings over 3.0 s, with 2 workers and 1 helper
+
+      Workers
+        Pid  Rank  Name      Memory  Where      Cores  Work       Mistakes
+        102     0  solver  10.0 GiB  100% on 0      4  100% on 0  none
+        103     1  solver  10.0 GiB  100% on 1      4  100% on 1  none
+
+      Next launch
+        Bind each worker to one node:
+
+          rank 0  numactl --cpunodebind=0 --membind=0 COMMAND
+          rank 1  numactl --cpunodebind=1 --membind=1 COMMAND
+
+        At its fullest, it would use:
+          node 0  10.5 GiB  of  16.0 GiB
+          node 1  10.0 GiB  of  16.0 GiB
+
+      """
+
+    expect report_from(meshing(), "3s --process 103") == """
+      From 3.0 s into the watch
+      solver (pid 103): 3 readings over 2.0 s, with up to 4 busy threads
+
+      Nodes
+        Node  CPUs     Holds  Job's memory        Over time  Job's work  Over time
+        0     0-3   16.0 GiB           0 B    0%  ··                 0%  ··
+        1     4-7   16.0 GiB      10.0 GiB  100%  ██               100%  ██
+
+      Largest regions
+        Address           Size   Page  Policy   Where      What
+        7f0000000000  10.0 GiB  4 KiB  default  100% on 1  anonymous
+        7ffd00000000  36.0 KiB  4 KiB  default  100% on 1  stack
+
+      Findings
+        No placement mistake was recognized.
+
+      """
+  })
+}
+
+test "--from needs a reading, and --process needs a process that's in one" with scenarios {
+  with_file(each(settling(), meshing()), () => {
+    for rest in ["1m", "5000001us", "1m --process 100", "300000000h"] {
+      expect run_command("report in --from {rest}")
+        == refusal("there's no reading that far into the watch")
+    }
+
+    expect run_command("report in --from 2s --process 101")
+      == refusal("the readings have no process 101")
+  })
+}
+
+test "--from is timed from the beginning of the watch, even for a later process" with scenarios {
+  with_file("", () => {
+    expect report_from(meshing(), "1s --process 102")
+      .starts_with("From 1.0 s into the watch\nsolver (pid 102): 4 readings over 3.0 s")
+  })
+}
+
+test "--from takes a time, and only for a report" with scenarios {
+  with_file(settling(), () => {
+    for rest in ["", "3", "soon", "-1s"] {
+      result = run_command("report in --from {rest}")
+      expect result.exit_code == 2 and result.stdout == ""
+    }
+
+    expect run_command("watch 100 --from 1s").exit_code == 2
+  })
+}
+
+test "damage is refused as before, on either side of --from" with scenarios {
+  (whole, damaged) = each(("N0=9", "N7=9"), (`"cpu":0`, `"cpu":99`), ("spare", "spar"))
+  var lines = each(settling(), meshing()).lines().map(line => "{line}\n")
+  at = each(2, 4, 5)
+  lines[at] = lines[at].replace(whole, damaged)
+  with_file(lines.join(""), () => {
+    before = run_command("report in")
+    expect before.exit_code == 1 and before.stderr.starts_with("farside: line {at + 1}: ")
+    for time in ["3s", "1m"] { expect run_command("report in --from {time}") == before }
   })
 }
 

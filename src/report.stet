@@ -10,8 +10,13 @@ import ./plan
 import ./plan_advice
 import ./recommendation
 import ./watched { Watched }
+import ./window { Window }
 import ./wording { heading, paragraph }
 import ./workers
+
+pub fn beginning(window: Window) -> Text {
+  "From {wording.seconds(window.first_ms)} into the watch\n"
+}
 
 pub fn of(watched: Watched) -> Text {
   match watched {

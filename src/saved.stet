@@ -10,13 +10,13 @@ pub data Damaged { line_number: Int, reason: Text }
 
 pub data Loaded { watched: Watched, is_cut_short: Bool }
 
-// Reads standard input if there's no file.
-pub fn load(file: Path?) -> Loaded {
+// Reads standard input if there's no file. The window begins `from_ms` into the watch.
+pub fn load(file: Path?, from_ms: Size) -> Loaded {
   var input = io.reader_or_stdin(file), line_number = 1
   {
     job = readings.parse_job(input.read_line() else fail Ended {})
     line_number += 1
-    var seen = watched.from_line(job, input.read_line() else fail Ended {})
+    var seen = watched.from_line(job, input.read_line() else fail Ended {}, from_ms)
     loop {
       began = input.position()
       line = input.read_until('\n') else break

@@ -3,13 +3,17 @@ import ./family { Family }
 import ./history { History }
 import ./ids { Id }
 import ./readings { Job }
+import ./window { Window }
 
 pub type Watched = process(History) | tree(Family)
 
 // `line` is the job's first saved reading.
-pub fn from_line(take job: Job, line: [u8]) -> Watched {
-  if job.tree == true { return :tree(Family(job, readings.parse_tree_reading(line))) }
-  :process(History(job, readings.parse_reading(line)))
+pub fn from_line(take job: Job, line: [u8], from_ms: Size) -> Watched {
+  if job.tree == true {
+    return :tree(Family(job, readings.parse_tree_reading(line), from_ms))
+  }
+
+  :process(History(job, readings.parse_reading(line), from_ms))
 }
 
 // A line that isn't a reading changes nothing.
@@ -17,6 +21,13 @@ pub fn Watched.add_line(edit self, line: [u8]) {
   match edit self {
     :process(history) => history.add(readings.parse_reading(line))
     :tree(family) => family.add(readings.parse_tree_reading(line))
+  }
+}
+
+pub fn Watched.window(self) -> Window {
+  match self {
+    :process(history) => history.window
+    :tree(family) => family.window
   }
 }
 

@@ -1,0 +1,67 @@
+// The files in the owner's cases for `report --from`.
+import ./ids { Id }
+import ./layout { Layout, Node }
+import ./readings { Job, ProcessReading, Reading }
+import ./samples { gib, job, machine, process, reading, region, thread, tree_job, tree_reading }
+import ./threads { Thread }
+
+const two = Layout {
+  nodes: machine([16, 16]).nodes
+    .map(node => Node { ..node, distances: if node.id == 0 { [10, 21] } else { [21, 10] } }),
+}
+
+fn stack(node: Int) -> Text {
+  "7ffd00000000 default stack anon=9 N{node}=9 kernelpagesize_kB=4"
+}
+
+fn file_of(taken: [Reading]) -> Text {
+  Job { ..job(two), name: "sim" }.line() + taken.map(one => one.line()).join("")
+}
+
+fn sim_reading(second: Size, cpus: [Id], ticks: fn(Size) -> Size, sizes: [Int]) -> Reading {
+  seen = List.filled_by(cpus.size, at => {
+    Thread { ..thread(100 + at, cpus[at], ticks(at)), name: "sim" }
+  })
+
+  Reading {
+    ..reading(two, second, seen, [region(sizes), stack(0)]),
+    high_water: sizes.sum() * gib + 9 * 4096,
+  }
+}
+
+// Half of the threads move to node 1 between seconds 2 and 3, and stay there.
+pub fn settling() -> Text {
+  file_of(List.filled_by(6, second => {
+    cpus = List.filled_by(8, at => Id(if second < 3 { at % 4 } else { at }))
+    sim_reading(second, cpus, _ => second * 100, [5, 5])
+  }))
+}
+
+// One thread fills the memory, and the others start at second 2.
+pub fn filling() -> Text {
+  file_of(List.filled_by(5, second => {
+    cpus = List.filled_by(if second < 2 { 1 } else { 8 }, at => Id(at))
+    size = min(2 + second * 4, 10)
+    sim_reading(second, cpus, at => (if at == 0 { second } else { second - 2 }) * 100, [size, 0])
+  }))
+}
+
+// A script runs a mesher, and then two ranks from second 2.
+pub fn meshing() -> Text {
+  half_gib = "7f0000000000 default anon=131072 N0=131072 kernelpagesize_kB=4"
+  script = ProcessReading { ..process(100, [], 0, [half_gib, stack(0)]), name: "run.sh" }
+  lines = List.filled_by(6, second => {
+    children: List<ProcessReading> = if second < 2 {
+      [process(101, [0, 1, 2, 3], second * 100, [region([6, 0]), stack(0)])]
+    } else {
+      [
+        process(102, [0, 1, 2, 3], (second - 2) * 100, [region([10, 0]), stack(0)], rank: 0),
+        process(103, [4, 5, 6, 7], (second - 2) * 100, [region([0, 10]), stack(1)], rank: 1),
+      ]
+    }
+
+    tree_reading(two, second, [script] + children).line()
+  })
+
+  Job { ..tree_job(two), name: "run.sh" }.line() + lines.join("")
+}
