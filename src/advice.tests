@@ -191,6 +191,18 @@ test "and so it does when the job's peak is just too much for one of the nodes" 
   }
 }
 
+test "and when the report begins later, it still fits in the earlier readings" {
+  var commands = 0
+  for seed in 0..300 {
+    job = make_up(u64(seed))
+    for from in 1..job.areas.size {
+      if check_advice(MadeUp { ..job, from }) is not none { commands += 1 }
+    }
+  }
+
+  expect commands >= 100
+}
+
 // Returns the job on nodes whose CPUs may share cores, with threads that may rest, and that may be
 // held to other CPUs at each reading.
 fn with_limits(job: MadeUp, seed: u64) -> MadeUp {

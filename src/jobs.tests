@@ -34,6 +34,7 @@ pub data MadeUp {
   high_water: Int,
   others: List<Int>,       // by node, the memory of other programs
   pools: List<List<Int>>,  // by node, the bytes that are reserved for each of `huge_sizes`
+  from: Size = 0,          // the reading at which the report begins
 }
 
 pub fn Area.is_huge(self) -> Bool { huge_sizes.has(@page_size) }
@@ -149,7 +150,7 @@ pub fn MadeUp.readings(self) -> List<Reading> {
   })
 }
 
-pub fn MadeUp.history(self) -> History { follow(@layout, @readings()) }
+pub fn MadeUp.history(self) -> History { follow(@layout, @readings(), @from * 1000) }
 
 pub fn MadeUp.policy_of(self, area: Area) -> Text {
   if area.policy.is_empty() { @launch_policy } else { area.policy }

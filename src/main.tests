@@ -6,8 +6,9 @@ import server/scenarios {
 }
 import ./jobs { make_up }
 import ./machines { child_files, meminfo, process_files, stat, system_files, system_folder }
-import ./samples { follow, job, machine, reading, region, thread }
+import ./samples { follow, job, machine, reading, region, thread, tree_job }
 import ./startups { filling, meshing, settling }
+import ./trees { make_up_tree }
 
 const two = machine([16, 16])
 
@@ -450,6 +451,19 @@ test "damage is refused as before, on either side of --from" with scenarios {
     before = run_command("report in")
     expect before.exit_code == 1 and before.stderr.starts_with("farside: line {at + 1}: ")
     for time in ["3s", "1m"] { expect run_command("report in --from {time}") == before }
+  })
+}
+
+test "--from 0s only adds a line" (seed: u64) with scenarios {
+  made = make_up(seed)
+  tree = make_up_tree(seed)
+  alone = job(made.layout).line() + made.readings().map(taken => taken.line()).join("")
+  together = tree_job(tree.layout).line() + tree.readings().map(taken => taken.line()).join("")
+  with_file("", () => {
+    for (contents, rest) in [(alone, ""), (together, ""), (together, " --process 102")] {
+      expect report_from(contents, "0s{rest}")
+        == "From 0.0 s into the watch\n" + run_command("report -{rest}", input: contents).stdout
+    }
   })
 }
 

@@ -8,10 +8,15 @@ import ./ids
 // Each placed worker's node, by its pid.
 type Nodes = Map<Int, Size>
 
-fn work(one: Process) -> Int { one.cpus.size * (one.areas.size - 1) }
+fn readings_shown(tree: Tree, one: Process) -> Int {
+  List.filled_by(tree.spare.size, at => at).count(at => at >= tree.from and one.is_in(at))
+}
 
+fn work(tree: Tree, one: Process) -> Int { one.cpus.size * max(readings_shown(tree, one) - 1, 0) }
+
+// For its memory, a process that ended before the report begins is a helper too.
 fn is_helper(tree: Tree, one: Process) -> Bool {
-  tree.processes.any(other => work(other) > work(one) * 10)
+  work(tree, one) == 0 or tree.processes.any(other => work(tree, other) > work(tree, one) * 10)
 }
 
 fn moves(area: Area) -> Bool { area.file is none and area.policy != "bind:0" }
@@ -182,12 +187,15 @@ fn check_no_harm(tree: Tree, nodes: Nodes) {
   }
 }
 
-// Returns the first word of the advice, or "Alone" if there's just one worker.
+// Returns the first word of the advice, or "Alone" if there aren't several workers.
 fn check(tree: Tree) -> Text {
-  written = report.of_family(follow_tree(tree.layout, tree.readings()))
+  written = report.of_family(follow_tree(tree.layout, tree.readings(), tree.from * 1000))
   expect written.contains("\nWorkers\n")
     == (tree.processes.count(one => not is_helper(tree, one)) > 1)
   if not written.contains("\nWorkers\n") { return "Alone" }
+
+  helpers = tree.processes.count(one => is_helper(tree, one) and readings_shown(tree, one) > 0)
+  expect written.lines()[0].contains(" workers and {helpers} helper")
 
   advice = written.cut_text("\nNext launch\n").1 else panic("it's there")
   var told = Nodes(), sizes = List<Text>()
@@ -232,4 +240,15 @@ test "so it is many times over, with each kind of advice" {
   for seed in 0..600 { counts.increment(check(make_up_tree(u64(seed)))) }
   expect counts.keys().sorted() == ["Bind", "No", "Node"]
   expect counts["Bind"] >= 200 and counts["No"] >= 200
+}
+
+test "so it is when the report begins later, even in the earlier readings" {
+  set_time_limit(120s)
+  var counts = Map<Text, Int>()
+  for seed in 0..300 {
+    tree = make_up_tree(u64(seed))
+    for from in 1..tree.spare.size { counts.increment(check(Tree { ..tree, from })) }
+  }
+
+  expect ["Alone", "Bind", "No"].all(advice => counts[advice] >= 50)
 }

@@ -1,3 +1,4 @@
+import random
 import ./ids { Id }
 import ./jobs { MadeUp, make_up }
 import ./layout { HugePool, Layout, Spare }
@@ -496,4 +497,59 @@ test "interleaving that was only seen before the window isn't called a mistake" 
 
 test "a job that has no memory left in the window gets no recommendation" {
   expect report_after_startup([region([8, 0])], []).contains("There's no recommendation")
+}
+
+// Returns the job's readings, in which threads may rest, be missed, or come and go unseen.
+fn unsteady(made: MadeUp, seed: u64) -> List<Reading> {
+  var rng = random.new(seed), taken = made.readings(), ticks = 0
+  for edit one in taken {
+    ticks += rng.below(2000)
+    one.ticks = if rng.chance(0.8) { ticks } else { none }
+    one.threads = one.threads.filter_map(seen => {
+      if rng.chance(0.1) { return none }
+      Thread {
+        ..seen,
+        is_running: rng.chance(0.7),
+        started: if rng.chance(0.2) { ticks } else { 7 },
+      }
+    })
+  }
+
+  taken
+}
+
+test "however much work was done before the window, and wherever, the report is the same" (
+  seed: u64,
+) {
+  made = make_up(seed)
+  for from in 1..made.areas.size {
+    var taken = unsteady(made, seed)
+    expected = text(follow(made.layout, taken, from * 1000))
+
+    // The threads that the earlier readings saw have done more, and have done it on one CPU.
+    earlier =
+      Set.of(taken[..=from].flat_map(one => one.threads).map(seen => (seen.id, seen.started)))
+    for at, edit one in taken {
+      more = min(at, from) * 5000
+      one.ticks = one.ticks.map(ticks => Size(ticks + more * 20))
+      for edit seen in one.threads {
+        if earlier.has((seen.id, seen.started)) { seen.ticks += more }
+        if at < from {
+          seen = Thread { ..seen, cpu: 0, is_running: true, allowed_cpus: id_set("0") }
+        }
+      }
+    }
+
+    expect text(follow(made.layout, taken, from * 1000)) == expected
+  }
+}
+
+test "as far as its findings, it's the report of a watch that began with the window" (seed: u64) {
+  made = make_up(seed)
+  for from in 1..made.areas.size {
+    taken = made.readings()
+    later = taken[from..].map(one => Reading { ..one, after_ms: one.after_ms - from * 1000 })
+    expect as_far_as_findings(follow(made.layout, taken, from * 1000))
+      == as_far_as_findings(follow(made.layout, later))
+  }
 }

@@ -28,6 +28,7 @@ pub data Tree {
   layout: Layout,
   processes: List<Process>,
   spare: List<List<Spare>>,  // by reading and node
+  from: Size = 0,            // the reading at which the report begins
 }
 
 pub fn Process.is_in(self, reading: Int) -> Bool { @first <= reading < @first + @areas.size }
