@@ -84,6 +84,8 @@ pub type History {
   claim @peak.has_nodes(@job.layout.nodes.size) and @peak.total() >= @fullest.bytes.sum()
   // No reading had more memory than the fullest.
   claim every point in @timeline { point.bytes.sum() <= @fullest.bytes.sum() }
+  // No reading before the window has any work.
+  claim every point in @timeline { point.after_ms >= @window.from_ms or point.ticks.sum() == 0 }
 
 // True if the point has the sizes of this reading's regions, each at its own page size.
 pub spec fn Point.counts(self, found: [Region]) -> Bool {
@@ -218,7 +220,11 @@ fn History.record(edit self, reading: Reading, snapshot: Frozen<Snapshot>) {
 
   is_in_window = @window.has(reading.after_ms)
   var seen = List<Sighting>()
-  for thread in reading.threads { seen.push(@follow(thread, is_in_window) else continue) }
+  for thread in reading.threads {
+    invariant is_in_window or seen.is_empty()
+
+    seen.push(@follow(thread, is_in_window) else continue)
+  }
 
   job_used = @follow_job(reading, is_in_window)
   is_solo = is_alone(seen, job_used)
@@ -329,6 +335,19 @@ fn cores_for(used: Ticks, elapsed_ms: Int) -> Size {
 // Returns none before the window, or if it's idle, since an idle thread's CPU is only where it once
 // ran.
 fn History.follow(edit self, thread: Thread, is_in_window: Bool) -> Sighting? {
+  claim if not is_in_window {
+    identical(@tracks, old @tracks) and (fails or result is none)
+  }
+
+  // A thread only has the time that it used since a reading in the window, or since it was new
+  // there.
+  claim if succeeds and result is some(sighting) and sighting.used > 0 {
+    match (old @last_seen).get((thread.id, thread.started)) {
+      some(last) => last.counter.is_in_window and sighting.used == thread.ticks - last.counter.ticks
+      none => @window.readings > 0 and sighting.used == thread.ticks
+    }
+  }
+
   is_new = not @window.is_empty() and not @last_seen.has((thread.id, thread.started))
 
   // A thread that was there before the watch began didn't use its time during the watch.
