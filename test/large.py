@@ -54,3 +54,8 @@ with open("readings", "w") as file:
 report = subprocess.check_output([os.environ["PROGRAM"], "report", "readings"], text=True, timeout=60)
 assert "MISTAKE: memory looks claimed by one startup thread" in report, report
 assert "numactl --cpunodebind=0-63 --interleave=0-63 COMMAND" in report, report
+
+command = [os.environ["PROGRAM"], "report", "readings", "--from", "5s"]
+later = subprocess.check_output(command, text=True, timeout=60)
+assert later.startswith("From 5.0 s into the watch\nsolver (pid 1000): 5 readings over 4.0 s"), later
+assert "numactl --cpunodebind=0-63 --interleave=0-63 COMMAND" in later, later

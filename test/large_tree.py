@@ -55,7 +55,14 @@ def report(node_count, ranks, readings):
             spare = [{"free": 400 * GIB, "file_cache": GIB}] * node_count
             print(json.dumps({"after_ms": second * 1000, "spare": spare, "processes": processes}), file=file)
 
-    return subprocess.check_output([os.environ["PROGRAM"], "report", "readings"], text=True, timeout=60)
+    command = [os.environ["PROGRAM"], "report", "readings"]
+    whole = subprocess.check_output(command, text=True, timeout=60)
+
+    # The ranks work steadily, so the rest of the run gets the same rows and the same plan.
+    later = subprocess.check_output(command + ["--from", "5s"], text=True, timeout=60)
+    assert later.startswith(f"From 5.0 s into the watch\nsolver (pid 100): {readings - 5:,} readings"), later
+    assert later.partition("\nWorkers\n")[2] == whole.partition("\nWorkers\n")[2], later
+    return whole
 
 
 wide = report(node_count=64, ranks=4096, readings=10)
