@@ -20,7 +20,7 @@
 8. I'm never told to bind to one node a job whose recorded peak wouldn't fit there, if it may use
    another.
 9. If I follow all of a plan's commands, no node gets more busy threads than it has cores, or more
-   memory than it has room for.
+   memory than it has room for. With `--from`, threads are busy only if they are from TIME on.
 10. Nothing from a process's environment is ever saved or shown, except its rank.
 11. Work that was done before the TIME of `--from` never counts in what I'm shown.
 12. `--from 0s` only adds the line that begins "From".

@@ -13,6 +13,7 @@ Build it with `stet build`, which writes tmp/main, and install that as `farside`
     farside watch PID --tree                              # a script or mpirun, and all it starts
     farside report run.jsonl                              # the same report, on any machine
     farside report run.jsonl --process PID                # one process, as far as its findings
+    farside report run.jsonl --from 2m                    # the rest of the run, after its startup
     farside report examples/startup.jsonl                 # made-up readings; there are three more
 
 A watch also ends, with its report, when the job ends or you press Ctrl-C. Watching from launch
@@ -65,8 +66,17 @@ together. For examples/ranks.jsonl, that's:
 A rank comes from OMPI_COMM_WORLD_RANK, PMI_RANK or SLURM_PROCID. Nothing else in a process's
 environment is saved or shown.
 
-The exit code is 0 for any report, 1 if something couldn't be read or saved or `--process` names a
-process that isn't in the readings, and 2 for a wrong command line.
+`--from TIME` reports on the readings at or after TIME, which is measured from the beginning of the
+watch, even with `--process`. It's written as for `--for`, and may be `0s`. Work, busy threads and
+the tables begin with the first of those readings, and a process that ended before it has no row or
+command. The next launch goes through the startup again, so it still has room for the memory in the
+earlier readings. For examples/startup.jsonl, `--from 4s` begins:
+
+    From 4.0 s into the watch
+    heat3d (pid 4100): 5 readings over 4.0 s, with up to 8 busy threads
+
+The exit code is 0 for any report, and 2 for a wrong command line. It's 1 if something couldn't be
+read or saved, `--process` names a process that isn't in the readings, or `--from` is after the last.
 
 ## Limits
 
@@ -103,6 +113,11 @@ With `--tree`:
   threads of each of its node's cores busy, though its row shows just the cores that it has now.
 - Workers' recorded peaks are added up only if the watch missed them. NOTES.md has the rule.
 
+With `--from`:
+- Cores are only found for the threads that were busy from then on, so the startup may be short of them.
+- A finding that says "before the watch began" means before the report's first reading.
+- A thread that no reading up to that one caught is taken to have started after it.
+
 ## What's proved, and what isn't
 
 Proved:
@@ -125,8 +140,10 @@ Proved:
   programs is only tested.
 - Filling nodes in turn gives none any memory until those before it are full, and only the last can
   get more than its room. Working out the room and the order is only tested.
-- A job that's seen working, on a machine with several nodes, gets a recommendation if they hold its
-  fullest reading, if only to launch it as before.
+- A job that's seen working and with memory, on a machine with several nodes, gets a recommendation if
+  they hold its fullest reading, if only to launch it as before.
+- With `--from`, no reading before TIME is counted as having any work. "Any reading" above still means
+  any in the whole watch. That no earlier work gets into a later reading is only tested.
 - No interleaved region is among those blamed for a mistake, and a job whose own memory is all
   interleaved is never found to have made one. Recognizing a policy by its name is only tested.
 - Remembering that a region was interleaved changes nothing but its policy, from default or local to
@@ -146,6 +163,7 @@ Checked on every run:
 - In any one reading, the workers that a plan binds to a node have no more busy threads than it has
   cores. The ordinary memory that they could bring, with their missed peaks, is within its room, and
   no size in the plan is more than its node holds. It's proved that every plan has passed this check.
+  With `--from`, the threads are those that were busy from then on.
 
 Only tested:
 - That a recommendation also fits beside other programs and in the pools of huge pages, and that its
@@ -158,6 +176,8 @@ Only tested:
 - That no thread is named as having touched a page. A finding holds either regions or threads, and
   never both, and renaming the threads changes only the lines that say where they ran.
 - That saved readings give the same report as the watch.
+- That changing the work before `--from` changes nothing in a process's report, that `--from 0s` only
+  adds a line, and which processes are left out.
 - How much room a whole job has, and that a plan also leaves enough for helpers, cached files, regions
   with their own policies and huge pages. So is which node each worker gets, and that there's a plan
   whenever the rules give one. The tests compare hundreds of made-up jobs with a plain model, and carry
