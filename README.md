@@ -120,10 +120,24 @@ With `--from`:
 
 ## What's proved, and what isn't
 
-Proved:
+REVIEWS.md lists the known bugs, which are in parts that aren't proved.
+
+Proved of the readings and the findings:
 - In every reading, the bytes on each node are the sum of each region's pages there times that
   region's own page size. Reading those numbers from the kernel's text is only tested, and so are
   the sizes as they're printed.
+- With `--from`, a process's readings before TIME are counted as having no work. Working out which
+  readings those are, and keeping their work out of the later ones, are only tested.
+- No interleaved region is among those blamed for a mistake, and a job whose own memory is all
+  interleaved is never found to have made one. Recognizing a policy by its name is only tested.
+- Remembering that a region was interleaved changes nothing but its policy, from default or local to
+  an interleaved one. Which regions that happens to is only tested, against a plain model.
+- A watch creates at most one file, and none without `--save`. If it succeeds, it has added to that
+  file once for each reading that it reports on. What it wrote there is only tested.
+
+Proved of the recommendation for one process. In a tree with one worker, "the job" here is just that
+worker: **the other processes' memory isn't counted**, even a mesher's that `--from` leaves out. "Any
+reading" means any in the whole watch, even with `--from`.
 - Every placement counts at least as much memory as any one reading had. One that moves memory also
   counts at least the kernel's record of the job's peak, and its total is exactly the fullest reading,
   plus the missed peak, plus the figure in "That allows…". Printing those figures is only tested.
@@ -131,7 +145,7 @@ Proved:
   reading had there in cached files, and in regions with policies of their own. At least as much as
   any reading could move goes to the nodes that it names, which have memory and are in the fullest
   reading's cpuset. Interleaved shares are equal, to within a byte and one huge page of each size.
-  Telling the launch's policy from a region's own, and which policies follow threads, is only tested.
+  Recognizing cached files, the launch's policy and the policies that follow threads is only tested.
 - A recommended command ends with the option for those nodes: `--interleave` with all of them,
   `--membind` if it fills just one, or `--preferred` with the first of several. Writing a set of
   nodes as "0-2,5", and putting the command and the table of sizes in the report, are only tested.
@@ -140,30 +154,27 @@ Proved:
   programs is only tested.
 - Filling nodes in turn gives none any memory until those before it are full, and only the last can
   get more than its room. Working out the room and the order is only tested.
-- A job that's seen working and with memory, on a machine with several nodes, gets a recommendation if
-  they hold its fullest reading, if only to launch it as before.
-- With `--from`, no reading before TIME is counted as having any work. "Any reading" above still means
-  any in the whole watch. That no earlier work gets into a later reading is only tested.
-- No interleaved region is among those blamed for a mistake, and a job whose own memory is all
-  interleaved is never found to have made one. Recognizing a policy by its name is only tested.
-- Remembering that a region was interleaved changes nothing but its policy, from default or local to
-  an interleaved one. Which regions that happens to is only tested, against a plain model.
-- A plan binds every worker once, to a node that has memory and is in its cpuset. That node has room
-  for its recorded peak, and is no smaller, unless it may use no other. Printing the commands, and
-  telling workers from helpers, are only tested.
-- A watch creates at most one file, and none without `--save`. If it succeeds, it has added to that
-  file once for each reading that it reports on. What it wrote there is only tested.
+- On a machine with several nodes, a job always gets a recommendation if it's seen working, has memory,
+  and its fullest reading fits the nodes. That may just be to launch it as before.
+
+Proved of a plan for several workers:
+- It binds every worker once, to a node that has memory and is in the cpuset of the worker's fullest
+  reading. Telling workers from helpers, and printing the commands, are only tested.
+- Unless the worker may use no other node, its recorded peak, taken alone, fits that node's size and
+  room. Helpers' peaks aren't checked, and `--from` treats a process that it leaves out as a helper.
 
 Checked by the compiler: the program uses no network, runs nothing, and can write only the new file
 that `--save` names. `report` writes no file.
 
 Checked on every run:
-- A recommendation never puts more memory on a node than it holds. It's proved that nothing is
-  recommended without passing this check, and that the sizes it checks are those described above.
+- A recommendation for one process never puts more of its memory on a node than the node holds. It's
+  proved that nothing is recommended without passing this check, and that the sizes it checks are those
+  described above.
 - In any one reading, the workers that a plan binds to a node have no more busy threads than it has
   cores. The ordinary memory that they could bring, with their missed peaks, is within its room, and
   no size in the plan is more than its node holds. It's proved that every plan has passed this check.
-  With `--from`, the threads are those that were busy from then on.
+  With `--from`, the threads are those that were busy from then on. That the plan's sizes leave nothing
+  out, and which workers are in each reading, are only tested.
 
 Only tested:
 - That a recommendation also fits beside other programs and in the pools of huge pages, and that its
