@@ -1,12 +1,7 @@
 # Notes
 
 ## Open questions
-- With `--from`, should the next launch still have room for the memory before TIME? The ticket doesn't
-  say. Here it does, by rules 3 and 9, since that launch goes through its startup too. So a mesher
-  with no row or command can still show in a plan's sizes, or leave no plan.
-- With `--from`, does rule 9 cover threads that were only busy before TIME? Rule 11 forbids counting
-  them, and the ticket counts busy threads from TIME. Here rule 11 wins, so a node may have more busy
-  threads than cores during the startup.
+None.
 
 ## Rules that must always hold
 1. Every size that I'm shown counts each region's pages at that region's own page size.
@@ -146,6 +141,9 @@ With `report --from TIME`:
 - The memory that the next launch needs, the room for it, and which regions were seen interleaved
   still come from the whole watch. There's no recommendation if none of those readings has memory.
 - A process that's in none of them has no row or command, isn't counted as a worker or a helper, and
-  is unknown to `--process`. A plan leaves room for its memory as for a helper's.
+  is unknown to `--process`. A plan leaves room for its memory as for a helper's, since the next launch
+  goes through its startup too. So it can still show in a plan's sizes, or leave no plan.
+- Threads that were only busy before TIME need no cores, so a node may have more busy threads than
+  cores during the startup.
 - The title of the workers' table still names PID. If there's no worker and PID is in none of those
   readings, the report is that of the lowest pid that's in any of them.
