@@ -1,5 +1,6 @@
 // Whole reports on trees that have one worker.
 import ./cases { launcher, server, solver }
+import ./crowds { make_up_crowd }
 import ./readings { ProcessReading }
 import ./report
 import ./samples { watch_tree }
@@ -53,4 +54,16 @@ test "a lone worker isn't sent to the node that a mesher had while it was alive"
         node 0  7.0 GiB  of  16.0 GiB
 
     """
+}
+
+test "a binding never overfills a node, whatever the job's other processes have and share" {
+  set_time_limit(120s)
+  worker_count = each<Size>(1, 2)
+  var bound = 0
+  for seed in 0..3000 {
+    crowd = make_up_crowd(u64(seed), worker_count)
+    if crowd.check_bindings(report.of_family(crowd.family())) { bound += 1 }
+  }
+
+  expect bound >= 300
 }
