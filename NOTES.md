@@ -1,12 +1,14 @@
 # Notes
 
 ## Open questions
-None.
+- Should a command also have room for the helpers that its worker starts, which inherit its binding?
+  The readings don't say who started whom, and the ticket allows for the others on the nodes where
+  they were. So that's what's done, even if the worker is PID.
 
 ## Rules that must always hold
 1. Every size that I'm shown counts each region's pages at that region's own page size.
 2. I'm never told to put more memory on a node than it holds.
-3. A placement never fits by leaving some of my job's memory out.
+3. A placement never fits by leaving some of my job's memory out, such as another of its processes.
 4. Memory that I interleaved on purpose is never called a mistake. Nor is memory that the watch saw
    interleaved, and that's still evenly spread.
 5. I'm never told which thread touched a page, because nothing in the readings says so.
@@ -101,9 +103,18 @@ A job of many processes:
   and its work count from there. `--process PID` prints it as far as its Findings, for the latest
   process with that pid, and exits 1 if there's none. It also takes a file of one process.
 - A worker did work, at least 10% of the busiest process's. The rest are helpers. With one worker the
-  job's report is that worker's own, and with none it's PID's.
+  job's report is that worker's own, but with less room. With none it's PID's.
 - Otherwise each worker has a row, in order of pid, with the memory, cores needed, work and mistakes of
   its own report. "Wandered" is before or during the watch. A machine with one node gets no plan.
+
+A lone worker:
+- Its room on each node, and in each pool of huge pages, allows for the most that the other processes
+  had there in any one reading from its first to its last, even before the TIME of `--from`. Other
+  programs count as they were when the worker was fullest. Its sizes are its own.
+- A cached file counts once, as in a plan. So does memory that the others already shared when the
+  worker was fullest, for as long as they and the worker keep it. Other shared memory counts in full
+  for each process.
+- Unless the worker is PID, any command is followed by "This command and its sizes are for…".
 
 Plans:
 - If any worker was launched interleaved, the advice is to launch as before.

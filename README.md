@@ -63,6 +63,9 @@ together. For examples/ranks.jsonl, that's:
         ranks 0-1  numactl --cpunodebind=0 --membind=0 COMMAND
         ranks 2-3  numactl --cpunodebind=1 --membind=1 COMMAND
 
+If there's just one worker, the report is that worker's. Its command leaves room for what the other
+processes had while it was alive, and unless the worker is PID, the report says whose command it is.
+
 A rank comes from OMPI_COMM_WORLD_RANK, PMI_RANK or SLURM_PROCID. Nothing else in a process's
 environment is saved or shown.
 
@@ -107,7 +110,10 @@ With `--tree`:
   first seen. Its work counts from its first reading, so one that's seen just once is a helper.
 - A descendant that may not be read is left out with a warning, and counts as another program. If
   /proc hides other users' processes, it's left out without one, and so are its descendants.
-- A plan takes the stages of a job to overlap only as they did in the readings. Helpers get no cores.
+- The stages of a job are taken to overlap only as they did in the readings. Helpers get no cores, and
+  their memory is taken to stay where it was, though one that a worker starts inherits its binding.
+- Beside a lone worker, a process that shares as much memory at two times is taken to have the same
+  pages. A peak of such a process that the watch missed isn't allowed for.
 - Workers are placed in turn and never moved, so there may be no plan where another order has one.
 - A plan needs a core for every busy thread. So there may be none if a worker keeps both hardware
   threads of each of its node's cores busy, though its row shows just the cores that it has now.
@@ -136,7 +142,7 @@ Proved of the readings and the findings:
   file once for each reading that it reports on. What it wrote there is only tested.
 
 Proved of the recommendation for one process. In a tree with one worker, "the job" here is just that
-worker: **the other processes' memory isn't counted**, even a mesher's that `--from` leaves out. "Any
+worker, and leaving room for the other processes is only tested. "Any
 reading" means any in the whole watch, even with `--from`.
 - Every placement counts at least as much memory as any one reading had. One that moves memory also
   counts at least the kernel's record of the job's peak, and its total is exactly the fullest reading,
@@ -193,6 +199,8 @@ Only tested:
   with their own policies and huge pages. So is which node each worker gets, and that there's a plan
   whenever the rules give one. The tests compare hundreds of made-up jobs with a plain model, and carry
   out the printed commands on each reading.
+- That a lone worker's binding, or a plan, leaves room for the job's other processes. The tests carry
+  out the commands on thousands of made-up jobs whose real pages are known.
 - Which processes are in a tree, and that only a rank is kept from an environment. Its bytes go to one
   function, which returns a number. Being denied a process has only been tried on a simulated disk.
 

@@ -20,11 +20,17 @@ table title(kind: Kind) -> Str {
   :own_data    => "Threads fill own data"
 }
 
-// `allowed` is the CPUs that the job's threads may use now.
-pub fn text(layout: Layout, needs: Footprint, comparison: Comparison, allowed: IdSet) -> Text {
+// `allowed` is the CPUs that the job's threads may use now. `scope` follows any command.
+pub fn text(
+  layout: Layout,
+  needs: Footprint,
+  comparison: Comparison,
+  allowed: IdSet,
+  scope: Text?,
+) -> Text {
   comparison_table(layout, comparison)
     + heading("Next launch")
-    + next_launch(layout, needs, comparison, allowed)
+    + next_launch(layout, needs, comparison, allowed, scope)
 }
 
 fn comparison_table(layout: Layout, comparison: Comparison) -> Text {
@@ -66,13 +72,20 @@ fn remark(layout: Layout, comparison: Comparison, placement: Placement) -> Text 
   }
 }
 
-fn next_launch(layout: Layout, needs: Footprint, comparison: Comparison, allowed: IdSet) -> Text {
+fn next_launch(
+  layout: Layout,
+  needs: Footprint,
+  comparison: Comparison,
+  allowed: IdSet,
+  scope: Text?,
+) -> Text {
   chosen = comparison.recommended
     else return paragraph("None of these placements fits the machine, so none is recommended.")
 
   var parts: List<Text> = [paragraph(instruction(layout, needs, chosen))]
   launch = command(layout, chosen)
   if launch is some(line) { parts.push("    {line}\n") }
+  if launch is not none and scope is some(words) { parts.push(paragraph(words)) }
   if chosen.kind is not :as_now { parts.push(expected_memory(layout, needs, chosen)) }
 
   own_data = comparison.best_of_each_kind.first_where(placement => placement.kind == :own_data)

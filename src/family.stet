@@ -14,6 +14,7 @@ pub type Member {
   pub readonly rank: Id?,
   // The most of each part that any reading had, and that no launch would move.
   pub readonly staying: Holding = Holding {},
+  pub readonly fullest_at: Size = 0,  // where its fullest reading is in the family's timeline
   last_holding: Holding = Holding {},
   first_ms: Size,
 }
@@ -69,6 +70,10 @@ pub fn Family.add(edit self, take reading: TreeReading) {
     present.push(Presence { member: at, changes: member.last_holding.changes_to(now) })
     member.last_holding = now
     member.staying.raise_to(holding.staying(snapshot))
+    if snapshot.bytes.sum() == member.history.fullest.bytes.sum() {
+      member.fullest_at = @timeline.size
+    }
+
     snapshots.push(snapshot)
   }
 
@@ -107,6 +112,33 @@ fn Family.follow(
   (at, @members[at].history.fullest)
 }
 
+// Returns what each of a reading's processes has, by its position in `members`.
+pub fn Family.holdings_at(self, reading: Size) -> Map<Size, Holding> {
+  var holdings = Map.of(@timeline[reading], process => (process.member, Holding {}))
+  for present in @timeline[..=reading] {
+    for process in present {
+      if edit holdings.get(process.member) is some(held) { held.apply(process.changes) }
+    }
+  }
+
+  holdings
+}
+
+// Visits the readings from a member's first to its last, even one that missed it. `visit` is given
+// the members that are there, and every member's latest holding.
+pub fn Family.each_reading_during(self, member: Size, visit: fn(Set<Size>, [Holding])) {
+  last = @timeline.find_last_where(present => present.any(process => process.member == member))
+    else panic("a member is in a reading")
+
+  var holdings = List.filled(@members.size, Holding {}), has_begun = false
+  for present in @timeline[..=last] {
+    for process in present { holdings[process.member].apply(process.changes) }
+    members = Set.of(present.map(process => process.member))
+    has_begun = has_begun or members.has(member)
+    if has_begun { visit(members, holdings) }
+  }
+}
+
 // Returns the workers' positions in `members`, in order of pid.
 pub fn Family.workers(self) -> List<Size> {
   work = @members.map(member => member.history.ticks().sum())
@@ -115,6 +147,11 @@ pub fn Family.workers(self) -> List<Size> {
     .filled_by(work.size, at => Size(at))
     .filter(at => work[at] > 0 and work[at] * 100 >= most * worker_percent)
     .sorted_by(at => @members[at].history.job.pid)
+}
+
+// True if this member is the process that the watch was given, and not a later one with its pid.
+pub fn Family.is_root(self, member: Size) -> Bool {
+  @members.find_where(other => other.history.job.pid == @job.pid) == member
 }
 
 // Returns the process that the watch was given, or the first of the rest if that was farside.

@@ -5,6 +5,7 @@ import ./distance { Memory }
 import ./history { History, Snapshot }
 import ./layout { Layout }
 import ./regions { PageSize, Policy, Region }
+import ./room { Room }
 
 // A pool, and the room for it. Counting in units keeps a huge page from being split between nodes.
 data Lot {
@@ -69,13 +70,20 @@ pub spec fn Footprint.is_of(self, history: History) -> Bool {
 pub fn of(history: History) -> Footprint {
   claim result.is_of(history)
 
+  within(history, own_room(history))
+}
+
+// `room` is by node.
+pub fn within(history: History, room: [Room]) -> Footprint {
+  claim result.is_of(history)
+
   layout = history.job.layout
   snapshot = history.settled
   peak = history.peak
 
   unseen_bytes = Size(max(history.high_water - peak.ordinary.bytes, 0))
-  lots = [lot_of(history, peak.ordinary, peak.ordinary.moving + unseen_bytes)]
-    + peak.huge.map(pool => lot_of(history, pool, pool.moving))
+  lots = [lot_of(layout, room, peak.ordinary, peak.ordinary.moving + unseen_bytes)]
+    + peak.huge.map(pool => lot_of(layout, room, pool, pool.moving))
 
   prove lots.sum(lot => lot.movable * lot.unit) == peak.moving() + unseen_bytes
   prove lots.sum(lot => lot.total()) == peak.total() + unseen_bytes
@@ -84,10 +92,10 @@ pub fn of(history: History) -> Footprint {
     launch_policy: snapshot.launch_policy,
     unseen_bytes,
     allowance: peak.bytes_needed() - history.fullest.bytes.sum(),
-    whole_room: ordinary_room(layout, history.fullest),
+    whole_room: room.map(there => Int(there.ordinary)),
     lots,
     lots_now: snapshot.demand.pools()
-      .map(pool => lot_of(history, pool, pool.bytes - pool.staying.sum())),
+      .map(pool => lot_of(layout, room, pool, pool.bytes - pool.staying.sum())),
     fixed_mixed: mixed_bytes(layout, snapshot, region => {
       demand.has_own_policy(region, snapshot.launch_policy)
     }),
@@ -107,24 +115,30 @@ fn mixed_bytes(layout: Layout, snapshot: Snapshot, counts: fn(Region) -> Bool) -
   bytes
 }
 
-fn lot_of(history: History, pool: Pool, moving: Int) -> Lot {
+fn lot_of(layout: Layout, room: [Room], pool: Pool, moving: Int) -> Lot {
   claim result.unit == pool.unit and result.staying == pool.staying
   claim if moving % pool.unit == 0 { result.movable * result.unit == moving }
-  claim result.movable * result.unit >= moving and result.room.size == history.job.layout.nodes.size
+  claim result.movable * result.unit >= moving and result.room.size == layout.nodes.size
 
-  layout = history.job.layout
-  room = if pool.unit == 1 {
-    ordinary_room(layout, history.fullest)
-  } else {
-    huge_room(layout, history.fullest, pool.unit)
-  }
-
+  whole =
+    room.map(there => Int(if pool.unit == 1 { there.ordinary } else { there.for_huge(pool.unit) }))
   Lot {
     unit: pool.unit,
     staying: pool.staying,
     movable: moving.ceil_div(pool.unit),
-    room: layout.all().map(node => max(room[node] - pool.staying[node], 0) / pool.unit),
+    room: layout.all().map(node => max(whole[node] - pool.staying[node], 0) / pool.unit),
   }
+}
+
+// Returns the room by node for a process that has no others to allow for.
+fn own_room(history: History) -> List<Room> {
+  layout = history.job.layout
+  ordinary = ordinary_room(layout, history.fullest)
+  huge = history.peak.huge.map(pool => (pool.unit, huge_room(layout, history.fullest, pool.unit)))
+  layout.all().map(node => Room {
+    ordinary: ordinary[node],
+    huge: Map.of(huge, ((page_size, bytes)) => (page_size, i128(bytes[node]))),
+  })
 }
 
 fn ordinary_room(layout: Layout, snapshot: Snapshot) -> List<Int> {
@@ -142,13 +156,10 @@ fn ordinary_room(layout: Layout, snapshot: Snapshot) -> List<Int> {
   })
 }
 
-fn huge_room(layout: Layout, snapshot: Snapshot, page_size: Int) -> List<Int> {
+fn huge_room(layout: Layout, snapshot: Snapshot, page_size: PageSize) -> List<Int> {
   members = snapshot.regions.filter(region => demand.unit_of(region) == page_size)
   held = regions.bytes_by_node(members, layout.size())
-  layout.all().map(node => {
-    pool = snapshot.spare[node].huge_pools.first_where(pool => pool.page_size == page_size)
-    held[node] + (pool?.free else 0)
-  })
+  layout.all().map(node => held[node] + snapshot.spare[node].free_huge(page_size))
 }
 
 // True if `bytes` has all of the job, and is what each node would have after this division.

@@ -10,6 +10,8 @@ pub type Part =
   | own         // those of them that aren't a cached file's
   | file(Text)  // those that are this file's
   | huge(PageSize)
+  // those of `own`, with a size of 1, or of `huge`, that another process may map too
+  | shared(PageSize)
 
 pub data Holding { bytes: Map<(Size, Part), ByteCount> = Map() }  // by node and part
 
@@ -30,6 +32,10 @@ fn count(snapshot: Snapshot, is_counted: fn(Region) -> Bool) -> Holding {
       cached = region.cached_on(node)
       bytes = if is_whole { region.bytes_on(node) } else { cached }
       if bytes == 0 { continue }
+      if is_whole and region.sharers > 1 {
+        holding.add(node, :shared(demand.unit_of(region)), bytes - cached)
+      }
+
       if region.backing == :huge_pool {
         holding.add(node, :huge(region.page_size), bytes)
         continue

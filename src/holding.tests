@@ -17,6 +17,7 @@ test "a file's mappings are added up, and written pages may be on any of their n
       ((1, :ordinary), 14 * 4096),
       ((1, :file("/mesh")), 2 * 4096),
       ((1, :own), 13 * 4096),
+      ((1, :shared(1)), 10 * 4096),
       ((1, :huge(2 << 20)), 2 << 20),
     ])
 }

@@ -67,6 +67,10 @@ pub data Spare {
   huge_pools: List<HugePool> = [],
 }
 
+pub fn Spare.free_huge(self, page_size: PageSize) -> ByteCount {
+  @huge_pools.first_where(pool => pool.page_size == page_size)?.free else 0
+}
+
 // The kernel needs some of each node for itself, and for the job's page tables.
 const reserved_percent = 2
 

@@ -1,9 +1,10 @@
 // Whole reports on trees that have one worker.
 import ./cases { launcher, server, solver }
 import ./crowds { make_up_crowd }
+import ./ids { Id }
 import ./readings { ProcessReading }
 import ./report
-import ./samples { watch_tree }
+import ./samples { gib, watch_tree }
 
 test "a lone worker isn't sent to the node that a mesher had while it was alive" {
   family = watch_tree(server, 7, second => {
@@ -66,4 +67,73 @@ test "a binding never overfills a node, whatever the job's other processes have 
   }
 
   expect bound >= 300
+}
+
+test "processes whose own memory never changes, or that end first, leave the report as it was" (
+  seed: u64,
+) {
+  var crowd = make_up_crowd(seed, worker_count: 1)
+  last = crowd.mapped[crowd.mapped.size - 1].map((pid, blocks) => {
+    (pid, blocks.filter(block => pid == 101 or block.kind != :input))
+  })
+
+  for edit mapped in crowd.mapped {
+    if mapped.has(101) { mapped = Map.of_pairs(last) }
+  }
+
+  family = crowd.family()
+  expect report.of_family(family).replace("\n  {scope}\n", "")
+    == report.text(family.members[family.workers()[0]].history)
+}
+
+const scope =
+  "This command and its sizes are for solver (pid 101) alone, and not for mpirun (pid 100)."
+
+// Returns the worker's room in GiB, of 15.68 on each node. The others are those at each second.
+fn room_beside(
+  others: [List<ProcessReading>],
+  files: [Text] = [],
+  missed_at: Size? = none,
+) -> List<i128> {
+  family = watch_tree(server, others.size, second => {
+    worker = solver(101, [0], second * 100, [2, 0], others: files)
+    if second == missed_at { others[second] } else { others[second] + [worker] }
+  })
+
+  room_for(family, family.workers()[0]).map(there => there.ordinary / gib)
+}
+
+test "each node allows for the most that the others had there at once" {
+  (first, second) = (solver(102, [], 0, [3, 5]), solver(103, [], 0, [4, 1]))
+  expect room_beside([[first], [second], []]) == [11, 10]
+  expect room_beside([[first], [second], [first, second]]) == [8, 9]
+  expect room_beside([[], [first], []], missed_at: 1) == [12, 10]
+}
+
+test "their cached files take room, unless the worker maps them too" {
+  mesh = "7e00 default file=/mesh N1=4 kernelpagesize_kB=1048576"
+  reader = solver(102, [], 0, [0, 1], others: [mesh])
+  expect room_beside([[reader], []]) == [15, 10]
+  expect room_beside([[reader], []], files: [mesh]) == [15, 14]
+}
+
+test "only a command for another process than PID says whose it is" {
+  (pid, cpus, is_said) =
+    each<(Id, List<Id>, Bool)>((101, [4], true), (100, [4], false), (101, [0], false))
+
+  written = report.of_family(watch_tree(server, 2, second => {
+    [solver(201 - pid, [], 0, [1, 0]), solver(pid, cpus, second * 100, [2, 0])]
+  }))
+
+  expect written.contains("COMMAND") == (cpus == [4])
+  expect written.contains("This command") == is_said
+}
+
+test "a later process with PID's number isn't PID" {
+  family = watch_tree(server, 3, second => {
+    if second == 0 { return [launcher("run.sh")] }
+    [ProcessReading { ..solver(100, [4], second * 100, [2, 0]), started: 8, name: "solver" }]
+  })
+
+  expect report.of_family(family).contains("for solver (pid 100) alone, and not for run.sh")
 }

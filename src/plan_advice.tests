@@ -97,6 +97,8 @@ test "a script's one worker gets all of its own report" {
 
         numactl --cpunodebind=0-1 --interleave=0-1 COMMAND
 
+      This command and its sizes are for solver (pid 101) alone, and not for run.sh (pid 100).
+
       At its fullest, it would use:
         node 0  5.0 GiB  of  16.0 GiB
         node 1  5.0 GiB  of  16.0 GiB

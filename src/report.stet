@@ -3,8 +3,9 @@ import ./advice
 import ./diagnosis
 import ./family { Family }
 import ./findings
-import ./footprint
+import ./footprint { Footprint }
 import ./history { History }
+import ./lone
 import ./overview
 import ./plan
 import ./plan_advice
@@ -25,14 +26,26 @@ pub fn of(watched: Watched) -> Text {
   }
 }
 
-pub fn text(history: History) -> Text {
+pub fn text(history: History) -> Text { of_process(history, footprint.of(history), scope: none) }
+
+fn of_lone_worker(family: Family, worker: Size) -> Text {
+  history = family.members[worker].history
+  scope = "This command and its sizes are for {history.job.name} (pid {history.job.pid}) alone, "
+    + "and not for {family.root().history.job.name} (pid {family.job.pid})."
+
+  needs = footprint.within(history, lone.room_for(family, worker))
+  of_process(history, needs, if family.is_root(worker) { none } else { scope })
+}
+
+fn of_process(history: History, needs: Footprint, scope: Text?) -> Text {
+  proved require needs.is_of(history)
+
   layout = history.job.layout
   if layout.size() == 1 { return as_far_as_findings(history) }
 
   found = diagnosis.of(history)
-  needs = footprint.of(history)
   next_launch = if recommendation.compare(history, needs, found) is some(comparison) {
-    advice.text(layout, needs, comparison, history.allowed_cpus())
+    advice.text(layout, needs, comparison, history.allowed_cpus(), scope)
   } else {
     heading("Next launch") + paragraph("There's no recommendation until the job is seen at work.")
   }
@@ -48,7 +61,7 @@ pub fn as_far_as_findings(history: History) -> Text {
 pub fn of_family(family: Family) -> Text {
   busy = family.workers()
   if busy.is_empty() { return text(family.root_or_survivor().history) }
-  if busy is [only] { return text(family.members[only].history) }
+  if busy is [only] { return of_lone_worker(family, only) }
 
   seen = workers.text(family, busy)
   if family.job.layout.size() == 1 { return seen + one_node_findings() }

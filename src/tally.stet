@@ -24,6 +24,7 @@ fn Tally.add(edit self, part: Part, bytes: ByteCount) {
     :ordinary => @unshared += bytes
     :own => @own += bytes
     :huge(page_size) => @huge.get_or_insert(page_size, 0) += bytes
+    :shared(_) => {}
     :file(path) => {
       edit most = @files.get_or_insert(path, 0)
       @cached += max(bytes - most, 0)

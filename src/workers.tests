@@ -41,7 +41,7 @@ test "each worker has a row, with the figures and mistakes of its own report" {
     """
 }
 
-test "with one worker, the report is that worker's own" {
+test "with one worker, the report is that worker's own, and says whose command it has" {
   family = watch_tree(two, 2, second => {
     [
       process(100, [0], second, [region([1, 0])]),
@@ -50,7 +50,9 @@ test "with one worker, the report is that worker's own" {
   })
 
   written = report.of_family(family)
-  expect written == report.text(family.members[1].history)
+  scope = "This command and its sizes are for solver (pid 101) alone, and not for mpirun (pid 100)."
+  expect written
+    == report.text(family.members[1].history).replace("COMMAND\n", "COMMAND\n\n  {scope}\n")
   expect written.starts_with("solver (pid 101)") and written.contains("--membind=0 COMMAND")
 }
 
