@@ -1,0 +1,65 @@
+// Jobs that map files which have been deleted.
+import ./cases { launcher, server, solver }
+import ./layout { Spare }
+import ./readings { TreeReading }
+import ./report
+import ./samples { follow_tree, gib }
+
+// Each rank has 1 GiB on node 0, and a file of 6 GiB on one of `nodes`. The nodes have these GiB
+// free and cached.
+fn report_on_ranks(nodes: [Int], spare: [(Int, Int)]) -> Text {
+  report.of_family(follow_tree(server, List.filled_by(2, second => TreeReading {
+    after_ms: second * 1000,
+    spare: spare.map(((free, cached)) => Spare { free: free * gib, file_cache: cached * gib }),
+    processes: [launcher("mpirun")] + List.filled_by(nodes.size, rank => {
+      file = "7f1000000000 default file=/tmp/scratch{rank}\\040(deleted) dirty=1572864 "
+        + "N{nodes[rank]}=1572864 kernelpagesize_kB=4"
+      solver(101 + rank, [rank], second * 100, [1, 0], rank, [file])
+    }),
+  })))
+}
+
+test "a deleted file goes where its rank is bound" {
+  expect report_on_ranks([0, 0, 1], [(1, 12), (10, 6)]) == """
+    mpirun (pid 100): 2 readings over 1.0 s, with 3 workers and 1 helper
+
+    Workers
+      Pid  Rank  Name     Memory  Where               Cores  Work       Mistakes
+      101     0  solver  7.0 GiB  100% on 0               1  100% on 0  none
+      102     1  solver  7.0 GiB  100% on 0               1  100% on 0  none
+      103     2  solver  7.0 GiB  14% on 0, 86% on 1      1  100% on 0  wandered
+
+    Next launch
+      Bind each worker to one node:
+
+        ranks 0-1  numactl --cpunodebind=0 --membind=0 COMMAND
+        rank 2     numactl --cpunodebind=1 --membind=1 COMMAND
+
+      At its fullest, it would use:
+        node 0  14.0 GiB  of  16.0 GiB
+        node 1   7.0 GiB  of  16.0 GiB
+
+    """
+}
+
+test "its pages aren't room twice, though they're among the node's cached files" {
+  expect report_on_ranks([0, 1], [(4, 6), (10, 6)]) == """
+    mpirun (pid 100): 2 readings over 1.0 s, with 2 workers and 1 helper
+
+    Workers
+      Pid  Rank  Name     Memory  Where               Cores  Work       Mistakes
+      101     0  solver  7.0 GiB  100% on 0               1  100% on 0  none
+      102     1  solver  7.0 GiB  14% on 0, 86% on 1      1  100% on 0  wandered
+
+    Next launch
+      Bind each worker to one node:
+
+        rank 0  numactl --cpunodebind=0 --membind=0 COMMAND
+        rank 1  numactl --cpunodebind=1 --membind=1 COMMAND
+
+      At its fullest, it would use:
+        node 0  7.0 GiB  of  16.0 GiB
+        node 1  7.0 GiB  of  16.0 GiB
+
+    """
+}
