@@ -7,10 +7,12 @@ import ./layout { HugePool, Layout, Spare }
 import ./readings { TreeReading }
 import ./samples { follow_tree, gib, machine, process }
 
-pub table Kind | fields: Str        | is_cache: Bool | is_made_again: Bool {
-  anonymous    | "file=/dev/zero"   | false          | true
-  huge         | "huge file=/huge/" | false          | true
-  input        | "file=/data/"      | true           | false
+pub table Kind | fields: Str | is_cache: Bool | is_made_again: Bool {
+  anonymous    | `file=/dev/shm/#\040(deleted)` | false | true
+  huge         | "huge file=/huge/#" | false | true
+  input        | "file=/data/#" | true | false
+  scratch      | `file=/scratch/#\040(deleted)` | true | true
+  in_tmpfs     | `file=/tmp/#\040(deleted)` | false | true
 }
 
 // Some pages, with the GiB on each node. Several processes may map one block.
@@ -108,7 +110,8 @@ fn Crowd.spare(self, blocks: [Block], node: Size) -> Spare {
 }
 
 fn Block.line(self, mapped: Map<Id, List<Block>>) -> Text {
-  "7f{@number} default {@kind.fields}{@number} mapmax={mapped.count((_, all) => all.has(self))} "
+  fields = @kind.fields.replace("#", "{@number}")
+  "7f{@number} default {fields} mapmax={mapped.count((_, all) => all.has(self))} "
     + "N0={@sizes[0]} N1={@sizes[1]} kernelpagesize_kB=1048576"
 }
 

@@ -74,7 +74,7 @@ test "processes whose own memory never changes, or that end first, leave the rep
 ) {
   var crowd = make_up_crowd(seed, worker_count: 1)
   last = crowd.mapped[crowd.mapped.size - 1].map((pid, blocks) => {
-    (pid, blocks.filter(block => pid == 101 or block.kind != :input))
+    (pid, blocks.filter(block => pid == 101 or not block.kind.is_cache))
   })
 
   for edit mapped in crowd.mapped {

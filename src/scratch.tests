@@ -1,5 +1,6 @@
 // Jobs that map files which have been deleted.
 import ./cases { launcher, server, solver }
+import ./crowds { make_up_crowd }
 import ./layout { Spare }
 import ./readings { TreeReading }
 import ./report
@@ -62,4 +63,23 @@ test "its pages aren't room twice, though they're among the node's cached files"
         node 1  7.0 GiB  of  16.0 GiB
 
     """
+}
+
+test "a job gets the same report wherever its deleted files were, apart from their names" {
+  set_time_limit(120s)
+  worker_count = each<Size>(1, 2)
+  for seed in 0..1500 {
+    var crowd = make_up_crowd(u64(seed), worker_count)
+    written = report.of_family(crowd.family())
+    for edit mapped in crowd.mapped {
+      for _, edit blocks in mapped {
+        for edit block in blocks {
+          if block.kind is :scratch | :in_tmpfs { block.kind = :anonymous }
+        }
+      }
+    }
+
+    expect written.replace("/scratch/", "/dev/shm/").replace("/tmp/", "/dev/shm/")
+      == report.of_family(crowd.family())
+  }
 }
