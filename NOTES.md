@@ -8,7 +8,8 @@
 ## Rules that must always hold
 1. Every size that I'm shown counts each region's pages at that region's own page size.
 2. I'm never told to put more memory on a node than it holds.
-3. A placement never fits by leaving some of my job's memory out, such as another of its processes.
+3. A placement never fits by leaving some of my job's memory out, such as another of its processes, or a
+   file that the next launch makes again.
 4. Memory that I interleaved on purpose is never called a mistake. Nor is memory that the watch saw
    interleaved, and that's still evenly spread.
 5. I'm never told which thread touched a page, because nothing in the readings says so.
@@ -79,6 +80,9 @@ Placements:
 - A node's room is its free memory, its cached files and this job's memory, less 2% of the node. Huge
   pages need room in the node's pool of their size. Nodes outside the job's cpuset get no memory.
 - Shared memory is taken to end with the job: it's room for the next launch, and moves with it.
+- A deleted file counts as shared memory does, in the findings too. Since it may be on a disk, its
+  pages are taken out of the node's cached files, down to the other files that the job maps. In one
+  process's findings, only its own deleted files are.
 - Cached files, and regions that the program gave a policy of their own, stay where they are. One
   that follows its threads, because it's local, or is bound to or prefers several nodes, also needs
   room where the job is sent.

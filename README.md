@@ -91,6 +91,10 @@ read or saved, `--process` names a process that isn't in the readings, or `--fro
   "Launch it as before" isn't checked against the peak, even if the job was launched bound.
 - Shared memory is taken to end with the job. A file in /dev/shm that outlives it, or that other
   processes hold, would stay put instead.
+- So is any file that's marked "(deleted)", even a library that was replaced. The readings can't say
+  whether it's on a disk or in a tmpfs, so its pages are always taken out of the node's cached files.
+  For a tmpfs, that can show too little room. A scratch file that's never seen deleted, as on NFS, is
+  taken to stay where it is.
 - A policy that the program sets for a whole thread can't be told from numactl's, though it would win
   over the recommended command. Either way, a job that's launched interleaved is taken to mean it.
 - Interleaving that the program has since turned off is recognized only if the watch saw the policy,
@@ -199,8 +203,8 @@ Only tested:
   with their own policies and huge pages. So is which node each worker gets, and that there's a plan
   whenever the rules give one. The tests compare hundreds of made-up jobs with a plain model, and carry
   out the printed commands on each reading.
-- That a lone worker's binding, or a plan, leaves room for the job's other processes. The tests carry
-  out the commands on thousands of made-up jobs whose real pages are known.
+- That a lone worker's binding, or a plan, leaves room for the job's other processes and its deleted
+  files. The tests carry out the commands on thousands of made-up jobs whose real pages are known.
 - Which processes are in a tree, and that only a rank is kept from an environment. Its bytes go to one
   function, which returns a number. Being denied a process has only been tried on a simulated disk.
 

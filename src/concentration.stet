@@ -85,7 +85,7 @@ fn had_no_room(history: History, node: Size, work: [Int], region: Region) -> Boo
   has_room = not is_full(history, node, region)
   elsewhere = layout.all().filter(other => other != node)
   blocked = elsewhere.filter(other => {
-    is_cached = history.settled.spare[other].file_cache * 100
+    is_cached = history.settled.spare_on(other).file_cache * 100
         > layout.nodes[other].bytes * full_percent
       and region.backing is not :huge_pool
 

@@ -7,12 +7,12 @@ import ./layout { HugePool, Layout, Spare }
 import ./readings { TreeReading }
 import ./samples { follow_tree, gib, machine, process }
 
-pub table Kind | fields: Str | is_cache: Bool | is_made_again: Bool {
-  anonymous    | `file=/dev/shm/#\040(deleted)` | false | true
-  huge         | "huge file=/huge/#" | false | true
-  input        | "file=/data/#" | true | false
-  scratch      | `file=/scratch/#\040(deleted)` | true | true
-  in_tmpfs     | `file=/tmp/#\040(deleted)` | false | true
+pub table Kind | fields: Str                    | is_cache: Bool | is_made_again: Bool {
+  anonymous    | `file=/dev/shm/#\040(deleted)` | false          | true
+  huge         | "huge file=/huge/#"            | false          | true
+  input        | "file=/data/#"                 | true           | false
+  scratch      | `file=/scratch/#\040(deleted)` | true           | true
+  in_tmpfs     | `file=/tmp/#\040(deleted)`     | false          | true
 }
 
 // Some pages, with the GiB on each node. Several processes may map one block.

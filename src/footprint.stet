@@ -152,7 +152,9 @@ fn ordinary_room(layout: Layout, snapshot: Snapshot) -> List<Int> {
   }
 
   layout.all().map(node => {
-    Int(layout.nodes[node].room_for(held[node] - cached[node], cached[node], snapshot.spare[node]))
+    Int(
+      layout.nodes[node].room_for(held[node] - cached[node], cached[node], snapshot.spare_on(node))
+    )
   })
 }
 

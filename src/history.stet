@@ -195,6 +195,14 @@ pub fn Track.may_run_on(self, layout: Layout, node: Size) -> Bool {
   @allowed_cpus.overlaps(layout.nodes[node].cpus)
 }
 
+// Returns what the node has to spare, apart from this process's deleted files.
+pub fn Snapshot.spare_on(self, node: Size) -> Spare {
+  @spare[node].without(
+    deleted: @regions.sum(region => region.deleted_on(node)),
+    cached: @regions.sum(region => region.cached_on(node)),
+  )
+}
+
 pub fn Snapshot.may_use_memory_of(self, layout: Layout, node: Size) -> Bool {
   layout.nodes[node].bytes > 0 and (@allowed_nodes?.has(layout.nodes[node].id) else true)
 }

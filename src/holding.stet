@@ -8,7 +8,8 @@ import ./regions { ByteCount, PageSize, Region }
 pub type Part =
   | ordinary    // all but huge pages
   | own         // those of them that aren't a cached file's
-  | file(Text)  // those that are this file's
+  | deleted     // those of `own` that are a deleted file's
+  | file(Text)  // those of `ordinary` that are this cached file's
   | huge(PageSize)
   // those of `own`, with a size of 1, or of `huge`, that another process may map too
   | shared(PageSize)
@@ -43,7 +44,10 @@ fn count(snapshot: Snapshot, is_counted: fn(Region) -> Bool) -> Holding {
 
       holding.add(node, :ordinary, bytes)
       holding.add(node, :file(region.label), cached)
-      if is_whole { holding.add(node, :own, min(own_bytes, bytes)) }
+      if is_whole {
+        holding.add(node, :own, min(own_bytes, bytes))
+        holding.add(node, :deleted, region.deleted_on(node))
+      }
     }
   }
 

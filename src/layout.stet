@@ -67,6 +67,12 @@ pub data Spare {
   huge_pools: List<HugePool> = [],
 }
 
+// A job's deleted files count as its own memory, so this takes them out of the cache. Those in a
+// tmpfs were never in it, but nothing says which they are. The job's `cached` files surely are.
+pub fn Spare.without(self, deleted: i128, cached: i128) -> Spare {
+  Spare { ..self, file_cache: ByteCount(max(@file_cache - deleted, min(@file_cache, cached))) }
+}
+
 pub fn Spare.free_huge(self, page_size: PageSize) -> ByteCount {
   @huge_pools.first_where(pool => pool.page_size == page_size)?.free else 0
 }

@@ -29,7 +29,7 @@ pub fn room_for(family: Family, worker: Size) -> List<Room> {
   for _, held in then { tally.add(edit tallies, held) }
 
   layout.all().map(node => {
-    spare = history.fullest.spare[node]
+    spare = history.fullest.spare[node].without(tallies[node].deleted, tallies[node].cached)
     whole = layout.nodes[node].room_for(freed.on(node, 1), tallies[node].cached, spare)
     Room {
       ordinary: max(min(whole, layout.nodes[node].bytes) - taken.on(node, 1), 0),
@@ -51,7 +51,7 @@ fn given_back(holdings: Map<Size, Holding>, worker: Size) -> Amounts {
         :file(_) => freed.add(node, 1, -bytes)
         :huge(page_size) => freed.add(node, page_size, bytes)
         :shared(unit) if member != worker => freed.add(node, unit, -bytes)
-        :shared(_) | :own => {}
+        :shared(_) | :own | :deleted => {}
       }
     }
   }

@@ -32,7 +32,7 @@ pub fn Policy.follows_threads(self) -> Bool {
 pub fn Policy.nodes(self) -> IdSet? { ids.parse(try @text.cut(':').1) }
 
 pub type Backing =
-  | anonymous  // the job's own memory, including the shared memory that it maps
+  | anonymous  // the job's own memory, including the shared memory and deleted files that it maps
   | huge_pool  // the job's own memory, from a pool of reserved huge pages
   // a file's pages, which stay where they were first read, from one launch to the next
   | file_cache
@@ -43,9 +43,10 @@ pub data Region {
   policy: Policy,
   backing: Backing,
   page_size: PageSize,
-  pages: List<Size>,       // by node
-  cached_pages: Size = 0,  // those that are a file's, and not the job's own copies of them
-  sharers: Sharers = 1,    // the most processes that map any one of the pages
+  pages: List<Size>,        // by node
+  cached_pages: Size = 0,   // those that are a file's, and not the job's own copies of them
+  deleted_pages: Size = 0,  // those that are a deleted file's, which the node may count as cached
+  sharers: Sharers = 1,     // the most processes that map any one of the pages
 } where cached_pages <= pages.sum(count => i128(count))
 
 pub table Problem | message: Str {
@@ -60,6 +61,9 @@ pub fn Region.bytes_on(self, node: Size) -> Int { @pages[node] * @page_size }
 // The kernel doesn't say which of a region's nodes have its cached pages, so this is the most that
 // could be there.
 pub fn Region.cached_on(self, node: Size) -> Int { min(@cached_pages, @pages[node]) * @page_size }
+
+// The same for a deleted file's pages.
+pub fn Region.deleted_on(self, node: Size) -> Int { min(@deleted_pages, @pages[node]) * @page_size }
 
 pub fn Region.bytes(self) -> Int {
   claim result == @pages.sum() * @page_size
@@ -147,7 +151,7 @@ fn parse_line(line: Str, node_ids: [Int]) -> Region? {
   kilobytes = parse_count(value_of(rest, "kernelpagesize_kB") else fail Problem.no_page_size)
   page_size = PageSize.of(i128(kilobytes) * 1024) else fail Problem.malformed
 
-  (backing, cached_pages) = backing_of(rest, pages)
+  (backing, cached_pages, deleted_pages) = backing_of(rest, pages)
   Region {
     address,
     label: label_of(rest),
@@ -156,6 +160,7 @@ fn parse_line(line: Str, node_ids: [Int]) -> Region? {
     page_size,
     pages,
     cached_pages,
+    deleted_pages,
     sharers,
   }
 }
@@ -203,16 +208,21 @@ fn label_of(fields: Str) -> Text {
 // The kernel shows shared memory as files with these names.
 const shared_memory_prefixes: List<Text> = ["/dev/zero", "/dev/shm/", "/SYSV", "/memfd:"]
 
-// Also returns how many of the pages are a cached file's.
-fn backing_of(fields: Str, pages: [Size]) -> (Backing, Size) {
+// Also returns how many of the pages are a cached file's, and how many a deleted file's.
+fn backing_of(fields: Str, pages: [Size]) -> (Backing, Size, Size) {
   own_pages = parse_count(value_of(fields, "anon") else "0")
-  if fields.split(' ').has("huge") { return (:huge_pool, 0) }
-  path = value_of(fields, "file") else return (:anonymous, 0)
-  if shared_memory_prefixes.any(prefix => path.starts_with(prefix)) { return (:anonymous, 0) }
+  if fields.split(' ').has("huge") { return (:huge_pool, 0, 0) }
+  path = value_of(fields, "file") else return (:anonymous, 0, 0)
+  if shared_memory_prefixes.any(prefix => path.starts_with(prefix)) { return (:anonymous, 0, 0) }
 
-  // A page of a private mapping becomes the job's own when it's written. The kernel doesn't say
-  // which nodes those pages are on, so the region goes with the majority.
+  // A page of a private mapping becomes the job's own when it's written.
   all_pages = Size.of(pages.sum(count => i128(count))) else fail Problem.too_large
-  cached_pages = Size(max(all_pages - own_pages, 0))
-  (if cached_pages < own_pages { :anonymous } else { :file_cache }, cached_pages)
+  file_pages = Size(max(all_pages - own_pages, 0))
+
+  // A deleted file ends with the job, and the next launch makes it again.
+  if path.ends_with(`\040(deleted)`) { return (:anonymous, 0, file_pages) }
+
+  // The kernel doesn't say which nodes have the written pages, so the region goes with the
+  // majority.
+  (if file_pages < own_pages { :anonymous } else { :file_cache }, file_pages, 0)
 }

@@ -97,6 +97,21 @@ test "a file's written pages aren't among its cached ones" {
   expect with_fields("default file=/dev/shm/grid dirty=4").cached_pages == 0
 }
 
+test "a deleted file is the job's own, and only its unwritten pages can be in a node's cache" {
+  for (fields, deleted_pages) in [
+    (`file=/tmp/grid\040(deleted) dirty=4`, 4),
+    (`file=/lib/libm.so\040(deleted) anon=1`, 3),
+    (`file=/dev/shm/grid\040(deleted)`, 0),
+    (`file=/memfd:grid\040(deleted)`, 0),
+  ] {
+    region = with_fields("default {fields}")
+    expect region.backing == :anonymous and region.cached_pages == 0
+    expect region.deleted_pages == deleted_pages
+  }
+
+  expect with_fields(`default file=/runs\040(deleted)/mesh`).backing == :file_cache
+}
+
 test "a file's name isn't taken for fields" {
   region = with_fields(`default file=/tmp/a\040huge\040stack\040N1\0759`)
   expect region.label == "/tmp/a huge stack N1=9"

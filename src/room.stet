@@ -19,7 +19,7 @@ pub fn of(
   claim every at, node in layout.nodes { result[at].ordinary <= node.bytes }
 
   layout.all().map(node => {
-    var own: i128 = 0, huge = Map<PageSize, i128>()
+    var own: i128 = 0, deleted: i128 = 0, huge = Map<PageSize, i128>()
     for pool in spare[node].huge_pools { _ = huge.get_or_insert(pool.page_size, pool.free) }
     for snapshot in processes {
       for region in snapshot.regions {
@@ -29,12 +29,15 @@ pub fn of(
           huge.get_or_insert(region.page_size, 0) += freed
         } else {
           own += freed
+          deleted += region.deleted_on(node) / region.sharers
         }
       }
     }
 
+    cached = tallies[node].cached
+    ordinary = layout.nodes[node].room_for(own, cached, spare[node].without(deleted, cached))
+
     // Readings that don't agree with each other can show more room on a node than it holds.
-    ordinary = layout.nodes[node].room_for(own, tallies[node].cached, spare[node])
     Room { ordinary: min(ordinary, layout.nodes[node].bytes), huge }
   })
 }

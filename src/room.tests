@@ -34,6 +34,15 @@ test "a cached file is room once, even on a node that's full" {
   expect room_in_gib([taken(0, mapped, spare(0, file_cache: 1))]) == 7
 }
 
+test "so is a deleted file, even if it could be in a tmpfs beside other programs' cached files" {
+  scratch = (`file=/tmp/a\040(deleted)`, 6)
+  for (file_cache, room) in [(0, 14), (6, 14), (9, 17)] {
+    expect room_in_gib([taken(0, [scratch], spare(10, file_cache))]) == room
+  }
+
+  expect room_in_gib([taken(0, [scratch, ("file=/mesh", 4)], spare(10, file_cache: 4))]) == 18
+}
+
 test "room is never more than the node holds" {
   expect room_in_gib([taken(0, [("anon=60", 60), ("anon=60", 60)], spare(10))]) == 100
 }

@@ -1,10 +1,10 @@
 // Jobs that map files which have been deleted.
 import ./cases { launcher, server, solver }
-import ./crowds { make_up_crowd }
+import ./crowds { Crowd, make_up_crowd }
 import ./layout { Spare }
-import ./readings { TreeReading }
+import ./readings { Reading, TreeReading }
 import ./report
-import ./samples { follow_tree, gib }
+import ./samples { follow, follow_tree, gib, reading, region, thread }
 
 // Each rank has 1 GiB on node 0, and a file of 6 GiB on one of `nodes`. The nodes have these GiB
 // free and cached.
@@ -65,12 +65,39 @@ test "its pages aren't room twice, though they're among the node's cached files"
     """
 }
 
+test "a node that the job's deleted file has filled had no room, as if that were in /dev/shm" {
+  (path, cached) = each(("/dev/shm/a", 0), (`/tmp/a\040(deleted)`, 15))
+  numa_maps = [region([0, 16]), "7e00 default file={path} N0=15 kernelpagesize_kB=1048576"]
+  spare = [Spare { free: 0, file_cache: cached * gib }, Spare { free: 0, file_cache: 0 }]
+  history = follow(server, List.filled_by(2, second => {
+    Reading { ..reading(server, second, [thread(1, 0, second * 100)], numa_maps), spare }
+  }))
+
+  expect report.text(history).contains("Note: memory seems to have had no room")
+}
+
+// True if a worker is beside another process's deleted file in a full node's cache.
+fn is_crowded_out(crowd: Crowd) -> Bool {
+  family = crowd.family()
+  family.workers().any(at => {
+    history = family.members[at].history
+    crowd.layout.all().any(node => {
+      history.settled.spare[node].free * 20 <= crowd.layout.nodes[node].bytes
+        and crowd.mapped.any(mapped => mapped.any((pid, blocks) => {
+          pid != history.job.pid
+            and blocks.any(block => block.kind == :scratch and block.sizes[node] > 0)
+        }))
+    })
+  })
+}
+
 test "a job gets the same report wherever its deleted files were, apart from their names" {
   set_time_limit(120s)
   worker_count = each<Size>(1, 2)
   for seed in 0..1500 {
     var crowd = make_up_crowd(u64(seed), worker_count)
     written = report.of_family(crowd.family())
+    is_judged_alone = is_crowded_out(crowd)
     for edit mapped in crowd.mapped {
       for _, edit blocks in mapped {
         for edit block in blocks {
@@ -79,7 +106,14 @@ test "a job gets the same report wherever its deleted files were, apart from the
       }
     }
 
-    expect written.replace("/scratch/", "/dev/shm/").replace("/tmp/", "/dev/shm/")
-      == report.of_family(crowd.family())
+    // A process is judged as if it were watched alone, and then the others' files are just cache.
+    expected = report.of_family(crowd.family())
+    if is_judged_alone {
+      for heading in ["\nPlacements\n", "\nNext launch\n"] {
+        expect written.cut_text(heading).1 == expected.cut_text(heading).1
+      }
+    } else {
+      expect written.replace("/scratch/", "/dev/shm/").replace("/tmp/", "/dev/shm/") == expected
+    }
   }
 }

@@ -6,6 +6,7 @@ import ./regions { ByteCount, PageSize }
 pub type Tally {
   pub readonly own: i128 = 0,
   pub readonly cached: i128 = 0,
+  pub readonly deleted: i128 = 0,
   pub readonly huge: Map<PageSize, i128> = Map(),
   files: Map<Text, Int> = Map(),  // the most that any one process has
   unshared: i128 = 0,             // the ordinary memory, if no file were shared
@@ -23,6 +24,7 @@ fn Tally.add(edit self, part: Part, bytes: ByteCount) {
   match part {
     :ordinary => @unshared += bytes
     :own => @own += bytes
+    :deleted => @deleted += bytes
     :huge(page_size) => @huge.get_or_insert(page_size, 0) += bytes
     :shared(_) => {}
     :file(path) => {
