@@ -144,6 +144,27 @@ def test_interleaving():
     expect(report, "It was launched interleaved")
 
 
+def test_interleaving_by_another_thread():
+    code = """
+def set_up():
+    global data
+    interleave()
+    data = bytearray(b"x") * (512 << 20)
+    start_workers()
+    ready()
+    time.sleep(60)
+
+threading.Thread(target=set_up).start()
+"""
+    with job(code) as process:
+        for options in [[], ["--tree"]]:
+            report = watch(process, "--layout", "layout", *options)
+            expect(report, r"512\.\d MiB .* interleave:0 ")
+            expect(report, "No placement mistake was recognized")
+            expect(report, "Note: deliberate interleaving")
+            expect(report, "Launch it as before. It was launched interleaved")
+
+
 def test_threads_that_come_and_go():
     with job("ready(); churn()") as process:
         expect(watch(process, "--every", "1ms"), r"256\.\d MiB")
@@ -256,6 +277,7 @@ write_layout()
 test_real_layout()
 test_startup_thread()
 test_interleaving()
+test_interleaving_by_another_thread()
 test_threads_that_come_and_go()
 test_work_of_threads_that_have_ended()
 test_main_thread_ends_first()
