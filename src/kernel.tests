@@ -74,6 +74,47 @@ test "being denied isn't taken for the job's end" {
   expect read_now(solver()) fails io.Error { reason: :denied, .. }
 }
 
+table Asked    | policy: Str                | is_interleaved: Bool {
+  nothing      | "default"                  | false
+  binding      | "bind:0"                   | false
+  many         | "prefer (many):0,10"       | false
+  interleaving | "interleave:0,10"          | true
+  one_node     | "interleave=static:10"     | true
+  weights      | "weighted interleave:0,10" | true
+}
+
+// The kernel shows a thread's own policy for every region that has none.
+fn seen_by(asked: Asked) -> List<Text> {
+  [
+    "55d0c0de0000 {asked.policy} file=/bin/solver N0=9 kernelpagesize_kB=4",
+    "7ffc {asked.policy} stack",
+  ]
+}
+
+test "if any thread interleaves, the memory is read as it sees it, and otherwise as the main one does" (
+  main: Asked,
+  others: List<(Asked, u8)>,
+) {
+  end(100)
+  start(100, 1)
+  all_threads = [(main, u8(0))] + others
+  for at, (asked, ticks) in all_threads {
+    folder = "/proc/100/task/{100 + at}"
+    write("{folder}/stat", stat(100 + at, 0, ticks))
+    write("{folder}/status", "VmHWM:\t 36 kB\nCpus_allowed_list:\t0-7\n")
+    write("{folder}/numa_maps", seen_by(asked).join("\n") + "\n")
+  }
+
+  var watched = tree()
+  for numa_maps in [read_now(solver())?.numa_maps else [], processes(edit watched)[0].numa_maps] {
+    if main.is_interleaved or not others.any(other => other.0.is_interleaved) {
+      expect numa_maps == seen_by(main)
+    } else {
+      expect others.any(other => other.0.is_interleaved and numa_maps == seen_by(other.0))
+    }
+  }
+}
+
 fn start(pid: Int, parent: Int, started: Int = 7, environ: [Text] = []) {
   for (path, contents) in child_files(pid, parent, 0, started, environ) { write(path, contents) }
 }
