@@ -37,6 +37,8 @@ Watching:
 - A job has at least as many busy threads as its CPU time between two readings would take.
 - A thread's home is the node where it's first seen working. If its affinity later bars that node,
   it was moved on purpose, and has a new home.
+- A process's regions are read as its main thread sees them, unless that doesn't interleave and another
+  thread does. Then they're read as the busiest such thread sees them, so it was launched interleaved.
 - Saved readings are a file that this tool wrote while it watched a job.
 - `--save` refuses a file that exists. A last line that was cut short is left out, with a warning,
   and any other damage is refused.

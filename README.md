@@ -97,6 +97,11 @@ read or saved, `--process` names a process that isn't in the readings, or `--fro
   taken to stay where it is.
 - A policy that the program sets for a whole thread can't be told from numactl's, though it would win
   over the recommended command. Either way, a job that's launched interleaved is taken to mean it.
+- If any one thread interleaves, so does the whole process, as far as the report goes. That can hide a
+  mistake in memory that other threads filled. Each reading asks the threads for 10 ms, which is enough
+  for several hundred, from the most CPU time to the least. It asks about the lowest region, so it gets
+  to fewer if that's large, and learns nothing if that has a policy of its own. A file that was saved
+  by an earlier release has only the main thread's policy.
 - Interleaving that the program has since turned off is recognized only if the watch saw the policy,
   on a region that still starts at the same address. So watch from launch. Other memory that's later
   spread evenly at that address is taken for it.
@@ -205,6 +210,7 @@ Only tested:
   out the printed commands on each reading.
 - That a lone worker's binding, or a plan, leaves room for the job's other processes and its deleted
   files. The tests carry out the commands on thousands of made-up jobs whose real pages are known.
+- That any thread's interleaving is found, and that looking for it is quick.
 - Which processes are in a tree, and that only a rank is kept from an environment. Its bytes go to one
   function, which returns a number. Being denied a process has only been tried on a simulated disk.
 

@@ -251,10 +251,12 @@ fn read_threads(pid: Id) -> List<Thread>? {
 }
 
 // A process's own numa_maps is empty once its main thread has ended, even if others carry on. So
-// this asks each thread in turn.
+// this asks each thread in turn, beginning with any that interleaves.
 fn read_memory(pid: Id, alive: [Thread]) -> (List<Text>, ByteCount, IdSet?)? {
-  for thread in alive {
-    folder: Path = "/proc/{pid}/task/{thread.id}"
+  var in_turn = alive.map(thread => thread.id)
+  if find_interleaver(pid, alive) is some(id) { in_turn.insert(0, id) }
+  for id in in_turn {
+    folder: Path = "/proc/{pid}/task/{id}"
     numa_maps = read_if_alive(folder, "numa_maps") else continue
 
     // The list just stops if the thread ends meanwhile. It's whole if the thread still has memory.
@@ -266,6 +268,40 @@ fn read_memory(pid: Id, alive: [Thread]) -> (List<Text>, ByteCount, IdSet?)? {
   }
 
   none
+}
+
+// A thread's policy takes microseconds to read, unless the lowest region is large. The kernel
+// counts that region's pages each time.
+const search_time = 10ms
+
+// A policy belongs to a thread, and only that thread's numa_maps shows it. Returns a thread that
+// interleaves, if the first doesn't. One that has filled memory has used CPU time, so the busiest
+// are asked first.
+fn find_interleaver(pid: Id, alive: [Thread]) -> Id? {
+  [first, ..] = alive else return none
+  began = Clock.monotonic()
+  for thread in alive[1..].sorted_by(thread => -thread.ticks) {
+    if interleaves(pid, thread.id) {
+      return if interleaves(pid, first.id) { none } else { thread.id }
+    }
+
+    if Clock.monotonic() - began > search_time { break }
+  }
+
+  none
+}
+
+// The kernel only walks as many regions as it takes to fill a read, so this reads just enough for
+// the longest address and the name of a policy.
+fn interleaves(pid: Id, thread: Id) -> Bool {
+  folder: Path = "/proc/{pid}/task/{thread}"
+  var start = List.filled("ffffffffffffffff weighted interleave".size, u8(0))
+  size = io.open("{folder}/numa_maps").read_at(0, edit start) catch e {
+    if has_ended(folder, e) { return false }
+    fail e
+  }
+
+  regions.policy_of(start[..size].utf8_lossy()).mode == :interleaved
 }
 
 // The names of files and threads needn't be UTF-8.

@@ -42,6 +42,11 @@ test "a reading has the threads, the regions and each node's spare memory" {
     == [HugePool { page_size: 2 << 20, bytes: 8 << 20, free: 2 << 20 }]
 }
 
+test "a thread that ends before its policy is read doesn't end the watch" {
+  _ = Fs.files.swap_remove("/proc/100/task/99/numa_maps")
+  expect read_now(solver())?.numa_maps.size == 1
+}
+
 test "a job is still read after its main thread has ended" {
   write("/proc/100/stat", stat(100, 0, 0, state: "Z"))
   write("/proc/100/task/100/stat", stat(100, 0, 0, state: "Z"))

@@ -165,6 +165,28 @@ threading.Thread(target=set_up).start()
             expect(report, "Launch it as before. It was launched interleaved")
 
 
+def test_large_job_of_many_threads():
+    # The block is at the kernel's choice of address, and then below the program itself.
+    for address in [0, 1 << 20]:
+        code = f"""
+libc.mmap.restype = ctypes.c_void_p
+block = libc.mmap(ctypes.c_void_p({address}), ctypes.c_size_t(1 << 30), 3, 0x22, -1, ctypes.c_long(0))
+ctypes.memset(block, 1, 1 << 30)
+for _ in range(500):
+    threading.Thread(target=time.sleep, args=[60]).start()
+ready()
+"""
+        with job(code) as process:
+            began = time.monotonic()
+            for thread in Path(f"/proc/{process.pid}/task").iterdir():
+                (thread / "numa_maps").read_bytes()
+            for_every_thread = time.monotonic() - began
+            watch(process, "--save", f"many{address}")
+        times = [json.loads(line)["after_ms"] for line in Path(f"many{address}").read_text().splitlines()[1:]]
+        quickest = min((later - earlier for earlier, later in zip(times, times[1:-1])), default=1000) - 100
+        assert quickest < for_every_thread * 1000 / 5, (times, for_every_thread)
+
+
 def test_threads_that_come_and_go():
     with job("ready(); churn()") as process:
         expect(watch(process, "--every", "1ms"), r"256\.\d MiB")
@@ -278,6 +300,7 @@ test_real_layout()
 test_startup_thread()
 test_interleaving()
 test_interleaving_by_another_thread()
+test_large_job_of_many_threads()
 test_threads_that_come_and_go()
 test_work_of_threads_that_have_ended()
 test_main_thread_ends_first()
