@@ -282,12 +282,14 @@ def test_later_child_outlives_its_parent():
 
 def test_processes_that_come_and_go():
     churn = "for i in $(seq 20000); do env true; done"
+    # Those nearly always end before they can be read, so these last just long enough.
+    brief = "for i in $(seq 2000); do sleep 0.02; done"
     command = '"$PROGRAM" watch $$ --tree --for 2s --every 1ms --save churn > /dev/null; echo $?'
-    with script(f"{churn} & {churn} & {command}") as process:
+    with script(f"{churn} & {churn} & {brief} & {command}") as process:
         assert process.stdout.readline() == b"0\n"
     readings = map(json.loads, Path("churn").read_text().splitlines()[1:])
     seen = [one for reading in readings for one in reading["processes"]]
-    assert len({one["pid"] for one in seen}) > 3
+    assert len({one["pid"] for one in seen}) > 4
     assert not any(one["name"] == Path(PROGRAM).name[:15] for one in seen), "it watched itself"
 
 
