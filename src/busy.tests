@@ -1,4 +1,5 @@
 // How many cores a process needs.
+import random
 import ./cases { launcher, server, solver }
 import ./ids { Id }
 import ./readings { ProcessReading }
@@ -56,4 +57,60 @@ test "a startup thread needs no core beside the workers that it waits for" {
     """
 
   expect report.text(family.members[1].history).contains("with up to 4 busy threads")
+}
+
+// Threads that work side by side, each for this much of the time, in each of these spans of ticks.
+data Team { size: Size, percent: Size, spans: List<(Int, Int)> = [], is_pool: Bool }
+
+fn Team.states_at(self, now: Int, edit rng: random.Rng) -> List<(Size, Bool)> {
+  used = @spans.sum(((from, to)) => now.clamp(from, to) - from) * @percent / 100
+  is_at_work = @spans.any(((from, to)) => from <= now < to)
+  List.filled_by(@size, _ => (Size(used), is_at_work and rng.below(100) < @percent))
+}
+
+// Returns the busy threads that a watch of these teams finds. A team's threads are started when it
+// first has work, unless it's a pool.
+fn busy_in(teams: [Team], ticks: Int, edit rng: random.Rng) -> Size {
+  var taken = List<ProcessReading>()
+  for second in 0..=ticks / 100 {
+    var seen = List<Thread>()
+    for number, team in teams {
+      if not team.is_pool and not team.spans.any(span => span.0 <= second * 100) { continue }
+      for at, (used, is_running) in team.states_at(second * 100, edit rng) {
+        seen.push(Thread { ..thread(1000 * number + at, 0, used), is_running })
+      }
+    }
+
+    taken.push(ProcessReading {
+      ..solver(101, [], 0, [1, 0]),
+      ticks: seen.sum(one => one.ticks),
+      threads: seen,
+    })
+  }
+
+  watch_tree(server, taken.size, second => [taken[second]]).members[0].history.busy_threads
+}
+
+fn draw_team(edit rng: random.Rng, size: Size) -> Team {
+  Team {
+    size,
+    percent: if rng.chance(0.5) { 100 } else { Size(rng.between(40, 100)) },
+    is_pool: rng.chance(0.5),
+  }
+}
+
+test "a process has as many busy threads as ever work side by side, whenever its teams take turns" {
+  for seed in 0..2000 {
+    var rng = random.new(u64(seed)), now = 0
+    var teams = List.filled_by(3, _ => draw_team(edit rng, rng.between(1, 6)))
+    for _ in 0..rng.between(1, 4) {
+      end = now + rng.between(200, 400)
+      teams[rng.below(3)].spans.push((now, end))
+      now = end
+    }
+
+    largest = teams.filter(team => not team.spans.is_empty()).map(team => team.size).max() else 0
+    throughout = Team { ..draw_team(edit rng, rng.below(2)), spans: [(0, now)] }
+    expect busy_in(teams + [throughout], now, edit rng) == largest + throughout.size
+  }
 }
