@@ -35,6 +35,11 @@ Watching:
 - Work is CPU time used during the watch, counted on the node where the thread is next seen. The time
   of threads that came and went unseen is shared among the next new threads that are seen.
 - A job has at least as many busy threads as its CPU time between two readings would take.
+- A thread is busy between two readings if it used 10% as much CPU time as the busiest one. Those that
+  used less count together.
+- Threads that have just begun, being new or over ten times as busy as in the interval before, aren't
+  counted beside an older one that's now asleep, if its time and the longest of theirs add up to no
+  more than the interval, plus 10% and two ticks.
 - A thread's home is the node where it's first seen working. If its affinity later bars that node,
   it was moved on purpose, and has a new home.
 - A process's regions are read as its main thread sees them, unless that doesn't interleave and another

@@ -108,6 +108,10 @@ read or saved, `--process` names a process that isn't in the readings, or `--fro
 - The readings can't say who limited the job's CPUs. If the command needs more cores on its nodes than
   the threads may use there now, the report ends with a warning. That matters under a scheduler or in
   a container, but not if the limit is your own taskset or pinning.
+- The readings can't say when a thread ran between two of them. One that's asleep is taken to have
+  handed over to those that have just begun, if there was time for that. So a brief overlap is missed.
+  A startup thread still counts beside its workers if it began in the same interval, or if it wakes a
+  waiting pool in the report's first interval. Threads that keep taking turns each count.
 - The thresholds in NOTES.md are judgment, and haven't been tuned on a real server.
 
 With `--tree`:

@@ -114,3 +114,31 @@ test "a process has as many busy threads as ever work side by side, whenever its
     expect busy_in(teams + [throughout], now, edit rng) == largest + throughout.size
   }
 }
+
+test "rounding doesn't make a job seem to need more cores" {
+  expect [(404, 1000), (440, 1000), (460, 1000), (2, 1)].map(((used, ms)) => cores_for(used, ms))
+    == [4, 4, 5, 1]
+}
+
+// Returns the count for threads that used these ticks in one second, and in the second before.
+fn count_busy(ticks: [Int]) -> Size {
+  count(ticks.map(used => Effort { used, before: used, is_running: true }), 0, 1000)
+}
+
+test "helpers only need cores when they add up" {
+  expect count_busy([]) == 0
+  expect count_busy([100, 98, 50, 1, 2]) == 3
+  expect count_busy([100] + List.filled(60, 5)) == 4
+}
+
+test "a thread counts beside those that it started if it still runs, or can't have stopped first" {
+  workers = List.filled(4, Effort { used: 50, before: 0, is_running: true })
+  for (used, is_running, expected) in [
+    (50, false, 4),
+    (62, false, 4),
+    (63, false, 5),
+    (50, true, 5),
+  ] {
+    expect count([Effort { used, before: 100, is_running }] + workers, 0, 1000) == expected
+  }
+}

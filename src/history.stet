@@ -4,13 +4,14 @@
 //
 // Only the readings in its window say what the job does. The earlier ones still say what memory the
 // next launch needs, and what was interleaved.
+import ./busy { Effort }
 import ./demand { Demand }
 import ./ids { Id, IdSet }
 import ./interleaving { Interleavings }
 import ./layout { Layout, Spare }
 import ./readings { Job, Reading }
 import ./regions { ByteCount, Policy, Region }
-import ./threads { Thread, Ticks }
+import ./threads { Thread, Ticks, rounding_ticks }
 import ./window { Window }
 
 // The job's memory at one reading.
@@ -41,12 +42,13 @@ pub data Track {
 }
 
 // A thread that's running, or has used CPU time since it was last seen.
-type Sighting { track: Size, node: Size, used: Ticks, is_new: Bool }
+type Sighting { track: Size, node: Size, effort: Effort, is_new: Bool }
 
 // One of the kernel's counts of CPU time, at the last reading that had it.
 type Counter { ticks: Ticks, is_in_window: Bool }
 
-type LastSeen { counter: Counter, track: Size? = none }
+// `used` is its time in the interval that ended then, if that was in the window.
+type LastSeen { counter: Counter, used: Ticks?, track: Size? = none }
 
 // A run of readings that have about as much memory as its first.
 type Stretch { first_bytes: Int, weight: F64 = 0.0 }
@@ -104,11 +106,6 @@ pub table Problem | message: Str {
 
 // A stretch ends when the memory has grown or shrunk by more than this.
 const stretch_percent = 10
-
-const ms_per_tick = 10
-
-// The kernel rounds down the time in the program and the time in itself, each to a tick.
-const rounding_ticks = 2
 
 pub fn History.new(take job: Job, first: Reading, from_ms: Size = 0) -> History {
   claim if succeeds {
@@ -240,19 +237,19 @@ fn History.record(edit self, reading: Reading, snapshot: Frozen<Snapshot>) {
 
   var ticks = List.filled(@job.layout.size(), 0)
   for sighting in seen {
-    @tracks[sighting.track].ticks[sighting.node] += sighting.used
-    ticks[sighting.node] += sighting.used
+    @tracks[sighting.track].ticks[sighting.node] += sighting.effort.used
+    ticks[sighting.node] += sighting.effort.used
   }
 
   elapsed_ms = reading.after_ms - (@timeline.last()?.after_ms else 0)
-  busy = max(count_busy(seen.map(sighting => Int(sighting.used))), cores_for(job_used, elapsed_ms))
-  @busy_threads = max(@busy_threads, busy)
+  at_once = busy.count(seen.map(sighting => sighting.effort), job_used, elapsed_ms)
+  @busy_threads = max(@busy_threads, at_once)
   @follow_growth(snapshot, is_solo)
   @interleavings.note(reading.numa_maps)
   @peak = @peak.raised_to(snapshot.demand)
   if @peak.bytes_needed() > regions.max_bytes { fail regions.Problem.too_large }
 
-  if is_in_window { @settle(snapshot, ticks.sum(), busy) }
+  if is_in_window { @settle(snapshot, ticks.sum(), at_once) }
   if snapshot.bytes.sum() >= @fullest.bytes.sum() { @fullest = snapshot }
   @high_water = max(@high_water, reading.high_water)
   @timeline.push(Point { after_ms: reading.after_ms, bytes: snapshot.bytes, ticks })
@@ -261,7 +258,7 @@ fn History.record(edit self, reading: Reading, snapshot: Frozen<Snapshot>) {
 
 // Placement matters most when much work is done on much memory, by many threads at once. If there's
 // no work, the memory alone decides.
-fn History.settle(edit self, snapshot: Frozen<Snapshot>, ticks: Int, busy: Size) {
+fn History.settle(edit self, snapshot: Frozen<Snapshot>, ticks: Int, busy_threads: Size) {
   proved require snapshot.bytes.size == @job.layout.nodes.size
 
   bytes = snapshot.bytes.sum()
@@ -269,7 +266,7 @@ fn History.settle(edit self, snapshot: Frozen<Snapshot>, ticks: Int, busy: Size)
     @stretch = Stretch { first_bytes: bytes }
   }
 
-  @stretch.weight += F64(bytes) * (1.0 + F64(ticks) * F64(busy))
+  @stretch.weight += F64(bytes) * (1.0 + F64(ticks) * F64(busy_threads))
   if @stretch.weight >= @settled_weight {
     @settled = snapshot
     @settled_weight = @stretch.weight
@@ -324,19 +321,15 @@ fn History.share_unseen(edit self, edit seen: [Sighting]) {
   @total_ticks = Ticks.of(@total_ticks + share * new_count) else fail Problem.too_many_ticks
   @unseen_ticks -= share * new_count
   for edit sighting in seen {
-    if sighting.is_new { sighting.used += share }
+    if sighting.is_new { sighting.effort.used += share }
   }
 }
 
 // Returns true if just one thread ran, which used nearly all of the job's time.
 fn is_alone(seen: [Sighting], job_used: Ticks) -> Bool {
-  seen is [only] and only.used > 0 and job_used <= only.used + only.used / 10 + rounding_ticks
-}
-
-// Returns how many cores it takes to use this much CPU time so soon.
-fn cores_for(used: Ticks, elapsed_ms: Int) -> Size {
-  most_ms = elapsed_ms + rounding_ticks * ms_per_tick
-  (used * ms_per_tick + most_ms / 2) / most_ms
+  [only] = seen else return false
+  used = only.effort.used
+  used > 0 and job_used <= used + used / 10 + rounding_ticks
 }
 
 // Finds the thread's track, and the time that it has used in the window since it was last seen.
@@ -349,10 +342,11 @@ fn History.follow(edit self, thread: Thread, is_in_window: Bool) -> Sighting? {
 
   // A thread only has the time that it used since a reading in the window, or since it was new
   // there.
-  claim if succeeds and result is some(sighting) and sighting.used > 0 {
+  claim if succeeds and result is some(sighting) and sighting.effort.used > 0 {
     match (old @last_seen).get((thread.id, thread.started)) {
-      some(last) => last.counter.is_in_window and sighting.used == thread.ticks - last.counter.ticks
-      none => @window.readings > 0 and sighting.used == thread.ticks
+      some(last) =>
+        last.counter.is_in_window and sighting.effort.used == thread.ticks - last.counter.ticks
+      none => @window.readings > 0 and sighting.effort.used == thread.ticks
     }
   }
 
@@ -361,10 +355,15 @@ fn History.follow(edit self, thread: Thread, is_in_window: Bool) -> Sighting? {
   // A thread that was there before the watch began didn't use its time during the watch.
   before_watch = if @timeline.is_empty() { thread.ticks } else { 0 }
   start = Counter { ticks: before_watch, is_in_window: is_new }
-  edit seen = @last_seen.get_or_insert((thread.id, thread.started), LastSeen { counter: start })
+  edit seen = @last_seen.get_or_insert((thread.id, thread.started), LastSeen {
+    counter: start,
+    used: if is_new { 0 } else { none },
+  })
 
   now = Counter { ticks: thread.ticks, is_in_window }
   (all_used, used) = seen.counter.used_by(now)
+  effort = Effort { used, before: seen.used, is_running: thread.is_running }
+  seen.used = if seen.counter.is_in_window { used } else { none }
   seen.counter = now
   if all_used == 0 and not thread.is_running { return none }
 
@@ -394,12 +393,5 @@ fn History.follow(edit self, thread: Thread, is_in_window: Bool) -> Sighting? {
   track.name = thread.name
   track.allowed_cpus = thread.allowed_cpus
   @unseen_ticks -= used
-  Sighting { track: at, node, used, is_new }
-}
-
-// A helper thread that hardly runs doesn't need a core of its own, but many of them together do.
-fn count_busy(used_by_each: [Int]) -> Size {
-  most = used_by_each.max() else 0
-  if most == 0 { return 0 }
-  max(used_by_each.count(used => used * 10 >= most), used_by_each.sum() / most)
+  Sighting { track: at, node, effort, is_new }
 }

@@ -78,17 +78,6 @@ test "a thread isn't alone if others ran, seen or not" {
   }
 }
 
-test "rounding doesn't make a job seem to need more cores" {
-  expect [(404, 1000), (440, 1000), (460, 1000), (2, 1)].map(((used, ms)) => cores_for(used, ms))
-    == [4, 4, 5, 1]
-}
-
-test "helpers only need cores when they add up" {
-  expect count_busy([]) == 0
-  expect count_busy([100, 98, 50, 1, 2]) == 3
-  expect count_busy([100] + List.filled(60, 5)) == 4
-}
-
 test "the fullest reading is kept, and so is the last one before the job frees its memory" {
   sizes: List<List<Int>> = [[1, 0], [11, 0], [5, 5], [1, 0]]
   history = follow(two, List.filled_by(4, at => reading(two, at, [], [region(sizes[at])])))

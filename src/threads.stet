@@ -5,6 +5,11 @@ import ./regions { ByteCount }
 // CPU time, in the kernel's hundredths of a second.
 pub type Ticks = Size
 
+pub const ms_per_tick = 10
+
+// The kernel rounds down the time in the program and the time in itself, each to a tick.
+pub const rounding_ticks = 2
+
 pub data Thread {
   id: Id,
   started: Ticks,  // after boot. It tells a thread from an earlier one with the same id
