@@ -4,7 +4,7 @@ import ./cases { launcher, server, solver }
 import ./ids { Id }
 import ./readings { ProcessReading }
 import ./report
-import ./samples { thread, watch_tree }
+import ./samples { id_set, thread, watch_tree }
 import ./threads { Thread }
 
 // Returns a rank whose threads have each used these ticks, and are running or not. They're on
@@ -57,6 +57,73 @@ test "a startup thread needs no core beside the workers that it waits for" {
     """
 
   expect report.text(family.members[1].history).contains("with up to 4 busy threads")
+}
+
+test "threads that only poll need no cores, even while the rest pause" {
+  family = watch_tree(server, 4, second => {
+    ticks: List<Size> = [0, 100, 100, 200]
+    states = [(ticks[second], second != 2)] + List.filled(2, (second, false))
+    [launcher("mpirun")] + List.filled_by(8, at => {
+      rank(at, if at < 4 { [1, 0] } else { [0, 1] }, [at], states)
+    })
+  })
+
+  expect report.of_family(family) == """
+    mpirun (pid 100): 4 readings over 3.0 s, with 8 workers and 1 helper
+
+    Workers
+      Pid  Rank  Name     Memory  Where      Cores  Work       Mistakes
+      101     0  solver  1.0 GiB  100% on 0      1  100% on 0  none
+      102     1  solver  1.0 GiB  100% on 0      1  100% on 0  none
+      103     2  solver  1.0 GiB  100% on 0      1  100% on 0  none
+      104     3  solver  1.0 GiB  100% on 0      1  100% on 0  none
+      105     4  solver  1.0 GiB  100% on 1      1  100% on 1  none
+      106     5  solver  1.0 GiB  100% on 1      1  100% on 1  none
+      107     6  solver  1.0 GiB  100% on 1      1  100% on 1  none
+      108     7  solver  1.0 GiB  100% on 1      1  100% on 1  none
+
+    Next launch
+      Bind each worker to one node:
+
+        ranks 0-3  numactl --cpunodebind=0 --membind=0 COMMAND
+        ranks 4-7  numactl --cpunodebind=1 --membind=1 COMMAND
+
+      At its fullest, it would use:
+        node 0  4.0 GiB  of  16.0 GiB
+        node 1  4.0 GiB  of  16.0 GiB
+
+    """
+}
+
+test "threads that keep working at 40% need a core each" {
+  family = watch_tree(server, 4, second => {
+    [launcher("mpirun")] + List.filled_by(2, number => {
+      states = List.filled_by(4, at => (Size(second * 40), (second + number + at) % 2 == 0))
+      held = rank(number, [2, 0], [0, 1, 2, 3], states)
+      threads = held.threads.map(one => Thread { ..one, allowed_cpus: id_set("0-7") })
+      ProcessReading { ..held, threads }
+    })
+  })
+
+  expect report.of_family(family) == """
+    mpirun (pid 100): 4 readings over 3.0 s, with 2 workers and 1 helper
+
+    Workers
+      Pid  Rank  Name     Memory  Where      Cores  Work       Mistakes
+      101     0  solver  2.0 GiB  100% on 0      4  100% on 0  none
+      102     1  solver  2.0 GiB  100% on 0      4  100% on 0  none
+
+    Next launch
+      Bind each worker to one node:
+
+        rank 0  numactl --cpunodebind=0 --membind=0 COMMAND
+        rank 1  numactl --cpunodebind=1 --membind=1 COMMAND
+
+      At its fullest, it would use:
+        node 0  2.0 GiB  of  16.0 GiB
+        node 1  2.0 GiB  of  16.0 GiB
+
+    """
 }
 
 // Threads that work side by side, each for this much of the time, in each of these spans of ticks.
