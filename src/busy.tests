@@ -166,19 +166,20 @@ fn draw_team(edit rng: random.Rng, size: Size) -> Team {
   }
 }
 
-test "a process has as many busy threads as ever work side by side, whenever its teams take turns" {
+test "a process has as many busy threads as ever work side by side, however it hands over or pauses" {
   for seed in 0..2000 {
     var rng = random.new(u64(seed)), now = 0
     var teams = List.filled_by(3, _ => draw_team(edit rng, rng.between(1, 6)))
     for _ in 0..rng.between(1, 4) {
       end = now + rng.between(200, 400)
       teams[rng.below(3)].spans.push((now, end))
-      now = end
+      now = end + if rng.chance(0.5) { rng.between(1, 400) } else { 0 }
     }
 
     largest = teams.filter(team => not team.spans.is_empty()).map(team => team.size).max() else 0
     throughout = Team { ..draw_team(edit rng, rng.below(2)), spans: [(0, now)] }
-    expect busy_in(teams + [throughout], now, edit rng) == largest + throughout.size
+    pollers = Team { size: rng.below(9), percent: 1, spans: [(0, now)], is_pool: true }
+    expect busy_in(teams + [throughout, pollers], now, edit rng) == largest + throughout.size
   }
 }
 
