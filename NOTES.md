@@ -35,8 +35,9 @@ Watching:
 - Work is CPU time used during the watch, counted on the node where the thread is next seen. The time
   of threads that came and went unseen is shared among the next new threads that are seen.
 - A job has at least as many busy threads as its CPU time between two readings would take.
-- A thread is busy between two readings if it used 10% as much CPU time as the busiest one. Those that
-  used less count together.
+- A thread is busy between two readings if it used 10% of a core, or half if that's only one or two
+  ticks. Those that used less count together. In the interval where the process worked hardest, the
+  busiest thread's time counts as a whole core.
 - Threads that have just begun, being new or over ten times as busy as in the interval before, aren't
   counted beside an older one that's now asleep, if its time and the longest of theirs add up to no
   more than the interval, plus 10% and two ticks.

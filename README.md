@@ -112,6 +112,8 @@ read or saved, `--process` names a process that isn't in the readings, or `--fro
   handed over to those that have just begun, if there was time for that. So a brief overlap is missed.
   A startup thread still counts beside its workers if it began in the same interval, or if it wakes a
   waiting pool in the report's first interval. Threads that keep taking turns each count.
+- A thread under 10% of a core is taken to be polling, except in the interval where its process worked
+  hardest. So a burst that's under a tenth of `--every` may get too few cores.
 - The thresholds in NOTES.md are judgment, and haven't been tuned on a real server.
 
 With `--tree`:

@@ -190,7 +190,12 @@ test "rounding doesn't make a job seem to need more cores" {
 
 // Returns the count for threads that used these ticks in one second, and in the second before.
 fn count_busy(ticks: [Int]) -> Size {
-  count(ticks.map(used => Effort { used, before: used, is_running: true }), 0, 1000)
+  count(ticks.map(used => Effort { used, before: used, is_running: true }))
+}
+
+fn count(efforts: [Effort]) -> Size {
+  var busy = Busy()
+  busy.add(efforts, 0, 1000)
 }
 
 test "helpers only need cores when they add up" {
@@ -207,6 +212,28 @@ test "a thread counts beside those that it started if it still runs, or can't ha
     (63, false, 5),
     (50, true, 5),
   ] {
-    expect count([Effort { used, before: 100, is_running }] + workers, 0, 1000) == expected
+    expect count([Effort { used, before: 100, is_running }] + workers) == expected
   }
+}
+
+// Each interval has the ticks that each thread used in it.
+fn most_in(intervals: [List<Size>], elapsed_ms: Size) -> Size {
+  var busy = Busy()
+  for ticks in intervals {
+    efforts = ticks.map(used => Effort { used, before: none, is_running: false })
+    _ = busy.add(efforts, ticks.sum(), elapsed_ms)
+  }
+
+  busy.most()
+}
+
+test "a pause doesn't count, even if it comes first or the readings are close together" {
+  expect most_in([[0, 1, 1], [100, 1, 1]], 1000) == 1
+  expect most_in([[10, 0, 0], [10, 1, 1], [0, 1, 1]], 100) == 1
+}
+
+test "light threads count where the process works hardest, and elsewhere from a tenth of a core" {
+  expect most_in([[5, 5, 5], [1, 0, 0]], 1000) == 3
+  expect most_in([[100, 0, 0], [10, 10, 10]], 1000) == 3
+  expect most_in([[100, 0, 0], [9, 9, 9]], 1000) == 1
 }

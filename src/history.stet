@@ -4,7 +4,7 @@
 //
 // Only the readings in its window say what the job does. The earlier ones still say what memory the
 // next launch needs, and what was interleaved.
-import ./busy { Effort }
+import ./busy { Busy, Effort }
 import ./demand { Demand }
 import ./ids { Id, IdSet }
 import ./interleaving { Interleavings }
@@ -72,6 +72,7 @@ pub type History {
   pub readonly solo_growth: List<Int>,
   last_growth: List<Int>,   // the same, at the last reading
   last_touched: List<Int>,  // by node, the first-touch memory at the last reading
+  busy: Busy = Busy(),
   interleavings: Interleavings = Interleavings(),
   last_seen: Map<(Id, Ticks), LastSeen> = Map(),
   total_ticks: Ticks = 0,  // all that's in the tracks, or that threads used before the window
@@ -242,8 +243,8 @@ fn History.record(edit self, reading: Reading, snapshot: Frozen<Snapshot>) {
   }
 
   elapsed_ms = reading.after_ms - (@timeline.last()?.after_ms else 0)
-  at_once = busy.count(seen.map(sighting => sighting.effort), job_used, elapsed_ms)
-  @busy_threads = max(@busy_threads, at_once)
+  at_once = @busy.add(seen.map(sighting => sighting.effort), job_used, elapsed_ms)
+  @busy_threads = @busy.most()
   @follow_growth(snapshot, is_solo)
   @interleavings.note(reading.numa_maps)
   @peak = @peak.raised_to(snapshot.demand)
