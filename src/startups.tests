@@ -37,6 +37,14 @@ pub fn settling() -> Text {
   }))
 }
 
+// All four threads move to node 1 at second 2, and leave the memory behind.
+pub fn leaving() -> Text {
+  file_of(List.filled_by(7, second => {
+    cpus = List.filled_by(4, at => Id(if second < 2 { at } else { at + 4 }))
+    sim_reading(second, cpus, _ => second * 100, [8, 0])
+  }))
+}
+
 // One thread fills the memory, and the others start at second 2.
 pub fn filling() -> Text {
   file_of(List.filled_by(5, second => {
