@@ -3,7 +3,9 @@ import ./ids { Id }
 import ./jobs { MadeUp, make_up }
 import ./layout { HugePool, Layout, Spare }
 import ./readings { Reading }
-import ./samples { follow, gib, id_set, machine, nodes_3_and_8, reading, region, thread, watch }
+import ./samples {
+  follow, gib, id_set, machine, nodes_3_and_8, process, reading, region, thread, watch, watch_tree,
+}
 import ./threads { Thread }
 
 const two = machine([16, 16])
@@ -549,7 +551,32 @@ test "as far as its findings, it's the report of a watch that began with the win
   for from in 1..made.areas.size {
     taken = made.readings()
     later = taken[from..].map(one => Reading { ..one, after_ms: one.after_ms - from * 1000 })
-    expect as_far_as_findings(follow(made.layout, taken, from * 1000))
-      == as_far_as_findings(follow(made.layout, later))
+    written = as_far_as_findings(follow(made.layout, taken, from * 1000))
+    expected = as_far_as_findings(follow(made.layout, later))
+    if not expected.contains("before the watch began") {
+      expect written == expected
+      continue
+    }
+
+    // Other words make the lines break in other places.
+    expect unwrapped(written)
+      == unwrapped(expected)
+        .replace("before the watch began", "before this report begins")
+        .replace("watching from launch would", "a report without --from may")
+  }
+}
+
+fn unwrapped(written: Str) -> Text { written.replace("\n    ", " ") }
+
+test "a report only speaks of the watch if it has all of that process's readings" {
+  (first, from_ms) = (each<Size>(0..3), each<Size>(0, 1, 1000, 1001, 2000, 3000))
+  family = watch_tree(two, 5, second => {
+    worker = process(101, [4], second * 100, [region([8, 0])])
+    [process(100, [], 0, [])] + if second >= first { [worker] } else { [] }
+  }, from_ms)
+
+  for written in [of_family(family), as_far_as_findings(family.members[1].history)] {
+    is_whole = from_ms <= first * 1000
+    expect written.contains("watch") == is_whole and written.contains("--from") != is_whole
   }
 }
