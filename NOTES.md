@@ -117,7 +117,7 @@ A job of many processes:
 - A worker did work, at least 10% of the busiest process's. The rest are helpers. With one worker the
   job's report is that worker's own, but with less room. With none it's PID's.
 - Otherwise each worker has a row, in order of pid, with the memory, cores needed, work and mistakes of
-  its own report. "Wandered" is before or during the watch. A machine with one node gets no plan.
+  its own report. "Wandered" is before or during the readings. A machine with one node gets no plan.
 
 A lone worker:
 - Its room on each node, and in each pool of huge pages, allows for the most that the other processes
@@ -159,6 +159,8 @@ With `report --from TIME`:
   appears later. If there's none, it exits 1. Damage in the earlier readings is still refused.
 - Work, busy threads, homes and the growth under one thread count from the first of them. The tables
   of nodes, regions and workers, the findings and the estimates use no earlier reading.
+- If any of a process's readings are left out, its threads wandered "before this report begins", and
+  "a report without --from may" tell more.
 - If an earlier reading had a thread and the first of them missed it, its work counts from when it's
   next seen. The same goes for a process.
 - The memory that the next launch needs, the room for it, and which regions were seen interleaved

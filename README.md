@@ -136,8 +136,7 @@ With `--tree`:
 
 With `--from`:
 - Cores are only found for the threads that were busy from then on, so the startup may be short of them.
-- A finding that says "before the watch began" means before the report's first reading.
-- A thread that no reading up to that one caught is taken to have started after it.
+- A thread that no reading up to the report's first caught is taken to have started after it.
 
 ## What's proved, and what isn't
 

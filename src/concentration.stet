@@ -5,7 +5,7 @@ import ./wandering { Wanderer }
 
 pub table Cause  | is_mistake: Bool {
   startup_thread | true   // one thread touched the memory, and others use it
-  left_behind    | true   // the threads moved away before the watch began
+  left_behind    | true   // the threads moved away before the first reading that's shown
   no_room        | false  // the memory couldn't go where the work is
 }
 

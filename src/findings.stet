@@ -50,6 +50,12 @@ fn describe_pile(history: History, found: Diagnosis, piled: Concentration) -> Te
     .map(region => "{region.address} ({size(region.bytes_on(piled.node))})")
   sentences.push("Largest there: {largest.join(", ")}.")
 
+  (beginning, remedy) = if history.is_whole() {
+    ("the watch began", "watching from launch would")
+  } else {
+    ("this report begins", "a report without --from may")
+  }
+
   (title, explanation) = match piled.cause {
     :startup_thread => (
       "MISTAKE: memory looks claimed by one startup thread",
@@ -57,9 +63,9 @@ fn describe_pile(history: History, found: Diagnosis, piled: Concentration) -> Te
         + "inference: the kernel doesn't say which thread touched a page.",
     )
     :left_behind => (
-      "MISTAKE: threads seem to have wandered away before the watch began",
+      "MISTAKE: threads seem to have wandered away before {beginning}",
       "The threads may run on node {id}, so they may have started there and been moved. A startup "
-        + "thread would leave the same pattern, and watching from launch would tell the two apart.",
+        + "thread would leave the same pattern, and {remedy} tell the two apart.",
     )
     :no_room => (
       "Note: memory seems to have had no room near the work",

@@ -171,6 +171,9 @@ pub fn History.watched_ms(self) -> Size { @timeline[@timeline.size - 1].after_ms
 // Returns the part of the timeline that's in the window.
 pub fn History.shown(self) -> [Point] { @timeline.last_items(@window.readings) }
 
+// True if none of the process's readings is before the window.
+pub fn History.is_whole(self) -> Bool { @window.readings == @timeline.size }
+
 // Returns the CPU time that was used on each node during the window.
 pub fn History.ticks(self) -> List<Int> {
   @job.layout.all().map(node => @timeline.sum(point => point.ticks[node]))
