@@ -1,3 +1,4 @@
+import ./cases { launcher, server, solver }
 import ./ids { Id }
 import ./readings { ProcessReading }
 import ./report
@@ -97,4 +98,42 @@ test "with no worker, the report is the lowest pid's only if the root ended befo
   pids: List<List<Id>> = [[98, 100], [100, 102], [102], [99, 102]]
   family = watch_tree(two, 4, second => pids[second].map(pid => process(pid, [0], 0, [])), from_ms)
   expect report.of_family(family).starts_with(title)
+}
+
+test "a later worker with the same pid has a name of its own" {
+  (left, right): (List<Id>, List<Id>) = ([0, 1, 2, 3], [4, 5, 6, 7])
+  family = watch_tree(server, 4, second => {
+    ticks = second % 2 * 100
+    workers: List<ProcessReading> = if second < 2 {
+      [ProcessReading { ..solver(101, left, ticks, [12, 0]), name: "mesher" }]
+    } else {
+      [
+        ProcessReading { ..solver(101, right, ticks, [0, 10], rank: 0), started: 8 },
+        solver(103, left, ticks, [10, 0], rank: 1),
+      ]
+    }
+
+    [launcher("run.sh")] + workers
+  })
+
+  expect report.of_family(family) == """
+    run.sh (pid 100): 4 readings over 3.0 s, with 3 workers and 1 helper
+
+    Workers
+        Pid  Rank  Name      Memory  Where      Cores  Work       Mistakes
+        101     -  mesher  12.0 GiB  100% on 0      4  100% on 0  none
+      101#2     0  solver  10.0 GiB  100% on 1      4  100% on 1  none
+        103     1  solver  10.0 GiB  100% on 0      4  100% on 0  none
+
+    Next launch
+      Bind each worker to one node:
+
+        pids 101,103  numactl --cpunodebind=0 --membind=0 COMMAND
+        pid 101#2     numactl --cpunodebind=1 --membind=1 COMMAND
+
+      At its fullest, it would use:
+        node 0  12.0 GiB  of  16.0 GiB
+        node 1  10.0 GiB  of  16.0 GiB
+
+    """
 }
