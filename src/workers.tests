@@ -1,3 +1,4 @@
+import random
 import ./cases { launcher, server, solver }
 import ./ids { Id }
 import ./readings { ProcessReading }
@@ -136,4 +137,49 @@ test "a later worker with the same pid has a name of its own" {
         node 1  10.0 GiB  of  16.0 GiB
 
     """
+}
+
+// Returns the names in a command's list, such as 101-103,101#2.
+fn listed(list: Str) -> List<Text> {
+  list.split(',').list().flat_map(item => {
+    range = ids.parse(item)?.ranges.first() else return [copy item]
+    List.filled_by(range.last - range.first + 1, at => "{range.first + at}")
+  })
+}
+
+test "each worker has its own name, and just one command, however pids are used again" (seed: u64) {
+  // In each stage, some of the pids belong to new processes, which work on one node or are idle.
+  var rng = random.new(seed)
+  stages = List.filled_by(4, stage => {
+    [101, 102, 103].filter(_ => stage == 0 or rng.chance(0.7)).map(pid => {
+      (Id(pid), if stage == 0 { rng.below(2) } else { rng.below(3) })
+    })
+  })
+
+  written = report.of_family(watch_tree(two, 8, second => {
+    [launcher("run.sh")] + stages[second / 2].map(((pid, node)) => {
+      cpus: List<Id> = if node < 2 { [node * 4] } else { [] }
+      ProcessReading { ..process(pid, cpus, second * 100, []), started: second / 2 }
+    })
+  }))
+
+  var workers = List<(Text, Int)>()
+  for pid in 101..=103 {
+    for at, (_, node) in stages.flat_map(all => all).filter(one => one.0 == pid and one.1 < 2) {
+      workers.push((if at == 0 { "{pid}" } else { "{pid}#{at + 1}" }, node))
+    }
+  }
+
+  lines = written.lines().map(line => line.words().list())
+  expect lines.filter(words => words.has("solver")).map(words => copy words[0])
+    == workers.map(worker => worker.0)
+
+  for node in 0..2 {
+    bound = workers.filter(worker => worker.1 == node).map(worker => worker.0)
+    command = lines.first_where(words => words.has("--membind={node}"))
+    expect (command is none) == bound.is_empty()
+    some([noun, list, ..]) = command else continue
+    expect listed(list) == bound.sorted_by(name => name.has('#'))
+    expect noun == if bound.size == 1 { "pid" } else { "pids" }
+  }
 }
