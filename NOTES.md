@@ -150,6 +150,9 @@ Plans:
   processes' memory is given back, but only an Nth of a region with `mapmax=N`.
 - Commands are listed by node, for ranks if every worker has a different one, and otherwise for pids.
   The sizes are each node's most in any reading.
+- Of workers that had the same pid, the second to be seen is `101#2`, the third `101#3`, and so on, in
+  rows, commands and the reason for no plan. Helpers, and processes that `--from` leaves out, aren't
+  numbered. A command lists these after its plain pids, with commas, by pid and then in turn.
 - The warning about cores is given for each node that's short in any reading, from all the workers'
   CPUs together.
 

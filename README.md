@@ -63,6 +63,8 @@ together. For examples/ranks.jsonl, that's:
         ranks 0-1  numactl --cpunodebind=0 --membind=0 COMMAND
         ranks 2-3  numactl --cpunodebind=1 --membind=1 COMMAND
 
+If two workers had the same pid at different times, the later one is called `101#2`.
+
 If there's just one worker, the report is that worker's. Its command leaves room for what the other
 processes had while it was alive, and unless the worker is PID, the report says whose command it is.
 

@@ -139,7 +139,7 @@ pub fn Family.each_reading_during(self, member: Size, visit: fn(Set<Size>, [Hold
   }
 }
 
-// Returns the workers' positions in `members`, in order of pid.
+// Returns the workers' positions in `members`, in order of pid, and then as they were first seen.
 pub fn Family.workers(self) -> List<Size> {
   work = @members.map(member => member.history.ticks().sum())
   most = work.max() else 0

@@ -1,7 +1,8 @@
 // The part of the report that says how to launch a job of many workers next time.
 import ./advice
 import ./family { Family }
-import ./ids { Id }
+import ./ids
+import ./labels { Label }
 import ./plan { Outcome, Plan }
 import ./wording { columns, heading, paragraph }
 
@@ -10,9 +11,10 @@ pub fn text(family: Family, outcome: Outcome) -> Text {
     :bind(found) => instructions(family, found)
     :as_before => paragraph(advice.as_interleaved)
     :no_node_for(member) => {
-      job = family.members[member].history.job
+      name = family.members[member].history.job.name
+      pid = labels.by_pid(family)[member]
       paragraph(
-        "No node has both the cores and the room for {job.name} (pid {job.pid}), so there's no plan."
+        "No node has both the cores and the room for {name} (pid {pid}), so there's no plan."
       )
     }
     :overfull(node) => {
@@ -28,15 +30,14 @@ fn instructions(family: Family, found: Plan) -> Text {
     .filter(node => found.bindings.any(binding => binding.node == node))
     .sorted_by(node => layout.nodes[node].id)
 
-  (noun, numbers) = names(family, found)
+  (noun, called) = names(family, found)
   commands: List<List<Text>> = used.map(node => {
-    bound = ids.of(found.bindings.filter_map(binding => {
-      if binding.node == node { numbers[binding.member] } else { none }
-    }))
+    bound =
+      found.bindings.filter(binding => binding.node == node).map(binding => called[binding.member])
 
     id = layout.nodes[node].id
     [
-      "  {noun}{if bound.size() == 1 { "" } else { "s" }} {bound}",
+      "  {noun}{if bound.size == 1 { "" } else { "s" }} {labels.list(bound)}",
       "numactl --cpunodebind={id} --membind={id} COMMAND",
     ]
   })
@@ -58,10 +59,11 @@ fn instructions(family: Family, found: Plan) -> Text {
   parts.join("\n")
 }
 
-// Returns what the commands call the workers, and each one's number by its position in the family.
-fn names(family: Family, found: Plan) -> (Text, Map<Size, Id>) {
+// Returns what the commands call the workers, and each one's label by its position in the family.
+fn names(family: Family, found: Plan) -> (Text, Map<Size, Label>) {
   workers = found.bindings.map(binding => binding.member)
-  ranks = Map.of_pairs(workers.filter_map(at => (at, try family.members[at].rank)))
+  ranks =
+    Map.of_pairs(workers.filter_map(at => (at, Label { number: try family.members[at].rank })))
   if Set.of(ranks.values()).size == workers.size { return ("rank", ranks) }
-  ("pid", Map.of(workers, at => (at, family.members[at].history.job.pid)))
+  ("pid", labels.by_pid(family))
 }

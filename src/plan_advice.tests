@@ -1,4 +1,5 @@
 // Whole reports on jobs of many processes. The first six are cases from the owner.
+import ./ids { Id }
 import ./layout { HugePool, Layout, Spare }
 import ./readings { ProcessReading, TreeReading }
 import ./report

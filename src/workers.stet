@@ -1,6 +1,7 @@
 // The part of the report that says what each of a job's workers did.
 import ./diagnosis { Diagnosis }
 import ./family { Family, Member }
+import ./labels { Label }
 import ./placements
 import ./wording { columns, heading, paragraph, shares, size }
 
@@ -15,17 +16,18 @@ pub fn text(family: Family, workers: [Size]) -> Text {
   var rows: List<List<Text>> = [
     ["Pid", "Rank", "Name", "Memory", "Where", "Cores", "Work", "Mistakes"],
   ]
-  for at in workers { rows.push(row(family.members[at])) }
+  pids = labels.by_pid(family)
+  for at in workers { rows.push(row(family.members[at], pids[at])) }
 
   paragraph(title, indent: "")
     + heading("Workers")
     + columns(rows, [:right, :right, :left, :right, :left, :right])
 }
 
-fn row(worker: Member) -> List<Text> {
+fn row(worker: Member, pid: Label) -> List<Text> {
   history = worker.history
   [
-    "{history.job.pid}",
+    "{pid}",
     if worker.rank is some(rank) { "{rank}" } else { "-" },
     history.job.name,
     size(history.settled.bytes.sum()),

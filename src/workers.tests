@@ -183,3 +183,12 @@ test "each worker has its own name, and just one command, however pids are used 
     expect noun == if bound.size == 1 { "pid" } else { "pids" }
   }
 }
+
+test "a worker that fits nowhere is named as in its row" {
+  family = watch_tree(two, 4, second => {
+    sizes: List<Int> = if second < 2 { [1, 0] } else { [10, 10] }
+    [ProcessReading { ..process(101, [0], second * 100, [region(sizes)]), started: second / 2 }]
+  })
+
+  expect report.of_family(family).contains("the room for solver (pid 101#2), so")
+}
