@@ -547,7 +547,16 @@ test "however much work was done before the window, and wherever, the report is 
 }
 
 test "as far as its findings, it's the report of a watch that began with the window" (seed: u64) {
-  made = make_up(seed)
+  _ = compare_with_later_watch(make_up(seed))
+}
+
+test "so it is, in other words, for threads that wandered before the window" {
+  expect made_up_jobs().count(made => compare_with_later_watch(made)) >= 1
+}
+
+// Returns true if any of the job's reports had to be reworded.
+fn compare_with_later_watch(made: MadeUp) -> Bool {
+  var is_reworded = false
   for from in 1..made.areas.size {
     taken = made.readings()
     later = taken[from..].map(one => Reading { ..one, after_ms: one.after_ms - from * 1000 })
@@ -558,12 +567,16 @@ test "as far as its findings, it's the report of a watch that began with the win
       continue
     }
 
+    is_reworded = true
+
     // Other words make the lines break in other places.
     expect unwrapped(written)
       == unwrapped(expected)
         .replace("before the watch began", "before this report begins")
         .replace("watching from launch would", "a report without --from may")
   }
+
+  is_reworded
 }
 
 fn unwrapped(written: Str) -> Text { written.replace("\n    ", " ") }
