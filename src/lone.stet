@@ -62,10 +62,14 @@ fn given_back(holdings: Map<Size, Holding>, worker: Size) -> Amounts {
 // Returns the most that the others had from the worker's first reading to its last. A file that the
 // worker maps is in its own sizes already.
 fn most_taken(family: Family, worker: Size, then: Map<Size, Holding>) -> Amounts {
+  claim every _, bytes in result.bytes { bytes >= 0 }
+
   var own = tally.by_node(family.job.layout.size()), most = Amounts {}
   tally.add(edit own, family.members[worker].staying)
 
   family.each_reading_during(worker, (present, holdings) => {
+    invariant every _, bytes in most.bytes { bytes >= 0 }
+
     var tallies = copy own
     for member in present {
       if member != worker { tally.add(edit tallies, holdings[member]) }
