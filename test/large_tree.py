@@ -1,5 +1,8 @@
 #!/usr/bin/env python3
-"""Reports on very large trees: one with a rank on each of 4,096 cores, and one watched for an hour."""
+"""Reports on very large trees: one with a rank on each of 4,096 cores, and one watched for an hour.
+
+Each is tried again with all but one of its ranks idle.
+"""
 import json
 import os
 import subprocess
@@ -33,7 +36,7 @@ def process(pid, cpu, ticks, pages, **fields):
     }
 
 
-def report(node_count, ranks, readings):
+def report(node_count, ranks, readings, workers=None):
     nodes = [
         {
             "id": node,
@@ -50,13 +53,16 @@ def report(node_count, ranks, readings):
         for second in range(readings):
             # The launcher's memory keeps changing, so no two readings are alike.
             processes = [process(100, 0, 0, 1000 + second)] + [
-                process(1000 + rank, rank, second * 100, GIB // 4096, rank=rank) for rank in range(ranks)
+                process(1000 + rank, rank, second * 100 if rank < (workers or ranks) else 0, GIB // 4096, rank=rank)
+                for rank in range(ranks)
             ]
             spare = [{"free": 400 * GIB, "file_cache": GIB}] * node_count
             print(json.dumps({"after_ms": second * 1000, "spare": spare, "processes": processes}), file=file)
 
     command = [os.environ["PROGRAM"], "report", "readings"]
     whole = subprocess.check_output(command, text=True, timeout=60)
+    if workers == 1:
+        return whole
 
     # The ranks work steadily, so the rest of the run gets the same rows and the same plan.
     later = subprocess.check_output(command + ["--from", "5s"], text=True, timeout=60)
@@ -71,3 +77,8 @@ assert "ranks 4032-4095  numactl --cpunodebind=63 --membind=63 COMMAND" in wide,
 
 long = report(node_count=4, ranks=8, readings=3600)
 assert "ranks 0-7  numactl --cpunodebind=0 --membind=0 COMMAND" in long, long
+
+for node_count, ranks, readings in [(64, 4096, 10), (4, 8, 3600)]:
+    alone = report(node_count, ranks, readings, workers=1)
+    assert alone.startswith(f"solver (pid 1000): {readings:,} readings"), alone
+    assert "Launch it as before" in alone, alone
