@@ -85,12 +85,14 @@ fn had_no_room(history: History, node: Size, work: [Int], region: Region) -> Boo
   has_room = not is_full(history, node, region)
   elsewhere = layout.all().filter(other => other != node)
   blocked = elsewhere.filter(other => {
+    if not history.settled.may_use_memory_of(layout, other) { return true }
+    if not is_full(history, other, region) { return false }
+
     is_cached = history.settled.spare_on(other).file_cache * 100
         > layout.nodes[other].bytes * full_percent
       and region.backing is not :huge_pool
 
-    not history.settled.may_use_memory_of(layout, other)
-      or (is_full(history, other, region) and (has_room or not is_cached))
+    has_room or not is_cached
   })
 
   blocked.sum(other => work[other]) * 2 > elsewhere.sum(other => work[other])

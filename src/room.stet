@@ -23,6 +23,8 @@ pub fn of(
     for pool in spare[node].huge_pools { _ = huge.get_or_insert(pool.page_size, pool.free) }
     for snapshot in processes {
       for region in snapshot.regions {
+        if region.pages[node] == 0 { continue }
+
         // Pages that several processes map are only freed once. A file's are in the node's cache.
         freed = (region.bytes_on(node) - region.cached_on(node)) / region.sharers
         if region.backing == :huge_pool {
