@@ -93,10 +93,10 @@ read or saved, `--process` names a process that isn't in the readings, or `--fro
   "Launch it as before" isn't checked against the peak, even if the job was launched bound.
 - Shared memory is taken to end with the job. A file in /dev/shm that outlives it, or that other
   processes hold, would stay put instead.
-- So is any file that's marked "(deleted)", even a library that was replaced. The readings can't say
-  whether it's on a disk or in a tmpfs, so its pages are always taken out of the node's cached files.
-  For a tmpfs, that can show too little room. A scratch file that's never seen deleted, as on NFS, is
-  taken to stay where it is.
+- A file that's marked "(deleted)" is taken to end with the job too, even a library that was replaced.
+  The readings can't say whether it's on a disk or in a tmpfs, so its pages are always taken out of the
+  node's cached files. For a tmpfs, that can show too little room. In a reading where a scratch file
+  isn't marked, because it's deleted later or is on NFS, it's taken to stay where it is.
 - A policy that the program sets for a whole thread can't be told from numactl's, though it would win
   over the recommended command. Either way, a job that's launched interleaved is taken to mean it.
 - If any one thread interleaves, so does the whole process, as far as the report goes. That can hide a
@@ -129,8 +129,9 @@ With `--tree`:
   /proc hides other users' processes, it's left out without one, and so are its descendants.
 - The stages of a job are taken to overlap only as they did in the readings. Helpers get no cores, and
   their memory is taken to stay where it was, though one that a worker starts inherits its binding.
-- Beside a lone worker, a process that shares as much memory at two times is taken to have the same
-  pages. A peak of such a process that the watch missed isn't allowed for.
+- A lone worker's room allows for what the readings show of the other processes, and not for peaks of
+  theirs that the watch missed. One that shares as much memory at two times is taken to have kept the
+  same pages.
 - Workers are placed in turn and never moved, so there may be no plan where another order has one.
 - A plan needs a core for every busy thread. So there may be none if a worker keeps both hardware
   threads of each of its node's cores busy, though its row shows just the cores that it has now.
@@ -158,8 +159,8 @@ Proved of the readings and the findings:
   file once for each reading that it reports on. What it wrote there is only tested.
 
 Proved of the recommendation for one process. In a tree with one worker, "the job" here is just that
-worker, and leaving room for the other processes is only tested. "Any
-reading" means any in the whole watch, even with `--from`.
+worker, and leaving room for the other processes is only tested. "Any reading" means any in the whole
+watch, even with `--from`.
 - Every placement counts at least as much memory as any one reading had. One that moves memory also
   counts at least the kernel's record of the job's peak, and its total is exactly the fullest reading,
   plus the missed peak, plus the figure in "That allows…". Printing those figures is only tested.
@@ -167,7 +168,8 @@ reading" means any in the whole watch, even with `--from`.
   reading had there in cached files, and in regions with policies of their own. At least as much as
   any reading could move goes to the nodes that it names, which have memory and are in the fullest
   reading's cpuset. Interleaved shares are equal, to within a byte and one huge page of each size.
-  Recognizing cached files, the launch's policy and the policies that follow threads is only tested.
+  Recognizing cached and deleted files, the launch's policy and the policies that follow threads is
+  only tested.
 - A recommended command ends with the option for those nodes: `--interleave` with all of them,
   `--membind` if it fills just one, or `--preferred` with the first of several. Writing a set of
   nodes as "0-2,5", and putting the command and the table of sizes in the report, are only tested.

@@ -1,5 +1,8 @@
 # Reviews
 
+Bugs 1, 2, 5, 6 and 7 below have been mended, and a lone worker's command now says whose it is. Bugs 3,
+4, 8, 9 and 10, and the other gaps, are still open.
+
 ## 2027-01-09, at e4a01b4
 Tried on the built program:
 - Made-up trees with a mesher, large helpers, quiet ranks and shared memory, with and without `--from`,
