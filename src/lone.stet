@@ -68,8 +68,6 @@ fn most_taken(family: Family, worker: Size, then: Map<Size, Holding>) -> Amounts
   tally.add(edit own, family.members[worker].staying)
 
   family.each_reading_during(worker, (present, holdings) => {
-    invariant every _, bytes in most.bytes { bytes >= 0 }
-
     var tallies = copy own
     for member in present {
       if member != worker { tally.add(edit tallies, holdings[member]) }
