@@ -100,10 +100,10 @@ read or saved, `--process` names a process that isn't in the readings, or `--fro
 - A policy that the program sets for a whole thread can't be told from numactl's, though it would win
   over the recommended command. Either way, a job that's launched interleaved is taken to mean it.
 - If any one thread interleaves, so does the whole process, as far as the report goes. That can hide a
-  mistake in memory that other threads filled. Each reading asks the threads for 10 ms, which is enough
-  for several hundred, from the most CPU time to the least. It asks about the lowest region, so it gets
-  to fewer if that's large, and learns nothing if that has a policy of its own. A file that was saved
-  by an earlier release has only the main thread's policy.
+  mistake in memory that other threads filled. A thread's policy is read from the process's lowest
+  region, so it's missed if that has a policy of its own. To stay quick, a reading asks only as many
+  threads as that region's size goes into 2 GiB, and at least one, from the most CPU time to the least.
+  That's usually all of them. A file from an earlier release has only the main thread's policy.
 - Interleaving that the program has since turned off is recognized only if the watch saw the policy,
   on a region that still starts at the same address. So watch from launch. Other memory that's later
   spread evenly at that address is taken for it.

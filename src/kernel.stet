@@ -270,38 +270,51 @@ fn read_memory(pid: Id, alive: [Thread]) -> (List<Text>, ByteCount, IdSet?)? {
   none
 }
 
-// A thread's policy takes microseconds to read, unless the lowest region is large. The kernel
-// counts that region's pages each time.
-const search_time = 10ms
+// The kernel counts the lowest region's pages each time that a thread's policy is read. Counting
+// this much takes it about 10 ms.
+const search_bytes = 2 << 30
 
 // A policy belongs to a thread, and only that thread's numa_maps shows it. Returns a thread that
 // interleaves, if the first doesn't. One that has filled memory has used CPU time, so the busiest
 // are asked first.
 fn find_interleaver(pid: Id, alive: [Thread]) -> Id? {
-  [first, ..] = alive else return none
-  began = Clock.monotonic()
-  for thread in alive[1..].sorted_by(thread => -thread.ticks) {
-    if interleaves(pid, thread.id) {
-      return if interleaves(pid, first.id) { none } else { thread.id }
+  [first, _, ..] = alive else return none
+  (address, size) = try lowest_region(pid, first.id)
+  busiest = alive[1..].sorted_by(thread => -thread.ticks)
+  for thread in busiest.first_items(max(search_bytes / size, 1)) {
+    if interleaves(pid, thread.id, address) {
+      return if interleaves(pid, first.id, address) { none } else { thread.id }
     }
-
-    if Clock.monotonic() - began > search_time { break }
   }
 
   none
 }
 
-// The kernel only walks as many regions as it takes to fill a read, so this reads just enough for
-// the longest address and the name of a policy.
-fn interleaves(pid: Id, thread: Id) -> Bool {
-  folder: Path = "/proc/{pid}/task/{thread}"
-  var start = List.filled("ffffffffffffffff weighted interleave".size, u8(0))
-  size = io.open("{folder}/numa_maps").read_at(0, edit start) catch e {
-    if has_ended(folder, e) { return false }
+// Returns its address and its size, which maps has without counting any pages.
+fn lowest_region(pid: Id, thread: Id) -> (Text, Int)? {
+  start =
+    try read_start("/proc/{pid}/task/{thread}", "maps", "ffffffffffffffff-ffffffffffffffff".size)
+  (from, to) = start.cut(' ').0.cut('-')
+  size = (try to?.parse_digits(16)) - (try from.parse_digits(16))
+  if size <= 0 { fail Unexpected { file: "/proc/{pid}/task/{thread}/maps" } }
+  (from, size)
+}
+
+// The kernel only walks as many regions as it takes to fill a read, so this asks for no more than
+// the line of an empty region with the default policy.
+fn interleaves(pid: Id, thread: Id, address: Str) -> Bool {
+  start = read_start("/proc/{pid}/task/{thread}", "numa_maps", "{address} default\n".size) else ""
+  start.ends_with(" interlea") or start.ends_with(" weighted")
+}
+
+fn read_start(folder: Path, name: Str, size: Size) -> Text? {
+  var start = List.filled(size, u8(0))
+  found = io.open("{folder}/{name}").read_at(0, edit start) catch e {
+    if has_ended(folder, e) { return none }
     fail e
   }
 
-  regions.policy_of(start[..size].utf8_lossy()).mode == :interleaved
+  start[..found].utf8_lossy()
 }
 
 // The names of files and threads needn't be UTF-8.

@@ -1,3 +1,4 @@
+import sim
 import system { FakeDisk }
 import ./machines { child_files, process_files, stat, system_files }
 
@@ -43,7 +44,7 @@ test "a reading has the threads, the regions and each node's spare memory" {
 }
 
 test "a thread that ends before its policy is read doesn't end the watch" {
-  _ = Fs.files.swap_remove("/proc/100/task/99/numa_maps")
+  _ = Fs.files.swap_remove(each("/proc/100/task/99/numa_maps", "/proc/100/task/100/maps"))
   expect read_now(solver())?.numa_maps.size == 1
 }
 
@@ -100,6 +101,11 @@ test "if any thread interleaves, the memory is read as it sees it, and otherwise
   main: Asked,
   others: List<(Asked, u8)>,
 ) {
+  check_policies(main, others)
+}
+
+// Each of the other threads has its ticks.
+fn check_policies(main: Asked, others: List<(Asked, u8)>) {
   end(100)
   start(100, 1)
   all_threads = [(main, u8(0))] + others
@@ -107,6 +113,7 @@ test "if any thread interleaves, the memory is read as it sees it, and otherwise
     folder = "/proc/100/task/{100 + at}"
     write("{folder}/stat", stat(100 + at, 0, ticks))
     write("{folder}/status", "VmHWM:\t 36 kB\nCpus_allowed_list:\t0-7\n")
+    write("{folder}/maps", "55d0c0de0000-55d0c0de9000 r--p 00000000 fe:00 7 /bin/solver\n")
     write("{folder}/numa_maps", seen_by(asked).join("\n") + "\n")
   }
 
@@ -118,6 +125,23 @@ test "if any thread interleaves, the memory is read as it sees it, and otherwise
       expect others.any(other => other.0.is_interleaved and numa_maps == seen_by(other.0))
     }
   }
+}
+
+test "only the busiest thread is asked if the lowest region is very large" {
+  for name in ["status", "maps"] {
+    Fs.files["/proc/100/task/98/{name}"] = Fs.files["/proc/100/task/99/{name}"]
+  }
+
+  ticks = each(4, 6)
+  write("/proc/100/task/99/stat", stat(99, 4, 5))
+  write("/proc/100/task/98/stat", stat(98, 4, ticks))
+  write("/proc/100/task/98/numa_maps", "7f00 interleave:0,10\n")
+  expect (read_now(solver())?.numa_maps == ["7f00 interleave:0,10"]) == (ticks > 5)
+}
+
+test "slow reads don't hide a thread that interleaves" {
+  sim.set_max_delay(50ms)
+  check_policies(:binding, List.filled(30, (Asked.nothing, u8(1))) + [(Asked.weights, u8(0))])
 }
 
 fn start(pid: Int, parent: Int, started: Int = 7, environ: [Text] = []) {

@@ -55,6 +55,7 @@ pub fn process_files() -> List<(Text, Text)> {
         "VmHWM:\t 4194304 kB\nCpus_allowed_list:\t0-7\nMems_allowed_list:\t0,10\n",
       )
     )
+    files.push(("{folder}/maps", "7f00-100007f00 rw-p 00000000 00:00 0\n"))
     files.push(("{folder}/numa_maps", "7f00 default anon=1048576 N0=1048576 kernelpagesize_kB=4\n"))
   }
 
