@@ -1,10 +1,5 @@
 # Notes
 
-## Open questions
-- Should a command also have room for the helpers that its worker starts, which inherit its binding?
-  The readings don't say who started whom, and the ticket allows for the others on the nodes where
-  they were. So that's what's done, even if the worker is PID.
-
 ## Rules that must always hold
 1. Every size that I'm shown counts each region's pages at that region's own page size.
 2. I'm never told to put more memory on a node than it holds.
@@ -22,6 +17,9 @@
 10. Nothing from a process's environment is ever saved or shown, except its rank.
 11. Work that was done before the TIME of `--from` never counts in what I'm shown.
 12. `--from 0s` only adds the line that begins "From".
+
+Rules 2, 3 and 9 count a helper on the nodes where it was, even if the worker is PID. A helper that
+its worker starts inherits the binding, so it can still overfill a node.
 
 ## Other rules
 Watching:
