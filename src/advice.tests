@@ -1,13 +1,15 @@
 // These tests read the command out of the report, and carry it out on a plain model of numactl and
 // the kernel. The model has none of the program's own sums.
 import random
-import ./jobs { Area, MadeUp, cached_on, huge_sizes, make_up, near_policies, on_node }
-import ./report
-import ./ids { Id }
 import ./diagnosis
 import ./footprint
+import ./ids { Id }
 import ./recommendation
-import ./samples { cores_per_node }
+import ./report
+import ./testing/builders { cores_per_node }
+import ./testing/random_process {
+  Area, RandomProcess, cached_on, draw_process, huge_sizes, near_policies, on_node,
+}
 import ./threads { Thread }
 
 // One kind of page, ordinary or huge, in bytes.
@@ -20,12 +22,12 @@ fn total(areas: [Area], is_counted: fn(Area) -> Bool) -> Int {
 fn stays(area: Area) -> Bool { area.is_file or not area.policy.is_empty() }
 
 // Of equals, this is the latest.
-fn fullest(job: MadeUp) -> List<Area> {
+fn fullest(job: RandomProcess) -> List<Area> {
   copy job.areas.reversed().max_by(areas => total(areas, _ => true)) else panic("there's a reading")
 }
 
 // Returns what one reading asks for, in ordinary pages and then in each size of huge page.
-fn demands_at(job: MadeUp, areas: [Area]) -> List<Demand> {
+fn demands_at(job: RandomProcess, areas: [Area]) -> List<Demand> {
   nodes = job.layout.all()
   ordinary = areas.filter(area => not area.is_huge())
   var found: List<Demand> = [
@@ -58,7 +60,7 @@ fn demands_at(job: MadeUp, areas: [Area]) -> List<Demand> {
 }
 
 // Returns what the report's sizes are to allow for: the most of everything, and the unseen peak.
-fn demands(job: MadeUp) -> List<Demand> {
+fn demands(job: RandomProcess) -> List<Demand> {
   var most = demands_at(job, fullest(job))
   for areas in job.areas {
     for at, demand in demands_at(job, areas) {
@@ -73,13 +75,13 @@ fn demands(job: MadeUp) -> List<Demand> {
   most
 }
 
-fn missed_peak(job: MadeUp) -> Int {
+fn missed_peak(job: RandomProcess) -> Int {
   seen = job.areas.map(areas => total(areas, area => not area.is_huge())).max() else 0
   max(job.high_water - seen, 0)
 }
 
 // Returns the bytes on each node after a launch with this option of numactl and these nodes.
-fn carry_out(job: MadeUp, option: Str, named: [Size], demand: Demand) -> List<Int> {
+fn carry_out(job: RandomProcess, option: Str, named: [Size], demand: Demand) -> List<Int> {
   var bytes = demand.staying, left = demand.moving
   match option {
     "--membind" => bytes[named[0]] += left
@@ -116,7 +118,7 @@ fn relaunched(area: Area, named: [Size]) -> Area {
 }
 
 // Checks the job's advice, and returns the option that it gives numactl for memory, if any.
-fn check_advice(job: MadeUp) -> Text? {
+fn check_advice(job: RandomProcess) -> Text? {
   lines = try report.text(job.history()).cut_text("\nNext launch\n").1?.lines()
   command = try lines.first_where(line => line.ends_with(" COMMAND"))
   rows =
@@ -163,7 +165,7 @@ fn check_advice(job: MadeUp) -> Text? {
   copy option
 }
 
-fn rows_for(job: MadeUp, used: [Int]) -> List<Text> {
+fn rows_for(job: RandomProcess, used: [Int]) -> List<Text> {
   job.layout.all().filter(node => used[node] > 0).map(at => {
     node = job.layout.nodes[at]
     "node {node.id} {size(used[at])} of {size(node.bytes)}"
@@ -171,13 +173,13 @@ fn rows_for(job: MadeUp, used: [Int]) -> List<Text> {
 }
 
 test "the printed command fits, and puts on each node what the report says" (seed: u64) {
-  _ = check_advice(make_up(seed))
+  _ = check_advice(draw_process(seed))
 }
 
 test "so does each kind of command, many times over" {
   var counts = Map<Text, Int>()
   for seed in 0..500 {
-    counts.increment(check_advice(make_up(u64(seed))) else continue)
+    counts.increment(check_advice(draw_process(u64(seed))) else continue)
   }
 
   expect counts.keys().sorted() == ["--interleave", "--membind", "--preferred", "pinned"]
@@ -186,17 +188,19 @@ test "so does each kind of command, many times over" {
 
 test "and so it does when the job's peak is just too much for one of the nodes" {
   for seed in 0..200 {
-    job = make_up(u64(seed))
-    for room in demands(job)[0].room { _ = check_advice(MadeUp { ..job, high_water: room + 1 }) }
+    job = draw_process(u64(seed))
+    for room in demands(job)[0].room {
+      _ = check_advice(RandomProcess { ..job, high_water: room + 1 })
+    }
   }
 }
 
 test "and when the report begins later, it still fits in the earlier readings" {
   var commands = 0
   for seed in 0..300 {
-    job = make_up(u64(seed))
+    job = draw_process(u64(seed))
     for from in 1..job.areas.size {
-      if check_advice(MadeUp { ..job, from }) is not none { commands += 1 }
+      if check_advice(RandomProcess { ..job, from }) is not none { commands += 1 }
     }
   }
 
@@ -205,7 +209,7 @@ test "and when the report begins later, it still fits in the earlier readings" {
 
 // Returns the job on nodes whose CPUs may share cores, with threads that may rest, and that may be
 // held to other CPUs at each reading.
-fn with_limits(job: MadeUp, seed: u64) -> MadeUp {
+fn with_limits(job: RandomProcess, seed: u64) -> RandomProcess {
   var rng = random.new(seed), nodes = job.layout.nodes, ticks = List.filled(job.threads[0].size, 0)
   for edit node in nodes { node.cores = u16(rng.between(2, cores_per_node)) }
   cpus = List.filled_by(nodes.size * cores_per_node, cpu => Id(cpu))
@@ -215,11 +219,11 @@ fn with_limits(job: MadeUp, seed: u64) -> MadeUp {
     Thread { ..seen[at], ticks: ticks[at], is_running: rng.chance(0.5), allowed_cpus }
   }))
 
-  MadeUp { ..job, layout: Layout { nodes }, threads }
+  RandomProcess { ..job, layout: Layout { nodes }, threads }
 }
 
 // True if a thread that did work was allowed this CPU when it was last seen at work.
-fn may_use(job: MadeUp, cpu: Int) -> Bool {
+fn may_use(job: RandomProcess, cpu: Int) -> Bool {
   job.threads[0].any(first => {
     seen = job.threads.flat_map(all => all.filter(one => one.id == first.id))
     var last = first
@@ -232,7 +236,7 @@ fn may_use(job: MadeUp, cpu: Int) -> Bool {
 }
 
 // Returns the warning that the command calls for, if any.
-fn warning_for(job: MadeUp, command: Str) -> Text? {
+fn warning_for(job: RandomProcess, command: Str) -> Text? {
   list = try command.cut_text("--cpunodebind=").1?.cut(' ').0
   named = job.layout.all().filter(node => ids.parse(list)?.has(job.layout.nodes[node].id) == true)
   var cpus = List<Id>(), cores = 0
@@ -263,7 +267,7 @@ fn warning_for(job: MadeUp, command: Str) -> Text? {
 test "the report ends with a warning just when its command would leave the job short of cores" {
   var warned = List<Text>(), commands = 0
   for seed in 0..1500 {
-    job = with_limits(make_up(u64(seed)), u64(seed))
+    job = with_limits(draw_process(u64(seed)), u64(seed))
     written = report.text(job.history()).words().list().join(" ")
     if written.contains(" COMMAND") { commands += 1 }
     warning = warning_for(job, written) else {

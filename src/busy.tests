@@ -1,10 +1,10 @@
 // How many cores a process needs.
 import random
-import ./cases { launcher, server, solver }
 import ./ids { Id }
 import ./readings { ProcessReading }
 import ./report
-import ./samples { id_set, thread, watch_tree }
+import ./testing/builders { id_set, thread, watch_tree }
+import ./testing/server_jobs { launcher, server, solver }
 import ./threads { Thread }
 
 // Returns a rank whose threads have each used these ticks, and are running or not. They're on

@@ -1,5 +1,5 @@
 import ./ids { Id }
-import ./samples { gib, machine, region, watch }
+import ./testing/builders { gib, machine, region, watch }
 
 const two = machine([64, 64])
 

@@ -1,4 +1,4 @@
-import ./samples { machine }
+import ./testing/builders { machine }
 
 const two = machine([16, 16])
 const spread: List<Team> = [Team { home: 0, work: [1, 0] }, Team { home: 1, work: [0, 1] }]

@@ -1,4 +1,4 @@
-import ./samples { gib, machine, process, region, tree_job, tree_reading, watch_tree }
+import ./testing/builders { gib, machine, process, region, tree_job, tree_reading, watch_tree }
 
 const two = machine([16, 16])
 

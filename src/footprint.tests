@@ -1,6 +1,6 @@
 import ./layout { HugePool, Spare }
 import ./readings { Reading }
-import ./samples { follow, gib, machine, reading, region, watch }
+import ./testing/builders { follow, gib, machine, reading, region, watch }
 
 const two = machine([16, 16])
 

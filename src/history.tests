@@ -1,4 +1,4 @@
-import ./samples { follow, gib, job, machine, reading, region, thread, watch }
+import ./testing/builders { follow, gib, job, machine, reading, region, thread, watch }
 
 const two = machine([16, 16])
 

@@ -1,5 +1,5 @@
-import ./jobs { make_up }
-import ./samples { machine, watch }
+import ./testing/builders { machine, watch }
+import ./testing/random_process { draw_process }
 
 fn holding(numa_maps: [Text]) -> Holding { of(watch(machine([16, 16]), numa_maps, [[]]).fullest) }
 
@@ -23,7 +23,7 @@ test "a file's mappings are added up, and written pages may be on any of their n
 }
 
 test "what stays is what stays in a placement of that process alone" (seed: u64) {
-  snapshot = make_up(seed).history().fullest
+  snapshot = draw_process(seed).history().fullest
   stays = staying(snapshot).bytes
   for pool in snapshot.demand.pools() {
     part: Part = if pool.unit == 1 { :ordinary } else { :huge(pool.unit) }
@@ -32,7 +32,7 @@ test "what stays is what stays in a placement of that process alone" (seed: u64)
 }
 
 test "changes lead from one holding to the next" (seed: u64) {
-  history = make_up(seed).history()
+  history = draw_process(seed).history()
   (before, after) = (of(history.fullest), staying(history.settled))
   for (from, to) in [(before, after), (after, before)] {
     var now = copy from

@@ -5,7 +5,7 @@ import ./diagnosis
 import ./history { History }
 import ./layout { Layout }
 import ./report
-import ./samples { follow, machine, reading, thread }
+import ./testing/builders { follow, machine, reading, thread }
 
 const node_ids: List<Int> = [0, 2, 5]
 

@@ -1,6 +1,6 @@
 import sim
 import system { FakeDisk }
-import ./machines { child_files, process_files, stat, system_files }
+import ./testing/kernel_files { child_files, process_files, stat, system_files }
 
 fn disk() -> FakeDisk {
   var made = FakeDisk.new()

@@ -1,7 +1,7 @@
 import ./holding { Holding, Part }
 import ./readings { ProcessReading }
 import ./regions { ByteCount }
-import ./samples { gib, id_set, machine, process, region, watch_tree }
+import ./testing/builders { gib, id_set, machine, process, region, watch_tree }
 
 // Each node has room for 98 GiB.
 const two = machine([100, 100])

@@ -1,10 +1,10 @@
 // Whole reports on trees that have one worker.
-import ./cases { launcher, server, solver }
-import ./crowds { make_up_crowd }
 import ./ids { Id }
 import ./readings { ProcessReading }
 import ./report
-import ./samples { gib, watch_tree }
+import ./testing/builders { gib, watch_tree }
+import ./testing/random_pages { draw_pages }
+import ./testing/server_jobs { launcher, server, solver }
 
 test "a lone worker isn't sent to the node that a mesher had while it was alive" {
   family = watch_tree(server, 7, second => {
@@ -62,8 +62,8 @@ test "a binding never overfills a node, whatever the job's other processes have 
   worker_count = each<Size>(1, 2)
   var bound = 0
   for seed in 0..3000 {
-    crowd = make_up_crowd(u64(seed), worker_count)
-    if crowd.check_bindings(report.of_family(crowd.family())) { bound += 1 }
+    job = draw_pages(u64(seed), worker_count)
+    if job.check_bindings(report.of_family(job.family())) { bound += 1 }
   }
 
   expect bound >= 300
@@ -72,16 +72,16 @@ test "a binding never overfills a node, whatever the job's other processes have 
 test "processes whose own memory never changes, or that end first, leave the report as it was" (
   seed: u64,
 ) {
-  var crowd = make_up_crowd(seed, worker_count: 1)
-  last = crowd.mapped[crowd.mapped.size - 1].map((pid, blocks) => {
+  var job = draw_pages(seed, worker_count: 1)
+  last = job.mapped[job.mapped.size - 1].map((pid, blocks) => {
     (pid, blocks.filter(block => pid == 101 or not block.kind.is_cache))
   })
 
-  for edit mapped in crowd.mapped {
+  for edit mapped in job.mapped {
     if mapped.has(101) { mapped = Map.of_pairs(last) }
   }
 
-  family = crowd.family()
+  family = job.family()
   expect report.of_family(family).replace("\n  {scope}\n", "")
     == report.text(family.members[family.workers()[0]].history)
 }

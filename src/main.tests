@@ -4,11 +4,13 @@ import tasks
 import server/scenarios {
   CommandResult, main_host, read_file, remove_file, run_command, start_command, write_file,
 }
-import ./jobs { make_up }
-import ./machines { child_files, meminfo, process_files, stat, system_files, system_folder }
-import ./samples { follow, job, machine, reading, region, thread, tree_job }
 import ./startups { filling, leaving, meshing, settling }
-import ./trees { make_up_tree }
+import ./testing/builders { follow, job, machine, reading, region, thread, tree_job }
+import ./testing/kernel_files {
+  child_files, meminfo, process_files, stat, system_files, system_folder,
+}
+import ./testing/random_process { draw_process }
+import ./testing/random_tree { draw_tree }
 
 const two = machine([16, 16])
 
@@ -43,7 +45,7 @@ test "saved readings come from a file or standard input" with scenarios {
 }
 
 test "a job that's saved gets the report that it had before" (seed: u64) with scenarios {
-  made = make_up(seed)
+  made = draw_process(seed)
   lines = [job(made.layout).line()] + made.readings().map(taken => taken.line())
   with_file(lines.join(""), () => {
     expect run_command("report in") == CommandResult { stdout: report.text(made.history()) }
@@ -501,8 +503,8 @@ test "damage is refused as before, on either side of --from" with scenarios {
 }
 
 test "--from 0s only adds a line" (seed: u64) with scenarios {
-  made = make_up(seed)
-  tree = make_up_tree(seed)
+  made = draw_process(seed)
+  tree = draw_tree(seed)
   alone = job(made.layout).line() + made.readings().map(taken => taken.line()).join("")
   together = tree_job(tree.layout).line() + tree.readings().map(taken => taken.line()).join("")
   with_file("", () => {

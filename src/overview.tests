@@ -1,5 +1,5 @@
 import ./ids { Id }
-import ./samples { follow, machine, nodes_3_and_8, reading, region, thread, watch }
+import ./testing/builders { follow, machine, nodes_3_and_8, reading, region, thread, watch }
 
 const two = machine([16, 16])
 

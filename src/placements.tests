@@ -1,7 +1,7 @@
 import ./ids { Id }
 import ./layout { Spare }
 import ./readings { Reading }
-import ./samples { follow, gib, id_set, machine, reading, region, thread, watch }
+import ./testing/builders { follow, gib, id_set, machine, reading, region, thread, watch }
 
 const two = machine([16, 16])
 

@@ -1,7 +1,7 @@
 import ./ids { Id }
 import ./layout { Layout }
 import ./readings { ProcessReading }
-import ./samples { gib, id_set, machine, process, region, watch_tree }
+import ./testing/builders { gib, id_set, machine, process, region, watch_tree }
 import ./threads { Thread }
 
 const two = machine([16, 16])

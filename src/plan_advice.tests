@@ -2,10 +2,10 @@
 import ./ids { Id }
 import ./layout { HugePool, Layout, Spare }
 import ./readings { ProcessReading, TreeReading }
-import ./report
-import ./samples { follow_tree, gib, id_set, machine, process, watch_tree }
-import ./threads { Thread }
 import ./regions
+import ./report
+import ./testing/builders { follow_tree, gib, id_set, machine, process, watch_tree }
+import ./threads { Thread }
 
 const two = Layout {
   nodes: machine([16, 16]).nodes

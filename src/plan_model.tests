@@ -1,21 +1,23 @@
 // These tests read a plan out of the report, and compare it with a slow, plain model of the rules
 // in NOTES.md. The model works in GiB, and has none of the program's own sums.
-import ./report
-import ./samples { cores_per_node, follow_tree, gib }
-import ./trees { Area, Process, Tree, make_up_tree }
 import ./ids
+import ./report
+import ./testing/builders { cores_per_node, follow_tree, gib }
+import ./testing/random_tree { Area, Process, RandomTree, draw_tree }
 
 // Each placed worker's node, by its pid.
 type Nodes = Map<Int, Size>
 
-fn readings_shown(tree: Tree, one: Process) -> Int {
+fn readings_shown(tree: RandomTree, one: Process) -> Int {
   List.filled_by(tree.spare.size, at => at).count(at => at >= tree.from and one.is_in(at))
 }
 
-fn work(tree: Tree, one: Process) -> Int { one.cpus.size * max(readings_shown(tree, one) - 1, 0) }
+fn work(tree: RandomTree, one: Process) -> Int {
+  one.cpus.size * max(readings_shown(tree, one) - 1, 0)
+}
 
 // For its memory, a process that ended before the report begins is a helper too.
-fn is_helper(tree: Tree, one: Process) -> Bool {
+fn is_helper(tree: RandomTree, one: Process) -> Bool {
   work(tree, one) == 0 or tree.processes.any(other => work(tree, other) > work(tree, one) * 10)
 }
 
@@ -49,7 +51,7 @@ fn files_once(processes: [Process], amount: fn(Process, Str) -> Int) -> Int {
 }
 
 // Returns what the job had on the node at this reading: its cached files, and its other areas.
-fn had(tree: Tree, reading: Size, node: Size) -> (Int, List<Area>) {
+fn had(tree: RandomTree, reading: Size, node: Size) -> (Int, List<Area>) {
   present = tree.processes.filter(one => one.is_in(reading))
   (
     files_once(
@@ -60,7 +62,7 @@ fn had(tree: Tree, reading: Size, node: Size) -> (Int, List<Area>) {
   )
 }
 
-fn room(tree: Tree, node: Size, is_huge: Bool) -> Int {
+fn room(tree: RandomTree, node: Size, is_huge: Bool) -> Int {
   latest_first = List.filled_by(tree.spare.size, at => Size(at)).reversed()
   fullest = latest_first.max_by(reading => tree.layout.all().sum(any_node => {
     (files, others) = had(tree, reading, any_node)
@@ -78,14 +80,20 @@ fn room(tree: Tree, node: Size, is_huge: Bool) -> Int {
 }
 
 // Returns what a helper has on the node at this reading, or the most that a worker leaves there.
-fn left(tree: Tree, one: Process, reading: Size, node: Size, is_counted: fn(Area) -> Bool) -> Int {
+fn left(
+  tree: RandomTree,
+  one: Process,
+  reading: Size,
+  node: Size,
+  is_counted: fn(Area) -> Bool,
+) -> Int {
   if is_helper(tree, one) { return on(one.areas[reading - one.first], node, is_counted) }
   most(one, areas => on(areas, node, area => stays(area) and is_counted(area)))
 }
 
 data Use { threads: Int, ordinary: Int, huge: Int, with_peaks: Int }
 
-fn use_of(tree: Tree, nodes: Nodes, reading: Size, node: Size) -> Use {
+fn use_of(tree: RandomTree, nodes: Nodes, reading: Size, node: Size) -> Use {
   present = tree.processes.filter(
     one => one.is_in(reading) and (is_helper(tree, one) or nodes.has(one.pid))
   )
@@ -113,7 +121,7 @@ fn use_of(tree: Tree, nodes: Nodes, reading: Size, node: Size) -> Use {
   }
 }
 
-fn has_room(tree: Tree, nodes: Nodes, reading: Size, node: Size) -> Bool {
+fn has_room(tree: RandomTree, nodes: Nodes, reading: Size, node: Size) -> Bool {
   used = use_of(tree, nodes, reading, node)
   used.threads <= cores_per_node
     and max(used.ordinary, used.with_peaks) <= room(tree, node, false)
@@ -121,7 +129,7 @@ fn has_room(tree: Tree, nodes: Nodes, reading: Size, node: Size) -> Bool {
     and (used.ordinary + used.huge) * gib <= tree.layout.nodes[node].bytes
 }
 
-fn memory_needed(tree: Tree, one: Process) -> Int {
+fn memory_needed(tree: RandomTree, one: Process) -> Int {
   [false, true].sum(
     is_huge => moving(one, is_huge) + tree.layout.all().sum(node => {
       left(tree, one, one.first, node, area => area.is_huge == is_huge)
@@ -130,7 +138,7 @@ fn memory_needed(tree: Tree, one: Process) -> Int {
 }
 
 // Returns the nodes, or else what the report says instead.
-fn model(tree: Tree) -> (Nodes, Text?) {
+fn model(tree: RandomTree) -> (Nodes, Text?) {
   readings = List.filled_by(tree.spare.size, at => Size(at))
   workers = tree.processes.filter(one => not is_helper(tree, one))
   var nodes = Nodes()
@@ -163,7 +171,7 @@ fn model(tree: Tree) -> (Nodes, Text?) {
 }
 
 // Carries out the commands on what each reading really had, whatever the plan allowed for.
-fn check_no_harm(tree: Tree, nodes: Nodes) {
+fn check_no_harm(tree: RandomTree, nodes: Nodes) {
   for reading in 0..tree.spare.size {
     present = tree.processes.filter(one => one.is_in(reading))
     for node in tree.layout.all() {
@@ -188,7 +196,7 @@ fn check_no_harm(tree: Tree, nodes: Nodes) {
 }
 
 // Returns the first word of the advice, or "Alone" if there aren't several workers.
-fn check(tree: Tree) -> Text {
+fn check(tree: RandomTree) -> Text {
   written = report.of_family(follow_tree(tree.layout, tree.readings(), tree.from * 1000))
   expect written.contains("\nWorkers\n")
     == (tree.processes.count(one => not is_helper(tree, one)) > 1)
@@ -231,13 +239,13 @@ fn check(tree: Tree) -> Text {
 }
 
 test "a plan is the model's, and overfills no node in any reading" (seed: u64) {
-  _ = check(make_up_tree(seed))
+  _ = check(draw_tree(seed))
 }
 
 test "so it is many times over, with each kind of advice" {
   set_time_limit(120s)
   var counts = Map<Text, Int>()
-  for seed in 0..600 { counts.increment(check(make_up_tree(u64(seed)))) }
+  for seed in 0..600 { counts.increment(check(draw_tree(u64(seed)))) }
   expect counts.keys().sorted() == ["Bind", "No", "Node"]
   expect counts["Bind"] >= 200 and counts["No"] >= 200
 }
@@ -246,8 +254,8 @@ test "so it is when the report begins later, even in the earlier readings" {
   set_time_limit(120s)
   var counts = Map<Text, Int>()
   for seed in 0..300 {
-    tree = make_up_tree(u64(seed))
-    for from in 1..tree.spare.size { counts.increment(check(Tree { ..tree, from })) }
+    tree = draw_tree(u64(seed))
+    for from in 1..tree.spare.size { counts.increment(check(RandomTree { ..tree, from })) }
   }
 
   expect ["Alone", "Bind", "No"].all(advice => counts[advice] >= 50)

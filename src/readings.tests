@@ -1,4 +1,4 @@
-import ./samples { job, machine, reading, region, thread, tree_job }
+import ./testing/builders { job, machine, reading, region, thread, tree_job }
 
 test "a job and a reading read back from their lines" (name: Text) {
   watched = Job { ..job(machine([8, 8])), name }

@@ -1,7 +1,7 @@
 import ./ids { Id }
 import ./layout { HugePool, Spare }
 import ./readings { Reading }
-import ./samples { follow, gib, machine, reading, region, thread, watch }
+import ./testing/builders { follow, gib, machine, reading, region, thread, watch }
 
 const two = machine([16, 16])
 const all_cpus: List<Id> = [0, 1, 2, 3, 4, 5, 6, 7]

@@ -1,11 +1,11 @@
 import random
 import ./ids { Id }
-import ./jobs { MadeUp, make_up }
 import ./layout { HugePool, Layout, Spare }
 import ./readings { Reading }
-import ./samples {
+import ./testing/builders {
   follow, gib, id_set, machine, nodes_3_and_8, process, reading, region, thread, watch, watch_tree,
 }
+import ./testing/random_process { RandomProcess, draw_process }
 import ./threads { Thread }
 
 const two = machine([16, 16])
@@ -225,14 +225,19 @@ test "any job gets a report, and a mistake needs memory that was first touched" 
 
 const job_count = 300
 
-fn made_up_jobs() -> List<MadeUp> { List.filled_by(job_count, seed => make_up(u64(seed))) }
+fn made_up_jobs() -> List<RandomProcess> {
+  List.filled_by(job_count, seed => draw_process(u64(seed)))
+}
 
-fn with_page_size(job: MadeUp, ordinary_size: Int) -> MadeUp {
+fn with_page_size(job: RandomProcess, ordinary_size: Int) -> RandomProcess {
   areas = job.areas.map(seen => seen.map(area => {
-    jobs.Area { ..area, page_size: if area.is_huge() { area.page_size } else { ordinary_size } }
+    random_process.Area {
+      ..area,
+      page_size: if area.is_huge() { area.page_size } else { ordinary_size },
+    }
   }))
 
-  MadeUp { ..job, areas }
+  RandomProcess { ..job, areas }
 }
 
 test "the same bytes in pages of another size change nothing but the column of page sizes" {
@@ -256,7 +261,7 @@ test "no finding lists an interleaved region, or counts it in a pile" {
     if pile.1 is none { continue }
     piles += 1
     expect job.areas.any(seen => job.layout.all().any(node => {
-      touched = jobs.on_node(seen, node, area => {
+      touched = random_process.on_node(seen, node, area => {
         is_own = not area.is_file or area.copied_bytes * 2 > area.bytes.sum()
         is_own and job.policy_of(area) is "default" | "local"
       })
@@ -286,7 +291,7 @@ test "all that's ever said of a particular thread is where it ran" {
     })
 
     usual = text(job.history()).lines()
-    other = text(MadeUp { ..job, threads: renamed }.history()).lines()
+    other = text(RandomProcess { ..job, threads: renamed }.history()).lines()
     expect usual.filter(line => not is_a_move(line, "solver"))
       == other.filter(line => not is_a_move(line, "worker"))
     moves += usual.count(line => is_a_move(line, "solver"))
@@ -502,7 +507,7 @@ test "a job that has no memory left in the window gets no recommendation" {
 }
 
 // Returns the job's readings, in which threads may rest, be missed, or come and go unseen.
-fn unsteady(made: MadeUp, seed: u64) -> List<Reading> {
+fn unsteady(made: RandomProcess, seed: u64) -> List<Reading> {
   var rng = random.new(seed), taken = made.readings(), ticks = 0
   for edit one in taken {
     ticks += rng.below(2000)
@@ -523,7 +528,7 @@ fn unsteady(made: MadeUp, seed: u64) -> List<Reading> {
 test "however much work was done before the window, and wherever, the report is the same" (
   seed: u64,
 ) {
-  made = make_up(seed)
+  made = draw_process(seed)
   for from in 1..made.areas.size {
     var taken = unsteady(made, seed)
     expected = text(follow(made.layout, taken, from * 1000))
@@ -547,7 +552,7 @@ test "however much work was done before the window, and wherever, the report is 
 }
 
 test "as far as its findings, it's the report of a watch that began with the window" (seed: u64) {
-  _ = compare_with_later_watch(make_up(seed))
+  _ = compare_with_later_watch(draw_process(seed))
 }
 
 test "so it is, in other words, for threads that wandered before the window" {
@@ -555,7 +560,7 @@ test "so it is, in other words, for threads that wandered before the window" {
 }
 
 // Returns true if any of the job's reports had to be reworded.
-fn compare_with_later_watch(made: MadeUp) -> Bool {
+fn compare_with_later_watch(made: RandomProcess) -> Bool {
   var is_reworded = false
   for from in 1..made.areas.size {
     taken = made.readings()

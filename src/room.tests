@@ -1,6 +1,6 @@
 import ./layout { HugePool }
 import ./readings { TreeReading }
-import ./samples { follow_tree, gib, machine, process }
+import ./testing/builders { follow_tree, gib, machine, process }
 
 // The kernel keeps 2 GiB of this.
 const one = machine([100])

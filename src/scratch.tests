@@ -1,10 +1,10 @@
 // Jobs that map files which have been deleted.
-import ./cases { launcher, server, solver }
-import ./crowds { Crowd, make_up_crowd }
 import ./layout { Spare }
 import ./readings { Reading, TreeReading }
 import ./report
-import ./samples { follow, follow_tree, gib, reading, region, thread }
+import ./testing/builders { follow, follow_tree, gib, reading, region, thread }
+import ./testing/random_pages { RandomPages, draw_pages }
+import ./testing/server_jobs { launcher, server, solver }
 
 // Each rank has 1 GiB on node 0, and a file of 6 GiB on one of `nodes`. The nodes have these GiB
 // free and cached.
@@ -77,13 +77,13 @@ test "a node that the job's deleted file has filled had no room, as if that were
 }
 
 // True if a worker is beside another process's deleted file in a full node's cache.
-fn is_crowded_out(crowd: Crowd) -> Bool {
-  family = crowd.family()
+fn is_crowded_out(job: RandomPages) -> Bool {
+  family = job.family()
   family.workers().any(at => {
     history = family.members[at].history
-    crowd.layout.all().any(node => {
-      history.settled.spare[node].free * 20 <= crowd.layout.nodes[node].bytes
-        and crowd.mapped.any(mapped => mapped.any((pid, blocks) => {
+    job.layout.all().any(node => {
+      history.settled.spare[node].free * 20 <= job.layout.nodes[node].bytes
+        and job.mapped.any(mapped => mapped.any((pid, blocks) => {
           pid != history.job.pid
             and blocks.any(block => block.kind == :scratch and block.sizes[node] > 0)
         }))
@@ -95,10 +95,10 @@ test "a job gets the same report wherever its deleted files were, apart from the
   set_time_limit(120s)
   worker_count = each<Size>(1, 2)
   for seed in 0..1500 {
-    var crowd = make_up_crowd(u64(seed), worker_count)
-    written = report.of_family(crowd.family())
-    is_judged_alone = is_crowded_out(crowd)
-    for edit mapped in crowd.mapped {
+    var job = draw_pages(u64(seed), worker_count)
+    written = report.of_family(job.family())
+    is_judged_alone = is_crowded_out(job)
+    for edit mapped in job.mapped {
       for _, edit blocks in mapped {
         for edit block in blocks {
           if block.kind is :scratch | :in_tmpfs { block.kind = :anonymous }
@@ -107,7 +107,7 @@ test "a job gets the same report wherever its deleted files were, apart from the
     }
 
     // A process is judged as if it were watched alone, and then the others' files are just cache.
-    expected = report.of_family(crowd.family())
+    expected = report.of_family(job.family())
     if is_judged_alone {
       for heading in ["\nPlacements\n", "\nNext launch\n"] {
         expect written.cut_text(heading).1 == expected.cut_text(heading).1

@@ -2,7 +2,9 @@
 import ./ids { Id }
 import ./layout { Layout, Node }
 import ./readings { Job, ProcessReading, Reading }
-import ./samples { gib, job, machine, process, reading, region, thread, tree_job, tree_reading }
+import ./testing/builders {
+  gib, job, machine, process, reading, region, thread, tree_job, tree_reading,
+}
 import ./threads { Thread }
 
 const two = Layout {

@@ -1,4 +1,4 @@
-import ./samples { machine, watch }
+import ./testing/builders { machine, watch }
 
 // Returns the pages on node 0, of processes that each have these regions.
 fn pages_of(processes: [List<Text>]) -> i128 {

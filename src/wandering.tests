@@ -1,5 +1,5 @@
 import ./ids { Id }
-import ./samples { follow, machine, reading, thread, watch }
+import ./testing/builders { follow, machine, reading, thread, watch }
 
 const two = machine([16, 16])
 

@@ -1,9 +1,9 @@
 import random
-import ./cases { launcher, server, solver }
 import ./ids { Id }
 import ./readings { ProcessReading }
 import ./report
-import ./samples { machine, process, region, watch_tree }
+import ./testing/builders { machine, process, region, watch_tree }
+import ./testing/server_jobs { launcher, server, solver }
 import ./threads { Thread }
 
 const two = machine([16, 16])

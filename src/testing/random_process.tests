@@ -1,13 +1,13 @@
-// Makes up a whole job from a seed, on an uneven machine, for the tests of the rules in NOTES.md.
-// It keeps the facts as plain numbers, so that a test needn't ask the program for them.
+// Draws a job of one process from a seed, on an uneven machine, for the tests of the rules in
+// NOTES.md. It keeps the facts as plain numbers, so that a test needn't ask the program for them.
 import random
-import ./history { History }
-import ./ids { Id }
-import ./layout { Distance, HugePool, Layout, Node, Spare }
-import ./readings { Reading }
-import ./regions { ByteCount }
-import ./samples { cores_per_node, follow, gib, machine, thread }
-import ./threads { Thread }
+import ../history { History }
+import ../ids { Id }
+import ../layout { Distance, HugePool, Layout, Node, Spare }
+import ../readings { Reading }
+import ../regions { ByteCount }
+import ../threads { Thread }
+import ./builders { cores_per_node, follow, gib, machine, thread }
 
 pub const huge_sizes: List<Int> = [2 << 20, gib]
 
@@ -25,7 +25,7 @@ pub data Area {
   copied_bytes: Int = 0,
 }
 
-pub data MadeUp {
+pub data RandomProcess {
   layout: Layout,
   allowed: List<Id>,
   launch_policy: Text,
@@ -50,7 +50,7 @@ pub fn on_node(areas: [Area], node: Size, is_counted: fn(Area) -> Bool) -> Int {
   areas.sum(area => if is_counted(area) { area.bytes[node] } else { 0 })
 }
 
-pub fn make_up(seed: u64) -> MadeUp {
+pub fn draw_process(seed: u64) -> RandomProcess {
   var rng = random.new(seed)
   count = rng.between(2, 4)
 
@@ -79,7 +79,7 @@ pub fn make_up(seed: u64) -> MadeUp {
   }
 
   layout = Layout { nodes }
-  MadeUp {
+  RandomProcess {
     layout,
     allowed: layout.all().filter(node => is_open[node]).map(node => layout.nodes[node].id),
     launch_policy: if rng.chance(0.8) { "default" } else { "prefer:0" },
@@ -139,7 +139,7 @@ fn draw_threads(edit rng: random.Rng, cpu_count: Int, reading_count: Size) -> Li
   })
 }
 
-pub fn MadeUp.readings(self) -> List<Reading> {
+pub fn RandomProcess.readings(self) -> List<Reading> {
   List.filled_by(@areas.size, at => Reading {
     after_ms: at * 1000,
     spare: @layout.all().map(node => @spare(@areas[at], node)),
@@ -150,13 +150,13 @@ pub fn MadeUp.readings(self) -> List<Reading> {
   })
 }
 
-pub fn MadeUp.history(self) -> History { follow(@layout, @readings(), @from * 1000) }
+pub fn RandomProcess.history(self) -> History { follow(@layout, @readings(), @from * 1000) }
 
-pub fn MadeUp.policy_of(self, area: Area) -> Text {
+pub fn RandomProcess.policy_of(self, area: Area) -> Text {
   if area.policy.is_empty() { @launch_policy } else { area.policy }
 }
 
-fn MadeUp.line(self, area: Area) -> Text {
+fn RandomProcess.line(self, area: Area) -> Text {
   var line = "{area.address} {@policy_of(area)}"
   if area.is_huge() { line.add(" huge") }
   if area.is_stack { line.add(" stack") }
@@ -174,7 +174,7 @@ fn MadeUp.line(self, area: Area) -> Text {
   line + " kernelpagesize_kB={area.page_size / 1024}"
 }
 
-fn MadeUp.spare(self, areas: [Area], node: Size) -> Spare {
+fn RandomProcess.spare(self, areas: [Area], node: Size) -> Spare {
   used = on_node(areas, node, area => not area.is_huge()) + @others[node] + @pools[node].sum()
   Spare {
     free: ByteCount(@layout.nodes[node].bytes - used),

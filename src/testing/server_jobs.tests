@@ -1,9 +1,10 @@
-// The parts of the owner's cases. Their machine has two nodes, each with 4 cores and 16 GiB.
-import ./ids { Id }
-import ./layout { Layout, Node }
-import ./readings { ProcessReading }
-import ./regions
-import ./samples { machine, process, region }
+// Builds processes that look real, with a stack and a recorded peak, for tests of whole reports.
+// Their server has two nodes that are 21 apart, each with 4 cores and 16 GiB.
+import ../ids { Id }
+import ../layout { Layout, Node }
+import ../readings { ProcessReading }
+import ../regions
+import ./builders { machine, process, region }
 
 pub const server = Layout {
   nodes: machine([16, 16]).nodes

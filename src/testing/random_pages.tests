@@ -1,11 +1,11 @@
-// Makes up a job of many processes whose readings all come from one account of the real pages, and
-// carries out a report's commands on that account. It knows none of the rules about room.
+// Draws the real pages of a job of many processes from a seed, and who shares them, which readings
+// can't show. It can then carry out a report's commands. It knows none of the rules about room.
 import random
-import ./family { Family }
-import ./ids { Id }
-import ./layout { HugePool, Layout, Spare }
-import ./readings { TreeReading }
-import ./samples { follow_tree, gib, machine, process }
+import ../family { Family }
+import ../ids { Id }
+import ../layout { HugePool, Layout, Spare }
+import ../readings { TreeReading }
+import ./builders { follow_tree, gib, machine, process }
 
 pub table Kind | fields: Str                    | is_cache: Bool | is_made_again: Bool {
   anonymous    | `file=/dev/shm/#\040(deleted)` | false          | true
@@ -18,7 +18,7 @@ pub table Kind | fields: Str                    | is_cache: Bool | is_made_again
 // Some pages, with the GiB on each node. Several processes may map one block.
 pub data Block { number: Int, kind: Kind, sizes: List<Int> }
 
-pub data Crowd {
+pub data RandomPages {
   layout: Layout,
   workers: List<Id>,
   mapped: List<Map<Id, List<Block>>>,  // by reading and pid
@@ -28,7 +28,7 @@ pub data Crowd {
 }
 
 // The workers begin at pid 101, and are in the last two readings at least.
-pub fn make_up_crowd(seed: u64, worker_count: Size) -> Crowd {
+pub fn draw_pages(seed: u64, worker_count: Size) -> RandomPages {
   var rng = random.new(seed)
   count = rng.between(2, 5)
   common = List.filled_by(2, number => draw_block(edit rng, number))
@@ -55,7 +55,7 @@ pub fn make_up_crowd(seed: u64, worker_count: Size) -> Crowd {
 
   usable = [0, 1].map(node => most_on(mapped, node, false) + rng.between(1, 6))
   pools = [0, 1].map(node => most_on(mapped, node, true) + rng.below(6))
-  Crowd {
+  RandomPages {
     layout: machine([0, 1].map(node => usable[node] + pools[node] + rng.below(3))),
     workers: List.filled_by(worker_count, at => Id(101 + at)),
     mapped,
@@ -87,7 +87,7 @@ fn most_on(mapped: [Map<Id, List<Block>>], node: Size, is_huge: Bool) -> Int {
   mapped.map(seen => on(blocks_in(seen), node, is_huge)).max() else 0
 }
 
-pub fn Crowd.family(self) -> Family {
+pub fn RandomPages.family(self) -> Family {
   taken = List.filled_by(@mapped.size, second => TreeReading {
     after_ms: second * 1000,
     spare: @layout.all().map(node => @spare(blocks_in(@mapped[second]), node)),
@@ -100,7 +100,7 @@ pub fn Crowd.family(self) -> Family {
   follow_tree(@layout, taken, @from * 1000)
 }
 
-fn Crowd.spare(self, blocks: [Block], node: Size) -> Spare {
+fn RandomPages.spare(self, blocks: [Block], node: Size) -> Spare {
   free_huge = (@pools[node] - on(blocks, node, true)) * gib
   Spare {
     free: (@usable[node] - on(blocks, node, false)) * gib,
@@ -117,7 +117,7 @@ fn Block.line(self, mapped: Map<Id, List<Block>>) -> Text {
 
 // Checks that no node is ever overfilled if the report's bindings are followed, and returns true if
 // it has any. A block that's made again goes with the first bound worker that maps it.
-pub fn Crowd.check_bindings(self, written: Str) -> Bool {
+pub fn RandomPages.check_bindings(self, written: Str) -> Bool {
   var nodes = Map<Id, Int>()
   for line in written.lines() {
     node = line.cut_text("--membind=").1?.cut(' ').0.to_int() else continue

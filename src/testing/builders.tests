@@ -1,11 +1,12 @@
-// Made-up machines and jobs, which the other tests share.
-import ./family { Family }
-import ./history { History }
-import ./ids { Id, IdSet }
-import ./layout { Distance, Layout, Node, Spare }
-import ./readings { Job, ProcessReading, Reading, TreeReading }
-import ./regions { ByteCount }
-import ./threads { Thread, Ticks }
+// Builds machines, regions, threads and readings by hand, and follows them as a watch would. Most
+// tests need nothing else.
+import ../family { Family }
+import ../history { History }
+import ../ids { Id, IdSet }
+import ../layout { Distance, Layout, Node, Spare }
+import ../readings { Job, ProcessReading, Reading, TreeReading }
+import ../regions { ByteCount }
+import ../threads { Thread, Ticks }
 
 pub const gib = 1 << 30
 pub const cores_per_node = 4

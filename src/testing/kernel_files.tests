@@ -1,5 +1,5 @@
-// The files of /sys and /proc for a made-up machine, which the other tests share. It has two nodes
-// of 16 GiB, numbered 0 and 10, with two cores of two CPUs each.
+// The files of /sys and /proc for a made-up machine, for the tests that read a live job. It has two
+// nodes of 16 GiB, numbered 0 and 10, with two cores of two CPUs each.
 
 pub const system_folder = "/sys/devices/system"
 

@@ -1,10 +1,10 @@
-// Makes up a job of many processes from a seed. Like jobs.tests, it keeps the facts as plain
-// numbers, so that a test needn't ask the program for them.
+// Draws a job of many processes from a seed, to compare with the model of a plan. It keeps what
+// the readings show as plain numbers, and they needn't agree with each other.
 import random
-import ./ids { Id }
-import ./layout { HugePool, Layout, Spare }
-import ./readings { ProcessReading, TreeReading }
-import ./samples { cores_per_node, gib, machine, process }
+import ../ids { Id }
+import ../layout { HugePool, Layout, Spare }
+import ../readings { ProcessReading, TreeReading }
+import ./builders { cores_per_node, gib, machine, process }
 
 // Areas with the same file share it. Each size is in GiB.
 pub data Area {
@@ -24,7 +24,7 @@ pub data Process {
   high_water: Int,
 }
 
-pub data Tree {
+pub data RandomTree {
   layout: Layout,
   processes: List<Process>,
   spare: List<List<Spare>>,  // by reading and node
@@ -33,7 +33,7 @@ pub data Tree {
 
 pub fn Process.is_in(self, reading: Int) -> Bool { @first <= reading < @first + @areas.size }
 
-pub fn make_up_tree(seed: u64) -> Tree {
+pub fn draw_tree(seed: u64) -> RandomTree {
   var rng = random.new(seed)
   sizes = List.filled_by(rng.between(2, 3), _ => 50 * rng.between(1, 2))
   reading_count = rng.between(2, 5)
@@ -63,7 +63,7 @@ pub fn make_up_tree(seed: u64) -> Tree {
     huge_pools: [HugePool { page_size: gib, bytes: 9 * gib, free: rng.below(6) * gib }],
   }))
 
-  Tree { layout: machine(sizes), processes, spare }
+  RandomTree { layout: machine(sizes), processes, spare }
 }
 
 fn draw_areas(edit rng: random.Rng, node_count: Size) -> List<Area> {
@@ -85,7 +85,7 @@ fn draw_areas(edit rng: random.Rng, node_count: Size) -> List<Area> {
   })
 }
 
-pub fn Tree.readings(self) -> List<TreeReading> {
+pub fn RandomTree.readings(self) -> List<TreeReading> {
   List.filled_by(@spare.size, at => TreeReading {
     after_ms: at * 1000,
     spare: @spare[at],
