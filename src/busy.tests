@@ -3,7 +3,7 @@ import random
 import ./ids { Id }
 import ./readings { ProcessReading }
 import ./report
-import ./testing/builders { id_set, thread, watch_tree }
+import ./testing/builders { id_set, region, thread, watch_tree }
 import ./testing/server_jobs { launcher, server, solver }
 import ./threads { Thread }
 
@@ -11,7 +11,7 @@ import ./threads { Thread }
 // `cpus` in turn.
 fn rank(number: Id, sizes: [Int], cpus: [Id], states: [(Size, Bool)]) -> ProcessReading {
   ProcessReading {
-    ..solver(101 + number, [], 0, sizes, number),
+    ..solver(101 + number, [], 0, [region(sizes)], number),
     ticks: states.sum(state => state.0),
     threads: List.filled_by(states.size, at => Thread {
       ..thread(101 + number + 100 * at, cpus[at % cpus.size], states[at].0),
@@ -149,7 +149,7 @@ fn busy_in(teams: [Team], ticks: Int, edit rng: random.Rng) -> Size {
     }
 
     taken.push(ProcessReading {
-      ..solver(101, [], 0, [1, 0]),
+      ..solver(101, [], 0, [region([1, 0])]),
       ticks: seen.sum(one => one.ticks),
       threads: seen,
     })

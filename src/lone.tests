@@ -2,18 +2,18 @@
 import ./ids { Id }
 import ./readings { ProcessReading }
 import ./report
-import ./testing/builders { gib, watch_tree }
+import ./testing/builders { gib, region, watch_tree }
 import ./testing/random_pages { draw_pages }
 import ./testing/server_jobs { launcher, server, solver }
 
 test "a lone worker isn't sent to the node that a mesher had while it was alive" {
   family = watch_tree(server, 7, second => {
     if second >= 3 {
-      return [launcher("run.sh"), solver(102, [0, 4], (second - 3) * 100, [3, 4])]
+      return [launcher("run.sh"), solver(102, [0, 4], (second - 3) * 100, [region([3, 4])])]
     }
 
-    mesher = ProcessReading { ..solver(101, [4], second * 100, [0, 11]), name: "mesher" }
-    [launcher("run.sh"), mesher, solver(102, [], 0, [3, 3])]
+    mesher = ProcessReading { ..solver(101, [4], second * 100, [region([0, 11])]), name: "mesher" }
+    [launcher("run.sh"), mesher, solver(102, [], 0, [region([3, 3])])]
   }, from_ms: 3000)
 
   expect report.of_family(family) == """
@@ -96,7 +96,7 @@ fn room_beside(
   missed_at: Size? = none,
 ) -> List<i128> {
   family = watch_tree(server, others.size, second => {
-    worker = solver(101, [0], second * 100, [2, 0], others: files)
+    worker = solver(101, [0], second * 100, [region([2, 0])] + files)
     if second == missed_at { others[second] } else { others[second] + [worker] }
   })
 
@@ -104,7 +104,7 @@ fn room_beside(
 }
 
 test "each node allows for the most that the others had there at once" {
-  (first, second) = (solver(102, [], 0, [3, 5]), solver(103, [], 0, [4, 1]))
+  (first, second) = (solver(102, [], 0, [region([3, 5])]), solver(103, [], 0, [region([4, 1])]))
   expect room_beside([[first], [second], []]) == [11, 10]
   expect room_beside([[first], [second], [first, second]]) == [8, 9]
   expect room_beside([[], [first], []], missed_at: 1) == [12, 10]
@@ -112,7 +112,7 @@ test "each node allows for the most that the others had there at once" {
 
 test "their cached files take room, unless the worker maps them too" {
   mesh = "7e00 default file=/mesh N1=4 kernelpagesize_kB=1048576"
-  reader = solver(102, [], 0, [0, 1], others: [mesh])
+  reader = solver(102, [], 0, [region([0, 1]), mesh])
   expect room_beside([[reader], []]) == [15, 10]
   expect room_beside([[reader], []], files: [mesh]) == [15, 14]
 }
@@ -122,7 +122,7 @@ test "only a command for another process than PID says whose it is" {
     each<(Id, List<Id>, Bool)>((101, [4], true), (100, [4], false), (101, [0], false))
 
   written = report.of_family(watch_tree(server, 2, second => {
-    [solver(201 - pid, [], 0, [1, 0]), solver(pid, cpus, second * 100, [2, 0])]
+    [solver(201 - pid, [], 0, [region([1, 0])]), solver(pid, cpus, second * 100, [region([2, 0])])]
   }))
 
   expect written.contains("COMMAND") == (cpus == [4])
@@ -132,7 +132,8 @@ test "only a command for another process than PID says whose it is" {
 test "a later process with PID's number isn't PID" {
   family = watch_tree(server, 3, second => {
     if second == 0 { return [launcher("run.sh")] }
-    [ProcessReading { ..solver(100, [4], second * 100, [2, 0]), started: 8, name: "solver" }]
+    later = solver(100, [4], second * 100, [region([2, 0])])
+    [ProcessReading { ..later, started: 8, name: "solver" }]
   })
 
   expect report.of_family(family).contains("for solver (pid 100) alone, and not for run.sh")

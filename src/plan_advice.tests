@@ -1,42 +1,11 @@
 // Whole reports on jobs of many processes. The first six are cases from the owner.
 import ./ids { Id }
-import ./layout { HugePool, Layout, Spare }
+import ./layout { HugePool, Spare }
 import ./readings { ProcessReading, TreeReading }
-import ./regions
 import ./report
-import ./testing/builders { follow_tree, gib, id_set, machine, process, watch_tree }
+import ./testing/builders { follow_tree, gib, id_set, process, region, region_in_mib, watch_tree }
+import ./testing/server_jobs { launcher, server, solver }
 import ./threads { Thread }
-
-const two = Layout {
-  nodes: machine([16, 16]).nodes
-    .map(node => layout.Node { ..node, distances: if node.id == 0 { [10, 21] } else { [21, 10] } }),
-}
-
-const half_gib = 131_072  // in pages
-
-// Returns a process with a stack, and these other regions. Its recorded peak is all that it has.
-fn running(
-  pid: Id,
-  rank: Id?,
-  cpus: [Id],
-  numa_maps: [Text],
-  stack: Str = "default stack N0=9",
-) -> ProcessReading {
-  lines = numa_maps + [ordinary("7ffd00000000 {stack}")]
-  found = regions.parse(lines, [0, 1]) catch e { panic("{e}") }
-  high_water = found.sum(region => if region.backing == :huge_pool { 0 } else { region.bytes() })
-  ProcessReading { ..process(pid, cpus, 0, lines, rank), high_water }
-}
-
-fn ordinary(line: Str) -> Text { "{line} kernelpagesize_kB=4" }
-
-fn own(halves: [Int], policy: Str = "default") -> Text {
-  ordinary("7f0000000000 {policy} N0={halves[0] * half_gib} N1={halves[1] * half_gib}")
-}
-
-fn launcher(name: Str) -> ProcessReading {
-  ProcessReading { ..running(100, none, [], [own([1, 0])]), name }
-}
 
 fn held_to(cpus: Str, take one: ProcessReading) -> ProcessReading {
   threads = one.threads.map(thread => Thread { ..thread, allowed_cpus: id_set(cpus) })
@@ -49,7 +18,7 @@ fn free(bytes: [Int], file_cache: Int = 0) -> List<Spare> {
 
 // Each stage lasts for two readings, in which every thread is busy.
 fn report_on(stages: [(List<Spare>, List<ProcessReading>)]) -> Text {
-  report.of_family(follow_tree(two, List.filled_by(stages.size * 2, second => {
+  report.of_family(follow_tree(server, List.filled_by(stages.size * 2, second => {
     (spare, processes) = stages[second / 2]
     busy = processes.map(one => ProcessReading {
       ..one,
@@ -61,61 +30,62 @@ fn report_on(stages: [(List<Spare>, List<ProcessReading>)]) -> Text {
 }
 
 test "a script's one worker gets all of its own report" {
-  solver = running(101, none, [0, 1, 2, 3, 4, 5, 6, 7], [own([20, 0])])
-  expect report_on([(free([5_905_506_304, 16 * gib]), [launcher("run.sh"), solver])]) == """
-    solver (pid 101): 2 readings over 1.0 s, with up to 8 busy threads
+  worker = solver(101, [0, 1, 2, 3, 4, 5, 6, 7], 0, [region([10, 0])])
+  expect report_on([(free([5_905_506_304, 16 * gib]), [launcher("run.sh", mib: 512), worker])])
+    == """
+      solver (pid 101): 2 readings over 1.0 s, with up to 8 busy threads
 
-    Nodes
-      Node  CPUs     Holds  Job's memory        Over time  Job's work  Over time
-      0     0-3   16.0 GiB      10.0 GiB  100%  █                 50%  █
-      1     4-7   16.0 GiB           0 B    0%  ·                 50%  █
+      Nodes
+        Node  CPUs     Holds  Job's memory        Over time  Job's work  Over time
+        0     0-3   16.0 GiB      10.0 GiB  100%  █                 50%  █
+        1     4-7   16.0 GiB           0 B    0%  ·                 50%  █
 
-    Largest regions
-      Address           Size   Page  Policy   Where      What
-      7f0000000000  10.0 GiB  4 KiB  default  100% on 0  anonymous
-      7ffd00000000  36.0 KiB  4 KiB  default  100% on 0  stack
+      Largest regions
+        Address           Size   Page  Policy   Where      What
+        7f0000000000  10.0 GiB  4 KiB  default  100% on 0  anonymous
+        7ffd00000000  36.0 KiB  4 KiB  default  100% on 0  stack
 
-    Findings
-      MISTAKE: memory looks claimed by one startup thread
-        Node 0 has 10.0 GiB, or 100% of the memory that goes wherever it's first touched, and
-        did 50% of the work. Largest there: 7f0000000000 (10.0 GiB). That's the pattern when one
-        thread fills the data before the workers start. It's an inference: the kernel doesn't
-        say which thread touched a page.
+      Findings
+        MISTAKE: memory looks claimed by one startup thread
+          Node 0 has 10.0 GiB, or 100% of the memory that goes wherever it's first touched, and
+          did 50% of the work. Largest there: 7f0000000000 (10.0 GiB). That's the pattern when one
+          thread fills the data before the workers start. It's an inference: the kernel doesn't
+          say which thread touched a page.
 
-    Placements
-                             Threads on  Memory on  Private  Shared  Load
-      As it runs now         0-1         0             15.5    15.5  2.00
-      Bound to one node      0           0             10.0    10.0  2.00  has 4 of the 8 cores needed
-      Interleaved            0-1         0-1           15.5    15.5  1.00  <- recommended
-      Threads fill own data  0-1         0-1           10.0    15.5  1.00  needs a change to the code
+      Placements
+                               Threads on  Memory on  Private  Shared  Load
+        As it runs now         0-1         0             15.5    15.5  2.00
+        Bound to one node      0           0             10.0    10.0  2.00  has 4 of the 8 cores needed
+        Interleaved            0-1         0-1           15.5    15.5  1.00  <- recommended
+        Threads fill own data  0-1         0-1           10.0    15.5  1.00  needs a change to the code
 
-      Private is the mean distance to memory if each thread keeps to its own data, and Shared if
-      all threads use all of it. Local memory is 10. A load above 1 asks more of one node's
-      memory than its own cores could. These are estimates, so time the next run.
+        Private is the mean distance to memory if each thread keeps to its own data, and Shared if
+        all threads use all of it. Local memory is 10. A load above 1 asks more of one node's
+        memory than its own cores could. These are estimates, so time the next run.
 
-    Next launch
-      Interleave the memory over the nodes that run the threads, to share the load:
+      Next launch
+        Interleave the memory over the nodes that run the threads, to share the load:
 
-        numactl --cpunodebind=0-1 --interleave=0-1 COMMAND
+          numactl --cpunodebind=0-1 --interleave=0-1 COMMAND
 
-      This command and its sizes are for solver (pid 101) alone, and not for run.sh (pid 100).
+        This command and its sizes are for solver (pid 101) alone, and not for run.sh (pid 100).
 
-      At its fullest, it would use:
-        node 0  5.0 GiB  of  16.0 GiB
-        node 1  5.0 GiB  of  16.0 GiB
+        At its fullest, it would use:
+          node 0  5.0 GiB  of  16.0 GiB
+          node 1  5.0 GiB  of  16.0 GiB
 
-      If the threads keep to their own data, a change to the code would do better: pin them, and
-      have each one be the first to write its own part.
+        If the threads keep to their own data, a change to the code would do better: pin them, and
+        have each one be the first to write its own part.
 
-    """
+      """
 }
 
 test "a file that two workers map counts once on each node" {
-  mesh = ordinary("7f1000000000 default file=/data/mesh mapmax=2 N0=1048576 N1=1048576")
+  mesh = "7f1000000000 default file=/data/mesh mapmax=2 N0=1048576 N1=1048576 kernelpagesize_kB=4"
   processes = [
-    launcher("run.sh"),
-    running(101, none, [0, 4], [own([3, 3]), mesh]),
-    running(102, none, [1, 5], [own([5, 5]), mesh]),
+    launcher("run.sh", mib: 512),
+    solver(101, [0, 4], 0, [region_in_mib([1536, 1536]), mesh]),
+    solver(102, [1, 5], 0, [region_in_mib([2560, 2560]), mesh]),
   ]
 
   expect report_on([(free([8_052_953_088, 8 * gib], file_cache: 4 * gib), processes)]) == """
@@ -140,15 +110,15 @@ test "a file that two workers map counts once on each node" {
 }
 
 test "stages that never overlap share a node" {
-  mesher = ProcessReading { ..running(101, none, [0, 1, 2, 3], [own([24, 0])]), name: "mesher" }
+  mesher = ProcessReading { ..solver(101, [0, 1, 2, 3], 0, [region([12, 0])]), name: "mesher" }
   solvers = [
-    running(102, 0, [0, 1, 2, 3], [own([20, 0])]),
-    running(103, 1, [4, 5, 6, 7], [own([0, 20])], stack: "default stack N1=9"),
+    solver(102, [0, 1, 2, 3], 0, [region([10, 0])], rank: 0),
+    solver(103, [4, 5, 6, 7], 0, [region([0, 10])], rank: 1),
   ]
 
   expect report_on([
-    (free([3_758_022_656, 16 * gib]), [launcher("run.sh"), mesher]),
-    (free([5_905_506_304, 6_442_414_080]), [launcher("run.sh")] + solvers),
+    (free([3_758_022_656, 16 * gib]), [launcher("run.sh", mib: 512), mesher]),
+    (free([5_905_506_304, 6_442_414_080]), [launcher("run.sh", mib: 512)] + solvers),
   ]) == """
     run.sh (pid 100): 4 readings over 3.0 s, with 3 workers and 1 helper
 
@@ -172,12 +142,12 @@ test "stages that never overlap share a node" {
 }
 
 test "shared memory is needed by each worker, and given back once" {
-  halo = ordinary("7f1000000000 default file=/dev/shm/halo mapmax=2 N0=1835008")
+  halo = "7f1000000000 default file=/dev/shm/halo mapmax=2 N0=1835008 kernelpagesize_kB=4"
   processes = [
-    launcher("mpirun"),
-    running(101, 0, [4], [own([1, 0]), halo]),
-    running(102, 1, [5], [own([1, 0]), halo]),
-    running(103, 2, [0], [own([0, 24])], stack: "default stack N1=9"),
+    launcher("mpirun", mib: 512),
+    solver(101, [4], 0, [region_in_mib([512, 0]), halo], rank: 0),
+    solver(102, [5], 0, [region_in_mib([512, 0]), halo], rank: 1),
+    solver(103, [0], 0, [region([0, 12])], rank: 2),
   ]
 
   expect report_on([(free([1_610_502_144, 4_294_930_432]), processes)]) == """
@@ -196,11 +166,12 @@ test "shared memory is needed by each worker, and given back once" {
 }
 
 test "a job that was launched interleaved is launched as before" {
-  (numa_maps, stack) = ([own([6, 6], "interleave:0-1")], "interleave:0-1 stack N0=9")
+  policy = "interleave:0-1"
+  numa_maps = [region([3, 3], policy)]
   processes = [
-    running(100, none, [], [own([1, 0], "interleave:0-1")], stack),
-    running(101, 0, [0, 1, 2, 3], numa_maps, stack),
-    running(102, 1, [4, 5, 6, 7], numa_maps, stack),
+    solver(100, [], 0, [region_in_mib([512, 0], policy)], launch_policy: policy),
+    solver(101, [0, 1, 2, 3], 0, numa_maps, rank: 0, launch_policy: policy),
+    solver(102, [4, 5, 6, 7], 0, numa_maps, rank: 1, launch_policy: policy),
   ]
 
   expect report_on([(free([10_200_436_736, 10 * gib]), processes)]) == """
@@ -220,9 +191,9 @@ test "a job that was launched interleaved is launched as before" {
 test "huge pages draw a worker to their pool, where the job is short of cores" {
   huge = `7f1000000000 default file=/anon_hugepage\040(deleted) huge N1=1024 kernelpagesize_kB=2048`
   processes = [
-    launcher("mpirun"),
-    held_to("0-1,4-5", running(101, 0, [0, 1, 4], [own([4, 0]), huge])),
-    held_to("0-1,4-5", running(102, 1, [5], [own([0, 6])], stack: "default stack N1=9")),
+    launcher("mpirun", mib: 512),
+    held_to("0-1,4-5", solver(101, [0, 1, 4], 0, [region([2, 0]), huge], rank: 0)),
+    held_to("0-1,4-5", solver(102, [5], 0, [region([0, 3])], rank: 1)),
   ]
 
   var spare = free([14_495_440_896, 9_663_639_552])
@@ -256,13 +227,19 @@ fn next_launch(processes: [ProcessReading]) -> Text {
 }
 
 test "commands are for pids unless every worker has a rank of its own" {
-  written = next_launch([running(101, 0, [0], []), running(102, each<Id?>(0, none), [4], [])])
+  written = next_launch([
+    solver(101, [0], 0, [], rank: 0),
+    solver(102, [4], 0, [], rank: each<Id?>(0, none)),
+  ])
   expect written.contains("pid 101 numactl --cpunodebind=0 --membind=0 COMMAND pid 102 numactl")
 }
 
 test "each node that's short of cores is warned of, counting any worker's CPUs" {
-  crowded = [held_to("0", running(101, 0, [0, 0], [])), held_to("4", running(102, 1, [4, 4], []))]
-  written = next_launch(crowded + [held_to("0-7", launcher("mpirun"))])
+  crowded = [
+    held_to("0", solver(101, [0, 0], 0, [], rank: 0)),
+    held_to("4", solver(102, [4, 4], 0, [], rank: 1)),
+  ]
+  written = next_launch(crowded + [held_to("0-7", launcher("mpirun", mib: 512))])
   expect written.contains(
     "This needs 2 cores on node 0, where the job's threads may now use CPU 0."
   )
@@ -273,19 +250,20 @@ test "each node that's short of cores is warned of, counting any worker's CPUs" 
 }
 
 test "helpers that overfill a node by themselves get no plan" {
-  helpers = [100, 101].map(pid => running(pid, none, [], [own([0, 18])]))
-  workers = [102, 103].map(pid => running(pid, none, [0], []))
+  helpers = [100, 101].map(pid => solver(pid, [], 0, [region([0, 9])]))
+  workers = [102, 103].map(pid => solver(pid, [0], 0, []))
   expect report_on([(free([gib, gib]), helpers), (free([gib, gib]), workers)])
     .ends_with("Node 1 has no room for all of the helpers' memory, so there's no plan.\n")
 }
 
 // Each rank has 4 GiB and four busy threads on its own node, and the window begins at second 2.
-fn plan_after_startup(mesher_halves: Int, is_beside_ranks: Bool) -> Text {
-  family = watch_tree(two, 4, second => {
-    mesher = process(101, [0], second * 100, [own([mesher_halves, 0])])
+fn plan_after_startup(mesher_gib: Int, is_beside_ranks: Bool) -> Text {
+  family = watch_tree(server, 4, second => {
+    mesher = process(101, [0], second * 100, [region([mesher_gib, 0])])
+    growing = region_in_mib([if second < 2 { 512 } else { 4096 }, 0])
     ranks = [
-      process(102, [0, 1, 2, 3], second * 100, [own([if second < 2 { 1 } else { 8 }, 0])], 0),
-      process(103, [4, 5, 6, 7], second * 100, [own([0, 8])], 1),
+      process(102, [0, 1, 2, 3], second * 100, [growing], 0),
+      process(103, [4, 5, 6, 7], second * 100, [region([0, 4])], 1),
     ]
 
     if second >= 2 { ranks } else if is_beside_ranks { [mesher] + ranks } else { [mesher] }
@@ -295,9 +273,9 @@ fn plan_after_startup(mesher_halves: Int, is_beside_ranks: Bool) -> Text {
 }
 
 test "a process that ended before the window has no command, but its memory still needs room" {
-  written = plan_after_startup(26, is_beside_ranks: false)
+  written = plan_after_startup(13, is_beside_ranks: false)
   expect written.contains("rank 0 numactl --cpunodebind=0") and not written.contains("101")
   expect written.ends_with("node 0 13.0 GiB of 16.0 GiB node 1 4.0 GiB of 16.0 GiB")
-  expect plan_after_startup(20, is_beside_ranks: true).contains("node 0 14.0 GiB of 16.0 GiB")
-  expect plan_after_startup(26, is_beside_ranks: true).ends_with("so there's no plan.")
+  expect plan_after_startup(10, is_beside_ranks: true).contains("node 0 14.0 GiB of 16.0 GiB")
+  expect plan_after_startup(13, is_beside_ranks: true).ends_with("so there's no plan.")
 }

@@ -6,6 +6,7 @@ import ./testing/builders {
   follow, gib, id_set, machine, nodes_3_and_8, process, reading, region, thread, watch, watch_tree,
 }
 import ./testing/random_process { RandomProcess, draw_process }
+import ./testing/server_jobs { server, stack }
 import ./threads { Thread }
 
 const two = machine([16, 16])
@@ -300,24 +301,19 @@ test "all that's ever said of a particular thread is where it ran" {
   expect moves >= 10
 }
 
-// Returns the history of a job on two nodes of 16 GiB that are 21 apart. Each step is a reading,
-// with its regions and the CPU of each thread. `adjust` has the last word on each reading.
+// Each step is a reading, with its regions and the CPU of each thread. `adjust` has the last word
+// on each reading.
 fn on_server(
   steps: [(List<Text>, List<Id>)],
   adjust: fn(Reading) -> Reading,
-  layout: Layout = two,
+  layout: Layout = server,
 ) -> History {
-  var nodes = layout.nodes
-  nodes[0].distances[1] = 21
-  nodes[1].distances[0] = 21
-  follow(Layout { nodes }, List.filled_by(steps.size, second => {
+  follow(layout, List.filled_by(steps.size, second => {
     (numa_maps, cpus) = steps[second]
     seen = List.filled_by(cpus.size, at => thread(100 + at, cpus[at], second * 100))
     adjust(reading(layout, second, seen, numa_maps))
   }))
 }
-
-const stack = "7ffd00000000 default stack anon=9 N0=9 kernelpagesize_kB=4"
 
 // The job has 6 GiB of its own, and a file of 6 GiB.
 fn after_peak(high_water: Int) -> Text {
@@ -327,7 +323,7 @@ fn after_peak(high_water: Int) -> Text {
     Spare { free: 13 * gib, file_cache: 3 * gib },
   ]
 
-  step: (List<Text>, List<Id>) = ([region([6, 0]), mesh, stack], [0, 1, 4, 5])
+  step: (List<Text>, List<Id>) = ([region([6, 0]), mesh, stack(0)], [0, 1, 4, 5])
   text(on_server([step, step], seen => Reading { ..seen, spare, high_water }))
 }
 
@@ -365,8 +361,8 @@ test "it is if its peak fits there" {
 
 // One thread interleaves while it fills 8 GiB, and then stops. Eight work on it, and end on `cpus`.
 fn after_interleaving(sizes: [Int], cpus: [Id]) -> Text {
-  filling = [region(sizes, "interleave:0-1"), stack.replace("default", "interleave:0-1")]
-  filled: List<Text> = [region(sizes), stack]
+  filling = [region(sizes, "interleave:0-1"), stack(0, "interleave:0-1")]
+  filled: List<Text> = [region(sizes), stack(0)]
   steps: List<(List<Text>, List<Id>)> = [(filling, [0]), (filled, all_cpus), (filled, copy cpus)]
   text(on_server(steps, seen => Reading { ..seen, high_water: 8 * gib + 9 * 4096 }))
 }
@@ -404,8 +400,8 @@ test "it's judged if it's all on one node, since it must have been filled before
 }
 
 // The job has 4 GiB on each node, and threads on `cpus`, which are all held to the same ones.
-fn held_to(allowed: Str, cpus: [Id], layout: Layout = two) -> Text {
-  step: (List<Text>, List<Id>) = ([region([4, 4]), stack], copy cpus)
+fn held_to(allowed: Str, cpus: [Id], layout: Layout = server) -> Text {
+  step: (List<Text>, List<Id>) = ([region([4, 4]), stack(0)], copy cpus)
   history = on_server([step, step], seen => {
     threads = seen.threads.map(one => Thread { ..one, allowed_cpus: id_set(allowed) })
     Reading { ..seen, threads }
@@ -428,7 +424,7 @@ test "a command that needs more cores than the job may use there comes with a wa
 }
 
 test "hardware threads don't make up for those cores" {
-  var nodes = two.nodes
+  var nodes = server.nodes
   nodes[0].cpus = id_set("0-3,8-11")
   nodes[1].cpus = id_set("4-7,12-15")
   expect held_to("0-1,4-5,8-9,12-13", [0, 1, 4, 5], Layout { nodes }).ends_with("""
@@ -449,7 +445,7 @@ test "there's no warning if the job may use as many cores there as it needs" {
 test "huge pages that were bound to each node in turn are allowed for, and the report says so" {
   steps = [0, 1].map(node => {
     huge = "7f1000000000 bind:{node} huge anon=1024 N{node}=1024 kernelpagesize_kB=2048"
-    step: (List<Text>, List<Id>) = ([region([6, 0]), huge, stack], all_cpus)
+    step: (List<Text>, List<Id>) = ([region([6, 0]), huge, stack(0)], all_cpus)
     step
   })
 

@@ -15,7 +15,7 @@ fn report_on_ranks(nodes: [Int], spare: [(Int, Int)]) -> Text {
     processes: [launcher("mpirun")] + List.filled_by(nodes.size, rank => {
       file = "7f1000000000 default file=/tmp/scratch{rank}\\040(deleted) dirty=1572864 "
         + "N{nodes[rank]}=1572864 kernelpagesize_kB=4"
-      solver(101 + rank, [rank], second * 100, [1, 0], rank, [file])
+      solver(101 + rank, [rank], second * 100, [region([1, 0]), file], rank)
     }),
   })))
 }

@@ -1,23 +1,12 @@
 // The files in the owner's cases for `report --from`.
 import ./ids { Id }
-import ./layout { Layout, Node }
 import ./readings { Job, ProcessReading, Reading }
-import ./testing/builders {
-  gib, job, machine, process, reading, region, thread, tree_job, tree_reading,
-}
+import ./testing/builders { gib, job, reading, region, thread, tree_job, tree_reading }
+import ./testing/server_jobs { launcher, server, solver, stack }
 import ./threads { Thread }
 
-const two = Layout {
-  nodes: machine([16, 16]).nodes
-    .map(node => Node { ..node, distances: if node.id == 0 { [10, 21] } else { [21, 10] } }),
-}
-
-fn stack(node: Int) -> Text {
-  "7ffd00000000 default stack anon=9 N{node}=9 kernelpagesize_kB=4"
-}
-
 fn file_of(taken: [Reading]) -> Text {
-  Job { ..job(two), name: "sim" }.line() + taken.map(one => one.line()).join("")
+  Job { ..job(server), name: "sim" }.line() + taken.map(one => one.line()).join("")
 }
 
 fn sim_reading(second: Size, cpus: [Id], ticks: fn(Size) -> Size, sizes: [Int]) -> Reading {
@@ -26,7 +15,7 @@ fn sim_reading(second: Size, cpus: [Id], ticks: fn(Size) -> Size, sizes: [Int]) 
   })
 
   Reading {
-    ..reading(two, second, seen, [region(sizes), stack(0)]),
+    ..reading(server, second, seen, [region(sizes), stack(0)]),
     high_water: sizes.sum() * gib + 9 * 4096,
   }
 }
@@ -58,20 +47,18 @@ pub fn filling() -> Text {
 
 // A script runs a mesher, and then two ranks from second 2.
 pub fn meshing() -> Text {
-  half_gib = "7f0000000000 default anon=131072 N0=131072 kernelpagesize_kB=4"
-  script = ProcessReading { ..process(100, [], 0, [half_gib, stack(0)]), name: "run.sh" }
   lines = List.filled_by(6, second => {
     children: List<ProcessReading> = if second < 2 {
-      [process(101, [0, 1, 2, 3], second * 100, [region([6, 0]), stack(0)])]
+      [solver(101, [0, 1, 2, 3], second * 100, [region([6, 0])])]
     } else {
       [
-        process(102, [0, 1, 2, 3], (second - 2) * 100, [region([10, 0]), stack(0)], rank: 0),
-        process(103, [4, 5, 6, 7], (second - 2) * 100, [region([0, 10]), stack(1)], rank: 1),
+        solver(102, [0, 1, 2, 3], (second - 2) * 100, [region([10, 0])], rank: 0),
+        solver(103, [4, 5, 6, 7], (second - 2) * 100, [region([0, 10])], rank: 1),
       ]
     }
 
-    tree_reading(two, second, [script] + children).line()
+    tree_reading(server, second, [launcher("run.sh", mib: 512)] + children).line()
   })
 
-  Job { ..tree_job(two), name: "run.sh" }.line() + lines.join("")
+  Job { ..tree_job(server), name: "run.sh" }.line() + lines.join("")
 }

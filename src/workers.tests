@@ -106,11 +106,11 @@ test "a later worker with the same pid has a name of its own" {
   family = watch_tree(server, 4, second => {
     ticks = second % 2 * 100
     workers: List<ProcessReading> = if second < 2 {
-      [ProcessReading { ..solver(101, left, ticks, [12, 0]), name: "mesher" }]
+      [ProcessReading { ..solver(101, left, ticks, [region([12, 0])]), name: "mesher" }]
     } else {
       [
-        ProcessReading { ..solver(101, right, ticks, [0, 10], rank: 0), started: 8 },
-        solver(103, left, ticks, [10, 0], rank: 1),
+        ProcessReading { ..solver(101, right, ticks, [region([0, 10])], rank: 0), started: 8 },
+        solver(103, left, ticks, [region([10, 0])], rank: 1),
       ]
     }
 

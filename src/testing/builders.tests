@@ -8,6 +8,7 @@ import ../readings { Job, ProcessReading, Reading, TreeReading }
 import ../regions { ByteCount }
 import ../threads { Thread, Ticks }
 
+const mib = 1 << 20
 pub const gib = 1 << 30
 pub const cores_per_node = 4
 
@@ -39,9 +40,13 @@ pub fn job(take layout: Layout) -> Job { Job { pid: 100, name: "solver", layout 
 
 // Returns a line of numa_maps for anonymous memory, with this many GiB on each node.
 pub fn region(sizes: [Int], policy: Str = "default", address: Str = "7f0000000000") -> Text {
-  var line = "{address} {policy} anon={sizes.sum() * gib / 4096}"
+  region_in_mib(sizes.map(size => size * 1024), policy, address)
+}
+
+pub fn region_in_mib(sizes: [Int], policy: Str = "default", address: Str = "7f0000000000") -> Text {
+  var line = "{address} {policy} anon={sizes.sum() * mib / 4096}"
   for node, size in sizes {
-    if size > 0 { line.add(" N{node}={size * gib / 4096}") }
+    if size > 0 { line.add(" N{node}={size * mib / 4096}") }
   }
 
   line + " kernelpagesize_kB=4"

@@ -3,38 +3,41 @@
 import ../ids { Id }
 import ../layout { Layout, Node }
 import ../readings { ProcessReading }
-import ../regions
-import ./builders { machine, process, region }
+import ../regions { Region }
+import ./builders { machine, process, region_in_mib }
 
 pub const server = Layout {
   nodes: machine([16, 16]).nodes
     .map(node => Node { ..node, distances: if node.id == 0 { [10, 21] } else { [21, 10] } }),
 }
 
-pub fn stack(node: Int) -> Text {
-  "7ffd00000000 default stack anon=9 N{node}=9 kernelpagesize_kB=4"
+pub fn stack(node: Int, policy: Str = "default") -> Text {
+  "7ffd00000000 {policy} stack anon=9 N{node}=9 kernelpagesize_kB=4"
 }
 
-// Returns PID, which is idle and has 4 MiB.
-pub fn launcher(name: Str) -> ProcessReading {
-  own = "7f0000000000 default anon=1024 N0=1024 kernelpagesize_kB=4"
-  ProcessReading { ..process(100, [], 0, [own, stack(0)]), name }
+// Returns PID, which is idle and has its memory on node 0.
+pub fn launcher(name: Str, mib: Int = 4) -> ProcessReading {
+  ProcessReading { ..solver(100, [], 0, [region_in_mib([mib])]), name }
 }
 
-// Returns a process with a stack, this many GiB on each node, and these other regions. Its recorded
-// peak is all that it has.
+// Returns a process with these regions, and a stack on the lowest node that the first of them uses.
+// Its recorded peak is all that it has, apart from huge pages.
 pub fn solver(
   pid: Id,
   cpus: [Id],
   ticks: Size,
-  sizes: [Int],
+  numa_maps: [Text],
   rank: Id? = none,
-  others: [Text] = [],
+  launch_policy: Str = "default",
 ) -> ProcessReading {
-  numa_maps = [region(sizes)] + others + [stack(if sizes[0] > 0 { 0 } else { 1 })]
-  found = regions.parse(numa_maps, [0, 1]) catch e { panic("{e}") }
+  node = parsed(numa_maps).first()?.pages.find_where(count => count > 0) else 0
+  lines = numa_maps + [stack(node, launch_policy)]
   ProcessReading {
-    ..process(pid, cpus, ticks, numa_maps, rank),
-    high_water: found.sum(one => one.bytes()),
+    ..process(pid, cpus, ticks, lines, rank),
+    high_water: parsed(lines).sum(one => if one.backing == :huge_pool { 0 } else { one.bytes() }),
   }
+}
+
+fn parsed(numa_maps: [Text]) -> List<Region> {
+  regions.parse(numa_maps, server.node_ids()) catch e { panic("{e}") }
 }
