@@ -1,9 +1,9 @@
 import ./ids { Id, IdSet }
 import ./layout { HugePool, Layout, Node, Spare }
 import ./readings { Reading }
-import ./testing/builders { follow, gib, id_set, machine, reading, region, thread, watch }
-
-const two = machine([16, 16])
+import ./testing/builders {
+  follow, gib, id_set, machine, reading, region, thread, two_nodes, watch,
+}
 
 fn verdict(history: History) -> (Int, Cause)? {
   found = history.settled.regions
@@ -17,21 +17,21 @@ fn steady(layout: Layout, sizes: [Int], cpus: [Id], are_pinned: Bool = false) ->
 
 // Watches one thread on each node, with each reading changed as given.
 fn spread_out(numa_maps: [Text], change: fn(Reading) -> Reading) -> (Int, Cause)? {
-  verdict(follow(two, List.filled_by(2, at => {
-    change(reading(two, at, [thread(1, 0, at * 100), thread(2, 4, at * 100)], numa_maps))
+  verdict(follow(two_nodes, List.filled_by(2, at => {
+    change(reading(two_nodes, at, [thread(1, 0, at * 100), thread(2, 4, at * 100)], numa_maps))
   })))
 }
 
 test "memory on one node, with workers on both, was claimed at startup" {
-  expect steady(two, [8, 0], [0, 1, 4, 5], each(true, false)) == (0, :startup_thread)
-  expect steady(two, [2, 6], [0, 4]) == (1, :startup_thread)
+  expect steady(two_nodes, [8, 0], [0, 1, 4, 5], each(true, false)) == (0, :startup_thread)
+  expect steady(two_nodes, [2, 6], [0, 4]) == (1, :startup_thread)
 }
 
 test "memory that's where the work is, or nearly, isn't piled up" {
-  expect steady(two, [8, 0], [0, 1, 2, 3]) is none
-  expect steady(two, [4, 4], [0, 4]) is none
-  expect steady(two, [7, 3], [0, 4]) is none
-  expect steady(two, [8, 0], [0, 1, 2, 3, 4]) is none
+  expect steady(two_nodes, [8, 0], [0, 1, 2, 3]) is none
+  expect steady(two_nodes, [4, 4], [0, 4]) is none
+  expect steady(two_nodes, [7, 3], [0, 4]) is none
+  expect steady(two_nodes, [8, 0], [0, 1, 2, 3, 4]) is none
 }
 
 test "a startup thread may fill its node and spill over" {
@@ -40,27 +40,29 @@ test "a startup thread may fill its node and spill over" {
 }
 
 test "threads that are all elsewhere left it behind, unless they can't have been there" {
-  expect steady(two, [8, 0], [4, 5]) == (0, :left_behind)
-  expect steady(two, [8, 0], [4, 5], are_pinned: true) == (0, :startup_thread)
-  expect verdict(watch(two, [region([8, 0])], [[4], [4], [0], [0]])) == (0, :left_behind)
+  expect steady(two_nodes, [8, 0], [4, 5]) == (0, :left_behind)
+  expect steady(two_nodes, [8, 0], [4, 5], are_pinned: true) == (0, :startup_thread)
+  expect verdict(watch(two_nodes, [region([8, 0])], [[4], [4], [0], [0]])) == (0, :left_behind)
 }
 
 test "growth under one thread points to startup, wherever the workers are" {
   workers = [thread(2, 4, 900), thread(3, 5, 900)]
-  history = follow(two, [
-    reading(two, 0, [thread(1, 0, 0)], []),
-    reading(two, 1, [thread(1, 0, 100)], [region([8, 0])]),
-    reading(two, 10, workers, [region([8, 0])]),
+  history = follow(two_nodes, [
+    reading(two_nodes, 0, [thread(1, 0, 0)], []),
+    reading(two_nodes, 1, [thread(1, 0, 100)], [region([8, 0])]),
+    reading(two_nodes, 10, workers, [region([8, 0])]),
   ])
 
   expect verdict(history) == (0, :startup_thread)
 }
 
 test "what wandering explains isn't blamed on startup" {
-  expect verdict(watch(two, [region([8, 0])], [[0, 1], [0, 4], [0, 4]])) is none
+  expect verdict(watch(two_nodes, [region([8, 0])], [[0, 1], [0, 4], [0, 4]])) is none
 }
 
-test "an idle job gets no verdict" { expect verdict(watch(two, [region([8, 0])], [[4]])) is none }
+test "an idle job gets no verdict" {
+  expect verdict(watch(two_nodes, [region([8, 0])], [[4]])) is none
+}
 
 test "memory that had nowhere else to go isn't a mistake" {
   roomy = Spare { free: 8 * gib, file_cache: 0 }
@@ -84,6 +86,6 @@ test "huge pages need room in a pool of their own size" {
 }
 
 test "no thread claimed the memory of a node without CPUs" {
-  expander = Node { ..two.nodes[1], cpus: IdSet { ranges: [] }, cores: 0 }
-  expect steady(Layout { nodes: [two.nodes[0], expander] }, [1, 8], [0, 1]) == (1, :no_room)
+  expander = Node { ..two_nodes.nodes[1], cpus: IdSet { ranges: [] }, cores: 0 }
+  expect steady(Layout { nodes: [two_nodes.nodes[0], expander] }, [1, 8], [0, 1]) == (1, :no_room)
 }

@@ -1,10 +1,9 @@
-import ./testing/builders { machine }
+import ./testing/builders { machine, two_nodes }
 
-const two = machine([16, 16])
 const spread: List<Team> = [Team { home: 0, work: [1, 0] }, Team { home: 1, work: [0, 1] }]
 
 fn figures(teams: [Team], bytes: [Int], mixed: [Int] = [0, 0]) -> Text {
-  found = estimate(two, teams, Memory { bytes, mixed }, 8)
+  found = estimate(two_nodes, teams, Memory { bytes, mixed }, 8)
   "{found.private.to_fixed(1)} {found.shared.to_fixed(1)} {found.load.to_fixed(1)}"
 }
 
@@ -25,7 +24,7 @@ test "threads that swapped nodes are far from their own data" {
 }
 
 test "distance is measured from the threads to the memory" {
-  var uneven = two.nodes
+  var uneven = two_nodes.nodes
   uneven[0].distances[1] = 30
   memory = Memory { bytes: [0, 8], mixed: [0, 0] }
   found = estimate(Layout { nodes: uneven }, spread[..1], memory, 4)

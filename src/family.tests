@@ -1,11 +1,9 @@
-import ./testing/builders { gib, machine, process, region, tree_job, tree_reading, watch_tree }
-
-const two = machine([16, 16])
+import ./testing/builders { gib, process, region, tree_job, tree_reading, two_nodes, watch_tree }
 
 fn Family.worker_pids(self) -> List<Int> { @workers().map(at => Int(@members[at].history.job.pid)) }
 
 test "each process has a history of its own, which begins when it's first seen" {
-  family = watch_tree(two, 4, second => {
+  family = watch_tree(two_nodes, 4, second => {
     early = process(100, [0], second * 100, [region([1, 0])])
     late = process(101, [4, 5], second * 50, [region([0, 2])])
     if second < 2 { [early] } else { [early, late] }
@@ -20,7 +18,7 @@ test "each process has a history of its own, which begins when it's first seen" 
 
 test "a process has its latest name and rank" {
   (earlier, later) = each<(Id?, Id?)>((none, 3), (3, 4), (3, none))
-  family = watch_tree(two, 2, second => {
+  family = watch_tree(two_nodes, 2, second => {
     (name, rank) = if second == 0 { ("sh", earlier) } else { ("solver", later) }
     [ProcessReading { ..process(101, [0], 0, [], rank), name }]
   })
@@ -30,7 +28,7 @@ test "a process has its latest name and rank" {
 }
 
 test "a pid that's used again is another process, and the first is the root" {
-  family = watch_tree(two, 2, second => {
+  family = watch_tree(two_nodes, 2, second => {
     again = ProcessReading { ..process(100, [0], 0, []), started: second, name: "run {second}" }
     [process(99, [0], 0, []), again]
   })
@@ -43,7 +41,7 @@ test "a pid that's used again is another process, and the first is the root" {
 
 test "a worker did a tenth of the busiest one's work, and workers come in order of pid" {
   used: List<(Id, Ticks)> = [(100, 0), (104, 1000), (103, 99), (102, 100)]
-  family = watch_tree(two, 2, second => used.map(((pid, ticks)) => {
+  family = watch_tree(two_nodes, 2, second => used.map(((pid, ticks)) => {
     process(pid, [0], 5000 + second * ticks, [])
   }))
 
@@ -51,16 +49,18 @@ test "a worker did a tenth of the busiest one's work, and workers come in order 
 }
 
 test "an idle job has no workers" {
-  expect watch_tree(two, 2, _ => [process(100, [0], 5, [])]).worker_pids() == []
+  expect watch_tree(two_nodes, 2, _ => [process(100, [0], 5, [])]).worker_pids() == []
 }
 
 test "a reading that doesn't fit the job is refused" {
   one = process(100, [0], 0, [])
-  start = tree_reading(two, 5, [one])
-  var family = Family(tree_job(two), start)
-  expect family.add(tree_reading(two, 4, [process(101, [0], 0, [])])) fails Problem.out_of_order
-  expect family.add(tree_reading(two, 6, [])) fails Problem.no_process
-  expect family.add(tree_reading(two, 6, [one, one])) fails Problem.repeated_pid
+  start = tree_reading(two_nodes, 5, [one])
+  var family = Family(tree_job(two_nodes), start)
+  expect family.add(tree_reading(two_nodes, 4, [
+    process(101, [0], 0, []),
+  ])) fails Problem.out_of_order
+  expect family.add(tree_reading(two_nodes, 6, [])) fails Problem.no_process
+  expect family.add(tree_reading(two_nodes, 6, [one, one])) fails Problem.repeated_pid
   expect family.add(TreeReading { ..start, spare: [] }) fails Problem.wrong_nodes
 }
 
@@ -74,7 +74,7 @@ test "each process counts from its first reading in the window, which is on the 
   ]
 
   family = watch_tree(
-    two,
+    two_nodes,
     5,
     second => seen.filter_map(((pid, seconds)) => {
       if seconds.has(second) { process(pid, [0], second * 100, []) } else { none }

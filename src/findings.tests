@@ -1,18 +1,18 @@
 import ./ids { Id }
-import ./testing/builders { follow, machine, nodes_3_and_8, reading, region, thread, watch }
+import ./testing/builders {
+  follow, machine, nodes_3_and_8, reading, region, thread, two_nodes, watch,
+}
 import ./threads { Thread }
-
-const two = machine([16, 16])
 
 fn findings(history: History) -> Text { text(history, diagnosis.of(history)) }
 
 // One thread fills node 0, and then works beside another on node 1.
 fn startup(first: Thread, second: Thread) -> History {
-  follow(two, [
-    reading(two, 0, [first], []),
-    reading(two, 1, [Thread { ..first, ticks: 100 }], [region([8, 0])]),
+  follow(two_nodes, [
+    reading(two_nodes, 0, [first], []),
+    reading(two_nodes, 1, [Thread { ..first, ticks: 100 }], [region([8, 0])]),
     reading(
-      two,
+      two_nodes,
       9,
       [Thread { ..first, ticks: 900 }, Thread { ..second, ticks: 900 }],
       [region([8, 0])],
@@ -48,7 +48,7 @@ test "a pile's largest regions are ranked and shown at their own page sizes" {
     "7d00 default file=/huge/grid huge N0=4 N1=1 kernelpagesize_kB=1048576",
   ]
 
-  written = findings(watch(two, numa_maps, [[0, 4], [0, 4]])).words().list().join(" ")
+  written = findings(watch(two_nodes, numa_maps, [[0, 4], [0, 4]])).words().list().join(" ")
   expect written.contains("Node 0 has 10.0 GiB, or 91% of the memory")
   expect written.contains("Largest there: 7d00 (4.0 GiB), 7c00 (3.0 GiB), 7b00 (2.0 GiB).")
 }
@@ -59,17 +59,17 @@ test "a region is too small to list by its bytes, and not by its pages" {
     "7d00 default file=/huge/grid huge N0=4 kernelpagesize_kB=1048576",
   ]
 
-  written = findings(watch(two, numa_maps, [[0, 4], [0, 4]])).words().list().join(" ")
+  written = findings(watch(two_nodes, numa_maps, [[0, 4], [0, 4]])).words().list().join(" ")
   expect written.contains("Largest there: 7d00 (4.0 GiB).")
 }
 
 test "interleaved memory that grew under one thread is no evidence of a mistake" {
   small = region([2, 0])
   grown = [small, region([6, 6], "interleave:0-1", "7a00")]
-  history = follow(two, [
-    reading(two, 0, [thread(1, 4, 0)], [small]),
-    reading(two, 1, [thread(1, 4, 100)], grown),
-    reading(two, 2, [thread(1, 4, 200), thread(2, 5, 100)], grown),
+  history = follow(two_nodes, [
+    reading(two_nodes, 0, [thread(1, 4, 0)], [small]),
+    reading(two_nodes, 1, [thread(1, 4, 100)], grown),
+    reading(two_nodes, 2, [thread(1, 4, 200), thread(2, 5, 100)], grown),
   ])
 
   expect not findings(history).contains("It gained")
@@ -79,10 +79,10 @@ test "interleaved memory that grew under one thread is no evidence of a mistake"
 test "nor does interleaved memory hide the growth that is evidence" {
   striped = region([6, 6], "interleave:0-1", "7a00")
   grown = [region([2, 0]), striped]
-  history = follow(two, [
-    reading(two, 0, [thread(1, 4, 0)], [striped]),
-    reading(two, 1, [thread(1, 4, 100)], grown),
-    reading(two, 2, [thread(1, 4, 200), thread(2, 5, 100)], grown),
+  history = follow(two_nodes, [
+    reading(two_nodes, 0, [thread(1, 4, 0)], [striped]),
+    reading(two_nodes, 1, [thread(1, 4, 100)], grown),
+    reading(two_nodes, 2, [thread(1, 4, 200), thread(2, 5, 100)], grown),
   ])
 
   expect findings(history).contains("It gained 2.0 GiB")
@@ -90,7 +90,7 @@ test "nor does interleaved memory hide the growth that is evidence" {
 }
 
 test "wanderers are named, and their pages aren't" {
-  expect findings(watch(two, [region([8, 0])], [[0, 1], [0, 1], [0, 5]])) == """
+  expect findings(watch(two_nodes, [region([8, 0])], [[0, 1], [0, 1], [0, 5]])) == """
 
     Findings
       MISTAKE: 1 thread wandered away
@@ -107,13 +107,13 @@ test "a wanderer's nodes have the kernel's numbers" {
 }
 
 test "only the first few wanderers are listed" {
-  history = watch(two, [region([8, 0])], [List.filled(7, Id(0)), List.filled(7, Id(4))])
+  history = watch(two_nodes, [region([8, 0])], [List.filled(7, Id(0)), List.filled(7, Id(4))])
   expect findings(history).ends_with("100% of its work on node 1\n      and 2 more\n")
 }
 
 test "policies are notes" {
   numa_maps = [region([4, 4], "interleave:0-1"), region([0, 2], "bind:1")]
-  expect findings(watch(two, numa_maps, [[0], [0]])) == """
+  expect findings(watch(two_nodes, numa_maps, [[0], [0]])) == """
 
     Findings
       No placement mistake was recognized.
@@ -130,9 +130,9 @@ test "policies are notes" {
 }
 
 test "memory that was interleaved after the fullest reading gets its note, and no blame" {
-  history = follow(two, List.filled_by(2, at => {
+  history = follow(two_nodes, List.filled_by(2, at => {
     line = if at == 0 { region([11, 0]) } else { region([5, 5], "interleave:0-1") }
-    reading(two, at, [thread(1, 0, at * 100), thread(2, 4, at * 100)], [line])
+    reading(two_nodes, at, [thread(1, 0, at * 100), thread(2, 4, at * 100)], [line])
   }))
 
   expect findings(history).contains("10.0 GiB in 1 region is on nodes 0-1 by request")
@@ -140,8 +140,9 @@ test "memory that was interleaved after the fullest reading gets its note, and n
 }
 
 test "the other causes, and an idle job" {
-  expect findings(watch(two, [region([8, 0])], [[4], [4]])).contains("MISTAKE: threads seem to")
-  expect findings(watch(two, [region([8, 0])], [[4]])).contains("No thread was seen working")
+  expect findings(watch(two_nodes, [region([8, 0])], [[4], [4]]))
+    .contains("MISTAKE: threads seem to")
+  expect findings(watch(two_nodes, [region([8, 0])], [[4]])).contains("No thread was seen working")
 
   overflowed = findings(watch(machine([2, 16]), [region([2, 8])], [[0], [0]]))
   expect overflowed.contains("Note: memory seems to have had no room")

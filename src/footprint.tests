@@ -1,10 +1,8 @@
 import ./layout { HugePool, Spare }
 import ./readings { Reading }
-import ./testing/builders { follow, gib, machine, reading, region, watch }
+import ./testing/builders { follow, gib, reading, region, two_nodes, watch }
 
-const two = machine([16, 16])
-
-fn footprint(numa_maps: [Text]) -> Footprint { of(watch(two, numa_maps, [[]])) }
+fn footprint(numa_maps: [Text]) -> Footprint { of(watch(two_nodes, numa_maps, [[]])) }
 
 fn in_gib(divided: Divided) -> (List<Int>, Size?) {
   (divided.bytes.map(bytes => bytes / gib), divided.overfull)
@@ -44,29 +42,31 @@ test "a node is filled up to its reserve, and the rest goes on" {
 }
 
 test "other programs' memory isn't room, but cached files are" {
-  seen = reading(two, 0, [], [region([8, 0])])
+  seen = reading(two_nodes, 0, [], [region([8, 0])])
   for (file_cache, overfull) in [(0, Size.of(1)), (5 * gib, none)] {
     spare = [seen.spare[0], Spare { free: 4 * gib, file_cache }]
-    expect of(follow(two, [Reading { ..seen, spare }])).divide(:fill([1])).overfull == overfull
+    expect of(follow(two_nodes, [Reading { ..seen, spare }])).divide(:fill([1])).overfull
+      == overfull
   }
 }
 
 test "room is left for a peak that the watch missed" {
-  seen = Reading { ..reading(two, 0, [], [region([8, 0])]), high_water: 20 * gib }
-  job = of(follow(two, [seen]))
+  seen = Reading { ..reading(two_nodes, 0, [], [region([8, 0])]), high_water: 20 * gib }
+  job = of(follow(two_nodes, [seen]))
   expect job.unseen_bytes == 12 * gib
   expect in_gib(job.divide(:fill([0]))) == ([20, 0], 0)
 }
 
 test "huge pages stay whole, and only fit in a pool of their size" {
-  seen = reading(two, 0, [], ["7f00 default file=/huge/grid huge N0=3 kernelpagesize_kB=1048576"])
+  seen =
+    reading(two_nodes, 0, [], ["7f00 default file=/huge/grid huge N0=3 kernelpagesize_kB=1048576"])
   huge_pools = [
     HugePool { page_size: 2 << 20, bytes: 4 * gib, free: 4 * gib },
     HugePool { page_size: gib, bytes: 4 * gib, free: 2 * gib },
   ]
 
   spare = [seen.spare[0], Spare { free: 8 * gib, file_cache: 0, huge_pools }]
-  job = of(follow(two, [Reading { ..seen, spare }]))
+  job = of(follow(two_nodes, [Reading { ..seen, spare }]))
   expect job.divide(:interleave([0, 1])).bytes == [gib, 2 * gib]
   expect job.divide(:interleave([0, 1])).overfull is none
   expect job.divide(:fill([1])).overfull == 1
@@ -75,10 +75,10 @@ test "huge pages stay whole, and only fit in a pool of their size" {
 test "room is left for the most huge pages of each size, whenever the job had them" {
   large = "7d00 default huge N0=3 kernelpagesize_kB=1048576"
   small = "7e00 default huge N0=512 kernelpagesize_kB=2048"
-  job = of(follow(two, [
-    reading(two, 0, [], [large]),
-    reading(two, 1, [], [small, small]),
-    reading(two, 2, [], [small, region([8, 0])]),
+  job = of(follow(two_nodes, [
+    reading(two_nodes, 0, [], [large]),
+    reading(two_nodes, 1, [], [small, small]),
+    reading(two_nodes, 2, [], [small, region([8, 0])]),
   ]))
 
   expect job.allowance == 4 * gib
@@ -86,10 +86,10 @@ test "room is left for the most huge pages of each size, whenever the job had th
 }
 
 test "and for the most that stayed on each node, and the most that could move" {
-  job = of(follow(two, [
-    reading(two, 0, [], [region([9, 0], "bind:0"), region([0, 1])]),
-    reading(two, 1, [], [region([0, 2], "bind:1"), region([4, 5])]),
-    reading(two, 2, [], [region([10, 0])]),
+  job = of(follow(two_nodes, [
+    reading(two_nodes, 0, [], [region([9, 0], "bind:0"), region([0, 1])]),
+    reading(two_nodes, 1, [], [region([0, 2], "bind:1"), region([4, 5])]),
+    reading(two_nodes, 2, [], [region([10, 0])]),
   ]))
 
   expect job.allowance == 10 * gib

@@ -1,14 +1,16 @@
-import ./testing/builders { follow, gib, job, machine, reading, region, thread, watch }
-
-const two = machine([16, 16])
+import ./testing/builders { follow, gib, job, reading, region, thread, two_nodes, watch }
 
 // Each item is one reading's threads.
 fn follow_threads(sightings: [List<Thread>], from_ms: Size = 0) -> History {
-  follow(two, List.filled_by(sightings.size, at => reading(two, at, sightings[at], [])), from_ms)
+  follow(
+    two_nodes,
+    List.filled_by(sightings.size, at => reading(two_nodes, at, sightings[at], [])),
+    from_ms,
+  )
 }
 
 test "CPU time counts on the node where the thread is seen" {
-  history = watch(two, [], [[0, 4], [0, 4], [5, 4], [6, 4]])
+  history = watch(two_nodes, [], [[0, 4], [0, 4], [5, 4], [6, 4]])
   expect history.ticks() == [100, 500]
   expect history.tracks.map(track => (track.home, track.ticks)) == [(0, [100, 200]), (1, [0, 300])]
   expect history.watched_ms() == 3000 and history.busy_threads == 2
@@ -35,7 +37,7 @@ test "a new thread with an old id has its own track" {
 }
 
 test "a thread that's pinned to another node has a new home" {
-  history = watch(two, [], [[0], [0], [4]], are_pinned: true)
+  history = watch(two_nodes, [], [[0], [0], [4]], are_pinned: true)
   expect history.tracks.map(track => (track.home, track.ticks)) == [(0, [100, 0]), (1, [0, 100])]
 }
 
@@ -53,10 +55,10 @@ test "a thread that has ended still counts toward the job's CPUs, even if its id
 fn follow_whole(steps: [(Ticks?, List<Thread>, Int)], from_ms: Size = 0) -> History {
   taken = List.filled_by(steps.size, at => {
     (ticks, seen, size) = steps[at]
-    Reading { ..reading(two, at, seen, [region([size, 0])]), ticks }
+    Reading { ..reading(two_nodes, at, seen, [region([size, 0])]), ticks }
   })
 
-  follow(two, taken, from_ms)
+  follow(two_nodes, taken, from_ms)
 }
 
 test "new threads share the time of those that came and went, even at earlier readings" {
@@ -80,7 +82,8 @@ test "a thread isn't alone if others ran, seen or not" {
 
 test "the fullest reading is kept, and so is the last one before the job frees its memory" {
   sizes: List<List<Int>> = [[1, 0], [11, 0], [5, 5], [1, 0]]
-  history = follow(two, List.filled_by(4, at => reading(two, at, [], [region(sizes[at])])))
+  history =
+    follow(two_nodes, List.filled_by(4, at => reading(two_nodes, at, [], [region(sizes[at])])))
   expect history.fullest.bytes == [11 * gib, 0]
   expect history.settled.bytes == [5 * gib, 5 * gib]
   expect history.timeline.map(point => point.bytes[0] / gib) == [1, 11, 5, 1]
@@ -89,50 +92,52 @@ test "the fullest reading is kept, and so is the last one before the job frees i
 test "the job has settled where most work was done on most memory, by most threads" {
   // Each phase lasts for a reading, and has its GiB and the ticks that each thread has by then.
   phases: List<(Int, List<Ticks>)> = [(1, [0, 0]), (12, [300, 0]), (6, [500, 200]), (9, [700, 200])]
-  history = follow(two, List.filled_by(4, at => {
+  history = follow(two_nodes, List.filled_by(4, at => {
     (size, ticks) = phases[at]
-    reading(two, at, [thread(1, 0, ticks[0]), thread(2, 4, ticks[1])], [region([size, 0])])
+    reading(two_nodes, at, [thread(1, 0, ticks[0]), thread(2, 4, ticks[1])], [region([size, 0])])
   }))
 
   expect history.settled.bytes == [6 * gib, 0]
 }
 
 test "growth is noted while just one thread runs" {
-  history = follow(two, [
-    reading(two, 0, [thread(1, 0, 0)], [region([1, 0])]),
-    reading(two, 1, [thread(1, 0, 100)], [region([7, 0])]),
-    reading(two, 2, [thread(1, 0, 200), thread(2, 4, 100)], [region([8, 1])]),
+  history = follow(two_nodes, [
+    reading(two_nodes, 0, [thread(1, 0, 0)], [region([1, 0])]),
+    reading(two_nodes, 1, [thread(1, 0, 100)], [region([7, 0])]),
+    reading(two_nodes, 2, [thread(1, 0, 200), thread(2, 4, 100)], [region([8, 1])]),
   ])
 
   expect history.solo_growth == [6 * gib, 0]
 }
 
 test "growth that was later freed no longer counts" {
-  history = follow(two, [
-    reading(two, 0, [thread(1, 0, 0)], []),
-    reading(two, 1, [thread(1, 0, 100)], [region([7, 0])]),
-    reading(two, 2, [thread(1, 0, 200), thread(2, 4, 100)], [region([2, 0])]),
+  history = follow(two_nodes, [
+    reading(two_nodes, 0, [thread(1, 0, 0)], []),
+    reading(two_nodes, 1, [thread(1, 0, 100)], [region([7, 0])]),
+    reading(two_nodes, 2, [thread(1, 0, 200), thread(2, 4, 100)], [region([2, 0])]),
   ])
 
   expect history.solo_growth == [2 * gib, 0]
 }
 
 test "a reading that doesn't fit the job is refused" {
-  start = reading(two, 5, [], [])
-  var history = History(job(two), start)
-  expect history.add(reading(two, 4, [], [])) fails Problem.out_of_order
+  start = reading(two_nodes, 5, [], [])
+  var history = History(job(two_nodes), start)
+  expect history.add(reading(two_nodes, 4, [], [])) fails Problem.out_of_order
   expect history.add(Reading { ..start, spare: [] }) fails Problem.wrong_nodes
-  expect history.add(reading(two, 6, [thread(1, 8, 1)], [])) fails Problem.unknown_cpu
+  expect history.add(reading(two_nodes, 6, [thread(1, 8, 1)], [])) fails Problem.unknown_cpu
 
-  endless = reading(two, 6, [thread(2, 0, 1 << 56), thread(3, 0, 1)], [])
+  endless = reading(two_nodes, 6, [thread(2, 0, 1 << 56), thread(3, 0, 1)], [])
   expect history.add(endless) fails Problem.too_many_ticks
 }
 
 test "huge pages that no machine could have reserved are refused" {
-  var history = History(job(two), reading(two, 0, [], []))
-  history.add(reading(two, 1, [], ["7f00 default huge N0={1 << 26} kernelpagesize_kB=1048576"]))
+  var history = History(job(two_nodes), reading(two_nodes, 0, [], []))
+  history.add(
+    reading(two_nodes, 1, [], ["7f00 default huge N0={1 << 26} kernelpagesize_kB=1048576"])
+  )
   expect history.add(
-    reading(two, 2, [], ["7f00 default huge N0=1 kernelpagesize_kB=2048"])
+    reading(two_nodes, 2, [], ["7f00 default huge N0=1 kernelpagesize_kB=2048"])
   ) fails regions.Problem.too_large
 }
 
@@ -188,11 +193,11 @@ test "growth and the settled reading are the window's, but the fullest is the wh
 
 test "a reading that doesn't fit the job is refused wherever the window begins" {
   from_ms = each<Size>(1000, 2000, 3000)
-  var history = History(job(two), reading(two, 0, [], []), from_ms)
-  history.add(reading(two, 1, [thread(1, 0, 1 << 56)], []))
+  var history = History(job(two_nodes), reading(two_nodes, 0, [], []), from_ms)
+  history.add(reading(two_nodes, 1, [thread(1, 0, 1 << 56)], []))
 
   asleep = Thread { ..thread(2, 8, 1), is_running: false }
-  expect history.add(reading(two, 0, [], [])) fails Problem.out_of_order
-  expect history.add(reading(two, 2, [asleep], [])) fails Problem.unknown_cpu
-  expect history.add(reading(two, 2, [thread(3, 0, 1)], [])) fails Problem.too_many_ticks
+  expect history.add(reading(two_nodes, 0, [], [])) fails Problem.out_of_order
+  expect history.add(reading(two_nodes, 2, [asleep], [])) fails Problem.unknown_cpu
+  expect history.add(reading(two_nodes, 2, [thread(3, 0, 1)], [])) fails Problem.too_many_ticks
 }

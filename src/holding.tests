@@ -1,7 +1,7 @@
-import ./testing/builders { machine, watch }
+import ./testing/builders { two_nodes, watch }
 import ./testing/random_process { draw_process }
 
-fn holding(numa_maps: [Text]) -> Holding { of(watch(machine([16, 16]), numa_maps, [[]]).fullest) }
+fn holding(numa_maps: [Text]) -> Holding { of(watch(two_nodes, numa_maps, [[]]).fullest) }
 
 test "a file's mappings are added up, and written pages may be on any of their nodes" {
   expect holding([

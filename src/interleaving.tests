@@ -34,13 +34,13 @@ const spreads: List<List<Int>> = [
   [0, 45, 55],
 ]
 
-data Area { address: Text, setting: Setting, percents: List<Int> }
+data Array { address: Text, setting: Setting, percents: List<Int> }
 
-// Returns the areas at each reading. Any of them may be missing, or have no pages.
-fn draw(seed: u64) -> List<List<Area>> {
+// Returns the arrays at each reading. Any of them may be missing, or have no pages.
+fn draw(seed: u64) -> List<List<Array>> {
   var rng = random.new(seed)
   List.filled_by(rng.between(2, 5), _ => {
-    ["7a", "7b", "7c"].filter(_ => rng.chance(0.8)).map(address => Area {
+    ["7a", "7b", "7c"].filter(_ => rng.chance(0.8)).map(address => Array {
       address,
       setting: if rng.chance(0.4) { :unset } else { Setting.all[rng.below(Setting.all.size)] },
       percents: spreads[rng.below(spreads.size)],
@@ -48,28 +48,28 @@ fn draw(seed: u64) -> List<List<Area>> {
   })
 }
 
-// Returns the setting that the area counts as having, after these earlier readings.
-fn counted_setting(area: Area, earlier: [List<Area>]) -> Setting {
-  if area.setting is not :unset | :local { return area.setting }
+// Returns the setting that the array counts as having, after these earlier readings.
+fn counted_setting(array: Array, earlier: [List<Array>]) -> Setting {
+  if array.setting is not :unset | :local { return array.setting }
   latest = earlier
-      .flat_map(areas => areas)
+      .flat_map(arrays => arrays)
       .last_where(other => {
-        other.address == area.address and not other.setting.interleaved_over.is_empty()
+        other.address == array.address and not other.setting.interleaved_over.is_empty()
       })?.setting
-    else return area.setting
+    else return array.setting
 
   is_even = latest.interleaved_over.all(id => {
-    percent = if node_ids.find(id) is some(at) { area.percents[at] } else { 0 }
+    percent = if node_ids.find(id) is some(at) { array.percents[at] } else { 0 }
     percent * latest.interleaved_over.size >= 90
   })
 
-  if is_even { latest } else { area.setting }
+  if is_even { latest } else { array.setting }
 }
 
-fn line(area: Area) -> Text {
-  var written = "{area.address} {area.setting.text}"
-  if area.percents.sum() == 0 { return written }
-  for at, percent in area.percents {
+fn line(array: Array) -> Text {
+  var written = "{array.address} {array.setting.text}"
+  if array.percents.sum() == 0 { return written }
+  for at, percent in array.percents {
     if percent > 0 { written.add(" N{node_ids[at]}={percent << 14}") }
   }
 
@@ -77,13 +77,13 @@ fn line(area: Area) -> Text {
 }
 
 // Three threads move on to the next node at each reading.
-fn watch_areas(steps: [List<Area>]) -> History {
+fn watch_arrays(steps: [List<Array>]) -> History {
   var nodes = machine([32, 32, 32]).nodes
   for at, id in node_ids { nodes[at].id = id }
   layout = Layout { nodes }
   follow(layout, List.filled_by(steps.size, second => {
     seen = List.filled_by(3, at => thread(at, (at + second) % 3 * 4, second * 100))
-    reading(layout, second, seen, steps[second].map(area => line(area)))
+    reading(layout, second, seen, steps[second].map(array => line(array)))
   }))
 }
 
@@ -93,19 +93,20 @@ test "a region that was seen interleaved counts as such just while it's evenly s
     steps = draw(u64(seed))
 
     // Each reading has addresses of its own here, so that the program has nothing to recall.
-    as_if = List.filled_by(steps.size, at => steps[at].map(area => Area {
-      address: "{area.address}0000{at}",
-      setting: counted_setting(area, steps[..at]),
-      percents: area.percents,
+    as_if = List.filled_by(steps.size, at => steps[at].map(array => Array {
+      address: "{array.address}0000{at}",
+      setting: counted_setting(array, steps[..at]),
+      percents: array.percents,
     }))
 
-    var expected = report.text(watch_areas(as_if))
+    var expected = report.text(watch_arrays(as_if))
     for at in 0..steps.size { expected = expected.replace("0000{at}", "00000") }
 
-    seen = steps.map(areas => areas.map(area => Area { ..area, address: "{area.address}00000" }))
-    expect report.text(watch_areas(seen)) == expected
-    if as_if.flat_map(areas => areas.map(area => area.setting))
-        != steps.flat_map(areas => areas.map(area => area.setting)) {
+    seen =
+      steps.map(arrays => arrays.map(array => Array { ..array, address: "{array.address}00000" }))
+    expect report.text(watch_arrays(seen)) == expected
+    if as_if.flat_map(arrays => arrays.map(array => array.setting))
+        != steps.flat_map(arrays => arrays.map(array => array.setting)) {
       changed += 1
     }
   }
@@ -116,12 +117,12 @@ test "a region that was seen interleaved counts as such just while it's evenly s
 test "evenly spread memory that was seen interleaved is no mistake, whatever came between" (
   seed: u64,
 ) {
-  first = Area { address: "7a", setting: :pair, percents: each([0, 0, 0], [50, 50, 0]) }
-  between = draw(seed).map(areas => areas.filter(area => {
-    area.address != first.address or area.setting.interleaved_over.is_empty()
+  first = Array { address: "7a", setting: :pair, percents: each([0, 0, 0], [50, 50, 0]) }
+  between = draw(seed).map(arrays => arrays.filter(array => {
+    array.address != first.address or array.setting.interleaved_over.is_empty()
   }))
 
-  last = Area { address: "7a", setting: each(Setting.unset, :local), percents: [45, 55, 0] }
-  history = watch_areas([[first]] + between + [[]] + List.filled(40, [last]))
+  last = Array { address: "7a", setting: each(Setting.unset, :local), percents: [45, 55, 0] }
+  history = watch_arrays([[first]] + between + [[]] + List.filled(40, [last]))
   expect not diagnosis.of(history).has_mistake()
 }

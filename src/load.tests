@@ -4,12 +4,12 @@ import ./regions { ByteCount }
 import ./testing/builders { gib, id_set, machine, process, region, watch_tree }
 
 // Each node has room for 98 GiB.
-const two = machine([100, 100])
+const hundred_gib_nodes = machine([100, 100])
 
 // This has 10 GiB of its own, and 40 GiB of a file on node 1.
 fn solver(peak_gib: Int, allowed: Str = "0-1") -> List<Load?> {
   numa_maps = [region([10, 0]), "7e00 default file=/mesh N1=40 kernelpagesize_kB=1048576"]
-  family = watch_tree(two, 2, second => {
+  family = watch_tree(hundred_gib_nodes, 2, second => {
     seen = process(101, [0, 1], second * 100, numa_maps)
     [ProcessReading { ..seen, high_water: peak_gib * gib, allowed_nodes: id_set(allowed) }]
   })
@@ -44,7 +44,7 @@ fn staying(parts: [(Part, ByteCount)]) -> Tally {
 fn huge(bytes: Int) -> Map<PageSize, i128> { Map.of_pairs<PageSize, i128>([(2, bytes)]) }
 
 test "a load fits only if its threads and each kind of its pages do" {
-  node = Node { ..two.nodes[0], bytes: 16 }
+  node = Node { ..hundred_gib_nodes.nodes[0], bytes: 16 }
   room = Room { ordinary: 10, huge: huge(8) }
   beside = staying([(:ordinary, 3), (:own, 1), (:file("/mesh"), 2), (:huge(2), 2)])
   for (most, too_much) in [

@@ -5,14 +5,12 @@ import server/scenarios {
   CommandResult, main_host, read_file, remove_file, run_command, start_command, write_file,
 }
 import ./startups { filling, leaving, meshing, settling }
-import ./testing/builders { follow, job, machine, reading, region, thread, tree_job }
+import ./testing/builders { job, reading, region, thread, tree_job, two_nodes }
 import ./testing/kernel_files {
   child_files, meminfo, process_files, stat, system_files, system_folder,
 }
 import ./testing/random_process { draw_process }
 import ./testing/random_tree { draw_tree }
-
-const two = machine([16, 16])
 
 const startup: [u8] = embed "../examples/startup.jsonl"
 const wandered: [u8] = embed "../examples/wandered.jsonl"
@@ -20,9 +18,9 @@ const interleaved: [u8] = embed "../examples/interleaved.jsonl"
 const ranks: [u8] = embed "../examples/ranks.jsonl"
 
 fn saved_lines() -> List<Text> {
-  [job(two).line()] + List.filled_by(3, second => {
+  [job(two_nodes).line()] + List.filled_by(3, second => {
     seen = [thread(100, 0, second * 100), thread(101, 4, second * 100)]
-    reading(two, second, seen, [region([8, 0])]).line()
+    reading(two_nodes, second, seen, [region([8, 0])]).line()
   })
 }
 

@@ -1,14 +1,12 @@
 import ./ids { Id }
-import ./testing/builders { follow, machine, nodes_3_and_8, reading, region, thread, watch }
-
-const two = machine([16, 16])
+import ./testing/builders { follow, nodes_3_and_8, reading, region, thread, two_nodes, watch }
 
 test "the overview follows each node's memory and work" {
   huge = "7e0000000000 bind:1 file=/huge/grid huge N1=512 kernelpagesize_kB=2048"
-  history = follow(two, [
-    reading(two, 0, [thread(1, 0, 0)], []),
-    reading(two, 1, [thread(1, 0, 100)], [region([4, 0])]),
-    reading(two, 2, [thread(1, 0, 200), thread(2, 4, 50)], [huge, region([8, 1])]),
+  history = follow(two_nodes, [
+    reading(two_nodes, 0, [thread(1, 0, 0)], []),
+    reading(two_nodes, 1, [thread(1, 0, 100)], [region([4, 0])]),
+    reading(two_nodes, 2, [thread(1, 0, 200), thread(2, 4, 50)], [huge, region([8, 1])]),
   ])
 
   expect text(history) == """
@@ -47,11 +45,12 @@ test "each node has its own number and size, and the memory is shown as it settl
 }
 
 test "a long watch is drawn in a few bars" {
-  history =
-    watch(two, [region([1, 0])], List.filled_by(161, at => [Id(if at <= 80 { 0 } else { 4 })]))
+  history = watch(two_nodes, [region([1, 0])], List.filled_by(161, at => [
+    Id(if at <= 80 { 0 } else { 4 }),
+  ]))
   expect text(history).contains("  ████████········\n")
 }
 
 test "a single reading of nothing has an overview" {
-  expect text(watch(two, [], [[]])).contains("1 reading over 0.0 s")
+  expect text(watch(two_nodes, [], [[]])).contains("1 reading over 0.0 s")
 }

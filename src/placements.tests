@@ -1,9 +1,9 @@
 import ./ids { Id }
 import ./layout { Spare }
 import ./readings { Reading }
-import ./testing/builders { follow, gib, id_set, machine, reading, region, thread, watch }
-
-const two = machine([16, 16])
+import ./testing/builders {
+  follow, gib, id_set, machine, reading, region, thread, two_nodes, watch,
+}
 
 fn summary(placement: Placement) -> Text {
   sizes = placement.bytes.map(bytes => bytes / gib)
@@ -25,7 +25,7 @@ fn steady(layout: Layout, sizes: [Int], cpus: [Id]) -> History {
 }
 
 test "a small job fits anywhere" {
-  expect alternatives(steady(two, [8, 0], [0, 4])) == [
+  expect alternatives(steady(two_nodes, [8, 0], [0, 4])) == [
     "one_node [0] [8, 0]",
     "one_node [1] [0, 8]",
     "interleaved [0, 1] [4, 4]",
@@ -34,7 +34,7 @@ test "a small job fits anywhere" {
 }
 
 test "busy threads need a core each" {
-  found = alternatives(steady(two, [8, 0], [0, 1, 2, 4, 5]))
+  found = alternatives(steady(two_nodes, [8, 0], [0, 1, 2, 4, 5]))
   expect found[0] == "one_node [0] [8, 0] too_few_cores(4)"
     and found[2] == "interleaved [0, 1] [4, 4]"
 }
@@ -67,14 +67,14 @@ test "a node without memory lends its cores" {
 }
 
 test "pinning keeps the memory, and brings threads home" {
-  with_planner(watch(two, [region([4, 4])], [[0, 4], [4, 0]]), plan => {
+  with_planner(watch(two_nodes, [region([4, 4])], [[0, 4], [4, 0]]), plan => {
     expect summary(plan.pinned()) == "pinned [0, 1] [4, 4]"
     expect plan.as_now().estimate.private == 20.0 and plan.pinned().estimate.private == 10.0
   })
 }
 
 test "threads aren't pinned to fewer cores than they need" {
-  with_planner(watch(two, [region([8, 0])], [[0, 0, 1, 2, 3], [4, 0, 1, 2, 3]]), plan => {
+  with_planner(watch(two_nodes, [region([8, 0])], [[0, 0, 1, 2, 3], [4, 0, 1, 2, 3]]), plan => {
     expect summary(plan.pinned()) == "pinned [0] [8, 0] too_few_cores(4)"
   })
 }
@@ -83,10 +83,10 @@ test "threads aren't pinned to fewer cores than they need" {
 fn after_peak(high_water: Int, free: Int, allowed: Str = "0-1", threads: Size = 1) -> List<Text> {
   mesh = "7e00 default file=/mesh N1={6 * gib / 4096} kernelpagesize_kB=4"
   spare = [Spare { free, file_cache: 0 }, Spare { free: 10 * gib, file_cache: 6 * gib }]
-  alternatives(follow(two, List.filled_by(2, at => {
+  alternatives(follow(two_nodes, List.filled_by(2, at => {
     seen = List.filled_by(threads, cpu => thread(cpu, cpu, at * 100))
     Reading {
-      ..reading(two, at, seen, [region([2, 0]), mesh]),
+      ..reading(two_nodes, at, seen, [region([2, 0]), mesh]),
       spare,
       high_water,
       allowed_nodes: id_set(allowed),

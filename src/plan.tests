@@ -1,17 +1,15 @@
 import ./ids { Id }
 import ./layout { Layout }
 import ./readings { ProcessReading }
-import ./testing/builders { gib, id_set, machine, process, region, watch_tree }
+import ./testing/builders { gib, id_set, process, region, two_nodes, watch_tree }
 import ./threads { Thread }
 
-const two = machine([16, 16])
-
 // Returns the outcome for processes that are there for two readings, with every thread busy.
-fn outcome(processes: [ProcessReading], layout: Layout = two) -> Outcome {
+fn outcome(processes: [ProcessReading], layout: Layout = two_nodes) -> Outcome {
   in_stages([copy processes], layout)
 }
 
-fn in_stages(stages: [List<ProcessReading>], layout: Layout = two) -> Outcome {
+fn in_stages(stages: [List<ProcessReading>], layout: Layout = two_nodes) -> Outcome {
   family = watch_tree(layout, stages.size * 2, second => stages[second / 2].map(one => {
     ProcessReading {
       ..one,
@@ -56,7 +54,7 @@ test "a worker stays where it did 75% of its work, or else goes where most cores
 }
 
 test "of equal nodes, the one with the lowest number is taken" {
-  var nodes = two.nodes
+  var nodes = two_nodes.nodes
   nodes[0].id = 7
   expect bound(outcome([process(101, [0, 4], 0, [])], Layout { nodes })) == [(0, 1)]
 }

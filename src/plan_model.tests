@@ -3,7 +3,7 @@
 import ./ids
 import ./report
 import ./testing/builders { cores_per_node, follow_tree, gib }
-import ./testing/random_tree { Area, Process, RandomTree, draw_tree }
+import ./testing/random_tree { Mapping, Process, RandomTree, draw_tree }
 
 // Each placed worker's node, by its pid.
 type Nodes = Map<Int, Size>
@@ -21,28 +21,28 @@ fn is_helper(tree: RandomTree, one: Process) -> Bool {
   work(tree, one) == 0 or tree.processes.any(other => work(tree, other) > work(tree, one) * 10)
 }
 
-fn moves(area: Area) -> Bool { area.file is none and area.policy != "bind:0" }
+fn moves(mapping: Mapping) -> Bool { mapping.file is none and mapping.policy != "bind:0" }
 
-fn stays(area: Area) -> Bool { area.file is not none or area.policy != "default" }
+fn stays(mapping: Mapping) -> Bool { mapping.file is not none or mapping.policy != "default" }
 
-fn on(areas: [Area], node: Size, is_counted: fn(Area) -> Bool) -> Int {
-  areas.sum(area => if is_counted(area) { area.sizes[node] } else { 0 })
+fn on(mappings: [Mapping], node: Size, is_counted: fn(Mapping) -> Bool) -> Int {
+  mappings.sum(mapping => if is_counted(mapping) { mapping.sizes[node] } else { 0 })
 }
 
-fn in_all(areas: [Area], is_counted: fn(Area) -> Bool) -> Int {
-  areas.sum(area => if is_counted(area) { area.sizes.sum() } else { 0 })
+fn in_all(mappings: [Mapping], is_counted: fn(Mapping) -> Bool) -> Int {
+  mappings.sum(mapping => if is_counted(mapping) { mapping.sizes.sum() } else { 0 })
 }
 
-fn most(one: Process, amount: fn([Area]) -> Int) -> Int {
-  one.areas.map(areas => amount(areas)).max() else 0
+fn most(one: Process, amount: fn([Mapping]) -> Int) -> Int {
+  one.mappings.map(mappings => amount(mappings)).max() else 0
 }
 
 fn unseen(one: Process) -> Int {
-  max(one.high_water - most(one, areas => in_all(areas, area => not area.is_huge)), 0)
+  max(one.high_water - most(one, mappings => in_all(mappings, mapping => not mapping.is_huge)), 0)
 }
 
 fn moving(one: Process, is_huge: Bool) -> Int {
-  most(one, areas => in_all(areas, area => moves(area) and area.is_huge == is_huge))
+  most(one, mappings => in_all(mappings, mapping => moves(mapping) and mapping.is_huge == is_huge))
     + if is_huge { 0 } else { unseen(one) }
 }
 
@@ -50,15 +50,17 @@ fn files_once(processes: [Process], amount: fn(Process, Str) -> Int) -> Int {
   ["/mesh", "/grid"].sum(path => processes.map(one => amount(one, path)).max() else 0)
 }
 
-// Returns what the job had on the node at this reading: its cached files, and its other areas.
-fn had(tree: RandomTree, reading: Size, node: Size) -> (Int, List<Area>) {
+// Returns what the job had on the node at this reading: its cached files, and its other mappings.
+fn had(tree: RandomTree, reading: Size, node: Size) -> (Int, List<Mapping>) {
   present = tree.processes.filter(one => one.is_in(reading))
   (
     files_once(
       present,
-      (one, path) => on(one.areas[reading - one.first], node, area => area.file == path),
+      (one, path) => on(one.mappings[reading - one.first], node, mapping => mapping.file == path),
     ),
-    present.flat_map(one => one.areas[reading - one.first]).filter(area => area.file is none),
+    present
+      .flat_map(one => one.mappings[reading - one.first])
+      .filter(mapping => mapping.file is none),
   )
 }
 
@@ -70,8 +72,12 @@ fn room(tree: RandomTree, node: Size, is_huge: Bool) -> Int {
   })) else panic("there's a reading")
 
   (files, others) = had(tree, fullest, node)
-  freed =
-    others.sum(area => if area.is_huge == is_huge { area.sizes[node] / area.sharers } else { 0 })
+  freed = others.sum(mapping => if mapping.is_huge == is_huge {
+    mapping.sizes[node] / mapping.sharers
+  } else {
+    0
+  })
+
   spare = tree.spare[fullest][node]
   if is_huge { return freed + spare.huge_pools[0].free / gib }
 
@@ -85,10 +91,13 @@ fn left(
   one: Process,
   reading: Size,
   node: Size,
-  is_counted: fn(Area) -> Bool,
+  is_counted: fn(Mapping) -> Bool,
 ) -> Int {
-  if is_helper(tree, one) { return on(one.areas[reading - one.first], node, is_counted) }
-  most(one, areas => on(areas, node, area => stays(area) and is_counted(area)))
+  if is_helper(tree, one) {
+    return on(one.mappings[reading - one.first], node, is_counted)
+  }
+
+  most(one, mappings => on(mappings, node, mapping => stays(mapping) and is_counted(mapping)))
 }
 
 data Use { threads: Int, ordinary: Int, huge: Int, with_peaks: Int }
@@ -100,7 +109,7 @@ fn use_of(tree: RandomTree, nodes: Nodes, reading: Size, node: Size) -> Use {
   bound = present.filter(one => nodes.get(one.pid) == node)
   var own = 0, with_peaks = 0, has_missed = false
   for one in present {
-    kept = left(tree, one, reading, node, area => not area.is_huge and area.file is none)
+    kept = left(tree, one, reading, node, mapping => not mapping.is_huge and mapping.file is none)
     is_here = nodes.get(one.pid) == node
     needed = kept + if is_here { moving(one, false) } else { 0 }
     is_missed = is_here and unseen(one) > 0 and one.allowed.size > 1 and one.high_water > needed
@@ -109,13 +118,15 @@ fn use_of(tree: RandomTree, nodes: Nodes, reading: Size, node: Size) -> Use {
     has_missed = has_missed or is_missed
   }
 
-  files =
-    files_once(present, (one, path) => left(tree, one, reading, node, area => area.file == path))
-  unshared = present.sum(one => left(tree, one, reading, node, area => not area.is_huge))
+  files = files_once(
+    present,
+    (one, path) => left(tree, one, reading, node, mapping => mapping.file == path),
+  )
+  unshared = present.sum(one => left(tree, one, reading, node, mapping => not mapping.is_huge))
   Use {
     threads: bound.sum(one => one.cpus.size),
     ordinary: min(own + files, unshared) + bound.sum(one => moving(one, false)),
-    huge: present.sum(one => left(tree, one, reading, node, area => area.is_huge))
+    huge: present.sum(one => left(tree, one, reading, node, mapping => mapping.is_huge))
       + bound.sum(one => moving(one, true)),
     with_peaks: if has_missed { with_peaks } else { 0 },
   }
@@ -132,7 +143,7 @@ fn has_room(tree: RandomTree, nodes: Nodes, reading: Size, node: Size) -> Bool {
 fn memory_needed(tree: RandomTree, one: Process) -> Int {
   [false, true].sum(
     is_huge => moving(one, is_huge) + tree.layout.all().sum(node => {
-      left(tree, one, one.first, node, area => area.is_huge == is_huge)
+      left(tree, one, one.first, node, mapping => mapping.is_huge == is_huge)
     })
   )
 }
@@ -180,13 +191,13 @@ fn check_no_harm(tree: RandomTree, nodes: Nodes) {
 
       var ordinary = had(tree, reading, node).0, huge = 0
       for one in present {
-        for area in one.areas[reading - one.first].filter(area => area.file is none) {
+        for mapping in one.mappings[reading - one.first].filter(mapping => mapping.file is none) {
           size = match nodes.get(one.pid) {
-            some(bound) if moves(area) => if bound == node { area.sizes.sum() } else { 0 }
-            else => area.sizes[node]
+            some(bound) if moves(mapping) => if bound == node { mapping.sizes.sum() } else { 0 }
+            else => mapping.sizes[node]
           }
 
-          if area.is_huge { huge += size } else { ordinary += size }
+          if mapping.is_huge { huge += size } else { ordinary += size }
         }
       }
 

@@ -1,9 +1,8 @@
 import ./ids { Id }
 import ./layout { HugePool, Spare }
 import ./readings { Reading }
-import ./testing/builders { follow, gib, machine, reading, region, thread, watch }
+import ./testing/builders { follow, gib, machine, reading, region, thread, two_nodes, watch }
 
-const two = machine([16, 16])
 const all_cpus: List<Id> = [0, 1, 2, 3, 4, 5, 6, 7]
 
 fn recommend(history: History) -> Placement? {
@@ -16,17 +15,17 @@ fn advice(layout: Layout, numa_maps: [Text], before: [Id], after: [Id]) -> Text 
 }
 
 test "a wide job that started on one node is interleaved" {
-  expect advice(two, [region([8, 0])], all_cpus, all_cpus) == "interleaved [0, 1]"
+  expect advice(two_nodes, [region([8, 0])], all_cpus, all_cpus) == "interleaved [0, 1]"
 }
 
 test "a job that fits on one node is bound to the one with its memory" {
-  expect advice(two, [region([0, 8])], [0, 4], [0, 4]) == "one_node [1]"
-  expect advice(two, [region([8, 0])], [0, 1], [4, 5]) == "one_node [0]"
+  expect advice(two_nodes, [region([0, 8])], [0, 4], [0, 4]) == "one_node [1]"
+  expect advice(two_nodes, [region([8, 0])], [0, 1], [4, 5]) == "one_node [0]"
 }
 
 test "a job isn't bound to a node that's too small for it" {
   expect advice(machine([4, 16]), [region([0, 8])], [0], [0]) == "one_node [1]"
-  expect advice(two, [region([4, 15])], [0], [0]) == "overflow [1]"
+  expect advice(two_nodes, [region([4, 15])], [0], [0]) == "overflow [1]"
 }
 
 test "a job takes no more nodes than it needs" {
@@ -36,22 +35,22 @@ test "a job takes no more nodes than it needs" {
 }
 
 test "wide jobs are pinned if even two threads swapped nodes" {
-  expect advice(two, [region([4, 4])], all_cpus, [4, 1, 2, 3, 0, 5, 6, 7]) == "pinned [0, 1]"
+  expect advice(two_nodes, [region([4, 4])], all_cpus, [4, 1, 2, 3, 0, 5, 6, 7]) == "pinned [0, 1]"
 }
 
 test "a job that's well placed is left alone" {
-  expect advice(two, [region([4, 4])], all_cpus, all_cpus) == "as_now [0, 1]"
-  expect advice(two, [region([0, 8])], [4, 5], [6, 7]) == "as_now [1]"
+  expect advice(two_nodes, [region([4, 4])], all_cpus, all_cpus) == "as_now [0, 1]"
+  expect advice(two_nodes, [region([0, 8])], [4, 5], [6, 7]) == "as_now [1]"
 }
 
 test "so is one that was launched interleaved" {
   stack = "7ffc interleave:0-1 stack anon=2 N0=1 N1=1 kernelpagesize_kB=4"
-  expect advice(two, [region([4, 4], "interleave:0-1"), stack], [0], [0]) == "as_now [0]"
+  expect advice(two_nodes, [region([4, 4], "interleave:0-1"), stack], [0], [0]) == "as_now [0]"
 }
 
 test "but one that was launched bound to the wrong node isn't" {
   stack = "7ffc bind:0 stack anon=1 N0=1 kernelpagesize_kB=4"
-  expect advice(two, [region([8, 0], "bind:0"), stack], [4], [4]) == "one_node [0]"
+  expect advice(two_nodes, [region([8, 0], "bind:0"), stack], [4], [4]) == "one_node [0]"
 }
 
 // Returns true if a change to these distances is worth it, from 20 for both kinds of job.
@@ -79,9 +78,9 @@ test "a change has to be over 5% better on average, and no more than 5% worse fo
 }
 
 test "readings that overfill a node aren't recommended as they are" {
-  expect advice(two, [region([20, 0])], all_cpus, all_cpus) == "interleaved [0, 1]"
-  expect advice(two, [region([20, 20])], all_cpus, all_cpus) == "nothing"
-  expect advice(two, [region([20, 0], "bind:0"), region([0, 1])], [0], [0]) == "nothing"
+  expect advice(two_nodes, [region([20, 0])], all_cpus, all_cpus) == "interleaved [0, 1]"
+  expect advice(two_nodes, [region([20, 20])], all_cpus, all_cpus) == "nothing"
+  expect advice(two_nodes, [region([20, 0], "bind:0"), region([0, 1])], [0], [0]) == "nothing"
 }
 
 // Returns a reading in which two threads work on node 1.
@@ -94,9 +93,9 @@ test "a job isn't bound to a node that lacks the huge pages that it used earlier
   pool = HugePool { page_size: gib, bytes: 2 * gib, free: 2 * gib }
   roomy = Spare { free: 8 * gib, file_cache: 0 }
   spare = [Spare { ..roomy, huge_pools: [pool] }, roomy]
-  history = follow(two, [
-    on_node_1(two, 0, [huge]),
-    Reading { ..on_node_1(two, 1, [region([2, 4])]), spare },
+  history = follow(two_nodes, [
+    on_node_1(two_nodes, 0, [huge]),
+    Reading { ..on_node_1(two_nodes, 1, [region([2, 4])]), spare },
   ])
 
   expect recommend(history).map(chosen => (chosen.kind, chosen.bytes)) == (:one_node, [8 * gib, 0])
@@ -118,9 +117,9 @@ test "a job isn't bound to a node that only has room for it while its memory is 
     Spare { free: 9 * gib, file_cache: 6 * gib },
     Spare { free: 2 * gib, file_cache: 14 * gib },
   ]
-  history = follow(two, [
-    Reading { ..reading(two, 0, [thread(1, 0, 0)], [mesh, region([1, 0])]), spare },
-    reading(two, 1, [thread(1, 0, 100)], [region([6, 13])]),
+  history = follow(two_nodes, [
+    Reading { ..reading(two_nodes, 0, [thread(1, 0, 0)], [mesh, region([1, 0])]), spare },
+    reading(two_nodes, 1, [thread(1, 0, 100)], [region([6, 13])]),
   ])
 
   expect recommend(history).map(chosen => chosen.kind) == :as_now
@@ -143,20 +142,20 @@ test "a job isn't bound to a node that its own binding to several nodes would th
 
 test "interleaving isn't recommended for memory that the program keeps local" {
   stack = "7ffc default stack anon=1 N0=1 kernelpagesize_kB=4"
-  expect advice(two, [region([8, 0], "local"), stack], all_cpus, all_cpus) == "as_now [0, 1]"
+  expect advice(two_nodes, [region([8, 0], "local"), stack], all_cpus, all_cpus) == "as_now [0, 1]"
 }
 
 test "the launch's policy is known even if the main thread's stack has been swapped out" {
   numa_maps: List<Text> = [region([4, 13], "prefer:1"), "7ffc prefer:1 stack"]
-  expect advice(two, numa_maps, [0, 1], [0, 1]) == "overflow [1]"
+  expect advice(two_nodes, numa_maps, [0, 1], [0, 1]) == "overflow [1]"
 }
 
 test "the unwritten pages of a mostly written file aren't counted as room twice" {
   // Other programs have 6 GiB of node 0 and 8 GiB of node 1, so the job's 13 GiB fit on neither.
   mesh = "7e00 default file=/mesh anon={5 * gib / 4096} N0={9 * gib / 4096} kernelpagesize_kB=4"
   spare = [Spare { free: gib, file_cache: 4 * gib }, Spare { free: 4 * gib, file_cache: 0 }]
-  history = follow(two, List.filled_by(2, at => {
-    Reading { ..on_node_1(two, at, [mesh, region([0, 4])]), spare }
+  history = follow(two_nodes, List.filled_by(2, at => {
+    Reading { ..on_node_1(two_nodes, at, [mesh, region([0, 4])]), spare }
   }))
 
   chosen = recommend(history) else panic("it fits as it is")

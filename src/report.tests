@@ -3,13 +3,13 @@ import ./ids { Id }
 import ./layout { HugePool, Layout, Spare }
 import ./readings { Reading }
 import ./testing/builders {
-  follow, gib, id_set, machine, nodes_3_and_8, process, reading, region, thread, watch, watch_tree,
+  follow, gib, id_set, machine, nodes_3_and_8, process, reading, region, thread, two_nodes, watch,
+  watch_tree,
 }
-import ./testing/random_process { RandomProcess, draw_process }
+import ./testing/random_process { Area, RandomProcess, draw_process, on_node }
 import ./testing/server_jobs { server, stack }
 import ./threads { Thread }
 
-const two = machine([16, 16])
 const all_cpus: List<Id> = [0, 1, 2, 3, 4, 5, 6, 7]
 
 fn report(layout: Layout, numa_maps: [Text], before: [Id], after: [Id]) -> Text {
@@ -17,7 +17,7 @@ fn report(layout: Layout, numa_maps: [Text], before: [Id], after: [Id]) -> Text 
 }
 
 test "placements are compared, and one is recommended" {
-  expect report(two, [region([8, 0])], all_cpus, all_cpus).cut_text("\nPlacements\n").1 == """
+  expect report(two_nodes, [region([8, 0])], all_cpus, all_cpus).cut_text("\nPlacements\n").1 == """
                              Threads on  Memory on  Private  Shared  Load
       As it runs now         0-1         0             15.0    15.0  2.00
       Bound to one node      0           0             10.0    10.0  2.00  has 4 of the 8 cores needed
@@ -44,17 +44,17 @@ test "placements are compared, and one is recommended" {
 }
 
 test "each kind of placement has its command" {
-  expect report(two, [region([0, 8])], [0, 4], [0, 4])
+  expect report(two_nodes, [region([0, 8])], [0, 4], [0, 4])
     .contains("numactl --cpunodebind=1 --membind=1 COMMAND")
-  expect report(two, [region([4, 15])], [0], [0])
+  expect report(two_nodes, [region([4, 15])], [0], [0])
     .contains("numactl --cpunodebind=1 --preferred=1 COMMAND")
-  expect report(two, [region([4, 4])], all_cpus, all_cpus.reversed())
+  expect report(two_nodes, [region([4, 4])], all_cpus, all_cpus.reversed())
     .contains("OMP_PROC_BIND=spread OMP_PLACES=cores numactl --cpunodebind=0-1 COMMAND")
-  expect report(two, [region([4, 4])], all_cpus, all_cpus).ends_with("is clearly better.\n")
+  expect report(two_nodes, [region([4, 4])], all_cpus, all_cpus).ends_with("is clearly better.\n")
 }
 
 test "a command has the kernel's numbers for the nodes" {
-  var nodes = two.nodes
+  var nodes = two_nodes.nodes
   nodes[1].id = 8
   expect report(Layout { nodes }, ["7f00 default N8=999999 kernelpagesize_kB=4"], [0, 4], [0, 4])
     .contains("numactl --cpunodebind=8 --membind=8 COMMAND")
@@ -86,8 +86,8 @@ test "memory isn't interleaved over a node that has none, or that's closed to th
 
 test "the next launch has room for the fullest reading, though the job then shrank a little" {
   sizes: List<List<Int>> = [[8, 8], [8, 7]]
-  history = follow(two, List.filled_by(2, at => {
-    reading(two, at, [thread(1, 0, at * 100)], [region(sizes[at])])
+  history = follow(two_nodes, List.filled_by(2, at => {
+    reading(two_nodes, at, [thread(1, 0, at * 100)], [region(sizes[at])])
   }))
 
   expect text(history).ends_with("""
@@ -101,8 +101,8 @@ test "the next launch has room for the fullest reading, though the job then shra
 }
 
 test "a peak that the watch missed is mentioned" {
-  history = follow(two, List.filled_by(2, at => {
-    Reading { ..reading(two, at, [thread(1, 4, at)], [region([8, 0])]), high_water: 10 * gib }
+  history = follow(two_nodes, List.filled_by(2, at => {
+    Reading { ..reading(two_nodes, at, [thread(1, 4, at)], [region([8, 0])]), high_water: 10 * gib }
   }))
 
   expect text(history).ends_with(
@@ -113,9 +113,9 @@ test "a peak that the watch missed is mentioned" {
 test "so is room for huge pages that the fullest reading lacks" {
   pool = HugePool { page_size: gib, bytes: 2 * gib, free: 2 * gib }
   spare = List.filled(2, Spare { free: 6 * gib, file_cache: 0, huge_pools: [pool] })
-  history = follow(two, [
-    reading(two, 0, [thread(1, 4, 0)], ["7e00 default huge N0=2 kernelpagesize_kB=1048576"]),
-    Reading { ..reading(two, 1, [thread(1, 4, 100)], [region([8, 0])]), spare },
+  history = follow(two_nodes, [
+    reading(two_nodes, 0, [thread(1, 4, 0)], ["7e00 default huge N0=2 kernelpagesize_kB=1048576"]),
+    Reading { ..reading(two_nodes, 1, [thread(1, 4, 100)], [region([8, 0])]), spare },
   ])
 
   expect text(history).ends_with(
@@ -184,8 +184,8 @@ test "a brief peak under one thread changes nothing from the regions to the comm
 
 test "sometimes there's nothing to recommend" {
   expect report(machine([16]), [region([8])], [0], [0]).ends_with("so all memory is local.\n")
-  expect report(two, [region([8, 0])], [], []).ends_with("until the job is seen at work.\n")
-  expect report(two, [region([20, 20])], [0], [0]).ends_with("so none is recommended.\n")
+  expect report(two_nodes, [region([8, 0])], [], []).ends_with("until the job is seen at work.\n")
+  expect report(two_nodes, [region([20, 20])], [0], [0]).ends_with("so none is recommended.\n")
 }
 
 type Gib = Int where 0 <= it <= 9
@@ -198,19 +198,19 @@ table Policy | text: Str {
   striped    | "interleave:0-2"
 }
 
-data Area { policy: Policy, sizes: [Gib; 3], is_stack: Bool }
+data DrawnRegion { policy: Policy, sizes: [Gib; 3], is_stack: Bool }
 
 test "any job gets a report, and a mistake needs memory that was first touched" (
   sizes: [Gib; 3],
-  steps: List<(List<Area>, List<Cpu>)>,
+  steps: List<(List<DrawnRegion>, List<Cpu>)>,
   are_pinned: Bool,
 ) {
   layout = machine(sizes.map(size => Int(size) * 4))
   taken = List.filled_by(steps.size, second => {
-    (areas, cpus) = steps[second]
-    numa_maps = areas.map(area => {
-      region(area.sizes.map(size => Int(size)), area.policy.text)
-        + if area.is_stack { " stack" } else { "" }
+    (drawn, cpus) = steps[second]
+    numa_maps = drawn.map(one => {
+      region(one.sizes.map(size => Int(size)), one.policy.text)
+        + if one.is_stack { " stack" } else { "" }
     })
 
     seen = List.filled_by(cpus.size, at => thread(at, cpus[at], second * 100, are_pinned))
@@ -219,7 +219,7 @@ test "any job gets a report, and a mistake needs memory that was first touched" 
 
   written = text(follow(layout, [reading(layout, 0, [], [])] + taken))
   expect not written.contains("NaN")
-  if steps.all(step => step.0.all(area => area.policy is :bound | :striped)) {
+  if steps.all(step => step.0.all(one => one.policy is :bound | :striped)) {
     expect not written.contains("MISTAKE")
   }
 }
@@ -232,10 +232,7 @@ fn made_up_jobs() -> List<RandomProcess> {
 
 fn with_page_size(job: RandomProcess, ordinary_size: Int) -> RandomProcess {
   areas = job.areas.map(seen => seen.map(area => {
-    random_process.Area {
-      ..area,
-      page_size: if area.is_huge() { area.page_size } else { ordinary_size },
-    }
+    Area { ..area, page_size: if area.is_huge() { area.page_size } else { ordinary_size } }
   }))
 
   RandomProcess { ..job, areas }
@@ -262,7 +259,7 @@ test "no finding lists an interleaved region, or counts it in a pile" {
     if pile.1 is none { continue }
     piles += 1
     expect job.areas.any(seen => job.layout.all().any(node => {
-      touched = random_process.on_node(seen, node, area => {
+      touched = on_node(seen, node, area => {
         is_own = not area.is_file or area.copied_bytes * 2 > area.bytes.sum()
         is_own and job.policy_of(area) is "default" | "local"
       })
@@ -479,10 +476,10 @@ test "huge pages that were bound to each node in turn are allowed for, and the r
 // One thread works on node 0 throughout, and the report begins at the second reading.
 fn report_after_startup(at_startup: [Text], later: [Text]) -> Text {
   taken = List.filled_by(3, at => {
-    reading(two, at, [thread(1, 0, at * 100)], if at == 0 { at_startup } else { later })
+    reading(two_nodes, at, [thread(1, 0, at * 100)], if at == 0 { at_startup } else { later })
   })
 
-  text(follow(two, taken, from_ms: 1000))
+  text(follow(two_nodes, taken, from_ms: 1000))
 }
 
 test "memory from before the window isn't shown, but the next launch has room for it" {
@@ -584,7 +581,7 @@ fn unwrapped(written: Str) -> Text { written.replace("\n    ", " ") }
 
 test "a report only speaks of the watch if it has all of that process's readings" {
   (first, from_ms) = (each<Size>(0..3), each<Size>(0, 1, 1000, 1001, 2000, 3000))
-  family = watch_tree(two, 5, second => {
+  family = watch_tree(two_nodes, 5, second => {
     worker = process(101, [4], second * 100, [region([8, 0])])
     [process(100, [], 0, [])] + if second >= first { [worker] } else { [] }
   }, from_ms)

@@ -1,11 +1,11 @@
-import ./testing/builders { machine, watch }
+import ./testing/builders { two_nodes, watch }
 
 // Returns the pages on node 0, of processes that each have these regions.
 fn pages_of(processes: [List<Text>]) -> i128 {
   var tallies = by_node(2)
   for regions in processes {
     numa_maps = regions.map(fields => "7f00 default {fields} kernelpagesize_kB=4")
-    add(edit tallies, holding.of(watch(machine([16, 16]), numa_maps, [[]]).fullest))
+    add(edit tallies, holding.of(watch(two_nodes, numa_maps, [[]]).fullest))
   }
 
   tallies[0].total() / 4096

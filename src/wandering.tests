@@ -1,14 +1,12 @@
 import ./ids { Id }
-import ./testing/builders { follow, machine, reading, thread, watch }
-
-const two = machine([16, 16])
+import ./testing/builders { follow, reading, thread, two_nodes, watch }
 
 fn wanderers(bytes: [Int], cpus: [List<Id>]) -> List<Int> {
-  find(watch(two, [], cpus), bytes).map(wanderer => Int(wanderer.track.thread))
+  find(watch(two_nodes, [], cpus), bytes).map(wanderer => Int(wanderer.track.thread))
 }
 
 test "a thread that leaves its memory has wandered" {
-  found = find(watch(two, [], [[0, 1], [0, 1], [4, 1], [5, 2]]), [8, 0])
+  found = find(watch(two_nodes, [], [[0, 1], [0, 1], [4, 1], [5, 2]]), [8, 0])
   expect found.map(wanderer => (Int(wanderer.track.thread), wanderer.away)) == [(100, [0, 200])]
 }
 
@@ -32,9 +30,9 @@ test "a fifth of the time away is wandering, and less isn't" {
 }
 
 test "a helper that hardly runs may go where it likes" {
-  history = follow(two, [
-    reading(two, 0, [thread(1, 0, 0), thread(2, 1, 0)], []),
-    reading(two, 1, [thread(1, 0, 100), thread(2, 4, 9)], []),
+  history = follow(two_nodes, [
+    reading(two_nodes, 0, [thread(1, 0, 0), thread(2, 1, 0)], []),
+    reading(two_nodes, 1, [thread(1, 0, 100), thread(2, 4, 9)], []),
   ])
 
   expect find(history, [8, 0]) == []
@@ -43,6 +41,6 @@ test "a helper that hardly runs may go where it likes" {
 type Cpu = Int where 0 <= it <= 7
 
 test "a pinned thread never wanders" (path: List<Cpu>, bytes: [u8; 2]) {
-  history = watch(two, [], [[0]] + path.map(cpu => [Id(cpu)]), are_pinned: true)
+  history = watch(two_nodes, [], [[0]] + path.map(cpu => [Id(cpu)]), are_pinned: true)
   expect find(history, bytes.map(count => Int(count))) == []
 }

@@ -2,11 +2,9 @@ import random
 import ./ids { Id }
 import ./readings { ProcessReading }
 import ./report
-import ./testing/builders { machine, process, region, watch_tree }
+import ./testing/builders { machine, process, region, two_nodes, watch_tree }
 import ./testing/server_jobs { launcher, server, solver }
 import ./threads { Thread }
-
-const two = machine([16, 16])
 
 fn pinned(take one: ProcessReading) -> ProcessReading {
   threads = one.threads.map(thread => Thread { ..thread, allowed_cpus: ids.of([thread.cpu]) })
@@ -14,7 +12,7 @@ fn pinned(take one: ProcessReading) -> ProcessReading {
 }
 
 test "each worker has a row, with the figures and mistakes of its own report" {
-  family = watch_tree(two, 2, second => {
+  family = watch_tree(two_nodes, 2, second => {
     ticks = second * 100
     moved: Id = if second == 0 { 1 } else { 7 }
     [
@@ -44,7 +42,7 @@ test "each worker has a row, with the figures and mistakes of its own report" {
 }
 
 test "with one worker, the report is that worker's own, and says whose command it has" {
-  family = watch_tree(two, 2, second => {
+  family = watch_tree(two_nodes, 2, second => {
     [
       process(100, [0], second, [region([1, 0])]),
       process(101, [0, 4], second * 100, [region([8, 0])]),
@@ -59,7 +57,7 @@ test "with one worker, the report is that worker's own, and says whose command i
 }
 
 test "with none, it's that of the process that was watched" {
-  family = watch_tree(two, 2, _ => [process(99, [0], 0, []), process(100, [0], 0, [])])
+  family = watch_tree(two_nodes, 2, _ => [process(99, [0], 0, []), process(100, [0], 0, [])])
   expect report.of_family(family).starts_with("mpirun (pid 100): 2 readings over 1.0 s, with up to")
 }
 
@@ -83,7 +81,7 @@ test "a machine with one node gets the rows, and no plan" {
 }
 
 test "a process that ended before the window isn't counted, though the title names it" {
-  family = watch_tree(two, 4, second => {
+  family = watch_tree(two_nodes, 4, second => {
     resting = process(101, [0], min(second, 2) * 9000, [])
     if second < 2 { return [process(100, [0], second * 9000, []), resting] }
     [resting] + [102, 103].map(pid => process(pid, [0], second * 100, []))
@@ -97,7 +95,8 @@ test "a process that ended before the window isn't counted, though the title nam
 test "with no worker, the report is the lowest pid's only if the root ended before the window" {
   (from_ms, title) = each<(Size, Str)>((1000, "mpirun (pid 100): 1"), (1001, "solver (pid 99): 1"))
   pids: List<List<Id>> = [[98, 100], [100, 102], [102], [99, 102]]
-  family = watch_tree(two, 4, second => pids[second].map(pid => process(pid, [0], 0, [])), from_ms)
+  family =
+    watch_tree(two_nodes, 4, second => pids[second].map(pid => process(pid, [0], 0, [])), from_ms)
   expect report.of_family(family).starts_with(title)
 }
 
@@ -156,7 +155,7 @@ test "each worker has its own name, and just one command, however pids are used 
     })
   })
 
-  written = report.of_family(watch_tree(two, 8, second => {
+  written = report.of_family(watch_tree(two_nodes, 8, second => {
     [launcher("run.sh")] + stages[second / 2].map(((pid, node)) => {
       cpus: List<Id> = if node < 2 { [node * 4] } else { [] }
       ProcessReading { ..process(pid, cpus, second * 100, []), started: second / 2 }
@@ -185,7 +184,7 @@ test "each worker has its own name, and just one command, however pids are used 
 }
 
 test "a worker that fits nowhere is named as in its row" {
-  family = watch_tree(two, 4, second => {
+  family = watch_tree(two_nodes, 4, second => {
     sizes: List<Int> = if second < 2 { [1, 0] } else { [10, 10] }
     [ProcessReading { ..process(101, [0], second * 100, [region(sizes)]), started: second / 2 }]
   })

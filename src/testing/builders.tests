@@ -28,6 +28,8 @@ pub fn machine(sizes: [Int]) -> Layout {
   }
 }
 
+pub const two_nodes = machine([16, 16])
+
 // Returns a machine whose nodes have 8 and 16 GiB, and whose numbers aren't their positions.
 pub fn nodes_3_and_8() -> Layout {
   var nodes = machine([8, 16]).nodes

@@ -3,7 +3,7 @@
 import random
 import ../history { History }
 import ../ids { Id }
-import ../layout { Distance, HugePool, Layout, Node, Spare }
+import ../layout { Distance, HugePool, Layout, Spare }
 import ../readings { Reading }
 import ../regions { ByteCount }
 import ../threads { Thread }

@@ -6,8 +6,8 @@ import ../layout { HugePool, Layout, Spare }
 import ../readings { ProcessReading, TreeReading }
 import ./builders { cores_per_node, gib, machine, process }
 
-// Areas with the same file share it. Each size is in GiB.
-pub data Area {
+// Mappings with the same file share it. Each size is in GiB.
+pub data Mapping {
   sizes: List<Int>,
   policy: Text = "default",
   file: Text? = none,
@@ -17,9 +17,9 @@ pub data Area {
 
 pub data Process {
   pid: Id,
-  cpus: List<Id>,           // one for each busy thread, if it has any
-  first: Size,              // the reading in which it's first seen
-  areas: List<List<Area>>,  // by reading, from that one on
+  cpus: List<Id>,                 // one for each busy thread, if it has any
+  first: Size,                    // the reading in which it's first seen
+  mappings: List<List<Mapping>>,  // by reading, from that one on
   allowed: List<Size>,
   high_water: Int,
 }
@@ -31,7 +31,7 @@ pub data RandomTree {
   from: Size = 0,            // the reading at which the report begins
 }
 
-pub fn Process.is_in(self, reading: Int) -> Bool { @first <= reading < @first + @areas.size }
+pub fn Process.is_in(self, reading: Int) -> Bool { @first <= reading < @first + @mappings.size }
 
 pub fn draw_tree(seed: u64) -> RandomTree {
   var rng = random.new(seed)
@@ -43,14 +43,14 @@ pub fn draw_tree(seed: u64) -> RandomTree {
     first = if at == 0 { 0 } else { rng.below(reading_count - 1) }
     count = if at == 0 { reading_count } else { rng.between(2, reading_count - first) }
     threads = if at == 0 or (at > 2 and rng.chance(0.3)) { 0 } else { rng.between(1, 3) }
-    var areas = draw_areas(edit rng, sizes.size)
+    var mappings = draw_mappings(edit rng, sizes.size)
     Process {
       pid: 100 + at,
       cpus: List.filled_by(threads, _ => Id(rng.below(sizes.size * cores_per_node))),
       first,
-      areas: List.filled_by(count, _ => {
-        if rng.chance(0.3) { areas = draw_areas(edit rng, sizes.size) }
-        areas
+      mappings: List.filled_by(count, _ => {
+        if rng.chance(0.3) { mappings = draw_mappings(edit rng, sizes.size) }
+        mappings
       }),
       allowed: machine(sizes).all().filter(node => node == 0 or rng.chance(0.9)),
       high_water: if rng.chance(0.3) { rng.below(45) } else { 0 },
@@ -66,22 +66,22 @@ pub fn draw_tree(seed: u64) -> RandomTree {
   RandomTree { layout: machine(sizes), processes, spare }
 }
 
-fn draw_areas(edit rng: random.Rng, node_count: Size) -> List<Area> {
+fn draw_mappings(edit rng: random.Rng, node_count: Size) -> List<Mapping> {
   kinds = [
-    (0.7, Area { sizes: [] }),
-    (0.2, Area { sizes: [], sharers: 2 }),
-    (0.4, Area { sizes: [], file: "/mesh", sharers: 2 }),
-    (0.2, Area { sizes: [], file: "/grid" }),
-    (0.1, Area { sizes: [], policy: "bind:0" }),
-    (0.05, Area { sizes: [], policy: "local" }),
-    (0.05, Area { sizes: [], is_huge: true, sharers: rng.between(1, 2) }),
-    (0.03, Area { sizes: [], is_huge: true, policy: "bind:0" }),
+    (0.7, Mapping { sizes: [] }),
+    (0.2, Mapping { sizes: [], sharers: 2 }),
+    (0.4, Mapping { sizes: [], file: "/mesh", sharers: 2 }),
+    (0.2, Mapping { sizes: [], file: "/grid" }),
+    (0.1, Mapping { sizes: [], policy: "bind:0" }),
+    (0.05, Mapping { sizes: [], policy: "local" }),
+    (0.05, Mapping { sizes: [], is_huge: true, sharers: rng.between(1, 2) }),
+    (0.03, Mapping { sizes: [], is_huge: true, policy: "bind:0" }),
   ]
 
   kinds.map(((chance, kind)) => {
     sizes =
       List.filled_by(node_count, _ => if rng.chance(chance) { 2 * rng.between(1, 2) } else { 0 })
-    Area { ..kind, sizes }
+    Mapping { ..kind, sizes }
   })
 }
 
@@ -90,14 +90,19 @@ pub fn RandomTree.readings(self) -> List<TreeReading> {
     after_ms: at * 1000,
     spare: @spare[at],
     processes: @processes.filter(one => one.is_in(at)).map(one => ProcessReading {
-      ..process(one.pid, one.cpus, at * 100, one.areas[at - one.first].map(area => area.line())),
+      ..process(
+        one.pid,
+        one.cpus,
+        at * 100,
+        one.mappings[at - one.first].map(mapping => mapping.line()),
+      ),
       allowed_nodes: ids.of(one.allowed.map(node => Id(node))),
       high_water: one.high_water * gib,
     }),
   })
 }
 
-fn Area.line(self) -> Text {
+fn Mapping.line(self) -> Text {
   var line = "7f00 {@policy} mapmax={@sharers}"
   if @file is some(path) { line.add(" file={path}") }
   if @is_huge { line.add(" huge") }

@@ -4,11 +4,13 @@ import ../ids { Id }
 import ../layout { Layout, Node }
 import ../readings { ProcessReading }
 import ../regions { Region }
-import ./builders { machine, process, region_in_mib }
+import ./builders { process, region_in_mib, two_nodes }
 
 pub const server = Layout {
-  nodes: machine([16, 16]).nodes
-    .map(node => Node { ..node, distances: if node.id == 0 { [10, 21] } else { [21, 10] } }),
+  nodes: two_nodes.nodes.map(node => Node {
+    ..node,
+    distances: if node.id == 0 { [10, 21] } else { [21, 10] },
+  }),
 }
 
 pub fn stack(node: Int, policy: Str = "default") -> Text {
