@@ -3,6 +3,7 @@ import random
 import ./ids { Id }
 import ./readings { ProcessReading }
 import ./report
+import ./reports/expected { expected_report }
 import ./testing/builders { id_set, region, thread, watch_tree }
 import ./testing/server_jobs { launcher, server, solver }
 import ./threads { Thread }
@@ -36,25 +37,7 @@ test "a startup thread needs no core beside the workers that it waits for" {
     ]
   })
 
-  expect report.of_family(family) == """
-    mpirun (pid 100): 5 readings over 4.0 s, with 2 workers and 1 helper
-
-    Workers
-      Pid  Rank  Name     Memory  Where      Cores  Work       Mistakes
-      101     0  solver  4.0 GiB  100% on 0      4  100% on 0  none
-      102     1  solver  4.0 GiB  100% on 1      4  100% on 1  none
-
-    Next launch
-      Bind each worker to one node:
-
-        rank 0  numactl --cpunodebind=0 --membind=0 COMMAND
-        rank 1  numactl --cpunodebind=1 --membind=1 COMMAND
-
-      At its fullest, it would use:
-        node 0  4.0 GiB  of  16.0 GiB
-        node 1  4.0 GiB  of  16.0 GiB
-
-    """
+  expect report.of_family(family) == expected_report("startup_thread_waits")
 
   expect report.text(family.members[1].history).contains("with up to 4 busy threads")
 }
@@ -68,31 +51,7 @@ test "threads that only poll need no cores, even while the rest pause" {
     })
   })
 
-  expect report.of_family(family) == """
-    mpirun (pid 100): 4 readings over 3.0 s, with 8 workers and 1 helper
-
-    Workers
-      Pid  Rank  Name     Memory  Where      Cores  Work       Mistakes
-      101     0  solver  1.0 GiB  100% on 0      1  100% on 0  none
-      102     1  solver  1.0 GiB  100% on 0      1  100% on 0  none
-      103     2  solver  1.0 GiB  100% on 0      1  100% on 0  none
-      104     3  solver  1.0 GiB  100% on 0      1  100% on 0  none
-      105     4  solver  1.0 GiB  100% on 1      1  100% on 1  none
-      106     5  solver  1.0 GiB  100% on 1      1  100% on 1  none
-      107     6  solver  1.0 GiB  100% on 1      1  100% on 1  none
-      108     7  solver  1.0 GiB  100% on 1      1  100% on 1  none
-
-    Next launch
-      Bind each worker to one node:
-
-        ranks 0-3  numactl --cpunodebind=0 --membind=0 COMMAND
-        ranks 4-7  numactl --cpunodebind=1 --membind=1 COMMAND
-
-      At its fullest, it would use:
-        node 0  4.0 GiB  of  16.0 GiB
-        node 1  4.0 GiB  of  16.0 GiB
-
-    """
+  expect report.of_family(family) == expected_report("polling_threads")
 }
 
 test "threads that keep working at 40% need a core each" {
@@ -105,25 +64,7 @@ test "threads that keep working at 40% need a core each" {
     })
   })
 
-  expect report.of_family(family) == """
-    mpirun (pid 100): 4 readings over 3.0 s, with 2 workers and 1 helper
-
-    Workers
-      Pid  Rank  Name     Memory  Where      Cores  Work       Mistakes
-      101     0  solver  2.0 GiB  100% on 0      4  100% on 0  none
-      102     1  solver  2.0 GiB  100% on 0      4  100% on 0  none
-
-    Next launch
-      Bind each worker to one node:
-
-        rank 0  numactl --cpunodebind=0 --membind=0 COMMAND
-        rank 1  numactl --cpunodebind=1 --membind=1 COMMAND
-
-      At its fullest, it would use:
-        node 0  2.0 GiB  of  16.0 GiB
-        node 1  2.0 GiB  of  16.0 GiB
-
-    """
+  expect report.of_family(family) == expected_report("threads_at_40_percent")
 }
 
 // Threads that work side by side, each for this much of the time, in each of these spans of ticks.

@@ -2,6 +2,7 @@
 import ./ids { Id }
 import ./readings { ProcessReading }
 import ./report
+import ./reports/expected { expected_report }
 import ./testing/builders { gib, region, watch_tree }
 import ./testing/random_pages { draw_pages }
 import ./testing/server_jobs { launcher, server, solver }
@@ -16,45 +17,7 @@ test "a lone worker isn't sent to the node that a mesher had while it was alive"
     [launcher("run.sh"), mesher, solver(102, [], 0, [region([3, 3])])]
   }, from_ms: 3000)
 
-  expect report.of_family(family) == """
-    solver (pid 102): 4 readings over 3.0 s, with up to 2 busy threads
-
-    Nodes
-      Node  CPUs     Holds  Job's memory       Over time  Job's work  Over time
-      0     0-3   16.0 GiB       3.0 GiB  43%  ▇▇▇               50%  ███
-      1     4-7   16.0 GiB       4.0 GiB  57%  ███               50%  ███
-
-    Largest regions
-      Address           Size   Page  Policy   Where               What
-      7f0000000000   7.0 GiB  4 KiB  default  43% on 0, 57% on 1  anonymous
-      7ffd00000000  36.0 KiB  4 KiB  default  100% on 0           stack
-
-    Findings
-      No placement mistake was recognized.
-
-    Placements
-                             Threads on  Memory on  Private  Shared  Load
-      As it runs now         0-1         0-1           10.8    15.5  0.29
-      Bound to one node      0           0             10.0    10.0  0.50  <- recommended
-      One node, overflowing  1           0-1           13.6    13.6  0.33
-      Interleaved            0-1         0-1           15.5    15.5  0.25
-      Threads fill own data  0-1         0-1           10.0    15.5  0.25  needs a change to the code
-
-      Private is the mean distance to memory if each thread keeps to its own data, and Shared if
-      all threads use all of it. Local memory is 10. A load above 1 asks more of one node's
-      memory than its own cores could. These are estimates, so time the next run.
-
-    Next launch
-      Keep the threads and their memory together on node 0:
-
-        numactl --cpunodebind=0 --membind=0 COMMAND
-
-      This command and its sizes are for solver (pid 102) alone, and not for run.sh (pid 100).
-
-      At its fullest, it would use:
-        node 0  7.0 GiB  of  16.0 GiB
-
-    """
+  expect report.of_family(family) == expected_report("lone_worker_after_mesher")
 }
 
 test "a binding never overfills a node, whatever the job's other processes have and share" {

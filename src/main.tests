@@ -4,6 +4,7 @@ import tasks
 import server/scenarios {
   CommandResult, main_host, read_file, remove_file, run_command, start_command, write_file,
 }
+import ./reports/expected { expected_report }
 import ./startups { filling, leaving, meshing, settling }
 import ./testing/builders { job, reading, region, thread, tree_job, two_nodes }
 import ./testing/kernel_files {
@@ -127,57 +128,15 @@ test "a missing file, a wrong command and help" with scenarios {
 
 test "the ranks of a saved tree are placed together" with scenarios {
   with_file("", () => {
-    expect run_command("report -", input: ranks) == CommandResult {
-      stdout: """
-        mpirun (pid 100): 2 readings over 1.0 s, with 4 workers and 1 helper
-
-        Workers
-          Pid  Rank  Name     Memory  Where      Cores  Work       Mistakes
-          101     0  solver  3.0 GiB  100% on 0      2  100% on 0  none
-          102     1  solver  3.0 GiB  100% on 0      2  100% on 0  none
-          103     2  solver  3.0 GiB  100% on 0      2  100% on 1  startup thread
-          104     3  solver  3.0 GiB  100% on 0      2  100% on 1  wandered
-
-        Next launch
-          Bind each worker to one node:
-
-            ranks 0-1  numactl --cpunodebind=0 --membind=0 COMMAND
-            ranks 2-3  numactl --cpunodebind=1 --membind=1 COMMAND
-
-          At its fullest, it would use:
-            node 0  6.5 GiB  of  16.0 GiB
-            node 1  6.0 GiB  of  16.0 GiB
-
-        """,
-    }
+    expect run_command("report -", input: ranks)
+      == CommandResult { stdout: expected_report("ranks") }
   })
 }
 
 test "one process of a tree gets its own report, as far as its findings" with scenarios {
   with_file("", () => {
-    expect run_command("report - --process 103", input: ranks) == CommandResult {
-      stdout: """
-        solver (pid 103): 2 readings over 1.0 s, with up to 2 busy threads
-
-        Nodes
-          Node  CPUs     Holds  Job's memory        Over time  Job's work  Over time
-          0     0-3   16.0 GiB       3.0 GiB  100%  █                  0%  ·
-          1     4-7   16.0 GiB           0 B    0%  ·                100%  █
-
-        Largest regions
-          Address           Size   Page  Policy   Where      What
-          7f0000000000   3.0 GiB  4 KiB  default  100% on 0  anonymous
-          7ffd00000000  36.0 KiB  4 KiB  default  100% on 0  stack
-
-        Findings
-          MISTAKE: memory looks claimed by one startup thread
-            Node 0 has 3.0 GiB, or 100% of the memory that goes wherever it's first touched, and did
-            0% of the work. Largest there: 7f0000000000 (3.0 GiB). That's the pattern when one
-            thread fills the data before the workers start. It's an inference: the kernel doesn't
-            say which thread touched a page.
-
-        """,
-    }
+    expect run_command("report - --process 103", input: ranks)
+      == CommandResult { stdout: expected_report("ranks_process_103") }
 
     expect run_command("report - --process 105", input: ranks)
       == refusal("the readings have no process 105")
@@ -214,247 +173,36 @@ fn report_from(contents: Str, rest: Str) -> Text {
 
 test "threads that settled before --from haven't wandered" with scenarios {
   with_file("", () => {
-    expect report_from(settling(), "3s") == """
-      From 3.0 s into the watch
-      sim (pid 100): 3 readings over 2.0 s, with up to 8 busy threads
+    expect report_from(settling(), "3s") == expected_report("settling_from_3s")
 
-      Nodes
-        Node  CPUs     Holds  Job's memory       Over time  Job's work  Over time
-        0     0-3   16.0 GiB       5.0 GiB  50%  ██                50%  ██
-        1     4-7   16.0 GiB       5.0 GiB  50%  ██                50%  ██
-
-      Largest regions
-        Address           Size   Page  Policy   Where               What
-        7f0000000000  10.0 GiB  4 KiB  default  50% on 0, 50% on 1  anonymous
-        7ffd00000000  36.0 KiB  4 KiB  default  100% on 0           stack
-
-      Findings
-        No placement mistake was recognized.
-
-      Placements
-                               Threads on  Memory on  Private  Shared  Load
-        As it runs now         0-1         0-1           10.0    15.5  1.00  <- recommended
-        Bound to one node      0           0             10.0    10.0  2.00  has 4 of the 8 cores needed
-        Interleaved            0-1         0-1           15.5    15.5  1.00
-        Threads fill own data  0-1         0-1           10.0    15.5  1.00  needs a change to the code
-
-        Private is the mean distance to memory if each thread keeps to its own data, and Shared if
-        all threads use all of it. Local memory is 10. A load above 1 asks more of one node's
-        memory than its own cores could. These are estimates, so time the next run.
-
-      Next launch
-        Launch it as before. No other way to launch it both fits and is clearly better.
-
-      """
-
-    expect report_from(settling(), "0s") == """
-      From 0.0 s into the watch
-      sim (pid 100): 6 readings over 5.0 s, with up to 8 busy threads
-
-      Nodes
-        Node  CPUs     Holds  Job's memory       Over time  Job's work  Over time
-        0     0-3   16.0 GiB       5.0 GiB  50%  █████             70%  ██▄▄▄
-        1     4-7   16.0 GiB       5.0 GiB  50%  █████             30%  ··▄▄▄
-
-      Largest regions
-        Address           Size   Page  Policy   Where               What
-        7f0000000000  10.0 GiB  4 KiB  default  50% on 0, 50% on 1  anonymous
-        7ffd00000000  36.0 KiB  4 KiB  default  100% on 0           stack
-
-      Findings
-        MISTAKE: 4 threads wandered away
-          30% of the job's work was done by threads that had left the node where they were first
-          seen, while memory stayed there.
-            thread 104 (sim) left node 0, and did 60% of its work on node 1
-            thread 105 (sim) left node 0, and did 60% of its work on node 1
-            thread 106 (sim) left node 0, and did 60% of its work on node 1
-            thread 107 (sim) left node 0, and did 60% of its work on node 1
-
-      Placements
-                               Threads on  Memory on  Private  Shared  Load
-        As it runs now         0-1         0-1           15.5    15.5  1.00  <- recommended
-        Bound to one node      0           0             10.0    10.0  2.00  has 4 of the 8 cores needed
-        Threads pinned         0           0-1           15.5    15.5  1.00  has 4 of the 8 cores needed
-        Interleaved            0-1         0-1           15.5    15.5  1.00
-        Threads fill own data  0-1         0-1           10.0    15.5  1.00  needs a change to the code
-
-        Private is the mean distance to memory if each thread keeps to its own data, and Shared if
-        all threads use all of it. Local memory is 10. A load above 1 asks more of one node's
-        memory than its own cores could. These are estimates, so time the next run.
-
-      Next launch
-        Launch it as before. No other way to launch it both fits and is clearly better.
-
-        If the threads keep to their own data, a change to the code would do better: pin them, and
-        have each one be the first to write its own part.
-
-      """
+    expect report_from(settling(), "0s") == expected_report("settling_from_0s")
   })
 }
 
 test "threads that left before --from aren't said to have left before the watch" with scenarios {
   with_file("", () => {
-    expect report_from(leaving(), "3s") == """
-      From 3.0 s into the watch
-      sim (pid 100): 4 readings over 3.0 s, with up to 4 busy threads
-
-      Nodes
-        Node  CPUs     Holds  Job's memory        Over time  Job's work  Over time
-        0     0-3   16.0 GiB       8.0 GiB  100%  ███                0%  ···
-        1     4-7   16.0 GiB           0 B    0%  ···              100%  ███
-
-      Largest regions
-        Address           Size   Page  Policy   Where      What
-        7f0000000000   8.0 GiB  4 KiB  default  100% on 0  anonymous
-        7ffd00000000  36.0 KiB  4 KiB  default  100% on 0  stack
-
-      Findings
-        MISTAKE: threads seem to have wandered away before this report begins
-          Node 0 has 8.0 GiB, or 100% of the memory that goes wherever it's first touched, and did
-          0% of the work. Largest there: 7f0000000000 (8.0 GiB). The threads may run on node 0, so
-          they may have started there and been moved. A startup thread would leave the same
-          pattern, and a report without --from may tell the two apart.
-
-      Placements
-                               Threads on  Memory on  Private  Shared  Load
-        As it runs now         1           0             21.0    21.0  1.00
-        Bound to one node      0           0             10.0    10.0  1.00  <- recommended
-        Interleaved            0-1         0-1           15.5    15.5  0.50
-        Threads fill own data  0-1         0-1           10.0    15.5  0.50  needs a change to the code
-
-        Private is the mean distance to memory if each thread keeps to its own data, and Shared if
-        all threads use all of it. Local memory is 10. A load above 1 asks more of one node's
-        memory than its own cores could. These are estimates, so time the next run.
-
-      Next launch
-        Keep the threads and their memory together on node 0:
-
-          numactl --cpunodebind=0 --membind=0 COMMAND
-
-        At its fullest, it would use:
-          node 0  8.0 GiB  of  16.0 GiB
-
-      """
+    expect report_from(leaving(), "3s") == expected_report("leaving_from_3s")
   })
 }
 
 test "growth before --from isn't evidence" with scenarios {
   with_file("", () => {
-    expect report_from(filling(), "1500ms") == """
-      From 2.0 s into the watch
-      sim (pid 100): 3 readings over 2.0 s, with up to 8 busy threads
-
-      Nodes
-        Node  CPUs     Holds  Job's memory        Over time  Job's work  Over time
-        0     0-3   16.0 GiB      10.0 GiB  100%  ██                50%  ██
-        1     4-7   16.0 GiB           0 B    0%  ··                50%  ██
-
-      Largest regions
-        Address           Size   Page  Policy   Where      What
-        7f0000000000  10.0 GiB  4 KiB  default  100% on 0  anonymous
-        7ffd00000000  36.0 KiB  4 KiB  default  100% on 0  stack
-
-      Findings
-        MISTAKE: memory looks claimed by one startup thread
-          Node 0 has 10.0 GiB, or 100% of the memory that goes wherever it's first touched, and
-          did 50% of the work. Largest there: 7f0000000000 (10.0 GiB). That's the pattern when one
-          thread fills the data before the workers start. It's an inference: the kernel doesn't
-          say which thread touched a page.
-
-      Placements
-                               Threads on  Memory on  Private  Shared  Load
-        As it runs now         0-1         0             15.5    15.5  2.00
-        Bound to one node      0           0             10.0    10.0  2.00  has 4 of the 8 cores needed
-        Interleaved            0-1         0-1           15.5    15.5  1.00  <- recommended
-        Threads fill own data  0-1         0-1           10.0    15.5  1.00  needs a change to the code
-
-        Private is the mean distance to memory if each thread keeps to its own data, and Shared if
-        all threads use all of it. Local memory is 10. A load above 1 asks more of one node's
-        memory than its own cores could. These are estimates, so time the next run.
-
-      Next launch
-        Interleave the memory over the nodes that run the threads, to share the load:
-
-          numactl --cpunodebind=0-1 --interleave=0-1 COMMAND
-
-        At its fullest, it would use:
-          node 0  5.0 GiB  of  16.0 GiB
-          node 1  5.0 GiB  of  16.0 GiB
-
-        If the threads keep to their own data, a change to the code would do better: pin them, and
-        have each one be the first to write its own part.
-
-      """
+    expect report_from(filling(), "1500ms") == expected_report("filling_from_1500ms")
   })
 }
 
 test "the last reading alone shows no work" with scenarios {
   with_file("", () => {
-    expect report_from(settling(), "5s") == """
-      From 5.0 s into the watch
-      sim (pid 100): 1 reading over 0.0 s, with up to 0 busy threads
-
-      Nodes
-        Node  CPUs     Holds  Job's memory       Over time  Job's work  Over time
-        0     0-3   16.0 GiB       5.0 GiB  50%  █                  0%  ·
-        1     4-7   16.0 GiB       5.0 GiB  50%  █                  0%  ·
-
-      Largest regions
-        Address           Size   Page  Policy   Where               What
-        7f0000000000  10.0 GiB  4 KiB  default  50% on 0, 50% on 1  anonymous
-        7ffd00000000  36.0 KiB  4 KiB  default  100% on 0           stack
-
-      Findings
-        No thread was seen working, so there's nothing to compare the memory with.
-
-      Next launch
-        There's no recommendation until the job is seen at work.
-
-      """
+    expect report_from(settling(), "5s") == expected_report("settling_from_5s")
   })
 }
 
 test "a mesher that ended before --from leaves a plan for ranks" with scenarios {
   with_file("", () => {
-    expect report_from(meshing(), "2s") == """
-      From 2.0 s into the watch
-      run.sh (pid 100): 4 readings over 3.0 s, with 2 workers and 1 helper
+    expect report_from(meshing(), "2s") == expected_report("meshing_from_2s")
 
-      Workers
-        Pid  Rank  Name      Memory  Where      Cores  Work       Mistakes
-        102     0  solver  10.0 GiB  100% on 0      4  100% on 0  none
-        103     1  solver  10.0 GiB  100% on 1      4  100% on 1  none
-
-      Next launch
-        Bind each worker to one node:
-
-          rank 0  numactl --cpunodebind=0 --membind=0 COMMAND
-          rank 1  numactl --cpunodebind=1 --membind=1 COMMAND
-
-        At its fullest, it would use:
-          node 0  10.5 GiB  of  16.0 GiB
-          node 1  10.0 GiB  of  16.0 GiB
-
-      """
-
-    expect report_from(meshing(), "3s --process 103") == """
-      From 3.0 s into the watch
-      solver (pid 103): 3 readings over 2.0 s, with up to 4 busy threads
-
-      Nodes
-        Node  CPUs     Holds  Job's memory        Over time  Job's work  Over time
-        0     0-3   16.0 GiB           0 B    0%  ··                 0%  ··
-        1     4-7   16.0 GiB      10.0 GiB  100%  ██               100%  ██
-
-      Largest regions
-        Address           Size   Page  Policy   Where      What
-        7f0000000000  10.0 GiB  4 KiB  default  100% on 1  anonymous
-        7ffd00000000  36.0 KiB  4 KiB  default  100% on 1  stack
-
-      Findings
-        No placement mistake was recognized.
-
-      """
+    expect report_from(meshing(), "3s --process 103")
+      == expected_report("meshing_from_3s_process_103")
   })
 }
 

@@ -3,6 +3,7 @@ import ./ids { Id }
 import ./layout { HugePool, Spare }
 import ./readings { ProcessReading, TreeReading }
 import ./report
+import ./reports/expected { expected_report }
 import ./testing/builders { follow_tree, gib, id_set, process, region, region_in_mib, watch_tree }
 import ./testing/server_jobs { launcher, server, solver }
 import ./threads { Thread }
@@ -32,52 +33,7 @@ fn report_on(stages: [(List<Spare>, List<ProcessReading>)]) -> Text {
 test "a script's one worker gets all of its own report" {
   worker = solver(101, [0, 1, 2, 3, 4, 5, 6, 7], 0, [region([10, 0])])
   expect report_on([(free([5_905_506_304, 16 * gib]), [launcher("run.sh", mib: 512), worker])])
-    == """
-      solver (pid 101): 2 readings over 1.0 s, with up to 8 busy threads
-
-      Nodes
-        Node  CPUs     Holds  Job's memory        Over time  Job's work  Over time
-        0     0-3   16.0 GiB      10.0 GiB  100%  █                 50%  █
-        1     4-7   16.0 GiB           0 B    0%  ·                 50%  █
-
-      Largest regions
-        Address           Size   Page  Policy   Where      What
-        7f0000000000  10.0 GiB  4 KiB  default  100% on 0  anonymous
-        7ffd00000000  36.0 KiB  4 KiB  default  100% on 0  stack
-
-      Findings
-        MISTAKE: memory looks claimed by one startup thread
-          Node 0 has 10.0 GiB, or 100% of the memory that goes wherever it's first touched, and
-          did 50% of the work. Largest there: 7f0000000000 (10.0 GiB). That's the pattern when one
-          thread fills the data before the workers start. It's an inference: the kernel doesn't
-          say which thread touched a page.
-
-      Placements
-                               Threads on  Memory on  Private  Shared  Load
-        As it runs now         0-1         0             15.5    15.5  2.00
-        Bound to one node      0           0             10.0    10.0  2.00  has 4 of the 8 cores needed
-        Interleaved            0-1         0-1           15.5    15.5  1.00  <- recommended
-        Threads fill own data  0-1         0-1           10.0    15.5  1.00  needs a change to the code
-
-        Private is the mean distance to memory if each thread keeps to its own data, and Shared if
-        all threads use all of it. Local memory is 10. A load above 1 asks more of one node's
-        memory than its own cores could. These are estimates, so time the next run.
-
-      Next launch
-        Interleave the memory over the nodes that run the threads, to share the load:
-
-          numactl --cpunodebind=0-1 --interleave=0-1 COMMAND
-
-        This command and its sizes are for solver (pid 101) alone, and not for run.sh (pid 100).
-
-        At its fullest, it would use:
-          node 0  5.0 GiB  of  16.0 GiB
-          node 1  5.0 GiB  of  16.0 GiB
-
-        If the threads keep to their own data, a change to the code would do better: pin them, and
-        have each one be the first to write its own part.
-
-      """
+    == expected_report("lone_worker_of_script")
 }
 
 test "a file that two workers map counts once on each node" {
@@ -88,25 +44,8 @@ test "a file that two workers map counts once on each node" {
     solver(102, [1, 5], 0, [region_in_mib([2560, 2560]), mesh]),
   ]
 
-  expect report_on([(free([8_052_953_088, 8 * gib], file_cache: 4 * gib), processes)]) == """
-    run.sh (pid 100): 2 readings over 1.0 s, with 2 workers and 1 helper
-
-    Workers
-      Pid  Rank  Name      Memory  Where               Cores  Work                Mistakes
-      101     -  solver  11.0 GiB  50% on 0, 50% on 1      2  50% on 0, 50% on 1  none
-      102     -  solver  13.0 GiB  50% on 0, 50% on 1      2  50% on 0, 50% on 1  none
-
-    Next launch
-      Bind each worker to one node:
-
-        pid 102  numactl --cpunodebind=0 --membind=0 COMMAND
-        pid 101  numactl --cpunodebind=1 --membind=1 COMMAND
-
-      At its fullest, it would use:
-        node 0  9.5 GiB  of  16.0 GiB
-        node 1  7.0 GiB  of  16.0 GiB
-
-    """
+  expect report_on([(free([8_052_953_088, 8 * gib], file_cache: 4 * gib), processes)])
+    == expected_report("shared_file")
 }
 
 test "stages that never overlap share a node" {
@@ -119,26 +58,7 @@ test "stages that never overlap share a node" {
   expect report_on([
     (free([3_758_022_656, 16 * gib]), [launcher("run.sh", mib: 512), mesher]),
     (free([5_905_506_304, 6_442_414_080]), [launcher("run.sh", mib: 512)] + solvers),
-  ]) == """
-    run.sh (pid 100): 4 readings over 3.0 s, with 3 workers and 1 helper
-
-    Workers
-      Pid  Rank  Name      Memory  Where      Cores  Work       Mistakes
-      101     -  mesher  12.0 GiB  100% on 0      4  100% on 0  none
-      102     0  solver  10.0 GiB  100% on 0      4  100% on 0  none
-      103     1  solver  10.0 GiB  100% on 1      4  100% on 1  none
-
-    Next launch
-      Bind each worker to one node:
-
-        pids 101-102  numactl --cpunodebind=0 --membind=0 COMMAND
-        pid 103       numactl --cpunodebind=1 --membind=1 COMMAND
-
-      At its fullest, it would use:
-        node 0  12.5 GiB  of  16.0 GiB
-        node 1  10.0 GiB  of  16.0 GiB
-
-    """
+  ]) == expected_report("separate_stages")
 }
 
 test "shared memory is needed by each worker, and given back once" {
@@ -150,19 +70,8 @@ test "shared memory is needed by each worker, and given back once" {
     solver(103, [0], 0, [region([0, 12])], rank: 2),
   ]
 
-  expect report_on([(free([1_610_502_144, 4_294_930_432]), processes)]) == """
-    mpirun (pid 100): 2 readings over 1.0 s, with 3 workers and 1 helper
-
-    Workers
-      Pid  Rank  Name      Memory  Where      Cores  Work       Mistakes
-      101     0  solver   7.5 GiB  100% on 0      1  100% on 1  wandered
-      102     1  solver   7.5 GiB  100% on 0      1  100% on 1  wandered
-      103     2  solver  12.0 GiB  100% on 1      1  100% on 0  wandered
-
-    Next launch
-      No node has both the cores and the room for solver (pid 102), so there's no plan.
-
-    """
+  expect report_on([(free([1_610_502_144, 4_294_930_432]), processes)])
+    == expected_report("shared_memory")
 }
 
 test "a job that was launched interleaved is launched as before" {
@@ -174,18 +83,8 @@ test "a job that was launched interleaved is launched as before" {
     solver(102, [4, 5, 6, 7], 0, numa_maps, rank: 1, launch_policy: policy),
   ]
 
-  expect report_on([(free([10_200_436_736, 10 * gib]), processes)]) == """
-    mpirun (pid 100): 2 readings over 1.0 s, with 2 workers and 1 helper
-
-    Workers
-      Pid  Rank  Name     Memory  Where               Cores  Work       Mistakes
-      101     0  solver  6.0 GiB  50% on 0, 50% on 1      4  100% on 0  none
-      102     1  solver  6.0 GiB  50% on 0, 50% on 1      4  100% on 1  none
-
-    Next launch
-      Launch it as before. It was launched interleaved, which is taken to be deliberate.
-
-    """
+  expect report_on([(free([10_200_436_736, 10 * gib]), processes)])
+    == expected_report("launched_interleaved")
 }
 
 test "huge pages draw a worker to their pool, where the job is short of cores" {
@@ -198,27 +97,7 @@ test "huge pages draw a worker to their pool, where the job is short of cores" {
 
   var spare = free([14_495_440_896, 9_663_639_552])
   spare[1].huge_pools = [HugePool { page_size: 2 << 20, bytes: 4 * gib, free: 2 * gib }]
-  expect report_on([(spare, processes)]) == """
-    mpirun (pid 100): 2 readings over 1.0 s, with 2 workers and 1 helper
-
-    Workers
-      Pid  Rank  Name     Memory  Where               Cores  Work                Mistakes
-      101     0  solver  4.0 GiB  50% on 0, 50% on 1      3  67% on 0, 33% on 1  none
-      102     1  solver  3.0 GiB  100% on 1               1  100% on 1           none
-
-    Next launch
-      Bind each worker to one node:
-
-        ranks 0-1  numactl --cpunodebind=1 --membind=1 COMMAND
-
-      At its fullest, it would use:
-        node 0  512.0 MiB  of  16.0 GiB
-        node 1    7.0 GiB  of  16.0 GiB
-
-      This needs 4 cores on node 1, where the job's threads may now use CPUs 4-5. If a scheduler
-      or a container sets that limit, ask it for the cores first.
-
-    """
+  expect report_on([(spare, processes)]) == expected_report("huge_pages")
 }
 
 fn next_launch(processes: [ProcessReading]) -> Text {

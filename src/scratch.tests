@@ -2,6 +2,7 @@
 import ./layout { Spare }
 import ./readings { Reading, TreeReading }
 import ./report
+import ./reports/expected { expected_report }
 import ./testing/builders { follow, follow_tree, gib, reading, region, thread }
 import ./testing/random_pages { RandomPages, draw_pages }
 import ./testing/server_jobs { launcher, server, solver }
@@ -21,48 +22,11 @@ fn report_on_ranks(nodes: [Int], spare: [(Int, Int)]) -> Text {
 }
 
 test "a deleted file goes where its rank is bound" {
-  expect report_on_ranks([0, 0, 1], [(1, 12), (10, 6)]) == """
-    mpirun (pid 100): 2 readings over 1.0 s, with 3 workers and 1 helper
-
-    Workers
-      Pid  Rank  Name     Memory  Where               Cores  Work       Mistakes
-      101     0  solver  7.0 GiB  100% on 0               1  100% on 0  none
-      102     1  solver  7.0 GiB  100% on 0               1  100% on 0  none
-      103     2  solver  7.0 GiB  14% on 0, 86% on 1      1  100% on 0  wandered
-
-    Next launch
-      Bind each worker to one node:
-
-        ranks 0-1  numactl --cpunodebind=0 --membind=0 COMMAND
-        rank 2     numactl --cpunodebind=1 --membind=1 COMMAND
-
-      At its fullest, it would use:
-        node 0  14.0 GiB  of  16.0 GiB
-        node 1   7.0 GiB  of  16.0 GiB
-
-    """
+  expect report_on_ranks([0, 0, 1], [(1, 12), (10, 6)]) == expected_report("deleted_file_moves")
 }
 
 test "its pages aren't room twice, though they're among the node's cached files" {
-  expect report_on_ranks([0, 1], [(4, 6), (10, 6)]) == """
-    mpirun (pid 100): 2 readings over 1.0 s, with 2 workers and 1 helper
-
-    Workers
-      Pid  Rank  Name     Memory  Where               Cores  Work       Mistakes
-      101     0  solver  7.0 GiB  100% on 0               1  100% on 0  none
-      102     1  solver  7.0 GiB  14% on 0, 86% on 1      1  100% on 0  wandered
-
-    Next launch
-      Bind each worker to one node:
-
-        rank 0  numactl --cpunodebind=0 --membind=0 COMMAND
-        rank 1  numactl --cpunodebind=1 --membind=1 COMMAND
-
-      At its fullest, it would use:
-        node 0  7.0 GiB  of  16.0 GiB
-        node 1  7.0 GiB  of  16.0 GiB
-
-    """
+  expect report_on_ranks([0, 1], [(4, 6), (10, 6)]) == expected_report("deleted_file_in_cache")
 }
 
 test "a node that the job's deleted file has filled had no room, as if that were in /dev/shm" {

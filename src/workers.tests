@@ -2,6 +2,7 @@ import random
 import ./ids { Id }
 import ./readings { ProcessReading }
 import ./report
+import ./reports/expected { expected_report }
 import ./testing/builders { machine, process, region, two_nodes, watch_tree }
 import ./testing/server_jobs { launcher, server, solver }
 import ./threads { Thread }
@@ -66,18 +67,7 @@ test "a machine with one node gets the rows, and no plan" {
     [100, 101].map(pid => process(pid, [0], second * 100, [region([1])]))
   })
 
-  expect report.of_family(family) == """
-    mpirun (pid 100): 2 readings over 1.0 s, with 2 workers and 0 helpers
-
-    Workers
-      Pid  Rank  Name     Memory  Where      Cores  Work       Mistakes
-      100     -  mpirun  1.0 GiB  100% on 0      1  100% on 0  none
-      101     -  solver  1.0 GiB  100% on 0      1  100% on 0  none
-
-    Findings
-      This machine has one node, so all memory is local.
-
-    """
+  expect report.of_family(family) == expected_report("one_node")
 }
 
 test "a process that ended before the window isn't counted, though the title names it" {
@@ -116,26 +106,7 @@ test "a later worker with the same pid has a name of its own" {
     [launcher("run.sh")] + workers
   })
 
-  expect report.of_family(family) == """
-    run.sh (pid 100): 4 readings over 3.0 s, with 3 workers and 1 helper
-
-    Workers
-        Pid  Rank  Name      Memory  Where      Cores  Work       Mistakes
-        101     -  mesher  12.0 GiB  100% on 0      4  100% on 0  none
-      101#2     0  solver  10.0 GiB  100% on 1      4  100% on 1  none
-        103     1  solver  10.0 GiB  100% on 0      4  100% on 0  none
-
-    Next launch
-      Bind each worker to one node:
-
-        pids 101,103  numactl --cpunodebind=0 --membind=0 COMMAND
-        pid 101#2     numactl --cpunodebind=1 --membind=1 COMMAND
-
-      At its fullest, it would use:
-        node 0  12.0 GiB  of  16.0 GiB
-        node 1  10.0 GiB  of  16.0 GiB
-
-    """
+  expect report.of_family(family) == expected_report("pid_used_twice")
 }
 
 // Returns the names in a command's list, such as 101-103,101#2.

@@ -1,0 +1,16 @@
+mpirun (pid 100): 5 readings over 4.0 s, with 2 workers and 1 helper
+
+Workers
+  Pid  Rank  Name     Memory  Where      Cores  Work       Mistakes
+  101     0  solver  4.0 GiB  100% on 0      4  100% on 0  none
+  102     1  solver  4.0 GiB  100% on 1      4  100% on 1  none
+
+Next launch
+  Bind each worker to one node:
+
+    rank 0  numactl --cpunodebind=0 --membind=0 COMMAND
+    rank 1  numactl --cpunodebind=1 --membind=1 COMMAND
+
+  At its fullest, it would use:
+    node 0  4.0 GiB  of  16.0 GiB
+    node 1  4.0 GiB  of  16.0 GiB
