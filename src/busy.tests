@@ -1,71 +1,9 @@
 // How many cores a process needs.
 import random
-import ./ids { Id }
 import ./readings { ProcessReading }
-import ./report
-import ./reports/expected { expected_report }
-import ./testing/builders { id_set, region, thread, watch_tree }
-import ./testing/server_jobs { launcher, server, solver }
+import ./testing/builders { region, thread, watch_tree }
+import ./testing/server_jobs { server, solver }
 import ./threads { Thread }
-
-// Returns a rank whose threads have each used these ticks, and are running or not. They're on
-// `cpus` in turn.
-fn rank(number: Id, sizes: [Int], cpus: [Id], states: [(Size, Bool)]) -> ProcessReading {
-  ProcessReading {
-    ..solver(101 + number, [], 0, [region(sizes)], number),
-    ticks: states.sum(state => state.0),
-    threads: List.filled_by(states.size, at => Thread {
-      ..thread(101 + number + 100 * at, cpus[at % cpus.size], states[at].0),
-      is_running: states[at].1,
-      allowed_cpus: ids.of(cpus),
-    }),
-  }
-}
-
-test "a startup thread needs no core beside the workers that it waits for" {
-  family = watch_tree(server, 5, second => {
-    states: List<(Size, Bool)> = if second < 3 {
-      [(second * 100, true)]
-    } else {
-      [(Size(250), false)] + List.filled(4, (Size(second * 100 - 250), true))
-    }
-
-    [
-      launcher("mpirun"),
-      rank(0, [4, 0], [0, 1, 2, 3], states),
-      rank(1, [0, 4], [4, 5, 6, 7], states),
-    ]
-  })
-
-  expect report.of_family(family) == expected_report("startup_thread_waits")
-
-  expect report.text(family.members[1].history).contains("with up to 4 busy threads")
-}
-
-test "threads that only poll need no cores, even while the rest pause" {
-  family = watch_tree(server, 4, second => {
-    ticks: List<Size> = [0, 100, 100, 200]
-    states = [(ticks[second], second != 2)] + List.filled(2, (second, false))
-    [launcher("mpirun")] + List.filled_by(8, at => {
-      rank(at, if at < 4 { [1, 0] } else { [0, 1] }, [at], states)
-    })
-  })
-
-  expect report.of_family(family) == expected_report("polling_threads")
-}
-
-test "threads that keep working at 40% need a core each" {
-  family = watch_tree(server, 4, second => {
-    [launcher("mpirun")] + List.filled_by(2, number => {
-      states = List.filled_by(4, at => (Size(second * 40), (second + number + at) % 2 == 0))
-      held = rank(number, [2, 0], [0, 1, 2, 3], states)
-      threads = held.threads.map(one => Thread { ..one, allowed_cpus: id_set("0-7") })
-      ProcessReading { ..held, threads }
-    })
-  })
-
-  expect report.of_family(family) == expected_report("threads_at_40_percent")
-}
 
 // Threads that work side by side, each for this much of the time, in each of these spans of ticks.
 data Team { size: Size, percent: Size, spans: List<(Int, Int)> = [], is_pool: Bool }

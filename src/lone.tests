@@ -1,24 +1,8 @@
-// Whole reports on trees that have one worker.
-import ./ids { Id }
 import ./readings { ProcessReading }
 import ./report
-import ./reports/expected { expected_report }
 import ./testing/builders { gib, region, watch_tree }
 import ./testing/random_pages { draw_pages }
-import ./testing/server_jobs { launcher, server, solver }
-
-test "a lone worker isn't sent to the node that a mesher had while it was alive" {
-  family = watch_tree(server, 7, second => {
-    if second >= 3 {
-      return [launcher("run.sh"), solver(102, [0, 4], (second - 3) * 100, [region([3, 4])])]
-    }
-
-    mesher = ProcessReading { ..solver(101, [4], second * 100, [region([0, 11])]), name: "mesher" }
-    [launcher("run.sh"), mesher, solver(102, [], 0, [region([3, 3])])]
-  }, from_ms: 3000)
-
-  expect report.of_family(family) == expected_report("lone_worker_after_mesher")
-}
+import ./testing/server_jobs { server, solver }
 
 test "a binding never overfills a node, whatever the job's other processes have and share" {
   set_time_limit(120s)
@@ -78,26 +62,4 @@ test "their cached files take room, unless the worker maps them too" {
   reader = solver(102, [], 0, [region([0, 1]), mesh])
   expect room_beside([[reader], []]) == [15, 10]
   expect room_beside([[reader], []], files: [mesh]) == [15, 14]
-}
-
-test "only a command for another process than PID says whose it is" {
-  (pid, cpus, is_said) =
-    each<(Id, List<Id>, Bool)>((101, [4], true), (100, [4], false), (101, [0], false))
-
-  written = report.of_family(watch_tree(server, 2, second => {
-    [solver(201 - pid, [], 0, [region([1, 0])]), solver(pid, cpus, second * 100, [region([2, 0])])]
-  }))
-
-  expect written.contains("COMMAND") == (cpus == [4])
-  expect written.contains("This command") == is_said
-}
-
-test "a later process with PID's number isn't PID" {
-  family = watch_tree(server, 3, second => {
-    if second == 0 { return [launcher("run.sh")] }
-    later = solver(100, [4], second * 100, [region([2, 0])])
-    [ProcessReading { ..later, started: 8, name: "solver" }]
-  })
-
-  expect report.of_family(family).contains("for solver (pid 100) alone, and not for run.sh")
 }

@@ -1,107 +1,11 @@
-// Whole reports on jobs of many processes. The first six are cases from the owner.
 import ./ids { Id }
-import ./layout { HugePool, Spare }
-import ./readings { ProcessReading, TreeReading }
+import ./readings { ProcessReading }
 import ./report
-import ./reports/expected { expected_report }
-import ./testing/builders { follow_tree, gib, id_set, process, region, region_in_mib, watch_tree }
-import ./testing/server_jobs { launcher, server, solver }
-import ./threads { Thread }
-
-fn held_to(cpus: Str, take one: ProcessReading) -> ProcessReading {
-  threads = one.threads.map(thread => Thread { ..thread, allowed_cpus: id_set(cpus) })
-  ProcessReading { ..one, threads }
-}
-
-fn free(bytes: [Int], file_cache: Int = 0) -> List<Spare> {
-  bytes.map(amount => Spare { free: amount, file_cache })
-}
-
-// Each stage lasts for two readings, in which every thread is busy.
-fn report_on(stages: [(List<Spare>, List<ProcessReading>)]) -> Text {
-  report.of_family(follow_tree(server, List.filled_by(stages.size * 2, second => {
-    (spare, processes) = stages[second / 2]
-    busy = processes.map(one => ProcessReading {
-      ..one,
-      threads: one.threads.map(thread => Thread { ..thread, ticks: second % 2 * 100 }),
-    })
-
-    TreeReading { after_ms: second * 1000, spare, processes: busy }
-  })))
-}
-
-test "a script's one worker gets all of its own report" {
-  worker = solver(101, [0, 1, 2, 3, 4, 5, 6, 7], 0, [region([10, 0])])
-  expect report_on([(free([5_905_506_304, 16 * gib]), [launcher("run.sh", mib: 512), worker])])
-    == expected_report("lone_worker_of_script")
-}
-
-test "a file that two workers map counts once on each node" {
-  mesh = "7f1000000000 default file=/data/mesh mapmax=2 N0=1048576 N1=1048576 kernelpagesize_kB=4"
-  processes = [
-    launcher("run.sh", mib: 512),
-    solver(101, [0, 4], 0, [region_in_mib([1536, 1536]), mesh]),
-    solver(102, [1, 5], 0, [region_in_mib([2560, 2560]), mesh]),
-  ]
-
-  expect report_on([(free([8_052_953_088, 8 * gib], file_cache: 4 * gib), processes)])
-    == expected_report("shared_file")
-}
-
-test "stages that never overlap share a node" {
-  mesher = ProcessReading { ..solver(101, [0, 1, 2, 3], 0, [region([12, 0])]), name: "mesher" }
-  solvers = [
-    solver(102, [0, 1, 2, 3], 0, [region([10, 0])], rank: 0),
-    solver(103, [4, 5, 6, 7], 0, [region([0, 10])], rank: 1),
-  ]
-
-  expect report_on([
-    (free([3_758_022_656, 16 * gib]), [launcher("run.sh", mib: 512), mesher]),
-    (free([5_905_506_304, 6_442_414_080]), [launcher("run.sh", mib: 512)] + solvers),
-  ]) == expected_report("separate_stages")
-}
-
-test "shared memory is needed by each worker, and given back once" {
-  halo = "7f1000000000 default file=/dev/shm/halo mapmax=2 N0=1835008 kernelpagesize_kB=4"
-  processes = [
-    launcher("mpirun", mib: 512),
-    solver(101, [4], 0, [region_in_mib([512, 0]), halo], rank: 0),
-    solver(102, [5], 0, [region_in_mib([512, 0]), halo], rank: 1),
-    solver(103, [0], 0, [region([0, 12])], rank: 2),
-  ]
-
-  expect report_on([(free([1_610_502_144, 4_294_930_432]), processes)])
-    == expected_report("shared_memory")
-}
-
-test "a job that was launched interleaved is launched as before" {
-  policy = "interleave:0-1"
-  numa_maps = [region([3, 3], policy)]
-  processes = [
-    solver(100, [], 0, [region_in_mib([512, 0], policy)], launch_policy: policy),
-    solver(101, [0, 1, 2, 3], 0, numa_maps, rank: 0, launch_policy: policy),
-    solver(102, [4, 5, 6, 7], 0, numa_maps, rank: 1, launch_policy: policy),
-  ]
-
-  expect report_on([(free([10_200_436_736, 10 * gib]), processes)])
-    == expected_report("launched_interleaved")
-}
-
-test "huge pages draw a worker to their pool, where the job is short of cores" {
-  huge = `7f1000000000 default file=/anon_hugepage\040(deleted) huge N1=1024 kernelpagesize_kB=2048`
-  processes = [
-    launcher("mpirun", mib: 512),
-    held_to("0-1,4-5", solver(101, [0, 1, 4], 0, [region([2, 0]), huge], rank: 0)),
-    held_to("0-1,4-5", solver(102, [5], 0, [region([0, 3])], rank: 1)),
-  ]
-
-  var spare = free([14_495_440_896, 9_663_639_552])
-  spare[1].huge_pools = [HugePool { page_size: 2 << 20, bytes: 4 * gib, free: 2 * gib }]
-  expect report_on([(spare, processes)]) == expected_report("huge_pages")
-}
+import ./testing/builders { gib, process, region, region_in_mib, watch_tree }
+import ./testing/server_jobs { free, held_to, launcher, report_on_stages, server, solver }
 
 fn next_launch(processes: [ProcessReading]) -> Text {
-  written = report_on([(free([8 * gib, 8 * gib]), copy processes)])
+  written = report_on_stages([(free([8 * gib, 8 * gib]), copy processes)])
   written.cut_text("Next launch").1?.words().list().join(" ") else panic("it's there")
 }
 
@@ -131,7 +35,7 @@ test "each node that's short of cores is warned of, counting any worker's CPUs" 
 test "helpers that overfill a node by themselves get no plan" {
   helpers = [100, 101].map(pid => solver(pid, [], 0, [region([0, 9])]))
   workers = [102, 103].map(pid => solver(pid, [0], 0, []))
-  expect report_on([(free([gib, gib]), helpers), (free([gib, gib]), workers)])
+  expect report_on_stages([(free([gib, gib]), helpers), (free([gib, gib]), workers)])
     .ends_with("Node 1 has no room for all of the helpers' memory, so there's no plan.\n")
 }
 

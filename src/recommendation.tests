@@ -1,9 +1,9 @@
 import ./ids { Id }
 import ./layout { HugePool, Spare }
 import ./readings { Reading }
-import ./testing/builders { follow, gib, machine, reading, region, thread, two_nodes, watch }
-
-const all_cpus: List<Id> = [0, 1, 2, 3, 4, 5, 6, 7]
+import ./testing/builders {
+  all_cpus, follow, gib, machine, reading, region, thread, two_nodes, watch,
+}
 
 fn recommend(history: History) -> Placement? {
   try compare(history, footprint.of(history), diagnosis.of(history))?.recommended

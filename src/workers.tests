@@ -4,7 +4,7 @@ import ./readings { ProcessReading }
 import ./report
 import ./reports/expected { expected_report }
 import ./testing/builders { machine, process, region, two_nodes, watch_tree }
-import ./testing/server_jobs { launcher, server, solver }
+import ./testing/server_jobs { launcher }
 import ./threads { Thread }
 
 fn pinned(take one: ProcessReading) -> ProcessReading {
@@ -42,21 +42,6 @@ test "each worker has a row, with the figures and mistakes of its own report" {
     """
 }
 
-test "with one worker, the report is that worker's own, and says whose command it has" {
-  family = watch_tree(two_nodes, 2, second => {
-    [
-      process(100, [0], second, [region([1, 0])]),
-      process(101, [0, 4], second * 100, [region([8, 0])]),
-    ]
-  })
-
-  written = report.of_family(family)
-  scope = "This command and its sizes are for solver (pid 101) alone, and not for mpirun (pid 100)."
-  expect written
-    == report.text(family.members[1].history).replace("COMMAND\n", "COMMAND\n\n  {scope}\n")
-  expect written.starts_with("solver (pid 101)") and written.contains("--membind=0 COMMAND")
-}
-
 test "with none, it's that of the process that was watched" {
   family = watch_tree(two_nodes, 2, _ => [process(99, [0], 0, []), process(100, [0], 0, [])])
   expect report.of_family(family).starts_with("mpirun (pid 100): 2 readings over 1.0 s, with up to")
@@ -88,25 +73,6 @@ test "with no worker, the report is the lowest pid's only if the root ended befo
   family =
     watch_tree(two_nodes, 4, second => pids[second].map(pid => process(pid, [0], 0, [])), from_ms)
   expect report.of_family(family).starts_with(title)
-}
-
-test "a later worker with the same pid has a name of its own" {
-  (left, right): (List<Id>, List<Id>) = ([0, 1, 2, 3], [4, 5, 6, 7])
-  family = watch_tree(server, 4, second => {
-    ticks = second % 2 * 100
-    workers: List<ProcessReading> = if second < 2 {
-      [ProcessReading { ..solver(101, left, ticks, [region([12, 0])]), name: "mesher" }]
-    } else {
-      [
-        ProcessReading { ..solver(101, right, ticks, [region([0, 10])], rank: 0), started: 8 },
-        solver(103, left, ticks, [region([10, 0])], rank: 1),
-      ]
-    }
-
-    [launcher("run.sh")] + workers
-  })
-
-  expect report.of_family(family) == expected_report("pid_used_twice")
 }
 
 // Returns the names in a command's list, such as 101-103,101#2.

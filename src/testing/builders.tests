@@ -29,6 +29,7 @@ pub fn machine(sizes: [Int]) -> Layout {
 }
 
 pub const two_nodes = machine([16, 16])
+pub const all_cpus: List<Id> = [0, 1, 2, 3, 4, 5, 6, 7]
 
 // Returns a machine whose nodes have 8 and 16 GiB, and whose numbers aren't their positions.
 pub fn nodes_3_and_8() -> Layout {

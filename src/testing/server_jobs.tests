@@ -1,10 +1,12 @@
 // Builds processes that look real, with a stack and a recorded peak, for tests of whole reports.
 // Their server has two nodes that are 21 apart, each with 4 cores and 16 GiB.
 import ../ids { Id }
-import ../layout { Layout, Node }
-import ../readings { ProcessReading }
+import ../layout { Layout, Node, Spare }
+import ../readings { ProcessReading, TreeReading }
 import ../regions { Region }
-import ./builders { process, region_in_mib, two_nodes }
+import ../report
+import ../threads { Thread }
+import ./builders { follow_tree, id_set, process, region_in_mib, two_nodes }
 
 pub const server = Layout {
   nodes: two_nodes.nodes.map(node => Node {
@@ -42,4 +44,27 @@ pub fn solver(
 
 fn parsed(numa_maps: [Text]) -> List<Region> {
   regions.parse(numa_maps, server.node_ids()) catch e { panic("{e}") }
+}
+
+pub fn held_to(cpus: Str, take one: ProcessReading) -> ProcessReading {
+  threads = one.threads.map(thread => Thread { ..thread, allowed_cpus: id_set(cpus) })
+  ProcessReading { ..one, threads }
+}
+
+// Returns what each node has to spare.
+pub fn free(bytes: [Int], file_cache: Int = 0) -> List<Spare> {
+  bytes.map(amount => Spare { free: amount, file_cache })
+}
+
+// Each stage lasts for two readings, in which every thread is busy.
+pub fn report_on_stages(stages: [(List<Spare>, List<ProcessReading>)]) -> Text {
+  report.of_family(follow_tree(server, List.filled_by(stages.size * 2, second => {
+    (spare, processes) = stages[second / 2]
+    busy = processes.map(one => ProcessReading {
+      ..one,
+      threads: one.threads.map(thread => Thread { ..thread, ticks: second % 2 * 100 }),
+    })
+
+    TreeReading { after_ms: second * 1000, spare, processes: busy }
+  })))
 }

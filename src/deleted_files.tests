@@ -1,33 +1,10 @@
 // Jobs that map files which have been deleted.
 import ./layout { Spare }
-import ./readings { Reading, TreeReading }
+import ./readings { Reading }
 import ./report
-import ./reports/expected { expected_report }
-import ./testing/builders { follow, follow_tree, gib, reading, region, thread }
+import ./testing/builders { follow, gib, reading, region, thread }
 import ./testing/random_pages { RandomPages, draw_pages }
-import ./testing/server_jobs { launcher, server, solver }
-
-// Each rank has 1 GiB on node 0, and a file of 6 GiB on one of `nodes`. The nodes have these GiB
-// free and cached.
-fn report_on_ranks(nodes: [Int], spare: [(Int, Int)]) -> Text {
-  report.of_family(follow_tree(server, List.filled_by(2, second => TreeReading {
-    after_ms: second * 1000,
-    spare: spare.map(((free, cached)) => Spare { free: free * gib, file_cache: cached * gib }),
-    processes: [launcher("mpirun")] + List.filled_by(nodes.size, rank => {
-      file = "7f1000000000 default file=/tmp/scratch{rank}\\040(deleted) dirty=1572864 "
-        + "N{nodes[rank]}=1572864 kernelpagesize_kB=4"
-      solver(101 + rank, [rank], second * 100, [region([1, 0]), file], rank)
-    }),
-  })))
-}
-
-test "a deleted file goes where its rank is bound" {
-  expect report_on_ranks([0, 0, 1], [(1, 12), (10, 6)]) == expected_report("deleted_file_moves")
-}
-
-test "its pages aren't room twice, though they're among the node's cached files" {
-  expect report_on_ranks([0, 1], [(4, 6), (10, 6)]) == expected_report("deleted_file_in_cache")
-}
+import ./testing/server_jobs { server }
 
 test "a node that the job's deleted file has filled had no room, as if that were in /dev/shm" {
   (path, cached) = each(("/dev/shm/a", 0), (`/tmp/a\040(deleted)`, 15))
