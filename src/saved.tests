@@ -1,8 +1,10 @@
 import server/scenarios { CommandResult, run_command }
 import ./main { ranks, refusal, saved_lines, with_file }
 import ./report
-import ./testing/builders { job }
+import ./reports/expected { expected_report }
+import ./testing/builders { job, machine, region, tree_job, tree_reading }
 import ./testing/random_process { draw_process }
+import ./testing/server_jobs { launcher, solver }
 
 test "a job that's saved gets the report that it had before" (seed: u64) with scenarios {
   made = draw_process(seed)
@@ -69,5 +71,21 @@ test "a tree's file may be cut short, but not damaged" with scenarios {
       == refusal("line 2: the reading has two processes with one pid")
     expect run_command("report -", input: whole + saved_lines()[3]).stderr
       .starts_with("farside: line 4: not what `farside watch --save` writes")
+  })
+}
+
+test "a tree on one node gets its rows from the readings that are whole" with scenarios {
+  one_node = machine([16])
+  lines = [tree_job(one_node).line()] + List.filled_by(4, second => {
+    workers = [0, 1].map(rank => solver(101 + rank, [rank], second * 100, [region([3])], rank))
+    tree_reading(one_node, second, [launcher("mpirun")] + workers).line()
+  })
+
+  whole = lines.join("")
+  with_file(whole[..whole.size - 40], () => {
+    expect run_command("report in") == CommandResult {
+      stdout: expected_report("one_node_cut_short"),
+      stderr: "farside: the last reading is incomplete, and was left out\n",
+    }
   })
 }

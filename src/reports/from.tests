@@ -2,51 +2,35 @@
 import server/scenarios { run_command }
 import ../ids { Id }
 import ../main { refusal, with_file }
-import ../readings { Job, ProcessReading, Reading }
-import ../testing/builders { gib, job, reading, region, thread, tree_job, tree_reading }
+import ../readings { Job, ProcessReading }
+import ../testing/builders { job, region, tree_job, tree_reading }
 import ../testing/random_process { draw_process }
 import ../testing/random_tree { draw_tree }
-import ../testing/server_jobs { launcher, server, solver, stack }
-import ../threads { Thread }
+import ../testing/server_jobs { launcher, saved_sim, server, sim_reading, solver, stack }
 import ./expected { expected_report }
-
-fn file_of(taken: [Reading]) -> Text {
-  Job { ..job(server), name: "sim" }.line() + taken.map(one => one.line()).join("")
-}
-
-fn sim_reading(second: Size, cpus: [Id], ticks: fn(Size) -> Size, sizes: [Int]) -> Reading {
-  seen = List.filled_by(cpus.size, at => {
-    Thread { ..thread(100 + at, cpus[at], ticks(at)), name: "sim" }
-  })
-
-  Reading {
-    ..reading(server, second, seen, [region(sizes), stack(0)]),
-    high_water: sizes.sum() * gib + 9 * 4096,
-  }
-}
 
 // Half of the threads move to node 1 between seconds 2 and 3, and stay there.
 fn settling() -> Text {
-  file_of(List.filled_by(6, second => {
+  saved_sim(List.filled_by(6, second => {
     cpus = List.filled_by(8, at => Id(if second < 3 { at % 4 } else { at }))
-    sim_reading(second, cpus, _ => second * 100, [5, 5])
+    sim_reading(second, cpus, _ => second * 100, [region([5, 5]), stack(0)])
   }))
 }
 
 // All four threads move to node 1 at second 2, and leave the memory behind.
 fn leaving() -> Text {
-  file_of(List.filled_by(7, second => {
+  saved_sim(List.filled_by(7, second => {
     cpus = List.filled_by(4, at => Id(if second < 2 { at } else { at + 4 }))
-    sim_reading(second, cpus, _ => second * 100, [8, 0])
+    sim_reading(second, cpus, _ => second * 100, [region([8, 0]), stack(0)])
   }))
 }
 
 // One thread fills the memory, and the others start at second 2.
 fn filling() -> Text {
-  file_of(List.filled_by(5, second => {
+  saved_sim(List.filled_by(5, second => {
     cpus = List.filled_by(if second < 2 { 1 } else { 8 }, at => Id(at))
-    size = min(2 + second * 4, 10)
-    sim_reading(second, cpus, at => (if at == 0 { second } else { second - 2 }) * 100, [size, 0])
+    numa_maps = [region([min(2 + second * 4, 10), 0]), stack(0)]
+    sim_reading(second, cpus, at => (if at == 0 { second } else { second - 2 }) * 100, numa_maps)
   }))
 }
 

@@ -1,8 +1,9 @@
 // Whole reports on trees that have one worker.
 import ../ids { Id }
-import ../readings { ProcessReading }
+import ../layout { HugePool, Spare }
+import ../readings { ProcessReading, TreeReading }
 import ../report
-import ../testing/builders { gib, process, region, two_nodes, watch_tree }
+import ../testing/builders { follow_tree, gib, process, region, two_nodes, watch_tree }
 import ../testing/server_jobs { free, launcher, report_on_stages, server, solver }
 import ./expected { expected_report }
 
@@ -61,4 +62,41 @@ test "a later process with PID's number isn't PID" {
   })
 
   expect report.of_family(family).contains("for solver (pid 100) alone, and not for run.sh")
+}
+
+fn huge_pages(counts: [Int]) -> Text {
+  `7f1000000000 default file=/anon_hugepage\040(deleted) huge `
+    + "N0={counts[0]} N1={counts[1]} kernelpagesize_kB=2048"
+}
+
+// The node has 4 GiB of huge pages. The amounts are in GiB.
+fn spare_with_pool(free_ordinary: Int, free_huge: Int) -> Spare {
+  pool = HugePool { page_size: 2 << 20, bytes: 4 * gib, free: free_huge * gib }
+  Spare { free: free_ordinary * gib, file_cache: 0, huge_pools: [pool] }
+}
+
+test "a lone worker isn't sent to the pool of huge pages that a helper had" {
+  loader = solver(101, [], 0, [region([1, 0]), huge_pages([0, 1536])])
+  family = follow_tree(server, List.filled_by(4, second => {
+    busy = solver(100, [0, 4], second * 100, [region([1, 5]), huge_pages([512, 512])])
+    worker = ProcessReading { ..busy, name: "solver" }
+    (spare, processes): (List<Spare>, List<ProcessReading>) = if second < 2 {
+      ([spare_with_pool(10, 3), spare_with_pool(7, 0)], [worker, loader])
+    } else {
+      ([spare_with_pool(11, 3), spare_with_pool(7, 3)], [worker])
+    }
+
+    TreeReading { after_ms: second * 1000, spare, processes }
+  }))
+
+  expect report.of_family(family) == expected_report("lone_worker_beside_huge_pages")
+}
+
+// README.md warns of this: the child inherits the binding, and the two would need 18 GiB of 16.
+test "a helper counts on the node where it was, even if the worker is PID" {
+  family = watch_tree(server, 2, second => {
+    [solver(100, [0, 4], second * 100, [region([10, 0])]), solver(101, [], 0, [region([0, 8])])]
+  })
+
+  expect report.of_family(family).contains("numactl --cpunodebind=0 --membind=0 COMMAND")
 }

@@ -1,12 +1,15 @@
 // Reports on a job of one process.
+import server/scenarios { CommandResult, run_command }
 import ../history { History }
 import ../ids { Id }
 import ../layout { HugePool, Layout, Spare }
+import ../main { refusal, with_file }
 import ../readings { Reading }
 import ../report
 import ../testing/builders { all_cpus, follow, gib, id_set, reading, region, thread }
-import ../testing/server_jobs { server, stack }
+import ../testing/server_jobs { saved_sim, server, sim_reading, stack }
 import ../threads { Thread }
+import ./expected { expected_report }
 
 // Each step is a reading, with its regions and the CPU of each thread. `adjust` has the last word
 // on each reading.
@@ -181,4 +184,62 @@ test "huge pages that were bound to each node in turn are allowed for, and the r
       That allows 2.0 GiB for memory from other times, or that could be in two places.
 
     """)
+}
+
+fn check_saved(contents: Str, report_name: Str) {
+  with_file(contents, () => {
+    expect run_command("report in") == CommandResult { stdout: expected_report(report_name) }
+  })
+}
+
+// Two of the four threads on each node change places after the first reading.
+fn swapping() -> List<Reading> {
+  List.filled_by(3, second => {
+    cpus: List<Id> = if second == 0 { all_cpus } else { [4, 5, 2, 3, 0, 1, 6, 7] }
+    sim_reading(second, cpus, _ => second * 100, [region([5, 5]), stack(0)])
+  })
+}
+
+test "threads that swapped nodes are told to stay where they start" with scenarios {
+  check_saved(saved_sim(swapping()), "swapped_threads")
+}
+
+test "there's no report if a region has no page size" with scenarios {
+  var taken = swapping()
+  taken[1].numa_maps[0] = taken[1].numa_maps[0].replace(" kernelpagesize_kB=4", "")
+  with_file(saved_sim(taken), () => {
+    expect run_command("report in") == refusal(
+      "line 3: a region has pages but no page size, which Linux reports from version 4.0"
+    )
+  })
+}
+
+test "a deleted file isn't room twice, so the job is sent to the other node" with scenarios {
+  grid = `7f1000000000 default file=/tmp/grid\040(deleted) N0=1310720 kernelpagesize_kB=4`
+  spare = [
+    Spare { free: 4 * gib - 9 * 4096, file_cache: 5 * gib },
+    Spare { free: 12 * gib, file_cache: 0 },
+  ]
+
+  taken = List.filled_by(3, second => Reading {
+    ..sim_reading(second, [0, 1], _ => second * 100, [region([3, 4]), grid, stack(0)]),
+    spare,
+  })
+
+  check_saved(saved_sim(taken), "deleted_file_of_one_process")
+}
+
+test "memory that may be on just one node is no mistake, and the threads are sent to it"
+    with scenarios {
+  var nodes = server.nodes
+  nodes[0].id = 3
+  nodes[1].id = 8
+  layout = Layout { nodes }
+  numa_maps = [region([0, 0, 0, 6]), stack(3)]
+  taken = List.filled_by(3, second => Reading {
+    ..sim_reading(second, [0, 4, 5, 6], _ => second * 100, numa_maps, layout),
+    allowed_nodes: id_set("3"),
+  })
+
+  check_saved(saved_sim(taken, layout), "closed_node")
 }

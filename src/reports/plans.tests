@@ -176,3 +176,27 @@ test "a later worker with the same pid has a name of its own" {
 
   expect report.of_family(family) == expected_report("pid_used_twice")
 }
+
+test "the third worker with one pid is named as the reason for no plan" {
+  family = watch_tree(server, 6, second => {
+    sizes: List<Int> = if second < 4 { [2, 0] } else { [10, 10] }
+    worker = solver(101, [0], second % 2 * 100, [region(sizes)])
+    [launcher("run.sh"), ProcessReading { ..worker, started: second / 2 }]
+  })
+
+  expect report.of_family(family) == expected_report("pid_used_three_times")
+}
+
+test "helpers each need all the memory that they share, even before the workers start" {
+  shared_table = "7f1000000000 default file=/dev/shm/table mapmax=2 N1=2097152 kernelpagesize_kB=4"
+  readers = [101, 102].map(pid => solver(pid, [], 0, [region([0, 1]), shared_table]))
+  ranks = [
+    solver(103, [0], 0, [region([2, 0])], rank: 0),
+    solver(104, [4], 0, [region([0, 2])], rank: 1),
+  ]
+
+  expect report_on_stages([
+    (free([17_175_638_016, 6_442_377_216]), [launcher("run.sh")] + readers),
+    (free([15_028_117_504, 15_032_348_672]), [launcher("run.sh")] + ranks),
+  ]) == expected_report("helpers_overfill")
+}

@@ -5,7 +5,7 @@ import ../history { History }
 import ../ids { Id, IdSet }
 import ../layout { Distance, Layout, Node, Spare }
 import ../readings { Job, ProcessReading, Reading, TreeReading }
-import ../regions { ByteCount }
+import ../regions { ByteCount, Region }
 import ../threads { Thread, Ticks }
 
 const mib = 1 << 20
@@ -55,6 +55,10 @@ pub fn region_in_mib(sizes: [Int], policy: Str = "default", address: Str = "7f00
   line + " kernelpagesize_kB=4"
 }
 
+pub fn parsed(layout: Layout, numa_maps: [Text]) -> List<Region> {
+  regions.parse(numa_maps, layout.node_ids()) catch e { panic("{e}") }
+}
+
 // Returns a running thread. Unless it's pinned to its CPU, it may run anywhere.
 pub fn thread(id: Id, cpu: Id, ticks: Ticks, is_pinned: Bool = false) -> Thread {
   allowed_cpus = if is_pinned { ids.of([cpu]) } else { id_set("0-1023") }
@@ -63,8 +67,7 @@ pub fn thread(id: Id, cpu: Id, ticks: Ticks, is_pinned: Bool = false) -> Thread 
 
 // Returns a reading of a job that has the machine to itself.
 pub fn reading(layout: Layout, second: Size, threads: [Thread], numa_maps: [Text]) -> Reading {
-  found = regions.parse(numa_maps, layout.node_ids()) catch e { panic("{e}") }
-  used = regions.bytes_by_node(found, layout.size())
+  used = regions.bytes_by_node(parsed(layout, numa_maps), layout.size())
   Reading {
     after_ms: second * 1000,
     spare: layout.all().map(node => {
@@ -129,7 +132,7 @@ pub fn process(
 // Returns a reading of processes that have the machine to themselves, and share no memory.
 pub fn tree_reading(layout: Layout, second: Size, processes: [ProcessReading]) -> TreeReading {
   whole = reading(layout, second, [], processes.flat_map(one => one.numa_maps))
-  found = regions.parse(whole.numa_maps, layout.node_ids()) catch e { panic("{e}") }
+  found = parsed(layout, whole.numa_maps)
   spare = layout.all().map(node => {
     Spare { ..whole.spare[node], file_cache: found.sum(region => region.cached_on(node)) }
   })

@@ -2,11 +2,12 @@
 // Their server has two nodes that are 21 apart, each with 4 cores and 16 GiB.
 import ../ids { Id }
 import ../layout { Layout, Node, Spare }
-import ../readings { ProcessReading, TreeReading }
-import ../regions { Region }
+import ../readings { Job, ProcessReading, Reading, TreeReading }
 import ../report
 import ../threads { Thread }
-import ./builders { follow_tree, id_set, process, region_in_mib, two_nodes }
+import ./builders {
+  follow_tree, id_set, job, parsed, process, reading, region_in_mib, thread, two_nodes,
+}
 
 pub const server = Layout {
   nodes: two_nodes.nodes.map(node => Node {
@@ -25,7 +26,6 @@ pub fn launcher(name: Str, mib: Int = 4) -> ProcessReading {
 }
 
 // Returns a process with these regions, and a stack on the lowest node that the first of them uses.
-// Its recorded peak is all that it has, apart from huge pages.
 pub fn solver(
   pid: Id,
   cpus: [Id],
@@ -34,16 +34,17 @@ pub fn solver(
   rank: Id? = none,
   launch_policy: Str = "default",
 ) -> ProcessReading {
-  node = parsed(numa_maps).first()?.pages.find_where(count => count > 0) else 0
+  node = parsed(server, numa_maps).first()?.pages.find_where(count => count > 0) else 0
   lines = numa_maps + [stack(node, launch_policy)]
   ProcessReading {
     ..process(pid, cpus, ticks, lines, rank),
-    high_water: parsed(lines).sum(one => if one.backing == :huge_pool { 0 } else { one.bytes() }),
+    high_water: recorded_peak(server, lines),
   }
 }
 
-fn parsed(numa_maps: [Text]) -> List<Region> {
-  regions.parse(numa_maps, server.node_ids()) catch e { panic("{e}") }
+// That's all that the process has, apart from huge pages.
+fn recorded_peak(layout: Layout, numa_maps: [Text]) -> Int {
+  parsed(layout, numa_maps).sum(one => if one.backing == :huge_pool { 0 } else { one.bytes() })
 }
 
 pub fn held_to(cpus: Str, take one: ProcessReading) -> ProcessReading {
@@ -67,4 +68,28 @@ pub fn report_on_stages(stages: [(List<Spare>, List<ProcessReading>)]) -> Text {
 
     TreeReading { after_ms: second * 1000, spare, processes: busy }
   })))
+}
+
+// Returns a reading of one process called sim, with a thread on each of these CPUs. `ticks` is
+// given a thread's position.
+pub fn sim_reading(
+  second: Size,
+  cpus: [Id],
+  ticks: fn(Size) -> Size,
+  numa_maps: [Text],
+  layout: Layout = server,
+) -> Reading {
+  seen = List.filled_by(cpus.size, at => {
+    Thread { ..thread(100 + at, cpus[at], ticks(at)), name: "sim" }
+  })
+
+  Reading {
+    ..reading(layout, second, seen, numa_maps),
+    high_water: recorded_peak(layout, numa_maps),
+  }
+}
+
+// Returns the file that a watch of sim would save.
+pub fn saved_sim(taken: [Reading], layout: Layout = server) -> Text {
+  Job { ..job(layout), name: "sim" }.line() + taken.map(one => one.line()).join("")
 }
