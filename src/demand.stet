@@ -1,19 +1,18 @@
 // What a job asks of the nodes, sorted by what numactl could do about it.
-import ./regions { PageSize, Policy, Region }
+import ./regions { PageKind, Policy, Region }
 
-// Pages that compete for the same room: ordinary memory, or huge pages of one size. The amounts are
-// in bytes. What could be either staying or moving is counted as both.
+// A job's pages of one kind, in bytes. What could be either staying or moving is counted as both.
 pub type Pool {
-  pub readonly unit: PageSize,      // what can't be split between nodes: a byte, or a huge page
+  pub readonly kind: PageKind,
   pub readonly bytes: Int,          // all of it
   pub readonly staying: List<Int>,  // by node, what would be there however the job was launched
   pub readonly moving: Int,         // what goes where the launch sends it
 }
   claim @bytes <= @staying.sum() + @moving
   claim @moving >= 0 and every amount in @staying { amount >= 0 }
-  claim @moving % @unit == 0
+  claim @moving % @kind.unit() == 0
 
-pub data Demand { ordinary: Pool, huge: List<Pool> } where ordinary.unit == 1
+pub data Demand { ordinary: Pool, huge: List<Pool> } where ordinary.kind == :ordinary
 
 pub fn Demand.pools(self) -> List<Pool> { [@ordinary] + @huge }
 
@@ -66,7 +65,7 @@ spec fn moving_in(region: Region, launch_policy: Policy) -> Int {
 // True if this is just what these regions ask for, and leaves none of them out.
 pub spec fn Demand.is_of(self, found: [Region], launch_policy: Policy) -> Bool {
   @total() >= regions.total_bytes(found)
-    and @ordinary.bytes == found.sum(region => bytes_in(region, 1))
+    and @ordinary.bytes == found.sum(region => bytes_in(region, :ordinary))
     and @moving() == found.sum(region => moving_in(region, launch_policy))
     and every node in 0..@ordinary.staying.size {
       @staying(node) == found.sum(region => staying_on(region, launch_policy, node))
@@ -86,8 +85,8 @@ pub fn of(found: [Region], launch_policy: Policy, node_count: Size) -> Demand {
 
   var huge = List<Pool>()
   for at, region in found {
-    invariant every pool in huge { pool.unit > 1 and pool.staying.size == node_count }
-    invariant every done in found[..at] { unit_of(done) == 1 or is_in(huge, done) }
+    invariant every pool in huge { pool.kind != :ordinary and pool.staying.size == node_count }
+    invariant every done in found[..at] { done.page_kind() == :ordinary or is_in(huge, done) }
     invariant huge.sum(pool => pool.bytes)
       == found.sum(one => if is_in(huge, one) { one.pages.sum() * one.page_size } else { 0 })
     invariant huge.sum(pool => pool.moving)
@@ -97,28 +96,24 @@ pub fn of(found: [Region], launch_policy: Policy, node_count: Size) -> Demand {
         == found.sum(one => if is_in(huge, one) { staying_on(one, launch_policy, node) } else { 0 })
     }
 
-    unit = unit_of(region)
-    if unit > 1 and not huge.any(pool => pool.unit == unit) {
-      huge.push(pool_of(found, launch_policy, node_count, unit))
+    kind = region.page_kind()
+    if kind != :ordinary and not huge.any(pool => pool.kind == kind) {
+      huge.push(pool_of(found, launch_policy, node_count, kind))
     }
   }
 
-  ordinary = pool_of(found, launch_policy, node_count, 1)
+  ordinary = pool_of(found, launch_policy, node_count, :ordinary)
   prove ordinary.bytes + huge.sum(pool => pool.bytes) == regions.total_bytes(found)
   proof sum_le(huge, pool => pool.bytes, pool => pool.staying.sum() + pool.moving)
   Demand { ordinary, huge }
 }
 
-spec fn bytes_in(region: Region, unit: Int) -> Int {
-  if unit_of(region) == unit { region.pages.sum() * region.page_size } else { 0 }
+spec fn bytes_in(region: Region, kind: PageKind) -> Int {
+  if region.page_kind() == kind { region.pages.sum() * region.page_size } else { 0 }
 }
 
 spec fn is_in(pools: [Pool], region: Region) -> Bool {
-  any pool in pools { pool.unit == unit_of(region) }
-}
-
-pub fn unit_of(region: Region) -> PageSize {
-  if region.backing == :huge_pool { region.page_size } else { 1 }
+  any pool in pools { pool.kind == region.page_kind() }
 }
 
 // A policy that the program sets for a region wins over the one that it's launched with.
@@ -126,14 +121,14 @@ pub fn has_own_policy(region: Region, launch_policy: Policy) -> Bool {
   region.policy.text != "default" and region.policy != launch_policy
 }
 
-fn pool_of(found: [Region], launch_policy: Policy, node_count: Size, unit: PageSize) -> Pool {
+fn pool_of(found: [Region], launch_policy: Policy, node_count: Size, kind: PageKind) -> Pool {
   proved require every region in found { region.pages.size == node_count }
-  claim result.unit == unit and result.staying.size == node_count
-  claim result.bytes == found.sum(one => bytes_in(one, unit))
+  claim result.kind == kind and result.staying.size == node_count
+  claim result.bytes == found.sum(one => bytes_in(one, kind))
   claim result.moving
-    == found.sum(one => if unit_of(one) == unit { moving_in(one, launch_policy) } else { 0 })
+    == found.sum(one => if one.page_kind() == kind { moving_in(one, launch_policy) } else { 0 })
   claim every node in 0..node_count {
-    result.staying[node] == found.sum(one => if unit_of(one) == unit {
+    result.staying[node] == found.sum(one => if one.page_kind() == kind {
       staying_on(one, launch_policy, node)
     } else {
       0
@@ -143,9 +138,9 @@ fn pool_of(found: [Region], launch_policy: Policy, node_count: Size, unit: PageS
   var bytes = 0, staying = List.filled(node_count, 0), moving = 0
   for region in found {
     invariant bytes <= staying.sum() + moving
-    invariant moving % unit == 0
+    invariant moving % kind.unit() == 0
 
-    if unit_of(region) != unit { continue }
+    if region.page_kind() != kind { continue }
     pages = region.pages.sum(count => Int(count))
     bytes += pages * region.page_size
 
@@ -157,7 +152,7 @@ fn pool_of(found: [Region], launch_policy: Policy, node_count: Size, unit: PageS
     }
   }
 
-  Pool { unit, bytes, staying, moving }
+  Pool { kind, bytes, staying, moving }
 }
 
 // Adds `count` of the region's pages. Nothing says which of its nodes have those, so each gets as
@@ -190,7 +185,7 @@ pub fn Demand.raised_to(self, other: Demand) -> Demand {
     invariant are_above(huge, @huge[..index], node_count)
     invariant are_above(huge + left, other.huge, node_count)
 
-    if left.find_where(theirs => theirs.unit == pool.unit) is some(at) {
+    if left.find_where(theirs => theirs.kind == pool.kind) is some(at) {
       huge.push(pool.raised_to(left.remove(at)))
     } else {
       huge.push(pool)
@@ -210,11 +205,11 @@ spec fn are_above(ours: [Pool], theirs: [Pool], node_count: Size) -> Bool {
 }
 
 fn Pool.raised_to(self, other: Pool) -> Pool {
-  proved require @unit == other.unit, @staying.size == other.staying.size
+  proved require @kind == other.kind, @staying.size == other.staying.size
   claim result.staying.sum() >= max(@staying.sum(), other.staying.sum())
 
   Pool {
-    unit: @unit,
+    kind: @kind,
     bytes: max(@bytes, other.bytes),
     staying: List.filled_by(@staying.size, node => max(@staying[node], other.staying[node])),
     moving: max(@moving, other.moving),

@@ -78,7 +78,7 @@ pub fn Family.add(edit self, take reading: TreeReading) {
   }
 
   @timeline.push(present)
-  total = tallies.sum(on_node => on_node.total())
+  total = tallies.sum(on_node => on_node.amounts().total())
   if total >= @fullest_bytes {
     @fullest_bytes = total
     @room = room.of(@job.layout, spare, snapshots, tallies)

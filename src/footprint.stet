@@ -4,12 +4,12 @@ import ./demand { Pool }
 import ./distance { Memory }
 import ./history { History, Snapshot }
 import ./layout { Layout }
-import ./regions { PageSize, Policy, Region }
+import ./regions { PageKind, PageSize, Policy, Region }
 import ./room { Room }
 
 // A pool, and the room for it. Counting in units keeps a huge page from being split between nodes.
 data Lot {
-  unit: PageSize,      // in bytes
+  kind: PageKind,
   staying: List<Int>,  // by node, in bytes
   movable: Size,       // in units
   room: List<Int>,     // by node, in units, beside what's staying
@@ -50,7 +50,7 @@ pub data Divided {
   overfull: Size?,   // a node that hasn't the room for its part
 }
 
-spec fn Lot.total(self) -> Int { @staying.sum() + @movable * @unit }
+spec fn Lot.total(self) -> Int { @staying.sum() + @movable * @kind.unit() }
 
 // True if this has room for all that the job was seen to ask for, and for the peak that the kernel
 // saw, and says just how far that is above the fullest reading.
@@ -58,10 +58,11 @@ pub spec fn Footprint.is_of(self, history: History) -> Bool {
   peak = history.peak
   @now.bytes == history.settled.bytes
     and @unseen_bytes == max(history.high_water - peak.ordinary.bytes, 0)
-    and @lots.sum(lot => lot.movable * lot.unit) >= peak.moving() + @unseen_bytes
+    and @lots.sum(lot => lot.movable * lot.kind.unit()) >= peak.moving() + @unseen_bytes
     and @lots.sum(lot => lot.total()) == peak.total() + @unseen_bytes
     and history.fullest.bytes.sum() + @allowance == peak.total()
-    and @lots.sum(lot => lot.unit) == 1 + peak.huge.sum(pool => pool.unit)
+    and @lots.sum(lot => lot.kind.unit())
+      == peak.ordinary.kind.unit() + peak.huge.sum(pool => pool.kind.unit())
     and every node in 0..@now.bytes.size {
       @lots.sum(lot => lot.staying.get(node) else 0) == peak.staying(node)
     }
@@ -85,7 +86,7 @@ pub fn within(history: History, room: [Room]) -> Footprint {
   lots = [lot_of(layout, room, peak.ordinary, peak.ordinary.moving + unseen_bytes)]
     + peak.huge.map(pool => lot_of(layout, room, pool, pool.moving))
 
-  prove lots.sum(lot => lot.movable * lot.unit) == peak.moving() + unseen_bytes
+  prove lots.sum(lot => lot.movable * lot.kind.unit()) == peak.moving() + unseen_bytes
   prove lots.sum(lot => lot.total()) == peak.total() + unseen_bytes
   Footprint {
     now: Memory { bytes: snapshot.bytes, mixed: mixed_bytes(layout, snapshot, _ => true) },
@@ -116,17 +117,17 @@ fn mixed_bytes(layout: Layout, snapshot: Snapshot, counts: fn(Region) -> Bool) -
 }
 
 fn lot_of(layout: Layout, room: [Room], pool: Pool, moving: Int) -> Lot {
-  claim result.unit == pool.unit and result.staying == pool.staying
-  claim if moving % pool.unit == 0 { result.movable * result.unit == moving }
-  claim result.movable * result.unit >= moving and result.room.size == layout.nodes.size
+  claim result.kind == pool.kind and result.staying == pool.staying
+  claim if moving % pool.kind.unit() == 0 { result.movable * result.kind.unit() == moving }
+  claim result.movable * result.kind.unit() >= moving and result.room.size == layout.nodes.size
 
-  whole =
-    room.map(there => Int(if pool.unit == 1 { there.ordinary } else { there.for_huge(pool.unit) }))
+  unit = pool.kind.unit()
   Lot {
-    unit: pool.unit,
+    kind: pool.kind,
     staying: pool.staying,
-    movable: moving.ceil_div(pool.unit),
-    room: layout.all().map(node => max(whole[node] - pool.staying[node], 0) / pool.unit),
+    movable: moving.ceil_div(unit),
+    room: layout.all()
+      .map(node => max(Int(room[node].of(pool.kind)) - pool.staying[node], 0) / unit),
   }
 }
 
@@ -134,7 +135,9 @@ fn lot_of(layout: Layout, room: [Room], pool: Pool, moving: Int) -> Lot {
 fn own_room(history: History) -> List<Room> {
   layout = history.job.layout
   ordinary = ordinary_room(layout, history.fullest)
-  huge = history.peak.huge.map(pool => (pool.unit, huge_room(layout, history.fullest, pool.unit)))
+  huge = history.peak.huge.map(
+    pool => (pool.kind.unit(), huge_room(layout, history.fullest, pool.kind.unit()))
+  )
   layout.all().map(node => Room {
     ordinary: ordinary[node],
     huge: Map.of(huge, ((page_size, bytes)) => (page_size, i128(bytes[node]))),
@@ -159,7 +162,7 @@ fn ordinary_room(layout: Layout, snapshot: Snapshot) -> List<Int> {
 }
 
 fn huge_room(layout: Layout, snapshot: Snapshot, page_size: PageSize) -> List<Int> {
-  members = snapshot.regions.filter(region => demand.unit_of(region) == page_size)
+  members = snapshot.regions.filter(region => region.page_kind() == :huge(page_size))
   held = regions.bytes_by_node(members, layout.size())
   layout.all().map(node => held[node] + snapshot.spare[node].free_huge(page_size))
 }
@@ -187,7 +190,7 @@ spec fn only_moves_to(nodes: [Size], lots: [Lot], bytes: [Int]) -> Bool {
 spec fn is_even_over(nodes: [Size], lots: [Lot], bytes: [Int]) -> Bool {
   every one in nodes {
     every other in nodes {
-      moved_to(one, lots, bytes) <= moved_to(other, lots, bytes) + lots.sum(lot => lot.unit)
+      moved_to(one, lots, bytes) <= moved_to(other, lots, bytes) + lots.sum(lot => lot.kind.unit())
     }
   }
 }
@@ -204,10 +207,10 @@ pub fn Footprint.divide(self, division: Division) -> Divided {
     spec before = bytes
     moved = lot.moved(division)
     add_units(edit bytes, lot.staying, 1)
-    add_units(edit bytes, moved, lot.unit)
+    add_units(edit bytes, moved, lot.kind.unit())
     prove every node in 0..bytes.size {
       moved_to(node, @lots[..index + 1], bytes)
-        == moved_to(node, @lots[..index], before) + moved[node] * lot.unit
+        == moved_to(node, @lots[..index], before) + moved[node] * lot.kind.unit()
     }
 
     for node, amount in moved {
@@ -224,8 +227,8 @@ pub fn Footprint.rearranged(self, division: Division) -> Memory {
   for lot in @lots_now {
     moved = lot.moved(division)
     add_units(edit bytes, lot.staying, 1)
-    add_units(edit bytes, moved, lot.unit)
-    if division is :interleave(_) { add_units(edit mixed, moved, lot.unit) }
+    add_units(edit bytes, moved, lot.kind.unit())
+    if division is :interleave(_) { add_units(edit mixed, moved, lot.kind.unit()) }
   }
 
   Memory { bytes, mixed }

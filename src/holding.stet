@@ -1,7 +1,7 @@
 // What one process has on the nodes, in the parts that add up differently for several processes.
 import ./demand
 import ./history { Snapshot }
-import ./regions { ByteCount, PageSize, Region }
+import ./regions { ByteCount, PageKind, PageSize, Region }
 
 // `own` and `file` overlap where the kernel doesn't say which of a mapping's nodes have the pages
 // that the process wrote. Each has the most that it could.
@@ -11,8 +11,7 @@ pub type Part =
   | deleted     // those of `own` that are a deleted file's
   | file(Text)  // those of `ordinary` that are this cached file's
   | huge(PageSize)
-  // those of `own`, with a size of 1, or of `huge`, that another process may map too
-  | shared(PageSize)
+  | shared(PageKind)  // those of `own` or `huge` that another process may map too
 
 pub data Holding { bytes: Map<(Size, Part), ByteCount> = Map() }  // by node and part
 
@@ -34,7 +33,7 @@ fn count(snapshot: Snapshot, is_counted: fn(Region) -> Bool) -> Holding {
       bytes = if is_whole { region.bytes_on(node) } else { cached }
       if bytes == 0 { continue }
       if is_whole and region.sharers > 1 {
-        holding.add(node, :shared(demand.unit_of(region)), bytes - cached)
+        holding.add(node, :shared(region.page_kind()), bytes - cached)
       }
 
       if region.backing == :huge_pool {

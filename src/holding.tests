@@ -17,7 +17,7 @@ test "a file's mappings are added up, and written pages may be on any of their n
       ((1, :ordinary), 14 * 4096),
       ((1, :file("/mesh")), 2 * 4096),
       ((1, :own), 13 * 4096),
-      ((1, :shared(1)), 10 * 4096),
+      ((1, :shared(:ordinary)), 10 * 4096),
       ((1, :huge(2 << 20)), 2 << 20),
     ])
 }
@@ -26,7 +26,7 @@ test "what stays is what stays in a placement of that process alone" (seed: u64)
   snapshot = draw_process(seed).history().fullest
   stays = staying(snapshot).bytes
   for pool in snapshot.demand.pools() {
-    part: Part = if pool.unit == 1 { :ordinary } else { :huge(pool.unit) }
+    part: Part = if pool.kind is :huge(page_size) { :huge(page_size) } else { :ordinary }
     for node, bytes in pool.staying { expect (stays.get((node, part)) else 0) == bytes }
   }
 }

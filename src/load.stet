@@ -1,17 +1,16 @@
 // What workers bring to the node that they're bound to, and whether the node can take it.
+import ./amounts { Amounts }
 import ./family { Member }
 import ./footprint
 import ./history { History }
 import ./layout { Node }
 import ./placements
-import ./regions { PageSize }
 import ./room { Room }
 import ./tally { Tally }
 
 pub data Load {
   threads: Int = 0,  // the busy ones
-  ordinary: i128 = 0,
-  huge: Map<PageSize, i128> = Map(),
+  bytes: Amounts = Amounts {},
   // How much more of their own ordinary memory would be there, if that's all that was in the peaks
   // that the watch missed.
   missed: i128 = 0,
@@ -35,7 +34,7 @@ pub spec fn may_bind(history: History, node: Size, room: [Room]) -> Bool {
 
 pub spec fn Load.is_of(self, history: History, node: Size, room: [Room]) -> Bool {
   @threads == history.busy_threads
-    and @ordinary == moving_in(history)
+    and @bytes.ordinary == moving_in(history)
     and may_bind(history, node, room)
 }
 
@@ -50,8 +49,10 @@ pub fn by_node(worker: Member, room: [Room]) -> List<Load?> {
   unseen = footprint.of(history).unseen_bytes
   brought = Load {
     threads: history.busy_threads,
-    ordinary: history.peak.ordinary.moving + unseen,
-    huge: Map.of(history.peak.huge, pool => (pool.unit, i128(pool.moving))),
+    bytes: Amounts {
+      ordinary: history.peak.ordinary.moving + unseen,
+      huge: Map.of(history.peak.huge, pool => (pool.kind.unit(), i128(pool.moving))),
+    },
   }
 
   open = layout.all().filter(node => history.fullest.may_use_memory_of(layout, node))
@@ -62,34 +63,26 @@ pub fn by_node(worker: Member, room: [Room]) -> List<Load?> {
     // The peak may have been all its own memory, and a worker that outgrows its binding is killed.
     if history.high_water > room[node].ordinary { return none }
     if unseen * 100 <= history.high_water * missed_percent { return brought }
-    own = brought.ordinary + (worker.staying.bytes.get((node, :own)) else 0)
+    own = brought.bytes.ordinary + (worker.staying.bytes.get((node, :own)) else 0)
     Load { ..brought, missed: max(history.high_water - own, 0) }
   })
 }
 
 pub fn Load.plus(self, other: Load) -> Load {
-  var huge = @huge
-  for page_size, bytes in other.huge { huge.get_or_insert(page_size, 0) += bytes }
   Load {
     threads: @threads + other.threads,
-    ordinary: @ordinary + other.ordinary,
-    huge,
+    bytes: @bytes.plus(other.bytes),
     missed: @missed + other.missed,
   }
 }
 
 // `staying` is what the node has wherever the workers are bound.
-pub fn Load.bytes_with(self, staying: Tally) -> i128 {
-  @ordinary + @huge.values().sum() + staying.total()
-}
+pub fn Load.bytes_with(self, staying: Tally) -> Amounts { @bytes.plus(staying.amounts()) }
 
 pub fn Load.fits(self, staying: Tally, node: Node, room: Room) -> Bool {
+  needed = @bytes_with(staying)
   @threads <= node.cores
-    and @bytes_with(staying) <= node.bytes
-    and @ordinary + staying.ordinary() <= room.ordinary
-    and (@missed == 0 or @ordinary + @missed + staying.own <= room.ordinary)
-    and (@huge.keys() + staying.huge.keys()).all(page_size => {
-      (@huge.get(page_size) else 0) + (staying.huge.get(page_size) else 0)
-        <= room.for_huge(page_size)
-    })
+    and needed.total() <= node.bytes
+    and needed.fits_in(room)
+    and (@missed == 0 or @bytes.ordinary + @missed + staying.own <= room.ordinary)
 }

@@ -1,19 +1,10 @@
 // The room that a job's only worker has beside the job's other processes. As for a process that's
 // watched alone, it starts from the reading in which the worker was fullest.
+import ./amounts { Amounts }
 import ./family { Family }
 import ./holding { Holding }
-import ./regions { PageSize }
 import ./room { Room }
 import ./tally
-
-// By node, and by the size of a huge page, or 1 for ordinary memory.
-type Amounts { bytes: Map<(Size, PageSize), i128> = Map() }
-
-fn Amounts.on(self, node: Size, unit: PageSize) -> i128 { @bytes.get((node, unit)) else 0 }
-
-fn Amounts.add(edit self, node: Size, unit: PageSize, bytes: i128) {
-  @bytes.get_or_insert((node, unit), 0) += bytes
-}
 
 // `worker` is its position in the family. Returns the room by node.
 pub fn room_for(family: Family, worker: Size) -> List<Room> {
@@ -22,7 +13,7 @@ pub fn room_for(family: Family, worker: Size) -> List<Room> {
   layout = family.job.layout
   history = family.members[worker].history
   then = family.holdings_at(family.members[worker].fullest_at)
-  freed = given_back(then, worker)
+  freed = given_back(then, worker, layout.size())
   taken = most_taken(family, worker, then)
 
   var tallies = tally.by_node(layout.size())
@@ -30,27 +21,26 @@ pub fn room_for(family: Family, worker: Size) -> List<Room> {
 
   layout.all().map(node => {
     spare = history.fullest.spare[node].without(tallies[node].deleted, tallies[node].cached)
-    whole = layout.nodes[node].room_for(freed.on(node, 1), tallies[node].cached, spare)
+    whole = layout.nodes[node].room_for(freed[node].ordinary, tallies[node].cached, spare)
     Room {
-      ordinary: max(min(whole, layout.nodes[node].bytes) - taken.on(node, 1), 0),
+      ordinary: min(whole, layout.nodes[node].bytes),
       huge: Map.of(history.peak.huge, pool => {
-        reserved = spare.free_huge(pool.unit) + freed.on(node, pool.unit)
-        (pool.unit, max(reserved - taken.on(node, pool.unit), 0))
+        (pool.kind.unit(), spare.free_huge(pool.kind.unit()) + freed[node].of(pool.kind))
       }),
-    }
+    }.beyond(taken[node])
   })
 }
 
 // Returns all of the worker's own memory, and what each of the others surely has to itself.
-fn given_back(holdings: Map<Size, Holding>, worker: Size) -> Amounts {
-  var freed = Amounts {}
+fn given_back(holdings: Map<Size, Holding>, worker: Size, node_count: Size) -> List<Amounts> {
+  var freed = List.filled(node_count, Amounts {})
   for member, held in holdings {
     for (node, part), bytes in held.bytes {
       match part {
-        :ordinary => freed.add(node, 1, bytes)
-        :file(_) => freed.add(node, 1, -bytes)
-        :huge(page_size) => freed.add(node, page_size, bytes)
-        :shared(unit) if member != worker => freed.add(node, unit, -bytes)
+        :ordinary => freed[node].add(:ordinary, bytes)
+        :file(_) => freed[node].add(:ordinary, -bytes)
+        :huge(page_size) => freed[node].add(:huge(page_size), bytes)
+        :shared(kind) if member != worker => freed[node].add(kind, -bytes)
         :shared(_) | :own | :deleted => {}
       }
     }
@@ -61,10 +51,11 @@ fn given_back(holdings: Map<Size, Holding>, worker: Size) -> Amounts {
 
 // Returns the most that the others had from the worker's first reading to its last. A file that the
 // worker maps is in its own sizes already.
-fn most_taken(family: Family, worker: Size, then: Map<Size, Holding>) -> Amounts {
-  claim every _, bytes in result.bytes { bytes >= 0 }
+fn most_taken(family: Family, worker: Size, then: Map<Size, Holding>) -> List<Amounts> {
+  claim every taken in result { taken.ordinary >= 0 }
 
-  var own = tally.by_node(family.job.layout.size()), most = Amounts {}
+  node_count = family.job.layout.size()
+  var own = tally.by_node(node_count), most = List.filled(node_count, Amounts {})
   tally.add(edit own, family.members[worker].staying)
 
   family.each_reading_during(worker, (present, holdings) => {
@@ -73,13 +64,10 @@ fn most_taken(family: Family, worker: Size, then: Map<Size, Holding>) -> Amounts
       if member != worker { tally.add(edit tallies, holdings[member]) }
     }
 
-    kept = still_shared(then, worker, present, holdings)
+    kept = still_shared(then, worker, present, holdings, node_count)
     for node, all in tallies {
-      var more = all.huge.map((unit, bytes) => (unit, bytes - (own[node].huge.get(unit) else 0)))
-      more.push((1, all.ordinary() - own[node].ordinary()))
-      for (unit, bytes) in more {
-        most.bytes[(node, unit)] = max(most.on(node, unit), bytes - max(kept.on(node, unit), 0))
-      }
+      more = all.amounts().beyond(own[node].amounts())
+      most[node].raise_to(more.beyond(kept[node]))
     }
   })
 
@@ -93,20 +81,25 @@ fn still_shared(
   worker: Size,
   present: Set<Size>,
   holdings: [Holding],
-) -> Amounts {
-  var kept = Amounts {}
+  node_count: Size,
+) -> List<Amounts> {
+  var kept = List.filled(node_count, Amounts {}), let_go = List.filled(node_count, Amounts {})
   for member, held in then {
     for key, bytes in held.bytes {
-      (node, :shared(unit)) = key else continue
+      (node, :shared(kind)) = key else continue
       left = if present.has(member) {
         min(holdings[member].bytes.get(key) else 0, bytes)
       } else {
         0
       }
 
-      kept.add(node, unit, if member == worker { left - bytes } else { left })
+      if member == worker {
+        let_go[node].add(kind, bytes - left)
+      } else {
+        kept[node].add(kind, left)
+      }
     }
   }
 
-  kept
+  List.filled_by(node_count, node => kept[node].beyond(let_go[node]))
 }

@@ -176,4 +176,4 @@ fn Stage.takes(self, family: Family, node: Size, more: Load) -> Bool {
   @loads[node].plus(more).fits(@staying[node], family.job.layout.nodes[node], family.room[node])
 }
 
-fn Stage.bytes_on(self, node: Size) -> i128 { @loads[node].bytes_with(@staying[node]) }
+fn Stage.bytes_on(self, node: Size) -> i128 { @loads[node].bytes_with(@staying[node]).total() }

@@ -37,6 +37,17 @@ pub type Backing =
   // a file's pages, which stay where they were first read, from one launch to the next
   | file_cache
 
+// Pages of one kind compete for the same room. A node reserves a pool for each size of huge page.
+pub type PageKind = ordinary | huge(PageSize)
+
+// Returns the bytes that can't be split between nodes.
+pub fn PageKind.unit(self) -> PageSize {
+  match self {
+    :ordinary => 1
+    :huge(page_size) => page_size
+  }
+}
+
 pub data Region {
   address: Text,
   label: Text,
@@ -69,6 +80,10 @@ pub fn Region.bytes(self) -> Int {
   claim result == @pages.sum() * @page_size
 
   @pages.sum(count => Int(count)) * @page_size
+}
+
+pub fn Region.page_kind(self) -> PageKind {
+  if @backing == :huge_pool { :huge(@page_size) } else { :ordinary }
 }
 
 // Only this memory can be a mistake, or evidence of one.

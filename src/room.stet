@@ -1,12 +1,11 @@
 // The room that a job of many processes would have on a node at its next launch.
+import ./amounts { Amounts }
 import ./history { Snapshot }
 import ./layout { Layout, Spare }
 import ./regions { PageSize }
 import ./tally { Tally }
 
-pub data Room { ordinary: i128, huge: Map<PageSize, i128> }
-
-pub fn Room.for_huge(self, page_size: PageSize) -> i128 { @huge.get(page_size) else 0 }
+pub type Room = Amounts
 
 // Returns the room by node, given one reading's processes and what they add up to.
 pub fn of(

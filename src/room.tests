@@ -51,7 +51,7 @@ test "huge pages are given back to their own pool" {
   huge_pools = [HugePool { page_size: gib, bytes: 9 * gib, free: gib }]
   seen = taken(0, [("huge mapmax=2", 4), ("huge", 3)], Spare { ..spare(10), huge_pools })
   room = follow_tree(one, [seen]).room[0]
-  expect (room.ordinary, room.for_huge(gib), room.for_huge(2 << 20)) == (8 * gib, 6 * gib, 0)
+  expect (room.ordinary, room.of(:huge(gib)), room.of(:huge(2 << 20))) == (8 * gib, 6 * gib, 0)
 }
 
 test "room is that of the last reading in which the whole job was fullest" {

@@ -1,5 +1,6 @@
 // What several processes have on one node. The readings can't say which pages they share, so only
 // a cached file is taken to be shared. There may be any number of them, so the sums are wide.
+import ./amounts { Amounts }
 import ./holding { Holding, Part }
 import ./regions { ByteCount, PageSize }
 
@@ -7,7 +8,7 @@ pub type Tally {
   pub readonly own: i128 = 0,
   pub readonly cached: i128 = 0,
   pub readonly deleted: i128 = 0,
-  pub readonly huge: Map<PageSize, i128> = Map(),
+  huge: Map<PageSize, i128> = Map(),
   files: Map<Text, Int> = Map(),  // the most that any one process has
   unshared: i128 = 0,             // the ordinary memory, if no file were shared
 }
@@ -35,8 +36,8 @@ fn Tally.add(edit self, part: Part, bytes: ByteCount) {
   }
 }
 
-// Neither count is ever too low, but either can be too high: one by a shared file, and the other by
-// parts that overlap, or that a process had at different times.
-pub fn Tally.ordinary(self) -> i128 { min(@unshared, @own + @cached) }
-
-pub fn Tally.total(self) -> i128 { @ordinary() + @huge.values().sum() }
+// Neither count of the ordinary memory is ever too low, but either can be too high: one by a shared
+// file, and the other by parts that overlap, or that a process had at different times.
+pub fn Tally.amounts(self) -> Amounts {
+  Amounts { ordinary: min(@unshared, @own + @cached), huge: @huge }
+}

@@ -8,7 +8,7 @@ fn pages_of(processes: [List<Text>]) -> i128 {
     add(edit tallies, holding.of(watch(two_nodes, numa_maps, [[]]).fullest))
   }
 
-  tallies[0].total() / 4096
+  tallies[0].amounts().total() / 4096
 }
 
 test "a cached file counts once, at the most that any one process has on the node" {

@@ -31,7 +31,7 @@ spec fn workers_in(present: [Presence], workers: [Size]) -> [Size] {
 spec fn Stage.carries(self, family: Family, bindings: [Binding]) -> Bool {
   @loads.size == family.job.layout.nodes.size and every node, brought in @loads {
     brought.threads == threads_on(node, family, bindings, @workers)
-      and brought.ordinary == moved_to(node, family, bindings, @workers)
+      and brought.bytes.ordinary == moved_to(node, family, bindings, @workers)
   }
 }
 
@@ -46,8 +46,8 @@ spec fn Stage.follows(self, before: Stage, binding: Binding, brought: Load) -> B
   @workers == before.workers and @loads.size == before.loads.size and every node, now in @loads {
     is_added = node == binding.node and @workers.has(binding.member)
     now.threads == before.loads[node].threads + (if is_added { brought.threads } else { 0 })
-      and now.ordinary
-        == before.loads[node].ordinary + (if is_added { brought.ordinary } else { 0 })
+      and now.bytes.ordinary
+        == before.loads[node].bytes.ordinary + (if is_added { brought.bytes.ordinary } else { 0 })
   }
 }
 
