@@ -88,7 +88,7 @@ fn had_no_room(history: History, node: Size, work: [Int], region: Region) -> Boo
     if not history.settled.may_use_memory_of(layout, other) { return true }
     if not is_full(history, other, region) { return false }
 
-    is_cached = history.settled.spare_on(other).file_cache * 100
+    is_cached = history.settled.file_cache_on(other) * 100
         > layout.nodes[other].bytes * full_percent
       and region.backing is not :huge_pool
 

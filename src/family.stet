@@ -81,7 +81,7 @@ pub fn Family.add(edit self, take reading: TreeReading) {
   total = tallies.sum(on_node => on_node.amounts().total())
   if total >= @fullest_bytes {
     @fullest_bytes = total
-    @room = room.of(@job.layout, spare, snapshots, tallies)
+    @room = room.of_plan(@job.layout, spare, snapshots, tallies)
   }
 }
 

@@ -4,7 +4,7 @@ import ./demand { Pool }
 import ./distance { Memory }
 import ./history { History, Snapshot }
 import ./layout { Layout }
-import ./regions { PageKind, PageSize, Policy, Region }
+import ./regions { PageKind, Policy, Region }
 import ./room { Room }
 
 // A pool, and the room for it. Counting in units keeps a huge page from being split between nodes.
@@ -23,8 +23,8 @@ pub type Footprint {
   // The rest of the room beyond the fullest reading, for what's counted in two places, and for what
   // the job had at other times.
   pub readonly allowance: Int,
-  // By node, all the room for ordinary pages, including what's taken by those that stay.
-  pub readonly whole_room: List<Int>,
+  // By node, all the room, including what's taken by the pages that stay.
+  pub readonly whole_room: List<Room>,
   lots: List<Lot>,      // all that needs room
   lots_now: List<Lot>,  // just what's in `now`, with nothing counted twice
   fixed_mixed: List<Int>,
@@ -71,7 +71,7 @@ pub spec fn Footprint.is_of(self, history: History) -> Bool {
 pub fn of(history: History) -> Footprint {
   claim result.is_of(history)
 
-  within(history, own_room(history))
+  within(history, room.of_process(history.job.layout, history.fullest))
 }
 
 // `room` is by node.
@@ -82,7 +82,7 @@ pub fn within(history: History, room: [Room]) -> Footprint {
   snapshot = history.settled
   peak = history.peak
 
-  unseen_bytes = Size(max(history.high_water - peak.ordinary.bytes, 0))
+  unseen_bytes = history.unseen_bytes()
   lots = [lot_of(layout, room, peak.ordinary, peak.ordinary.moving + unseen_bytes)]
     + peak.huge.map(pool => lot_of(layout, room, pool, pool.moving))
 
@@ -93,7 +93,7 @@ pub fn within(history: History, room: [Room]) -> Footprint {
     launch_policy: snapshot.launch_policy,
     unseen_bytes,
     allowance: peak.bytes_needed() - history.fullest.bytes.sum(),
-    whole_room: room.map(there => Int(there.ordinary)),
+    whole_room: room,
     lots,
     lots_now: snapshot.demand.pools()
       .map(pool => lot_of(layout, room, pool, pool.bytes - pool.staying.sum())),
@@ -129,42 +129,6 @@ fn lot_of(layout: Layout, room: [Room], pool: Pool, moving: Int) -> Lot {
     room: layout.all()
       .map(node => max(Int(room[node].of(pool.kind)) - pool.staying[node], 0) / unit),
   }
-}
-
-// Returns the room by node for a process that has no others to allow for.
-fn own_room(history: History) -> List<Room> {
-  layout = history.job.layout
-  ordinary = ordinary_room(layout, history.fullest)
-  huge = history.peak.huge.map(
-    pool => (pool.kind.unit(), huge_room(layout, history.fullest, pool.kind.unit()))
-  )
-  layout.all().map(node => Room {
-    ordinary: ordinary[node],
-    huge: Map.of(huge, ((page_size, bytes)) => (page_size, i128(bytes[node]))),
-  })
-}
-
-fn ordinary_room(layout: Layout, snapshot: Snapshot) -> List<Int> {
-  var held = List.filled(layout.size(), 0), cached = List.filled(layout.size(), 0)
-  for region in snapshot.regions {
-    if region.backing == :huge_pool { continue }
-    for node in 0..layout.size() {
-      held[node] += region.bytes_on(node)
-      cached[node] += region.cached_on(node)
-    }
-  }
-
-  layout.all().map(node => {
-    Int(
-      layout.nodes[node].room_for(held[node] - cached[node], cached[node], snapshot.spare_on(node))
-    )
-  })
-}
-
-fn huge_room(layout: Layout, snapshot: Snapshot, page_size: PageSize) -> List<Int> {
-  members = snapshot.regions.filter(region => region.page_kind() == :huge(page_size))
-  held = regions.bytes_by_node(members, layout.size())
-  layout.all().map(node => held[node] + snapshot.spare[node].free_huge(page_size))
 }
 
 // True if `bytes` has all of the job, and is what each node would have after this division.

@@ -174,6 +174,9 @@ pub fn History.shown(self) -> [Point] { @timeline.last_items(@window.readings) }
 // True if none of the process's readings is before the window.
 pub fn History.is_whole(self) -> Bool { @window.readings == @timeline.size }
 
+// Returns how far the kernel's record of the peak is above anything that the watch saw.
+pub fn History.unseen_bytes(self) -> Size { Size(max(@high_water - @peak.ordinary.bytes, 0)) }
+
 // Returns the CPU time that was used on each node during the window.
 pub fn History.ticks(self) -> List<Int> {
   @job.layout.all().map(node => @timeline.sum(point => point.ticks[node]))
@@ -196,12 +199,13 @@ pub fn Track.may_run_on(self, layout: Layout, node: Size) -> Bool {
   @allowed_cpus.overlaps(layout.nodes[node].cpus)
 }
 
-// Returns what the node has to spare, apart from this process's deleted files.
-pub fn Snapshot.spare_on(self, node: Size) -> Spare {
-  @spare[node].without(
-    deleted: @regions.sum(region => region.deleted_on(node)),
-    cached: @regions.sum(region => region.cached_on(node)),
-  )
+pub fn Snapshot.cached_on(self, node: Size) -> Int {
+  @regions.sum(region => region.cached_on(node))
+}
+
+// Returns all of the node's cached files, apart from this process's deleted ones.
+pub fn Snapshot.file_cache_on(self, node: Size) -> ByteCount {
+  @spare[node].cache_without(@regions.sum(region => region.deleted_on(node)), @cached_on(node))
 }
 
 pub fn Snapshot.may_use_memory_of(self, layout: Layout, node: Size) -> Bool {

@@ -69,21 +69,8 @@ pub data Spare {
 
 // A job's deleted files count as its own memory, so this takes them out of the cache. Those in a
 // tmpfs were never in it, but nothing says which they are. The job's `cached` files surely are.
-pub fn Spare.without(self, deleted: i128, cached: i128) -> Spare {
-  Spare { ..self, file_cache: ByteCount(max(@file_cache - deleted, min(@file_cache, cached))) }
-}
-
-pub fn Spare.free_huge(self, page_size: PageSize) -> ByteCount {
-  @huge_pools.first_where(pool => pool.page_size == page_size)?.free else 0
-}
-
-// The kernel needs some of each node for itself, and for the job's page tables.
-const reserved_percent = 2
-
-// Returns the node's room for the ordinary pages of a job that has this much there now. This run
-// will have ended by the next launch, so that's room too. Its cached files are already in `spare`.
-pub fn Node.room_for(self, own: i128, cached: i128, spare: Spare) -> i128 {
-  own + max(cached, spare.free + spare.file_cache - @bytes * reserved_percent / 100)
+pub fn Spare.cache_without(self, deleted: i128, cached: i128) -> ByteCount {
+  ByteCount(max(@file_cache - deleted, min(@file_cache, cached)))
 }
 
 pub fn parse_distances(text: Str) -> List<Distance>? {

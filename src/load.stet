@@ -1,7 +1,6 @@
 // What workers bring to the node that they're bound to, and whether the node can take it.
 import ./amounts { Amounts }
 import ./family { Member }
-import ./footprint
 import ./history { History }
 import ./layout { Node }
 import ./placements
@@ -46,7 +45,7 @@ pub fn by_node(worker: Member, room: [Room]) -> List<Load?> {
 
   history = worker.history
   layout = history.job.layout
-  unseen = footprint.of(history).unseen_bytes
+  unseen = history.unseen_bytes()
   brought = Load {
     threads: history.busy_threads,
     bytes: Amounts {

@@ -13,40 +13,9 @@ pub fn room_for(family: Family, worker: Size) -> List<Room> {
   layout = family.job.layout
   history = family.members[worker].history
   then = family.holdings_at(family.members[worker].fullest_at)
-  freed = given_back(then, worker, layout.size())
+  whole = room.of_lone_worker(layout, history.fullest.spare, then, worker)
   taken = most_taken(family, worker, then)
-
-  var tallies = tally.by_node(layout.size())
-  for _, held in then { tally.add(edit tallies, held) }
-
-  layout.all().map(node => {
-    spare = history.fullest.spare[node].without(tallies[node].deleted, tallies[node].cached)
-    whole = layout.nodes[node].room_for(freed[node].ordinary, tallies[node].cached, spare)
-    Room {
-      ordinary: min(whole, layout.nodes[node].bytes),
-      huge: Map.of(history.peak.huge, pool => {
-        (pool.kind.unit(), spare.free_huge(pool.kind.unit()) + freed[node].of(pool.kind))
-      }),
-    }.beyond(taken[node])
-  })
-}
-
-// Returns all of the worker's own memory, and what each of the others surely has to itself.
-fn given_back(holdings: Map<Size, Holding>, worker: Size, node_count: Size) -> List<Amounts> {
-  var freed = List.filled(node_count, Amounts {})
-  for member, held in holdings {
-    for (node, part), bytes in held.bytes {
-      match part {
-        :ordinary => freed[node].add(:ordinary, bytes)
-        :file(_) => freed[node].add(:ordinary, -bytes)
-        :huge(page_size) => freed[node].add(:huge(page_size), bytes)
-        :shared(kind) if member != worker => freed[node].add(kind, -bytes)
-        :shared(_) | :own | :deleted => {}
-      }
-    }
-  }
-
-  freed
+  layout.all().map(node => whole[node].beyond(taken[node]))
 }
 
 // Returns the most that the others had from the worker's first reading to its last. A file that the

@@ -3,6 +3,7 @@ import ./distance { Estimate, Team }
 import ./footprint { Division, Footprint, has_no_repeats }
 import ./history { History }
 import ./layout { Layout }
+import ./room
 
 // Of two that are equally good, the earlier kind is preferred.
 pub type Kind =
@@ -214,12 +215,11 @@ fn Planner.lack_of_cores(self, nodes: [Size]) -> Obstacle? {
 }
 
 // The peak may have been all the job's own memory, and a job that outgrows its binding is killed.
-// Readings that don't agree with each other can show more room on a node than it holds.
 fn Planner.lack_of_room_for_peak(self, division: Division) -> Obstacle? {
   :fill([node]) = division else return none
-  room = min(@footprint.whole_room[node], @layout.nodes[node].bytes)
+  most = room.capped(@footprint.whole_room[node], @layout.nodes[node]).ordinary
   has_choice = @layout.all().any(other => other != node and @has_memory(other))
-  if has_choice and @history.high_water > room { :no_room(node) } else { none }
+  if has_choice and @history.high_water > most { :no_room(node) } else { none }
 }
 
 // The readings can show more on a node than it holds, as when the same pages are mapped twice.

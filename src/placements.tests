@@ -116,3 +116,12 @@ test "the peak doesn't rule out the only node that the job may use" {
 test "too few cores are named before too little room, for a peak as for any memory" {
   expect after_peak(12 * gib, 8 * gib, threads: 5)[0] == "one_node [0] [6, 6] too_few_cores(4)"
 }
+
+test "a process's room isn't capped, so overflowing can be refused for the node's size" {
+  spare = [Spare { free: 10 * gib, file_cache: 0 }, Spare { free: 6 * gib, file_cache: 0 }]
+  history = follow(two_nodes, List.filled_by(2, at => {
+    Reading { ..reading(two_nodes, at, [thread(1, 0, at * 100)], [region([10, 10])]), spare }
+  }))
+
+  expect alternatives(history)[0] == "overflow [0] [19, 0] no_room(0)"
+}

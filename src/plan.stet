@@ -2,7 +2,6 @@
 part proofs/plan
 
 import ./family { Family, Member, Presence }
-import ./footprint
 import ./holding { Holding }
 import ./load { Load }
 import ./placements
@@ -98,7 +97,7 @@ pub fn of(family: Family, workers: [Size]) -> Outcome {
 // The least goes first.
 fn priority(worker: Member) -> (Int, Int) {
   history = worker.history
-  bytes = history.peak.bytes_needed() + footprint.of(history).unseen_bytes
+  bytes = history.peak.bytes_needed() + history.unseen_bytes()
   (-placements.needed_cores(history), -bytes)
 }
 

@@ -7,7 +7,6 @@ import ./regions { ByteCount, PageSize }
 pub type Tally {
   pub readonly own: i128 = 0,
   pub readonly cached: i128 = 0,
-  pub readonly deleted: i128 = 0,
   huge: Map<PageSize, i128> = Map(),
   files: Map<Text, Int> = Map(),  // the most that any one process has
   unshared: i128 = 0,             // the ordinary memory, if no file were shared
@@ -25,9 +24,8 @@ fn Tally.add(edit self, part: Part, bytes: ByteCount) {
   match part {
     :ordinary => @unshared += bytes
     :own => @own += bytes
-    :deleted => @deleted += bytes
     :huge(page_size) => @huge.get_or_insert(page_size, 0) += bytes
-    :shared(_) => {}
+    :deleted | :shared(_) => {}
     :file(path) => {
       edit most = @files.get_or_insert(path, 0)
       @cached += max(bytes - most, 0)
