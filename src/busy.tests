@@ -34,7 +34,7 @@ fn busy_in(teams: [Team], ticks: Int, edit rng: random.Rng) -> Size {
     })
   }
 
-  watch_tree(server, taken.size, second => [taken[second]]).members[0].history.busy_threads
+  watch_tree(server, taken.size, second => [taken[second]]).members[0].history.busy.most()
 }
 
 fn draw_team(edit rng: random.Rng, size: Size) -> Team {
@@ -72,10 +72,7 @@ fn count_busy(ticks: [Int]) -> Size {
   count(ticks.map(used => Effort { used, before: used, is_running: true }))
 }
 
-fn count(efforts: [Effort]) -> Size {
-  var busy = Busy()
-  busy.add(efforts, 0, 1000)
-}
+fn count(efforts: [Effort]) -> Size { counts(efforts, 0, 1000).sharing_work() }
 
 test "helpers only need cores when they add up" {
   expect count_busy([]) == 0
@@ -100,7 +97,7 @@ fn most_in(intervals: [List<Size>], elapsed_ms: Size) -> Size {
   var busy = Busy()
   for ticks in intervals {
     efforts = ticks.map(used => Effort { used, before: none, is_running: false })
-    _ = busy.add(efforts, ticks.sum(), elapsed_ms)
+    busy.add(counts(efforts, ticks.sum(), elapsed_ms))
   }
 
   busy.most()

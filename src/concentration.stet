@@ -102,7 +102,7 @@ fn had_no_room(history: History, node: Size, work: [Int], region: Region) -> Boo
 // any are, though all of them may run there, then the scheduler has probably moved them.
 fn was_left_behind(history: History, node: Size, piled_bytes: Int) -> Bool {
   work = wandering.work_by_home(history)
-  saw_startup = history.solo_growth[node] * 2 >= piled_bytes and history.busy_threads > 1
+  saw_startup = history.solo_growth[node] * 2 >= piled_bytes and history.busy.most() > 1
 
   not saw_startup
     and percent(work[node], work.sum()) < negligible_percent

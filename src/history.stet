@@ -66,13 +66,11 @@ pub type History {
   pub readonly high_water: ByteCount = 0,
   // The most of everything that any reading asked for, which the next launch needs room for.
   pub readonly peak: Demand,
-  // The most threads that were busy between two readings.
-  pub readonly busy_threads: Size = 0,
+  pub readonly busy: Busy = Busy(),
   // By node, the first-touch memory of the settled reading that appeared while just one thread ran.
   pub readonly solo_growth: List<Int>,
   last_growth: List<Int>,   // the same, at the last reading
   last_touched: List<Int>,  // by node, the first-touch memory at the last reading
-  busy: Busy = Busy(),
   interleavings: Interleavings = Interleavings(),
   last_seen: Map<(Id, Ticks), LastSeen> = Map(),
   total_ticks: Ticks = 0,  // all that's in the tracks, or that threads used before the window
@@ -250,14 +248,14 @@ fn History.record(edit self, reading: Reading, snapshot: Frozen<Snapshot>) {
   }
 
   elapsed_ms = reading.after_ms - (@timeline.last()?.after_ms else 0)
-  at_once = @busy.add(seen.map(sighting => sighting.effort), job_used, elapsed_ms)
-  @busy_threads = @busy.most()
+  counts = busy.counts(seen.map(sighting => sighting.effort), job_used, elapsed_ms)
+  @busy.add(counts)
   @follow_growth(snapshot, is_solo)
   @interleavings.note(reading.numa_maps)
   @peak = @peak.raised_to(snapshot.demand)
   if @peak.bytes_needed() > regions.max_bytes { fail regions.Problem.too_large }
 
-  if is_in_window { @settle(snapshot, ticks.sum(), at_once) }
+  if is_in_window { @settle(snapshot, ticks.sum(), counts.sharing_work()) }
   if snapshot.bytes.sum() >= @fullest.bytes.sum() { @fullest = snapshot }
   @high_water = max(@high_water, reading.high_water)
   @timeline.push(Point { after_ms: reading.after_ms, bytes: snapshot.bytes, ticks })

@@ -13,7 +13,7 @@ test "CPU time counts on the node where the thread is seen" {
   history = watch(two_nodes, [], [[0, 4], [0, 4], [5, 4], [6, 4]])
   expect history.ticks() == [100, 500]
   expect history.tracks.map(track => (track.home, track.ticks)) == [(0, [100, 200]), (1, [0, 300])]
-  expect history.watched_ms() == 3000 and history.busy_threads == 2
+  expect history.watched_ms() == 3000 and history.busy.most() == 2
 }
 
 test "time from before the watch doesn't count, but all of a new thread's does" {
@@ -69,7 +69,7 @@ test "new threads share the time of those that came and went, even at earlier re
   ])
 
   expect history.tracks.map(track => track.ticks) == [[20, 0], [201, 0], [0, 199]]
-  expect history.ticks() == [221, 199] and history.busy_threads == 2
+  expect history.ticks() == [221, 199] and history.busy.most() == 2
 }
 
 test "a thread isn't alone if others ran, seen or not" {
@@ -152,7 +152,7 @@ test "work, busy threads and homes count from the window's first reading" {
   history = follow_threads(sightings, from_ms: each(1001, 2000))
   expect history.tracks.map(track => (track.home, track.ticks)) == [(1, [0, 10]), (1, [0, 20])]
   expect history.shown().map(point => point.ticks) == [[0, 0], [0, 30]]
-  expect history.ticks() == [0, 30] and history.busy_threads == 2
+  expect history.ticks() == [0, 30] and history.busy.most() == 2
 }
 
 test "a thread that the window's first reading missed brings no earlier work into it" {
@@ -177,7 +177,7 @@ test "nor do threads that came and went unseen, even if that reading lacks the j
   ]
 
   history = follow_whole(steps, from_ms: 2000)
-  expect history.ticks() == [10, shared] and history.busy_threads == busy
+  expect history.ticks() == [10, shared] and history.busy.most() == busy
 }
 
 test "growth and the settled reading are the window's, but the fullest is the whole watch's" {

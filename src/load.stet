@@ -32,7 +32,7 @@ pub spec fn may_bind(history: History, node: Size, room: [Room]) -> Bool {
 }
 
 pub spec fn Load.is_of(self, history: History, node: Size, room: [Room]) -> Bool {
-  @threads == history.busy_threads
+  @threads == history.busy.most()
     and @bytes.ordinary == moving_in(history)
     and may_bind(history, node, room)
 }
@@ -47,7 +47,7 @@ pub fn by_node(worker: Member, room: [Room]) -> List<Load?> {
   layout = history.job.layout
   unseen = history.unseen_bytes()
   brought = Load {
-    threads: history.busy_threads,
+    threads: history.busy.most(),
     bytes: Amounts {
       ordinary: history.peak.ordinary.moving + unseen,
       huge: Map.of(history.peak.huge, pool => (pool.kind.unit(), i128(pool.moving))),

@@ -7,7 +7,7 @@ const listed_regions = 5
 
 pub fn text(history: History) -> Text {
   span = wording.span(history.window)
-  busy = history.busy_threads.with_noun("busy thread", "busy threads")
+  busy = history.busy.most().with_noun("busy thread", "busy threads")
   title = "{history.job.name} (pid {history.job.pid}): {span}, with up to {busy}"
   paragraph(title, indent: "") + node_table(history) + region_table(history)
 }

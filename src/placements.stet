@@ -79,7 +79,7 @@ pub fn needed_cores(history: History) -> Int {
     history.tracks.any(track => track.ticks[node] > 0 or track.may_run_on(layout, node))
   })
 
-  min(history.busy_threads, cores_of(layout, allowed))
+  min(history.busy.most(), cores_of(layout, allowed))
 }
 
 pub fn Planner.as_now(self) -> Placement { @keep_memory(:as_now, @observed_teams()) }

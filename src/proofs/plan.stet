@@ -4,7 +4,7 @@ part of plan
 // The busy threads that these bindings send to the node, of the processes that are there together.
 spec fn threads_on(node: Int, family: Family, bindings: [Binding], together: [Size]) -> Int {
   bindings.sum(binding => if binding.node == node and together.has(binding.member) {
-    family.members.get(binding.member)?.history.busy_threads else 0
+    family.members.get(binding.member)?.history.busy.most() else 0
   } else {
     0
   })
