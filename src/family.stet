@@ -1,10 +1,11 @@
 // Follows a job of many processes from one reading to the next, with a history for each.
-import ./history { History, Problem, Snapshot }
+import ./history { History }
 import ./holding { Holding }
 import ./ids { Id }
 import ./layout { Spare }
-import ./readings { Job, ProcessReading, TreeReading }
+import ./readings { Job, Problem, ProcessReading, TreeReading }
 import ./room { Room }
+import ./snapshot { Snapshot }
 import ./tally
 import ./threads { Ticks }
 import ./window { Window }

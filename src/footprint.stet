@@ -2,10 +2,11 @@
 // other.
 import ./demand { Pool }
 import ./distance { Memory }
-import ./history { History, Snapshot }
+import ./history { History }
 import ./layout { Layout }
 import ./regions { PageKind, Policy, Region }
 import ./room { Room }
+import ./snapshot { Snapshot }
 
 // A pool, and the room for it. Counting in units keeps a huge page from being split between nodes.
 data Lot {

@@ -8,24 +8,12 @@ import ./busy { Busy, Effort }
 import ./demand { Demand }
 import ./ids { Id, IdSet }
 import ./interleaving { Interleavings }
-import ./layout { Layout, Spare }
-import ./readings { Job, Reading }
-import ./regions { ByteCount, Policy, Region }
+import ./layout { Layout }
+import ./readings { Job, Problem, Reading }
+import ./regions { ByteCount, Region }
+import ./snapshot { Snapshot }
 import ./threads { Thread, Ticks, rounding_ticks }
 import ./window { Window }
-
-// The job's memory at one reading.
-pub type Snapshot {
-  pub readonly regions: List<Region>,
-  pub readonly bytes: List<Int>,    // by node
-  pub readonly spare: List<Spare>,  // by node
-  pub readonly allowed_nodes: IdSet?,
-  pub readonly launch_policy: Policy,
-  pub readonly demand: Demand,
-}
-  claim every node, amount in @bytes { amount == regions.total_on(@regions, node) }
-  claim @bytes.sum() == regions.total_bytes(@regions)
-  claim @demand.has_nodes(@bytes.size) and @demand.is_of(@regions, @launch_policy)
 
 // One reading's totals by node. The ticks are those used in the window since the reading before.
 pub data Point { after_ms: Size, bytes: List<Int>, ticks: List<Int> }
@@ -94,15 +82,6 @@ pub spec fn Point.counts(self, found: [Region]) -> Bool {
     and every node, amount in @bytes { amount == regions.total_on(found, node) }
 }
 
-pub table Problem | message: Str {
-  wrong_nodes     | "the reading's nodes aren't the layout's"
-  out_of_order    | "the reading is earlier than the one before it"
-  unknown_cpu     | "a thread ran on a CPU that isn't in the layout"
-  too_many_ticks  | "the threads used an impossible amount of CPU time"
-  no_process      | "the reading has no process"
-  repeated_pid    | "the reading has two processes with one pid"
-}
-
 // A stretch ends when the memory has grown or shrunk by more than this.
 const stretch_percent = 10
 
@@ -116,7 +95,7 @@ pub fn History.new(take job: Job, first: Reading, from_ms: Size = 0) -> History 
       and result.peak.has_room_for(found, regions.launch_policy(first.numa_maps))
   }
 
-  snapshot = snapshot_of(job.layout, first, Interleavings())
+  snapshot = snapshot.of(job.layout, first, Interleavings())
   zeros = List.filled(job.layout.size(), 0)
   var history = History {
     job,
@@ -156,7 +135,7 @@ pub fn History.add(edit self, reading: Reading) -> ignorable Frozen<Snapshot> {
   claim if succeeds { @peak.covers(old @peak) }
 
   if reading.after_ms < @watched_ms() { fail Problem.out_of_order }
-  snapshot = snapshot_of(@job.layout, reading, @interleavings)
+  snapshot = snapshot.of(@job.layout, reading, @interleavings)
   @record(reading, snapshot)
   snapshot
 }
@@ -195,35 +174,6 @@ pub fn Track.total(self) -> Int { @ticks.sum() }
 
 pub fn Track.may_run_on(self, layout: Layout, node: Size) -> Bool {
   @allowed_cpus.overlaps(layout.nodes[node].cpus)
-}
-
-pub fn Snapshot.cached_on(self, node: Size) -> Int {
-  @regions.sum(region => region.cached_on(node))
-}
-
-// Returns all of the node's cached files, apart from this process's deleted ones.
-pub fn Snapshot.file_cache_on(self, node: Size) -> ByteCount {
-  @spare[node].cache_without(@regions.sum(region => region.deleted_on(node)), @cached_on(node))
-}
-
-pub fn Snapshot.may_use_memory_of(self, layout: Layout, node: Size) -> Bool {
-  layout.nodes[node].bytes > 0 and (@allowed_nodes?.has(layout.nodes[node].id) else true)
-}
-
-fn snapshot_of(layout: Layout, reading: Reading, earlier: Interleavings) -> Frozen<Snapshot> {
-  if reading.spare.size != layout.size() { fail Problem.wrong_nodes }
-  node_ids = layout.node_ids()
-  found = earlier.restored(regions.parse(reading.numa_maps, node_ids), node_ids)
-  bytes = regions.bytes_by_node(found, layout.size())
-  launch_policy = regions.launch_policy(reading.numa_maps)
-  Frozen.of(Snapshot {
-    launch_policy,
-    demand: demand.of(found, launch_policy, layout.size()),
-    regions: found,
-    bytes,
-    spare: reading.spare,
-    allowed_nodes: reading.allowed_nodes,
-  })
 }
 
 fn History.record(edit self, reading: Reading, snapshot: Frozen<Snapshot>) {

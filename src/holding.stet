@@ -1,7 +1,7 @@
 // What one process has on the nodes, in the parts that add up differently for several processes.
 import ./demand
-import ./history { Snapshot }
 import ./regions { ByteCount, PageKind, PageSize, Region }
+import ./snapshot { Snapshot }
 
 // `own` and `file` overlap where the kernel doesn't say which of a mapping's nodes have the pages
 // that the process wrote. Each has the most that it could.

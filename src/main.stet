@@ -1,9 +1,9 @@
 import cli
 import io
 import system
-import ./history
 import ./ids { Id }
 import ./kernel
+import ./readings
 import ./regions
 import ./report
 import ./saved
@@ -68,7 +68,7 @@ fn report_live(pid: Id, options: WatchOptions) -> u8 {
       watch.NotRunning(_) => complain("no process {pid} is running with memory of its own")
       kernel.Unexpected(unexpected) => complain("can't make sense of {unexpected.file}")
       io.Error(error) => complain("{error}")
-      history.Problem(problem) => complain(problem.message)
+      readings.Problem(problem) => complain(problem.message)
       regions.Problem(problem) => complain(problem.message)
     }
   }

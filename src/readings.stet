@@ -62,3 +62,13 @@ pub fn parse_job(line: [u8]) -> Job { json.decode<Job>(line) }
 pub fn parse_reading(line: [u8]) -> Reading { json.decode<Reading>(line) }
 
 pub fn parse_tree_reading(line: [u8]) -> TreeReading { json.decode<TreeReading>(line) }
+
+// Why a reading can't belong to its job.
+pub table Problem | message: Str {
+  wrong_nodes     | "the reading's nodes aren't the layout's"
+  out_of_order    | "the reading is earlier than the one before it"
+  unknown_cpu     | "a thread ran on a CPU that isn't in the layout"
+  too_many_ticks  | "the threads used an impossible amount of CPU time"
+  no_process      | "the reading has no process"
+  repeated_pid    | "the reading has two processes with one pid"
+}

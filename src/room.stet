@@ -4,10 +4,10 @@
 // The readings can't say who shares a page, so each kind of job has its own rule for how much of
 // its shared memory it gives back. The rest is the same for all of them, and is in `after_ending`.
 import ./amounts { Amounts }
-import ./history { Snapshot }
 import ./holding { Holding }
 import ./layout { Layout, Node, Spare }
 import ./regions { Region }
+import ./snapshot { Snapshot }
 import ./tally { Tally }
 
 pub type Room = Amounts

@@ -1,7 +1,6 @@
 // Files of readings.
 import io
 import json
-import ./history
 import ./readings
 import ./regions
 import ./watched { Watched }
@@ -35,7 +34,7 @@ pub fn load(file: Path?, from_ms: Size) -> Loaded {
       io.Error(error) => fail error
       Ended(_) => "the file ends before its first reading"
       json.Error(error) => "not what `farside watch --save` writes: {error}"
-      history.Problem(problem) => problem.message
+      readings.Problem(problem) => problem.message
       regions.Problem(problem) => problem.message
     }
 
