@@ -67,7 +67,7 @@ fn percent(part: Int, whole: Int) -> Int { part * 100 / whole }
 
 // The kernel would sooner use another node than drop cached files, so those don't count as free.
 fn is_full(history: History, node: Size, region: Region) -> Bool {
-  spare = history.settled.spare[node]
+  spare = history.settled().spare[node]
   if region.backing is :huge_pool {
     return not spare.huge_pools.any(pool => pool.page_size == region.page_size and pool.free > 0)
   }
@@ -85,10 +85,10 @@ fn had_no_room(history: History, node: Size, work: [Int], region: Region) -> Boo
   has_room = not is_full(history, node, region)
   elsewhere = layout.all().filter(other => other != node)
   blocked = elsewhere.filter(other => {
-    if not history.settled.may_use_memory_of(layout, other) { return true }
+    if not history.settled().may_use_memory_of(layout, other) { return true }
     if not is_full(history, other, region) { return false }
 
-    is_cached = history.settled.file_cache_on(other) * 100
+    is_cached = history.settled().file_cache_on(other) * 100
         > layout.nodes[other].bytes * full_percent
       and region.backing is not :huge_pool
 
@@ -102,7 +102,7 @@ fn had_no_room(history: History, node: Size, work: [Int], region: Region) -> Boo
 // any are, though all of them may run there, then the scheduler has probably moved them.
 fn was_left_behind(history: History, node: Size, piled_bytes: Int) -> Bool {
   work = wandering.work_by_home(history)
-  saw_startup = history.solo_growth[node] * 2 >= piled_bytes and history.busy.most() > 1
+  saw_startup = history.solo_growth()[node] * 2 >= piled_bytes and history.busy.most() > 1
 
   not saw_startup
     and percent(work[node], work.sum()) < negligible_percent

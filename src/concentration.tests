@@ -6,8 +6,8 @@ import ./testing/builders {
 }
 
 fn verdict(history: History) -> (Int, Cause)? {
-  found = history.settled.regions
-  wanderers = wandering.find(history, history.settled.bytes)
+  found = history.settled().regions
+  wanderers = wandering.find(history, history.settled().bytes)
   find(history, found, wanderers).map(piled => (Int(piled.node), piled.cause))
 }
 

@@ -23,7 +23,7 @@ fn is_crowded_out(job: RandomPages) -> Bool {
   family.workers().any(at => {
     history = family.members[at].history
     job.layout.all().any(node => {
-      history.settled.spare[node].free * 20 <= job.layout.nodes[node].bytes
+      history.settled().spare[node].free * 20 <= job.layout.nodes[node].bytes
         and job.mapped.any(mapped => mapped.any((pid, blocks) => {
           pid != history.job.pid
             and blocks.any(block => block.kind == :scratch and block.sizes[node] > 0)

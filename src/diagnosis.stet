@@ -24,7 +24,7 @@ pub fn of(history: History) -> Diagnosis {
   }
 
   claim every node in 0..history.job.layout.nodes.size {
-    result.touched[node] <= history.settled.regions.sum(region => {
+    result.touched[node] <= history.settled().regions.sum(region => {
       if region.policy.mode == :interleaved {
         0
       } else {
@@ -34,15 +34,15 @@ pub fn of(history: History) -> Diagnosis {
   }
 
   // Wherever its threads go, a job that interleaved all of its own memory has made no mistake.
-  claim if history.settled.regions.all(region => {
+  claim if history.settled().regions.all(region => {
     region.policy.mode == :interleaved or region.backing == :file_cache
   }) {
     not result.has_mistake()
   }
 
-  judged = history.settled.regions.filter(region => region.is_placed_by_first_touch())
+  judged = history.settled().regions.filter(region => region.is_placed_by_first_touch())
   touched = regions.bytes_by_node(judged, history.job.layout.size())
-  if judged.is_empty() or touched.sum() * 100 < history.settled.bytes.sum() * judged_percent {
+  if judged.is_empty() or touched.sum() * 100 < history.settled().bytes.sum() * judged_percent {
     return Diagnosis { touched, concentration: none, wanderers: [] }
   }
 

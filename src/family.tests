@@ -12,7 +12,7 @@ test "each process has a history of its own, which begins when it's first seen" 
   expect family.watched_ms == 3000
   expect family.timeline.map(present => present.size) == [1, 1, 2, 2]
   expect family.members.map(member => {
-    (Int(member.history.watched_ms()), member.history.ticks(), member.history.settled.bytes)
+    (Int(member.history.watched_ms()), member.history.ticks(), member.history.settled().bytes)
   }) == [(3000, [300, 0], [gib, 0]), (1000, [0, 100], [0, 2 * gib])]
 }
 

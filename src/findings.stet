@@ -40,7 +40,7 @@ fn describe_pile(history: History, found: Diagnosis, piled: Concentration) -> Te
     "wherever it's first touched, and did {percent(ticks[piled.node], ticks.sum())} of the work.",
   ]
 
-  growth = history.solo_growth[piled.node]
+  growth = history.solo_growth()[piled.node]
   if piled.cause is :startup_thread and growth * 10 >= bytes {
     sentences.push("It gained {size(growth)} while only one thread was seen running.")
   }
@@ -107,7 +107,7 @@ fn describe_move(history: History, wanderer: Wanderer) -> Text {
 // Describes the memory that somebody gave this kind of policy, if there's any.
 fn describe_policy(history: History, mode: Mode) -> Text? {
   layout = history.job.layout
-  chosen = history.settled.regions.filter(region => region.policy.mode == mode)
+  chosen = history.settled().regions.filter(region => region.policy.mode == mode)
   if chosen.is_empty() { return none }
 
   bytes = regions.bytes_by_node(chosen, layout.size())

@@ -57,7 +57,7 @@ spec fn Lot.total(self) -> Int { @staying.sum() + @movable * @kind.unit() }
 // saw, and says just how far that is above the fullest reading.
 pub spec fn Footprint.is_of(self, history: History) -> Bool {
   peak = history.peak
-  @now.bytes == history.settled.bytes
+  @now.bytes == history.settled().bytes
     and @unseen_bytes == max(history.high_water - peak.ordinary.bytes, 0)
     and @lots.sum(lot => lot.movable * lot.kind.unit()) >= peak.moving() + @unseen_bytes
     and @lots.sum(lot => lot.total()) == peak.total() + @unseen_bytes
@@ -80,7 +80,7 @@ pub fn within(history: History, room: [Room]) -> Footprint {
   claim result.is_of(history)
 
   layout = history.job.layout
-  snapshot = history.settled
+  snapshot = history.settled()
   peak = history.peak
 
   unseen_bytes = history.unseen_bytes()

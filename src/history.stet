@@ -6,11 +6,13 @@
 // next launch needs, and what was interleaved.
 import ./busy { Busy, Effort }
 import ./demand { Demand }
+import ./growth { Growth }
 import ./ids { Id, IdSet }
 import ./interleaving { Interleavings }
 import ./layout { Layout }
 import ./readings { Job, Problem, Reading }
 import ./regions { ByteCount, Region }
+import ./settling { Settling }
 import ./snapshot { Snapshot }
 import ./threads { Thread, Ticks, rounding_ticks }
 import ./window { Window }
@@ -38,9 +40,6 @@ type Counter { ticks: Ticks, is_in_window: Bool }
 // `used` is its time in the interval that ended then, if that was in the window.
 type LastSeen { counter: Counter, used: Ticks?, track: Size? = none }
 
-// A run of readings that have about as much memory as its first.
-type Stretch { first_bytes: Int, weight: F64 = 0.0 }
-
 pub type History {
   pub readonly job: Job,
   pub readonly window: Window,
@@ -48,17 +47,12 @@ pub type History {
   pub readonly tracks: List<Track> = [],
   // The reading with the most memory.
   pub readonly fullest: Frozen<Snapshot>,
-  // The reading that shows the job at work, which is the last of the window's weightiest stretch. A
-  // job may have far more memory as it starts or ends, or far less, and in other places.
-  pub readonly settled: Frozen<Snapshot>,
   pub readonly high_water: ByteCount = 0,
   // The most of everything that any reading asked for, which the next launch needs room for.
   pub readonly peak: Demand,
   pub readonly busy: Busy = Busy(),
-  // By node, the first-touch memory of the settled reading that appeared while just one thread ran.
-  pub readonly solo_growth: List<Int>,
-  last_growth: List<Int>,   // the same, at the last reading
-  last_touched: List<Int>,  // by node, the first-touch memory at the last reading
+  growth: Growth,
+  settling: Settling,
   interleavings: Interleavings = Interleavings(),
   last_seen: Map<(Id, Ticks), LastSeen> = Map(),
   total_ticks: Ticks = 0,  // all that's in the tracks, or that threads used before the window
@@ -66,10 +60,9 @@ pub type History {
   job_counter: Counter? = none,
   job_ticks: Ticks = 0,
   unseen_ticks: Int = 0,  // how far that's ahead of the tracks, within the window
-  stretch: Stretch = Stretch { first_bytes: 0 },  // the one that the last reading is in
-  settled_weight: F64 = 0.0,
 }
-  claim @fullest.bytes.size == @job.layout.nodes.size and @settled.bytes.size == @fullest.bytes.size
+  claim @fullest.bytes.size == @job.layout.nodes.size
+    and @settling.snapshot.bytes.size == @fullest.bytes.size
   claim @peak.has_nodes(@job.layout.nodes.size) and @peak.total() >= @fullest.bytes.sum()
   // No reading had more memory than the fullest.
   claim every point in @timeline { point.bytes.sum() <= @fullest.bytes.sum() }
@@ -82,9 +75,6 @@ pub spec fn Point.counts(self, found: [Region]) -> Bool {
     and every node, amount in @bytes { amount == regions.total_on(found, node) }
 }
 
-// A stretch ends when the memory has grown or shrunk by more than this.
-const stretch_percent = 10
-
 pub fn History.new(take job: Job, first: Reading, from_ms: Size = 0) -> History {
   claim if succeeds {
     result.timeline.size == 1 and result.high_water == first.high_water
@@ -96,16 +86,13 @@ pub fn History.new(take job: Job, first: Reading, from_ms: Size = 0) -> History 
   }
 
   snapshot = snapshot.of(job.layout, first, Interleavings())
-  zeros = List.filled(job.layout.size(), 0)
   var history = History {
     job,
     window: Window(from_ms),
     fullest: snapshot,
-    settled: snapshot,
     peak: snapshot.demand,
-    solo_growth: zeros,
-    last_growth: zeros,
-    last_touched: zeros,
+    growth: Growth(snapshot.bytes.size),
+    settling: Settling(snapshot),
   }
 
   history.record(first, snapshot)
@@ -150,6 +137,12 @@ pub fn History.shown(self) -> [Point] { @timeline.last_items(@window.readings) }
 
 // True if none of the process's readings is before the window.
 pub fn History.is_whole(self) -> Bool { @window.readings == @timeline.size }
+
+// Returns the window's reading that shows the job at work.
+pub fn History.settled(self) -> read Snapshot { @settling.snapshot }
+
+// Returns, by node, the first-touch memory of that reading that appeared while just one thread ran.
+pub fn History.solo_growth(self) -> [Int] { @settling.solo_growth }
 
 // Returns how far the kernel's record of the peak is above anything that the watch saw.
 pub fn History.unseen_bytes(self) -> Size { Size(max(@high_water - @peak.ordinary.bytes, 0)) }
@@ -200,53 +193,19 @@ fn History.record(edit self, reading: Reading, snapshot: Frozen<Snapshot>) {
   elapsed_ms = reading.after_ms - (@timeline.last()?.after_ms else 0)
   counts = busy.counts(seen.map(sighting => sighting.effort), job_used, elapsed_ms)
   @busy.add(counts)
-  @follow_growth(snapshot, is_solo)
+  @growth.add(snapshot, is_solo)
   @interleavings.note(reading.numa_maps)
   @peak = @peak.raised_to(snapshot.demand)
   if @peak.bytes_needed() > regions.max_bytes { fail regions.Problem.too_large }
 
-  if is_in_window { @settle(snapshot, ticks.sum(), counts.sharing_work()) }
+  if is_in_window {
+    @settling.add(snapshot, @growth, ticks.sum(), counts.sharing_work())
+  }
+
   if snapshot.bytes.sum() >= @fullest.bytes.sum() { @fullest = snapshot }
   @high_water = max(@high_water, reading.high_water)
   @timeline.push(Point { after_ms: reading.after_ms, bytes: snapshot.bytes, ticks })
   @window.note(reading.after_ms)
-}
-
-// Placement matters most when much work is done on much memory, by many threads at once. If there's
-// no work, the memory alone decides.
-fn History.settle(edit self, snapshot: Frozen<Snapshot>, ticks: Int, busy_threads: Size) {
-  proved require snapshot.bytes.size == @job.layout.nodes.size
-
-  bytes = snapshot.bytes.sum()
-  if (bytes - @stretch.first_bytes).abs() * 100 > @stretch.first_bytes * stretch_percent {
-    @stretch = Stretch { first_bytes: bytes }
-  }
-
-  @stretch.weight += F64(bytes) * (1.0 + F64(ticks) * F64(busy_threads))
-  if @stretch.weight >= @settled_weight {
-    @settled = snapshot
-    @settled_weight = @stretch.weight
-    @solo_growth = @last_growth
-  }
-}
-
-fn History.follow_growth(edit self, snapshot: Snapshot, is_solo: Bool) {
-  // Most of a large job's regions are placed by first touch, so it's quicker to take off the
-  // others.
-  var touched = copy snapshot.bytes
-  for region in snapshot.regions {
-    if region.is_placed_by_first_touch() { continue }
-    for node in 0..touched.size { touched[node] -= region.bytes_on(node) }
-  }
-
-  for node, bytes in touched {
-    gained = if is_solo { bytes - @last_touched[node] } else { 0 }
-
-    // Memory that has since been freed or moved no longer counts.
-    @last_growth[node] = (@last_growth[node] + gained).clamp(0, bytes)
-  }
-
-  @last_touched = touched
 }
 
 // Returns how far the count has gone up since, and how much of that was surely in the window.

@@ -76,7 +76,7 @@ test "a thread isn't alone if others ran, seen or not" {
   for (ticks, others, growth) in [(100, 0, 6), (300, 0, 0), (100, 1, 0)] {
     seen = [thread(1, 0, 100)] + List.filled(others, thread(2, 4, 0))
     history = follow_whole([(0, [thread(1, 0, 0)], 1), (ticks, seen, 7)])
-    expect history.solo_growth == [growth * gib, 0]
+    expect history.solo_growth() == [growth * gib, 0]
   }
 }
 
@@ -85,7 +85,7 @@ test "the fullest reading is kept, and so is the last one before the job frees i
   history =
     follow(two_nodes, List.filled_by(4, at => reading(two_nodes, at, [], [region(sizes[at])])))
   expect history.fullest.bytes == [11 * gib, 0]
-  expect history.settled.bytes == [5 * gib, 5 * gib]
+  expect history.settled().bytes == [5 * gib, 5 * gib]
   expect history.timeline.map(point => point.bytes[0] / gib) == [1, 11, 5, 1]
 }
 
@@ -97,7 +97,7 @@ test "the job has settled where most work was done on most memory, by most threa
     reading(two_nodes, at, [thread(1, 0, ticks[0]), thread(2, 4, ticks[1])], [region([size, 0])])
   }))
 
-  expect history.settled.bytes == [6 * gib, 0]
+  expect history.settled().bytes == [6 * gib, 0]
 }
 
 test "growth is noted while just one thread runs" {
@@ -107,7 +107,7 @@ test "growth is noted while just one thread runs" {
     reading(two_nodes, 2, [thread(1, 0, 200), thread(2, 4, 100)], [region([8, 1])]),
   ])
 
-  expect history.solo_growth == [6 * gib, 0]
+  expect history.solo_growth() == [6 * gib, 0]
 }
 
 test "growth that was later freed no longer counts" {
@@ -117,7 +117,7 @@ test "growth that was later freed no longer counts" {
     reading(two_nodes, 2, [thread(1, 0, 200), thread(2, 4, 100)], [region([2, 0])]),
   ])
 
-  expect history.solo_growth == [2 * gib, 0]
+  expect history.solo_growth() == [2 * gib, 0]
 }
 
 test "a reading that doesn't fit the job is refused" {
@@ -187,7 +187,7 @@ test "growth and the settled reading are the window's, but the fullest is the wh
     from_ms: 2000,
   )
 
-  expect history.solo_growth == [2 * gib, 0] and history.settled.bytes == [7 * gib, 0]
+  expect history.solo_growth() == [2 * gib, 0] and history.settled().bytes == [7 * gib, 0]
   expect history.fullest.bytes == [12 * gib, 0] and history.peak.bytes_needed() == 12 * gib
 }
 

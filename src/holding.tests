@@ -33,7 +33,7 @@ test "what stays is what stays in a placement of that process alone" (seed: u64)
 
 test "changes lead from one holding to the next" (seed: u64) {
   history = draw_process(seed).history()
-  (before, after) = (of(history.fullest), staying(history.settled))
+  (before, after) = (of(history.fullest), staying(history.settled()))
   for (from, to) in [(before, after), (after, before)] {
     var now = copy from
     now.apply(from.changes_to(to))

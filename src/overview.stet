@@ -14,7 +14,7 @@ pub fn text(history: History) -> Text {
 
 fn node_table(history: History) -> Text {
   layout = history.job.layout
-  bytes = history.settled.bytes
+  bytes = history.settled().bytes
   ticks = history.ticks()
 
   // The first reading has no CPU time of its own, so it's only drawn if it's the only one.
@@ -59,7 +59,7 @@ fn condense(timeline: [Point]) -> List<Point> {
 }
 
 fn region_table(history: History) -> Text {
-  found = history.settled.regions
+  found = history.settled().regions
   if found.is_empty() { return "" }
 
   var rows: List<List<Text>> = [["Address", "Size", "Page", "Policy", "Where", "What"]]

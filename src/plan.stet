@@ -57,7 +57,7 @@ pub fn of(family: Family, workers: [Size]) -> Outcome {
     every at, node in family.job.layout.nodes { plan.bytes[at] <= node.bytes }
   }
 
-  if workers.any(at => family.members[at].history.settled.launch_policy.mode == :interleaved) {
+  if workers.any(at => family.members[at].history.settled().launch_policy.mode == :interleaved) {
     return :as_before
   }
 

@@ -30,8 +30,8 @@ fn row(worker: Member, pid: Label) -> List<Text> {
     "{pid}",
     if worker.rank is some(rank) { "{rank}" } else { "-" },
     history.job.name,
-    size(history.settled.bytes.sum()),
-    shares(history.job.layout, history.settled.bytes),
+    size(history.settled().bytes.sum()),
+    shares(history.job.layout, history.settled().bytes),
     "{placements.needed_cores(history)}",
     shares(history.job.layout, history.ticks()),
     mistakes(diagnosis.of(history)),
