@@ -106,7 +106,7 @@ fn was_left_behind(history: History, node: Size, piled_bytes: Int) -> Bool {
 
   not saw_startup
     and percent(work[node], work.sum()) < negligible_percent
-    and history.tracks.all(
+    and history.tracker.tracks.all(
       track => track.total() == 0 or track.may_run_on(history.job.layout, node)
     )
 }

@@ -76,7 +76,7 @@ pub fn planner(history: History, footprint: Footprint) -> Planner? {
 pub fn needed_cores(history: History) -> Int {
   layout = history.job.layout
   allowed = layout.all().filter(node => {
-    history.tracks.any(track => track.ticks[node] > 0 or track.may_run_on(layout, node))
+    history.tracker.tracks.any(track => track.ticks[node] > 0 or track.may_run_on(layout, node))
   })
 
   min(history.busy.most(), cores_of(layout, allowed))
@@ -198,7 +198,7 @@ fn Planner.keep_memory(self, kind: Kind, teams: [Team]) -> Placement {
 
 fn Planner.observed_teams(self) -> List<Team> {
   var work = List.filled(@layout.size(), List.filled(@layout.size(), 0))
-  for track in @history.tracks {
+  for track in @history.tracker.tracks {
     for node, ticks in track.ticks { work[track.home][node] += ticks }
   }
 

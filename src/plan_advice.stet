@@ -48,8 +48,9 @@ fn instructions(family: Family, found: Plan) -> Text {
     paragraph(advice.at_its_fullest) + advice.sizes(layout, found.bytes),
   ]
 
-  allowed =
-    ids.union(found.bindings.map(binding => family.members[binding.member].history.allowed_cpus()))
+  allowed = ids.union(
+    found.bindings.map(binding => family.members[binding.member].history.tracker.allowed_cpus())
+  )
   for node in used {
     parts.push(
       paragraph(advice.core_warning(layout, [node], found.threads[node], allowed) else continue)

@@ -45,7 +45,7 @@ fn of_process(history: History, needs: Footprint, scope: Text?) -> Text {
 
   found = diagnosis.of(history)
   next_launch = if recommendation.compare(history, needs, found) is some(comparison) {
-    advice.text(layout, needs, comparison, history.allowed_cpus(), scope)
+    advice.text(layout, needs, comparison, history.tracker.allowed_cpus(), scope)
   } else {
     heading("Next launch") + paragraph("There's no recommendation until the job is seen at work.")
   }

@@ -20,6 +20,11 @@ pub data Thread {
   allowed_cpus: IdSet,
 }
 
+// A thread's id and start time, which no other thread has.
+pub type ThreadKey = (Id, Ticks)
+
+pub fn Thread.key(self) -> ThreadKey { (@id, @started) }
+
 pub data Malformed {}
 
 // The positions in stat, as proc_pid_stat(5) numbers them.

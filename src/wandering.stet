@@ -1,5 +1,6 @@
 // Finds the threads that were seen to leave their memory behind.
-import ./history { History, Track }
+import ./history { History }
+import ./tracks { Track }
 
 // This has threads and no regions: the readings don't say whose pages were left behind.
 pub data Wanderer {
@@ -18,7 +19,7 @@ const busy_percent = 10
 pub fn find(history: History, bytes: [Int]) -> List<Wanderer> {
   claim if bytes.sum() == 0 { result.is_empty() }
 
-  most = history.tracks.map(track => track.total()).max() else 0
+  most = history.tracker.tracks.map(track => track.total()).max() else 0
   if most == 0 or bytes.sum() == 0 { return [] }
 
   work = work_by_home(history)
@@ -26,7 +27,7 @@ pub fn find(history: History, bytes: [Int]) -> List<Wanderer> {
     F64(bytes[home]) / F64(bytes.sum()) >= F64(work[home]) / F64(work.sum()) / 2.0
   })
 
-  wanderers = history.tracks.filter_map(track => {
+  wanderers = history.tracker.tracks.filter_map(track => {
     // If little memory is at its home, then the memory has followed it, or was never there.
     if track.total() * 100 < most * busy_percent or not has_memory[track.home] { return none }
 
@@ -45,6 +46,6 @@ pub fn find(history: History, bytes: [Int]) -> List<Wanderer> {
 // Returns the work that each node would have had if every thread had stayed at home.
 pub fn work_by_home(history: History) -> List<Int> {
   var work = List.filled(history.job.layout.size(), 0)
-  for track in history.tracks { work[track.home] += track.total() }
+  for track in history.tracker.tracks { work[track.home] += track.total() }
   work
 }

@@ -107,6 +107,25 @@ pub fn follow(layout: Layout, taken: [Reading], from_ms: Size = 0) -> History {
   }
 }
 
+// Each item is one reading's threads.
+pub fn follow_threads(sightings: [List<Thread>], from_ms: Size = 0) -> History {
+  follow(
+    two_nodes,
+    List.filled_by(sightings.size, at => reading(two_nodes, at, sightings[at], [])),
+    from_ms,
+  )
+}
+
+// Each item has the whole job's CPU time at a reading, its threads, and its GiB on node 0.
+pub fn follow_whole(steps: [(Ticks?, List<Thread>, Int)], from_ms: Size = 0) -> History {
+  taken = List.filled_by(steps.size, at => {
+    (ticks, seen, size) = steps[at]
+    Reading { ..reading(two_nodes, at, seen, [region([size, 0])]), ticks }
+  })
+
+  follow(two_nodes, taken, from_ms)
+}
+
 pub fn tree_job(take layout: Layout) -> Job { Job { pid: 100, name: "mpirun", layout, tree: true } }
 
 // Returns a process with a thread on each of these CPUs, each of which has used `ticks`.
