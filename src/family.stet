@@ -15,7 +15,10 @@ pub type Member {
   pub readonly rank: Id?,
   // The most of each part that any reading had, and that no launch would move.
   pub readonly staying: Holding = Holding {},
-  pub readonly fullest_at: Size = 0,  // where its fullest reading is in the family's timeline
+  // Where its first, fullest and last readings are in the family's timeline.
+  pub readonly first_at: Size,
+  pub readonly fullest_at: Size = 0,
+  pub readonly last_at: Size = 0,
   last_holding: Holding = Holding {},
   first_ms: Size,
 }
@@ -69,6 +72,7 @@ pub fn Family.add(edit self, take reading: TreeReading) {
     now = holding.of(snapshot)
     tally.add(edit tallies, now)
     present.push(Presence { member: at, changes: member.last_holding.changes_to(now) })
+    member.last_at = @timeline.size
     member.last_holding = now
     member.staying.raise_to(holding.staying(snapshot))
     if snapshot.bytes.sum() == member.history.fullest.bytes.sum() {
@@ -106,6 +110,7 @@ fn Family.follow(
   @members.push(Member {
     history: History(job, process.alone(0, spare), max(@window.from_ms - @watched_ms, 0)),
     rank,
+    first_at: @timeline.size,
     first_ms: @watched_ms,
   })
 
@@ -113,31 +118,40 @@ fn Family.follow(
   (at, @members[at].history.fullest)
 }
 
-// Returns what each of a reading's processes has, by its position in `members`.
-pub fn Family.holdings_at(self, reading: Size) -> Map<Size, Holding> {
-  var holdings = Map.of(@timeline[reading], process => (process.member, Holding {}))
-  for present in @timeline[..=reading] {
+// Plays back the first `count` readings, for just the members that `is_followed` picks. After each,
+// `visit` is given its position and every member's latest holding. Returns the last of those.
+pub fn Family.replay(
+  self,
+  count: Size,
+  is_followed: fn(Size) -> Bool,
+  visit: fn(Int, [Holding]),
+) -> ignorable List<Holding> {
+  var holdings = List.filled(@members.size, Holding {})
+  for reading, present in @timeline[..count] {
     for process in present {
-      if edit holdings.get(process.member) is some(held) { held.apply(process.changes) }
+      if is_followed(process.member) { holdings[process.member].apply(process.changes) }
     }
+
+    visit(reading, holdings)
   }
 
   holdings
 }
 
-// Visits the readings from a member's first to its last, even one that missed it. `visit` is given
-// the members that are there, and every member's latest holding.
-pub fn Family.each_reading_during(self, member: Size, visit: fn(Set<Size>, [Holding])) {
-  last = @timeline.find_last_where(present => present.any(process => process.member == member))
-    else panic("a member is in a reading")
+// Returns the positions in `members` of the reading's processes.
+pub fn Family.present_at(self, reading: Size) -> List<Size> {
+  @timeline[reading].map(process => process.member)
+}
 
-  var holdings = List.filled(@members.size, Holding {}), has_begun = false
-  for present in @timeline[..=last] {
-    for process in present { holdings[process.member].apply(process.changes) }
-    members = Set.of(present.map(process => process.member))
-    has_begun = has_begun or members.has(member)
-    if has_begun { visit(members, holdings) }
+// Returns what each of a reading's processes has, by its position in `members`.
+pub fn Family.holdings_at(self, reading: Size) -> Map<Size, Holding> {
+  present = Set.of(@present_at(reading))
+  var holdings = Map<Size, Holding>()
+  for member, held in @replay(reading + 1, member => present.has(member), (_, _) => {}) {
+    if present.has(member) { holdings[member] = held }
   }
+
+  holdings
 }
 
 // Returns the workers' positions in `members`, in order of pid, and then as they were first seen.
@@ -150,15 +164,14 @@ pub fn Family.workers(self) -> List<Size> {
     .sorted_by(at => @members[at].history.job.pid)
 }
 
-// True if this member is the process that the watch was given, and not a later one with its pid.
-pub fn Family.is_root(self, member: Size) -> Bool {
-  @members.find_where(other => other.history.job.pid == @job.pid) == member
+// Returns the position of the process that the watch was given, and not of a later one with its
+// pid. There's none if that was farside.
+pub fn Family.root_at(self) -> Size? {
+  @members.find_where(member => member.history.job.pid == @job.pid)
 }
 
-// Returns the process that the watch was given, or the first of the rest if that was farside.
-pub fn Family.root(self) -> read Member {
-  @members[@members.find_where(member => member.history.job.pid == @job.pid) else 0]
-}
+// Returns that process, or else the first of the rest.
+pub fn Family.root(self) -> read Member { @members[@root_at() else 0] }
 
 // Returns the root, or the process with the lowest pid if the root has ended before the window.
 pub fn Family.root_or_survivor(self) -> read Member {

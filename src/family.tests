@@ -89,3 +89,22 @@ test "each process counts from its first reading in the window, which is on the 
     (Int(history.window.span_ms()), history.ticks().sum())
   }) == [(2000, 200), (1000, 100), (1000, 100)]
 }
+
+test "a replay has each followed member's latest holding, even in a reading that missed it" {
+  family = watch_tree(two_nodes, 4, second => {
+    growing = [100, 101].map(pid => process(pid, [], 0, [region([second + 1, 0])]))
+    if second == 1 { [growing[0]] } else { growing }
+  })
+
+  var seen = List<List<Int>>()
+  family.replay(
+    3,
+    member => member == 1,
+    (_, holdings) => {
+      seen.push(holdings.map(held => (held.bytes.get((0, :ordinary)) else 0) / gib))
+    },
+  )
+
+  expect seen == [[0, 1], [0, 1], [0, 3]]
+  expect family.holdings_at(1).keys() == [0]
+}

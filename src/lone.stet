@@ -11,64 +11,73 @@ pub fn room_for(family: Family, worker: Size) -> List<Room> {
   claim every at, node in family.job.layout.nodes { result[at].ordinary <= node.bytes }
 
   layout = family.job.layout
-  history = family.members[worker].history
-  then = family.holdings_at(family.members[worker].fullest_at)
-  whole = room.of_lone_worker(layout, history.fullest.spare, then, worker)
-  taken = most_taken(family, worker, then)
+  member = family.members[worker]
+  at_fullest = family.holdings_at(member.fullest_at)
+  whole = room.of_lone_worker(layout, member.history.fullest.spare, at_fullest, worker)
+  taken = most_taken_by_others(family, worker, at_fullest)
   layout.all().map(node => whole[node].beyond(taken[node]))
 }
 
-// Returns the most that the others had from the worker's first reading to its last. A file that the
-// worker maps is in its own sizes already.
-fn most_taken(family: Family, worker: Size, then: Map<Size, Holding>) -> List<Amounts> {
+// Returns, by node, the most room that the others took in any reading from the worker's first to
+// its last, even one that missed it.
+fn most_taken_by_others(
+  family: Family,
+  worker: Size,
+  at_fullest: Map<Size, Holding>,
+) -> List<Amounts> {
   claim every taken in result { taken.ordinary >= 0 }
 
+  member = family.members[worker]
   node_count = family.job.layout.size()
-  var own = tally.by_node(node_count), most = List.filled(node_count, Amounts {})
-  tally.add(edit own, family.members[worker].staying)
+  var in_worker_sizes = tally.by_node(node_count), most = List.filled(node_count, Amounts {})
+  tally.add(edit in_worker_sizes, member.staying)
 
-  family.each_reading_during(worker, (present, holdings) => {
-    var tallies = copy own
-    for member in present {
-      if member != worker { tally.add(edit tallies, holdings[member]) }
-    }
+  family.replay(
+    member.last_at + 1,
+    _ => true,
+    (reading, holdings) => {
+      if reading < member.first_at { return }
+      present = Set.of(family.present_at(reading))
 
-    kept = still_shared(then, worker, present, holdings, node_count)
-    for node, all in tallies {
-      more = all.amounts().beyond(own[node].amounts())
-      most[node].raise_to(more.beyond(kept[node]))
-    }
-  })
+      // The others are added to the worker, so that a file that it maps too isn't counted again.
+      var together = copy in_worker_sizes
+      for other in present {
+        if other != worker { tally.add(edit together, holdings[other]) }
+      }
+
+      never_freed = still_shared(at_fullest, worker, present, holdings, node_count)
+      for node in 0..node_count {
+        others = together[node].amounts().beyond(in_worker_sizes[node].amounts())
+        most[node].raise_to(others.beyond(never_freed[node]))
+      }
+    },
+  )
 
   most
 }
 
-// What the others shared then was never given back, so it needs no more room while they still have
-// it. Whatever the worker lets go of may be the same pages, and those were given back.
+// What the others shared when the worker was fullest was never given back, so it needs no more room
+// while they still have it. Whatever the worker lets go of may be the same pages, and those were.
 fn still_shared(
-  then: Map<Size, Holding>,
+  at_fullest: Map<Size, Holding>,
   worker: Size,
   present: Set<Size>,
   holdings: [Holding],
   node_count: Size,
 ) -> List<Amounts> {
-  var kept = List.filled(node_count, Amounts {}), let_go = List.filled(node_count, Amounts {})
-  for member, held in then {
-    for key, bytes in held.bytes {
+  var held_by_others = List.filled(node_count, Amounts {})
+  var let_go_by_worker = List.filled(node_count, Amounts {})
+  for member, held in at_fullest {
+    for key, shared in held.bytes {
       (node, :shared(kind)) = key else continue
-      left = if present.has(member) {
-        min(holdings[member].bytes.get(key) else 0, bytes)
-      } else {
-        0
-      }
-
+      shared_now = if present.has(member) { holdings[member].bytes.get(key) else 0 } else { 0 }
       if member == worker {
-        let_go[node].add(kind, bytes - left)
+        let_go_by_worker[node].add(kind, max(shared - shared_now, 0))
       } else {
-        kept[node].add(kind, left)
+        held_by_others[node].add(kind, min(shared, shared_now))
       }
     }
   }
 
-  List.filled_by(node_count, node => kept[node].beyond(let_go[node]))
+  List.filled_by(node_count, node => held_by_others[node].beyond(let_go_by_worker[node]))
 }

@@ -2,7 +2,6 @@
 part proofs/plan
 
 import ./family { Family, Member, Presence }
-import ./holding { Holding }
 import ./load { Load }
 import ./placements
 import ./tally { Tally }
@@ -108,25 +107,28 @@ fn stages_of(family: Family, workers: [Size]) -> List<Stage> {
 
   node_count = family.job.layout.size()
   all_workers = Set.of(workers)
-  var stages = List<Stage>(), holdings = List.filled(family.members.size, Holding {})
-  for reading, present in family.timeline {
-    invariant has_every_reading(stages, family.timeline[..reading], workers)
+  var stages = List<Stage>()
+  family.replay(
+    family.timeline.size,
+    at => not all_workers.has(at),
+    (reading, holdings) => {
+      invariant has_every_reading(stages, family.timeline[..reading], workers)
 
-    var staying = tally.by_node(node_count)
-    for process in present {
-      if all_workers.has(process.member) { continue }
-      holdings[process.member].apply(process.changes)
-      tally.add(edit staying, holdings[process.member])
-    }
+      present = family.present_at(reading)
+      var staying = tally.by_node(node_count)
+      for at in present {
+        if not all_workers.has(at) { tally.add(edit staying, holdings[at]) }
+      }
 
-    stage = Stage {
-      workers: present.map(process => process.member).filter(at => all_workers.has(at)),
-      staying,
-      loads: List.filled(node_count, Load {}),
-    }
+      stage = Stage {
+        workers: present.filter(at => all_workers.has(at)),
+        staying,
+        loads: List.filled(node_count, Load {}),
+      }
 
-    if stages.last() != stage { stages.push(stage) }
-  }
+      if stages.last() != stage { stages.push(stage) }
+    },
+  )
 
   stages
 }

@@ -34,7 +34,7 @@ fn of_lone_worker(family: Family, worker: Size) -> Text {
     + "and not for {family.root().history.job.name} (pid {family.job.pid})."
 
   needs = footprint.within(history, lone.room_for(family, worker))
-  of_process(history, needs, if family.is_root(worker) { none } else { scope })
+  of_process(history, needs, if family.root_at() == worker { none } else { scope })
 }
 
 fn of_process(history: History, needs: Footprint, scope: Text?) -> Text {
