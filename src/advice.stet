@@ -1,6 +1,8 @@
 // The part of the report that compares placements, and says how to launch the job next time.
 import ./footprint { Division, Footprint }
+import ./history { History }
 import ./ids { IdSet }
+import ./labels { Title }
 import ./layout { Layout }
 import ./placements { Kind, Placement }
 import ./recommendation { Comparison }
@@ -20,20 +22,7 @@ table title(kind: Kind) -> Str {
   :own_data    => "Threads fill own data"
 }
 
-// `allowed` is the CPUs that the job's threads may use now. `scope` follows any command.
-pub fn text(
-  layout: Layout,
-  needs: Footprint,
-  comparison: Comparison,
-  allowed: IdSet,
-  scope: Text?,
-) -> Text {
-  comparison_table(layout, comparison)
-    + heading("Next launch")
-    + next_launch(layout, needs, comparison, allowed, scope)
-}
-
-fn comparison_table(layout: Layout, comparison: Comparison) -> Text {
+pub fn comparison_table(layout: Layout, comparison: Comparison) -> Text {
   var rows: List<List<Text>> = [["", "Threads on", "Memory on", "Private", "Shared", "Load"]]
   for placement in comparison.best_of_each_kind {
     rows.push([
@@ -72,20 +61,24 @@ fn remark(layout: Layout, comparison: Comparison, placement: Placement) -> Text 
   }
 }
 
-fn next_launch(
-  layout: Layout,
+// `root` is the process that the watch was given, if the advice is for another.
+pub fn next_launch(
+  history: History,
   needs: Footprint,
   comparison: Comparison,
-  allowed: IdSet,
-  scope: Text?,
+  root: Title?,
 ) -> Text {
-  chosen = comparison.recommended
-    else return paragraph("None of these placements fits the machine, so none is recommended.")
+  layout = history.job.layout
+  chosen = comparison.recommended else return heading("Next launch")
+    + paragraph("None of these placements fits the machine, so none is recommended.")
 
   var parts: List<Text> = [paragraph(instruction(layout, needs, chosen))]
   launch = command(layout, chosen)
-  if launch is some(line) { parts.push("    {line}\n") }
-  if launch is not none and scope is some(words) { parts.push(paragraph(words)) }
+  if launch is some(line) {
+    parts.push("    {line}\n")
+    if root is some(other) { parts.push(whose_command(labels.title(history.job), other)) }
+  }
+
   if chosen.kind is not :as_now { parts.push(expected_memory(layout, needs, chosen)) }
 
   own_data = comparison.best_of_each_kind.first_where(placement => placement.kind == :own_data)
@@ -100,13 +93,18 @@ fn next_launch(
     )
   }
 
+  allowed = history.tracker.allowed_cpus()
   if launch is not none
       and core_warning(layout, chosen.thread_nodes, comparison.needed_cores, allowed)
         is some(warning) {
     parts.push(paragraph(warning))
   }
 
-  parts.join("\n")
+  heading("Next launch") + parts.join("\n")
+}
+
+fn whose_command(worker: Title, root: Title) -> Text {
+  paragraph("This command and its sizes are for {worker} alone, and not for {root}.")
 }
 
 // The readings don't say whether the next launch will be held to the same CPUs.

@@ -119,7 +119,7 @@ fn relaunched(area: Area, named: [Size]) -> Area {
 
 // Checks the job's advice, and returns the option that it gives numactl for memory, if any.
 fn check_advice(job: RandomProcess) -> Text? {
-  lines = try report.text(job.history()).cut_text("\nNext launch\n").1?.lines()
+  lines = try report.of_process(job.history()).cut_text("\nNext launch\n").1?.lines()
   command = try lines.first_where(line => line.ends_with(" COMMAND"))
   rows =
     lines.filter(line => line.starts_with("    node ")).map(line => line.words().list().join(" "))
@@ -268,7 +268,7 @@ test "the report ends with a warning just when its command would leave the job s
   var warned = List<Text>(), commands = 0
   for seed in 0..1500 {
     job = with_limits(draw_process(u64(seed)), u64(seed))
-    written = report.text(job.history()).words().list().join(" ")
+    written = report.of_process(job.history()).words().list().join(" ")
     if written.contains(" COMMAND") { commands += 1 }
     warning = warning_for(job, written) else {
       expect not written.contains("This needs")

@@ -14,7 +14,7 @@ test "a node that the job's deleted file has filled had no room, as if that were
     Reading { ..reading(server, second, [thread(1, 0, second * 100)], numa_maps), spare }
   }))
 
-  expect report.text(history).contains("Note: memory seems to have had no room")
+  expect report.of_process(history).contains("Note: memory seems to have had no room")
 }
 
 // True if a worker is beside another process's deleted file in a full node's cache.

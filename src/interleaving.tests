@@ -99,12 +99,12 @@ test "a region that was seen interleaved counts as such just while it's evenly s
       percents: array.percents,
     }))
 
-    var expected = report.text(watch_arrays(as_if))
+    var expected = report.of_process(watch_arrays(as_if))
     for at in 0..steps.size { expected = expected.replace("0000{at}", "00000") }
 
     seen =
       steps.map(arrays => arrays.map(array => Array { ..array, address: "{array.address}00000" }))
-    expect report.text(watch_arrays(seen)) == expected
+    expect report.of_process(watch_arrays(seen)) == expected
     if as_if.flat_map(arrays => arrays.map(array => array.setting))
         != steps.flat_map(arrays => arrays.map(array => array.setting)) {
       changed += 1

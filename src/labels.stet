@@ -1,6 +1,7 @@
-// What rows and commands call the workers.
+// What the report calls processes.
 import ./family { Family }
 import ./ids { Id }
+import ./readings { Job }
 
 // A pid or a rank. `turn` is 2 for the second worker that had it, and so on.
 pub data Label { number: Id, turn: Int = 1 }
@@ -9,6 +10,20 @@ pub Label is Shown {
   fn text(self) -> Text {
     if @turn == 1 { "{@number}" } else { "{@number}#{@turn}" }
   }
+}
+
+// What a sentence calls a process.
+pub data Title { name: Text, pid: Label }
+
+pub Title is Shown {
+  fn text(self) -> Text { "{@name} (pid {@pid})" }
+}
+
+pub fn title(job: Job) -> Title { Title { name: job.name, pid: Label { number: job.pid } } }
+
+// Returns the title of the process that the watch was given.
+pub fn root_title(family: Family) -> Title {
+  Title { name: family.root().history.job.name, pid: Label { number: family.job.pid } }
 }
 
 // Returns each worker's label, by its position in the family.

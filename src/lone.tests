@@ -29,11 +29,11 @@ test "processes whose own memory never changes, or that end first, leave the rep
   }
 
   family = job.family()
-  expect report.of_family(family).replace("\n  {scope}\n", "")
-    == report.text(family.members[family.workers()[0]].history)
+  expect report.of_family(family).replace("\n  {whose_command}\n", "")
+    == report.of_process(family.members[family.workers()[0]].history)
 }
 
-const scope =
+const whose_command =
   "This command and its sizes are for solver (pid 101) alone, and not for mpirun (pid 100)."
 
 // Returns the worker's room in GiB, of 15.68 on each node. The others are those at each second.

@@ -1,5 +1,6 @@
 // The part of the report that says what was seen, before any conclusion is drawn.
 import ./history { History, Point }
+import ./labels
 import ./wording { columns, heading, paragraph, percent, size }
 
 const max_bars = 16
@@ -8,7 +9,7 @@ const listed_regions = 5
 pub fn text(history: History) -> Text {
   span = wording.span(history.window)
   busy = history.busy.most().with_noun("busy thread", "busy threads")
-  title = "{history.job.name} (pid {history.job.pid}): {span}, with up to {busy}"
+  title = "{labels.title(history.job)}: {span}, with up to {busy}"
   paragraph(title, indent: "") + node_table(history) + region_table(history)
 }
 

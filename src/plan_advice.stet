@@ -2,7 +2,7 @@
 import ./advice
 import ./family { Family }
 import ./ids
-import ./labels { Label }
+import ./labels { Label, Title }
 import ./plan { Outcome, Plan }
 import ./wording { columns, heading, paragraph }
 
@@ -12,10 +12,8 @@ pub fn text(family: Family, outcome: Outcome) -> Text {
     :as_before => paragraph(advice.as_interleaved)
     :no_node_for(member) => {
       name = family.members[member].history.job.name
-      pid = labels.by_pid(family)[member]
-      paragraph(
-        "No node has both the cores and the room for {name} (pid {pid}), so there's no plan."
-      )
+      worker = Title { name, pid: labels.by_pid(family)[member] }
+      paragraph("No node has both the cores and the room for {worker}, so there's no plan.")
     }
     :overfull(node) => {
       id = family.job.layout.nodes[node].id

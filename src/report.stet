@@ -5,6 +5,7 @@ import ./family { Family }
 import ./findings
 import ./footprint { Footprint }
 import ./history { History }
+import ./labels { Title }
 import ./lone
 import ./overview
 import ./plan
@@ -13,7 +14,7 @@ import ./recommendation
 import ./watched { Watched }
 import ./window { Window }
 import ./wording { heading, paragraph }
-import ./workers
+import ./worker_table
 
 pub fn beginning(window: Window) -> Text {
   "From {wording.seconds(window.first_ms)} into the watch\n"
@@ -21,51 +22,58 @@ pub fn beginning(window: Window) -> Text {
 
 pub fn of(watched: Watched) -> Text {
   match watched {
-    :process(history) => text(history)
+    :process(history) => of_process(history)
     :tree(family) => of_family(family)
   }
 }
 
-pub fn text(history: History) -> Text { of_process(history, footprint.of(history), scope: none) }
+// Reports on a process that has no others to leave room for.
+pub fn of_process(history: History) -> Text {
+  with_advice(history, footprint.of(history), root: none)
+}
+
+pub fn of_family(family: Family) -> Text {
+  workers = family.workers()
+  if workers.is_empty() { return of_process(family.root_or_survivor().history) }
+  if workers is [only] { return of_lone_worker(family, only) }
+
+  rows = worker_table.text(family, workers)
+  if family.job.layout.size() == 1 { return rows + one_node_findings() }
+  rows + plan_advice.text(family, plan.of(family, workers))
+}
 
 fn of_lone_worker(family: Family, worker: Size) -> Text {
   history = family.members[worker].history
-  scope = "This command and its sizes are for {history.job.name} (pid {history.job.pid}) alone, "
-    + "and not for {family.root().history.job.name} (pid {family.job.pid})."
-
   needs = footprint.within(history, lone.room_for(family, worker))
-  of_process(history, needs, if family.root_at() == worker { none } else { scope })
+  with_advice(
+    history,
+    needs,
+    if family.root_at() == worker { none } else { labels.root_title(family) },
+  )
 }
 
-fn of_process(history: History, needs: Footprint, scope: Text?) -> Text {
+// Returns one process's overview, findings and advice. `root` is the process that the watch was
+// given, if that's another.
+fn with_advice(history: History, needs: Footprint, root: Title?) -> Text {
   proved require needs.is_of(history)
 
   layout = history.job.layout
   if layout.size() == 1 { return as_far_as_findings(history) }
 
   found = diagnosis.of(history)
-  next_launch = if recommendation.compare(history, needs, found) is some(comparison) {
-    advice.text(layout, needs, comparison, history.tracker.allowed_cpus(), scope)
+  advised = if recommendation.compare(history, needs, found) is some(comparison) {
+    advice.comparison_table(layout, comparison)
+      + advice.next_launch(history, needs, comparison, root)
   } else {
     heading("Next launch") + paragraph("There's no recommendation until the job is seen at work.")
   }
 
-  overview.text(history) + findings.text(history, found) + next_launch
+  overview.text(history) + findings.text(history, found) + advised
 }
 
 pub fn as_far_as_findings(history: History) -> Text {
   if history.job.layout.size() == 1 { return overview.text(history) + one_node_findings() }
   overview.text(history) + findings.text(history, diagnosis.of(history))
-}
-
-pub fn of_family(family: Family) -> Text {
-  busy = family.workers()
-  if busy.is_empty() { return text(family.root_or_survivor().history) }
-  if busy is [only] { return of_lone_worker(family, only) }
-
-  seen = workers.text(family, busy)
-  if family.job.layout.size() == 1 { return seen + one_node_findings() }
-  seen + plan_advice.text(family, plan.of(family, busy))
 }
 
 fn one_node_findings() -> Text {

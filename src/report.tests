@@ -10,7 +10,7 @@ import ./testing/random_process { Area, RandomProcess, draw_process, on_node }
 import ./threads { Thread }
 
 fn report(layout: Layout, numa_maps: [Text], before: [Id], after: [Id]) -> Text {
-  text(watch(layout, numa_maps, [copy before, copy after]))
+  of_process(watch(layout, numa_maps, [copy before, copy after]))
 }
 
 test "placements are compared, and one is recommended" {
@@ -71,7 +71,7 @@ test "memory isn't interleaved over a node that has none, or that's closed to th
     Reading { ..reading(layout, second, seen, [region([8, 0, 0])]), allowed_nodes: id_set(allowed) }
   }))
 
-  expect text(history).contains("""
+  expect of_process(history).contains("""
         numactl --cpunodebind=0-2 --interleave=0,2 COMMAND
 
       At its fullest, it would use:
@@ -87,7 +87,7 @@ test "the next launch has room for the fullest reading, though the job then shra
     reading(two_nodes, at, [thread(1, 0, at * 100)], [region(sizes[at])])
   }))
 
-  expect text(history).ends_with("""
+  expect of_process(history).ends_with("""
         numactl --cpunodebind=0 --preferred=0 COMMAND
 
       At its fullest, it would use:
@@ -102,7 +102,7 @@ test "a peak that the watch missed is mentioned" {
     Reading { ..reading(two_nodes, at, [thread(1, 4, at)], [region([8, 0])]), high_water: 10 * gib }
   }))
 
-  expect text(history).ends_with(
+  expect of_process(history).ends_with(
     "2.0 GiB above anything in the readings, it would use:\n    node 0  10.0 GiB  of  16.0 GiB\n"
   )
 }
@@ -115,7 +115,7 @@ test "so is room for huge pages that the fullest reading lacks" {
     Reading { ..reading(two_nodes, 1, [thread(1, 4, 100)], [region([8, 0])]), spare },
   ])
 
-  expect text(history).ends_with(
+  expect of_process(history).ends_with(
     "10.0 GiB  of  16.0 GiB\n  That allows 2.0 GiB for memory from other times, or that could be in two places.\n"
   )
 }
@@ -136,7 +136,7 @@ fn in_phases(phases: [(List<Text>, Size, Size)]) -> Text {
     }
   }
 
-  text(follow(layout, taken))
+  of_process(follow(layout, taken))
 }
 
 test "a buffer that was freed before the workers started isn't blamed, or remedied" {
@@ -214,7 +214,7 @@ test "any job gets a report, and a mistake needs memory that was first touched" 
     reading(layout, second, seen, numa_maps)
   })
 
-  written = text(follow(layout, [reading(layout, 0, [], [])] + taken))
+  written = of_process(follow(layout, [reading(layout, 0, [], [])] + taken))
   expect not written.contains("NaN")
   if steps.all(step => step.0.all(one => one.policy is :bound | :striped)) {
     expect not written.contains("MISTAKE")
@@ -237,9 +237,9 @@ fn with_page_size(job: RandomProcess, ordinary_size: Int) -> RandomProcess {
 
 test "the same bytes in pages of another size change nothing but the column of page sizes" {
   for job in made_up_jobs() {
-    usual = text(with_page_size(job, 4096).history())
-    expect text(job.history()).replace(" 8 KiB ", " 4 KiB ") == usual
-    expect text(with_page_size(job, 8192).history()).replace(" 8 KiB ", " 4 KiB ") == usual
+    usual = of_process(with_page_size(job, 4096).history())
+    expect of_process(job.history()).replace(" 8 KiB ", " 4 KiB ") == usual
+    expect of_process(with_page_size(job, 8192).history()).replace(" 8 KiB ", " 4 KiB ") == usual
   }
 }
 
@@ -285,8 +285,8 @@ test "all that's ever said of a particular thread is where it ran" {
       seen.map(each_thread => Thread { ..each_thread, id: 9999 - each_thread.id, name: "worker" })
     })
 
-    usual = text(job.history()).lines()
-    other = text(RandomProcess { ..job, threads: renamed }.history()).lines()
+    usual = of_process(job.history()).lines()
+    other = of_process(RandomProcess { ..job, threads: renamed }.history()).lines()
     expect usual.filter(line => not is_a_move(line, "solver"))
       == other.filter(line => not is_a_move(line, "worker"))
     moves += usual.count(line => is_a_move(line, "solver"))
@@ -301,7 +301,7 @@ fn report_after_startup(at_startup: [Text], later: [Text]) -> Text {
     reading(two_nodes, at, [thread(1, 0, at * 100)], if at == 0 { at_startup } else { later })
   })
 
-  text(follow(two_nodes, taken, from_ms: 1000))
+  of_process(follow(two_nodes, taken, from_ms: 1000))
 }
 
 test "memory from before the window isn't shown, but the next launch has room for it" {
@@ -346,7 +346,7 @@ test "however much work was done before the window, and wherever, the report is 
   made = draw_process(seed)
   for from in 1..made.areas.size {
     var taken = unsteady(made, seed)
-    expected = text(follow(made.layout, taken, from * 1000))
+    expected = of_process(follow(made.layout, taken, from * 1000))
 
     // The threads that the earlier readings saw have done more, and have done it on one CPU.
     earlier =
@@ -362,7 +362,7 @@ test "however much work was done before the window, and wherever, the report is 
       }
     }
 
-    expect text(follow(made.layout, taken, from * 1000)) == expected
+    expect of_process(follow(made.layout, taken, from * 1000)) == expected
   }
 }
 

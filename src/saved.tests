@@ -10,7 +10,7 @@ test "a job that's saved gets the report that it had before" (seed: u64) with sc
   made = draw_process(seed)
   lines = [job(made.layout).line()] + made.readings().map(taken => taken.line())
   with_file(lines.join(""), () => {
-    expect run_command("report in") == CommandResult { stdout: report.text(made.history()) }
+    expect run_command("report in") == CommandResult { stdout: report.of_process(made.history()) }
   })
 }
 

@@ -36,9 +36,9 @@ test "with one worker, the report is that worker's own, and says whose command i
   })
 
   written = report.of_family(family)
-  scope = "This command and its sizes are for solver (pid 101) alone, and not for mpirun (pid 100)."
+  whose = "This command and its sizes are for solver (pid 101) alone, and not for mpirun (pid 100)."
   expect written
-    == report.text(family.members[1].history).replace("COMMAND\n", "COMMAND\n\n  {scope}\n")
+    == report.of_process(family.members[1].history).replace("COMMAND\n", "COMMAND\n\n  {whose}\n")
   expect written.starts_with("solver (pid 101)") and written.contains("--membind=0 COMMAND")
 }
 

@@ -34,7 +34,7 @@ fn after_peak(high_water: Int) -> Text {
   ]
 
   step: (List<Text>, List<Id>) = ([region([6, 0]), mesh, stack(0)], [0, 1, 4, 5])
-  report.text(on_server([step, step], seen => Reading { ..seen, spare, high_water }))
+  report.of_process(on_server([step, step], seen => Reading { ..seen, spare, high_water }))
 }
 
 test "a job isn't bound to a node that's smaller than its peak, though it now maps a large file" {
@@ -74,7 +74,7 @@ fn after_interleaving(sizes: [Int], cpus: [Id]) -> Text {
   filling = [region(sizes, "interleave:0-1"), stack(0, "interleave:0-1")]
   filled: List<Text> = [region(sizes), stack(0)]
   steps: List<(List<Text>, List<Id>)> = [(filling, [0]), (filled, all_cpus), (filled, copy cpus)]
-  report.text(on_server(steps, seen => Reading { ..seen, high_water: 8 * gib + 9 * 4096 }))
+  report.of_process(on_server(steps, seen => Reading { ..seen, high_water: 8 * gib + 9 * 4096 }))
 }
 
 test "an array that was interleaved while it was filled isn't judged afterward" {
@@ -117,7 +117,7 @@ fn report_held_to(allowed: Str, cpus: [Id], layout: Layout = server) -> Text {
     Reading { ..seen, threads }
   }, layout)
 
-  report.text(history)
+  report.of_process(history)
 }
 
 test "a command that needs more cores than the job may use there comes with a warning" {
@@ -175,7 +175,7 @@ test "huge pages that were bound to each node in turn are allowed for, and the r
     Reading { ..seen, spare, high_water: 6 * gib + 9 * 4096 }
   })
 
-  expect report.text(history).contains("""
+  expect report.of_process(history).contains("""
         numactl --cpunodebind=0-1 --interleave=0-1 COMMAND
 
       At its fullest, it would use:

@@ -108,7 +108,7 @@ test "a startup thread needs no core beside the workers that it waits for" {
 
   expect report.of_family(family) == expected_report("startup_thread_waits")
 
-  expect report.text(family.members[1].history).contains("with up to 4 busy threads")
+  expect report.of_process(family.members[1].history).contains("with up to 4 busy threads")
 }
 
 test "threads that only poll need no cores, even while the rest pause" {

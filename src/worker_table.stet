@@ -10,7 +10,7 @@ pub fn text(family: Family, workers: [Size]) -> Text {
   span = wording.span(family.window)
   shown = family.members.count(member => member.is_shown())
   helpers = (shown - workers.size).with_noun("helper", "helpers")
-  title = "{family.root().history.job.name} (pid {family.job.pid}): {span}, with "
+  title = "{labels.root_title(family)}: {span}, with "
     + "{workers.size.with_noun("worker", "workers")} and {helpers}"
 
   var rows: List<List<Text>> = [
