@@ -8,7 +8,6 @@ import ./regions
 import ./report
 import ./saved
 import ./watch
-import ./watched { Watched }
 
 // The only file that's ever written is a new one for the readings.
 claim never uses files except [files.read, io.create_new, io.File.add, io.File.sync, io.sync_parent]
@@ -59,11 +58,7 @@ fn report_live(pid: Id, options: WatchOptions) -> u8 {
   schedule = watch.Schedule { duration: options.duration, interval: options.interval }
   system_folder: Path = options.layout?.path() else "/sys/devices/system"
   save_to = options.save?.path()
-  watched = (if options.tree {
-    Watched.tree(watch.run_tree(pid, schedule, system_folder, save_to))
-  } else {
-    Watched.process(watch.run(pid, schedule, system_folder, save_to))
-  }) catch e {
+  watched = watch.run(pid, options.tree, schedule, system_folder, save_to) catch e {
     return match e {
       watch.NotRunning(_) => complain("no process {pid} is running with memory of its own")
       kernel.Unexpected(unexpected) => complain("can't make sense of {unexpected.file}")

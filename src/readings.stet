@@ -63,6 +63,21 @@ pub fn parse_reading(line: [u8]) -> Reading { json.decode<Reading>(line) }
 
 pub fn parse_tree_reading(line: [u8]) -> TreeReading { json.decode<TreeReading>(line) }
 
+// A reading of either kind of job.
+pub type AnyReading = process(Reading) | tree(TreeReading)
+
+pub fn AnyReading.line(self) -> Text {
+  match self {
+    :process(reading) => reading.line()
+    :tree(reading) => reading.line()
+  }
+}
+
+// Reads a line as the kind of reading that this job has.
+pub fn parse_for(job: Job, line: [u8]) -> AnyReading {
+  if job.tree == true { :tree(parse_tree_reading(line)) } else { :process(parse_reading(line)) }
+}
+
 // Why a reading can't belong to its job.
 pub table Problem | message: Str {
   wrong_nodes     | "the reading's nodes aren't the layout's"

@@ -15,17 +15,20 @@ pub fn load(file: Path?, from_ms: Size) -> Loaded {
   {
     job = readings.parse_job(input.read_line() else fail Ended {})
     line_number += 1
-    var seen = watched.from_line(job, input.read_line() else fail Ended {}, from_ms)
+    first = readings.parse_for(job, input.read_line() else fail Ended {})
+    var seen = Watched(job, first, from_ms)
     loop {
       began = input.position()
       line = input.read_until('\n') else break
       line_number += 1
-      seen.add_line(line) catch json.Error(e) {
+      next = readings.parse_for(job, line) catch json.Error(e) {
         // A watch that was killed may have left half a line, and the rest is still worth having.
         is_ended = input.position() > began + line.size
         if is_ended or is_json(line) { fail e }
         return Loaded { watched: seen, is_cut_short: true }
       }
+
+      seen.add(next)
     }
 
     Loaded { watched: seen, is_cut_short: false }

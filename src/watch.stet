@@ -1,66 +1,70 @@
 // Takes readings of a live job until the time is up, the job ends or the user interrupts.
 import io
 import sockets
-import ./family { Family }
-import ./history { History }
 import ./ids { Id }
 import ./kernel
+import ./layout { Layout }
+import ./readings { AnyReading, Job }
+import ./watched { Watched }
 
 pub data Schedule { duration: Duration, interval: Duration }
 
 pub data NotRunning {}
 
+// Where the readings come from: one process, or that and all its descendants.
+type Source = process(kernel.Process) | tree(kernel.Tree)
+
 // `system` is /sys/devices/system, or a copy of it. Each reading is saved as soon as it's taken,
 // so a watch that's killed still leaves something to report on.
-pub fn run(pid: Id, schedule: Schedule, system: Path, save_to: Path?) -> History {
+pub fn run(pid: Id, is_tree: Bool, schedule: Schedule, system: Path, save_to: Path?) -> Watched {
   claim if save_to is none { io.create_new never called }
   claim io.create_new.calls.size <= 1
 
   // The file gets as many readings as the report does.
-  claim if succeeds and save_to is not none { io.File.add.calls.size == result.timeline.size }
+  claim if succeeds and save_to is not none { io.File.add.calls.size == result.reading_count() }
 
-  process = kernel.find_process(pid, kernel.read_layout(system)) else fail NotRunning {}
+  var source = find(pid, is_tree, kernel.read_layout(system)) else fail NotRunning {}
   began = Clock.monotonic()
-  first = process.read(system, 0) else fail NotRunning {}
-  var history = History(process.job, first)
+  first = source.read(system, 0) else fail NotRunning {}
+  first_lines = if save_to is none { "" } else { source.job().line() + first.line() }
+  var watched = Watched(source.job(), first)
 
   file = create(save_to)
-  if file is some(saved) { saved.add(process.job.line() + first.line()) }
+  if file is some(saved) { saved.add(first_lines) }
 
   repeat(schedule, began, after_ms => {
-    reading = process.read(system, after_ms) else return false
-    history.add(reading)
-    if file is some(saved) { saved.add(reading.line()) }
+    reading = source.read(system, after_ms) else return false
+
+    // Making the line first saves copying the reading, but a damaged one still isn't saved.
+    line = if file is none { "" } else { reading.line() }
+    watched.add(reading)
+    if file is some(saved) { saved.add(line) }
     true
   })
 
   finish(file, save_to)
-  history
+  watched
 }
 
-// Does the same for a process and all its descendants, until none is left.
-pub fn run_tree(pid: Id, schedule: Schedule, system: Path, save_to: Path?) -> Family {
-  claim if save_to is none { io.create_new never called }
-  claim io.create_new.calls.size <= 1
-  claim if succeeds and save_to is not none { io.File.add.calls.size == result.timeline.size }
+// Returns none if there's no such process.
+fn find(pid: Id, is_tree: Bool, take layout: Layout) -> Source? {
+  if is_tree { return :tree(try kernel.find_tree(pid, layout)) }
+  :process(try kernel.find_process(pid, layout))
+}
 
-  var tree = kernel.find_tree(pid, kernel.read_layout(system)) else fail NotRunning {}
-  began = Clock.monotonic()
-  first = tree.read(system, 0) else fail NotRunning {}
-  var family = Family(tree.job, first)
+fn Source.job(self) -> read Job {
+  match self {
+    :process(process) => process.job
+    :tree(tree) => tree.job
+  }
+}
 
-  file = create(save_to)
-  if file is some(saved) { saved.add(tree.job.line() + first.line()) }
-
-  repeat(schedule, began, after_ms => {
-    reading = tree.read(system, after_ms) else return false
-    family.add(reading)
-    if file is some(saved) { saved.add(reading.line()) }
-    true
-  })
-
-  finish(file, save_to)
-  family
+// Returns none if there's nothing left to read.
+fn Source.read(edit self, system: Path, after_ms: Size) -> AnyReading? {
+  match edit self {
+    :process(process) => :process(try process.read(system, after_ms))
+    :tree(tree) => :tree(try tree.read(system, after_ms))
+  }
 }
 
 // An existing file is refused, since readings of a job that has ended can't be taken again.

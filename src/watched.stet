@@ -2,25 +2,40 @@
 import ./family { Family }
 import ./history { History }
 import ./ids { Id }
-import ./readings { Job }
+import ./readings { AnyReading, Job }
 import ./window { Window }
 
 pub type Watched = process(History) | tree(Family)
 
-// `line` is the job's first saved reading.
-pub fn from_line(take job: Job, line: [u8], from_ms: Size) -> Watched {
-  if job.tree == true {
-    return :tree(Family(job, readings.parse_tree_reading(line), from_ms))
-  }
+pub fn Watched.new(take job: Job, take first: AnyReading, from_ms: Size = 0) -> Watched {
+  claim if succeeds { result.reading_count() == 1 }
 
-  :process(History(job, readings.parse_reading(line), from_ms))
+  match take first {
+    :process(reading) => :process(History(job, reading, from_ms))
+    :tree(reading) => :tree(Family(job, reading, from_ms))
+  }
 }
 
-// A line that isn't a reading changes nothing.
-pub fn Watched.add_line(edit self, line: [u8]) {
-  match edit self {
-    :process(history) => history.add(readings.parse_reading(line))
-    :tree(family) => family.add(readings.parse_tree_reading(line))
+pub fn Watched.add(edit self, take next: AnyReading) {
+  claim if succeeds { @reading_count() == (old self).reading_count() + 1 }
+
+  match take next {
+    :process(reading) => {
+      :process(history) = edit self else panic("a job's readings are all of one kind")
+      history.add(reading)
+    }
+    :tree(reading) => {
+      :tree(family) = edit self else panic("a job's readings are all of one kind")
+      family.add(reading)
+    }
+  }
+}
+
+// The readings of the whole watch.
+pub spec fn Watched.reading_count(self) -> Int {
+  match self {
+    :process(history) => history.timeline.size
+    :tree(family) => family.timeline.size
   }
 }
 
