@@ -2,7 +2,7 @@ import cli
 import io
 import system
 import ./ids { Id }
-import ./kernel
+import ./kernel/reads
 import ./readings
 import ./regions
 import ./report
@@ -61,7 +61,7 @@ fn report_live(pid: Id, options: WatchOptions) -> u8 {
   watched = watch.run(pid, options.tree, schedule, system_folder, save_to) catch e {
     return match e {
       watch.NotRunning(_) => complain("no process {pid} is running with memory of its own")
-      kernel.Unexpected(unexpected) => complain("can't make sense of {unexpected.file}")
+      reads.Unexpected(unexpected) => complain("can't make sense of {unexpected.file}")
       io.Error(error) => complain("{error}")
       readings.Problem(problem) => complain(problem.message)
       regions.Problem(problem) => complain(problem.message)

@@ -192,10 +192,11 @@ fn cut_policy(text: Str) -> (Policy, Str) {
   (Policy { mode: mode_of(wording.cut(':').0.cut('=').0), text: wording }, text[end..])
 }
 
-table mode_of(name: Str) -> Mode {
-  "default" or "local"                  => :first_touch
-  "interleave" or "weighted interleave" => :interleaved
-  else                                  => :directed
+pub const interleaving_names: List<Text> = ["interleave", "weighted interleave"]
+
+fn mode_of(name: Str) -> Mode {
+  if name is "default" | "local" { return :first_touch }
+  if interleaving_names.any(known => known == name) { :interleaved } else { :directed }
 }
 
 fn value_of(fields: Str, name: Str) -> Str? {

@@ -2,7 +2,9 @@
 import io
 import sockets
 import ./ids { Id }
-import ./kernel
+import ./kernel/live_process { Process }
+import ./kernel/live_tree { Tree }
+import ./kernel/machine
 import ./layout { Layout }
 import ./readings { AnyReading, Job }
 import ./watched { Watched }
@@ -12,7 +14,7 @@ pub data Schedule { duration: Duration, interval: Duration }
 pub data NotRunning {}
 
 // Where the readings come from: one process, or that and all its descendants.
-type Source = process(kernel.Process) | tree(kernel.Tree)
+type Source = process(Process) | tree(Tree)
 
 // `system` is /sys/devices/system, or a copy of it. Each reading is saved as soon as it's taken,
 // so a watch that's killed still leaves something to report on.
@@ -23,7 +25,7 @@ pub fn run(pid: Id, is_tree: Bool, schedule: Schedule, system: Path, save_to: Pa
   // The file gets as many readings as the report does.
   claim if succeeds and save_to is not none { io.File.add.calls.size == result.reading_count() }
 
-  var source = find(pid, is_tree, kernel.read_layout(system)) else fail NotRunning {}
+  var source = find(pid, is_tree, machine.read_layout(system)) else fail NotRunning {}
   began = Clock.monotonic()
   first = source.read(system, 0) else fail NotRunning {}
   first_lines = if save_to is none { "" } else { source.job().line() + first.line() }
@@ -48,8 +50,8 @@ pub fn run(pid: Id, is_tree: Bool, schedule: Schedule, system: Path, save_to: Pa
 
 // Returns none if there's no such process.
 fn find(pid: Id, is_tree: Bool, take layout: Layout) -> Source? {
-  if is_tree { return :tree(try kernel.find_tree(pid, layout)) }
-  :process(try kernel.find_process(pid, layout))
+  if is_tree { return :tree(try live_tree.find(pid, layout)) }
+  :process(try live_process.find(pid, layout))
 }
 
 fn Source.job(self) -> read Job {

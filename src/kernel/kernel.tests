@@ -1,6 +1,15 @@
+// These tests read a made-up machine's /sys and /proc from a fake disk.
+import io
 import sim
 import system { FakeDisk }
-import ./testing/kernel_files { child_files, process_files, stat, system_files }
+import ../ids
+import ../layout { HugePool, Spare }
+import ../readings { ProcessReading, Reading }
+import ../testing/kernel_files { child_files, process_files, stat, system_files }
+import ./live_process { Process }
+import ./live_tree { Tree }
+import ./machine { read_layout }
+import ./reads { Unexpected, has_ended }
 
 fn disk() -> FakeDisk {
   var made = FakeDisk.new()
@@ -14,7 +23,7 @@ fn disk() -> FakeDisk {
 with Fs, Disk, FileInfo, FileControl = disk()
 
 fn solver() -> Process {
-  find_process(100, read_layout("/sys/devices/system")) else panic("it's running")
+  live_process.find(100, read_layout("/sys/devices/system")) else panic("it's running")
 }
 
 fn read_now(process: Process) -> Reading? { process.read("/sys/devices/system", 5) }
@@ -78,6 +87,12 @@ test "a new process with the same id isn't the job" {
 test "being denied isn't taken for the job's end" {
   Fs.denied = ["/proc/100/task/100/numa_maps"]
   expect read_now(solver()) fails io.Error { reason: :denied, .. }
+}
+
+test "a summary that may not be read is refused for the process that was asked for" {
+  Fs.denied = ["/proc/100/stat"]
+  expect solver() fails Unexpected { file: "/proc/100/stat" }
+  expect tree() fails Unexpected { file: "/proc/100/stat" }
 }
 
 table Asked    | policy: Str                | is_interleaved: Bool {
@@ -153,7 +168,7 @@ fn end(pid: Int) {
 }
 
 fn tree() -> Tree {
-  find_tree(100, read_layout("/sys/devices/system")) else panic("it's running")
+  live_tree.find(100, read_layout("/sys/devices/system")) else panic("it's running")
 }
 
 fn processes(edit watched: Tree) -> List<ProcessReading> {
