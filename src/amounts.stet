@@ -4,6 +4,10 @@ import ./regions { PageKind, PageSize }
 
 pub data Amounts { ordinary: i128 = 0, huge: Map<PageSize, i128> = Map() }
 
+pub spec fn Amounts.has_no_negatives(self) -> Bool {
+  @ordinary >= 0 and every _, bytes in @huge { bytes >= 0 }
+}
+
 pub fn Amounts.of(self, kind: PageKind) -> i128 {
   match kind {
     :ordinary => @ordinary
@@ -38,6 +42,8 @@ pub fn Amounts.beyond(self, other: Amounts) -> Amounts {
 
 // Keeps the most of each kind.
 pub fn Amounts.raise_to(edit self, other: Amounts) {
+  claim if (old self).has_no_negatives() { @has_no_negatives() }
+
   @ordinary = max(@ordinary, other.ordinary)
   for page_size, bytes in other.huge {
     edit most = @huge.get_or_insert(page_size, 0)

@@ -62,8 +62,7 @@ pub spec fn Footprint.is_of(self, history: History) -> Bool {
     and @lots.sum(lot => lot.movable * lot.kind.unit()) >= peak.moving() + @unseen_bytes
     and @lots.sum(lot => lot.total()) == peak.total() + @unseen_bytes
     and history.fullest.bytes.sum() + @allowance == peak.total()
-    and @lots.sum(lot => lot.kind.unit())
-      == peak.ordinary.kind.unit() + peak.huge.sum(pool => pool.kind.unit())
+    and @lots.sum(lot => lot.kind.unit()) == 1 + peak.huge.sum(pool => pool.kind.unit())
     and every node in 0..@now.bytes.size {
       @lots.sum(lot => lot.staying.get(node) else 0) == peak.staying(node)
     }

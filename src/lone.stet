@@ -25,7 +25,7 @@ fn most_taken_by_others(
   worker: Size,
   at_fullest: Map<Size, Holding>,
 ) -> List<Amounts> {
-  claim every taken in result { taken.ordinary >= 0 }
+  claim every taken in result { taken.has_no_negatives() }
 
   member = family.members[worker]
   node_count = family.job.layout.size()
@@ -36,6 +36,8 @@ fn most_taken_by_others(
     member.last_at + 1,
     _ => true,
     (reading, holdings) => {
+      invariant every taken in most { taken.has_no_negatives() }
+
       if reading < member.first_at { return }
       present = Set.of(family.present_at(reading))
 

@@ -24,11 +24,14 @@ const reserved_percent = 2
 // A process that's watched alone gives back all that it maps. Its room isn't capped, so a placement
 // that fills a node beyond its size is refused, and doesn't overflow sooner.
 pub fn of_process(layout: Layout, process: Snapshot) -> List<Room> {
-  var freed = List.filled(layout.size(), Freed {})
-  for region in process.regions { give_back(edit freed, region, among: 1) }
-  layout.all().map(node => {
-    after_ending(layout.nodes[node], process.spare[node], freed[node], process.cached_on(node))
-  })
+  var freed = List.filled(layout.size(), Freed {}), cached = List.filled(layout.size(), 0)
+  for region in process.regions {
+    give_back(edit freed, region, among: 1)
+    if region.cached_pages == 0 { continue }
+    for node in 0..layout.size() { cached[node] += region.cached_on(node) }
+  }
+
+  layout.all().map(at => after_ending(layout.nodes[at], process.spare[at], freed[at], cached[at]))
 }
 
 // The processes of a plan each give back an Nth of a region that N of them map. `tallies` is what

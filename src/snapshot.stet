@@ -18,13 +18,12 @@ pub type Snapshot {
   claim @bytes.sum() == regions.total_bytes(@regions)
   claim @demand.has_nodes(@bytes.size) and @demand.is_of(@regions, @launch_policy)
 
-pub fn Snapshot.cached_on(self, node: Size) -> Int {
-  @regions.sum(region => region.cached_on(node))
-}
-
 // Returns all of the node's cached files, apart from this process's deleted ones.
 pub fn Snapshot.file_cache_on(self, node: Size) -> ByteCount {
-  @spare[node].cache_without(@regions.sum(region => region.deleted_on(node)), @cached_on(node))
+  @spare[node].cache_without(
+    deleted: @regions.sum(region => region.deleted_on(node)),
+    cached: @regions.sum(region => region.cached_on(node)),
+  )
 }
 
 pub fn Snapshot.may_use_memory_of(self, layout: Layout, node: Size) -> Bool {
