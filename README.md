@@ -78,14 +78,14 @@ read or saved, `--process` names a process that isn't in the readings, or `--fro
 
 ## Limits that can get a job killed
 
-Read these before you follow a command that has `--membind`. The report warns of none of them.
+Read these before you follow a command that has `--membind`.
 
 - **A helper inherits its worker's binding,** if the worker starts it. But farside counts a helper on
   the nodes where it was, even if the worker is PID. Say that each node has 16 GiB. PID has 10 GiB on
   node 0, and its idle child has 8 GiB on node 1. PID is told `--membind=0`, though together they'd
   need 18 GiB of that node's 16.
-- **A job that's still growing when the watch ends may be told `--membind`.** The sizes allow only for
-  what it has had so far, so watch until it has all its memory.
+- **A job that's still growing when the watch ends may be told `--membind`,** with no warning. The
+  sizes allow only for what it has had so far, so watch until it has all its memory.
 - **Other programs may have more memory by the next launch.** Room is what they left when the job was
   fullest.
 - **The readings can't say what was in a peak that the watch missed.** A binding needs room for all of
@@ -93,7 +93,7 @@ Read these before you follow a command that has `--membind`. The report warns of
   before" isn't checked against the peak, even if the job was launched bound.
 - **Not every process's recorded peak is allowed for.** A helper's is ignored, and workers' peaks are
   added up only if the watch missed them. With `--from`, a process that has ended by then counts as a
-  helper, so the recorded peak of a mesher that ran first is dropped.
+  helper, so the recorded peak of an earlier stage, such as a mesher, is dropped.
 - **Shared memory is taken to end with the job.** A file in /dev/shm that outlives it, or that other
   processes hold, would stay put instead.
 - **A scratch file is taken to stay where it is** in any reading where it isn't marked "(deleted)",
