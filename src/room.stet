@@ -98,10 +98,8 @@ fn capped_rooms(layout: Layout, spare: [Spare], freed: [Freed], tallies: [Tally]
 fn give_back(edit freed: [Freed], region: Region, among: Int) {
   for node, pages in region.pages {
     if pages == 0 { continue }
-    freed[node].own.add(
-      region.page_kind(),
-      (region.bytes_on(node) - region.cached_on(node)) / among,
-    )
+    own = region.bytes_on(node) - region.cached_on(node)
+    freed[node].own.add(region.page_kind(), own / among)
     freed[node].deleted += region.deleted_on(node) / among
   }
 }
