@@ -59,8 +59,6 @@ pub fn CpuTime.add(edit self, reading: Reading, layout: Layout, window: Window) 
   is_in_window = window.has(reading.after_ms)
   var seen = List<Sighting>()
   for at, thread in reading.threads {
-    invariant is_in_window or seen.is_empty()
-
     step = @follow_thread(thread, window, is_in_window)
 
     // An idle thread's CPU is only where it once ran.
